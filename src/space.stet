@@ -1,0 +1,12 @@
+// Points and directions in three dimensions.
+import vectors
+
+pub type Vector = vectors.Vec3<F64>
+
+// This is far beyond any survey, even one in millimeters on a national grid. It keeps products of
+// coordinates from overflowing.
+const max_coordinate = 1e12
+
+pub fn vector(x: F64, y: F64, z: F64) -> Vector { vectors.vec3(x, y, z) }
+
+pub fn is_coordinate(number: F64) -> Bool { number.abs() <= max_coordinate }
