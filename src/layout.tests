@@ -1,0 +1,67 @@
+// A plate that's 4 by 2. The layout points 5 and 6 are halfway along the bottom and the top.
+const plate = """
+  v 0 0 7
+  v 4 0 7
+  v 4 2 7
+  v 0 2 7
+  vt 0 0
+  vt 1 0
+  vt 1 1
+  vt 0 1
+  vt 0.5 0
+  vt 0.5 1
+
+  """
+
+fn layout_of(faces: Str, width: Side, height: Side) -> Layout {
+  Layout(model.parse("{plate}{faces}"), width, height)
+}
+
+// Shows each pixel as the number of its triangle.
+fn drawing(layout: Layout) -> List<Text> {
+  layout.rows.map(runs => {
+    var row = ""
+    for run in runs {
+      row = row.pad_end(run.start, '.') + "{run.triangle}".repeat(run.end - run.start)
+    }
+
+    row.pad_end(layout.width, '.')
+  })
+}
+
+test "v points up, and what no triangle covers is left out" {
+  expect drawing(layout_of("f 1/1 2/2 3/3 4/4", 4, 2)) == ["1110", "1000"]
+  expect drawing(layout_of("f 1/1 2/2 3/3", 4, 2)) == ["...0", ".000"]
+  expect drawing(layout_of("f 1/1 2/5 3/6 4/4", 4, 2)) == ["10..", "00.."]
+}
+
+test "a pixel's center is placed on the blade, even in a mirrored layout" {
+  is_mirrored = each(false, true)
+  layout = layout_of(if is_mirrored { "f 1/2 2/1 3/4 4/3" } else { "f 1/1 2/2 3/3 4/4" }, 4, 2)
+  for y, runs in layout.rows {
+    for run in runs {
+      facet = layout.facet(run)
+      expect facet.normal == space.vector(0.0, 0.0, 1.0)
+      for x in Int(run.start)..Int(run.end) {
+        along = if is_mirrored { 3.5 - F64(x) } else { F64(x) + 0.5 }
+        expect facet.position(x, y) == space.vector(along, 1.5 - F64(y), 7.0)
+      }
+    }
+  }
+}
+
+test "faces that share part of the layout are refused" {
+  expect layout_of("f 1/1 2/2 3/3\nf 1/1 4/2 3/3", 8, 8) fails Overlap {
+    first_line: 11,
+    second_line: 12,
+  }
+}
+
+test "where rounding makes neighbors overlap, the first keeps the pixel" {
+  layout = layout_of("vt 0.501 0\nvt 0.501 1\nf 1/1 2/7 3/8 4/4\nf 1/5 2/2 3/3 4/6", 3, 2)
+  expect drawing(layout) == ["103", "002"]
+}
+
+test "triangles with no area in the layout are counted" {
+  expect layout_of("f 1/1 2/2 3/3\nf 1 3 4\nf 1/1 3/5 4/2", 4, 2).unmapped_triangles() == 2
+}

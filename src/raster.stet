@@ -1,0 +1,89 @@
+// Finds the pixels whose centers lie in a triangle of the flat map. The arithmetic is exact, so
+// triangles that share an edge neither leave a crack nor cover a pixel twice.
+
+// With corners placed to 2^-14 of a pixel, this is as large as keeps the products within an Int.
+pub type Side = Int where 1 <= it <= 65_536
+
+const pixel = 1 << 14
+
+// A distance from the map's left or top, in 2^-14 of a pixel.
+type Fixed = Int where 0 <= it <= 65_536 * pixel
+
+pub data Corner { x: Fixed, y: Fixed }
+
+// Takes a position as fractions of the map's width and height.
+pub fn Corner.new(right: F64, down: F64, width: Side, height: Side) -> Corner {
+  Corner { x: snap(right, width), y: snap(down, height) }
+}
+
+fn snap(fraction: F64, side: Side) -> Fixed {
+  (fraction * F64(side * pixel)).round().to_int(0, side * pixel)
+    else panic("a layout point is from 0 to 1")
+}
+
+// Returns the position as a column and a row, so that a pixel's center is at whole numbers.
+pub fn Corner.in_pixels(self) -> (F64, F64) {
+  (F64(@x) / F64(pixel) - 0.5, F64(@y) / F64(pixel) - 0.5)
+}
+
+// Returns twice the triangle's area in pixels, which is negative if it goes counterclockwise.
+pub fn doubled_area(corners: [Corner; 3]) -> F64 {
+  [a, b, c] = corners
+  F64(inside_by(a, b, c.x, c.y)) / F64(pixel * pixel)
+}
+
+// The corners go clockwise on the map, where y grows downward.
+pub type Outline { corners: [Corner; 3] }
+
+// Returns none if the triangle has no area.
+pub fn Outline.of(corners: [Corner; 3]) -> Outline? {
+  [a, b, c] = corners
+  area = inside_by(a, b, c.x, c.y)
+  if area == 0 { return none }
+  Outline { corners: if area > 0 { [a, b, c] } else { [a, c, b] } }
+}
+
+// Calls visit(y, start, end) for each row in which the triangle covers the columns start..end.
+pub inline fn Outline.each_row<E>(self, visit: fn(Int, Int, Int) fails E) {
+  [a, b, c] = @corners
+  top = first_center_from(min(a.y, min(b.y, c.y)))
+  bottom = first_center_from(max(a.y, max(b.y, c.y)))
+
+  // A center on a left or a top edge is inside, and one on a right or a bottom edge isn't.
+  for y in top..bottom {
+    var start = 0, end = 65_536
+    for i in 0..3 {
+      (from, to) = (@corners[i], @corners[(i + 1) % 3])
+      at_first_column = inside_by(from, to, center(0), center(y))
+      per_column = (from.y - to.y) * pixel
+      if per_column > 0 {
+        start = max(start, (-at_first_column).ceil_div(per_column))
+      } else if per_column < 0 {
+        end = min(end, at_first_column.ceil_div(-per_column))
+      }
+    }
+
+    if start < end { visit(y, start, end) }
+  }
+}
+
+// Returns how far a pixel's center is inside the nearest edge, in pixels.
+pub fn Outline.inset(self, x: Int, y: Int) -> F64 {
+  var least = F64.infinity()
+  for i in 0..3 {
+    (from, to) = (@corners[i], @corners[(i + 1) % 3])
+    length = F64(to.x - from.x).hypot(F64(to.y - from.y))
+    least = min(least, F64(inside_by(from, to, center(x), center(y))) / length)
+  }
+
+  least / F64(pixel)
+}
+
+fn center(index: Int) -> Fixed { index * pixel + pixel / 2 }
+
+fn first_center_from(position: Fixed) -> Int { (position - pixel / 2).ceil_div(pixel) }
+
+// Returns twice the area between an edge and a point, which is positive on the edge's right.
+fn inside_by(from: Corner, to: Corner, x: Fixed, y: Fixed) -> Int {
+  (to.x - from.x) * (y - from.y) - (to.y - from.y) * (x - from.x)
+}
