@@ -1,0 +1,107 @@
+// Where each photo was taken from, and how a point of the model lands in it.
+import csv
+import ./space { Vector }
+
+// One row of the camera list. The model's z is up.
+pub data Pose {
+  photo: Text,
+  x: F64,
+  y: F64,
+  z: F64,
+  yaw: F64,    // In degrees. At 0 the camera looks along +y, and at 90 along +x.
+  pitch: F64,  // In degrees above the horizon.
+  roll: F64,   // In degrees, clockwise as seen from behind the camera.
+  focal: F64,  // The focal length, in pixels.
+}
+
+Pose is csv.Csv
+
+pub table Problem | message: Str {
+  bad_position    | "x, y and z have to be from -1e12 to 1e12"
+  bad_angle       | "yaw, pitch and roll have to be from -360 to 360 degrees"
+  bad_focal       | "focal has to be from 1 to 1000000 pixels"
+  repeated        | "this photo is listed twice"
+}
+
+pub data Error { line: Int, problem: Problem }
+
+Error is Shown {
+  fn text(self) -> Text { "line {@line}: {@problem.message}" }
+}
+
+pub fn parse_poses(text: Str) -> List<Pose> {
+  var reader = csv.named_reader(text, ',')
+  reader.rename_columns(name => name.trim().lower_ascii())
+
+  var poses = List<Pose>(), photos = Set<Text>()
+  while reader.next() {
+    pose = reader.decode<Pose>(csv.RecordOptions { trim_cells: true })
+    if pose.problem() is some(problem) { fail Error { line: reader.line, problem } }
+    if photos.has(pose.photo) { fail Error { line: reader.line, problem: :repeated } }
+    photos.add(pose.photo)
+    poses.push(pose)
+  }
+
+  poses
+}
+
+fn Pose.problem(self) -> Problem? {
+  if not [@x, @y, @z].all(space.is_coordinate) { return :bad_position }
+  if not [@yaw, @pitch, @roll].all(angle => angle.abs() <= 360.0) { return :bad_angle }
+
+  // With a longer lens, the depth buffer's F32s couldn't tell depths apart that differ by a pixel.
+  if not 1.0 <= @focal <= 1e6 { return :bad_focal }
+  none
+}
+
+// Nothing that's closer to the lens than this is in the photo. It's in the model's units.
+pub const min_depth = 1e-6
+
+// A pinhole camera. In its own space, x is to the right, y is down and z is the depth.
+pub data Camera {
+  position: Vector,
+  right: Vector,
+  down: Vector,
+  forward: Vector,
+  focal: F64,
+  width: Size,
+  height: Size,
+}
+
+// A place in a photo, where pixel (i, j) covers x from i to i + 1 and y from j to j + 1. Nearness
+// is 1 over the depth, which changes at an even rate across a flat surface.
+pub data PhotoPoint { x: F64, y: F64, nearness: F64 }
+
+pub fn Camera.new(pose: Pose, width: Size, height: Size) -> Camera {
+  (yaw, pitch, roll) = (pose.yaw.to_radians(), pose.pitch.to_radians(), pose.roll.to_radians())
+  forward = space.vector(yaw.sin() * pitch.cos(), yaw.cos() * pitch.cos(), pitch.sin())
+  level_right = space.vector(yaw.cos(), -yaw.sin(), 0.0)
+  level_down = forward.cross(level_right)
+  Camera {
+    position: space.vector(pose.x, pose.y, pose.z),
+    right: level_right * roll.cos() + level_down * roll.sin(),
+    down: level_down * roll.cos() - level_right * roll.sin(),
+    forward,
+    focal: pose.focal,
+    width,
+    height,
+  }
+}
+
+// Takes a direction from the model's space to the camera's.
+pub fn Camera.turn(self, direction: Vector) -> Vector {
+  space.vector(@right.dot(direction), @down.dot(direction), @forward.dot(direction))
+}
+
+// Takes a point from the model's space to the camera's.
+pub fn Camera.place(self, point: Vector) -> Vector { @turn(point - @position) }
+
+// Takes a point in the camera's space, in front of the lens.
+pub fn Camera.project(self, point: Vector) -> PhotoPoint {
+  nearness = 1.0 / point.z
+  PhotoPoint {
+    x: F64(@width) / 2.0 + @focal * point.x * nearness,
+    y: F64(@height) / 2.0 + @focal * point.y * nearness,
+    nearness,
+  }
+}

@@ -1,0 +1,51 @@
+const header = "photo,x,y,z,yaw,pitch,roll,focal\n"
+
+test "columns are found by name, and others are ignored" {
+  poses =
+    parse_poses("Focal, Photo,time,x,y,z,yaw,pitch,roll\r\n900, a.jpg,9:15,1,2,3,4,5,-6.5\r\n")
+  expect poses == [
+    Pose { photo: "a.jpg", x: 1.0, y: 2.0, z: 3.0, yaw: 4.0, pitch: 5.0, roll: -6.5, focal: 900.0 },
+  ]
+}
+
+fn problem_with(row: Str) -> Problem? {
+  _ = parse_poses("{header}a.jpg,0,0,0,0,0,0,100\n{row}") catch Error(error) {
+    expect error.line == 3
+    return error.problem
+  }
+
+  none
+}
+
+test problem_with {
+  "b.jpg,0,0,0,0,0,0,100"    => none
+  "b.jpg,0,2e12,0,0,0,0,100" => :bad_position
+  "b.jpg,0,0,0,0,361,0,100"  => :bad_angle
+  "b.jpg,0,0,0,0,0,0,0"      => :bad_focal
+  "b.jpg,0,0,0,0,0,0,2e6"    => :bad_focal
+  "a.jpg,1,1,1,0,0,0,100"    => :repeated
+}
+
+test "a missing column or a word for a number is refused" {
+  expect parse_poses("photo,x,y,z\na.jpg,0,0,0") fails csv.RecordError { .. }
+  expect parse_poses("{header}a.jpg,0,0,high,0,0,0,100") fails csv.RecordError { .. }
+}
+
+// Where a camera at (10, 20, 30), with a photo of 200 by 100, sees a point that's this far from it.
+fn landing(yaw: F64, pitch: F64, roll: F64, offset: [F64; 3]) -> Text {
+  pose = Pose { photo: "", x: 10.0, y: 20.0, z: 30.0, yaw, pitch, roll, focal: 100.0 }
+  camera = Camera(pose, 200, 100)
+  seen =
+    camera.project(camera.place(space.vector(10.0 + offset[0], 20.0 + offset[1], 30.0 + offset[2])))
+  "{seen.x.to_fixed(1)} {seen.y.to_fixed(1)} {seen.nearness.to_fixed(2)}"
+}
+
+test landing {
+  0.0, 0.0, 0.0, [0.0, 10.0, 0.0]    => "100.0 50.0 0.10"
+  0.0, 0.0, 0.0, [2.0, 10.0, 1.0]    => "120.0 40.0 0.10"
+  90.0, 0.0, 0.0, [10.0, -2.0, 1.0]  => "120.0 40.0 0.10"
+  180.0, 0.0, 0.0, [-2.0, -5.0, 1.0] => "140.0 30.0 0.20"
+  0.0, -90.0, 0.0, [2.0, 1.0, -10.0] => "120.0 40.0 0.10"
+  90.0, 90.0, 0.0, [1.0, -2.0, 10.0] => "120.0 60.0 0.10"
+  0.0, 0.0, 90.0, [2.0, 10.0, 1.0]   => "90.0 30.0 0.10"
+}
