@@ -1,0 +1,117 @@
+import ./camera { Pose }
+import ./model
+import ./picture { Picture }
+
+// A wall that fills the map. It's 8 wide and 2 tall, stands at y = 0, and faces -y.
+const wall = """
+  v -4 0 -1
+  v 4 0 -1
+  v 4 0 1
+  v -4 0 1
+  vt 0 0
+  vt 1 0
+  vt 1 1
+  vt 0 1
+  f 1/1 2/2 3/3 4/4
+
+  """
+
+const gray = Color { red: 9, green: 9, blue: 9 }
+
+fn pose(x: F64, y: F64, yaw: F64 = 0.0, focal: F64 = 50.0) -> Pose {
+  Pose { photo: "", x, y, z: 0.0, yaw, pitch: 0.0, roll: 0.0, focal }
+}
+
+fn plain_photo() -> Picture {
+  Picture { width: 100, height: 40, pixels: List.filled(4000, gray) }
+}
+
+fn survey(
+  obj: Str,
+  poses: [Pose],
+  photo: Picture = plain_photo(),
+  max_angle: view.MaxAngle = 85,
+) -> Coverage {
+  blade = model.parse(obj)
+  var coverage = Coverage(Layout(blade, 8, 2))
+  for index, each_pose in poses {
+    coverage.add(u32(index), View(blade, each_pose, photo, max_angle))
+  }
+
+  coverage
+}
+
+// Shows the top row, with the number of the photo that each spot came from.
+fn Coverage.top_row(self) -> Text {
+  @spots[..8]
+    .map(spot => match spot {
+      :outside => " "
+      :unseen => "."
+      :seen(sighting) => "{sighting.photo}"
+    })
+    .join("")
+}
+
+test "a photo covers what's in its frame" {
+  expect survey(wall, []).top_row() == "........"
+  expect survey(wall, [pose(0.0, -5.0)]).top_row() == "00000000"
+  expect survey(wall, [pose(-3.0, -2.0)]).top_row() == "000....."
+  expect survey(wall, [pose(-3.0, -2.0)]).tally() == Tally { mapped: 16, seen: 6, unseen: 10 }
+}
+
+test "a spot has the color of the pixel that it lands in" {
+  pixels = List.filled_by(4000, i => Color { red: u8(i % 100), green: u8(i / 100), blue: 0 })
+  spots = survey(wall, [pose(0.0, -6.0)], Picture { width: 100, height: 40, pixels }).spots
+  expect spots[0] is :seen(first) and first.color == Color { red: 20, green: 15, blue: 0 }
+  expect spots[15] is :seen(last) and last.color == Color { red: 79, green: 24, blue: 0 }
+}
+
+test "a camera sees nothing from behind the wall, or with its back to it" {
+  expect survey(wall, [pose(0.0, 5.0, 180.0), pose(0.0, -5.0, 180.0), pose(0.0, 5.0)]).top_row()
+    == "........"
+}
+
+test "a panel hides what's behind it, whichever way it faces" {
+  panel = "v 0 -1 -9\nv 0 -1 9\nv 1.6 -1 9\nv 1.6 -1 -9\nf {each("5 6 7 8", "8 7 6 5")}"
+  expect survey(wall + panel, [pose(0.0, -5.0)]).top_row() == "0000..00"
+  expect survey(wall + panel, [pose(0.0, -5.0), pose(-9.0, -5.0, 60.0)]).top_row() == "00001100"
+}
+
+test "a wire that's far thinner than a pixel hides the spot behind it" {
+  wire = "v 0.249 -2.5 -9\nv 0.251 -2.5 -9\nv 0.25 -2.5 9\nf 5 6 7"
+  expect survey(wall + wire, [pose(0.0, -5.0)]).top_row() == "0000.000"
+}
+
+test "a panel that reaches behind the camera still hides the wall" {
+  panel = "v 0.2 -99 0\nv 0.2 -0.1 99\nv 0.2 -0.1 -99\nf 5 6 7"
+  expect survey(wall + panel, [pose(0.0, -5.0)]).top_row() == "0000...."
+}
+
+test "the nearer photo wins, in either order" {
+  expect survey(wall, [pose(0.0, -5.0), pose(-3.0, -2.0)]).top_row() == "11100000"
+  expect survey(wall, [pose(-3.0, -2.0), pose(0.0, -5.0)]).top_row() == "00011111"
+}
+
+test "a long lens beats a nearer camera" {
+  expect survey(wall, [pose(0.0, -5.0), pose(0.0, -50.0, focal: 550.0)]).top_row() == "11111111"
+}
+
+test "a head-on view beats a nearer one from the side" {
+  expect survey(wall, [pose(-7.5, -1.0, 80.0)]).top_row() == "00000000"
+  expect survey(wall, [pose(-7.5, -1.0, 80.0), pose(0.0, -12.0)]).top_row() == "00111111"
+}
+
+test "of two equal photos, the first is kept" {
+  expect survey(wall, [pose(0.0, -5.0), pose(0.0, -5.0)]).top_row() == "00000000"
+}
+
+test "a view that's too oblique doesn't count" {
+  expect survey(wall, [pose(0.0, -5.0)], max_angle: 20).top_row() == "..0000.."
+  expect survey(wall, [pose(-9.0, -0.5, 85.0)]).top_row() == "0......."
+}
+
+test "a transparent part of a photo shows nothing" {
+  pixels = List.filled_by(4000, i => Color { ..gray, alpha: if i % 100 < 50 { 254 } else { 255 } })
+  expect survey(wall, [pose(0.0, -5.0)], Picture { width: 100, height: 40, pixels }).top_row()
+    == "....0000"
+}

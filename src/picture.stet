@@ -1,0 +1,19 @@
+// A picture in memory, whether it's a photo or the stitched map.
+
+pub data Color { red: u8, green: u8, blue: u8, alpha: u8 = 255 }
+
+// The pixels go row by row, from the top left.
+pub data Picture { width: Size, height: Size, pixels: List<Color> }
+  where width > 0, height > 0, pixels.size == width * height
+
+// Why a file can't be read as a picture.
+pub type Error = damaged(Text) | unsupported(Text)
+
+Error is Shown {
+  fn text(self) -> Text {
+    match self {
+      :damaged(reason) => "the photo is damaged: {reason}"
+      :unsupported(kind) => "{kind} can't be read"
+    }
+  }
+}

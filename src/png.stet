@@ -1,0 +1,169 @@
+// Reads and writes PNG files.
+import crc
+import cursor
+import gzip
+import ./picture { Color, Error, Picture }
+
+pub const signature: [u8; 8] = [0x89, 'P', 'N', 'G', '\r', '\n', 0x1a, '\n']
+
+const max_chunk_size = 1 << 20
+
+// Each row is stored as its differences from one of these predictions.
+type Filter = plain | left | above | average | paeth
+
+// Writes 8 bits each of red, green, blue and alpha.
+pub fn encode(image: Picture) -> List<u8> {
+  row_size = 1 + 4 * image.width
+  var rows = List.filled(image.height * row_size, u8(0))
+  rows.parallel_chunks(row_size, (start, edit row) => {
+    row[0] = u8(Int(Filter.left))
+    var left = Color { red: 0, green: 0, blue: 0, alpha: 0 }
+    for x, color in image.pixels.chunk(start / row_size, image.width) {
+      row[4 * x + 1] = color.red -% left.red
+      row[4 * x + 2] = color.green -% left.green
+      row[4 * x + 3] = color.blue -% left.blue
+      row[4 * x + 4] = color.alpha -% left.alpha
+      left = color
+    }
+  })
+
+  var header = List<u8>()
+  header.put_be32(u32(image.width))
+  header.put_be32(u32(image.height))
+  header.extend([8, 6, 0, 0, 0])
+
+  var file = signature.list()
+  put_chunk(edit file, "IHDR", header)
+  compressed = gzip.compress(rows, :zlib, :fast)
+  for piece in compressed.chunks(max_chunk_size) { put_chunk(edit file, "IDAT", piece) }
+  put_chunk(edit file, "IEND", [])
+  file
+}
+
+fn put_chunk(edit file: List<u8>, kind: [u8], contents: [u8]) {
+  file.put_be32(u32(contents.size))
+  file.extend(kind)
+  file.extend(contents)
+  file.put_be32(crc.crc32(crc.crc32(0, kind), contents))
+}
+
+type Side = Int where 1 <= it < 1 << 31
+
+// The channels are gray, gray and alpha, RGB or RGBA.
+data Header { width: Side, height: Side, channels: Int, sample_size: Int }
+  where 1 <= channels <= 4, 1 <= sample_size <= 2
+
+// Reads gray or color, with or without alpha, at 8 or 16 bits a sample.
+pub fn decode(file: [u8]) -> Picture fails Error {
+  (header, compressed) = read_chunks(file) catch cursor.Error(_) {
+    fail Error.damaged("it's cut short")
+  }
+
+  pixel_size = header.channels * header.sample_size
+  row_size = 1 + header.width * pixel_size
+
+  // Memory grows with what's decompressed, so a false header can't take any.
+  wrong_size = Error.damaged("its pixels don't match its size")
+  size = Size.of(row_size.checked_mul(header.height) else fail wrong_size) else fail wrong_size
+  var rows = gzip.decompress(compressed, size, :zlib) catch e { fail Error.damaged("{e}") }
+  if rows.size != size { fail wrong_size }
+
+  var pixels = List<Color>(), above = List.filled(row_size - 1, u8(0))
+  pixels.reserve(header.width * header.height)
+  for start in 0..size by row_size {
+    filter = Filter.all.get(rows[start]) else fail Error.damaged("a row has an unknown filter")
+    edit row = rows[start + 1..start + row_size]
+    unfilter(edit row, above, filter, pixel_size)
+    above.copy_from(row)
+    for at in 0..row.size by pixel_size { pixels.push(color_of(row[at..], header)) }
+  }
+
+  Picture { width: header.width, height: header.height, pixels }
+}
+
+// Returns the header, and the compressed rows.
+fn read_chunks(file: [u8]) -> (Header, List<u8>) {
+  var input = cursor.new(file)
+  if input.bytes(signature.size) != signature { fail Error.damaged("it isn't a PNG") }
+
+  var header: Header? = none, compressed = List<u8>()
+  loop {
+    size = input.be32()
+    chunk = input.bytes(4 + Int(size))
+    if input.be32() != crc.crc32(0, chunk) { fail Error.damaged("a checksum is wrong") }
+    (kind, contents) = (chunk[..4], chunk[4..])
+    if kind == "IHDR" { header = read_header(contents) }
+    if kind == "IDAT" { compressed.extend(contents) }
+    if kind == "tRNS" { fail Error.unsupported("a PNG with a transparent key color") }
+    if kind == "IEND" {
+      return (header else fail Error.damaged("it has no header"), compressed)
+    }
+  }
+}
+
+fn read_header(contents: [u8]) -> Header {
+  invalid = Error.damaged("its header is invalid")
+  [_, _, _, _, _, _, _, _, bits, color_type, 0, 0, interlacing] = contents else fail invalid
+  channels = match color_type {
+    0 => 1
+    4 => 2
+    2 => 3
+    6 => 4
+    3 => fail Error.unsupported("a PNG with a palette")
+    else => fail invalid
+  }
+
+  if bits != 8 and bits != 16 { fail Error.unsupported("a PNG with {bits} bits a sample") }
+  if interlacing != 0 { fail Error.unsupported("an interlaced PNG") }
+  Header {
+    width: Side.of(contents.load_be32(0)) else fail invalid,
+    height: Side.of(contents.load_be32(4)) else fail invalid,
+    channels,
+    sample_size: bits / 8,
+  }
+}
+
+fn unfilter(edit row: [u8], above: [u8], filter: Filter, pixel_size: Int) {
+  require above.size == row.size, 1 <= pixel_size <= row.size
+
+  match filter {
+    :plain => {}
+    :left => add_predictions(edit row, above, pixel_size, (left, _, _) => left)
+    :above => add_predictions(edit row, above, pixel_size, (_, up, _) => up)
+    :average =>
+      add_predictions(edit row, above, pixel_size, (left, up, _) => u8((Int(left) + up) / 2))
+    :paeth => add_predictions(edit row, above, pixel_size, paeth)
+  }
+}
+
+// `predict` gets the bytes to the left, above, and above and to the left.
+inline fn add_predictions(edit row: [u8], above: [u8], step: Int, predict: fn(u8, u8, u8) -> u8) {
+  for i in 0..step { row[i] = row[i] +% predict(0, above[i], 0) }
+  for i in step..row.size {
+    row[i] = row[i] +% predict(row[i - step], above[i], above[i - step])
+  }
+}
+
+fn paeth(left: u8, up: u8, corner: u8) -> u8 {
+  estimate = Int(left) + up - corner
+  (to_left, to_up, to_corner) =
+    ((estimate - left).abs(), (estimate - up).abs(), (estimate - corner).abs())
+  if to_left <= to_up and to_left <= to_corner {
+    left
+  } else if to_up <= to_corner {
+    up
+  } else {
+    corner
+  }
+}
+
+// Of a 16-bit sample, this keeps the high byte.
+inline fn color_of(samples: [u8], header: Header) -> Color {
+  step = header.sample_size
+  alpha = if header.channels % 2 == 0 { samples[(header.channels - 1) * step] } else { 255 }
+  if header.channels <= 2 {
+    Color { red: samples[0], green: samples[0], blue: samples[0], alpha }
+  } else {
+    Color { red: samples[0], green: samples[step], blue: samples[2 * step], alpha }
+  }
+}
