@@ -1,28 +1,121 @@
-// blademap MODEL
+// blademap MODEL CAMERAS PHOTOS --out MAP
+//
+// The only module that uses files. It reads the survey, a photo at a time, and saves the map.
 import cli
 import io
 import system
-import ./model
+import ./camera { Pose }
+import ./coverage { Coverage }
+import ./layout { Layout }
+import ./model { Model }
+import ./picture { Picture }
+import ./png
+import ./raster { Side }
+import ./report
+import ./stitch
+import ./view { MaxAngle, View }
 
-// Maps which parts of a turbine blade the inspection photos saw.
-data Options { model: cli.File }
+// Stitches inspection photos into a flat map of a blade, and marks what they missed.
+//
+// Exits with 0 if every spot was seen, 1 if some weren't, 2 if the input is wrong, and 3 if the
+// results can't be written.
+data Options {
+  model: cli.File,  // an OBJ file, with the flattened layout as its texture coordinates
+  cameras: cli.File,  // a CSV file with the columns photo, x, y, z, yaw, pitch, roll and focal
+  photos: cli.File,  // the folder that has the photos
+  out: cli.File,  // where to save the map, as a PNG
+  width: Side = 4096,  // the map's width in pixels
+  height: Side = 4096,  // the map's height in pixels
+  max_angle: MaxAngle = view.widest_angle,  // how far from head-on a view may be
+}
 
-Options is cli.Cli { model as "MODEL" }
+Options is cli.Cli {
+  model as "MODEL"
+  cameras as "CAMERAS"
+  photos as "PHOTOS"
+  out as "-o --out MAP"
+  max_angle as "--max-angle DEGREES"
+}
 
-// Holds the message for the user.
-data Failure { message: Text }
+// Each case holds the message for the user.
+type Failure = bad_input(Text) | write_failed(Text)
 
-fn read_model(file: cli.File) -> model.Model {
-  bytes = io.read(file.path()) catch e { fail Failure { message: e.unquoted() } }
-  model.parse(bytes) catch e { fail Failure { message: "{file.text()}: {e}" } }
+fn bad_file(file: cli.File, message: Str) -> Failure { :bad_input("{file.text()}: {message}") }
+
+fn read_model(file: cli.File) -> Model {
+  model.parse(io.read(file.path())) catch model.Error(e) { fail bad_file(file, "{e}") }
+}
+
+fn read_poses(file: cli.File) -> List<Pose> {
+  text = io.read_text(file.path())
+  camera.parse_poses(text) catch e { fail bad_file(file, "{e}") }
+}
+
+fn photo_path(options: Options, pose: Pose) -> Path {
+  options.photos.path().inside(pose.photo)
+    else fail bad_file(options.cameras, "\"{pose.photo}\" isn't a name inside the photo folder")
+}
+
+fn read_photo(options: Options, pose: Pose) -> Picture {
+  file = io.read(photo_path(options, pose))
+  png.decode(file) catch e { fail Failure.bad_input("{pose.photo}: {e}") }
+}
+
+// This is done first, so that nobody waits for hundreds of photos to hear that the last is missing.
+fn check_files(options: Options, poses: [Pose]) {
+  var inputs: List<Path> = [options.model.path(), options.cameras.path()]
+  for pose in poses { inputs.push(photo_path(options, pose)) }
+  for input in inputs {
+    if not io.exists(input) { fail io.error(input, :missing) }
+    if io.is_same_file(input, options.out.path()) {
+      fail bad_file(options.out, "the map would overwrite this input")
+    }
+  }
+}
+
+fn survey(options: Options) -> Coverage {
+  poses = read_poses(options.cameras)
+  check_files(options, poses)
+  blade = read_model(options.model)
+  flat = Layout(blade, options.width, options.height) catch e {
+    fail bad_file(options.model, "{e}")
+  }
+
+  if flat.mapped_pixels() == 0 {
+    fail bad_file(options.model, "its layout covers no pixel of the map")
+  }
+
+  var map = Coverage(flat)
+  for index, pose in poses {
+    // The photo and its depth buffer are freed before the next one is read.
+    map.add(u32(index), View(blade, pose, read_photo(options, pose), options.max_angle))
+  }
+
+  map
+}
+
+// Returns whether every spot was seen.
+fn run(options: Options) -> Bool {
+  map = survey(options) catch io.Error(e) { fail Failure.bad_input(e.unquoted()) }
+  tally = map.tally()
+  {
+    io.save(options.out.path(), png.encode(stitch.picture_of(map)))
+    io.write_stdout(report.text(map, tally))
+  } catch e {
+    fail Failure.write_failed(e.unquoted())
+  }
+
+  tally.unseen == 0
 }
 
 fn main() -> u8 {
   options = cli.read<Options>("blademap") catch e { return cli.report(e) }
-  blade = read_model(options.model) catch failure {
-    return io.report(2, "blademap: {system.unquoted_line(failure.message)}")
+  is_covered = run(options) catch failure {
+    return match failure {
+      :bad_input(message) => io.report(2, "blademap: {system.unquoted_line(message)}")
+      :write_failed(message) => io.report(3, "blademap: {system.unquoted_line(message)}")
+    }
   }
 
-  Console.print("{blade.triangles.size} triangles")
-  0
+  if is_covered { 0 } else { 1 }
 }

@@ -1,12 +1,159 @@
 // These tests run the real main on a simulated machine.
-import server/scenarios { CommandResult, run_command, write_file }
+import server/scenarios {
+  CommandResult, check_all_or_nothing, read_file_bytes, run_command, write_file,
+}
+import ./picture { Color }
 
-test "it reads a model, and says where one is wrong" with scenarios {
+// A wall that's 4 wide and faces -y. It takes the top row of a map of 4 by 2.
+const wall = """
+  v -2 0 -0.5
+  v 2 0 -0.5
+  v 2 0 0.5
+  v -2 0 0.5
+  vt 0 0.5
+  vt 1 0.5
+  vt 1 1
+  vt 0 1
+  f 1/1 2/2 3/3 4/4
+
+  """
+
+const header = "photo,x,y,z,yaw,pitch,roll,focal\n"
+const left_camera = "left.png,-1,-1,0,0,0,0,4\n"
+const right_camera = "day 2/right.png,1,-1,0,0,0,0,4\n"
+const command = "blade.obj cameras.csv photos -o map.png --width 4 --height 2"
+
+const blue = Color { red: 0, green: 0, blue: 200 }
+const magenta = Color { red: 255, green: 0, blue: 255 }
+const clear = Color { red: 0, green: 0, blue: 0, alpha: 0 }
+
+fn photo_in(color: Color) -> List<u8> {
+  png.encode(Picture { width: 8, height: 8, pixels: List.filled(64, color) })
+}
+
+fn with_survey(cameras: Str, scene: fn()) {
   scenarios.run(main, autostart: false, () => {
-    write_file("blade.obj", "v 0 0 0\nv 1 0 0\nv 0 1 0\nf 1 2 3\nf 3 2 1\n")
-    expect run_command("blade.obj") == CommandResult { stdout: "2 triangles\n" }
+    write_file("blade.obj", wall)
+    write_file("cameras.csv", header + cameras)
+    write_file("photos/left.png", photo_in(blue))
+    write_file("photos/day 2/right.png", photo_in(magenta))
+    scene()
+  })
+}
 
-    write_file("blade.obj", "f 1 2\n")
-    expect run_command("blade.obj").stderr.starts_with("blademap: blade.obj: line 1: ")
+fn saved_map() -> List<Color> {
+  png.decode(read_file_bytes("map.png") else panic("no map was saved")).pixels
+}
+
+fn refusal(message: Str) -> CommandResult {
+  CommandResult { exit_code: 2, stderr: "blademap: {message}\n" }
+}
+
+test "a full survey exits with 0, and a photo's own magenta isn't the mark" with scenarios {
+  with_survey(left_camera + right_camera, () => {
+    stdout = """
+      Every spot was seen.
+      mapped: 4 pixels
+      seen:   4 pixels (100.00%)
+      unseen: 0 pixels (0.00%)
+
+      """
+    expect run_command(command) == CommandResult { stdout }
+    almost = Color { ..magenta, red: 254 }
+    expect saved_map() == [blue, blue, almost, almost, clear, clear, clear, clear]
+  })
+}
+
+test "a survey with a gap marks it, and exits with 1" with scenarios {
+  with_survey(left_camera, () => {
+    stdout = """
+      Some spots were missed.
+      mapped: 4 pixels
+      seen:   2 pixels (50.00%)
+      unseen: 2 pixels (50.00%)
+
+      """
+    expect run_command(command) == CommandResult { exit_code: 1, stdout }
+    expect saved_map() == [blue, blue, magenta, magenta, clear, clear, clear, clear]
+  })
+}
+
+test "with no photos, or only oblique ones, nothing is seen" with scenarios {
+  with_survey(each("", left_camera), () => {
+    result = run_command("{command} --max-angle 20")
+    expect result.exit_code == 1 and result.stdout.contains("unseen: 4 pixels (100.00%)")
+  })
+}
+
+test "the report counts the triangles that weren't checked" with scenarios {
+  with_survey(left_camera + right_camera, () => {
+    write_file("blade.obj", "{wall}v 0 9 0\nf 1 2 5")
+    expect run_command(command).stdout.contains("not checked: 1 triangle with no area")
+  })
+}
+
+test "bad input is refused by name, and no map is saved" with scenarios {
+  (file, contents, message) = each(
+    (
+      "blade.obj",
+      "v 1",
+      "blade.obj: line 1: a vertex needs three numbers, each from -1e12 to 1e12",
+    ),
+    ("blade.obj", "", "blade.obj: its layout covers no pixel of the map"),
+    (
+      "blade.obj",
+      "{wall}f 1/1 2/2 3/3",
+      "blade.obj: the faces on lines 9 and 10 overlap in the layout",
+    ),
+    (
+      "cameras.csv",
+      header + left_camera + left_camera,
+      "cameras.csv: line 3: this photo is listed twice",
+    ),
+    ("cameras.csv", "{header}lost.png,0,0,0,0,0,0,4", "photos/lost.png: no such file or folder"),
+    (
+      "cameras.csv",
+      "{header}../blade.obj,0,0,0,0,0,0,4",
+      `cameras.csv: "../blade.obj" isn't a name inside the photo folder`,
+    ),
+    ("photos/left.png", "", "left.png: the photo is damaged: it's cut short"),
+  )
+
+  with_survey(left_camera, () => {
+    write_file(file, contents)
+    expect run_command(command) == refusal(message)
+    expect read_file_bytes("map.png") is none
+  })
+}
+
+test "the map never overwrites an input" with scenarios {
+  input = each("blade.obj", "./cameras.csv", "photos/../photos/left.png")
+  with_survey(left_camera, () => {
+    expect run_command("blade.obj cameras.csv photos -o {input}")
+      == refusal("{input}: the map would overwrite this input")
+  })
+}
+
+test "options out of range are refused" with scenarios {
+  option = each("--width 0", "--height 65537", "--max-angle 86")
+  with_survey(left_camera, () => {
+    result = run_command("blade.obj cameras.csv photos -o map.png {option}")
+    expect result.exit_code == 2 and result.stderr.contains(option.cut(' ').0)
+  })
+}
+
+test "a map that can't be saved exits with 3, and gives no verdict" with scenarios {
+  with_survey(left_camera, () => {
+    expect run_command(command.replace("map.png", "nowhere/map.png")) == CommandResult {
+      exit_code: 3,
+      stderr: "blademap: nowhere/map.png: no such file or folder\n",
+    }
+  })
+}
+
+test "whatever fails, the map is the old one or the new one" with scenarios {
+  with_survey(left_camera + right_camera, () => {
+    write_file("map.png", photo_in(blue))
+    check_all_or_nothing(command)
   })
 }
