@@ -73,6 +73,11 @@ pub fn Layout.facet(self, run: Run) -> Facet {
   @facets[run.triangle] else panic("a triangle that has pixels has a facet")
 }
 
+pub fn Layout.facet_at(self, x: Int, y: Int) -> Facet? {
+  run = try @rows[y].get(@rows[y].partition_point(each => each.end <= x))
+  if run.start <= x { @facet(run) } else { none }
+}
+
 // Returns how many triangles have no layout, or one with no area.
 pub fn Layout.unmapped_triangles(self) -> Int { @facets.count(facet => facet is none) }
 

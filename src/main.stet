@@ -27,6 +27,7 @@ data Options {
   width: Side = 4096,  // the map's width in pixels
   height: Side = 4096,  // the map's height in pixels
   max_angle: MaxAngle = view.widest_angle,  // how far from head-on a view may be
+  patches: Size = 20,  // how many of the largest unseen patches to list
 }
 
 Options is cli.Cli {
@@ -100,7 +101,7 @@ fn run(options: Options) -> Bool {
   tally = map.tally()
   {
     io.save(options.out.path(), png.encode(stitch.picture_of(map)))
-    io.write_stdout(report.text(map, tally))
+    io.write_stdout(report.text(map, tally, options.patches))
   } catch e {
     fail Failure.write_failed(e.unquoted())
   }

@@ -72,6 +72,9 @@ test "a survey with a gap marks it, and exits with 1" with scenarios {
       seen:   2 pixels (50.00%)
       unseen: 2 pixels (50.00%)
 
+      1 unseen patch, largest first:
+        2 pixels at (0.50, 0.00, 0.00), facing (0.00, -1.00, 0.00), in columns 2-3 and rows 0-0
+
       """
     expect run_command(command) == CommandResult { exit_code: 1, stdout }
     expect saved_map() == [blue, blue, magenta, magenta, clear, clear, clear, clear]
@@ -82,6 +85,17 @@ test "with no photos, or only oblique ones, nothing is seen" with scenarios {
   with_survey(each("", left_camera), () => {
     result = run_command("{command} --max-angle 20")
     expect result.exit_code == 1 and result.stdout.contains("unseen: 4 pixels (100.00%)")
+  })
+}
+
+test "patches that aren't listed are still counted" with scenarios {
+  with_survey("left.png,-0.5,-0.25,0,0,0,0,4", () => {
+    expect run_command("{command} --patches 1").stdout.ends_with("""
+      2 unseen patches, largest first:
+        2 pixels at (0.50, 0.00, 0.00), facing (0.00, -1.00, 0.00), in columns 2-3 and rows 0-0
+        and 1 more, with 1 pixel in all
+
+      """)
   })
 }
 

@@ -1,7 +1,9 @@
 // What the technician reads.
 import ./coverage { Coverage, Tally }
+import ./patches { Patch }
+import ./space { Vector }
 
-pub fn text(map: Coverage, tally: Tally) -> Text {
+pub fn text(map: Coverage, tally: Tally, max_listed: Size) -> Text {
   require tally.mapped > 0
 
   var report = if tally.unseen == 0 {
@@ -11,9 +13,9 @@ pub fn text(map: Coverage, tally: Tally) -> Text {
   }
 
   seen_share = seen_hundredths(tally.seen, tally.mapped)
-  report.add("mapped: {tally.mapped} pixels\n")
-  report.add("seen:   {tally.seen} pixels ({percent(seen_share)})\n")
-  report.add("unseen: {tally.unseen} pixels ({percent(10_000 - seen_share)})\n")
+  report.add("mapped: {pixels(tally.mapped)}\n")
+  report.add("seen:   {pixels(tally.seen)} ({percent(seen_share)})\n")
+  report.add("unseen: {pixels(tally.unseen)} ({percent(10_000 - seen_share)})\n")
 
   unmapped = map.layout.unmapped_triangles()
   if unmapped > 0 {
@@ -22,7 +24,32 @@ pub fn text(map: Coverage, tally: Tally) -> Text {
     )
   }
 
+  if tally.unseen > 0 { report.add("\n{patch_list(patches.find(map), max_listed)}") }
   report
+}
+
+fn patch_list(found: [Patch], max_listed: Size) -> Text {
+  var list = "{found.size.with_noun("unseen patch", "unseen patches")}, largest first:\n"
+  listed = found.first_items(max_listed)
+  for patch in listed {
+    list.add("  {pixels(patch.pixels)} at {triple(patch.position)}, facing {triple(patch.normal)},")
+    list.add(" in columns {patch.left}-{patch.right} and rows {patch.top}-{patch.bottom}\n")
+  }
+
+  rest = found[listed.size..]
+  if not rest.is_empty() {
+    list.add("  and {rest.size} more, with {pixels(rest.sum(patch => patch.pixels))} in all\n")
+  }
+
+  list
+}
+
+fn pixels(count: Int) -> Text { count.with_noun("pixel", "pixels") }
+
+// Adding 0 turns -0 into 0.
+fn triple(vector: Vector) -> Text {
+  parts = [vector.x, vector.y, vector.z].map(part => (part.round_to(2) + 0.0).to_fixed(2))
+  "({parts.join(", ")})"
 }
 
 // In hundredths of a percent. This rounds down, so that a small gap never reads as 100%.
