@@ -6,6 +6,7 @@ import io
 import system
 import ./camera { Pose }
 import ./coverage { Coverage }
+import ./jpeg/jpeg
 import ./layout { Layout }
 import ./model { Model }
 import ./picture { Picture }
@@ -59,7 +60,13 @@ fn photo_path(options: Options, pose: Pose) -> Path {
 
 fn read_photo(options: Options, pose: Pose) -> Picture {
   file = io.read(photo_path(options, pose))
-  png.decode(file) catch e { fail Failure.bad_input("{pose.photo}: {e}") }
+  decode_photo(file) catch e { fail Failure.bad_input("{pose.photo}: {e}") }
+}
+
+fn decode_photo(file: [u8]) -> Picture {
+  if file.starts_with(jpeg.signature) { return jpeg.decode(file) }
+  if file.starts_with(png.signature) { return png.decode(file) }
+  fail picture.Error.unsupported("a photo that's neither a JPEG nor a PNG")
 }
 
 // This is done first, so that nobody waits for hundreds of photos to hear that the last is missing.

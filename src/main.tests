@@ -130,13 +130,24 @@ test "bad input is refused by name, and no map is saved" with scenarios {
       "{header}../blade.obj,0,0,0,0,0,0,4",
       `cameras.csv: "../blade.obj" isn't a name inside the photo folder`,
     ),
-    ("photos/left.png", "", "left.png: the photo is damaged: it's cut short"),
+    (
+      "photos/left.png",
+      "GIF89a",
+      "left.png: a photo that's neither a JPEG nor a PNG can't be read",
+    ),
   )
 
   with_survey(left_camera, () => {
     write_file(file, contents)
     expect run_command(command) == refusal(message)
     expect read_file_bytes("map.png") is none
+  })
+}
+
+test "a photo that's cut short is refused" with scenarios {
+  with_survey(left_camera, () => {
+    write_file("photos/left.png", each(photo_in(blue)[..40].list(), jpeg.signature.list()))
+    expect run_command(command) == refusal("left.png: the photo is damaged: it's cut short")
   })
 }
 

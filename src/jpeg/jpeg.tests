@@ -1,0 +1,167 @@
+import arrays
+import cursor/bits
+import ../png
+
+// Go's image/jpeg wrote this JPEG, and decoded it to this PNG.
+const sample: [u8] = embed "../../test/data/checks.jpg"
+const sample_decoded: [u8] = embed "../../test/data/checks.png"
+
+fn difference(a: Color, b: Color) -> Int {
+  max((Int(a.red) - b.red).abs(), max((Int(a.green) - b.green).abs(), (Int(a.blue) - b.blue).abs()))
+}
+
+// Go's transform is in integers, so a sample may differ by 1. Blue adds 1.77 times a second sample.
+test "it agrees with another decoder" {
+  (found, expected) = (decode(sample), png.decode(sample_decoded))
+  expect found.width == 35 and found.height == 21
+  for i, color in found.pixels {
+    expect difference(color, expected.pixels[i]) <= 3 and color.alpha == 255
+  }
+}
+
+fn put_segment(edit file: List<u8>, marker: u8, contents: [u8]) {
+  file.extend([0xff, marker])
+  file.put_be16(u16(contents.size + 2))
+  file.extend(contents)
+}
+
+// The value of every sample in one of a channel's blocks.
+fn level_of(channel: Int, x: Int, y: Int) -> Int { (channel * 90 + x * 37 + y * 101) % 256 }
+
+// Writes a file whose blocks are each of one value. Its Huffman code for a number of n bits is n in
+// four bits, and its code for the end of a block is 0.
+fn flat_file(width: Int, height: Int, samplings: [(Int, Int)], interval: Int) -> List<u8> {
+  var file = signature.list(), frame: List<u8> = [8], scan: List<u8> = [u8(samplings.size)]
+  frame.extend(concat([u16(height).be_bytes(), u16(width).be_bytes(), [u8(samplings.size)]]))
+  for id, (across, down) in samplings {
+    frame.extend([u8(id), u8(16 * across + down), 2])
+    scan.extend([u8(id), 0x10])
+  }
+
+  put_segment(edit file, 0xdb, concat([[0x12], [u8(0), 8].repeat(64)]))
+  put_segment(edit file, 0xc4, concat([
+    [0x01, 0, 0, 0, 9],
+    [u8(0); 12],
+    [0, 1, 2, 3, 4, 5, 6, 7, 8],
+  ]))
+  put_segment(edit file, 0xc4, concat([[0x10, 1], [u8(0); 16]]))
+  put_segment(edit file, 0xdd, u16(interval).be_bytes())
+  put_segment(edit file, 0xc0, frame)
+  put_segment(edit file, 0xda, concat([scan, [0, 63, 0]]))
+
+  tiles_across = width.ceil_div(8 * samplings[0].0)
+  tiles = List.filled_by(
+    tiles_across * height.ceil_div(8 * samplings[0].1),
+    i => (i % tiles_across, i / tiles_across),
+  )
+  for index, group in tiles.chunks(if interval == 0 { tiles.size } else { interval }).list() {
+    if index > 0 { file.extend([0xff, 0xff, u8(0xd0 + (index - 1) % 8)]) }
+    for byte in coded_tiles(group, samplings) {
+      file.push(byte)
+      if byte == 0xff { file.push(0) }
+    }
+  }
+
+  file + [0xff, 0xd9]
+}
+
+fn coded_tiles(tiles: [(Int, Int)], samplings: [(Int, Int)]) -> List<u8> {
+  var writer = bits.Writer.new(), levels = [128; 3]
+  for (x, y) in tiles {
+    for channel, (across, down) in samplings {
+      for i in 0..across * down {
+        level = level_of(channel, x * across + i % across, y * down + i / across)
+        change = level - replace(edit levels[channel], level)
+        size = u64(change.abs()).bit_width()
+        writer.put(size, 4)
+        writer.put(if change < 0 { change - 1 } else { change }, size)
+        writer.put(0, 1)
+      }
+    }
+  }
+
+  writer.finish()
+}
+
+fn plain_color(luma: Int, blue: Int, red: Int) -> Color {
+  (y, b, r) = (F64(luma), F64(blue - 128), F64(red - 128))
+  [first, second, third] = arrays.map(
+    [y + 1.402 * r, y - 0.344136 * b - 0.714136 * r, y + 1.772 * b],
+    part => u8(part.round().to_int_clamped(0, 255)),
+  )
+  Color { red: first, green: second, blue: third }
+}
+
+// The tall size takes more than one batch of strips.
+test "every sampling, restart interval and ragged edge puts each block in its place" {
+  (across, down) = each((1, 1), (2, 1), (1, 2), (2, 2), (4, 1))
+  (width, height) = each((1, 1), (32, 16), (41, 19), (9, 270))
+  file = flat_file(width, height, [(across, down), (1, 1), (1, 1)], each(0, 1, 5))
+  expected = List.filled_by(width * height, i => {
+    (x, y) = (i % width / 8, i / width / 8)
+    plain_color(
+      level_of(0, x, y),
+      level_of(1, x / across, y / down),
+      level_of(2, x / across, y / down),
+    )
+  })
+
+  expect decode(file) == Picture { width, height, pixels: expected }
+}
+
+test "a gray picture is read" {
+  pixels = decode(flat_file(9, 1, [(1, 1)], 0)).pixels
+  expect pixels[7..]
+    == [Color { red: 0, green: 0, blue: 0 }, Color { red: 37, green: 37, blue: 37 }]
+}
+
+test "a file that's cut short anywhere is refused" {
+  for size in 0..sample.size { expect decode(sample[..size]) fails :damaged(_) }
+}
+
+test "a lost restart marker is noticed" {
+  file = flat_file(24, 8, [(1, 1)], 1)
+  expect decode(file.replace([0xff, 0xff, each(u8(0xd0), 0xd1)], [])) fails :damaged(
+    "a part is missing"
+  )
+}
+
+// Changes the bytes that are this far past the frame's marker.
+fn with_frame_bytes(offset: Int, bytes: [u8]) -> List<u8> {
+  var file = copy sample
+  at = (file.find_bytes([0xff, 0xc0]) else panic("it has a frame")) + offset
+  file[at..at + bytes.size].copy_from(bytes)
+  file
+}
+
+test "a huge size in a small file is refused" {
+  expect decode(with_frame_bytes(5, [0xff, 0xff, 0xff, 0xff])) fails :damaged("it's cut short")
+}
+
+test "other kinds of JPEG are refused by name" {
+  expect decode(with_frame_bytes(1, [0xc2])) fails :unsupported("a progressive JPEG")
+  expect decode(with_frame_bytes(4, [12])) fails :unsupported("a JPEG with 12 bits a sample")
+  expect decode(with_frame_bytes(9, [4])) fails :unsupported("a JPEG with 4 channels")
+  expect decode(with_frame_bytes(14, [0x31])) fails :unsupported(_)
+  expect decode(with_frame_bytes(10, "R\u{22}\u{0}G\u{11}\u{1}B")) fails :unsupported(
+    "a JPEG that's stored as RGB"
+  )
+}
+
+test "a changed byte gives a picture or an error, and never a panic" {
+  var file = copy sample
+  for at in 0..file.size {
+    for change in [u8(0x01), 0x10, 0xff] {
+      file[at] ^= change
+      is_refused = {
+        _ = decode(file)
+        false
+      } catch _ {
+        true
+      }
+
+      expect is_refused or at >= signature.size
+      file[at] ^= change
+    }
+  }
+}
