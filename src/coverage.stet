@@ -4,8 +4,7 @@ import ./picture { Color }
 import ./space { Vector }
 import ./view { View }
 
-// `photo` is a position in the camera list.
-pub data Sighting { photo: u32, detail: F32, color: Color }
+pub data Sighting { detail: F32, color: Color }
 
 // One pixel of the map. Those that are outside belong to no triangle.
 pub type Spot = outside | unseen | seen(Sighting)
@@ -28,14 +27,14 @@ pub fn Coverage.new(take layout: Layout) -> Coverage {
 }
 
 // Gives this photo each spot that it shows better than any earlier one did.
-pub fn Coverage.add(edit self, photo: u32, view: View) {
+pub fn Coverage.add(edit self, view: View) {
   layout = @layout
   @spots.parallel_chunks(layout.width, (start, edit row) => {
     y = start / layout.width
     for run in layout.rows[y] {
       if not view.frame.may_show[run.triangle] { continue }
       stride = Stride(layout.facet(run), run.start, y, view)
-      paint(edit row[run.start..run.end], stride, photo, view)
+      paint(edit row[run.start..run.end], stride, view)
     }
   })
 }
@@ -54,14 +53,14 @@ fn Stride.new(facet: Facet, x: Int, y: Int, view: View) -> Stride {
 
 fn Stride.spot(self, index: Int) -> Vector { @first + @step * F64(index) }
 
-fn paint(edit spots: [Spot], stride: Stride, photo: u32, view: View) {
+fn paint(edit spots: [Spot], stride: Stride, view: View) {
   for index, edit spot in spots {
     glimpse = view.glimpse(stride.spot(index), stride.normal) else continue
 
     // This comes first, as it saves two reads from far apart in memory.
     if spot is :seen(earlier) and not glimpse.detail > earlier.detail { continue }
     color = view.color_of(glimpse) else continue
-    spot = :seen(Sighting { photo, detail: glimpse.detail, color })
+    spot = :seen(Sighting { detail: glimpse.detail, color })
   }
 }
 

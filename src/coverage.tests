@@ -26,6 +26,7 @@ fn plain_photo() -> Picture {
   Picture { width: 100, height: 40, pixels: List.filled(4000, gray) }
 }
 
+// Each pose takes the same photo, but with its own number as the blue.
 fn survey(
   obj: Str,
   poses: [Pose],
@@ -35,7 +36,8 @@ fn survey(
   blade = model.parse(obj)
   var coverage = Coverage(Layout(blade, 8, 2))
   for index, each_pose in poses {
-    coverage.add(u32(index), View(blade, each_pose, photo, max_angle))
+    pixels = photo.pixels.map(color => Color { ..color, blue: u8(index) })
+    coverage.add(View(blade, each_pose, Picture { ..photo, pixels }, max_angle))
   }
 
   coverage
@@ -47,7 +49,7 @@ fn Coverage.top_row(self) -> Text {
     .map(spot => match spot {
       :outside => " "
       :unseen => "."
-      :seen(sighting) => "{sighting.photo}"
+      :seen(sighting) => "{sighting.color.blue}"
     })
     .join("")
 }

@@ -94,9 +94,9 @@ fn survey(options: Options) -> Coverage {
   }
 
   var map = Coverage(flat)
-  for index, pose in poses {
+  for pose in poses {
     // The photo and its depth buffer are freed before the next one is read.
-    map.add(u32(index), View(blade, pose, read_photo(options, pose), options.max_angle))
+    map.add(View(blade, pose, read_photo(options, pose), options.max_angle))
   }
 
   map

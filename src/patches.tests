@@ -32,7 +32,7 @@ fn map_with_gaps(is_unseen: [Bool]) -> Coverage {
 
   pose = Pose { photo: "", x: 3.0, y: -9.0, z: -3.0, yaw: 0.0, pitch: 0.0, roll: 0.0, focal: 9.0 }
   var map = Coverage(Layout(blade, side, side))
-  map.add(0, View(blade, pose, Picture { width: side, height: side, pixels }, 85))
+  map.add(View(blade, pose, Picture { width: side, height: side, pixels }, 85))
   map
 }
 

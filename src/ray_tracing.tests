@@ -15,7 +15,7 @@ import ./view { View }
 const photo_width = 240
 const photo_height = 160
 
-// Each pixel's color says where it is.
+// Each pixel's red and green say where it is. Its blue will be the number of its photo.
 const numbered: List<Color> = List.filled_by(photo_width * photo_height, i => {
   Color { red: u8(i % photo_width), green: u8(i / photo_width), blue: 0 }
 })
@@ -24,8 +24,9 @@ fn survey(obj: Str, poses: [Pose], width: Int, height: Int) -> Coverage {
   blade = model.parse(obj)
   var map = Coverage(Layout(blade, width, height))
   for index, pose in poses {
-    photo = Picture { width: photo_width, height: photo_height, pixels: numbered }
-    map.add(u32(index), View(blade, pose, photo, 85))
+    pixels = numbered.map(color => Color { ..color, blue: u8(index) })
+    photo = Picture { width: photo_width, height: photo_height, pixels }
+    map.add(View(blade, pose, photo, 85))
   }
 
   map
@@ -156,11 +157,11 @@ fn check_spot(spot: Spot, point: Vector, poses: [Pose], verdicts: [Verdict]) {
     return
   }
 
-  winner = verdicts[sighting.photo]
+  winner = verdicts[sighting.color.blue]
   expect not winner.is_surely_bad
   expect usable.all(verdict => verdict.detail <= winner.detail * 1.001)
 
-  at = in_photo(poses[sighting.photo], point)
+  at = in_photo(poses[sighting.color.blue], point)
   expect F64(sighting.color.red) == at.x.floor() and F64(sighting.color.green) == at.y.floor()
 }
 
