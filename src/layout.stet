@@ -65,10 +65,6 @@ pub fn Layout.new(blade: Model, width: Side, height: Side) -> Layout {
 
 pub fn Layout.height(self) -> Size { @rows.size }
 
-pub fn Layout.mapped_pixels(self) -> Int {
-  @rows.sum(runs => runs.sum(run => Int(run.end) - run.start))
-}
-
 pub fn Layout.facet(self, run: Run) -> Facet {
   @facets[run.triangle] else panic("a triangle that has pixels has a facet")
 }

@@ -89,11 +89,11 @@ fn survey(options: Options) -> Coverage {
     fail bad_file(options.model, "{e}")
   }
 
-  if flat.mapped_pixels() == 0 {
+  var map = Coverage(flat)
+  if map.mapped == 0 {
     fail bad_file(options.model, "its layout covers no pixel of the map")
   }
 
-  var map = Coverage(flat)
   for pose in poses {
     // The photo and its depth buffer are freed before the next one is read.
     map.add(View(blade, pose, read_photo(options, pose), options.max_angle))
@@ -102,9 +102,12 @@ fn survey(options: Options) -> Coverage {
   map
 }
 
-// Returns whether every spot was seen.
-fn run(options: Options) -> Bool {
-  map = survey(options) catch io.Error(e) { fail Failure.bad_input(e.unquoted()) }
+// Saves the map and prints the report. Returns the exit code.
+fn publish(options: Options, map: Coverage) -> u8 {
+  claim if succeeds {
+    (result == 0) == every spot in map.spots { spot is not :unseen }
+  }
+
   tally = map.tally()
   {
     io.save(options.out.path(), png.encode(stitch.picture_of(map)))
@@ -113,17 +116,23 @@ fn run(options: Options) -> Bool {
     fail Failure.write_failed(e.unquoted())
   }
 
-  tally.unseen == 0
+  if tally.unseen == 0 { 0 } else { 1 }
+}
+
+fn run(options: Options) -> u8 {
+  claim before io.save(_, _, _) { check_files returned _ }
+  claim never uses files except [files.read, io.save]
+
+  map = survey(options) catch io.Error(e) { fail Failure.bad_input(e.unquoted()) }
+  publish(options, map)
 }
 
 fn main() -> u8 {
   options = cli.read<Options>("blademap") catch e { return cli.report(e) }
-  is_covered = run(options) catch failure {
-    return match failure {
+  run(options) catch failure {
+    match failure {
       :bad_input(message) => io.report(2, "blademap: {system.unquoted_line(message)}")
       :write_failed(message) => io.report(3, "blademap: {system.unquoted_line(message)}")
     }
   }
-
-  if is_covered { 0 } else { 1 }
 }

@@ -7,6 +7,13 @@ const magenta = Color { red: 255, green: 0, blue: 255 }
 const transparent = Color { red: 0, green: 0, blue: 0, alpha: 0 }
 
 pub fn picture_of(map: Coverage) -> Picture {
+  // Every unseen spot is marked, and nothing else is.
+  claim result.pixels.size == map.spots.size
+  claim every i, spot in map.spots { (result.pixels[i] == magenta) == (spot is :unseen) }
+  claim every i, spot in map.spots {
+    if spot is :seen(sighting) and sighting.color != magenta { result.pixels[i] == sighting.color }
+  }
+
   pixels = parallel.map(map.spots, color_of)
   Picture { width: map.layout.width, height: map.layout.height(), pixels }
 }

@@ -17,6 +17,8 @@ pub type View {
   nearest: List<F32>,  // The depth buffer.
   least_cosine: F64,
 }
+  claim @frame.camera.width == @photo.width and @frame.camera.height == @photo.height
+  claim @nearest.size == @photo.pixels.size
 
 // A spot that faces the camera and is inside its frame, though something may be in the way.
 pub data Glimpse {
@@ -33,6 +35,13 @@ pub fn View.new(blade: Model, pose: Pose, take photo: Picture, max_angle: MaxAng
 
 // Takes a spot and its unit normal, both in the camera's space.
 pub inline fn View.glimpse(self, spot: Vector, normal: Vector) -> Glimpse? {
+  // The camera is at the origin, so it faces the spot's front just if this product is negative.
+  claim if result is some(glimpse) {
+    normal.dot(spot) < 0.0 and glimpse.pixel < @photo.pixels.size
+  }
+
+  claim never panics
+
   // This is how far the camera is in front of the spot's plane.
   height = -normal.dot(spot)
   if not height > 0.0 or not spot.z >= camera.min_depth { return none }
@@ -57,6 +66,10 @@ pub inline fn View.glimpse(self, spot: Vector, normal: Vector) -> Glimpse? {
 
 // Returns none if the view is obstructed, or if that part of the photo is masked out.
 pub inline fn View.color_of(self, glimpse: Glimpse) -> Color? {
+  claim if result is some(color) {
+    F64(@nearest[glimpse.pixel]) <= glimpse.clear_up_to and color == @photo.pixels[glimpse.pixel]
+  }
+
   if not F64(@nearest[glimpse.pixel]) <= glimpse.clear_up_to { return none }
   color = @photo.pixels[glimpse.pixel]
   if color.alpha == 255 { color } else { none }
