@@ -117,3 +117,36 @@ test "a transparent part of a photo shows nothing" {
   expect survey(wall, [pose(0.0, -5.0)], Picture { width: 100, height: 40, pixels }).top_row()
     == "....0000"
 }
+
+// Numbers at the ends of what the files allow.
+table Extreme | value: F64 {
+  lowest      | -1e12
+  minus_one   | -1.0
+  zero        | 0.0
+  tiny        | 1e-300
+  at_the_lens | 1e-6
+  one         | 1.0
+  highest     | 1e12
+}
+
+test "the counts add up for extreme and degenerate geometry" (
+  numbers: [Extreme; 11],
+  is_long_lens: Bool,
+) {
+  var obj: Text = wall
+  for corner in numbers[..9].chunks(3) {
+    obj.add("v {corner[0].value} {corner[1].value} {corner[2].value}\n")
+  }
+
+  obj = obj.replace("f 1/1 2/2 3/3 4/4", "f 1/1 2/2 3/3") + "f 5/1 6/3 7/4"
+  camera =
+    pose(numbers[9].value, numbers[10].value, each(0.0, 45.0), if is_long_lens { 1e6 } else { 1.0 })
+  tally = survey(obj, [camera]).tally()
+  expect tally.mapped == 16 and tally.seen + tally.unseen == 16
+}
+
+test "a vast panel hides the wall" {
+  size = each("1e3", "1e6", "1e9", "1e12")
+  panel = "v -{size} -1 -{size}\nv {size} -1 -{size}\nv 0 -1 {size}\nf 5 6 7"
+  expect survey(wall + panel, [pose(0.0, -5.0, each(0.0, 3.0))]).top_row() == "........"
+}

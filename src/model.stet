@@ -1,4 +1,8 @@
 // The blade's triangles and their flattened layout, read from a Wavefront OBJ file.
+
+// No file, however damaged, can crash the reader.
+must not panic
+
 import ./space { Vector }
 
 // A place in the flattened layout. u runs from left to right, and v from bottom to top.
