@@ -1,5 +1,27 @@
 #!/bin/sh
-# Tests the built program, $PROGRAM. It runs in an empty folder.
+# Runs the built program, $PROGRAM, on the example survey. It starts in an empty folder.
 set -e
+example="$(dirname "$0")/../example"
+
+# Saves the map and the report under a name, and checks that the exit code says there are gaps.
+survey() {
+  code=0
+  "$PROGRAM" "$example/blade.obj" "$2" "$example/photos" -o "$1.png" --width 1500 --height 500 \
+    > "$1.txt" || code=$?
+  [ "$code" = 1 ] || { echo "$1: expected exit code 1, but got $code"; exit 1; }
+}
+
+survey all "$example/cameras.csv"
+diff "$example/report.txt" all.txt
+
+# The order of the photos doesn't change what was seen.
+{ head -n 1 "$example/cameras.csv"; tail -n +2 "$example/cameras.csv" | sort -r; } > reordered.csv
+survey reordered reordered.csv
+diff all.txt reordered.txt
+
+# One core makes the same map as several.
+export STET_CORES=1
+survey one_core "$example/cameras.csv"
+cmp all.png one_core.png
 
 "$PROGRAM" --help | grep -q usage
