@@ -6,7 +6,10 @@ The spec is a short brief, so these were decided without the owner.
 - **Are the photos free of lens distortion?** They're taken to be, with the optical axis through
   the middle of the picture. Raw wide-angle photos have to be undistorted first.
 - **How poor may a view be and still count?** The spec gives no least detail, so even a distant
-  photo counts as having seen a spot.
+  photo counts as having seen a spot. A view over 85° from head-on doesn't, because a depth buffer
+  can't tell there whether something is in the way.
+- **Should a face with no layout fail the survey?** It doesn't, so that a tower or a hub can be in
+  the model. A blade's face that lost its layout shows only in the report's "not checked" line.
 
 ## Rules that must always hold
 1. A spot never takes its color from a camera that faces its back.
@@ -15,4 +18,24 @@ The spec is a short brief, so these were decided without the owner.
 4. The seen and unseen pixels add up exactly to the mapped surface.
 5. Every unseen spot is marked, and I'm never told that the blade is covered while one is left.
 6. Only one photo is in memory at a time.
-7. A run never overwrites my model, my camera list or a photo.
+7. A run never overwrites my model, my camera list or a photo that it lists.
+
+## Other rules
+- A spot is the center of a map pixel, so a gap that's smaller than a pixel can be missed.
+- A spot takes the color of the one photo pixel that it lands in, with no blending.
+- Of two equally detailed photos, the one that's listed first wins.
+- A spot that shares its photo pixel with something nearer counts as obstructed. This can leave a
+  few unseen pixels along a sharp crease that was only shot from the side.
+- A photo's pixel that isn't fully opaque shows nothing, so a PNG can mask out a rope or a border.
+- A photo's EXIF orientation is ignored. Its pose describes the pixels as they're stored.
+- A missing, damaged or twice-listed photo stops the run, and no map is saved.
+- JPEGs that are progressive, 12-bit, CMYK, RGB or in several scans are refused by name. So are PNGs
+  that are interlaced, or have a palette, a key color or under 8 bits a sample.
+- A photo's name may have folders in it, but can't lead out of the photo folder.
+- Pixels outside the layout are transparent. A photo's own pure magenta is saved as (254, 0, 255).
+- Unseen pixels that touch at a corner are one patch. A patch that crosses a seam of the layout is
+  listed once for each side.
+- A face with more than three corners is cut into a fan, so it has to be convex.
+- Faces may overlap in the layout by 1/16 of a pixel, and the earlier one keeps the pixel.
+- A layout that covers no pixel is refused. A face with a layout but no area on the blade is unseen.
+- Coordinates are within ±1e12, angles within ±360°, and focal lengths from 1 to 1,000,000 pixels.
