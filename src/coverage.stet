@@ -56,8 +56,6 @@ fn paint_row(edit row: [Spot], layout: Layout, y: Int, view: View) {
   claim every i, spot in row { is_kept_or_improved((old row)[i], spot) }
 
   for run in layout.rows[y] {
-    invariant every i, spot in row { is_kept_or_improved((old row)[i], spot) }
-
     if not view.frame.may_show[run.triangle] { continue }
     paint(edit row[run.start..run.end], Stride(layout.facet(run), run.start, y, view), view)
   }
