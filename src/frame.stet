@@ -1,9 +1,9 @@
 // The part of the model that's inside a photo's frame.
-import arrays
 import parallel
 import ./camera { Camera, PhotoPoint }
 import ./model { Model }
 import ./space { Vector }
+import ./triple { each_corner }
 
 // A triangle as it falls in the photo.
 pub type Shape = [PhotoPoint; 3]
@@ -41,9 +41,9 @@ pub fn Frame.shapes(self, blade: Model) -> List<Shape> {
   var shapes = List<Shape>()
   for index, may_show in @may_show {
     if not may_show { continue }
-    corners = arrays.map(blade.triangles[index].corners, vertex => @vertices[vertex])
+    corners = each_corner(blade.triangles[index].corners, vertex => @vertices[vertex])
     if corners.all(corner => corner.beyond == 0) {
-      shapes.push(arrays.map(corners, corner => @camera.project(corner.point)))
+      shapes.push(each_corner(corners, corner => @camera.project(corner.point)))
       continue
     }
 

@@ -1,8 +1,8 @@
 // The flat map: which triangle each pixel belongs to, and where on the blade that pixel is.
-import arrays
 import ./model { Model, Triangle }
 import ./raster { Corner, Outline, Side }
 import ./space { Vector }
+import ./triple { each_corner }
 
 // The columns start..end of one row, which all belong to one triangle.
 pub data Run { triangle: u32, start: u32, end: u32 } where start < end
@@ -78,7 +78,7 @@ pub fn Layout.facet_at(self, x: Int, y: Int) -> Facet? {
 pub fn Layout.unmapped_triangles(self) -> Int { @facets.count(facet => facet is none) }
 
 fn map_corners(triangle: Triangle, width: Side, height: Side) -> [Corner; 3]? {
-  arrays.map(try triangle.flat, point => Corner(point.u, 1.0 - point.v, width, height))
+  each_corner(try triangle.flat, point => Corner(point.u, 1.0 - point.v, width, height))
 }
 
 // Fails unless the pixel that both triangles cover is on the very rim of one of them.
@@ -93,8 +93,8 @@ fn refuse_overlap(first: Triangle, second: Triangle, x: Int, y: Int, width: Side
 }
 
 fn facet_of(blade: Model, triangle: Triangle, corners: [Corner; 3]) -> Facet {
-  [a, b, c] = arrays.map(triangle.corners, vertex => blade.vertices[vertex])
-  [(ax, ay), (bx, by), (cx, cy)] = arrays.map(corners, corner => corner.in_pixels())
+  [a, b, c] = each_corner(triangle.corners, vertex => blade.vertices[vertex])
+  [(ax, ay), (bx, by), (cx, cy)] = each_corner(corners, corner => corner.in_pixels())
   area = raster.doubled_area(corners)
   Facet {
     anchor: a,

@@ -1,5 +1,4 @@
 // A JPEG's block of 8 by 8 samples, and the inverse cosine transform that recovers them.
-import arrays
 import math { pi }
 
 // Quantized coefficients, row by row, with the lowest frequencies first.
@@ -19,11 +18,18 @@ pub const zigzag: [Place; 64] = [
 ]
 
 // waves[frequency][position]
-const waves: [[F32; 8]; 8] = arrays.filled_by(frequency => wave(frequency))
+const waves = cosine_waves()
 
-fn wave(frequency: Int) -> [F32; 8] {
-  height = if frequency == 0 { F64(0.125).sqrt() } else { 0.5 }
-  arrays.filled_by(x => F32(height * (F64((2 * x + 1) * frequency) * pi / 16.0).cos()))
+fn cosine_waves() -> [[F32; 8]; 8] {
+  var table = [[F32(0); 8]; 8]
+  for frequency in 0..8 {
+    height = if frequency == 0 { F64(0.125).sqrt() } else { 0.5 }
+    for x in 0..8 {
+      table[frequency][x] = F32(height * (F64((2 * x + 1) * frequency) * pi / 16.0).cos())
+    }
+  }
+
+  table
 }
 
 // Writes the samples at the start of `out`, whose rows are `stride` apart. Both passes add up whole

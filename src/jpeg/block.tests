@@ -13,7 +13,8 @@ fn plain_sample(block: Block, scale: F64, x: Int, y: Int) -> F64 {
 }
 
 test "each sample is the standard's, rounded" (coefficients: [i8; 64], is_coarse: Bool) {
-  block: Block = arrays.map(coefficients, coefficient => i16(coefficient))
+  var block = [i16(0); 64]
+  for i, coefficient in coefficients { block[i] = coefficient }
   scale = if is_coarse { 3.0 } else { 0.5 }
   var out = [u8(0); 80]
   draw(block, [F32(scale); 64], edit out, 10)

@@ -1,5 +1,4 @@
 // Reads a JPEG's blocks from their Huffman codes.
-import hint
 import cursor/bits
 import ../picture { Error }
 import ./block { Block }
@@ -56,7 +55,6 @@ inline fn Table.find(self, word: u64) -> Symbol {
   symbol = @quick[word >> (64 - quick_bits)]
   if symbol.length != 0 { return symbol }
 
-  hint.cold_path()
   index = @long_codes.partition_point(code => code.end <= Int(word >> 48))
   @long_codes.get(index)?.symbol else fail Error.damaged("it has an invalid code")
 }

@@ -1,4 +1,3 @@
-import arrays
 import cursor/bits
 import ../png
 
@@ -85,12 +84,14 @@ fn coded_tiles(tiles: [(Int, Int)], samplings: [(Int, Int)]) -> List<u8> {
 
 fn plain_color(luma: Int, blue: Int, red: Int) -> Color {
   (y, b, r) = (F64(luma), F64(blue - 128), F64(red - 128))
-  [first, second, third] = arrays.map(
-    [y + 1.402 * r, y - 0.344136 * b - 0.714136 * r, y + 1.772 * b],
-    part => u8(part.round().to_int_clamped(0, 255)),
-  )
-  Color { red: first, green: second, blue: third }
+  Color {
+    red: rounded(y + 1.402 * r),
+    green: rounded(y - 0.344136 * b - 0.714136 * r),
+    blue: rounded(y + 1.772 * b),
+  }
 }
+
+fn rounded(level: F64) -> u8 { u8(level.round().to_int_clamped(0, 255)) }
 
 // The tall size takes more than one batch of strips.
 test "every sampling, restart interval and ragged edge puts each block in its place" {
