@@ -1,6 +1,6 @@
 // blademap MODEL CAMERAS PHOTOS --out MAP
 //
-// The only module that uses files. It reads the survey, a photo at a time, and saves the map.
+// Reads the survey, a photo at a time, and saves the map.
 import cli
 import io
 import system
@@ -8,12 +8,12 @@ import ./camera { Pose }
 import ./coverage { Coverage }
 import ./jpeg/jpeg
 import ./layout { Layout }
+import ./map_file
 import ./model { Model }
 import ./picture { Picture }
 import ./png
 import ./raster { Side }
 import ./report
-import ./stitch
 import ./view { MaxAngle, View }
 
 // Stitches inspection photos into a flat map of a blade, and marks what they missed.
@@ -110,7 +110,7 @@ fn publish(options: Options, map: Coverage) -> u8 {
 
   tally = map.tally()
   {
-    io.save(options.out.path(), png.encode(stitch.picture_of(map)))
+    map_file.save(options.out.path(), map)
     io.write_stdout(report.text(map, tally, options.patches))
   } catch e {
     fail Failure.write_failed(e.unquoted())
@@ -120,8 +120,8 @@ fn publish(options: Options, map: Coverage) -> u8 {
 }
 
 fn run(options: Options) -> u8 {
-  claim before io.save(_, _, _) { check_files returned _ }
-  claim never uses files except [files.read, io.save]
+  claim before map_file.save(_, _) { check_files returned _ }
+  claim never uses files except [files.read, map_file.save]
 
   map = survey(options) catch io.Error(e) { fail Failure.bad_input(e.unquoted()) }
   publish(options, map)

@@ -3,6 +3,7 @@ import server/scenarios {
   CommandResult, check_all_or_nothing, read_file_bytes, run_command, write_file,
 }
 import ./picture { Color }
+import ./pictures { png_file }
 
 // A wall that's 4 wide and faces -y. It takes the top row of a map of 4 by 2.
 const wall = """
@@ -28,7 +29,7 @@ const magenta = Color { red: 255, green: 0, blue: 255 }
 const clear = Color { red: 0, green: 0, blue: 0, alpha: 0 }
 
 fn photo_in(color: Color) -> List<u8> {
-  png.encode(Picture { width: 8, height: 8, pixels: List.filled(64, color) })
+  png_file(Picture { width: 8, height: 8, pixels: List.filled(64, color) })
 }
 
 fn with_survey(cameras: Str, scene: fn()) {

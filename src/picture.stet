@@ -2,6 +2,8 @@
 
 pub data Color { red: u8, green: u8, blue: u8, alpha: u8 = 255 }
 
+pub const transparent = Color { red: 0, green: 0, blue: 0, alpha: 0 }
+
 // The pixels go row by row, from the top left.
 pub data Picture { width: Size, height: Size, pixels: List<Color> }
   where width > 0, height > 0, pixels.size == width * height

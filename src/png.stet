@@ -2,42 +2,106 @@
 import crc
 import cursor
 import gzip
+import ./deflate { Checksum }
 import ./picture { Color, Error, Picture }
 
 pub const signature: [u8; 8] = [0x89, 'P', 'N', 'G', '\r', '\n', 0x1a, '\n']
 
-const max_chunk_size = 1 << 20
+// A core compresses about this many pixels at a time.
+const band_pixels = 1 << 18
 
 // Each row is stored as its differences from one of these predictions.
 type Filter = plain | left | above | average | paeth
 
-// Writes 8 bits each of red, green, blue and alpha.
-pub fn encode(image: Picture) -> List<u8> {
-  row_size = 1 + 4 * image.width
-  var rows = List.filled(image.height * row_size, u8(0))
-  rows.parallel_chunks(row_size, (start, edit row) => {
-    row[0] = u8(Int(Filter.left))
-    var left = Color { red: 0, green: 0, blue: 0, alpha: 0 }
-    for x, color in image.pixels.chunk(start / row_size, image.width) {
-      row[4 * x + 1] = color.red -% left.red
-      row[4 * x + 2] = color.green -% left.green
-      row[4 * x + 3] = color.blue -% left.blue
-      row[4 * x + 4] = color.alpha -% left.alpha
-      left = color
-    }
-  })
+// Writes 8 bits each of red, green, blue and alpha. A file is its opening, a chunk for each band of
+// rows, and its closing, so the picture needn't be whole in memory, and bands can be made side by
+// side.
+pub type Encoder { pub readonly width: Size, pub readonly height: Size, checksum: Checksum }
+  where width > 0, height > 0
 
-  var header = List<u8>()
-  header.put_be32(u32(image.width))
-  header.put_be32(u32(image.height))
-  header.extend([8, 6, 0, 0, 0])
+// Some rows as one chunk of the file, and the checksum of their filtered bytes.
+pub type Band { chunk: List<u8>, checksum: Checksum }
 
+pub fn Encoder.new(width: Size, height: Size) -> Encoder {
+  require width > 0, height > 0
+
+  Encoder { width, height, checksum: Checksum.of([]) }
+}
+
+pub fn Encoder.whole_file(self, draw: fn(Int, edit [Color])) -> List<u8> {
+  var file = @opening(), encoder = self
+  for index in 0..@band_count() { file.append(encoder.next_chunk(@band(index, draw))) }
+  file + encoder.closing()
+}
+
+fn Encoder.band_rows(self) -> Size { 16 * band_pixels.ceil_div(16 * @width) }
+
+pub fn Encoder.band_count(self) -> Size { @height.ceil_div(@band_rows()) }
+
+// `draw` gets the number of the band's first row, and paints the band over transparent pixels.
+pub fn Encoder.band(self, index: Int, draw: fn(Int, edit [Color])) -> Band {
+  top = index * @band_rows()
+  var pixels = List.filled(min(@band_rows(), @height - top) * @width, picture.transparent)
+  draw(top, edit pixels)
+  compress(pixels, @width)
+}
+
+// Takes the bands in order.
+pub fn Encoder.next_chunk(edit self, take band: Band) -> List<u8> {
+  @checksum.append(band.checksum)
+  band.chunk
+}
+
+pub fn Encoder.opening(self) -> List<u8> {
   var file = signature.list()
-  put_chunk(edit file, "IHDR", header)
-  compressed = gzip.compress(rows, :zlib, :fast)
-  for piece in compressed.chunks(max_chunk_size) { put_chunk(edit file, "IDAT", piece) }
+  put_chunk(edit file, "IHDR", concat([
+    u32(@width).be_bytes(),
+    u32(@height).be_bytes(),
+    [8, 6, 0, 0, 0],
+  ]))
+  put_chunk(edit file, "IDAT", deflate.start)
+  file
+}
+
+pub fn Encoder.closing(self) -> List<u8> {
+  var file = List<u8>()
+  put_chunk(edit file, "IDAT", deflate.finish(@checksum))
   put_chunk(edit file, "IEND", [])
   file
+}
+
+fn compress(pixels: [Color], width: Size) -> Band {
+  require width > 0
+
+  row_size = 1 + 4 * width
+  var rows = List.filled(pixels.size / width * row_size, u8(0))
+  for y in 0..pixels.size / width {
+    filter_row(pixels.chunk(y, width), edit rows.chunk(y, row_size))
+  }
+
+  var chunk = concat([[0, 0, 0, 0], "IDAT"])
+  deflate.add_piece(edit chunk, rows, row_size)
+  chunk.store_be32(0, u32(chunk.size - 8))
+  chunk.put_be32(crc.crc32(0, chunk[4..]))
+  Band { chunk, checksum: Checksum.of(rows) }
+}
+
+simd fn filter_row(pixels: [Color], edit out: [u8]) {
+  require pixels.size > 0, out.size == 1 + 4 * pixels.size
+
+  out[..5].copy_from([
+    u8(Int(Filter.left)),
+    pixels[0].red,
+    pixels[0].green,
+    pixels[0].blue,
+    pixels[0].alpha,
+  ])
+  for x in 1..pixels.size {
+    out[4 * x + 1] = pixels[x].red -% pixels[x - 1].red
+    out[4 * x + 2] = pixels[x].green -% pixels[x - 1].green
+    out[4 * x + 3] = pixels[x].blue -% pixels[x - 1].blue
+    out[4 * x + 4] = pixels[x].alpha -% pixels[x - 1].alpha
+  }
 }
 
 fn put_chunk(edit file: List<u8>, kind: [u8], contents: [u8]) {

@@ -1,8 +1,16 @@
+import ./pictures { png_file }
+
 type Small = Int where 1 <= it <= 5
 
 test "a picture reads back as it was written" (width: Small, height: Small, colors: [Color; 25]) {
   image = Picture { width, height, pixels: colors[..width * height].list() }
-  expect decode(encode(image)) == image
+  expect decode(png_file(image)) == image
+}
+
+test "a picture of several bands reads back" {
+  pixels = List.filled_by(300 * 2000, i => Color { red: u8(i % 251), green: u8(i / 9000), blue: 7 })
+  image = Picture { width: 300, height: 2000, pixels }
+  expect decode(png_file(image)) == image
 }
 
 // Builds a file from a header's numbers, and from rows that each begin with their filter.

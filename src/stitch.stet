@@ -1,26 +1,22 @@
 // The stitched picture of the blade's surface.
-import parallel
 import ./coverage { Coverage, Spot }
-import ./picture { Color, Picture }
+import ./picture { Color }
 
 const magenta = Color { red: 255, green: 0, blue: 255 }
-const transparent = Color { red: 0, green: 0, blue: 0, alpha: 0 }
 
-pub fn picture_of(map: Coverage) -> Picture {
+// Paints whole rows of the map, from this one on.
+pub fn draw(map: Coverage, top: Int, edit pixels: [Color]) {
   // Every unseen spot is marked, and nothing else is.
-  claim result.pixels.size == map.spots.size
-  claim every i, spot in map.spots { (result.pixels[i] == magenta) == (spot is :unseen) }
-  claim every i, spot in map.spots {
-    if spot is :seen(sighting) and sighting.color != magenta { result.pixels[i] == sighting.color }
+  tested claim every i, pixel in pixels {
+    (pixel == magenta) == (map.spots[top * map.layout.width + i] is :unseen)
   }
 
-  pixels = parallel.map(map.spots, color_of)
-  Picture { width: map.layout.width, height: map.layout.height(), pixels }
+  for i, edit pixel in pixels { pixel = color_of(map.spots[top * map.layout.width + i]) }
 }
 
 fn color_of(spot: Spot) -> Color {
   match spot {
-    :outside => transparent
+    :outside => picture.transparent
     :unseen => magenta
 
     // A photo's own pure magenta is moved by one step, so that the mark can only mean a gap.

@@ -19,6 +19,10 @@ diff "$example/report.txt" all.txt
 survey reordered reordered.csv
 diff all.txt reordered.txt
 
+# The map can be thrown away.
+"$PROGRAM" "$example/blade.obj" "$example/cameras.csv" "$example/photos" -o /dev/null \
+  --width 1500 --height 500 | diff all.txt -
+
 # One core makes the same map as several.
 export STET_CORES=1
 survey one_core "$example/cameras.csv"
