@@ -45,7 +45,7 @@ pub fn Layout.new(blade: Model, width: Side, height: Side) -> Layout {
   var owners = List.filled(width * height, nobody)
   var facets = List<Facet?>.filled(blade.triangles.size, none)
   for index, triangle in blade.triangles {
-    corners = map_corners(triangle, width, height) else continue
+    corners = map_corners(blade, triangle, width, height) else continue
     outline = Outline.of(corners) else continue
     facets[index] = facet_of(blade, triangle, corners)
     outline.each_row((y, start, end) => {
@@ -54,7 +54,7 @@ pub fn Layout.new(blade: Model, width: Side, height: Side) -> Layout {
         if owner == nobody {
           owner = u32(index)
         } else {
-          refuse_overlap(blade.triangles[owner], triangle, x, y, width, height)
+          refuse_overlap(blade, blade.triangles[owner], triangle, x, y, width, height)
         }
       }
     })
@@ -77,14 +77,25 @@ pub fn Layout.facet_at(self, x: Int, y: Int) -> Facet? {
 // Returns how many triangles have no layout, or one with no area.
 pub fn Layout.unmapped_triangles(self) -> Int { @facets.count(facet => facet is none) }
 
-fn map_corners(triangle: Triangle, width: Side, height: Side) -> [Corner; 3]? {
-  each_corner(try triangle.flat, point => Corner(point.u, 1.0 - point.v, width, height))
+fn map_corners(blade: Model, triangle: Triangle, width: Side, height: Side) -> [Corner; 3]? {
+  each_corner(try triangle.flat, index => {
+    point = blade.flat_points[index]
+    Corner(point.u, 1.0 - point.v, width, height)
+  })
 }
 
 // Fails unless the pixel that both triangles cover is on the very rim of one of them.
-fn refuse_overlap(first: Triangle, second: Triangle, x: Int, y: Int, width: Side, height: Side) {
+fn refuse_overlap(
+  blade: Model,
+  first: Triangle,
+  second: Triangle,
+  x: Int,
+  y: Int,
+  width: Side,
+  height: Side,
+) {
   for triangle in [first, second] {
-    corners = map_corners(triangle, width, height) else panic("it covers a pixel")
+    corners = map_corners(blade, triangle, width, height) else panic("it covers a pixel")
     outline = Outline.of(corners) else panic("it covers a pixel")
     if outline.inset(x, y) < overlap_allowance { return }
   }

@@ -3,18 +3,20 @@
 // No file, however damaged, can crash the reader.
 must not panic
 
+import parallel
 import ./space { Vector }
 
 // A place in the flattened layout. u runs from left to right, and v from bottom to top.
 pub data FlatPoint { u: F64, v: F64 }
 
 pub data Triangle {
-  corners: [u32; 3],      // Indexes of vertices, counterclockwise as seen from the front.
-  flat: [FlatPoint; 3]?,  // A triangle that has no layout isn't mapped, but still blocks the view.
-  line: Int,              // Where the file has it, for messages.
+  corners: [u32; 3],  // Indexes of vertices, counterclockwise as seen from the front.
+  // Indexes of flat points. With none, it isn't mapped, but still blocks the view.
+  flat: [u32; 3]?,
+  line: Int,  // Where the file has it, for messages.
 }
 
-pub data Model { vertices: List<Vector>, triangles: List<Triangle> }
+pub data Model { vertices: List<Vector>, flat_points: List<FlatPoint>, triangles: List<Triangle> }
 
 pub table Problem | message: Str {
   bad_vertex      | "a vertex needs three numbers, each from -1e12 to 1e12"
@@ -31,38 +33,124 @@ Error is Shown {
   fn text(self) -> Text { "line {@line}: {@problem.message}" }
 }
 
-// One corner of a face, as in 7/12/3.
-data Corner { vertex: u32, flat: FlatPoint? }
+// Each core reads a piece of the file at a time, of about this many bytes.
+const usual_piece_size = 1 << 18
 
 // Reads the v, vt and f lines. The rest, such as normals and materials, don't affect coverage.
-pub fn parse(file: [u8]) -> Model {
-  var model = Model { vertices: [], triangles: [] }
-  var flat_points = List<FlatPoint>(), line = 0
-  for text in (file.strip_prefix("\u{feff}") else file).split('\n') {
-    line += 1
-    words = text.cut('#').0.words().list()
-    keyword = words.first() else continue
-    {
-      if keyword == "v" {
-        model.vertices.push(parse_vertex(words[1..]) else fail Problem.bad_vertex)
-      } else if keyword == "vt" {
-        flat_points.push(parse_flat_point(words[1..]) else fail Problem.bad_flat_point)
-      } else if keyword == "f" {
-        corners = words[1..].map(word => parse_corner(word, model.vertices.size, flat_points))
-        model.add_face(corners, line)
-      }
-    } catch problem {
-      fail Error { line, problem }
-    }
+pub fn parse(file: [u8], piece_size: Size = usual_piece_size) -> Model {
+  pieces = whole_lines(file.strip_prefix("\u{feff}") else file, piece_size)
+
+  // A face's numbers depend on how many points came before it, so those are read first.
+  var model = Model { vertices: [], flat_points: [], triangles: [] }
+  var spans = List<Span>(), lines = 0
+  for piece in take parallel.map(pieces, read_points) {
+    start = Counts { lines, vertices: model.vertices.size, flat_points: model.flat_points.size }
+    lines += piece.lines
+    model.vertices.extend(piece.vertices)
+    model.flat_points.extend(piece.flat_points)
+    spans.push(Span { start, problem: piece.problem })
+    if piece.problem is not none { break }
   }
 
+  faces = parallel.filled_by(spans.size, index => {
+    read_faces(pieces[index], spans[index], model.flat_points)
+  })
+
+  model.triangles = faces.flatten()
   model
 }
 
+fn whole_lines(file: [u8], piece_size: Size) -> List<[u8]> {
+  var pieces = List<[u8]>(), rest = file
+  while rest.size > piece_size and rest[piece_size..].find('\n') is some(more) {
+    pieces.push(rest[..piece_size + more])
+    rest = rest[piece_size + more + 1..]
+  }
+
+  pieces.push(rest)
+  pieces
+}
+
+// A piece's points, as far as the first line that has a problem.
+data Points {
+  vertices: List<Vector> = [],
+  flat_points: List<FlatPoint> = [],
+  lines: Size = 0,
+  problem: Error? = none,  // Its line is counted from the piece's start.
+}
+
+// How many of each the file has had so far.
+data Counts { lines: Int, vertices: Int, flat_points: Int }
+
+data Span { start: Counts, problem: Error? }
+
+type Keyword = vertex | flat_point | face | other
+
+// Returns what a line gives, and the rest of it.
+inline fn statement(line: [u8]) -> (Keyword, [u8]) {
+  text = line.trim_start()
+  match text {
+    ['v', 't', ..] if ends_word(text[2..]) => (:flat_point, text[2..])
+    ['v', ..] if ends_word(text[1..]) => (:vertex, text[1..])
+    ['f', ..] if ends_word(text[1..]) => (:face, text[1..])
+    else => (:other, text)
+  }
+}
+
+inline fn ends_word(rest: [u8]) -> Bool { rest.is_empty() or rest[0].is_space() or rest[0] == '#' }
+
+fn read_points(piece: [u8]) -> Points {
+  var points = Points {}
+  for line in piece.split('\n') {
+    points.lines += 1
+    {
+      match statement(line) {
+        (:vertex, rest) => points.vertices.push(parse_vertex(rest) else fail Problem.bad_vertex)
+        (:flat_point, rest) =>
+          points.flat_points.push(parse_flat_point(rest) else fail Problem.bad_flat_point)
+        else => {}
+      }
+    } catch problem {
+      points.problem = Error { line: points.lines, problem }
+      break
+    }
+  }
+
+  points
+}
+
+fn read_faces(piece: [u8], span: Span, flat_points: [FlatPoint]) -> List<Triangle> {
+  var triangles = List<Triangle>(), counts = span.start, corners = List<Corner>()
+  for line in piece.split('\n') {
+    counts.lines += 1
+    if span.problem is some(error) and counts.lines == span.start.lines + error.line {
+      fail Error { ..error, line: counts.lines }
+    }
+
+    match statement(line) {
+      (:vertex, _) => counts.vertices += 1
+      (:flat_point, _) => counts.flat_points += 1
+      (:face, rest) => {
+        {
+          read_corners(rest, counts.vertices, flat_points[..counts.flat_points], edit corners)
+          add_face(edit triangles, corners, counts.lines)
+        } catch problem {
+          fail Error { line: counts.lines, problem }
+        }
+      }
+      (:other, _) => {}
+    }
+  }
+
+  triangles
+}
+
 // Some programs write a weight or a color after the coordinates.
-fn parse_vertex(words: [[u8]]) -> Vector? {
-  [x, y, z, ..] = words else return none
-  space.vector(try parse_coordinate(x), try parse_coordinate(y), try parse_coordinate(z))
+fn parse_vertex(text: [u8]) -> Vector? {
+  var words = text.cut('#').0.words()
+  x = try parse_coordinate(try words.next())
+  y = try parse_coordinate(try words.next())
+  space.vector(x, y, try parse_coordinate(try words.next()))
 }
 
 fn parse_coordinate(word: [u8]) -> F64? {
@@ -70,19 +158,29 @@ fn parse_coordinate(word: [u8]) -> F64? {
   if space.is_coordinate(number) { number } else { none }
 }
 
-fn parse_flat_point(words: [[u8]]) -> FlatPoint? {
-  [u, v, ..] = words else return none
-  FlatPoint { u: try u.to_float(), v: try v.to_float() }
+fn parse_flat_point(text: [u8]) -> FlatPoint? {
+  var words = text.cut('#').0.words()
+  u = try (try words.next()).to_float()
+  FlatPoint { u, v: try (try words.next()).to_float() }
 }
 
-fn parse_corner(word: [u8], vertex_count: Size, flat_points: [FlatPoint]) -> Corner {
+// One corner of a face, as in 7/12/3.
+data Corner { vertex: u32, flat: u32? }
+
+fn read_corners(text: [u8], vertex_count: Size, flat_points: [FlatPoint], edit out: List<Corner>) {
+  out.clear()
+  for word in text.cut('#').0.words() { out.push(parse_corner(word, vertex_count, flat_points)) }
+}
+
+inline fn parse_corner(word: [u8], vertex_count: Size, flat_points: [FlatPoint]) -> Corner {
   (vertex_word, rest) = word.cut('/')
   vertex = parse_index(vertex_word, vertex_count) else fail Problem.bad_index
   flat_word = (rest else "").cut('/').0
   if flat_word.is_empty() { return Corner { vertex, flat: none } }
 
-  flat = flat_points[parse_index(flat_word, flat_points.size) else fail Problem.bad_index]
-  if not (0.0 <= flat.u <= 1.0 and 0.0 <= flat.v <= 1.0) { fail Problem.outside_layout }
+  flat = parse_index(flat_word, flat_points.size) else fail Problem.bad_index
+  point = flat_points[flat]
+  if not (0.0 <= point.u <= 1.0 and 0.0 <= point.v <= 1.0) { fail Problem.outside_layout }
   Corner { vertex, flat }
 }
 
@@ -96,17 +194,17 @@ fn parse_index(word: [u8], count: Size) -> u32? {
 }
 
 // A face with more than three corners becomes a fan of triangles.
-fn Model.add_face(edit self, corners: [Corner], line: Int) {
+fn add_face(edit triangles: List<Triangle>, corners: [Corner], line: Int) {
   if corners.size < 3 { fail Problem.short_face }
 
   for i in 2..corners.size {
     (a, b, c) = (corners[0], corners[i - 1], corners[i])
-    flat: [FlatPoint; 3]? = match (a.flat, b.flat, c.flat) {
+    flat: [u32; 3]? = match (a.flat, b.flat, c.flat) {
       (some(first), some(second), some(third)) => [first, second, third]
       (none, none, none) => none
       else => fail Problem.partly_flat
     }
 
-    @triangles.push(Triangle { corners: [a.vertex, b.vertex, c.vertex], flat, line })
+    triangles.push(Triangle { corners: [a.vertex, b.vertex, c.vertex], flat, line })
   }
 }

@@ -1,3 +1,5 @@
+import sim
+
 const square = """
   v 0 0 0
   v 2 0 0
@@ -14,7 +16,8 @@ test "it reads a triangle and its layout" {
   model = parse("{square}f 1/1 2/2 3/3")
   expect model.vertices[2] == space.vector(2.0, 1.0, 0.0)
   flat = [FlatPoint { u: 0.0, v: 0.0 }, FlatPoint { u: 1.0, v: 0.0 }, FlatPoint { u: 1.0, v: 1.0 }]
-  expect model.triangles == [Triangle { corners: [0, 1, 2], flat, line: 9 }]
+  expect model.flat_points[..3] == flat
+  expect model.triangles == [Triangle { corners: [0, 1, 2], flat: [0, 1, 2], line: 9 }]
 }
 
 test "every way to write a face gives the same triangle" {
@@ -34,7 +37,7 @@ test "a face may have no layout" {
 
 test "it skips a byte-order mark, colors and other statements" {
   model = parse("\u{feff}v 1 2 3 0.5 0.5 0.5\nmtllib a.mtl\no blade\nvn 0 0 1\n")
-  expect model == Model { vertices: [space.vector(1.0, 2.0, 3.0)], triangles: [] }
+  expect model == Model { vertices: [space.vector(1.0, 2.0, 3.0)], flat_points: [], triangles: [] }
 }
 
 fn problem_with(last_line: Str) -> Problem? {
@@ -64,4 +67,71 @@ test "a layout point has to be inside the square, if a face uses it" {
   stray = "{square}vt {each("1.01 0", "-0.01 0", "0 1.01", "0 -0.01")}\n"
   expect parse("{stray}f 1/1 2/2 3/3").triangles.size == 1
   expect parse("{stray}f 1/1 2/2 3/5") fails Error { line: 10, problem: :outside_layout }
+}
+
+// Reads a line at a time, and splits each into words.
+fn plain_parse(file: [u8]) -> Model {
+  var model = Model { vertices: [], flat_points: [], triangles: [] }, line = 0
+  for text in file.split('\n') {
+    line += 1
+    words = text.cut('#').0.words().list()
+    numbers = words.map(word => word.to_float())
+    {
+      if words.first() == "v" {
+        [_, some(x), some(y), some(z), ..] = numbers else fail Problem.bad_vertex
+        if not [x, y, z].all(space.is_coordinate) { fail Problem.bad_vertex }
+        model.vertices.push(space.vector(x, y, z))
+      } else if words.first() == "vt" {
+        [_, some(u), some(v), ..] = numbers else fail Problem.bad_flat_point
+        model.flat_points.push(FlatPoint { u, v })
+      } else if words.first() == "f" {
+        corners = words[1..].map(word => parse_corner(word, model.vertices.size, model.flat_points))
+        add_face(edit model.triangles, corners, line)
+      }
+    } catch problem {
+      fail Error { line, problem }
+    }
+  }
+
+  model
+}
+
+// Most lines are valid, so that a problem often comes late.
+fn any_line() -> Text {
+  keyword = sim.one_of(["v", "vt", "f", "f", " v", "\u{c}f", "vn", "#v", "fo", ""])
+  usual = if keyword.ends_with("f") {
+    sim.one_of([
+      ["1", "2", "-1", "+3"],
+      ["1/1", "02/4", "-2/-1", "4/3/9"],
+      ["1//7", "2/", "3", "4"],
+    ])
+  } else {
+    ["0", "0.25", "1.000000", "1e-1"]
+  }
+
+  odd = [
+    "", "#", "1#", "-0.0", "5/5", "6", "0", "x", "1.5", "1e13", "/", "1/x", "99999999999999999999",
+  ]
+  var line = copy keyword
+  for _ in 0..3 + Sim.below(2) {
+    line.add(sim.one_of([" ", " ", "\t", "  "]))
+    line.add(if Sim.below(12) == 0 { sim.one_of(odd) } else { sim.one_of(usual) })
+  }
+
+  line + sim.one_of(["\n", "\r\n", " # note\n"])
+}
+
+test "a file that's read in pieces gives what a plain reading does" (lines: u8, piece_size: u8) {
+  var file: Text = square
+  for _ in 0..lines % 12 { file.add(any_line()) }
+  expected = plain_parse(file) catch error {
+    _ = parse(file, piece_size) catch found {
+      expect found == error
+      return
+    }
+
+    panic("it should have failed")
+  }
+
+  expect parse(file, piece_size) == expected
 }
