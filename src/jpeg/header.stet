@@ -25,6 +25,16 @@ pub fn Header.tiles_across(self) -> Size { @width.ceil_div(8 * @channels[0].acro
 
 pub fn Header.tile_height(self) -> Size { 8 * @channels[0].down }
 
+pub fn Header.tile_count(self) -> Size { @tiles_across() * @height.ceil_div(@tile_height()) }
+
+pub fn Header.blocks_per_tile(self) -> Size {
+  @channels.sum(channel => channel.across * channel.down)
+}
+
+pub fn Header.tiles_per_interval(self) -> Size {
+  if @restart_interval == 0 { @tile_count() } else { @restart_interval }
+}
+
 // What the frame's segment declares, before the scan's picks the tables.
 data Frame { width: Side, height: Side, parts: List<Part> }
 data Part { id: u8, across: BlockCount, down: BlockCount, scales_id: u8 }

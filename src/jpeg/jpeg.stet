@@ -1,98 +1,71 @@
 // Reads a baseline JPEG, which is the kind that cameras write.
+import parallel
 import ../picture { Color, Error, Picture }
 import ./block { Block }
 import ./header { Header }
 import ./huffman
+import ./index { Index }
+import ./stream { Piece, Stream }
 
 pub const signature = header.signature
 
-// A strip is one row of tiles. Codes can only be read in order, so one core reads this many strips,
-// and then all the cores turn them into pixels.
-const strips_per_batch = 16
+// A JPEG whose blocks have all been checked, and are still coded.
+pub type Jpeg { head: Header, coded: Stream, index: Index }
 
-pub fn decode(file: [u8]) -> Picture fails Error {
+pub fn Jpeg.new(take head: Header, take pieces: List<Piece>) -> Jpeg fails Error {
+  coded = Stream(pieces)
+  index = Index(head, coded)
+  Jpeg { head, coded, index }
+}
+
+pub fn decode(file: [u8], piece_size: Size = 1 << 20) -> Picture fails Error {
   head = header.parse(file)
-  var reader = Reader(file[head.size..])
+  pieces = parallel.filled_by((file.size - head.size).ceil_div(piece_size), number => {
+    bytes = file[head.size + number * piece_size - stream.lead..]
+    end = min(stream.lead + piece_size, bytes.size)
+    Piece(bytes.first_items(end + 1).list(), end, number == 0)
+  })
 
-  // A block takes at least two bits, so a small file can't ask for a huge picture.
-  strip_blocks = head.tiles_across() * head.channels.sum(channel => channel.across * channel.down)
-  if strip_blocks * head.height.ceil_div(head.tile_height()) > 4 * reader.stream.size {
-    fail Error.damaged("it's cut short")
-  }
+  photo = Jpeg(head, pieces)
 
-  strip_pixels = head.tile_height() * head.width
-  var pixels = List.filled(head.width * head.height, Color { red: 0, green: 0, blue: 0, alpha: 0 })
-  var blocks = List.filled(strips_per_batch * strip_blocks, [i16(0); 64])
-  for start in 0..pixels.size by strips_per_batch * strip_pixels {
-    edit batch = pixels[start..min(start + strips_per_batch * strip_pixels, pixels.size)]
-    reader.read_tiles(head, edit blocks[..batch.size.ceil_div(strip_pixels) * strip_blocks])
-    batch.parallel_chunks(strip_pixels, (first, edit strip) => {
-      draw_strip(head, blocks.chunk(first / strip_pixels, strip_blocks), edit strip)
-    })
-  }
+  // A strip is one row of tiles.
+  var pixels = List.filled(head.width * head.height, picture.transparent)
+  pixels.parallel_chunks(head.tile_height() * head.width, (first, edit strip) => {
+    first_tile = first / (head.tile_height() * head.width) * head.tiles_across()
+    draw_strip(head, photo.read_tiles(first_tile, head.tiles_across()), edit strip)
+  })
 
   Picture { width: head.width, height: head.height, pixels }
 }
 
-type Reader {
-  stream: List<u8>,           // The coded bytes, without their escapes and markers.
-  interval_ends: List<Size>,  // Where in the stream each restart interval ends.
-  position: Size = 0,         // In bits.
-  tiles_read: Size = 0,
-  levels: [i16; 3] = [0; 3],
-}
-
-fn Reader.new(coded: [u8]) -> Reader {
-  var stream = List<u8>(), interval_ends = List<Size>(), rest = coded
-  stream.reserve(coded.size)
-  loop {
-    (plain, some(escaped)) = rest.cut(0xff) else fail Error.damaged("it's cut short")
-    stream.extend(plain)
-    marker = escaped.first() else fail Error.damaged("it's cut short")
-    rest = escaped[1..]
-    match marker {
-      0 => stream.push(0xff)
-      0xff => rest = escaped  // The first was only padding.
-      0xd0..=0xd7 => {
-        if marker - 0xd0 != interval_ends.size % 8 { fail Error.damaged("a part is missing") }
-        interval_ends.push(stream.size)
-      }
-      else => break
-    }
-  }
-
-  interval_ends.push(stream.size)
-  Reader { stream, interval_ends }
-}
-
-// Fills `blocks` with a whole number of tiles.
-fn Reader.read_tiles(edit self, head: Header, edit blocks: [Block]) {
-  var filled = 0
-  while filled < blocks.size {
-    interval = if head.restart_interval == 0 { 0 } else { @tiles_read / head.restart_interval }
-    end = @interval_ends.get(interval) else fail Error.damaged("a part is missing")
-    if interval > 0 and @tiles_read == interval * head.restart_interval {
-      @position = 8 * @interval_ends[interval - 1]
-      @levels = [0; 3]
-    }
-
-    for index, channel in head.channels {
+fn Jpeg.read_tiles(self, first: Size, count: Size) -> List<Block> {
+  var blocks = List<Block>(), mark = @index.mark_for(first)
+  for tile in mark.tile..first + count {
+    if tile % @head.tiles_per_interval() == 0 { mark = @index.mark_for(tile) }
+    window = @coded.window_at(mark.position)
+    var position: Size = mark.position - 8 * window.start
+    for index, channel in @head.channels {
       for _ in 0..channel.across * channel.down {
-        blocks[filled] = [0; 64]
-        @position = huffman.read_block(
-          @stream[..end],
-          @position,
+        var numbers = [i16(0); 64]
+        position = huffman.read_block(
+          window.bytes,
+          position,
           channel.dc,
           channel.ac,
-          edit @levels[index],
-          edit blocks[filled],
-        )
-        filled += 1
+          edit mark.levels[index],
+          edit numbers,
+        ) catch _ {
+          panic("every block was checked")
+        }
+
+        if tile >= first { blocks.push(numbers) }
       }
     }
 
-    @tiles_read += 1
+    mark.position = position + 8 * window.start
   }
+
+  blocks
 }
 
 // One channel's samples for a strip. A sample of color may cover several pixels.

@@ -1,0 +1,124 @@
+// A JPEG's coded bytes, without their escapes and markers, in pieces that separate cores can
+// prepare.
+import masks
+import ../picture { Error }
+
+// A piece is made from this many bytes before its own, and at least one after them. A header is
+// longer than this.
+pub const lead = 64
+
+// No tile takes more bytes than this: 48 blocks of 64 numbers, each of up to 31 bits.
+pub const longest_tile = 48 * 64 * 4
+
+// A marker that restarts the coding. They count from 0 to 7, over and over.
+pub data Restart { at: Size, number: u8 }
+
+pub type Piece {
+  pub readonly bytes: List<u8>,
+  pub readonly restarts: List<Restart>,
+  is_last: Bool,  // It has the marker that ends the coded bytes.
+}
+
+// Takes part of a file, in which the piece's own bytes are those from `lead` up to `end`.
+pub fn Piece.new(take bytes: List<u8>, end: Size, is_first: Bool) -> Piece {
+  require lead <= end <= bytes.size
+
+  // The byte after a 0xff is part of its escape, which belongs to the piece before.
+  starts_in_escape = not is_first and bytes[lead - 1] == 0xff and bytes.get(lead) != 0xff
+  var from = lead + Int(starts_in_escape), size = 0, restarts = List<Restart>(), is_last = false
+  loop {
+    (from, size) = move_to_marker(edit bytes, from, size, end)
+    if from >= end { break }
+
+    marker = bytes.get(from + 1) else break
+    from += 2
+    match marker {
+      0xff => from -= 1  // The first was only padding.
+      0xd0..=0xd7 => restarts.push(Restart { at: size, number: marker - 0xd0 })
+      else => {
+        is_last = true
+        break
+      }
+    }
+  }
+
+  bytes.truncate(size)
+  Piece { bytes, restarts, is_last }
+}
+
+// Moves bytes back from `start` to `to`, with each 0xff 0x00 as 0xff, until any other 0xff or the
+// end. Returns where it stopped reading and writing.
+simd fn move_to_marker(edit bytes: [u8], start: Size, to: Size, end: Size) -> (Size, Size) {
+  require to + lead <= start, end <= bytes.size
+
+  var from = start, size = to
+  while from < end {
+    // There's room to copy a whole row, even if only its start is wanted.
+    while from + lead <= end {
+      var row = [u8(0); lead]
+      for k in 0..lead { row[k] = bytes[from + k] }
+      for k in 0..lead { bytes[size + k] = row[k] }
+      escapes = masks.bitmask_x64(k => row[k] == 0xff)
+      if escapes != 0 {
+        plain = masks.first_set_bit(escapes)
+        (from, size) = (from + plain, size + plain)
+        break
+      }
+
+      (from, size) = (from + lead, size + lead)
+    }
+
+    if from == end { break }
+    byte = bytes[from]
+    if byte == 0xff and bytes.get(from + 1) != 0 { break }
+    bytes[size] = byte
+    (from, size) = (from + 1 + Int(byte == 0xff), size + 1)
+  }
+
+  (from, size)
+}
+
+// Each piece goes on with the first bytes of the next, so that every tile is whole in one of them.
+pub type Stream {
+  pieces: List<List<u8>>,
+  starts: List<Size>,
+  pub readonly interval_ends: List<Size>,  // Where each restart interval ends.
+  pub readonly size: Size,
+}
+
+pub fn Stream.new(take parts: List<Piece>) -> Stream fails Error {
+  var stream = Stream { pieces: [], starts: [], interval_ends: [], size: 0 }, is_whole = false
+  for part in take parts {
+    for restart in part.restarts {
+      if restart.number != stream.interval_ends.size % 8 { fail Error.damaged("a part is missing") }
+      stream.interval_ends.push(stream.size + restart.at)
+    }
+
+    stream.starts.push(stream.size)
+    stream.size += part.bytes.size
+    is_whole = part.is_last
+    stream.pieces.push(take part.bytes)
+    if is_whole { break }
+  }
+
+  if not is_whole { fail Error.damaged("it's cut short") }
+  stream.interval_ends.push(stream.size)
+
+  // The zeros let a reader load a whole word at the very end.
+  var following = List.filled(8, u8(0))
+  for index in reverse 0..stream.pieces.size {
+    stream.pieces[index].extend(following)
+    following = stream.pieces[index].first_items(longest_tile + 8).list()
+  }
+
+  stream
+}
+
+// The piece in which a tile begins. `start` is where in the stream its bytes do.
+pub data Window { piece: Size, start: Size, bytes: [u8] }
+
+// Takes a position in bits.
+pub fn Stream.window_at(self, position: Size) -> Window {
+  piece = @starts.partition_point(start => 8 * start <= position) - 1
+  Window { piece, start: @starts[piece], bytes: @pieces[piece] }
+}
