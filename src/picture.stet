@@ -8,6 +8,9 @@ pub const transparent = Color { red: 0, green: 0, blue: 0, alpha: 0 }
 pub data Picture { width: Size, height: Size, pixels: List<Color> }
   where width > 0, height > 0, pixels.size == width * height
 
+// Some of a photo's pixels, in any order.
+pub data Pixels { columns: List<u32> = [], rows: List<u32> = [] }
+
 // Why a file can't be read as a picture.
 pub type Error = damaged(Text) | unsupported(Text)
 

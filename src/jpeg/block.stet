@@ -1,30 +1,44 @@
-// A JPEG's block of 8 by 8 samples, and the inverse cosine transform that recovers them.
+// A JPEG's blocks of 8 by 8 samples, and the inverse cosine transform that recovers them.
 import math { pi }
+import cpu/simd512
 
-// Quantized coefficients, row by row, with the lowest frequencies first.
-pub type Block = [i16; 64]
+// Blocks are transformed side by side, one in each lane of a vector.
+pub const lanes = 16
+pub type Lane = Int where 0 <= it < lanes
 
-// What each of a block's coefficients has to be multiplied by.
+// Quantized coefficients, in the file's order. A reader needn't test whether a run of zeros stays
+// within the first 64 places, as there's room for one more.
+pub type Batch = [[i16; lanes]; 64 + 16]
+
+// What each of a block's coefficients has to be multiplied by, in the file's order.
 pub type Scales = [F32; 64]
+
+// A batch's samples take this many bytes. They go row by row, and each is given for every lane.
+pub const batch_size = 64 * lanes
 
 type Place = u8 where it < 64
 
-// A file lists coefficients along the diagonals. This is where each one goes in a Block.
-pub const zigzag: [Place; 64] = [
-  0, 1, 8, 16, 9, 2, 3, 10, 17, 24, 32, 25, 18, 11, 4, 5,
-  12, 19, 26, 33, 40, 48, 41, 34, 27, 20, 13, 6, 7, 14, 21, 28,
-  35, 42, 49, 56, 57, 50, 43, 36, 29, 22, 15, 23, 30, 37, 44, 51,
-  58, 59, 52, 45, 38, 31, 39, 46, 53, 60, 61, 54, 47, 55, 62, 63,
+// A file lists coefficients along the diagonals. This is where it has each one, row by row.
+const places: [[Place; 8]; 8] = [
+  [0, 1, 5, 6, 14, 15, 27, 28],
+  [2, 4, 7, 13, 16, 26, 29, 42],
+  [3, 8, 12, 17, 25, 30, 41, 43],
+  [9, 11, 18, 24, 31, 40, 44, 53],
+  [10, 19, 23, 32, 39, 45, 52, 54],
+  [20, 22, 33, 38, 46, 51, 55, 60],
+  [21, 34, 37, 47, 50, 56, 59, 61],
+  [35, 36, 48, 49, 57, 58, 62, 63],
 ]
 
-// waves[frequency][position]
+// waves[frequency][position], for the first half of a block. The second half is its mirror image,
+// and upside down if the frequency is odd.
 const waves = cosine_waves()
 
-fn cosine_waves() -> [[F32; 8]; 8] {
-  var table = [[F32(0); 8]; 8]
+fn cosine_waves() -> [[F32; 4]; 8] {
+  var table = [[F32(0); 4]; 8]
   for frequency in 0..8 {
     height = if frequency == 0 { F64(0.125).sqrt() } else { 0.5 }
-    for x in 0..8 {
+    for x in 0..4 {
       table[frequency][x] = F32(height * (F64((2 * x + 1) * frequency) * pi / 16.0).cos())
     }
   }
@@ -32,28 +46,55 @@ fn cosine_waves() -> [[F32; 8]; 8] {
   table
 }
 
-// Writes the samples at the start of `out`, whose rows are `stride` apart. Both passes add up whole
-// rows, which are vectors, so nothing has to be transposed.
-pub simd fn draw(block: Block, scales: Scales, edit out: [u8], stride: Size) {
-  require out.size >= 7 * stride + 8
+type Row = [F32; lanes]
 
-  var weights = [F32(0); 64]
-  for i in 0..64 { weights[i] = F32(block[i]) * scales[i] }
+// Writes a batch's samples, and clears it for the next blocks.
+pub simd fn draw(edit batch: Batch, scales: Scales, edit out: [u8]) {
+  require out.size == batch_size
 
-  var across = [[F32(0); 8]; 8]
+  simd512.enable()
+  var across = [[[F32(0); lanes]; 8]; 8]
   for v in 0..8 {
+    var weights = [[F32(0); lanes]; 8]
     for u in 0..8 {
-      for x in 0..8 { across[v][x] += weights[8 * v + u] * waves[u][x] }
+      place = places[v][u]
+      for k in 0..lanes { weights[u][k] = F32(batch[place][k]) * scales[place] }
+      batch[place] = [0; lanes]
     }
+
+    sums = add_waves(weights, none)
+    for x in 0..8 { across[x][v] = sums[x] }
   }
 
-  for y in 0..8 {
+  for x in 0..8 {
     // Samples are centered on 128, and the half is for rounding.
-    var row = [F32(128.5); 8]
-    for v in 0..8 {
-      for x in 0..8 { row[x] += waves[v][y] * across[v][x] }
+    column = add_waves(across[x], 128.5)
+    for y in 0..8 {
+      for k in 0..lanes {
+        out[(8 * y + x) * lanes + k] = u8(column[y][k].to_int_clamped(0, 255))
+      }
     }
-
-    for x in 0..8 { out[y * stride + x] = u8(row[x].to_int_clamped(0, 255)) }
   }
+}
+
+// The waves are added from the lowest up. A faster transform would round differently, and change
+// the odd sample.
+inline fn add_waves(weights: [Row; 8], start: F32?) -> [Row; 8] {
+  var sums = [[F32(0); lanes]; 8]
+  for x in 0..4 {
+    for k in 0..lanes {
+      flat = weights[0][k] * waves[0][0]
+      var near = if start is some(level) { level + flat } else { flat }
+      var far = near
+      for u in 1..8 {
+        part = weights[u][k] * waves[u][x]
+        near += part
+        far = if u % 2 == 0 { far + part } else { far - part }
+      }
+
+      (sums[x][k], sums[7 - x][k]) = (near, far)
+    }
+  }
+
+  sums
 }

@@ -1,5 +1,16 @@
+import ./plain
+
+// Draws some coefficients, given row by row, in one lane.
+fn drawn(block: [i16; 64], scale: F32, lane: Lane) -> List<u8> {
+  var batch = [[i16(0); lanes]; 80], out = [u8(0); batch_size]
+  for i, coefficient in block { batch[places[i / 8][i % 8]][lane] = coefficient }
+  draw(edit batch, [scale; 64], edit out)
+  expect batch == [[0; lanes]; 80]
+  List.filled_by(64, i => out[i * lanes + lane])
+}
+
 // The formula in section A.3.3 of the JPEG standard.
-fn plain_sample(block: Block, scale: F64, x: Int, y: Int) -> F64 {
+fn plain_sample(block: [i16; 64], scale: F64, x: Int, y: Int) -> F64 {
   var sum = 0.0
   for v in 0..8 {
     for u in 0..8 {
@@ -12,24 +23,32 @@ fn plain_sample(block: Block, scale: F64, x: Int, y: Int) -> F64 {
   (sum / 4.0 + 128.0).clamp(0.0, 255.0)
 }
 
-test "each sample is the standard's, rounded" (coefficients: [i8; 64], is_coarse: Bool) {
+test "each sample is the standard's, rounded" (
+  coefficients: [i8; 64],
+  is_coarse: Bool,
+  lane: Lane,
+) {
   var block = [i16(0); 64]
   for i, coefficient in coefficients { block[i] = coefficient }
   scale = if is_coarse { 3.0 } else { 0.5 }
-  var out = [u8(0); 80]
-  draw(block, [F32(scale); 64], edit out, 10)
+  out = drawn(block, F32(scale), lane)
+  expect out == plain.samples_of(block, [F32(scale); 64])
   for y in 0..8 {
     for x in 0..8 {
-      expect (F64(out[10 * y + x]) - plain_sample(block, scale, x, y)).abs() <= 0.501
+      expect (F64(out[8 * y + x]) - plain_sample(block, scale, x, y)).abs() <= 0.501
     }
   }
 }
 
 test "the zigzag goes up and down the diagonals" {
-  places = List.filled_by(64, i => u8(i)).sorted_by(place => {
-    (x, y) = (place % 8, place / 8)
-    (x + y, if (x + y) % 2 == 0 { x } else { y })
-  })
+  for place, at in plain.zigzag { expect places[at / 8][at % 8] == place }
+}
 
-  expect places == zigzag.map(place => u8(place))
+test "each wave's halves mirror each other exactly" {
+  for u in 0..8 {
+    for x in 0..4 {
+      expect plain.waves[u][x] == waves[u][x] and waves[0][x] == waves[0][0]
+      expect plain.waves[u][7 - x] == if u % 2 == 0 { waves[u][x] } else { -waves[u][x] }
+    }
+  }
 }

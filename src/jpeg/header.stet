@@ -122,7 +122,7 @@ fn Tables.read_codes(edit self, edit segment: Cursor) {
 fn Tables.read_scales(edit self, edit segment: Cursor) {
   kind = segment.u8()
   var scales = [F32(0); 64]
-  for place in block.zigzag {
+  for place in 0..64 {
     scales[place] = F32(if kind < 16 { u16(segment.u8()) } else { segment.be16() })
   }
 

@@ -1,16 +1,15 @@
-// Reads a JPEG's blocks from their Huffman codes.
+// A JPEG's Huffman codes, and the check that a block is validly coded.
 import cursor/bits
 import ../picture { Error }
-import ./block { Block }
 
 // Nearly all codes are this short, and take one lookup.
 const quick_bits = 10
 
-type Nibble = u8 where it < 16
+pub type Nibble = u8 where it < 16
 
 // A code stands for a run of zeros and the size of a number, whose bits come right after the code.
 // `length` counts the bits of both.
-data Symbol { length: u8, zeros: Nibble, size: Nibble } where length < 32
+pub data Symbol { length: u8, zeros: Nibble, size: Nibble } where length < 32
 
 const no_symbol = Symbol { length: 0, zeros: 0, size: 0 }
 
@@ -51,7 +50,7 @@ pub fn Table.new(counts: [u8], values: [u8]) -> Table {
 }
 
 // Finds the code that's in the top 16 bits of `word`.
-inline fn Table.find(self, word: u64) -> Symbol {
+pub inline fn Table.find(self, word: u64) -> Symbol {
   symbol = @quick[word >> (64 - quick_bits)]
   if symbol.length != 0 { return symbol }
 
@@ -59,27 +58,21 @@ inline fn Table.find(self, word: u64) -> Symbol {
   @long_codes.get(index)?.symbol else fail Error.damaged("it has an invalid code")
 }
 
+pub inline fn Symbol.ends_block(self) -> Bool { @size == 0 and @zeros != 15 }
+
 // Returns the number after the code that begins `word`. It's negative if its first bit is 0.
-inline fn Symbol.number(self, word: u64) -> Int {
+pub inline fn Symbol.number(self, word: u64) -> Int {
   largest = (1 << @size) - 1
   raw = Int((word >> 32) >> (32 - @length)) & largest
   raw - (largest & ((2 * raw - largest) >> 63))
 }
 
-// Reads the block at bit `start` into `out`, which is all zeros, and returns where it ends. Its
-// first coefficient is coded as the change from `level`, which is the previous block's.
-pub fn read_block(
-  stream: [u8],
-  start: Size,
-  dc: Table,
-  ac: Table,
-  edit level: i16,
-  edit out: Block,
-) -> Size {
+// Checks the block at bit `start`, and returns where it ends. Its first coefficient is coded as the
+// change from `level`, which is the previous block's.
+pub fn check_block(stream: [u8], start: Size, dc: Table, ac: Table, edit level: i16) -> Size {
   var word = bits.peek_at(stream, start)
   first = dc.find(word)
   level = i16.of(level + first.number(word)) else fail Error.damaged("a brightness is out of range")
-  out[0] = level
 
   // The next code is looked up in what's left of the last word, so it needn't wait for the load.
   var position = start + first.length, left_over = word <<% first.length, index = 1
@@ -88,11 +81,10 @@ pub fn read_block(
     word = bits.peek_at(stream, position)
     left_over = word <<% symbol.length
     position += symbol.length
-    if symbol.size == 0 and symbol.zeros != 15 { break }
+    if symbol.ends_block() { break }
 
     index += symbol.zeros
     if index >= 64 { fail Error.damaged("a block has too many coefficients") }
-    out[block.zigzag[index]] = i16(symbol.number(word))
     index += 1
   }
 

@@ -1,3 +1,6 @@
+import ./numbers
+import ./plain
+
 // The codes are 0 for the end of a block or no change, 10 for a number of 3 bits, 110 for two zeros
 // and a number of 1 bit, 1110 for 16 zeros, and 1111000000000000 for a number of 15 bits.
 fn sample_table() -> Table {
@@ -12,11 +15,19 @@ fn coefficients(digits: Str) -> List<(Int, Int)> {
     count += 1
   }
 
-  var level = i16(100), out = [i16(0); 64]
-  end = read_block(writer.finish(), 0, sample_table(), sample_table(), edit level, edit out)
+  var level = i16(100)
+  bytes = writer.finish()
+  end = check_block(bytes, 0, sample_table(), sample_table(), edit level)
   expect end == count
-  expect level == out[0]
-  List.filled_by(64, i => (i, Int(out[i]))).filter(((_, value)) => value != 0)
+
+  var level_read = i16(100), out = [[i16(0); 16]; 80]
+  reader = numbers.Reader(sample_table(), sample_table())
+  expect reader.read(bytes + [u8(0); 8], 0, edit level_read, edit out, 5) == count
+  expect level == out[0][5] and level == level_read
+  List
+    .filled_by(64, i => (plain.zigzag[i], Int(out[i][5])))
+    .filter(((_, value)) => value != 0)
+    .sorted()
 }
 
 test coefficients {

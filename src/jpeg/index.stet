@@ -59,17 +59,10 @@ fn check_interval(head: Header, coded: Stream, interval: Size, edit marks: List<
 
 // Returns how many bits the tile takes.
 fn check_tile(head: Header, bytes: [u8], start: Size, edit levels: [i16; 3]) -> Size {
-  var position = start, ignored = [i16(0); 64]
+  var position = start
   for index, channel in head.channels {
     for _ in 0..channel.across * channel.down {
-      position = huffman.read_block(
-        bytes,
-        position,
-        channel.dc,
-        channel.ac,
-        edit levels[index],
-        edit ignored,
-      )
+      position = huffman.check_block(bytes, position, channel.dc, channel.ac, edit levels[index])
     }
   }
 

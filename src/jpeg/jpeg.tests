@@ -1,5 +1,6 @@
 import cursor/bits
 import ../png
+import ./plain
 
 // Go's image/jpeg wrote this JPEG, and decoded it to this PNG.
 const sample: [u8] = embed "../../test/data/checks.jpg"
@@ -93,7 +94,7 @@ fn plain_color(luma: Int, blue: Int, red: Int) -> Color {
 
 fn rounded(level: F64) -> u8 { u8(level.round().to_int_clamped(0, 255)) }
 
-// The tall size takes more than one batch of strips.
+// The tall size takes more than one batch of tiles.
 test "every sampling, restart interval and ragged edge puts each block in its place" {
   (across, down) = each((1, 1), (2, 1), (1, 2), (2, 2), (4, 1))
   (width, height) = each((1, 1), (32, 16), (41, 19), (9, 270))
@@ -149,20 +150,22 @@ test "other kinds of JPEG are refused by name" {
   )
 }
 
-test "a changed byte gives a picture or an error, and never a panic" {
+test "a changed byte gives the plain decoder's picture or error, and never a panic" {
+  set_time_limit(120s)
   var file = copy sample
   for at in 0..file.size {
     for change in [u8(0x01), 0x10, 0xff] {
       file[at] ^= change
-      is_refused = {
-        _ = decode(file)
-        false
-      } catch _ {
-        true
-      }
-
-      expect is_refused or at >= signature.size
+      found = outcome(() => decode(file))
+      expect found == outcome(() => plain.decode(file))
+      expect found is :refused(_) or at >= signature.size
       file[at] ^= change
     }
   }
+}
+
+type Outcome = decoded(Picture) | refused(Error)
+
+fn outcome(read: fn() -> Picture fails Error) -> Outcome {
+  Outcome.decoded(read() catch error { return :refused(error) })
 }

@@ -1,25 +1,5 @@
 import sim
-
-// Returns the bytes and where each interval ends, reading one byte at a time.
-fn plain_stream(coded: [u8]) -> (List<u8>, List<Size>) {
-  var bytes = List<u8>(), ends = List<Size>(), is_escaped = false
-  for byte in coded {
-    if byte == 0xff {
-      is_escaped = true
-    } else if not replace(edit is_escaped, false) {
-      bytes.push(byte)
-    } else if byte == 0 {
-      bytes.push(0xff)
-    } else {
-      is_restart = 0xd0 <= byte <= 0xd7
-      if is_restart and byte - 0xd0 != ends.size % 8 { fail Error.damaged("a part is missing") }
-      ends.push(bytes.size)
-      if not is_restart { return (bytes, ends) }
-    }
-  }
-
-  fail Error.damaged("it's cut short")
-}
+import ./plain
 
 fn stream_of(coded: [u8], piece_size: Size) -> Stream {
   file = concat([[u8(0xff); lead], coded])
@@ -51,7 +31,7 @@ fn any_coded(parts: Int) -> List<u8> {
 
 test "wherever a file is cut into pieces, the stream is the same" (parts: u8, piece_size: u8) {
   coded = any_coded(parts % 16)
-  (bytes, ends) = plain_stream(coded) catch expected {
+  (bytes, ends) = plain.unescape(coded) catch expected {
     _ = stream_of(coded, 1 + Int(piece_size)) catch found {
       expect found == expected
       return

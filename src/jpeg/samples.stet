@@ -1,0 +1,126 @@
+// Finds the tiles that some pixels are in, and then those pixels' colors in the tiles' samples.
+import cpu/simd
+import cpu/simd512
+import ../picture { Color, Pixels }
+import ./block { batch_size, lanes }
+import ./header { Header }
+
+// A sample is loaded as the first byte of four, so this many have to follow the last.
+pub const padding = 3
+
+// The smallest rectangle of tiles that has all the pixels.
+pub type Grid {
+  pub readonly tiles: List<Size>,  // Those that have a pixel, in the file's order.
+  cells: List<u32>,                // For each pixel, which of the rectangle's tiles it's in.
+  offsets: List<u32>,              // For each of those, where its samples will be.
+}
+
+pub simd fn Grid.new(head: Header, wanted: Pixels) -> Grid {
+  (across, down) = (Divisor(head.channels[0].across), Divisor(head.channels[0].down))
+  (left, right) = tile_range(wanted.columns, across)
+  (top, bottom) = tile_range(wanted.rows, down)
+  width = right - left + 1
+
+  (columns, rows) = (wanted.columns[..], wanted.rows[..wanted.columns.size])
+  var cells = List.filled(columns.size, u32(0))
+  for i in 0..columns.size {
+    cells[i] = (down.tile_of(rows[i]) -% top) *% width +% (across.tile_of(columns[i]) -% left)
+  }
+
+  var offsets = List.filled(Int(width) * (bottom - top + 1), u32(0)), tiles = List<Size>()
+  for cell in cells { offsets[cell] = 1 }
+  group_size = head.blocks_per_tile() * batch_size
+  for y in 0..=Int(bottom - top) {
+    first = (top + y) * head.tiles_across() + left
+    for x, edit offset in offsets.chunk(y, width) {
+      if offset == 0 { continue }
+      offset = u32(tiles.size / lanes * group_size + tiles.size % lanes)
+      tiles.push(first + x)
+    }
+  }
+
+  Grid { tiles, cells, offsets }
+}
+
+// Divides by the pixels across a tile, or down it. Vectors can only do that by multiplying.
+data Divisor { pixels: u32, reciprocal: u32 }
+
+fn Divisor.new(blocks: header.BlockCount) -> Divisor {
+  Divisor { pixels: u32(8 * blocks), reciprocal: u32(65_536.ceil_div(blocks)) }
+}
+
+inline fn Divisor.tile_of(self, pixel: u32) -> u32 { ((pixel >> 3) *% @reciprocal) >> 16 }
+
+inline fn Divisor.within_tile(self, pixel: u32) -> Int {
+  Int((pixel -% @tile_of(pixel) *% @pixels) & 31)
+}
+
+expect every blocks in 1..=4 {
+  [0, 23, 24, 65_519, 65_520, 65_534].all(pixel => {
+    Divisor(blocks).tile_of(u32(pixel)) == pixel / (8 * blocks)
+  })
+}
+
+inline fn tile_range(pixels: [u32], divisor: Divisor) -> (u32, u32) {
+  var least = u32.max_value(), most = u32(0)
+  for pixel in pixels { (least, most) = (min(least, pixel), max(most, pixel)) }
+  (divisor.tile_of(least), divisor.tile_of(most))
+}
+
+// How far from its tile's first sample a pixel's is, as the sum of parts for its column and row.
+data Steps { across: [u32; 32], down: [u32; 32] }
+
+// A sample of color may cover several pixels.
+fn steps_of(head: Header, index: Int) -> Steps {
+  (luma, channel) = (head.channels[0], head.channels[index])
+  earlier_blocks = head.channels[..index].sum(each => each.across * each.down)
+  var steps = Steps { across: [0; 32], down: [0; 32] }
+  for pixel in 0..32 {
+    (x, y) = (pixel * channel.across / luma.across, pixel * channel.down / luma.down)
+    steps.across[pixel] = u32((earlier_blocks + x / 8) * batch_size + x % 8 * lanes)
+    steps.down[pixel] = u32(y / 8 * channel.across * batch_size + y % 8 * 8 * lanes)
+  }
+
+  steps
+}
+
+// Takes the samples of `tiles`, and the pixels that the grid was made for.
+pub simd fn Grid.colors(self, head: Header, samples: [u8], wanted: Pixels) -> List<Color> {
+  require samples.size < 1 << 31, @offsets.size < 1 << 28
+
+  simd.enable_gathers()
+  simd512.enable()
+  (across, down) = (Divisor(head.channels[0].across), Divisor(head.channels[0].down))
+  is_gray = head.channels.size == 1
+  luma = steps_of(head, 0)
+  (blue, red) = if is_gray { (luma, luma) } else { (steps_of(head, 1), steps_of(head, 2)) }
+
+  (cells, offsets) = (@cells[..], @offsets[..])
+  (columns, rows) = (wanted.columns[..cells.size], wanted.rows[..cells.size])
+  var colors = List.filled(cells.size, picture.transparent)
+  for i in 0..cells.size {
+    (x, y) = (across.within_tile(columns[i]), down.within_tile(rows[i]))
+    tile = offsets[cells[i]]
+    brightness = sample_at(samples, tile +% luma.across[x] +% luma.down[y])
+    blueness = sample_at(samples, tile +% blue.across[x] +% blue.down[y]) - 128
+    redness = sample_at(samples, tile +% red.across[x] +% red.down[y]) - 128
+    colors[i] =
+      color_of(brightness, if is_gray { 0 } else { blueness }, if is_gray { 0 } else { redness })
+  }
+
+  colors
+}
+
+inline fn sample_at(samples: [u8], at: u32) -> i32 { i32(samples.load_le32(at) & 255) }
+
+// These are JFIF's formulas, in 65536ths.
+inline fn color_of(luma: i32, blue: i32, red: i32) -> Color {
+  scaled = luma * 65_536 + 32_768
+  Color {
+    red: to_byte(scaled + 91_881 * red),
+    green: to_byte(scaled - 22_554 * blue - 46_802 * red),
+    blue: to_byte(scaled + 116_130 * blue),
+  }
+}
+
+inline fn to_byte(scaled: i32) -> u8 { u8((scaled >> 16).clamp(0, 255)) }
