@@ -13,6 +13,8 @@ pub type Side = Int where 1 <= it <= 65_535
 
 pub data Channel { across: BlockCount, down: BlockCount, scales: Scales, dc: Table, ac: Table }
 
+pub fn Channel.blocks(self) -> Size { @across * @down }
+
 pub data Header {
   width: Side,
   height: Side,
@@ -27,12 +29,22 @@ pub fn Header.tile_height(self) -> Size { 8 * @channels[0].down }
 
 pub fn Header.tile_count(self) -> Size { @tiles_across() * @height.ceil_div(@tile_height()) }
 
-pub fn Header.blocks_per_tile(self) -> Size {
-  @channels.sum(channel => channel.across * channel.down)
-}
+pub fn Header.blocks_per_tile(self) -> Size { @channels.sum(channel => channel.blocks()) }
 
 pub fn Header.tiles_per_interval(self) -> Size {
   if @restart_interval == 0 { @tile_count() } else { @restart_interval }
+}
+
+// Returns how many bits the tile at bit `start` takes.
+pub simd fn Header.check_tile(self, bytes: [u8], start: Size, edit levels: [i16; 3]) -> Size {
+  var position = start
+  for index, channel in @channels {
+    for _ in 0..channel.blocks() {
+      position = huffman.check_block(bytes, position, channel.dc, channel.ac, edit levels[index])
+    }
+  }
+
+  position - start
 }
 
 // What the frame's segment declares, before the scan's picks the tables.

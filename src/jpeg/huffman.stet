@@ -18,6 +18,8 @@ data LongCode { end: Int, symbol: Symbol }
 
 pub type Table { quick: [Symbol; 1 << quick_bits], long_codes: List<LongCode> }
 
+pub Table is Equal
+
 // Takes how many codes there are of each length from 1 to 16, and their values in that order.
 pub fn Table.new(counts: [u8], values: [u8]) -> Table {
   require counts.size == 16, values.size == counts.sum(count => Int(count))
@@ -69,7 +71,13 @@ pub inline fn Symbol.number(self, word: u64) -> Int {
 
 // Checks the block at bit `start`, and returns where it ends. Its first coefficient is coded as the
 // change from `level`, which is the previous block's.
-pub fn check_block(stream: [u8], start: Size, dc: Table, ac: Table, edit level: i16) -> Size {
+pub inline fn check_block(
+  stream: [u8],
+  start: Size,
+  dc: Table,
+  ac: Table,
+  edit level: i16,
+) -> Size {
   var word = bits.peek_at(stream, start)
   first = dc.find(word)
   level = i16.of(level + first.number(word)) else fail Error.damaged("a brightness is out of range")

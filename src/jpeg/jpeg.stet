@@ -3,13 +3,24 @@
 import parallel
 import ../picture { Color, Error, Picture, Pixels }
 import ./block { Batch, Lane, lanes }
+import ./codebook { Codebook }
 import ./header { Header }
 import ./index { Index, Mark }
 import ./numbers
 import ./samples { Grid }
+import ./skim { Tracks }
 import ./stream { Piece, Stream }
 
 pub const signature = header.signature
+
+// A core prepares up to this many bytes at a time, which stay in its cache.
+const usual_piece_size = 900_000
+
+// A smaller file is checked sooner than the codebook could be made.
+const usual_least_skimmed = 50_000
+
+// Tests use small sizes, so that a small file takes the paths of a large one.
+pub data Sizes { piece: Size = usual_piece_size, least_skimmed: Size = usual_least_skimmed }
 
 // A JPEG whose blocks have all been checked, and are still coded.
 pub type Jpeg {
@@ -19,22 +30,29 @@ pub type Jpeg {
   readers: List<numbers.Reader>,  // One for each channel.
 }
 
-pub fn Jpeg.new(head: Header, take pieces: List<Piece>) -> Jpeg fails Error {
-  coded = Stream(pieces)
-  index = Index(head, coded)
-  readers = head.channels.map(channel => numbers.Reader(channel.dc, channel.ac))
-  Jpeg { head, coded, index, readers }
-}
-
-pub fn decode(file: [u8], piece_size: Size = 1 << 20) -> Picture fails Error {
+pub fn decode(file: [u8], sizes: Sizes = Sizes {}) -> Picture fails Error {
   head = header.parse(file)
-  pieces = parallel.filled_by((file.size - head.size).ceil_div(piece_size), number => {
-    bytes = file[head.size + number * piece_size - stream.lead..]
-    end = min(stream.lead + piece_size, bytes.size)
-    Piece(bytes.first_items(end + 1).list(), end, number == 0)
-  })
+  is_skimmed = file.size >= sizes.least_skimmed
+  codes = if is_skimmed { some(Codebook(head.channels)) } else { none }
+  var pieces = List<Piece>(), tracks = List<Tracks>()
+  for (piece, found) in take parallel.filled_by(
+    (file.size - head.size).ceil_div(sizes.piece),
+    number => {
+      bytes = file[head.size + number * sizes.piece - stream.lead..]
+      end = min(stream.lead + sizes.piece, bytes.size)
+      part = Piece(bytes.first_items(end + 1).list(), end, number == 0)
+      marks = if codes is some(book) { Tracks(head, book, part) } else { Tracks.empty() }
+      (part, marks)
+    },
+  ) {
+    pieces.push(piece)
+    tracks.push(found)
+  }
 
-  photo = Jpeg(head, pieces)
+  coded = Stream(pieces)
+  index = Index(head, coded, tracks)
+  readers = head.channels.map(channel => numbers.Reader(channel.dc, channel.ac))
+  photo = Jpeg { head, coded, index, readers }
   var pixels = List.filled(head.width * head.height, picture.transparent)
   pixels.parallel_chunks(32 * head.width, (first, edit strip) => {
     var wanted = Pixels {}
@@ -77,7 +95,7 @@ simd fn Jpeg.draw_tiles(self, tiles: [Size]) -> List<u8> {
 
     var next = 0
     for channel in @head.channels {
-      for _ in 0..channel.across * channel.down {
+      for _ in 0..channel.blocks() {
         block.draw(edit batches[next], channel.scales, edit out.chunk(drawn, block.batch_size))
         (next, drawn) = (next + 1, drawn + 1)
       }
@@ -92,7 +110,7 @@ simd fn Jpeg.read_tile(self, edit mark: Mark, edit batches: [Batch], lane: Lane)
   var position: Size = mark.position - 8 * window.start, next = 0
   for index, channel in @head.channels {
     reader = @readers[index]
-    for _ in 0..channel.across * channel.down {
+    for _ in 0..channel.blocks() {
       position =
         reader.read(window.bytes, position, edit mark.levels[index], edit batches[next], lane)
       next += 1

@@ -1,6 +1,8 @@
+import random
 import cursor/bits
 import ../png
 import ./plain
+import ./writing { Style, any_jpeg, any_style, put_segment }
 
 // Go's image/jpeg wrote this JPEG, and decoded it to this PNG.
 const sample: [u8] = embed "../../test/data/checks.jpg"
@@ -17,12 +19,6 @@ test "it agrees with another decoder" {
   for i, color in found.pixels {
     expect difference(color, expected.pixels[i]) <= 3 and color.alpha == 255
   }
-}
-
-fn put_segment(edit file: List<u8>, marker: u8, contents: [u8]) {
-  file.extend([0xff, marker])
-  file.put_be16(u16(contents.size + 2))
-  file.extend(contents)
 }
 
 // The value of every sample in one of a channel's blocks.
@@ -168,4 +164,28 @@ type Outcome = decoded(Picture) | refused(Error)
 
 fn outcome(read: fn() -> Picture fails Error) -> Outcome {
   Outcome.decoded(read() catch error { return :refused(error) })
+}
+
+test "a skimmed file gives the plain decoder's picture, or its error once it's damaged" (
+  seed: u64,
+) {
+  set_time_limit(120s)
+  var rng = random.new(seed)
+  (width, height, style) = (1 + rng.below(160), 1 + rng.below(100), any_style(edit rng))
+  var file = any_jpeg(edit rng, width, height, style)
+  sizes = Sizes { piece: 1 + file.size / (1 + rng.below(3)), least_skimmed: 0 }
+  expect decode(file, sizes) == plain.decode(file)
+
+  start = header.parse(file).size
+  at = start + rng.below(file.size - start - 1)
+  if rng.below(2) == 0 { file[at] = u8(rng.below(256)) } else { _ = file.remove(at) }
+  expect outcome(() => decode(file, sizes)) == outcome(() => plain.decode(file))
+}
+
+test "a level that creeps out of range is noticed in a skimmed file" {
+  var rng = random.new(each(u64(1), 2, 3))
+  style = Style { density: 3, rarity: 1_000_000, max_level: 33_000, drift: each(-40, 40) }
+  expect decode(any_jpeg(edit rng, 320, 200, style), Sizes { least_skimmed: 0 }) fails :damaged(
+    "a brightness is out of range"
+  )
 }

@@ -23,8 +23,8 @@ pub simd fn Grid.new(head: Header, wanted: Pixels) -> Grid {
 
   (columns, rows) = (wanted.columns[..], wanted.rows[..wanted.columns.size])
   var cells = List.filled(columns.size, u32(0))
-  for i in 0..columns.size {
-    cells[i] = (down.tile_of(rows[i]) -% top) *% width +% (across.tile_of(columns[i]) -% left)
+  for i, edit cell in cells {
+    cell = (down.tile_of(rows[i]) -% top) *% width +% (across.tile_of(columns[i]) -% left)
   }
 
   var offsets = List.filled(Int(width) * (bottom - top + 1), u32(0)), tiles = List<Size>()
@@ -51,9 +51,7 @@ fn Divisor.new(blocks: header.BlockCount) -> Divisor {
 
 inline fn Divisor.tile_of(self, pixel: u32) -> u32 { ((pixel >> 3) *% @reciprocal) >> 16 }
 
-inline fn Divisor.within_tile(self, pixel: u32) -> Int {
-  Int((pixel -% @tile_of(pixel) *% @pixels) & 31)
-}
+inline fn Divisor.within_tile(self, pixel: u32) -> u32 { pixel -% @tile_of(pixel) *% @pixels }
 
 expect every blocks in 1..=4 {
   [0, 23, 24, 65_519, 65_520, 65_534].all(pixel => {
@@ -73,7 +71,7 @@ data Steps { across: [u32; 32], down: [u32; 32] }
 // A sample of color may cover several pixels.
 fn steps_of(head: Header, index: Int) -> Steps {
   (luma, channel) = (head.channels[0], head.channels[index])
-  earlier_blocks = head.channels[..index].sum(each => each.across * each.down)
+  earlier_blocks = head.channels[..index].sum(each => each.blocks())
   var steps = Steps { across: [0; 32], down: [0; 32] }
   for pixel in 0..32 {
     (x, y) = (pixel * channel.across / luma.across, pixel * channel.down / luma.down)
@@ -91,27 +89,61 @@ pub simd fn Grid.colors(self, head: Header, samples: [u8], wanted: Pixels) -> Li
   simd.enable_gathers()
   simd512.enable()
   (across, down) = (Divisor(head.channels[0].across), Divisor(head.channels[0].down))
-  is_gray = head.channels.size == 1
-  luma = steps_of(head, 0)
-  (blue, red) = if is_gray { (luma, luma) } else { (steps_of(head, 1), steps_of(head, 2)) }
-
+  steps = List.filled_by(head.channels.size, index => steps_of(head, index))
   (cells, offsets) = (@cells[..], @offsets[..])
-  (columns, rows) = (wanted.columns[..cells.size], wanted.rows[..cells.size])
-  var colors = List.filled(cells.size, picture.transparent)
-  for i in 0..cells.size {
-    (x, y) = (across.within_tile(columns[i]), down.within_tile(rows[i]))
-    tile = offsets[cells[i]]
-    brightness = sample_at(samples, tile +% luma.across[x] +% luma.down[y])
-    blueness = sample_at(samples, tile +% blue.across[x] +% blue.down[y]) - 128
-    redness = sample_at(samples, tile +% red.across[x] +% red.down[y]) - 128
-    colors[i] =
-      color_of(brightness, if is_gray { 0 } else { blueness }, if is_gray { 0 } else { redness })
+  var colors = List.filled(cells.size.round_up(lanes), picture.transparent)
+  for first in 0..cells.size by lanes {
+    var tiles = row_at(cells, first)
+    var xs = row_at(wanted.columns, first)
+    var ys = row_at(wanted.rows, first)
+    for k in 0..lanes { tiles[k] = offsets[tiles[k]] }
+    for k in 0..lanes {
+      (xs[k], ys[k]) = (across.within_tile(xs[k]), down.within_tile(ys[k]))
+    }
+
+    // A gray picture leaves the color differences at their neutral value.
+    var lumas = [i32(0); lanes], blues = [i32(128); lanes], reds = [i32(128); lanes]
+    lumas = samples_at(samples, steps[0], tiles, xs, ys)
+    if steps.size == 3 {
+      blues = samples_at(samples, steps[1], tiles, xs, ys)
+      reds = samples_at(samples, steps[2], tiles, xs, ys)
+    }
+
+    edit out = colors[first..first + lanes]
+    for k in 0..lanes {
+      out[k] = color_of(lumas[k] & 255, (blues[k] & 255) - 128, (reds[k] & 255) - 128)
+    }
   }
 
+  colors.truncate(cells.size)
   colors
 }
 
-inline fn sample_at(samples: [u8], at: u32) -> i32 { i32(samples.load_le32(at) & 255) }
+type Row = [u32; lanes]
+
+// Each sample is the low byte of its number.
+inline fn samples_at(samples: [u8], steps: Steps, tiles: Row, xs: Row, ys: Row) -> [i32; lanes] {
+  (across, down) = (steps.across, steps.down)
+  var places = tiles, found = [i32(0); lanes]
+  for k in 0..lanes {
+    places[k] = places[k] +% across[xs[k] & 31] +% down[ys[k] & 31]
+  }
+
+  for k in 0..lanes { found[k] = i32.wrap(samples.load_le32(places[k])) }
+  found
+}
+
+// A short last row is filled up with its first item.
+inline fn row_at(items: [u32], first: Size) -> Row {
+  var row = [items[first]; lanes]
+  if first + lanes <= items.size {
+    for k in 0..lanes { row[k] = items[first + k] }
+  } else {
+    row[..items.size - first].copy_from(items[first..])
+  }
+
+  row
+}
 
 // These are JFIF's formulas, in 65536ths.
 inline fn color_of(luma: i32, blue: i32, red: i32) -> Color {
