@@ -1,126 +1,92 @@
 // The map as it fills in, one photo at a time.
-import ./layout { Facet, Layout }
+import parallel
+import ./layout { Layout, Region }
 import ./picture { Color }
-import ./space { Vector }
-import ./view { View }
+import ./view { Stride, View }
 
-pub data Sighting { detail: F32, color: Color }
+// One pixel of the layout. It's magenta until a photo has seen it.
+pub data Spot { red: u8, green: u8, blue: u8 }
 
-// One pixel of the map. Those that are outside belong to no triangle.
-pub type Spot = outside | unseen | seen(Sighting)
+pub const unseen = Spot { red: 255, green: 0, blue: 255 }
+
+// A photo's own pure magenta is moved by one step, so that the mark can only mean a gap.
+pub inline fn Spot.of(color: Color) -> Spot {
+  claim result != unseen
+
+  is_magenta = (color.red == 255) & (color.green == 0) & (color.blue == 255)
+  Spot { red: if is_magenta { 254 } else { color.red }, green: color.green, blue: color.blue }
+}
+
+// The spots of one of the layout's regions, and how much detail each has. Any photo has more than
+// an unseen spot's.
+pub data Canvas { spots: List<Spot>, details: List<F32> }
+
+const no_detail = F32(-1)
 
 pub type Coverage {
   pub readonly layout: Layout,
-  pub readonly spots: List<Spot>,  // Row by row, from the top left.
-  pub readonly mapped: Size,       // This is counted once, before any photo is added.
+  pub readonly canvases: List<Canvas>,  // One for each region.
+  pub readonly mapped: Int,             // This is counted once, before any photo is added.
 }
-  claim @mapped == @spots.count(spot => spot is not :outside)
+  tested claim @mapped == @canvases.sum(canvas => canvas.spots.size)
 
 pub data Tally { mapped: Int, seen: Int, unseen: Int }
 
 pub fn Coverage.new(take layout: Layout) -> Coverage {
-  claim every spot in result.spots { spot is not :seen(_) }
+  canvases = parallel.map(layout.regions, region => {
+    Canvas {
+      spots: List.filled(region.spot_count, unseen),
+      details: List.filled(region.spot_count, no_detail),
+    }
+  })
 
-  var spots = List.filled(layout.width * layout.height(), Spot.outside)
-  for y, runs in layout.rows {
-    edit row = spots.chunk(y, layout.width)
-    for run in runs { row[run.start..run.end].fill(:unseen) }
-  }
-
-  mapped = spots.count(spot => spot is not :outside)
-  Coverage { layout, spots, mapped }
+  mapped = layout.regions.sum(region => region.spot_count)
+  Coverage { layout, canvases, mapped }
 }
 
 // Gives this photo each spot that it shows better than any earlier one did.
 pub fn Coverage.add(edit self, view: View) {
-  claim @mapped == old @mapped and @spots.size == (old @spots).size
-  claim every i, spot in @spots { is_kept_or_improved((old @spots)[i], spot) }
-
   layout = @layout
-  @spots.parallel_chunks(layout.width, (start, edit row) => {
-    paint_row(edit row, layout, start / layout.width, view)
-  })
+  @canvases.parallel_each((index, edit canvas) => canvas.paint(layout, layout.regions[index], view))
 }
 
-// No photo can undo a sighting, make one worse, or change which pixels are on the blade.
-pub spec fn is_kept_or_improved(before: Spot, after: Spot) -> Bool {
-  match before {
-    :outside => after is :outside
-    :unseen => after is not :outside
-    :seen(earlier) =>
-      identical(before, after) or (after is :seen(later) and later.detail > earlier.detail)
-  }
-}
+fn Canvas.paint(edit self, layout: Layout, region: Region, view: View) {
+  for shard in region.shards {
+    if not view.frame.may_show[shard.triangle] { continue }
+    facet = layout.facet(shard)
+    var at = Int(shard.first_spot)
+    for row, run in region.runs_of(shard) {
+      stride = Stride(facet, run.first, shard.top + row, view.frame.camera)
+      for index in 0..run.size() {
+        if view.glimpse(stride.spot(index), stride.normal) is some(glimpse)
+            and glimpse.detail > @details[at]
+            and view.color_of(glimpse) is some(color) {
+          (@spots[at], @details[at]) = (Spot.of(color), glimpse.detail)
+        }
 
-fn paint_row(edit row: [Spot], layout: Layout, y: Int, view: View) {
-  claim every i, spot in row { is_kept_or_improved((old row)[i], spot) }
-
-  for run in layout.rows[y] {
-    if not view.frame.may_show[run.triangle] { continue }
-    paint(edit row[run.start..run.end], Stride(layout.facet(run), run.start, y, view), view)
-  }
-}
-
-// A run of spots, in a camera's space.
-data Stride { first: Vector, step: Vector, normal: Vector }
-
-fn Stride.new(facet: Facet, x: Int, y: Int, view: View) -> Stride {
-  lens = view.frame.camera
-  Stride {
-    first: lens.place(facet.position(x, y)),
-    step: lens.turn(facet.per_column),
-    normal: lens.turn(facet.normal),
-  }
-}
-
-fn Stride.spot(self, index: Int) -> Vector { @first + @step * F64(index) }
-
-fn paint(edit spots: [Spot], stride: Stride, view: View) {
-  claim every i, spot in spots {
-    is_best((old spots)[i], spot, view, stride.spot(i), stride.normal)
-  }
-
-  claim every i, spot in spots { is_kept_or_improved((old spots)[i], spot) }
-
-  for index, edit spot in spots { spot.consider(view, stride.spot(index), stride.normal) }
-}
-
-inline fn Spot.consider(edit self, view: View, place: Vector, normal: Vector) {
-  claim is_best(old self, self, view, place, normal)
-
-  glimpse = view.glimpse(place, normal) else return
-
-  // Detail is compared first, as that saves two reads from far apart in memory.
-  is_improvement = match self {
-    :outside => false
-    :unseen => true
-    :seen(earlier) => glimpse.detail > earlier.detail
-  }
-
-  if is_improvement and view.color_of(glimpse) is some(color) {
-    self = :seen(Sighting { detail: glimpse.detail, color })
-  }
-}
-
-// A spot takes this view if it's usable and beats what the spot had. Otherwise it's left alone.
-spec fn is_best(before: Spot, after: Spot, view: View, place: Vector, normal: Vector) -> Bool {
-  if view.glimpse(place, normal) is some(glimpse)
-      and view.color_of(glimpse) is some(color)
-      and (before is :unseen or (before is :seen(earlier) and glimpse.detail > earlier.detail)) {
-    after is :seen(now) and identical(now.detail, glimpse.detail) and now.color == color
-  } else {
-    identical(before, after)
+        at += 1
+      }
+    }
   }
 }
 
 pub fn Coverage.tally(self) -> Tally {
-  claim result.mapped == @mapped and result.seen + result.unseen == @mapped
-  claim result.seen == @spots.count(spot => spot is :seen(_))
-  claim (result.unseen == 0) == every spot in @spots { spot is not :unseen }
+  tested claim result.mapped == @mapped and result.seen + result.unseen == @mapped
 
+  counts = parallel.map(@canvases, canvas => count_unseen(canvas.spots))
+  missed = counts.sum()
   Tally {
     mapped: @mapped,
-    seen: @spots.count(spot => spot is :seen(_)),
-    unseen: @spots.count(spot => spot is :unseen),
+    seen: @canvases.sum(canvas => canvas.spots.size) - missed,
+    unseen: missed,
   }
+}
+
+pub simd fn count_unseen(spots: [Spot]) -> Int {
+  var count = 0
+  for spot in spots {
+    count += Int((spot.red == 255) & (spot.green == 0) & (spot.blue == 255))
+  }
+
+  count
 }

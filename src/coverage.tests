@@ -1,6 +1,6 @@
 import ./camera { Pose }
-import ./model
 import ./picture { Picture }
+import ./surveys { magenta, pixels_of }
 
 // A wall that fills the map. It's 8 wide and 2 tall, stands at y = 0, and faces -y.
 const wall = """
@@ -33,23 +33,18 @@ fn survey(
   photo: Picture = plain_photo(),
   max_angle: view.MaxAngle = 85,
 ) -> Coverage {
-  blade = model.parse(obj)
-  var coverage = Coverage(Layout(blade, 8, 2))
-  for index, each_pose in poses {
-    pixels = photo.pixels.map(color => Color { ..color, blue: u8(index) })
-    coverage.add(View(blade, each_pose, Picture { ..photo, pixels }, max_angle))
-  }
-
-  coverage
+  surveys.run(obj, poses, surveys.numbered(photo, poses.size), 8, 2, max_angle)
 }
 
 // Shows the top row, with the number of the photo that each spot came from.
 fn Coverage.top_row(self) -> Text {
-  @spots[..8]
-    .map(spot => match spot {
-      :outside => " "
-      :unseen => "."
-      :seen(sighting) => "{sighting.color.blue}"
+  pixels_of(self)[..8]
+    .map(color => if color.alpha == 0 {
+      " "
+    } else if color == magenta {
+      "."
+    } else {
+      "{color.blue}"
     })
     .join("")
 }
@@ -63,9 +58,9 @@ test "a photo covers what's in its frame" {
 
 test "a spot has the color of the pixel that it lands in" {
   pixels = List.filled_by(4000, i => Color { red: u8(i % 100), green: u8(i / 100), blue: 0 })
-  spots = survey(wall, [pose(0.0, -6.0)], Picture { width: 100, height: 40, pixels }).spots
-  expect spots[0] is :seen(first) and first.color == Color { red: 20, green: 15, blue: 0 }
-  expect spots[15] is :seen(last) and last.color == Color { red: 79, green: 24, blue: 0 }
+  spots = pixels_of(survey(wall, [pose(0.0, -6.0)], Picture { width: 100, height: 40, pixels }))
+  expect spots[0] == Color { red: 20, green: 15, blue: 0 }
+  expect spots[15] == Color { red: 79, green: 24, blue: 0 }
 }
 
 test "a camera sees nothing from behind the wall, or with its back to it" {

@@ -1,8 +1,8 @@
 // The part of the model that's inside a photo's frame.
 import parallel
 import ./camera { Camera, PhotoPoint }
-import ./model { Model }
 import ./space { Vector }
+import ./tree { Tree }
 import ./triple { each_corner }
 
 // A triangle as it falls in the photo.
@@ -20,7 +20,7 @@ pub type Frame {
 // `beyond` has a bit for each plane that the point is on the wrong side of.
 data Vertex { point: Vector, beyond: u8 }
 
-pub fn Frame.new(blade: Model, camera: Camera) -> Frame {
+pub fn Frame.new(blade: Tree, camera: Camera) -> Frame {
   vertices = parallel.map(blade.vertices, position => {
     point = camera.place(position)
     var beyond = u8(0)
@@ -29,7 +29,7 @@ pub fn Frame.new(blade: Model, camera: Camera) -> Frame {
   })
 
   may_show = parallel.map(blade.triangles, triangle => {
-    [a, b, c] = triangle.corners
+    [a, b, c] = triangle
     vertices[a].beyond & vertices[b].beyond & vertices[c].beyond == 0
   })
 
@@ -37,11 +37,11 @@ pub fn Frame.new(blade: Model, camera: Camera) -> Frame {
 }
 
 // Returns the triangles, whichever way they face, cut down to the frame.
-pub fn Frame.shapes(self, blade: Model) -> List<Shape> {
+pub fn Frame.shapes(self, blade: Tree) -> List<Shape> {
   var shapes = List<Shape>()
   for index, may_show in @may_show {
     if not may_show { continue }
-    corners = each_corner(blade.triangles[index].corners, vertex => @vertices[vertex])
+    corners = each_corner(blade.triangles[index], vertex => @vertices[vertex])
     if corners.all(corner => corner.beyond == 0) {
       shapes.push(each_corner(corners, corner => @camera.project(corner.point)))
       continue

@@ -1,6 +1,8 @@
+import ./model
+
 // The camera is at the origin and looks along +y. At a depth of 1, it sees from -1 to 1.
 fn shapes_of(vertices: Str) -> List<Shape> {
-  blade = model.parse("{vertices}\nf 1 2 3")
+  (blade, _) = tree.arrange(model.parse("{vertices}\nf 1 2 3"))
   pose = camera.Pose {
     photo: "",
     x: 0.0,

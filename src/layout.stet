@@ -1,11 +1,43 @@
 // The flat map: which triangle each pixel belongs to, and where on the blade that pixel is.
-import ./model { Model, Triangle }
+//
+// The pixels are kept by their place on the blade, and not row by row, so that the work for one
+// photo is close together, and no room goes to pixels that are outside the layout.
+import parallel
+import ./model { Model }
+import ./overlap { Loss }
 import ./raster { Corner, Outline, Side }
 import ./space { Vector }
+import ./tree { Tree }
 import ./triple { each_corner }
 
-// The columns start..end of one row, which all belong to one triangle.
-pub data Run { triangle: u32, start: u32, end: u32 } where start < end
+// A region is closed when it has this many triangles or spots, and a shard at this many rows.
+const region_triangles = 128
+const region_spots = 1 << 14
+const shard_rows = 64
+
+// The columns from `first` to `last` of one row.
+pub data Run { first: u16, last: u16 }
+
+pub inline fn Run.size(self) -> Size { Int(@last) - @first + 1 }
+
+// Some of one triangle's pixels: a run in each of some rows, from `top` down. Most triangles are
+// one shard. Its runs and spots are counted from its region's first.
+pub data Shard {
+  triangle: u32,     // Its index in the tree.
+  points: [u32; 3],  // Its corners' indexes among the layout's points.
+  top: u16,
+  rows: u16,
+  columns: Run,  // From the leftmost to the rightmost.
+  first_run: u16,
+  first_spot: u16,
+}
+
+// Shards that are close together on the blade. They lie within the rows top..bottom.
+pub data Region { shards: List<Shard>, runs: List<Run>, spot_count: Size, top: Int, bottom: Int }
+
+pub inline fn Region.runs_of(self, shard: Shard) -> [Run] {
+  @runs[shard.first_run..Int(shard.first_run) + shard.rows]
+}
 
 // Places a triangle's pixels on the blade.
 pub data Facet {
@@ -17,94 +49,51 @@ pub data Facet {
   normal: Vector,  // It has a length of 1, or is zero if the triangle has no area on the blade.
 }
 
-pub fn Facet.position(self, x: Int, y: Int) -> Vector {
+pub inline fn Facet.position(self, x: Int, y: Int) -> Vector {
   @anchor + @per_column * (F64(x) - @column) + @per_row * (F64(y) - @row)
 }
 
 pub type Layout {
   pub readonly width: Side,
-  pub readonly rows: List<List<Run>>,  // Each row's runs, from left to right.
-  facets: List<Facet?>,                // One for each triangle that has an area in the map.
+  pub readonly height: Side,
+  pub readonly tree: Tree,
+  pub readonly regions: List<Region>,
+  pub readonly unmapped_triangles: Int,  // Those that have no layout, or one with no area.
+  points: List<Corner>,
 }
-
-// Two triangles can't share a pixel, since seeing one would hide a gap in the other.
-pub data Overlap { first_line: Int, second_line: Int }
-
-Overlap is Shown {
-  fn text(self) -> Text {
-    "the faces on lines {@first_line} and {@second_line} overlap in the layout"
-  }
-}
-
-// A file's numbers are rounded, so neighbors may overlap slightly. This is in pixels.
-const overlap_allowance = 1.0 / 16.0
-
-const nobody = u32.max_value()
 
 pub fn Layout.new(blade: Model, width: Side, height: Side) -> Layout {
-  var owners = List.filled(width * height, nobody)
-  var facets = List<Facet?>.filled(blade.triangles.size, none)
-  for index, triangle in blade.triangles {
-    corners = map_corners(blade, triangle, width, height) else continue
-    outline = Outline.of(corners) else continue
-    facets[index] = facet_of(blade, triangle, corners)
-    outline.each_row((y, start, end) => {
-      for x in start..end {
-        edit owner = owners[y * width + x]
-        if owner == nobody {
-          owner = u32(index)
-        } else {
-          refuse_overlap(blade, blade.triangles[owner], triangle, x, y, width, height)
-        }
-      }
-    })
-  }
-
-  Layout { width, rows: owners.chunks(width).map(row => runs_in(row)), facets }
-}
-
-pub fn Layout.height(self) -> Size { @rows.size }
-
-pub fn Layout.facet(self, run: Run) -> Facet {
-  @facets[run.triangle] else panic("a triangle that has pixels has a facet")
-}
-
-pub fn Layout.facet_at(self, x: Int, y: Int) -> Facet? {
-  run = try @rows[y].get(@rows[y].partition_point(each => each.end <= x))
-  if run.start <= x { @facet(run) } else { none }
-}
-
-// Returns how many triangles have no layout, or one with no area.
-pub fn Layout.unmapped_triangles(self) -> Int { @facets.count(facet => facet is none) }
-
-fn map_corners(blade: Model, triangle: Triangle, width: Side, height: Side) -> [Corner; 3]? {
-  each_corner(try triangle.flat, index => {
-    point = blade.flat_points[index]
-    Corner(point.u, 1.0 - point.v, width, height)
+  // A point outside the square is one that no face uses.
+  points = parallel.map(blade.flat_points, point => {
+    if point.is_in_square() {
+      Corner(point.u, 1.0 - point.v, width, height)
+    } else {
+      Corner { x: 0, y: 0 }
+    }
   })
-}
 
-// Fails unless the pixel that both triangles cover is on the very rim of one of them.
-fn refuse_overlap(
-  blade: Model,
-  first: Triangle,
-  second: Triangle,
-  x: Int,
-  y: Int,
-  width: Side,
-  height: Side,
-) {
-  for triangle in [first, second] {
-    corners = map_corners(blade, triangle, width, height) else panic("it covers a pixel")
-    outline = Outline.of(corners) else panic("it covers a pixel")
-    if outline.inset(x, y) < overlap_allowance { return }
+  (losses, arranged) = parallel.both_complete(
+    () => overlap.find_losses(blade, points, width, height),
+    () => tree.arrange(blade),
+  )
+
+  (triangles, sources) = take arranged
+  groups = parallel.map(triangles.groups(region_triangles), ((start, end)) => {
+    gather_group(blade, points, losses, sources[start..end], start)
+  })
+
+  var regions = List<Region>(), unmapped_triangles = 0
+  for group in take groups {
+    unmapped_triangles += group.unmapped
+    regions.append(group.regions)
   }
 
-  fail Overlap { first_line: first.line, second_line: second.line }
+  Layout { width, height, tree: triangles, regions, unmapped_triangles, points }
 }
 
-fn facet_of(blade: Model, triangle: Triangle, corners: [Corner; 3]) -> Facet {
-  [a, b, c] = each_corner(triangle.corners, vertex => blade.vertices[vertex])
+pub inline fn Layout.facet(self, shard: Shard) -> Facet {
+  [a, b, c] = @tree.corners(shard.triangle)
+  corners = each_corner(shard.points, index => @points[index])
   [(ax, ay), (bx, by), (cx, cy)] = each_corner(corners, corner => corner.in_pixels())
   area = raster.doubled_area(corners)
   Facet {
@@ -117,16 +106,129 @@ fn facet_of(blade: Model, triangle: Triangle, corners: [Corner; 3]) -> Facet {
   }
 }
 
-fn runs_in(owners: [u32]) -> List<Run> {
-  var runs = List<Run>(), start = 0
-  for x in 1..=owners.size {
-    if x < owners.size and owners[x] == owners[start] { continue }
-    if owners[start] != nobody {
-      runs.push(Run { triangle: owners[start], start: u32(start), end: u32(x) })
+// The regions of one group of triangles. The last one is still open.
+data Group {
+  regions: List<Region> = [],
+  shards: List<Shard> = [],
+  runs: List<Run> = [],
+  spot_count: Size = 0,
+  unmapped: Int = 0,
+}
+
+// `sources` has the model's index of each triangle, and `start` is the first one's in the tree.
+simd fn gather_group(
+  blade: Model,
+  points: [Corner],
+  losses: [Loss],
+  sources: [u32],
+  start: Int,
+) -> Group {
+  var group = Group {}, rows = List<(Int, Run)>()
+  group.shards.reserve(sources.size)
+  group.runs.reserve(16 * sources.size)
+  for offset, source in sources {
+    flat = blade.triangles[source].flat else [0; 3]
+    outline = if blade.triangles[source].flat is none {
+      none
+    } else {
+      Outline.of(each_corner(flat, index => points[index]))
     }
 
-    start = x
+    covered = outline else {
+      group.unmapped += 1
+      continue
+    }
+
+    rows.clear()
+    covered.each_row(
+      0,
+      65_536,
+      (y, first, end) => rows.push((y, Run { first: u16(first), last: u16(end - 1) })),
+    )
+    lost = losses[losses.partition_point(loss => loss.triangle < source)..]
+    if lost.first()?.triangle == source { rows = without(rows, source, lost) }
+    group.add_triangle(u32(start + offset), flat, rows)
   }
 
-  runs
+  group.close_region()
+  group
+}
+
+// `losses` begins with this triangle's.
+fn without(rows: [(Int, Run)], triangle: u32, losses: [Loss]) -> List<(Int, Run)> {
+  var kept = List<(Int, Run)>(), next = 0
+  for (y, run) in rows {
+    var first = Int(run.first)
+    while losses.get(next) is some(loss) and loss.triangle == triangle and loss.y == y {
+      if first < loss.x { kept.push((y, Run { first: u16(first), last: loss.x - 1 })) }
+      (first, next) = (Int(loss.x) + 1, next + 1)
+    }
+
+    if first <= run.last { kept.push((y, Run { first: u16(first), last: run.last })) }
+  }
+
+  kept
+}
+
+inline fn Group.add_triangle(edit self, triangle: u32, points: [u32; 3], rows: [(Int, Run)]) {
+  var next = 0
+  while rows.get(next) is some((top, first_run)) {
+    if @spot_count >= region_spots { @close_region() }
+    (runs_before, first_spot) = (@runs.size, u16(@spot_count))
+    var columns = first_run, count = 0
+    while rows.get(next + count) is some((y, run)) and y == top + count {
+      columns = Run { first: min(columns.first, run.first), last: max(columns.last, run.last) }
+      @runs.push(run)
+      @spot_count += run.size()
+      count += 1
+      if count == shard_rows or @spot_count >= region_spots { break }
+    }
+
+    @shards.push(Shard {
+      triangle,
+      points,
+      top: u16(top),
+      rows: u16(count),
+      columns,
+      first_run: u16(runs_before),
+      first_spot,
+    })
+
+    next += count
+  }
+}
+
+fn Group.close_region(edit self) {
+  if @shards.is_empty() { return }
+
+  var top = Int.max_value(), bottom = 0
+  for shard in @shards {
+    (top, bottom) = (min(top, shard.top), max(bottom, Int(shard.top) + shard.rows))
+  }
+
+  @regions.push(Region {
+    shards: @shards.list(),
+    runs: @runs.list(),
+    spot_count: @spot_count,
+    top,
+    bottom,
+  })
+
+  @shards.clear()
+  @runs.clear()
+  @spot_count = 0
+}
+
+// Calls visit(y, run, first_spot, shard) for each of a region's runs that's in the rows
+// top..bottom.
+pub inline fn Region.each_run(self, top: Int, bottom: Int, visit: fn(Int, Run, Size, Shard)) {
+  if @bottom <= top or @top >= bottom { return }
+  for shard in @shards {
+    if (Int(shard.top) + shard.rows <= top) | (shard.top >= bottom) { continue }
+    var first_spot: Size = shard.first_spot
+    for row, run in @runs_of(shard).first_items(bottom - shard.top) {
+      if shard.top + row >= top { visit(shard.top + row, run, first_spot, shard) }
+      first_spot += run.size()
+    }
+  }
 }

@@ -1,3 +1,5 @@
+import ./overlap { Overlap }
+
 // A plate that's 4 by 2. The layout points 5 and 6 are halfway along the bottom and the top.
 const plate = """
   v 0 0 7
@@ -19,14 +21,14 @@ fn layout_of(faces: Str, width: Side, height: Side) -> Layout {
 
 // Shows each pixel as the number of its triangle.
 fn drawing(layout: Layout) -> List<Text> {
-  layout.rows.map(runs => {
-    var row = ""
-    for run in runs {
-      row = row.pad_end(run.start, '.') + "{run.triangle}".repeat(run.end - run.start)
-    }
+  var rows = List.filled(layout.height, List.filled(layout.width, u8('.')))
+  for region in layout.regions {
+    region.each_run(0, layout.height, (y, run, _, shard) => {
+      rows[y][run.first..run.first + run.size()].fill('0' + u8(shard.triangle))
+    })
+  }
 
-    row.pad_end(layout.width, '.')
-  })
+  rows.map(row => row.utf8_lossy())
 }
 
 test "v points up, and what no triangle covers is left out" {
@@ -38,15 +40,15 @@ test "v points up, and what no triangle covers is left out" {
 test "a pixel's center is placed on the blade, even in a mirrored layout" {
   is_mirrored = each(false, true)
   layout = layout_of(if is_mirrored { "f 1/2 2/1 3/4 4/3" } else { "f 1/1 2/2 3/3 4/4" }, 4, 2)
-  for y, runs in layout.rows {
-    for run in runs {
-      facet = layout.facet(run)
+  for region in layout.regions {
+    region.each_run(0, 2, (y, run, _, shard) => {
+      facet = layout.facet(shard)
       expect facet.normal == space.vector(0.0, 0.0, 1.0)
-      for x in Int(run.start)..Int(run.end) {
+      for x in Int(run.first)..=Int(run.last) {
         along = if is_mirrored { 3.5 - F64(x) } else { F64(x) + 0.5 }
         expect facet.position(x, y) == space.vector(along, 1.5 - F64(y), 7.0)
       }
-    }
+    })
   }
 }
 
@@ -63,5 +65,5 @@ test "where rounding makes neighbors overlap, the first keeps the pixel" {
 }
 
 test "triangles with no area in the layout are counted" {
-  expect layout_of("f 1/1 2/2 3/3\nf 1 3 4\nf 1/1 3/5 4/2", 4, 2).unmapped_triangles() == 2
+  expect layout_of("f 1/1 2/2 3/3\nf 1 3 4\nf 1/1 3/5 4/2", 4, 2).unmapped_triangles == 2
 }

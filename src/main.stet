@@ -48,6 +48,11 @@ fn read_model(file: cli.File) -> Model {
   model.parse(io.read(file.path())) catch model.Error(e) { fail bad_file(file, "{e}") }
 }
 
+fn read_layout(options: Options) -> Layout {
+  blade = read_model(options.model)
+  Layout(blade, options.width, options.height) catch e { fail bad_file(options.model, "{e}") }
+}
+
 fn read_poses(file: cli.File) -> List<Pose> {
   text = io.read_text(file.path())
   camera.parse_poses(text) catch e { fail bad_file(file, "{e}") }
@@ -84,19 +89,14 @@ fn check_files(options: Options, poses: [Pose]) {
 fn survey(options: Options) -> Coverage {
   poses = read_poses(options.cameras)
   check_files(options, poses)
-  blade = read_model(options.model)
-  flat = Layout(blade, options.width, options.height) catch e {
-    fail bad_file(options.model, "{e}")
-  }
-
-  var map = Coverage(flat)
+  var map = Coverage(read_layout(options))
   if map.mapped == 0 {
     fail bad_file(options.model, "its layout covers no pixel of the map")
   }
 
   for pose in poses {
     // The photo and its depth buffer are freed before the next one is read.
-    map.add(View(blade, pose, read_photo(options, pose), options.max_angle))
+    map.add(View(map.layout.tree, pose, read_photo(options, pose), options.max_angle))
   }
 
   map
@@ -104,8 +104,8 @@ fn survey(options: Options) -> Coverage {
 
 // Saves the map and prints the report. Returns the exit code.
 fn publish(options: Options, map: Coverage) -> u8 {
-  claim if succeeds {
-    (result == 0) == every spot in map.spots { spot is not :unseen }
+  tested claim if succeeds {
+    (result == 0) == every canvas in map.canvases { not canvas.spots.has(coverage.unseen) }
   }
 
   tally = map.tally()

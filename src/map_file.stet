@@ -7,7 +7,7 @@ import ./png { Encoder }
 import ./stitch
 
 pub fn save(path: Path, map: Coverage) {
-  encoder = Encoder(map.layout.width, map.layout.height())
+  encoder = Encoder(map.layout.width, map.layout.height)
 
   // A device, such as /dev/null, can only be given the whole file.
   save_in_bands(path, map, encoder) catch io.Error { reason: :invalid, .. } {

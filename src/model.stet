@@ -9,6 +9,8 @@ import ./space { Vector }
 // A place in the flattened layout. u runs from left to right, and v from bottom to top.
 pub data FlatPoint { u: F64, v: F64 }
 
+pub fn FlatPoint.is_in_square(self) -> Bool { 0.0 <= @u <= 1.0 and 0.0 <= @v <= 1.0 }
+
 pub data Triangle {
   corners: [u32; 3],  // Indexes of vertices, counterclockwise as seen from the front.
   // Indexes of flat points. With none, it isn't mapped, but still blocks the view.
@@ -179,8 +181,7 @@ inline fn parse_corner(word: [u8], vertex_count: Size, flat_points: [FlatPoint])
   if flat_word.is_empty() { return Corner { vertex, flat: none } }
 
   flat = parse_index(flat_word, flat_points.size) else fail Problem.bad_index
-  point = flat_points[flat]
-  if not (0.0 <= point.u <= 1.0 and 0.0 <= point.v <= 1.0) { fail Problem.outside_layout }
+  if not flat_points[flat].is_in_square() { fail Problem.outside_layout }
   Corner { vertex, flat }
 }
 

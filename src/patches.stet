@@ -1,5 +1,7 @@
 // Groups the unseen spots into patches, and says where on the blade each one is.
+import parallel
 import ./coverage { Coverage }
+import ./layout { Shard }
 import ./space { Vector }
 
 // Unseen pixels that touch, if only at a corner. The bounds are inclusive.
@@ -13,8 +15,9 @@ pub data Patch {
   normal: Vector,    // The direction in which that spot faces.
 }
 
-// The unseen columns start..end of one row. Following `parent` leads to the patch's first gap.
-data Gap { y: Int, start: Int, end: Int, parent: Int }
+// The unseen columns start..end of one row, all in one shard. Following `parent` leads to the
+// patch's first gap.
+data Gap { y: Int, start: Int, end: Int, shard: Shard, parent: Int = 0 }
 
 // Returns the largest first, and equal ones from the top down.
 pub fn find(map: Coverage) -> List<Patch> {
@@ -29,26 +32,42 @@ pub fn find(map: Coverage) -> List<Patch> {
 }
 
 fn linked_gaps(map: Coverage) -> List<Gap> {
-  var gaps = List<Gap>(), above = 0
-  for y in 0..map.layout.height() {
-    row = map.spots.chunk(y, map.layout.width)
-    row_start = gaps.size
-    var end = 0
-    while row[end..].find_where(spot => spot is :unseen) is some(skipped) {
-      start = end + skipped
-      end = start + (row[start..].find_where(spot => spot is not :unseen) else row.size - start)
-      gaps.push(Gap { y, start, end, parent: gaps.size })
+  var gaps = parallel.filled_by(map.canvases.size, region => gaps_in(map, region)).flatten()
+  parallel.sort_by_int(edit gaps, gap => gap.y << 16 | gap.start)
 
-      // `above` walks along the previous row's gaps.
-      while above < row_start and gaps[above].end < start { above += 1 }
-      for neighbor in above..row_start {
-        if gaps[neighbor].start > end { break }
-        join(edit gaps, neighbor, gaps.size - 1)
-      }
+  // `above` walks along the previous row's gaps.
+  var above = 0
+  for index in 0..gaps.size {
+    gaps[index].parent = index
+    Gap { y, start, end, .. } = gaps[index]
+    while (gaps[above].y, gaps[above].end) < (y - 1, start) { above += 1 }
+    for neighbor in above..index {
+      if gaps[neighbor].y == y or gaps[neighbor].start > end { break }
+      join(edit gaps, neighbor, index)
     }
 
-    above = row_start
+    if index > 0 and gaps[index - 1].y == y and gaps[index - 1].end == start {
+      join(edit gaps, index - 1, index)
+    }
   }
+
+  gaps
+}
+
+fn gaps_in(map: Coverage, region: Int) -> List<Gap> {
+  spots = map.canvases[region].spots
+  var gaps = List<Gap>()
+  if coverage.count_unseen(spots) == 0 { return gaps }
+
+  map.layout.regions[region].each_run(0, map.layout.height, (y, run, first_spot, shard) => {
+    row = spots[first_spot..first_spot + run.size()]
+    var end = 0
+    while row[end..].find(coverage.unseen) is some(skipped) {
+      start = end + skipped
+      end = start + (row[start..].find_where(spot => spot != coverage.unseen) else row.size - start)
+      gaps.push(Gap { y, start: run.first + start, end: run.first + end, shard })
+    }
+  })
 
   gaps
 }
@@ -82,11 +101,12 @@ fn patch_of(map: Coverage, gaps: [Gap]) -> Patch {
 
   // The middle itself may have been seen, as in a ring.
   (middle_x, middle_y) = ((left + right) / 2, (top + bottom) / 2)
-  candidates = gaps.map(gap => (middle_x.clamp(gap.start, gap.end - 1), gap.y))
-  (x, y) = candidates.min_by(((x, y)) => (x - middle_x).pow(2) + (y - middle_y).pow(2))
-    else panic("there's a gap")
+  nearest = gaps.min_by(gap => {
+    (middle_x.clamp(gap.start, gap.end - 1) - middle_x).pow(2) + (gap.y - middle_y).pow(2)
+  }) else panic("there's a gap")
 
-  facet = map.layout.facet_at(x, y) else panic("an unseen spot belongs to a triangle")
+  (x, y) = (middle_x.clamp(nearest.start, nearest.end - 1), nearest.y)
+  facet = map.layout.facet(nearest.shard)
   pixels = gaps.sum(gap => gap.end - gap.start)
   Patch { pixels, left, top, right, bottom, position: facet.position(x, y), normal: facet.normal }
 }

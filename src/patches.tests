@@ -1,9 +1,7 @@
 import random
 import ./camera { Pose }
-import ./layout { Layout }
-import ./model
 import ./picture { Color, Picture }
-import ./view { View }
+import ./surveys
 
 const side = 7
 
@@ -22,7 +20,6 @@ const wall = """
 
 // Photographs the wall, pixel for pixel, and masks out the spots that are to stay unseen.
 fn map_with_gaps(is_unseen: [Bool]) -> Coverage {
-  blade = model.parse(wall)
   pixels = is_unseen.map(is_gap => Color {
     red: 0,
     green: 0,
@@ -31,9 +28,7 @@ fn map_with_gaps(is_unseen: [Bool]) -> Coverage {
   })
 
   pose = Pose { photo: "", x: 3.0, y: -9.0, z: -3.0, yaw: 0.0, pitch: 0.0, roll: 0.0, focal: 9.0 }
-  var map = Coverage(Layout(blade, side, side))
-  map.add(View(blade, pose, Picture { width: side, height: side, pixels }, 85))
-  map
+  surveys.run(wall, [pose], [Picture { width: side, height: side, pixels }], side, side)
 }
 
 // Grows each patch a neighbor at a time.

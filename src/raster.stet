@@ -43,28 +43,60 @@ pub fn Outline.of(corners: [Corner; 3]) -> Outline? {
   Outline { corners: if area > 0 { [a, b, c] } else { [a, c, b] } }
 }
 
-// Calls visit(y, start, end) for each row in which the triangle covers the columns start..end.
-pub inline fn Outline.each_row<E>(self, visit: fn(Int, Int, Int) fails E) {
-  [a, b, c] = @corners
-  top = first_center_from(min(a.y, min(b.y, c.y)))
-  bottom = first_center_from(max(a.y, max(b.y, c.y)))
+// Returns the rows top..bottom that a triangle may have pixels in.
+pub inline fn rows_of(corners: [Corner; 3]) -> (Int, Int) {
+  [a, b, c] = corners
+  (first_center_from(min(a.y, min(b.y, c.y))), first_center_from(max(a.y, max(b.y, c.y))))
+}
 
-  // A center on a left or a top edge is inside, and one on a right or a bottom edge isn't.
+// Calls visit(y, start, end) for each of the rows from..to in which the triangle covers the columns
+// start..end. A center on a left or a top edge is inside, and one on a right or a bottom edge
+// isn't.
+pub inline fn Outline.each_row<E>(self, from: Int, to: Int, visit: fn(Int, Int, Int) fails E) {
+  (highest, lowest) = rows_of(@corners)
+  (top, bottom) = (max(highest, from), min(lowest, to))
+  if top >= bottom { return }
+
+  var [a, b, c] = @corners
+  if a.y > b.y { swap(edit a, edit b) }
+  if b.y > c.y { swap(edit b, edit c) }
+  if a.y > b.y { swap(edit a, edit b) }
+
+  // One side is a single edge, and the other turns at b.
+  turn = first_center_from(b.y)
+  var long = Edge(a, c, top), short = if top < turn { Edge(a, b, top) } else { Edge(b, c, top) }
   for y in top..bottom {
-    var start = 0, end = 65_536
-    for i in 0..3 {
-      (from, to) = (@corners[i], @corners[(i + 1) % 3])
-      at_first_column = inside_by(from, to, center(0), center(y))
-      per_column = (from.y - to.y) * pixel
-      if per_column > 0 {
-        start = max(start, (-at_first_column).ceil_div(per_column))
-      } else if per_column < 0 {
-        end = min(end, at_first_column.ceil_div(-per_column))
-      }
-    }
-
+    if y == turn and y > top { short = Edge(b, c, y) }
+    (start, end) = (min(long.column, short.column), max(long.column, short.column))
     if start < end { visit(y, start, end) }
+    long.step_down()
+    short.step_down()
   }
+}
+
+// `column` is the first whose center isn't left of the edge. It's `excess / height` columns past
+// it.
+data Edge { column: Int, excess: Int, height: Int, columns_per_row: Int, rest_per_row: Int }
+
+inline fn Edge.new(upper: Corner, lower: Corner, y: Int) -> Edge {
+  require upper.y < lower.y
+
+  (height, per_row) = ((lower.y - upper.y) * pixel, (lower.x - upper.x) * pixel)
+  at_first_column = inside_by(upper, lower, center(0), center(y))
+  (column, columns_per_row) = (at_first_column.ceil_div(height), per_row.floor_div(height))
+  Edge {
+    column,
+    excess: column * height - at_first_column,
+    height,
+    columns_per_row,
+    rest_per_row: per_row - columns_per_row * height,
+  }
+}
+
+inline fn Edge.step_down(edit self) {
+  excess = @excess - @rest_per_row
+  carry = excess >> 63
+  (@column, @excess) = (@column + @columns_per_row - carry, excess + (@height & carry))
 }
 
 // Returns how far a pixel's center is inside the nearest edge, in pixels.

@@ -7,7 +7,11 @@ fn GridPoint.corner(self) -> Corner { Corner { x: @x * pixel / 2, y: @y * pixel 
 fn covered(corners: [Corner; 3]) -> List<(Int, Int)> {
   var pixels = List<(Int, Int)>()
   outline = Outline.of(corners) else return pixels
-  outline.each_row((y, start, end) => {
+  outline.each_row(0, 3, (y, start, end) => {
+    for x in start..end { pixels.push((x, y)) }
+  })
+
+  outline.each_row(3, 8, (y, start, end) => {
     for x in start..end { pixels.push((x, y)) }
   })
 
@@ -56,6 +60,6 @@ test "the largest triangle is counted exactly" {
   ]
   outline = Outline.of(corners) else panic("it has an area")
   var count = 0
-  outline.each_row((_, start, end) => count += end - start)
+  outline.each_row(0, side, (_, start, end) => count += end - start)
   expect count == side * (side + 1) / 2
 }

@@ -5,12 +5,10 @@ import random
 import vectors { vec3 }
 import extra/space/shapes
 import ./camera { Pose }
-import ./coverage { Coverage, Spot }
-import ./layout { Layout }
-import ./model
+import ./coverage { Coverage }
 import ./picture { Color, Picture }
 import ./space { Vector }
-import ./view { View }
+import ./surveys { magenta, pixels_of }
 
 const photo_width = 240
 const photo_height = 160
@@ -21,15 +19,8 @@ const numbered: List<Color> = List.filled_by(photo_width * photo_height, i => {
 })
 
 fn survey(obj: Str, poses: [Pose], width: Int, height: Int) -> Coverage {
-  blade = model.parse(obj)
-  var map = Coverage(Layout(blade, width, height))
-  for index, pose in poses {
-    pixels = numbered.map(color => Color { ..color, blue: u8(index) })
-    photo = Picture { width: photo_width, height: photo_height, pixels }
-    map.add(View(blade, pose, photo, 85))
-  }
-
-  map
+  photo = Picture { width: photo_width, height: photo_height, pixels: numbered }
+  surveys.run(obj, poses, surveys.numbered(photo, poses.size), width, height)
 }
 
 fn eye_of(pose: Pose) -> Vector { vec3(pose.x, pose.y, pose.z) }
@@ -135,9 +126,9 @@ test "each spot comes from the most detailed photo that has a clear view of its 
 
   poses = [4.0, 1.0, 3.0, 3.0].map(reach => random_pose(edit rng, reach))
   map = survey(obj, poses, 32, 8)
-  for index, spot in map.spots {
+  for index, spot in pixels_of(map) {
     (owner, x, y) = (index % 32 / 8, index % 8, index / 32)
-    expect (spot is :outside) == (x >= y)
+    expect (spot.alpha == 0) == (x >= y)
     if x >= y { continue }
 
     [a, b, c] = triangles[owner]
@@ -150,19 +141,19 @@ test "each spot comes from the most detailed photo that has a clear view of its 
   expect tally.mapped == 4 * 28 and tally.seen + tally.unseen == 4 * 28
 }
 
-fn check_spot(spot: Spot, point: Vector, poses: [Pose], verdicts: [Verdict]) {
+fn check_spot(spot: Color, point: Vector, poses: [Pose], verdicts: [Verdict]) {
   usable = verdicts.filter(verdict => verdict.is_surely_good)
-  :seen(sighting) = spot else {
+  if spot == magenta {
     expect usable.is_empty()
     return
   }
 
-  winner = verdicts[sighting.color.blue]
+  winner = verdicts[spot.blue]
   expect not winner.is_surely_bad
   expect usable.all(verdict => verdict.detail <= winner.detail * 1.001)
 
-  at = in_photo(poses[sighting.color.blue], point)
-  expect F64(sighting.color.red) == at.x.floor() and F64(sighting.color.green) == at.y.floor()
+  at = in_photo(poses[spot.blue], point)
+  expect F64(spot.red) == at.x.floor() and F64(spot.green) == at.y.floor()
 }
 
 // A tube along z whose wall has many facets. It faces inward if the radius is negative.

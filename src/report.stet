@@ -17,7 +17,7 @@ pub fn text(map: Coverage, tally: Tally, max_listed: Size) -> Text {
   report.add("seen:   {pixels(tally.seen)} ({percent(seen_share)})\n")
   report.add("unseen: {pixels(tally.unseen)} ({percent(10_000 - seen_share)})\n")
 
-  unmapped = map.layout.unmapped_triangles()
+  unmapped = map.layout.unmapped_triangles
   if unmapped > 0 {
     report.add(
       "not checked: {unmapped.with_noun("triangle", "triangles")} with no area in the layout\n"

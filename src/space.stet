@@ -10,3 +10,19 @@ const max_coordinate = 1e12
 pub fn vector(x: F64, y: F64, z: F64) -> Vector { vectors.vec3(x, y, z) }
 
 pub fn is_coordinate(number: F64) -> Bool { number.abs() <= max_coordinate }
+
+// A box whose sides are along the axes.
+pub data Bounds { low: Vector, high: Vector }
+
+pub fn Bounds.empty() -> Bounds {
+  far = vector(F64.infinity(), F64.infinity(), F64.infinity())
+  Bounds { low: far, high: -far }
+}
+
+pub fn Bounds.with_point(self, point: Vector) -> Bounds {
+  @joined(Bounds { low: point, high: point })
+}
+
+pub fn Bounds.joined(self, other: Bounds) -> Bounds {
+  Bounds { low: @low.min(other.low), high: @high.max(other.high) }
+}

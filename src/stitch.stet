@@ -2,28 +2,22 @@
 import ./coverage { Coverage, Spot }
 import ./picture { Color }
 
-const magenta = Color { red: 255, green: 0, blue: 255 }
-
-// Paints whole rows of the map, from this one on.
+// Paints whole rows of the map, from this one on. Pixels outside the layout are left alone.
 pub fn draw(map: Coverage, top: Int, edit pixels: [Color]) {
-  // Every unseen spot is marked, and nothing else is.
-  tested claim every i, pixel in pixels {
-    (pixel == magenta) == (map.spots[top * map.layout.width + i] is :unseen)
+  width = map.layout.width
+  for index, region in map.layout.regions {
+    spots = map.canvases[index].spots
+    region.each_run(top, top + pixels.size / width, (y, run, first_spot, _) => {
+      start = (y - top) * width + run.first
+      draw_run(spots[first_spot..first_spot + run.size()], edit pixels[start..start + run.size()])
+    })
   }
-
-  for i, edit pixel in pixels { pixel = color_of(map.spots[top * map.layout.width + i]) }
 }
 
-fn color_of(spot: Spot) -> Color {
-  match spot {
-    :outside => picture.transparent
-    :unseen => magenta
+inline fn draw_run(spots: [Spot], edit pixels: [Color]) {
+  require pixels.size == spots.size
 
-    // A photo's own pure magenta is moved by one step, so that the mark can only mean a gap.
-    :seen(sighting) => if sighting.color == magenta {
-      Color { ..magenta, red: 254 }
-    } else {
-      sighting.color
-    }
+  for i, spot in spots {
+    pixels[i] = Color { red: spot.red, green: spot.green, blue: spot.blue }
   }
 }

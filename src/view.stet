@@ -2,9 +2,10 @@
 import ./camera { Camera, Pose }
 import ./depth
 import ./frame { Frame }
-import ./model { Model }
+import ./layout { Facet }
 import ./picture { Color, Picture }
 import ./space { Vector }
+import ./tree { Tree }
 
 // How far from head-on a camera may look at a spot, in degrees. Nearer to edge-on, one pixel spans
 // so much depth that an obstruction couldn't be told from the surface itself.
@@ -27,7 +28,7 @@ pub data Glimpse {
   clear_up_to: F64,  // Whatever has a greater nearness than this, in that pixel, is in the way.
 }
 
-pub fn View.new(blade: Model, pose: Pose, take photo: Picture, max_angle: MaxAngle) -> View {
+pub fn View.new(blade: Tree, pose: Pose, take photo: Picture, max_angle: MaxAngle) -> View {
   frame = Frame(blade, Camera(pose, photo.width, photo.height))
   nearest = depth.render(frame.shapes(blade), photo.width, photo.height)
   View { frame, photo, nearest, least_cosine: F64(max_angle).to_radians().cos() }
@@ -74,3 +75,16 @@ pub inline fn View.color_of(self, glimpse: Glimpse) -> Color? {
   color = @photo.pixels[glimpse.pixel]
   if color.alpha == 255 { color } else { none }
 }
+
+// A run of spots, in a camera's space.
+pub data Stride { first: Vector, step: Vector, normal: Vector }
+
+pub inline fn Stride.new(facet: Facet, x: Int, y: Int, lens: Camera) -> Stride {
+  Stride {
+    first: lens.place(facet.position(x, y)),
+    step: lens.turn(facet.per_column),
+    normal: lens.turn(facet.normal),
+  }
+}
+
+pub inline fn Stride.spot(self, index: Int) -> Vector { @first + @step * F64(index) }

@@ -1,0 +1,206 @@
+// A plain survey, which offers every photo to every spot, against a whole depth buffer. The real
+// one has to give just the same picture.
+import ./camera { Camera, PhotoPoint, Pose }
+import ./model { Model }
+import ./overlap { Overlap }
+import ./picture { Color, Picture }
+import ./raster { Corner, Outline }
+import ./space { Vector }
+import ./triple { each_corner }
+
+// Spots are placed by stepping along a row from the first pixel of their triangle's run.
+data Place { first: Vector, step: Vector, steps: Int, normal: Vector }
+
+pub fn picture_of(
+  blade: Model,
+  poses: [Pose],
+  photos: [Picture],
+  width: Int,
+  height: Int,
+  max_angle: Int,
+) -> List<Color> {
+  places = places_of(blade, width, height)
+  var details = List<F32?>.filled(places.size, none)
+  var colors = places.map(place => {
+    if place is none { picture.transparent } else { Color { red: 255, green: 0, blue: 255 } }
+  })
+
+  least_cosine = F64(max_angle).to_radians().cos()
+  for number, photo in photos {
+    lens = Camera(poses[number], photo.width, photo.height)
+    nearest = depth_buffer(shapes_of(blade, lens), photo.width, photo.height)
+    for index in 0..places.size {
+      place = places[index] else continue
+      spot = lens.place(place.first) + lens.turn(place.step) * F64(place.steps)
+      normal = lens.turn(place.normal)
+      rise = -normal.dot(spot)
+      if not rise > 0.0 or not spot.z >= camera.min_depth { continue }
+      if rise * rise < least_cosine * least_cosine * spot.length_squared() { continue }
+
+      PhotoPoint { x, y, nearness } = lens.project(spot)
+      if not (0.0 <= x < F64(lens.width) and 0.0 <= y < F64(lens.height)) { continue }
+      pixel = y.to_int_clamped() * lens.width + x.to_int_clamped()
+      allowance = ((normal.x.abs() + normal.y.abs()) / rise + nearness) / lens.focal
+      color = photo.pixels[pixel]
+      if not F64(nearest[pixel]) <= nearness + allowance or color.alpha != 255 { continue }
+
+      detail = F32(lens.focal * lens.focal * rise * nearness * nearness * nearness)
+      if details[index] is some(earlier) and not detail > earlier { continue }
+      details[index] = detail
+      is_magenta = color == Color { red: 255, green: 0, blue: 255 }
+      colors[index] = if is_magenta { Color { ..color, red: 254 } } else { color }
+    }
+  }
+
+  colors
+}
+
+fn places_of(blade: Model, width: Int, height: Int) -> List<Place?> {
+  corners = blade.triangles.map(triangle => triangle.flat.map(flat => each_corner(flat, index => {
+    Corner(blade.flat_points[index].u, 1.0 - blade.flat_points[index].v, width, height)
+  })))
+
+  var owners = List<(Int, Outline)?>.filled(width * height, none)
+  for index, triangle in blade.triangles {
+    outline = Outline.of(corners[index] else continue) else continue
+    outline.each_row(0, height, (y, start, end) => {
+      for x in start..end {
+        if owners[y * width + x] is not some((first, earlier)) {
+          owners[y * width + x] = (index, outline)
+        } else if min(earlier.inset(x, y), outline.inset(x, y)) >= 1.0 / 16.0 {
+          fail Overlap { first_line: blade.triangles[first].line, second_line: triangle.line }
+        }
+      }
+    })
+  }
+
+  var steps = 0
+  List.filled_by(owners.size, at => {
+    (owner, _) = try owners[at]
+    steps = if at % width > 0 and owners[at - 1]?.0 == owner { steps + 1 } else { 0 }
+    flat = try corners[owner]
+    [a, b, c] = each_corner(blade.triangles[owner].corners, vertex => blade.vertices[vertex])
+    [(ax, ay), (bx, by), (cx, cy)] = each_corner(flat, corner => corner.in_pixels())
+    step = ((b - a) * (cy - ay) - (c - a) * (by - ay)) / raster.doubled_area(flat)
+    per_row = ((c - a) * (bx - ax) - (b - a) * (cx - ax)) / raster.doubled_area(flat)
+    first = a + step * (F64(at % width - steps) - ax) + per_row * (F64(at / width) - ay)
+    some(Place { first, step, steps, normal: (b - a).cross(c - a).normalize_or_zero() })
+  })
+}
+
+type Shape = [PhotoPoint; 3]
+
+fn shapes_of(blade: Model, lens: Camera) -> List<Shape> {
+  var shapes = List<Shape>()
+  for triangle in blade.triangles {
+    var polygon = triangle.corners.map(vertex => lens.place(blade.vertices[vertex]))
+    if [0, 1, 2, 3, 4].any(plane => polygon.all(point => margins(lens, point)[plane] < 0.0)) {
+      continue
+    }
+
+    for plane in 0..5 { polygon = clip(polygon, lens, plane) }
+    outline = polygon.map(point => lens.project(point))
+    for i in 2..outline.size { shapes.push([outline[0], outline[i - 1], outline[i]]) }
+  }
+
+  shapes
+}
+
+// Each is positive if the point is on the visible side of that plane.
+fn margins(lens: Camera, point: Vector) -> [F64; 5] {
+  (half_width, half_height) = (F64(lens.width) / 2.0 * point.z, F64(lens.height) / 2.0 * point.z)
+  (x, y) = (lens.focal * point.x, lens.focal * point.y)
+  [point.z - camera.min_depth, half_width + x, half_width - x, half_height + y, half_height - y]
+}
+
+// Keeps the part of a convex polygon that's on a plane's visible side.
+fn clip(polygon: [Vector], lens: Camera, plane: Int) -> List<Vector> {
+  var kept = List<Vector>()
+  for i, from in polygon {
+    to = polygon[(i + 1) % polygon.size]
+    (from_margin, to_margin) = (margins(lens, from)[plane], margins(lens, to)[plane])
+    if from_margin >= 0.0 { kept.push(from) }
+    if (from_margin >= 0.0) != (to_margin >= 0.0) {
+      crossing = from.mix(to, from_margin / (from_margin - to_margin))
+
+      // On a very long edge, rounding could put the crossing behind the lens.
+      kept.push(space.vector(crossing.x, crossing.y, max(crossing.z, camera.min_depth)))
+    }
+  }
+
+  kept
+}
+
+pub fn depth_buffer(shapes: [Shape], width: Size, height: Size) -> List<F32> {
+  var cells = List.filled(width * height, F32(0))
+  for shape in shapes { draw_shape(edit cells, width, shape) }
+  cells
+}
+
+// A shape may end exactly on the frame's far edge, or a rounding error outside the frame.
+fn cell_at(position: F64, count: Size) -> Int {
+  require count > 0
+
+  position.to_int_clamped(0, count - 1)
+}
+
+fn draw_shape(edit cells: [F32], width: Size, shape: Shape) {
+  require width > 0
+
+  var [a, b, c] = shape
+  if a.y > b.y { swap(edit a, edit b) }
+  if b.y > c.y { swap(edit b, edit c) }
+  if a.y > b.y { swap(edit a, edit b) }
+
+  start = max(a.y.to_int_clamped(), 0)
+  end = min(c.y.to_int_clamped() + 1, cells.size / width)
+  for y in start..end {
+    edit row = cells.chunk(y, width)
+    (top, bottom) = (F64(y), F64(y + 1))
+
+    // The pieces of the triangle's edges that are in this row.
+    for (from, to) in [(a, b), (b, c), (a, c)] {
+      if from.y > bottom or to.y < top { continue }
+      upper = if from.y >= top { from } else { crossing(from, to, top) }
+      lower = if to.y <= bottom { to } else { crossing(from, to, bottom) }
+      draw_segment(edit row, upper, lower)
+    }
+
+    // The lines along which the row's top and bottom cut through the triangle.
+    for cut in [top, bottom] {
+      if not a.y < cut < c.y { continue }
+      short_side = if cut < b.y { crossing(a, b, cut) } else { crossing(b, c, cut) }
+      draw_segment(edit row, crossing(a, c, cut), short_side)
+    }
+  }
+}
+
+fn crossing(from: PhotoPoint, to: PhotoPoint, y: F64) -> PhotoPoint {
+  share = (y - from.y) / (to.y - from.y)
+  PhotoPoint {
+    x: from.x + (to.x - from.x) * share,
+    y,
+    nearness: from.nearness + (to.nearness - from.nearness) * share,
+  }
+}
+
+// Raises each cell that the segment passes through to the segment's greatest nearness there.
+fn draw_segment(edit row: [F32], one_end: PhotoPoint, other_end: PhotoPoint) {
+  require row.size > 0
+
+  (left, right) = if one_end.x <= other_end.x { (one_end, other_end) } else { (other_end, one_end) }
+  (first, last) = (cell_at(left.x, row.size), cell_at(right.x, row.size))
+  nearest = max(left.nearness, right.nearness)
+  if first == last {
+    row[first] = max(row[first], F32(nearest))
+    return
+  }
+
+  // A cell takes the value at its nearer side, unless the segment ends before that.
+  slope = (right.nearness - left.nearness) / (right.x - left.x)
+  at_first = left.nearness + slope * (F64(first + Int(slope > 0.0)) - left.x)
+  for i, edit cell in row[first..last + 1] {
+    nearness = at_first + slope * F64(i)
+    cell = max(cell, F32(if nearness < nearest { nearness } else { nearest }))
+  }
+}

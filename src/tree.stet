@@ -1,0 +1,126 @@
+// The model's triangles in nested boxes, so that those in one place can be found without the rest.
+import parallel
+import ./model { Model }
+import ./space { Bounds, Vector }
+import ./triple { each_corner }
+
+const leaf_size = 12
+
+// The triangles start..end. A node's children come right after it, and `after` is the next node
+// that isn't inside it.
+data Node { bounds: Bounds, start: u32, end: u32, after: u32 }
+
+pub type Tree {
+  pub readonly vertices: List<Vector>,
+  pub readonly triangles: List<[u32; 3]>,  // Neighbors in space are mostly neighbors here.
+  nodes: List<Node>,
+}
+
+// Also returns each of the tree's triangles' index in the model.
+pub fn arrange(blade: Model) -> (Tree, List<u32>) {
+  var entries =
+    List.filled_by(blade.triangles.size, index => Entry { cell: 0, triangle: u32(index) })
+  var nodes = List<Node>()
+  if not entries.is_empty() { add_nodes(edit nodes, edit entries, 0, blade) }
+
+  triangles = parallel.map(entries, entry => blade.triangles[entry.triangle].corners)
+  var tree = Tree { vertices: blade.vertices, triangles, nodes }
+  tree.fit_bounds()
+  (tree, entries.map(entry => entry.triangle))
+}
+
+// A cell's number has the bits of its x, y and z in turn, so each leading bit halves the space.
+data Entry { cell: u32, triangle: u32 }
+
+fn add_nodes(edit nodes: List<Node>, edit entries: [Entry], start: Size, blade: Model) {
+  own = nodes.size
+  nodes.push(Node {
+    bounds: Bounds.empty(),
+    start: u32(start),
+    end: u32(start + entries.size),
+    after: 0,
+  })
+
+  if entries.size > leaf_size {
+    // Triangles that share a cell get a finer grid of their own.
+    if entries[0].cell == entries[entries.size - 1].cell { sort_into_cells(edit entries, blade) }
+
+    differences = entries[0].cell ^ entries[entries.size - 1].cell
+    middle = if differences == 0 {
+      entries.size / 2
+    } else {
+      entries.partition_point(entry => (entry.cell >> (differences.bit_width() - 1)) & 1 == 0)
+    }
+
+    add_nodes(edit nodes, edit entries[..middle], start, blade)
+    add_nodes(edit nodes, edit entries[middle..], start + middle, blade)
+  }
+
+  nodes[own].after = u32(nodes.size)
+}
+
+// Each triangle goes by its first corner.
+fn sort_into_cells(edit entries: [Entry], blade: Model) {
+  bounds = parallel.reduce(
+    entries,
+    Bounds.empty(),
+    (so_far, entry) => so_far.with_point(first_corner(blade, entry)),
+    Bounds.joined,
+  )
+
+  size = bounds.high - bounds.low
+  longest = max(size.x, max(size.y, size.z))
+  if longest == 0.0 { return }
+  entries.parallel_each((_, edit entry) => {
+    place = (first_corner(blade, entry) - bounds.low) / longest
+    entry.cell = spread(place.x) << 2 | spread(place.y) << 1 | spread(place.z)
+  })
+
+  parallel.sort_by_int(edit entries, entry => Int(entry.cell))
+}
+
+inline fn first_corner(blade: Model, entry: Entry) -> Vector {
+  blade.vertices[blade.triangles[entry.triangle].corners[0]]
+}
+
+// Takes a share from 0 to 1, and returns its first ten bits, each followed by two zeros.
+inline fn spread(share: F64) -> u32 {
+  var bits = u32((share * 1024.0).to_int_clamped(0, 1023))
+  bits = (bits | bits <<% 16) & 0x0300_00ff
+  bits = (bits | bits <<% 8) & 0x0300_f00f
+  bits = (bits | bits <<% 4) & 0x030c_30c3
+  (bits | bits <<% 2) & 0x0924_9249
+}
+
+fn Tree.fit_bounds(edit self) {
+  (vertices, triangles) = (@vertices[..], @triangles[..])
+  @nodes.parallel_each((index, edit node) => {
+    if node.after != index + 1 { return }
+    for corners in triangles[node.start..node.end] {
+      for vertex in corners { node.bounds = node.bounds.with_point(vertices[vertex]) }
+    }
+  })
+
+  for index in reverse 0..@nodes.size {
+    if @nodes[index].after == index + 1 { continue }
+    first = @nodes[index + 1]
+    @nodes[index].bounds = first.bounds.joined(@nodes[first.after].bounds)
+  }
+}
+
+pub inline fn Tree.corners(self, triangle: Int) -> [Vector; 3] {
+  each_corner(@triangles[triangle], vertex => @vertices[vertex])
+}
+
+// Divides the triangles into compact groups of at most this many, or a leaf's. Returns the start
+// and the end of each.
+pub fn Tree.groups(self, max_size: Size) -> List<(Int, Int)> {
+  var groups = List<(Int, Int)>(), index = 0
+  while @nodes.get(index) is some(node) {
+    is_group = node.end - node.start <= max(max_size, leaf_size)
+    if is_group { groups.push((node.start, node.end)) }
+    index = if is_group { node.after } else { index + 1 }
+  }
+
+  groups
+}
