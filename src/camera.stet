@@ -1,5 +1,6 @@
 // Where each photo was taken from, and how a point of the model lands in it.
 import csv
+import ./picture { Side }
 import ./space { Vector }
 
 // One row of the camera list. The model's z is up.
@@ -64,15 +65,15 @@ pub data Camera {
   down: Vector,
   forward: Vector,
   focal: F64,
-  width: Size,
-  height: Size,
+  width: Side,
+  height: Side,
 }
 
 // A place in a photo, where pixel (i, j) covers x from i to i + 1 and y from j to j + 1. Nearness
 // is 1 over the depth, which changes at an even rate across a flat surface.
 pub data PhotoPoint { x: F64, y: F64, nearness: F64 }
 
-pub fn Camera.new(pose: Pose, width: Size, height: Size) -> Camera {
+pub fn Camera.new(pose: Pose, width: Side, height: Side) -> Camera {
   (yaw, pitch, roll) = (pose.yaw.to_radians(), pose.pitch.to_radians(), pose.roll.to_radians())
   forward = space.vector(yaw.sin() * pitch.cos(), yaw.cos() * pitch.cos(), pitch.sin())
   level_right = space.vector(yaw.cos(), -yaw.sin(), 0.0)
@@ -89,15 +90,15 @@ pub fn Camera.new(pose: Pose, width: Size, height: Size) -> Camera {
 }
 
 // Takes a direction from the model's space to the camera's.
-pub fn Camera.turn(self, direction: Vector) -> Vector {
+pub inline fn Camera.turn(self, direction: Vector) -> Vector {
   space.vector(@right.dot(direction), @down.dot(direction), @forward.dot(direction))
 }
 
 // Takes a point from the model's space to the camera's.
-pub fn Camera.place(self, point: Vector) -> Vector { @turn(point - @position) }
+pub inline fn Camera.place(self, point: Vector) -> Vector { @turn(point - @position) }
 
 // Takes a point in the camera's space, in front of the lens.
-pub fn Camera.project(self, point: Vector) -> PhotoPoint {
+pub inline fn Camera.project(self, point: Vector) -> PhotoPoint {
   nearness = 1.0 / point.z
   PhotoPoint {
     x: F64(@width) / 2.0 + @focal * point.x * nearness,

@@ -1,8 +1,9 @@
 // The map as it fills in, one photo at a time.
 import parallel
-import ./layout { Layout, Region }
-import ./picture { Color }
-import ./view { Stride, View }
+import ./layout { Layout }
+import ./offer
+import ./picture { Color, Picture }
+import ./view { View }
 
 // One pixel of the layout. It's magenta until a photo has seen it.
 pub data Spot { red: u8, green: u8, blue: u8 }
@@ -45,29 +46,16 @@ pub fn Coverage.new(take layout: Layout) -> Coverage {
 }
 
 // Gives this photo each spot that it shows better than any earlier one did.
-pub fn Coverage.add(edit self, view: View) {
+pub fn Coverage.add(edit self, view: View, photo: Picture) {
   layout = @layout
-  @canvases.parallel_each((index, edit canvas) => canvas.paint(layout, layout.regions[index], view))
-}
-
-fn Canvas.paint(edit self, layout: Layout, region: Region, view: View) {
-  for shard in region.shards {
-    if not view.frame.may_show[shard.triangle] { continue }
-    facet = layout.facet(shard)
-    var at = Int(shard.first_spot)
-    for row, run in region.runs_of(shard) {
-      stride = Stride(facet, run.first, shard.top + row, view.frame.camera)
-      for index in 0..run.size() {
-        if view.glimpse(stride.spot(index), stride.normal) is some(glimpse)
-            and glimpse.detail > @details[at]
-            and view.color_of(glimpse) is some(color) {
-          (@spots[at], @details[at]) = (Spot.of(color), glimpse.detail)
-        }
-
-        at += 1
-      }
+  @canvases.parallel_each((index, edit canvas) => {
+    for found in offer.find(layout, layout.regions[index], view, canvas.details) {
+      color = photo.pixels[found.glimpse.row * photo.width + found.glimpse.column]
+      if color.alpha != 255 { continue }
+      (canvas.spots[found.spot], canvas.details[found.spot]) =
+        (Spot.of(color), found.glimpse.detail)
     }
-  }
+  })
 }
 
 pub fn Coverage.tally(self) -> Tally {

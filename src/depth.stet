@@ -4,32 +4,157 @@
 // two centers. In this one, a cell has the nearest point of the model in any part of the pixel.
 // Nearness is linear across a triangle, so that point is on the outline of the triangle's slice in
 // the pixel's row. Drawing those outlines is enough, and works for a triangle that's seen edge-on.
-import ./camera { PhotoPoint }
-import ./frame { Shape }
+//
+// The buffer is never drawn whole. A window of it first only lists its shapes. If none rises above
+// a surface, then all of that surface's spots pass. Otherwise its cells are drawn, from those that
+// do.
+import masks
+import cpu/simd512
+import ./camera { Camera, PhotoPoint }
+import ./frame { Frustum, Shape, Window }
+import ./tree { Tree }
+import ./view { Glimpse }
 
-// Each band of this many rows is drawn by one core.
-const band_rows = 32
+// A shape hides nothing on a surface if its nearness stays under a plane, or under
+// `least_nearness`.
+pub data Ceiling { per_x: F64, per_y: F64, at_origin: F64, least_nearness: F64 }
 
-// Returns the greatest nearness in each pixel, row by row, with 0 where there's nothing.
-pub fn render(shapes: [Shape], width: Size, height: Size) -> List<F32> {
-  require width > 0, height > 0
-  claim result.size == width * height
+inline fn Ceiling.is_above(self, point: PhotoPoint) -> Bool {
+  point.nearness <= @per_x * point.x + @per_y * point.y + @at_origin
+}
 
-  var bands = List.filled(height.ceil_div(band_rows), List<Int>())
-  for index, [a, b, c] in shapes {
-    top = cell_at(min(a.y, min(b.y, c.y)), height)
-    bottom = cell_at(max(a.y, max(b.y, c.y)), height)
-    for band in top / band_rows..=bottom / band_rows { bands[band].push(index) }
+const lanes = 16
+
+// The cells that some shapes may touch, and their greatest nearness, with a shape in each lane.
+data Boxes {
+  left: [i32; lanes] = [0; lanes],
+  top: [i32; lanes] = [0; lanes],
+  right: [i32; lanes] = [-1; lanes],
+  bottom: [i32; lanes] = [-1; lanes],
+  nearest: [F32; lanes] = [0.0; lanes],
+}
+
+pub type DepthBuffer { width: Size, height: Size, shapes: List<Shape>, boxes: List<Boxes> }
+  where width > 0, height > 0
+
+// It has all that's in this window, as far as this depth.
+pub simd fn DepthBuffer.new(tree: Tree, lens: Camera, window: Window, depth: F64) -> DepthBuffer {
+  var buffer = DepthBuffer { width: lens.width, height: lens.height, shapes: [], boxes: [] }
+  buffer.shapes.reserve(256)
+  frustum = Frustum(lens, window, depth)
+  tree.each_within(
+    bounds => frustum.may_touch(bounds),
+    triangle => {
+      frame.each_shape(lens, triangle, shape => buffer.add(shape, window))
+    },
+  )
+
+  buffer
+}
+
+inline fn DepthBuffer.add(edit self, shape: Shape, window: Window) {
+  // A point along an edge may round to just outside its ends.
+  [a, b, c] = shape
+  left = cell_at(least(a.x, b.x, c.x) - 0.5, @width)
+  right = cell_at(most(a.x, b.x, c.x) + 0.5, @width)
+  (top, bottom) = (cell_at(least(a.y, b.y, c.y), @height), cell_at(most(a.y, b.y, c.y), @height))
+  if (right < window.left) | (left > window.right) | (bottom < window.top) | (top > window.bottom) {
+    return
   }
 
-  var cells = List.filled(width * height, F32(0))
-  cells.parallel_chunks(band_rows * width, (start, edit band) => {
-    first_row = start / width
-    for index in bands[first_row / band_rows] {
-      draw_shape(edit band, width, first_row, shapes[index])
-    }
-  })
+  lane = @shapes.size % lanes
+  if lane == 0 { @boxes.push(Boxes {}) }
+  edit boxes = @boxes[@shapes.size / lanes]
+  (boxes.left[lane], boxes.right[lane]) = (i32(left), i32(right))
+  (boxes.top[lane], boxes.bottom[lane]) = (i32(top), i32(bottom))
+  boxes.nearest[lane] = F32(most(a.nearness, b.nearness, c.nearness))
+  @shapes.push(shape)
+}
 
+// Replaces `found` with the shapes in a window that may rise above the ceiling.
+pub simd fn DepthBuffer.find_suspects(
+  self,
+  window: Window,
+  ceiling: Ceiling,
+  edit found: List<Int>,
+) {
+  simd512.enable()
+  found.clear()
+  (left, top, right, bottom) =
+    (i32(window.left), i32(window.top), i32(window.right), i32(window.bottom))
+  least_nearness = F32(ceiling.least_nearness)
+  for group, boxes in @boxes {
+    var touching = u64(masks.bitmask_x16(k => {
+      (boxes.right[k] >= left)
+        & (boxes.left[k] <= right)
+        & (boxes.bottom[k] >= top)
+        & (boxes.top[k] <= bottom)
+        & (boxes.nearest[k] > least_nearness)
+    }))
+
+    while touching != 0 {
+      index = group * lanes + masks.first_set_bit(touching)
+      touching = masks.clear_first_set_bit(touching)
+      [a, b, c] = @shapes[index]
+      is_under = ceiling.is_above(a) & ceiling.is_above(b) & ceiling.is_above(c)
+      if not (is_under and @is_tame(a) and @is_tame(b) and @is_tame(c)) { found.push(index) }
+    }
+  }
+}
+
+// Cutting a vast triangle can leave a corner well outside the frame. That's drawn at the frame's
+// edge, where the ceiling is another height.
+inline fn DepthBuffer.is_tame(self, point: PhotoPoint) -> Bool {
+  (-1e-3 <= point.x <= F64(@width) + 1e-3) & (-1e-3 <= point.y <= F64(@height) + 1e-3)
+}
+
+// A window is drawn if it has no more than this many cells for each glimpse, and otherwise split.
+const cells_per_glimpse = 128
+
+// Sets whether each glimpse has a clear view, given the only shapes that could be in its way.
+pub fn DepthBuffer.test(self, suspects: [Int], glimpses: [Glimpse], edit is_clear: [Bool]) {
+  require is_clear.size == glimpses.size
+
+  window = window_around(glimpses)
+  touching = suspects.filter(index => @touches(index, window))
+  if touching.is_empty() {
+    is_clear.fill(true)
+  } else if window.area() / cells_per_glimpse > glimpses.size {
+    half = glimpses.size / 2
+    @test(touching, glimpses[..half], edit is_clear[..half])
+    @test(touching, glimpses[half..], edit is_clear[half..])
+  } else {
+    cells = @draw(touching, window)
+    for i, glimpse in glimpses {
+      cell = cells[(glimpse.row - window.top) * window.width() + glimpse.column - window.left]
+      is_clear[i] = F64(cell) <= glimpse.clear_up_to
+    }
+  }
+}
+
+pub fn window_around(glimpses: [Glimpse]) -> Window {
+  var window = Window.empty()
+  for glimpse in glimpses {
+    (x, y) = (Int(glimpse.column), Int(glimpse.row))
+    window = window.joined(Window { left: x, top: y, right: x, bottom: y })
+  }
+
+  window
+}
+
+fn DepthBuffer.touches(self, index: Int, window: Window) -> Bool {
+  (boxes, k) = (@boxes[index / lanes], index % lanes)
+  boxes.right[k] >= window.left
+    and boxes.left[k] <= window.right
+    and boxes.bottom[k] >= window.top
+    and boxes.top[k] <= window.bottom
+}
+
+// Returns the greatest nearness in each of a window's pixels, row by row, with 0 where there's
+// nothing.
+fn DepthBuffer.draw(self, shapes: [Int], window: Window) -> List<F32> {
+  var cells = List.filled(window.area(), F32(0))
+  for index in shapes { draw_shape(edit cells, window, @width, @shapes[index]) }
   cells
 }
 
@@ -40,7 +165,7 @@ inline fn cell_at(position: F64, count: Size) -> Int {
   position.to_int_clamped(0, count - 1)
 }
 
-simd fn draw_shape(edit band: [F32], width: Size, first_row: Int, shape: Shape) {
+simd fn draw_shape(edit cells: [F32], window: Window, width: Size, shape: Shape) {
   require width > 0
 
   var [a, b, c] = shape
@@ -48,10 +173,9 @@ simd fn draw_shape(edit band: [F32], width: Size, first_row: Int, shape: Shape) 
   if b.y > c.y { swap(edit b, edit c) }
   if a.y > b.y { swap(edit a, edit b) }
 
-  start = max(a.y.to_int_clamped(), first_row)
-  end = min(c.y.to_int_clamped() + 1, first_row + band.size / width)
-  for y in start..end {
-    edit row = band.chunk(y - first_row, width)
+  start = max(a.y.to_int_clamped(), window.top)
+  for y in start..=min(c.y.to_int_clamped(), window.bottom) {
+    edit row = cells.chunk(y - window.top, window.width())
     (top, bottom) = (F64(y), F64(y + 1))
 
     // The pieces of the triangle's edges that are in this row.
@@ -59,14 +183,14 @@ simd fn draw_shape(edit band: [F32], width: Size, first_row: Int, shape: Shape) 
       if from.y > bottom or to.y < top { continue }
       upper = if from.y >= top { from } else { crossing(from, to, top) }
       lower = if to.y <= bottom { to } else { crossing(from, to, bottom) }
-      draw_segment(edit row, upper, lower)
+      draw_segment(edit row, window.left, width, upper, lower)
     }
 
     // The lines along which the row's top and bottom cut through the triangle.
     for cut in [top, bottom] {
       if not a.y < cut < c.y { continue }
       short_side = if cut < b.y { crossing(a, b, cut) } else { crossing(b, c, cut) }
-      draw_segment(edit row, crossing(a, c, cut), short_side)
+      draw_segment(edit row, window.left, width, crossing(a, c, cut), short_side)
     }
   }
 }
@@ -80,28 +204,47 @@ inline fn crossing(from: PhotoPoint, to: PhotoPoint, y: F64) -> PhotoPoint {
   }
 }
 
-// Raises each cell that the segment passes through to the segment's greatest nearness there.
-inline fn draw_segment(edit row: [F32], one_end: PhotoPoint, other_end: PhotoPoint) {
-  require row.size > 0
+// Raises each cell that the segment passes through to the segment's greatest nearness there. `row`
+// has the cells from `first_column` on, of a photo that's `width` wide.
+inline fn draw_segment(
+  edit row: [F32],
+  first_column: Int,
+  width: Size,
+  one_end: PhotoPoint,
+  other_end: PhotoPoint,
+) {
+  require width > 0
 
   (left, right) = if one_end.x <= other_end.x { (one_end, other_end) } else { (other_end, one_end) }
-  (first, last) = (cell_at(left.x, row.size), cell_at(right.x, row.size))
+  (first, last) = (cell_at(left.x, width), cell_at(right.x, width))
+  (start, end) = (max(first - first_column, 0), min(last + 1 - first_column, row.size))
+  if start >= end { return }
+
   nearest = max(left.nearness, right.nearness)
   if first == last {
-    row[first] = larger(row[first], F32(nearest))
+    row[start] = larger(row[start], F32(nearest))
     return
   }
 
   // A cell takes the value at its nearer side, unless the segment ends before that.
   slope = (right.nearness - left.nearness) / (right.x - left.x)
   at_first = left.nearness + slope * (F64(first + Int(slope > 0.0)) - left.x)
-  for i, edit cell in row[first..last + 1] {
-    nearness = at_first + slope * F64(i32.wrap(i))
+  skipped = first_column + start - first
+  for i, edit cell in row[start..end] {
+    nearness = at_first + slope * F64(i32.wrap(skipped + i))
     cell = larger(cell, F32(if nearness < nearest { nearness } else { nearest }))
   }
 }
 
-// Unlike `max`, this has no rule for NaN, so it's a single instruction.
-inline fn larger(a: F32, b: F32) -> F32 {
+// Unlike `max` and `min`, these have no rule for NaN, so each choice is a single instruction.
+inline fn larger<T: Ordered + Plain>(a: T, b: T) -> T {
   if a > b { a } else { b }
 }
+
+inline fn smaller(a: F64, b: F64) -> F64 {
+  if a < b { a } else { b }
+}
+
+inline fn most(a: F64, b: F64, c: F64) -> F64 { larger(a, larger(b, c)) }
+
+inline fn least(a: F64, b: F64, c: F64) -> F64 { smaller(a, smaller(b, c)) }

@@ -1,4 +1,6 @@
-// The buffer is two bands tall. Thirds of a pixel give both exact and inexact edges.
+import ./plain_survey
+
+// Thirds of a pixel give both exact and inexact edges.
 const width = 6
 const height = 40
 type Across = Int where 0 <= it <= 3 * width
@@ -38,6 +40,13 @@ fn plain_nearness(shapes: [Shape], x: Int, y: Int, growth: F64) -> F64 {
   nearest
 }
 
+fn render(shapes: [Shape], columns: Size, rows: Size, part: Window? = none) -> List<F32> {
+  window = part else Window { left: 0, top: 0, right: columns - 1, bottom: rows - 1 }
+  var buffer = DepthBuffer { width: columns, height: rows, shapes: [], boxes: [] }
+  for shape in shapes { buffer.add(shape, window) }
+  buffer.draw(List.filled_by(buffer.shapes.size, index => index), window)
+}
+
 type TestShapes = List<[TestCorner; 3]> where it.size <= 3
 
 // A shape that only touches a pixel's border may count or not.
@@ -50,6 +59,17 @@ test "each cell has the nearest point in its pixel" (triangles: TestShapes) {
       expect cell >= plain_nearness(shapes, x, y, -1e-9) * (1.0 - 1e-6)
       expect cell <= plain_nearness(shapes, x, y, 1e-9) * (1.0 + 1e-6)
     }
+  }
+}
+
+test "a window has just the whole buffer's cells" (triangles: TestShapes, corners: [u8; 4]) {
+  shapes = triangles.map(([a, b, c]) => [a.point(), b.point(), c.point()])
+  (xs, ys) = (corners[..2].map(x => x % width).sorted(), corners[2..].map(y => y % height).sorted())
+  window = Window { left: xs[0], top: ys[0], right: xs[1], bottom: ys[1] }
+  whole = plain_survey.depth_buffer(shapes, width, height)
+  for i, cell in render(shapes, width, height, window) {
+    expect cell
+      == whole[(window.top + i / window.width()) * width + window.left + i % window.width()]
   }
 }
 

@@ -1,59 +1,99 @@
-// The part of the model that's inside a photo's frame.
-import parallel
+// The part of the model that's inside a photo's frame, or inside a window of it.
 import ./camera { Camera, PhotoPoint }
-import ./space { Vector }
-import ./tree { Tree }
+import ./space { Bounds, Vector }
 import ./triple { each_corner }
 
 // A triangle as it falls in the photo.
 pub type Shape = [PhotoPoint; 3]
 
+// Some of a photo's pixels. The bounds are inclusive.
+pub data Window { left: Int, top: Int, right: Int, bottom: Int }
+
+pub fn Window.empty() -> Window {
+  Window { left: Int.max_value(), top: Int.max_value(), right: -1, bottom: -1 }
+}
+
+pub fn Window.whole(lens: Camera) -> Window {
+  Window { left: 0, top: 0, right: lens.width - 1, bottom: lens.height - 1 }
+}
+
+pub fn Window.joined(self, other: Window) -> Window {
+  Window {
+    left: min(@left, other.left),
+    top: min(@top, other.top),
+    right: max(@right, other.right),
+    bottom: max(@bottom, other.bottom),
+  }
+}
+
+pub fn Window.width(self) -> Int { @right - @left + 1 }
+
+pub fn Window.area(self) -> Int { @width() * (@bottom - @top + 1) }
+
+// What a camera can see through a window and a pixel around it, as far as some depth. Each side is
+// a direction in the model's space, square to a plane through the camera, and points inward.
+pub type Frustum { eye: Vector, sides: [Vector; 4], forward: Vector, depth: F64 }
+
+pub fn Frustum.new(lens: Camera, window: Window, depth: F64 = F64.infinity()) -> Frustum {
+  (middle_x, middle_y) = (F64(lens.width) / 2.0, F64(lens.height) / 2.0)
+  (right, down) = (lens.right * lens.focal, lens.down * lens.focal)
+  sides = [
+    right - lens.forward * (F64(window.left - 1) - middle_x),
+    lens.forward * (F64(window.right + 2) - middle_x) - right,
+    down - lens.forward * (F64(window.top - 1) - middle_y),
+    lens.forward * (F64(window.bottom + 2) - middle_y) - down,
+  ]
+
+  Frustum { eye: lens.position, sides, forward: lens.forward, depth }
+}
+
+// Is false only if the box is outside, by more than any rounding could change.
+pub inline fn Frustum.may_touch(self, bounds: Bounds) -> Bool {
+  (low, high) = (bounds.low - @eye, bounds.high - @eye)
+  (center, size) = ((low + high) * 0.5, high - low)
+  reach = size * 0.5 + space.cube(space.rounding * (space.bulk(center) + space.bulk(size)))
+  @sides.all(side => side.dot(center) + side.abs().dot(reach) >= 0.0)
+    and @forward.dot(center) - @forward.abs().dot(reach) <= @depth
+}
+
 // A camera sees what's within five planes: one just before the lens, and one for each edge.
 const plane_count = 5
 
-pub type Frame {
-  pub readonly camera: Camera,
-  vertices: List<Vertex>,
-  pub readonly may_show: List<Bool>,  // False for each triangle that's surely out of the frame.
+// Calls `add` with the triangle, whichever way it faces, or its parts once it's cut down to the
+// frame.
+pub inline fn each_shape(lens: Camera, triangle: [Vector; 3], add: fn(Shape)) {
+  corners = each_corner(triangle, corner => lens.place(corner))
+  if is_in_frame(lens, corners[0]) & is_in_frame(lens, corners[1]) & is_in_frame(lens, corners[2]) {
+    add(each_corner(corners, corner => lens.project(corner)))
+  } else if not is_out_of_frame(lens, corners) {
+    outline = clipped_outline(lens, corners)
+    for i in 2..outline.size { add([outline[0], outline[i - 1], outline[i]]) }
+  }
 }
 
-// `beyond` has a bit for each plane that the point is on the wrong side of.
-data Vertex { point: Vector, beyond: u8 }
-
-pub fn Frame.new(blade: Tree, camera: Camera) -> Frame {
-  vertices = parallel.map(blade.vertices, position => {
-    point = camera.place(position)
-    var beyond = u8(0)
-    for plane, margin in margins(camera, point) { beyond |= u8(margin < 0.0) << plane }
-    Vertex { point, beyond }
-  })
-
-  may_show = parallel.map(blade.triangles, triangle => {
-    [a, b, c] = triangle
-    vertices[a].beyond & vertices[b].beyond & vertices[c].beyond == 0
-  })
-
-  Frame { camera, vertices, may_show }
+inline fn is_in_frame(lens: Camera, point: Vector) -> Bool {
+  (point.z >= camera.min_depth)
+    & ((lens.focal * point.x).abs() <= F64(lens.width) / 2.0 * point.z)
+    & ((lens.focal * point.y).abs() <= F64(lens.height) / 2.0 * point.z)
 }
 
-// Returns the triangles, whichever way they face, cut down to the frame.
-pub fn Frame.shapes(self, blade: Tree) -> List<Shape> {
-  var shapes = List<Shape>()
-  for index, may_show in @may_show {
-    if not may_show { continue }
-    corners = each_corner(blade.triangles[index], vertex => @vertices[vertex])
-    if corners.all(corner => corner.beyond == 0) {
-      shapes.push(each_corner(corners, corner => @camera.project(corner.point)))
-      continue
-    }
-
-    var polygon = corners.map(corner => corner.point)
-    for plane in 0..plane_count { polygon = clip(polygon, @camera, plane) }
-    outline = polygon.map(point => @camera.project(point))
-    for i in 2..outline.size { shapes.push([outline[0], outline[i - 1], outline[i]]) }
+fn is_out_of_frame(lens: Camera, corners: [Vector; 3]) -> Bool {
+  [a, b, c] = each_corner(corners, corner => margins(lens, corner))
+  for plane in 0..plane_count {
+    if a[plane] < 0.0 and b[plane] < 0.0 and c[plane] < 0.0 { return true }
   }
 
-  shapes
+  false
+}
+
+fn clipped_outline(lens: Camera, corners: [Vector; 3]) -> List<PhotoPoint> {
+  var polygon = corners.list()
+  for plane in 0..plane_count {
+    if polygon.all(point => margins(lens, point)[plane] >= 0.0) { continue }
+    polygon = clip(polygon, lens, plane)
+  }
+
+  polygon.map(point => lens.project(point))
 }
 
 // Each is positive if the point is on the visible side of that plane.

@@ -2,7 +2,7 @@ import ./model
 
 // The camera is at the origin and looks along +y. At a depth of 1, it sees from -1 to 1.
 fn shapes_of(vertices: Str) -> List<Shape> {
-  (blade, _) = tree.arrange(model.parse("{vertices}\nf 1 2 3"))
+  corners = model.parse(vertices).vertices
   pose = camera.Pose {
     photo: "",
     x: 0.0,
@@ -14,7 +14,13 @@ fn shapes_of(vertices: Str) -> List<Shape> {
     focal: 5.0,
   }
 
-  Frame(blade, Camera(pose, 10, 10)).shapes(blade)
+  var shapes = List<Shape>()
+  each_shape(
+    Camera(pose, 10, 10),
+    [corners[0], corners[1], corners[2]],
+    shape => shapes.push(shape),
+  )
+  shapes
 }
 
 // Returns the area of the photo that the triangle covers.

@@ -4,7 +4,7 @@
 import cli
 import io
 import system
-import ./camera { Pose }
+import ./camera { Camera, Pose }
 import ./coverage { Coverage }
 import ./jpeg/jpeg
 import ./layout { Layout }
@@ -95,8 +95,9 @@ fn survey(options: Options) -> Coverage {
   }
 
   for pose in poses {
-    // The photo and its depth buffer are freed before the next one is read.
-    map.add(View(map.layout.tree, pose, read_photo(options, pose), options.max_angle))
+    // The photo is freed before the next one is read.
+    photo = read_photo(options, pose)
+    map.add(View(Camera(pose, photo.width, photo.height), options.max_angle), photo)
   }
 
   map

@@ -4,9 +4,12 @@ pub data Color { red: u8, green: u8, blue: u8, alpha: u8 = 255 }
 
 pub const transparent = Color { red: 0, green: 0, blue: 0, alpha: 0 }
 
+// No PNG is wider or taller than this, and a JPEG is far smaller.
+pub type Side = Int where 1 <= it < 1 << 31
+
 // The pixels go row by row, from the top left.
-pub data Picture { width: Size, height: Size, pixels: List<Color> }
-  where width > 0, height > 0, pixels.size == width * height
+pub data Picture { width: Side, height: Side, pixels: List<Color> }
+  where pixels.size == width * height
 
 // Some of a photo's pixels, in any order.
 pub data Pixels { columns: List<u32> = [], rows: List<u32> = [] }

@@ -3,7 +3,7 @@ import crc
 import cursor
 import gzip
 import ./deflate { Checksum }
-import ./picture { Color, Error, Picture }
+import ./picture { Color, Error, Picture, Side }
 
 pub const signature: [u8; 8] = [0x89, 'P', 'N', 'G', '\r', '\n', 0x1a, '\n']
 
@@ -110,8 +110,6 @@ fn put_chunk(edit file: List<u8>, kind: [u8], contents: [u8]) {
   file.extend(contents)
   file.put_be32(crc.crc32(crc.crc32(0, kind), contents))
 }
-
-type Side = Int where 1 <= it < 1 << 31
 
 // The channels are gray, gray and alpha, RGB or RGBA.
 data Header { width: Side, height: Side, channels: Int, sample_size: Int }

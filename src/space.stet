@@ -9,7 +9,14 @@ const max_coordinate = 1e12
 
 pub fn vector(x: F64, y: F64, z: F64) -> Vector { vectors.vec3(x, y, z) }
 
+pub fn cube(side: F64) -> Vector { vectors.vec3(side, side, side) }
+
 pub fn is_coordinate(number: F64) -> Bool { number.abs() <= max_coordinate }
+
+// A few sums and products of vectors are off by far less than this share of their bulk.
+pub const rounding = 1e-14
+
+pub inline fn bulk(point: Vector) -> F64 { point.x.abs() + point.y.abs() + point.z.abs() }
 
 // A box whose sides are along the axes.
 pub data Bounds { low: Vector, high: Vector }

@@ -1,5 +1,5 @@
 // Runs surveys in memory, for the tests of several modules.
-import ./camera { Pose }
+import ./camera { Camera, Pose }
 import ./coverage { Coverage }
 import ./layout { Layout }
 import ./model
@@ -20,7 +20,8 @@ pub fn run(
 ) -> Coverage {
   var map = Coverage(Layout(model.parse(obj), width, height))
   for index, pose in poses {
-    map.add(View(map.layout.tree, pose, photos[index], max_angle))
+    photo = photos[index]
+    map.add(View(Camera(pose, photo.width, photo.height), max_angle), photo)
   }
 
   map

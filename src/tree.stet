@@ -112,6 +112,20 @@ pub inline fn Tree.corners(self, triangle: Int) -> [Vector; 3] {
   each_corner(@triangles[triangle], vertex => @vertices[vertex])
 }
 
+// Calls `visit` with the triangles of each leaf whose box, and every box around it, passes the
+// test.
+pub inline fn Tree.each_within(self, may_touch: fn(Bounds) -> Bool, visit: fn([Vector; 3])) {
+  var index = 0
+  while @nodes.get(index) is some(node) {
+    is_touched = may_touch(node.bounds)
+    if is_touched and node.after == index + 1 {
+      for triangle in node.start..node.end { visit(@corners(triangle)) }
+    }
+
+    index = if is_touched { index + 1 } else { node.after }
+  }
+}
+
 // Divides the triangles into compact groups of at most this many, or a leaf's. Returns the start
 // and the end of each.
 pub fn Tree.groups(self, max_size: Size) -> List<(Int, Int)> {

@@ -1,44 +1,32 @@
 // What one photo shows of a spot on the blade.
-import ./camera { Camera, Pose }
-import ./depth
-import ./frame { Frame }
+import ./camera { Camera }
 import ./layout { Facet }
-import ./picture { Color, Picture }
 import ./space { Vector }
-import ./tree { Tree }
 
 // How far from head-on a camera may look at a spot, in degrees. Nearer to edge-on, one pixel spans
 // so much depth that an obstruction couldn't be told from the surface itself.
 pub const widest_angle = 85
 pub type MaxAngle = Int where 1 <= it <= widest_angle
 
-pub type View {
-  pub readonly frame: Frame,
-  photo: Picture,
-  nearest: List<F32>,  // The depth buffer.
-  least_cosine: F64,
+pub data View { camera: Camera, least_cosine: F64 }
+
+pub fn View.new(lens: Camera, max_angle: MaxAngle) -> View {
+  View { camera: lens, least_cosine: F64(max_angle).to_radians().cos() }
 }
-  claim @frame.camera.width == @photo.width and @frame.camera.height == @photo.height
-  claim @nearest.size == @photo.pixels.size
 
 // A spot that faces the camera and is inside its frame, though something may be in the way.
 pub data Glimpse {
-  pixel: Size,
+  column: u32,
+  row: u32,
   detail: F32,       // How many of the photo's pixels fall on a unit of the surface's area.
   clear_up_to: F64,  // Whatever has a greater nearness than this, in that pixel, is in the way.
-}
-
-pub fn View.new(blade: Tree, pose: Pose, take photo: Picture, max_angle: MaxAngle) -> View {
-  frame = Frame(blade, Camera(pose, photo.width, photo.height))
-  nearest = depth.render(frame.shapes(blade), photo.width, photo.height)
-  View { frame, photo, nearest, least_cosine: F64(max_angle).to_radians().cos() }
 }
 
 // Takes a spot and its unit normal, both in the camera's space.
 pub inline fn View.glimpse(self, spot: Vector, normal: Vector) -> Glimpse? {
   // The camera is at the origin, so it faces the spot's front just if this product is negative.
   claim if result is some(glimpse) {
-    normal.dot(spot) < 0.0 and glimpse.pixel < @photo.pixels.size
+    normal.dot(spot) < 0.0 and glimpse.column < @camera.width and glimpse.row < @camera.height
   }
 
   claim never panics
@@ -48,32 +36,20 @@ pub inline fn View.glimpse(self, spot: Vector, normal: Vector) -> Glimpse? {
   if not height > 0.0 or not spot.z >= camera.min_depth { return none }
   if height * height < @least_cosine * @least_cosine * spot.length_squared() { return none }
 
-  lens = @frame.camera
+  lens = @camera
   point = lens.project(spot)
   if not (0.0 <= point.x < F64(lens.width) and 0.0 <= point.y < F64(lens.height)) { return none }
-  (column, row) =
-    (point.x.to_int_clamped(0, lens.width - 1), point.y.to_int_clamped(0, lens.height - 1))
 
   // The depth buffer has the spot's own surface too. So allow for how much nearer its plane can
   // come within one pixel, and for one pixel's width more, since the surface may curve.
   near = point.nearness
   own_rise = (normal.x.abs() + normal.y.abs()) / height
   Glimpse {
-    pixel: row * lens.width + column,
+    column: u32(point.x.to_int_clamped(0, lens.width - 1)),
+    row: u32(point.y.to_int_clamped(0, lens.height - 1)),
     detail: F32(lens.focal * lens.focal * height * near * near * near),
     clear_up_to: near + (own_rise + near) / lens.focal,
   }
-}
-
-// Returns none if the view is obstructed, or if that part of the photo is masked out.
-pub inline fn View.color_of(self, glimpse: Glimpse) -> Color? {
-  claim if result is some(color) {
-    F64(@nearest[glimpse.pixel]) <= glimpse.clear_up_to and color == @photo.pixels[glimpse.pixel]
-  }
-
-  if not F64(@nearest[glimpse.pixel]) <= glimpse.clear_up_to { return none }
-  color = @photo.pixels[glimpse.pixel]
-  if color.alpha == 255 { color } else { none }
 }
 
 // A run of spots, in a camera's space.
