@@ -2,7 +2,8 @@
 import parallel
 import ./layout { Layout }
 import ./offer
-import ./picture { Color, Picture }
+import ./photo { Photo }
+import ./picture { Color, Pixels }
 import ./view { View }
 
 // One pixel of the layout. It's magenta until a photo has seen it.
@@ -46,11 +47,14 @@ pub fn Coverage.new(take layout: Layout) -> Coverage {
 }
 
 // Gives this photo each spot that it shows better than any earlier one did.
-pub fn Coverage.add(edit self, view: View, photo: Picture) {
+pub fn Coverage.add(edit self, view: View, photo: Photo) {
   layout = @layout
   @canvases.parallel_each((index, edit canvas) => {
-    for found in offer.find(layout, layout.regions[index], view, canvas.details) {
-      color = photo.pixels[found.glimpse.row * photo.width + found.glimpse.column]
+    offers = offer.find(layout, layout.regions[index], view, canvas.details)
+    columns = offers.map(found => found.glimpse.column)
+    colors = photo.colors(Pixels { columns, rows: offers.map(found => found.glimpse.row) })
+    for i, found in offers {
+      color = colors[i]
       if color.alpha != 255 { continue }
       (canvas.spots[found.spot], canvas.details[found.spot]) =
         (Spot.of(color), found.glimpse.detail)

@@ -6,12 +6,12 @@ import io
 import system
 import ./camera { Camera, Pose }
 import ./coverage { Coverage }
-import ./jpeg/jpeg
 import ./layout { Layout }
 import ./map_file
 import ./model { Model }
-import ./picture { Picture }
-import ./png
+import ./photo { Photo }
+import ./photo_file
+import ./picture { Format }
 import ./raster { Side }
 import ./report
 import ./view { MaxAngle, View }
@@ -63,15 +63,33 @@ fn photo_path(options: Options, pose: Pose) -> Path {
     else fail bad_file(options.cameras, "\"{pose.photo}\" isn't a name inside the photo folder")
 }
 
-fn read_photo(options: Options, pose: Pose) -> Picture {
-  file = io.read(photo_path(options, pose))
-  decode_photo(file) catch e { fail Failure.bad_input("{pose.photo}: {e}") }
+fn bad_photo(pose: Pose, error: picture.Error) -> Failure { :bad_input("{pose.photo}: {error}") }
+
+fn read_photo(
+  options: Options,
+  pose: Pose,
+  format: Format,
+  edit reader: photo_file.Reader,
+) -> Photo {
+  reader.read(photo_path(options, pose), format) catch picture.Error(e) { fail bad_photo(pose, e) }
 }
 
-fn decode_photo(file: [u8]) -> Picture {
-  if file.starts_with(jpeg.signature) { return jpeg.decode(file) }
-  if file.starts_with(png.signature) { return png.decode(file) }
-  fail picture.Error.unsupported("a photo that's neither a JPEG nor a PNG")
+fn read_formats(options: Options, poses: [Pose]) -> List<Format> {
+  var formats = List<Format>()
+  for pose in poses {
+    formats.push(photo_file.format_of(photo_path(options, pose)) catch e {
+      // An earlier photo may be damaged further in, and it's the first bad one that's reported.
+      var reader = photo_file.Reader()
+      for index, format in formats { _ = read_photo(options, poses[index], format, edit reader) }
+      match e {
+        picture.Error(error) => fail bad_photo(pose, error)
+        io.Error(error) => fail error
+        Failure(failure) => fail failure
+      }
+    })
+  }
+
+  formats
 }
 
 // This is done first, so that nobody waits for hundreds of photos to hear that the last is missing.
@@ -94,10 +112,11 @@ fn survey(options: Options) -> Coverage {
     fail bad_file(options.model, "its layout covers no pixel of the map")
   }
 
-  for pose in poses {
+  var reader = photo_file.Reader()
+  for index, format in read_formats(options, poses) {
     // The photo is freed before the next one is read.
-    photo = read_photo(options, pose)
-    map.add(View(Camera(pose, photo.width, photo.height), options.max_angle), photo)
+    lens = Camera(poses[index], format.width, format.height)
+    map.add(View(lens, options.max_angle), read_photo(options, poses[index], format, edit reader))
   }
 
   map

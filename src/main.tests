@@ -2,8 +2,10 @@
 import server/scenarios {
   CommandResult, check_all_or_nothing, read_file_bytes, run_command, write_file,
 }
-import ./picture { Color }
+import ./jpeg/header as jpeg_header
+import ./picture { Color, Picture }
 import ./pictures { png_file }
+import ./png
 
 // A wall that's 4 wide and faces -y. It takes the top row of a map of 4 by 2.
 const wall = """
@@ -147,7 +149,32 @@ test "bad input is refused by name, and no map is saved" with scenarios {
 
 test "a photo that's cut short is refused" with scenarios {
   with_survey(left_camera, () => {
-    write_file("photos/left.png", each(photo_in(blue)[..40].list(), jpeg.signature.list()))
+    write_file("photos/left.png", each(photo_in(blue)[..40].list(), jpeg_header.signature.list()))
+    expect run_command(command) == refusal("left.png: the photo is damaged: it's cut short")
+  })
+}
+
+const sample_jpeg: [u8] = embed "../test/data/checks.jpg"
+
+test "a JPEG is read, however long its header is" with scenarios {
+  comment = concat([[0xff, 0xfe, 0xff, 0xff], List.filled(0xfffd, u8(0))])
+  with_survey(left_camera, () => {
+    write_file("photos/left.png", sample_jpeg)
+    expect run_command(command).exit_code == 0
+    expected = saved_map()
+    write_file("photos/left.png", concat([
+      sample_jpeg[..2],
+      comment.repeat(each(1, 3)),
+      sample_jpeg[2..],
+    ]))
+    expect run_command(command).exit_code == 0 and saved_map() == expected
+  })
+}
+
+test "the first bad photo is named, even if nothing is wanted from it" with scenarios {
+  with_survey("left.png,0,-1,0,180,0,0,4\n{right_camera}", () => {
+    write_file("photos/left.png", concat([sample_jpeg[..sample_jpeg.size - 9], [0xff, 0xd9]]))
+    if each(false, true) { write_file("photos/day 2/right.png", "GIF89a") }
     expect run_command(command) == refusal("left.png: the photo is damaged: it's cut short")
   })
 }

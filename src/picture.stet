@@ -11,6 +11,9 @@ pub type Side = Int where 1 <= it < 1 << 31
 pub data Picture { width: Side, height: Side, pixels: List<Color> }
   where pixels.size == width * height
 
+// What's known of a photo before its pixels are read. If it may be masked, they needn't be opaque.
+pub data Format { width: Side, height: Side, may_be_masked: Bool }
+
 // Some of a photo's pixels, in any order.
 pub data Pixels { columns: List<u32> = [], rows: List<u32> = [] }
 

@@ -3,7 +3,7 @@ import crc
 import cursor
 import gzip
 import ./deflate { Checksum }
-import ./picture { Color, Error, Picture, Side }
+import ./picture { Color, Error, Format, Picture, Side }
 
 pub const signature: [u8; 8] = [0x89, 'P', 'N', 'G', '\r', '\n', 0x1a, '\n']
 
@@ -114,6 +114,12 @@ fn put_chunk(edit file: List<u8>, kind: [u8], contents: [u8]) {
 // The channels are gray, gray and alpha, RGB or RGBA.
 data Header { width: Side, height: Side, channels: Int, sample_size: Int }
   where 1 <= channels <= 4, 1 <= sample_size <= 2
+
+// This doesn't decompress anything.
+pub fn format_of(file: [u8]) -> Format fails Error {
+  (header, _) = read_chunks(file) catch cursor.Error(_) { fail Error.damaged("it's cut short") }
+  Format { width: header.width, height: header.height, may_be_masked: header.channels % 2 == 0 }
+}
 
 // Reads gray or color, with or without alpha, at 8 or 16 bits a sample.
 pub fn decode(file: [u8]) -> Picture fails Error {

@@ -21,7 +21,7 @@ pub fn run(
   var map = Coverage(Layout(model.parse(obj), width, height))
   for index, pose in poses {
     photo = photos[index]
-    map.add(View(Camera(pose, photo.width, photo.height), max_angle), photo)
+    map.add(View(Camera(pose, photo.width, photo.height), max_angle), :decoded(photo))
   }
 
   map

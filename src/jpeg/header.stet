@@ -55,8 +55,10 @@ data Part { id: u8, across: BlockCount, down: BlockCount, scales_id: u8 }
 data Tables { scales: Map<u8, Scales> = Map(), codes: Map<u8, Table> = Map() }
 
 pub fn parse(file: [u8]) -> Header fails Error {
-  read_segments(file) catch cursor.Error(_) { fail Error.damaged("it's cut short") }
+  read_segments(file) catch cursor.Error(_) { fail cut_short() }
 }
+
+pub fn cut_short() -> Error { :damaged("it's cut short") }
 
 fn invalid() -> Error { :damaged("its header is invalid") }
 

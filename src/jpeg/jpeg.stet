@@ -1,70 +1,97 @@
 // Reads a baseline JPEG, which is the kind that cameras write. All of it is checked, but only the
 // tiles that have wanted pixels are decoded.
-import parallel
-import ../picture { Color, Error, Picture, Pixels }
+import cores
+import ../picture { Color, Error, Pixels }
 import ./block { Batch, Lane, lanes }
 import ./codebook { Codebook }
-import ./header { Header }
+import ./header { Channel, Header }
 import ./index { Index, Mark }
 import ./numbers
 import ./samples { Grid }
 import ./skim { Tracks }
 import ./stream { Piece, Stream }
 
-pub const signature = header.signature
+// How a file's coded bytes are divided among the cores. Tests choose their own, so that a small
+// file takes the paths of a large one.
+pub data Plan { piece_size: Size where it > 0, is_skimmed: Bool }
 
-// A core prepares up to this many bytes at a time, which stay in its cache.
-const usual_piece_size = 900_000
+// A piece of this many bytes stays in a core's cache.
+const largest_piece = 1_100_000
 
-// A smaller file is checked sooner than the codebook could be made.
-const usual_least_skimmed = 50_000
+// Fewer bytes than this are checked sooner than they could be shared out, or a codebook made.
+const smallest_piece = 50_000
 
-// Tests use small sizes, so that a small file takes the paths of a large one.
-pub data Sizes { piece: Size = usual_piece_size, least_skimmed: Size = usual_least_skimmed }
-
-// A JPEG whose blocks have all been checked, and are still coded.
-pub type Jpeg {
-  pub readonly head: Header,
-  coded: Stream,
-  index: Index,
-  readers: List<numbers.Reader>,  // One for each channel.
+pub fn Plan.new(coded_size: Size, core_count: Int) -> Plan {
+  even_count = coded_size.ceil_div(largest_piece).round_up(core_count)
+  count = max(min(even_count, coded_size / smallest_piece), 1)
+  Plan { piece_size: max(coded_size.ceil_div(count), 1), is_skimmed: coded_size >= smallest_piece }
 }
 
-pub fn decode(file: [u8], sizes: Sizes = Sizes {}) -> Picture fails Error {
-  head = header.parse(file)
-  is_skimmed = file.size >= sizes.least_skimmed
-  codes = if is_skimmed { some(Codebook(head.channels)) } else { none }
+// What's worked out from a file's Huffman codes. Most cameras give every photo the same ones.
+pub type Codes { channels: List<Channel>, readers: List<numbers.Reader>, book: Codebook? }
+
+pub fn Codes.new(head: Header, plan: Plan) -> Codes {
+  Codes {
+    channels: head.channels,
+    readers: head.channels.map(channel => numbers.Reader(channel.dc, channel.ac)),
+    book: if plan.is_skimmed { Codebook(head.channels) } else { none },
+  }
+}
+
+pub fn Codes.suit(self, head: Header, plan: Plan) -> Bool {
+  if head.channels.size != @channels.size or (plan.is_skimmed and @book is none) { return false }
+  for i, channel in head.channels {
+    if channel.dc != @channels[i].dc or channel.ac != @channels[i].ac { return false }
+  }
+
+  true
+}
+
+// A JPEG whose blocks have all been checked, and are still coded.
+pub type Jpeg { pub readonly head: Header, coded: Stream, index: Index, codes: Frozen<Codes> }
+
+// `read` takes an offset and a size, and returns that part of the file. Each core reads a piece for
+// itself, and skims it while it's in that core's cache.
+pub inline fn load<E: Copy>(
+  take head: Header,
+  file_size: Size,
+  plan: Plan,
+  take codes: Frozen<Codes>,
+  read: concurrent fn(Size, Size) -> List<u8> fails E,
+) -> Jpeg {
+  book = codes.book
+  numbers_of_pieces =
+    List.filled_by((file_size - head.size).ceil_div(plan.piece_size), number => number)
+  parts = cores.map(numbers_of_pieces, number => {
+    start = head.size + number * plan.piece_size - stream.lead
+    end = min(stream.lead + plan.piece_size, file_size - start)
+
+    // The stream adds this much to a piece, and there's then no need to move it.
+    bytes = read(start, min(end + stream.longest_tile + 8, file_size - start))
+    prepare(head, book, Piece(bytes, end, number == 0))
+  })
+
+  Jpeg(head, codes, parts)
+}
+
+data Part { piece: Piece, tracks: Tracks }
+
+fn prepare(head: Header, book: Codebook?, take piece: Piece) -> Part {
+  tracks = if book is some(codes) { Tracks(head, codes, piece) } else { Tracks.empty() }
+  Part { piece, tracks }
+}
+
+fn Jpeg.new(take head: Header, take codes: Frozen<Codes>, take parts: List<Part>) -> Jpeg
+    fails Error {
   var pieces = List<Piece>(), tracks = List<Tracks>()
-  for (piece, found) in take parallel.filled_by(
-    (file.size - head.size).ceil_div(sizes.piece),
-    number => {
-      bytes = file[head.size + number * sizes.piece - stream.lead..]
-      end = min(stream.lead + sizes.piece, bytes.size)
-      part = Piece(bytes.first_items(end + 1).list(), end, number == 0)
-      marks = if codes is some(book) { Tracks(head, book, part) } else { Tracks.empty() }
-      (part, marks)
-    },
-  ) {
-    pieces.push(piece)
-    tracks.push(found)
+  for part in take parts {
+    pieces.push(take part.piece)
+    tracks.push(take part.tracks)
   }
 
   coded = Stream(pieces)
   index = Index(head, coded, tracks)
-  readers = head.channels.map(channel => numbers.Reader(channel.dc, channel.ac))
-  photo = Jpeg { head, coded, index, readers }
-  var pixels = List.filled(head.width * head.height, picture.transparent)
-  pixels.parallel_chunks(32 * head.width, (first, edit strip) => {
-    var wanted = Pixels {}
-    for y in first / head.width..(first + strip.size) / head.width {
-      for x in 0..head.width { wanted.columns.push(u32(x)) }
-      wanted.rows.grow_by(head.width, u32(y))
-    }
-
-    strip.copy_from(photo.colors(wanted))
-  })
-
-  Picture { width: head.width, height: head.height, pixels }
+  Jpeg { head, coded, index, codes }
 }
 
 // Pixels that are close together cost the least.
@@ -109,7 +136,7 @@ simd fn Jpeg.read_tile(self, edit mark: Mark, edit batches: [Batch], lane: Lane)
   window = @coded.window_at(mark.position)
   var position: Size = mark.position - 8 * window.start, next = 0
   for index, channel in @head.channels {
-    reader = @readers[index]
+    reader = @codes.readers[index]
     for _ in 0..channel.blocks() {
       position =
         reader.read(window.bytes, position, edit mark.levels[index], edit batches[next], lane)

@@ -1,5 +1,6 @@
 import random
 import cursor/bits
+import ../picture { Picture }
 import ../png
 import ./plain
 import ./writing { Style, any_jpeg, any_style, put_segment }
@@ -7,6 +8,22 @@ import ./writing { Style, any_jpeg, any_style, put_segment }
 // Go's image/jpeg wrote this JPEG, and decoded it to this PNG.
 const sample: [u8] = embed "../../test/data/checks.jpg"
 const sample_decoded: [u8] = embed "../../test/data/checks.png"
+
+fn loaded(file: [u8], chosen: Plan?) -> Jpeg {
+  head = header.parse(file)
+  plan = chosen else Plan(file.size - head.size, 4)
+  codes = Frozen.of(Codes(head, plan))
+  load(head, file.size, plan, codes, (at, size) => file[at..at + size].list())
+}
+
+// Asks for every pixel.
+fn decode(file: [u8], plan: Plan? = none) -> Picture {
+  photo = loaded(file, plan)
+  (width, height) = (photo.head.width, photo.head.height)
+  columns = List.filled_by(width * height, i => u32(i % width))
+  rows = List.filled_by(width * height, i => u32(i / width))
+  Picture { width, height, pixels: photo.colors(Pixels { columns, rows }) }
+}
 
 fn difference(a: Color, b: Color) -> Int {
   max((Int(a.red) - b.red).abs(), max((Int(a.green) - b.green).abs(), (Int(a.blue) - b.blue).abs()))
@@ -27,7 +44,7 @@ fn level_of(channel: Int, x: Int, y: Int) -> Int { (channel * 90 + x * 37 + y * 
 // Writes a file whose blocks are each of one value. Its Huffman code for a number of n bits is n in
 // four bits, and its code for the end of a block is 0.
 fn flat_file(width: Int, height: Int, samplings: [(Int, Int)], interval: Int) -> List<u8> {
-  var file = signature.list(), frame: List<u8> = [8], scan: List<u8> = [u8(samplings.size)]
+  var file = header.signature.list(), frame: List<u8> = [8], scan: List<u8> = [u8(samplings.size)]
   frame.extend(concat([u16(height).be_bytes(), u16(width).be_bytes(), [u8(samplings.size)]]))
   for id, (across, down) in samplings {
     frame.extend([u8(id), u8(16 * across + down), 2])
@@ -154,7 +171,7 @@ test "a changed byte gives the plain decoder's picture or error, and never a pan
       file[at] ^= change
       found = outcome(() => decode(file))
       expect found == outcome(() => plain.decode(file))
-      expect found is :refused(_) or at >= signature.size
+      expect found is :refused(_) or at >= header.signature.size
       file[at] ^= change
     }
   }
@@ -173,19 +190,37 @@ test "a skimmed file gives the plain decoder's picture, or its error once it's d
   var rng = random.new(seed)
   (width, height, style) = (1 + rng.below(160), 1 + rng.below(100), any_style(edit rng))
   var file = any_jpeg(edit rng, width, height, style)
-  sizes = Sizes { piece: 1 + file.size / (1 + rng.below(3)), least_skimmed: 0 }
-  expect decode(file, sizes) == plain.decode(file)
+  plan = Plan { piece_size: 1 + file.size / (1 + rng.below(3)), is_skimmed: true }
+  expected = plain.decode(file)
+  expect decode(file, plan) == expected
+
+  // Scattered pixels make it skip tiles.
+  places = List.filled_by(rng.below(40), _ => rng.below(width * height))
+  wanted = Pixels {
+    columns: places.map(i => u32(i % width)),
+    rows: places.map(i => u32(i / width)),
+  }
+
+  expect loaded(file, plan).colors(wanted) == places.map(i => expected.pixels[i])
 
   start = header.parse(file).size
   at = start + rng.below(file.size - start - 1)
   if rng.below(2) == 0 { file[at] = u8(rng.below(256)) } else { _ = file.remove(at) }
-  expect outcome(() => decode(file, sizes)) == outcome(() => plain.decode(file))
+  expect outcome(() => decode(file, plan)) == outcome(() => plain.decode(file))
 }
 
 test "a level that creeps out of range is noticed in a skimmed file" {
   var rng = random.new(each(u64(1), 2, 3))
   style = Style { density: 3, rarity: 1_000_000, max_level: 33_000, drift: each(-40, 40) }
-  expect decode(any_jpeg(edit rng, 320, 200, style), Sizes { least_skimmed: 0 }) fails :damaged(
-    "a brightness is out of range"
-  )
+  expect decode(any_jpeg(edit rng, 320, 200, style), Plan {
+    piece_size: 20_000,
+    is_skimmed: true,
+  }) fails :damaged("a brightness is out of range")
+}
+
+test "codes are only used again for a file that has the same ones" {
+  (head, plan) = (header.parse(sample), Plan(100, 4))
+  codes = Codes(head, plan)
+  expect codes.suit(head, plan) and not codes.suit(head, Plan(1_000_000, 4))
+  expect not codes.suit(header.parse(flat_file(8, 8, [(1, 1)].repeat(each(1, 3)), 0)), plan)
 }

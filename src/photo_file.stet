@@ -1,0 +1,78 @@
+// Reads photos from their files.
+import cores
+import io
+import ./jpeg/header { Header }
+import ./jpeg/jpeg { Codes, Plan }
+import ./photo { Photo }
+import ./picture { Error, Format }
+import ./png
+
+pub fn format_of(path: Path) -> Format {
+  if jpeg_header(io.open(path)) is some(head) {
+    jpeg_format(head)
+  } else {
+    png.format_of(png_bytes(path))
+  }
+}
+
+fn jpeg_format(head: Header) -> Format {
+  Format { width: head.width, height: head.height, may_be_masked: false }
+}
+
+// It keeps the last JPEG's codes for the next.
+pub type Reader { codes: Frozen<Codes>? }
+
+pub fn Reader.new() -> Reader { Reader { codes: none } }
+
+// Fails if the file no longer has the format that was found earlier.
+pub fn Reader.read(edit self, path: Path, expected: Format) -> Photo {
+  file = io.open(path)
+  head = jpeg_header(file) else {
+    bytes = png_bytes(path)
+    if png.format_of(bytes) != expected { fail file.error(:changed) }
+    return :decoded(png.decode(bytes))
+  }
+
+  size = file.size()
+  if jpeg_format(head) != expected or size < head.size { fail file.error(:changed) }
+  plan = Plan(size - head.size, cores.count())
+  codes = if @codes is some(last) and last.suit(head, plan) {
+    last
+  } else {
+    Frozen.of(Codes(head, plan))
+  }
+
+  @codes = codes
+  file.fail_if_changed(() => {
+    Photo.coded(jpeg.load(head, size, plan, codes, (at, count) => part_of(file, at, count)))
+  })
+}
+
+fn part_of(file: io.File, at: Size, size: Size) -> List<u8> {
+  file.read_exact(at, size) else fail file.error(:changed)
+}
+
+// Returns none if the file isn't a JPEG. Nothing says how long a header is, so this reads more and
+// more of the file until it has one.
+fn jpeg_header(file: io.File) -> Header? {
+  size = file.size()
+  var wanted = 4096
+  loop {
+    start = part_of(file, 0, min(wanted, size))
+    if not start.starts_with(header.signature) { return none }
+    return header.parse(start) catch error {
+      if wanted >= size or error != header.cut_short() { fail error }
+      wanted *= 32
+      continue
+    }
+  }
+}
+
+fn png_bytes(path: Path) -> List<u8> {
+  bytes = io.read(path)
+  if not bytes.starts_with(png.signature) {
+    fail Error.unsupported("a photo that's neither a JPEG nor a PNG")
+  }
+
+  bytes
+}
