@@ -1,7 +1,8 @@
 // The map as it fills in, one photo at a time.
 import parallel
-import ./layout { Layout }
-import ./offer
+import ./forecast { Forecast, Outlook, Shot }
+import ./layout { Layout, Region }
+import ./offer { Offer, Span }
 import ./photo { Photo }
 import ./picture { Color, Pixels }
 import ./view { View }
@@ -19,47 +20,140 @@ pub inline fn Spot.of(color: Color) -> Spot {
   Spot { red: if is_magenta { 254 } else { color.red }, green: color.green, blue: color.blue }
 }
 
-// The spots of one of the layout's regions, and how much detail each has. Any photo has more than
-// an unseen spot's.
-pub data Canvas { spots: List<Spot>, details: List<F32> }
+// The spots of one of the layout's regions. While photos compete for those that aren't settled,
+// `details` has the best that each of those has had.
+pub type Canvas {
+  pub readonly spots: List<Spot>,
+  outlooks: List<Outlook>,
+  details: List<F32>,
+  visits_left: Int,
+}
 
+// Any photo has more than this.
 const no_detail = F32(-1)
+
+// A region that a photo could win some spots of, and how many.
+data Stop { region: Size, spots: Size }
 
 pub type Coverage {
   pub readonly layout: Layout,
   pub readonly canvases: List<Canvas>,  // One for each region.
   pub readonly mapped: Int,             // This is counted once, before any photo is added.
+  shots: List<Shot>,
+  routes: List<List<Stop>>,  // One for each shot.
 }
   tested claim @mapped == @canvases.sum(canvas => canvas.spots.size)
 
 pub data Tally { mapped: Int, seen: Int, unseen: Int }
 
-pub fn Coverage.new(take layout: Layout) -> Coverage {
-  canvases = parallel.map(layout.regions, region => {
-    Canvas {
-      spots: List.filled(region.spot_count, unseen),
-      details: List.filled(region.spot_count, no_detail),
-    }
+pub fn Coverage.new(take layout: Layout, take shots: List<Shot>) -> Coverage {
+  beginnings = parallel.map(layout.regions, region => {
+    Forecast { outlooks, visits } = take Forecast(layout, region, shots)
+    spots = List.filled(region.spot_count, unseen)
+    (Canvas { spots, outlooks, details: [], visits_left: visits.size }, visits)
   })
 
-  mapped = layout.regions.sum(region => region.spot_count)
-  Coverage { layout, canvases, mapped }
+  var canvases = List<Canvas>(), routes = List.filled(shots.size, List<Stop>())
+  for (canvas, visits) in take beginnings {
+    for visit in visits {
+      routes[visit.photo].push(Stop { region: canvases.size, spots: visit.spots })
+    }
+
+    canvases.push(canvas)
+  }
+
+  mapped = layout.spot_count()
+  Coverage { layout, canvases, mapped, shots, routes }
 }
 
-// Gives this photo each spot that it shows better than any earlier one did.
-pub fn Coverage.add(edit self, view: View, photo: Photo) {
-  layout = @layout
-  @canvases.parallel_each((index, edit canvas) => {
-    offers = offer.find(layout, layout.regions[index], view, canvas.details)
-    columns = offers.map(found => found.glimpse.column)
-    colors = photo.colors(Pixels { columns, rows: offers.map(found => found.glimpse.row) })
-    for i, found in offers {
-      color = colors[i]
-      if color.alpha != 255 { continue }
-      (canvas.spots[found.spot], canvas.details[found.spot]) =
-        (Spot.of(color), found.glimpse.detail)
+// A core paints a batch of regions at a time, and decodes the photo's tiles for them together. More
+// batches are shared out more evenly, but have more tiles in common.
+const batches_per_photo = 8
+const max_batch_spots = 1 << 17
+
+// A canvas that's lent to a batch.
+data Job { region: Size, canvas: Canvas }
+
+// Gives a photo each spot that it shows better than any earlier one did. Photos have to be added in
+// the order of their shots.
+pub fn Coverage.add(edit self, number: Size, photo: Photo) {
+  route = @routes[number]
+  batch_spots = min(route.sum(stop => stop.spots).ceil_div(batches_per_photo), max_batch_spots)
+  var batches = List<List<Job>>(), spots = 0
+  for stop in route {
+    if spots >= batches.size * batch_spots { batches.push([]) }
+    blank = Canvas { spots: [], outlooks: [], details: [], visits_left: 0 }
+    canvas = replace(edit @canvases[stop.region], blank)
+    batches[batches.size - 1].push(Job { region: stop.region, canvas })
+    spots += stop.spots
+  }
+
+  (layout, view) = (@layout, @shots[number].view)
+  batches.parallel_each((_, edit jobs) => paint(edit jobs, layout, number, view, photo))
+  for jobs in take batches {
+    for job in take jobs { @canvases[job.region] = take job.canvas }
+  }
+}
+
+// What a photo is to paint on one canvas. The settled spots' colors come first.
+data Strokes { settled: List<Span>, offers: List<Offer> }
+
+fn paint(edit jobs: [Job], layout: Layout, number: Size, view: View, photo: Photo) {
+  var wanted = Pixels {}, all_strokes = List<Strokes>()
+  most_spots = jobs.sum(job => job.canvas.spots.size)
+  wanted.columns.reserve(most_spots)
+  wanted.rows.reserve(most_spots)
+  for edit job in jobs {
+    region = layout.regions[job.region]
+    edit canvas = job.canvas
+    if canvas.details.is_empty() {
+      canvas.details = List.filled(unsettled_spots(region, canvas.outlooks), no_detail)
     }
-  })
+
+    settled = offer.find_settled(layout, region, canvas.outlooks, number, view.camera, edit wanted)
+    offers = offer.find_contested(layout, region, canvas.outlooks, number, view, canvas.details)
+    for found in offers {
+      wanted.columns.push(found.glimpse.column)
+      wanted.rows.push(found.glimpse.row)
+    }
+
+    all_strokes.push(Strokes { settled, offers })
+  }
+
+  colors = photo.colors(wanted)
+  var used = 0
+  for index, edit job in jobs { used += job.canvas.apply(all_strokes[index], colors[used..]) }
+}
+
+fn unsettled_spots(region: Region, outlooks: [Outlook]) -> Size {
+  var count = 0
+  for index, outlook in outlooks {
+    if not outlook.is_settled { count += region.spot_count_of(index) }
+  }
+
+  count
+}
+
+// Returns how many of the colors were this canvas's.
+simd fn Canvas.apply(edit self, strokes: Strokes, colors: [Color]) -> Size {
+  var used = 0
+  for span in strokes.settled {
+    edit spots = @spots[span.start..span.end]
+    own_colors = colors[used..used + spots.size]
+    for i in 0..spots.size { spots[i] = Spot.of(own_colors[i]) }
+    used += spots.size
+  }
+
+  // A pixel that's masked out shows nothing.
+  for i, found in strokes.offers {
+    color = colors[used + i]
+    if color.alpha != 255 { continue }
+    (@spots[found.spot], @details[found.contest]) = (Spot.of(color), found.glimpse.detail)
+  }
+
+  @visits_left -= 1
+  if @visits_left == 0 { (@outlooks, @details) = ([], []) }
+  used + strokes.offers.size
 }
 
 pub fn Coverage.tally(self) -> Tally {

@@ -39,6 +39,11 @@ pub inline fn Region.runs_of(self, shard: Shard) -> [Run] {
   @runs[shard.first_run..Int(shard.first_run) + shard.rows]
 }
 
+pub inline fn Region.spot_count_of(self, shard: Int) -> Size {
+  end = if @shards.get(shard + 1) is some(next) { Int(next.first_spot) } else { @spot_count }
+  end - @shards[shard].first_spot
+}
+
 // Places a triangle's pixels on the blade.
 pub data Facet {
   anchor: Vector,  // One corner, which is at this column and row of the map.
@@ -90,6 +95,8 @@ pub fn Layout.new(blade: Model, width: Side, height: Side) -> Layout {
 
   Layout { width, height, tree: triangles, regions, unmapped_triangles, points }
 }
+
+pub fn Layout.spot_count(self) -> Int { @regions.sum(region => region.spot_count) }
 
 pub inline fn Layout.facet(self, shard: Shard) -> Facet {
   [a, b, c] = @tree.corners(shard.triangle)

@@ -4,8 +4,9 @@
 import cli
 import io
 import system
-import ./camera { Camera, Pose }
+import ./camera { Pose }
 import ./coverage { Coverage }
+import ./forecast { Shot }
 import ./layout { Layout }
 import ./map_file
 import ./model { Model }
@@ -14,7 +15,7 @@ import ./photo_file
 import ./picture { Format }
 import ./raster { Side }
 import ./report
-import ./view { MaxAngle, View }
+import ./view { MaxAngle }
 
 // Stitches inspection photos into a flat map of a blade, and marks what they missed.
 //
@@ -107,16 +108,17 @@ fn check_files(options: Options, poses: [Pose]) {
 fn survey(options: Options) -> Coverage {
   poses = read_poses(options.cameras)
   check_files(options, poses)
-  var map = Coverage(read_layout(options))
-  if map.mapped == 0 {
+  flat = read_layout(options)
+  if flat.spot_count() == 0 {
     fail bad_file(options.model, "its layout covers no pixel of the map")
   }
 
-  var reader = photo_file.Reader()
-  for index, format in read_formats(options, poses) {
+  formats = read_formats(options, poses)
+  shots = List.filled_by(poses.size, i => Shot(poses[i], formats[i], options.max_angle))
+  var map = Coverage(flat, shots), reader = photo_file.Reader()
+  for index, format in formats {
     // The photo is freed before the next one is read.
-    lens = Camera(poses[index], format.width, format.height)
-    map.add(View(lens, options.max_angle), read_photo(options, poses[index], format, edit reader))
+    map.add(index, read_photo(options, poses[index], format, edit reader))
   }
 
   map

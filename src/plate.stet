@@ -2,8 +2,11 @@
 // bound leaves room for rounding, and so never changes what a spot by itself would give.
 import ./camera { Camera }
 import ./depth { Ceiling }
+import ./frame { Window }
 import ./layout { Facet, Shard }
+import ./picture { Side }
 import ./space { Bounds, Vector }
+import ./view { View }
 
 // The parallelogram on the blade that a shard's rectangle of the map covers. Its corners are at
 // `center ± across ± down`, and no spot is further outside it than `slack`.
@@ -23,6 +26,27 @@ pub inline fn Plate.new(facet: Facet, shard: Shard) -> Plate {
     normal: facet.normal,
     slack: space.rounding * largest_sum,
   }
+}
+
+pub inline fn Plate.bounds(self) -> Bounds {
+  reach = @across.abs() + @down.abs() + space.cube(@slack)
+  Bounds { low: @center - reach, high: @center + reach }
+}
+
+// A detail is rounded to an F32, which changes it by much less than this share.
+const detail_rounding = 1e-6
+
+// No spot has more detail in this view. It's negative if the view shows none of them.
+pub inline fn Plate.most_detail(self, view: View) -> F32 {
+  lens = view.camera
+  Extent { center, reach, most_height, .. } = @seen_from(lens)
+  (near, far) = (center.z - reach.z, center.z + reach.z)
+  least_depth = if near > camera.min_depth { near } else { camera.min_depth }
+  may_show = (most_height > 0.99 * view.least_cosine * least_depth)
+    & (lens.focal * (center.x.abs() - reach.x) <= (F64(lens.width) / 2.0 + 1.0) * far)
+    & (lens.focal * (center.y.abs() - reach.y) <= (F64(lens.height) / 2.0 + 1.0) * far)
+  detail = lens.focal * lens.focal * most_height / (least_depth * least_depth * least_depth)
+  F32(if may_show { detail * (1.0 + detail_rounding) } else { -1.0 })
 }
 
 // A plate in a camera's space. Each spot is within `reach` of the center along each axis. The
@@ -50,6 +74,35 @@ pub inline fn Plate.seen_from(self, lens: Camera) -> Extent {
 }
 
 pub inline fn Extent.most_depth(self) -> F64 { @center.z + @reach.z }
+
+// No spot has less detail in this view. It's none unless every spot is in the frame, and faces the
+// camera squarely enough.
+pub inline fn Extent.least_detail(self, view: View) -> F32? {
+  lens = view.camera
+  (furthest, near) = (@center.abs() + @reach, @center.z - @reach.z)
+  is_sure = (near > camera.min_depth)
+    & (@least_height > 1.0001 * view.least_cosine * furthest.length())
+    & (lens.focal * furthest.x < (F64(lens.width) / 2.0 - 0.01) * near)
+    & (lens.focal * furthest.y < (F64(lens.height) / 2.0 - 0.01) * near)
+  detail = lens.focal * lens.focal * @least_height / (furthest.z * furthest.z * furthest.z)
+  if is_sure { F32(detail * (1.0 - detail_rounding)) } else { none }
+}
+
+// Returns pixels that include every spot's. They all have to be in the frame.
+pub inline fn Extent.window(self, lens: Camera) -> Window {
+  scales = (lens.focal / (@center.z - @reach.z), lens.focal / @most_depth())
+  (left, right) = pixel_range(@center.x, @reach.x, scales, lens.width)
+  (top, bottom) = pixel_range(@center.y, @reach.y, scales, lens.height)
+  Window { left, top, right, bottom }
+}
+
+// `scales` has the most and the least pixels that a unit takes, at the plate's depths.
+inline fn pixel_range(center: F64, reach: F64, scales: (F64, F64), count: Side) -> (Int, Int) {
+  (low, high, middle) = (center - reach, center + reach, F64(count) / 2.0)
+  first = middle + low * (if low < 0.0 { scales.0 } else { scales.1 }) - 0.01
+  last = middle + high * (if high > 0.0 { scales.0 } else { scales.1 }) + 0.01
+  (first.to_int_clamped(0, count - 1), last.to_int_clamped(0, count - 1))
+}
 
 // Whatever stays under this hides none of the spots. A spot lets a cell be nearer than its own
 // plane by one pixel's width. Half of that is used here, and the rest is for rounding.

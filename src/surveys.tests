@@ -1,11 +1,12 @@
 // Runs surveys in memory, for the tests of several modules.
-import ./camera { Camera, Pose }
+import ./camera { Pose }
 import ./coverage { Coverage }
+import ./forecast { Shot }
 import ./layout { Layout }
 import ./model
-import ./picture { Color, Picture }
+import ./picture { Color, Format, Picture }
 import ./stitch
-import ./view { MaxAngle, View }
+import ./view { MaxAngle }
 
 pub const magenta = Color { red: 255, green: 0, blue: 255 }
 
@@ -18,12 +19,18 @@ pub fn run(
   height: Int,
   max_angle: MaxAngle = 85,
 ) -> Coverage {
-  var map = Coverage(Layout(model.parse(obj), width, height))
-  for index, pose in poses {
+  shots = List.filled_by(poses.size, index => {
     photo = photos[index]
-    map.add(View(Camera(pose, photo.width, photo.height), max_angle), :decoded(photo))
-  }
+    may_be_masked = photo.pixels.any(color => color.alpha != 255)
+    Shot(
+      poses[index],
+      Format { width: photo.width, height: photo.height, may_be_masked },
+      max_angle,
+    )
+  })
 
+  var map = Coverage(Layout(model.parse(obj), width, height), shots)
+  for index, photo in photos { map.add(index, :decoded(photo)) }
   map
 }
 
