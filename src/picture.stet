@@ -17,6 +17,10 @@ pub data Format { width: Side, height: Side, may_be_masked: Bool }
 // Some of a photo's pixels, in any order.
 pub data Pixels { columns: List<u32> = [], rows: List<u32> = [] }
 
+pub fn Pixels.part(self, start: Int, end: Int) -> Pixels {
+  Pixels { columns: @columns[start..end].list(), rows: @rows[start..end].list() }
+}
+
 // Why a file can't be read as a picture.
 pub type Error = damaged(Text) | unsupported(Text)
 

@@ -4,11 +4,10 @@ import cpu/simd512
 
 // Blocks are transformed side by side, one in each lane of a vector.
 pub const lanes = 16
-pub type Lane = Int where 0 <= it < lanes
 
-// Quantized coefficients, in the file's order. A reader needn't test whether a run of zeros stays
-// within the first 64 places, as there's room for one more.
-pub type Batch = [[i16; lanes]; 64 + 16]
+// A batch has quantized coefficients in the file's order, each given for every lane. One more place
+// at the end takes whatever a lane has no use for.
+pub const batch_places = 65 * lanes
 
 // What each of a block's coefficients has to be multiplied by, in the file's order.
 pub type Scales = [F32; 64]
@@ -49,8 +48,8 @@ fn cosine_waves() -> [[F32; 4]; 8] {
 type Row = [F32; lanes]
 
 // Writes a batch's samples, and clears it for the next blocks.
-pub simd fn draw(edit batch: Batch, scales: Scales, edit out: [u8]) {
-  require out.size == batch_size
+pub simd fn draw(edit batch: [F32], scales: Scales, edit out: [u8]) {
+  require batch.size == batch_places, out.size == batch_size
 
   simd512.enable()
   var across = [[[F32(0); lanes]; 8]; 8]
@@ -58,8 +57,11 @@ pub simd fn draw(edit batch: Batch, scales: Scales, edit out: [u8]) {
     var weights = [[F32(0); lanes]; 8]
     for u in 0..8 {
       place = places[v][u]
-      for k in 0..lanes { weights[u][k] = F32(batch[place][k]) * scales[place] }
-      batch[place] = [0; lanes]
+      for k in 0..lanes {
+        weights[u][k] = batch[Int(place) * lanes + k] * scales[place]
+      }
+
+      for k in 0..lanes { batch[Int(place) * lanes + k] = 0.0 }
     }
 
     sums = add_waves(weights, none)
@@ -87,9 +89,10 @@ inline fn add_waves(weights: [Row; 8], start: F32?) -> [Row; 8] {
       var near = if start is some(level) { level + flat } else { flat }
       var far = near
       for u in 1..8 {
-        part = weights[u][k] * waves[u][x]
-        near += part
-        far = if u % 2 == 0 { far + part } else { far - part }
+        // Without their signs, more of the products are the same.
+        part = weights[u][k] * waves[u][x].abs()
+        near = if waves[u][x] > 0.0 { near + part } else { near - part }
+        far = if (waves[u][x] > 0.0) == (u % 2 == 0) { far + part } else { far - part }
       }
 
       (sums[x][k], sums[7 - x][k]) = (near, far)

@@ -1,11 +1,16 @@
 import ./plain
 
+type Lane = Int where 0 <= it < lanes
+
 // Draws some coefficients, given row by row, in one lane.
 fn drawn(block: [i16; 64], scale: F32, lane: Lane) -> List<u8> {
-  var batch = [[i16(0); lanes]; 80], out = [u8(0); batch_size]
-  for i, coefficient in block { batch[places[i / 8][i % 8]][lane] = coefficient }
+  var batch = [F32(0); batch_places], out = [u8(0); batch_size]
+  for i, coefficient in block {
+    batch[Int(places[i / 8][i % 8]) * lanes + lane] = F32(coefficient)
+  }
+
   draw(edit batch, [scale; 64], edit out)
-  expect batch == [[0; lanes]; 80]
+  expect batch == [0.0; batch_places]
   List.filled_by(64, i => out[i * lanes + lane])
 }
 

@@ -63,14 +63,14 @@ pub fn Codebook.new(channels: [Channel]) -> Codebook {
 
 // Only the first `known` bits of the word are the file's.
 fn start_entry(channel: Channel, word: u64, known: Int) -> u32 {
-  symbol = symbol_in(channel.dc, word, known) else return 0
+  symbol = channel.dc.find_within(word, known) else return 0
   change = symbol.number(word)
   if symbol.length > known or change.abs() > max_change { return 0 }
   u32.wrap(change << 16) | lengthened(u32(place + Int(symbol.length)), channel.ac, word, known)
 }
 
 fn middle_entry(ac: Table, word: u64, known: Int) -> u32 {
-  first = step_over(symbol_in(ac, word, known) else return 0)
+  first = step_over(ac.find_within(word, known) else return 0)
   first << 16 | lengthened(first, ac, word, known)
 }
 
@@ -79,7 +79,7 @@ fn lengthened(first: u32, ac: Table, word: u64, known: Int) -> u32 {
   var step = first
   while step < block_end {
     length = step & length_mask
-    next = symbol_in(ac, word <<% length, known - length) else break
+    next = ac.find_within(word <<% length, known - length) else break
     places = (step & places_mask) + (step_over(next) & places_mask)
     if length + next.length > short_step or places >= whole_block { break }
     step += step_over(next)
@@ -92,9 +92,4 @@ fn lengthened(first: u32, ac: Table, word: u64, known: Int) -> u32 {
 fn step_over(symbol: Symbol) -> u32 {
   places = if symbol.ends_block() { block_end + place } else { (Int(symbol.zeros) + 1) * place }
   u32(places + symbol.length)
-}
-
-fn symbol_in(table: Table, word: u64, known: Int) -> Symbol? {
-  symbol = table.find(word) catch _ { return none }
-  if Int(symbol.length) - symbol.size <= known { symbol } else { none }
 }

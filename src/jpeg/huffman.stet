@@ -60,6 +60,12 @@ pub inline fn Table.find(self, word: u64) -> Symbol {
   @long_codes.get(index)?.symbol else fail Error.damaged("it has an invalid code")
 }
 
+// Finds the code that begins `word`, if that's within its first `known` bits.
+pub fn Table.find_within(self, word: u64, known: Int) -> Symbol? {
+  symbol = @find(word) catch _ { return none }
+  if Int(symbol.length) - symbol.size <= known { symbol } else { none }
+}
+
 pub inline fn Symbol.ends_block(self) -> Bool { @size == 0 and @zeros != 15 }
 
 // Returns the number after the code that begins `word`. It's negative if its first bit is 0.

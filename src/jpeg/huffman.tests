@@ -20,12 +20,12 @@ fn coefficients(digits: Str) -> List<(Int, Int)> {
   end = check_block(bytes, 0, sample_table(), sample_table(), edit level)
   expect end == count
 
-  var level_read = i16(100), out = [[i16(0); 16]; 80]
+  var positions = [i32(0); numbers.lanes], levels = [i32(100); numbers.lanes], out = [F32(0); 4096]
   reader = numbers.Reader(sample_table(), sample_table())
-  expect reader.read(bytes + [u8(0); 8], 0, edit level_read, edit out, 5) == count
-  expect level == out[0][5] and level == level_read
+  reader.read(bytes + [u8(0); 8], [0; numbers.lanes], edit positions, edit levels, edit out)
+  expect positions[5] == count and levels[5] == level and out[5] == F32(level)
   List
-    .filled_by(64, i => (plain.zigzag[i], Int(out[i][5])))
+    .filled_by(64, i => (plain.zigzag[i], out[16 * i + 5].to_int_clamped()))
     .filter(((_, value)) => value != 0)
     .sorted()
 }

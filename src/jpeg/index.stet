@@ -21,7 +21,7 @@ const tiles_per_leg = 4
 // Restart intervals don't depend on each other, so they're checked in this many groups.
 const group_count = 32
 
-// A leg begins at the start of each restart interval.
+// A leg's tiles all begin in one restart interval, and in one piece.
 pub type Index { legs: List<Leg>, tracks: List<Tracks> }
 
 // Takes the tracks of each piece of the stream.
@@ -45,24 +45,61 @@ pub fn Index.new(head: Header, coded: Stream, take tracks: List<Tracks>) -> Inde
   Index { legs: groups.flatten(), tracks }
 }
 
-// Returns a mark that's at this tile or shortly before it, in the same restart interval.
-pub fn Index.mark_for(self, tile: Size) -> Mark {
-  leg = @legs[@legs.partition_point(each => each.start.tile <= tile) - 1]
-  trail = leg.trail else return leg.start
-  footprints = @tracks[leg.piece].footprints[trail.from..trail.to]
-  leg.start.moved_along(footprints[..count_up_to(footprints, tile - leg.start.tile)])
+// Some tiles in a row, which are within `byte_count` bytes of one piece of the stream. The last is
+// wanted, and `first_wanted` is the index of the first that is.
+pub data Segment { start: Mark, tiles: Size, byte_count: Size, first_wanted: Size }
+
+// Takes tiles in order, and returns segments that have them all, each from a mark up to the next.
+pub fn Index.segments(self, coded: Stream, wanted: [Size]) -> List<Segment> {
+  var segments = List<Segment>(), next = 0, leg_number = 0
+  while wanted.get(next) is some(first) {
+    leg_number += @legs[leg_number..].partition_point(each => each.start.tile <= first) - 1
+    leg = @legs[leg_number]
+    window = coded.window_at(leg.start.position)
+    leg_end = @legs.get(leg_number + 1)?.start else Mark { tile: 1 << 32, position: 8 * coded.size }
+    trail = leg.trail else Trail { from: 0, to: 0 }
+    var start = leg.start, ahead = @tracks[leg.piece].footprints[trail.from..trail.to]
+    while wanted.get(next) is some(tile) and tile < leg_end.tile {
+      passed = count_up_to(ahead, tile - start.tile)
+      if passed > 0 {
+        (start, ahead) = (start.moved_along(ahead[..passed]), ahead[passed - 1..])
+      }
+
+      end = if ahead.size > 1 { start.moved_along(ahead[..2]) } else { leg_end }
+
+      first_wanted = next
+      while wanted.get(next) is some(other) and other < end.tile { next += 1 }
+      tiles = wanted[next - 1] + 1 - start.tile
+      last_byte = min(end.position / 8, window.start + window.bytes.size - 1)
+      byte_count = min(last_byte - start.position / 8, tiles * stream.longest_tile) + 1
+      segments.push(Segment { start, tiles, byte_count, first_wanted })
+    }
+  }
+
+  segments
 }
 
 // Counts the footprints that are at most this many tiles past the first.
 fn count_up_to(footprints: [Footprint], tiles: Int) -> Size {
-  footprints.partition_point(footprint => footprint.tiles - footprints[0].tiles <= tiles)
+  // It's most often the first two.
+  near = if footprints.size > 2 and footprints[2].tiles - footprints[0].tiles > tiles {
+    2
+  } else {
+    footprints.size
+  }
+
+  footprints[..near].partition_point(footprint => footprint.tiles - footprints[0].tiles <= tiles)
 }
 
 // Takes a mark at the first footprint to the last.
-fn Mark.moved_along(self, footprints: [Footprint]) -> Mark {
+inline fn Mark.moved_along(self, footprints: [Footprint]) -> Mark {
   (first, last) = (footprints[0], footprints[footprints.size - 1])
-  var levels = @levels
-  for i, edit level in levels { level = i16(Int(level) + last.levels[i] - first.levels[i]) }
+  levels = [
+    i16(Int(@levels[0]) + last.levels[0] - first.levels[0]),
+    i16(Int(@levels[1]) + last.levels[1] - first.levels[1]),
+    i16(Int(@levels[2]) + last.levels[2] - first.levels[2]),
+  ]
+
   Mark {
     tile: @tile + last.tiles - first.tiles,
     position: @position + last.position - first.position,
@@ -98,7 +135,7 @@ fn check_interval(
       none
     }
 
-    if trail is not none or mark.tile >= next_leg {
+    if trail is not none or mark.tile >= next_leg or legs.last()?.piece != window.piece {
       legs.push(Leg { start: mark, piece: window.piece, trail })
       if trail is some(found) {
         mark = mark.moved_along(tracks[window.piece].footprints[found.from..found.to])

@@ -2,14 +2,14 @@
 // tiles that have wanted pixels are decoded.
 import cores
 import ../picture { Color, Error, Pixels }
-import ./block { Batch, Lane, lanes }
 import ./codebook { Codebook }
 import ./header { Channel, Header }
-import ./index { Index, Mark }
+import ./index { Index }
 import ./numbers
 import ./samples { Grid }
 import ./skim { Tracks }
 import ./stream { Piece, Stream }
+import ./tiles
 
 // How a file's coded bytes are divided among the cores. Tests choose their own, so that a small
 // file takes the paths of a large one.
@@ -94,56 +94,18 @@ fn Jpeg.new(take head: Header, take codes: Frozen<Codes>, take parts: List<Part>
   Jpeg { head, coded, index, codes }
 }
 
+// Pixels whose samples would take more bytes than this are done in halves.
+const max_room = 1 << 26
+
 // Pixels that are close together cost the least.
 pub fn Jpeg.colors(self, wanted: Pixels) -> List<Color> {
   if wanted.rows.is_empty() { return [] }
   grid = Grid(@head, wanted)
-  grid.colors(@head, @draw_tiles(grid.tiles), wanted)
-}
-
-// Takes tiles in order. Returns their samples, as a batch for each block of every `lanes` tiles.
-simd fn Jpeg.draw_tiles(self, tiles: [Size]) -> List<u8> {
-  blocks = @head.blocks_per_tile()
-  size = tiles.size.ceil_div(lanes) * blocks * block.batch_size
-  var out = List.filled(size + samples.padding, u8(0)), drawn = 0
-  var batches = List<Batch>.filled(blocks, [[0; lanes]; 80])
-  var unwanted = List<Batch>.filled(blocks, [[0; lanes]; 80])
-  var mark = @index.mark_for(0)
-  for group in tiles.chunks(lanes) {
-    for lane, tile in group {
-      if tile != mark.tile or tile % @head.tiles_per_interval() == 0 {
-        nearest = @index.mark_for(tile)
-        if nearest.tile >= mark.tile { mark = copy nearest }
-        while mark.tile < tile { @read_tile(edit mark, edit unwanted, 0) }
-      }
-
-      @read_tile(edit mark, edit batches, lane)
-    }
-
-    var next = 0
-    for channel in @head.channels {
-      for _ in 0..channel.blocks() {
-        block.draw(edit batches[next], channel.scales, edit out.chunk(drawn, block.batch_size))
-        (next, drawn) = (next + 1, drawn + 1)
-      }
-    }
+  segments = @index.segments(@coded, grid.tiles)
+  if tiles.room_for(@head, segments) > max_room and wanted.rows.size > 1 {
+    half = wanted.rows.size / 2
+    return @colors(wanted.part(0, half)) + @colors(wanted.part(half, wanted.rows.size))
   }
 
-  out
-}
-
-simd fn Jpeg.read_tile(self, edit mark: Mark, edit batches: [Batch], lane: Lane) {
-  window = @coded.window_at(mark.position)
-  var position: Size = mark.position - 8 * window.start, next = 0
-  for index, channel in @head.channels {
-    reader = @codes.readers[index]
-    for _ in 0..channel.blocks() {
-      position =
-        reader.read(window.bytes, position, edit mark.levels[index], edit batches[next], lane)
-      next += 1
-    }
-  }
-
-  mark.position = position + 8 * window.start
-  mark.tile += 1
+  grid.colors(@head, tiles.decode(@head, @coded, @codes.readers, segments, grid.tiles), wanted)
 }

@@ -1,117 +1,218 @@
-// Reads the numbers of blocks that have been checked, two for each lookup.
-import ./block { Batch, Lane }
-import ./huffman { Table }
+// Reads the numbers of blocks that have been checked, many side by side, one in each lane of some
+// vectors.
+import cpu/simd
+import cpu/simd512
+import ./block { batch_places }
+import ./huffman { Symbol, Table }
 
-// One lookup is by this many bits.
-const index_bits = 11
+pub const groups = 3
+pub const lanes = groups * block.lanes
 
-// A step that goes this far ends the block.
-const to_the_end = 64
+pub type Row = [i32; lanes]
 
-// A run of zeros and the number after it take up to 16 places.
-type Advance = u8 where it <= 16
+// A lookup is by the next 10 bits. But long codes begin with ones, so if the next 16 bits are at
+// least `fine_start`, it's by all of those, further on in the table.
+const coarse_bits = 10
+const fine_start = 0xf800
+const table_size = 4096
 
-// One or two numbers, and how far past the last one each belongs. If there's one, it's given twice.
-// `length` is 0 if the first number needs more bits than the lookup has.
-data Pair {
-  length: u8,
-  first_length: u8,
-  first_advance: Advance,
-  advance: u8,
-  first: i16,
-  second: i16,
-}
+// An entry has a code's length with its number, how far on the number belongs, and the number's
+// mask. This is the length of one that isn't in the table, and is more than a lane ever has.
+const missing = 63
 
-pub type Reader { dc: Table, ac: Table, pairs: List<Pair> } where pairs.size == 1 << index_bits
+type Entries = [u32; table_size]
+
+pub type Reader { dc: Table, ac: Table, dc_entries: Entries, ac_entries: Entries }
 
 pub fn Reader.new(dc: Table, ac: Table) -> Reader {
-  pairs = List.filled_by(1 << index_bits, bits => pair_in(ac, u64(bits) << (64 - index_bits)))
-  Reader { dc, ac, pairs }
+  Reader { dc, ac, dc_entries: entries_of(dc), ac_entries: entries_of(ac) }
 }
 
-fn pair_in(ac: Table, word: u64) -> Pair {
-  too_long = Pair {
-    length: 0,
-    first_length: 0,
-    first_advance: 0,
-    advance: to_the_end,
-    first: 0,
-    second: 0,
+fn entries_of(table: Table) -> Entries {
+  var entries = [u32(missing); table_size]
+  for bits in 0..1 << coarse_bits { entries[bits] = entry_for(table, bits, coarse_bits) }
+  for bits in fine_start..1 << 16 {
+    entries[bits - fine_start + (1 << coarse_bits)] = entry_for(table, bits, 16)
   }
 
-  one = single_in(ac, word) else return too_long
-  if one.length > index_bits { return too_long }
-  if one.advance == to_the_end { return one }
-
-  other = single_in(ac, word <<% one.length) else return one
-  if one.length + other.length > index_bits { return one }
-  Pair {
-    ..one,
-    length: one.length + other.length,
-    advance: if other.advance == to_the_end { to_the_end } else { one.advance + other.advance },
-    second: other.first,
-  }
+  entries
 }
 
-// The end of a block reads as one more zero.
-inline fn single_in(ac: Table, word: u64) -> Pair? {
-  symbol = ac.find(word) catch _ { return none }
-  number = i16(symbol.number(word))
-  Pair {
-    length: symbol.length,
-    first_length: symbol.length,
-    first_advance: if symbol.ends_block() { 1 } else { symbol.zeros + 1 },
-    advance: if symbol.ends_block() { to_the_end } else { symbol.zeros + 1 },
-    first: number,
-    second: number,
-  }
+fn entry_for(table: Table, bits: Int, known: Int) -> u32 {
+  symbol = table.find_within(u64(bits) << (64 - known), known) else return missing
+  advance = if symbol.ends_block() { 64 } else { Int(symbol.zeros) + 1 }
+  u32(((1 << symbol.size) - 1) << 16 | advance << 8 | symbol.length)
 }
 
-// Reads the block at bit `start` into one lane of `out`, which is all zeros, and returns where the
-// block ends. The bytes have to go on for a word after that.
-pub inline fn Reader.read(
+// A batch for each group of lanes, one after another.
+pub type Batches = [F32; 4096]
+
+// Where each lane's first number goes in the batches.
+const firsts: [i32; lanes] = first_places()
+
+fn first_places() -> Row {
+  var places = [i32(0); lanes]
+  for k in 0..lanes {
+    places[k] = i32(k / block.lanes * batch_places + k % block.lanes)
+  }
+
+  places
+}
+
+// A lane's place in its block is at least this if it has finished, or has no block to read.
+pub const finished = 63
+
+// It's at least this if the lane has met a code that it can't read.
+const stuck = 1 << 12
+
+// Reads a block for each lane whose place is 0 into `out`, which is all zeros. The positions are in
+// bits, and the bytes have to go on for a word after every block.
+pub simd fn Reader.read(
   self,
   bytes: [u8],
-  start: Size,
-  edit level: i16,
-  edit out: Batch,
-  lane: Lane,
-) -> Size {
-  var word = word_at(bytes, start)
-  change = @dc.find(word) catch _ { panic("every block was checked") }
-  level = i16(level + change.number(word))
-  out[0][lane] = level
+  start_places: Row,
+  edit positions: Row,
+  edit levels: Row,
+  edit out: Batches,
+) {
+  require 4 <= bytes.size < 1 << 28
 
-  // The next pair is looked up in what's left of the last word, so it needn't wait for the load.
-  pairs = @pairs[..1 << index_bits]
-  var position = start + change.length, left_over = word <<% change.length, place = 0
+  simd.enable_gathers()
+  simd512.enable()
+  starts = positions
+  var state = Lanes { positions, places: start_places }
+  state.load(bytes)
+  changes = state.read_changes(@dc_entries)
   loop {
-    invariant 0 <= place < 63
+    state.load(bytes)
+    state.read_numbers(@ac_entries, true, edit out)
+    state.read_numbers(@ac_entries, false, edit out)
+    state.read_numbers(@ac_entries, false, edit out)
+    var least = i32(finished)
+    for k in 0..lanes { least = min(least, state.places[k]) }
+    if least >= finished { break }
+  }
 
-    var pair = pairs[left_over >> (64 - index_bits)]
-    word = word_at(bytes, position)
-    if place + pair.advance >= 63 {
-      if pair.length == 0 {
-        pair = single_in(@ac, word) else panic("every block was checked")
-      }
+  places = state.places
+  var most = i32(0)
+  for k in 0..lanes {
+    levels[k] = levels[k]
+      +% if (start_places[k] < finished) & (places[k] < stuck) { changes[k] } else { 0 }
+    most = max(most, places[k])
+  }
 
-      if place + pair.advance >= 63 {
-        // After a number in the last place, the second one would be the next block's.
-        is_full = place + pair.first_advance == 63
-        out[63][lane] = if place + pair.advance == 63 { pair.second } else { 0 }
-        out[place + pair.first_advance][lane] = pair.first
-        return position + if is_full { pair.first_length } else { pair.length }
+  positions = state.positions
+  if most >= stuck {
+    for k in 0..lanes {
+      if places[k] >= stuck {
+        positions[k] = @read_slowly(bytes, starts[k], edit levels[k], edit out[firsts[k]..])
       }
     }
+  }
 
-    left_over = word <<% (pair.length & 63)
-    position += pair.length
-    out[place + pair.first_advance][lane] = pair.first
-    place += pair.advance
-    out[place][lane] = pair.second
+  for group in 0..groups {
+    for k in 0..block.lanes {
+      out[group * batch_places + k] = F32(levels[group * block.lanes + k])
+    }
   }
 }
 
-inline fn word_at(bytes: [u8], position: Size) -> u64 {
-  bytes.load_be64(position >> 3) <<% (position & 7)
+// `left` is how many of each word's bits are the stream's, and is negative once they've run out.
+data Lanes { positions: Row, places: Row, words: [u32; lanes] = [0; lanes], left: Row = [0; lanes] }
+
+inline fn Lanes.load(edit self, bytes: [u8]) {
+  for k in 0..lanes {
+    @words[k] = bytes.load_be32(Int(u32.wrap(@positions[k]) >> 3))
+  }
+
+  for k in 0..lanes {
+    @words[k] = @words[k] <<% Int(@positions[k] & 7)
+    @left[k] = 32 - (@positions[k] & 7)
+  }
+}
+
+// Looks up each lane's next code, and turns its word so that the number is in the last bits.
+inline fn Lanes.take_codes(edit self, table: Entries) -> [u32; lanes] {
+  var entries = [u32(0); lanes]
+  for k in 0..lanes { entries[k] = table[index_of(@words[k])] }
+  for k in 0..lanes {
+    @words[k] = @words[k].rotate_left(Int(entries[k] & 31))
+    @left[k] = @left[k] -% i32(entries[k] & 63)
+  }
+
+  for k in 0..lanes {
+    is_read = (@places[k] < finished) & (@left[k] >= 0)
+    @positions[k] = if is_read { @positions[k] +% i32(entries[k] & 63) } else { @positions[k] }
+  }
+
+  entries
+}
+
+// A lane that can't read a code from a fresh word never will.
+inline fn Lanes.note_stuck(edit self) {
+  for k in 0..lanes {
+    @places[k] = if (@places[k] < finished) & (@left[k] < 0) { stuck } else { @places[k] }
+  }
+}
+
+inline fn Lanes.read_changes(edit self, table: Entries) -> Row {
+  entries = @take_codes(table)
+  @note_stuck()
+  var changes = [i32(0); lanes]
+  for k in 0..lanes { changes[k] = number_in(@words[k], entries[k]) }
+  changes
+}
+
+inline fn Lanes.read_numbers(edit self, table: Entries, is_fresh: Bool, edit out: Batches) {
+  entries = @take_codes(table)
+  var targets = [i32(0); lanes], values = [i32(0); lanes]
+  for k in 0..lanes {
+    is_read = (@places[k] < finished) & (@left[k] >= 0)
+    @places[k] = if is_read { @places[k] +% i32((entries[k] >> 8) & 255) } else { @places[k] }
+    targets[k] = if is_read { min(@places[k], 64) } else { 64 }
+  }
+
+  if is_fresh { @note_stuck() }
+  for k in 0..lanes { targets[k] = (firsts[k] +% targets[k] *% block.lanes) & 4095 }
+  for k in 0..lanes { values[k] = number_in(@words[k], entries[k]) }
+  for k in 0..lanes { out[targets[k]] = F32(values[k]) }
+}
+
+inline fn index_of(word: u32) -> Int {
+  index = if word >= fine_start << 16 {
+    (word >> 16) -% (fine_start - (1 << coarse_bits))
+  } else {
+    word >> (32 - coarse_bits)
+  }
+
+  Int(index & (table_size - 1))
+}
+
+// The number is in the word's last bits. It's negative if its first bit is 0.
+inline fn number_in(word: u32, entry: u32) -> i32 {
+  mask = i32(entry >> 16)
+  raw = i32.wrap(word) & mask
+  if raw +% raw <= mask { raw -% mask } else { raw }
+}
+
+// Reads one lane's block, whatever its codes, and returns where it ends.
+fn Reader.read_slowly(self, bytes: [u8], start: i32, edit level: i32, edit out: [F32]) -> i32 {
+  (change, number) = next_in(@dc, bytes, start)
+  level += number
+  var position = start + change.length, place = 0
+  while place < 63 {
+    (symbol, value) = next_in(@ac, bytes, position)
+    position += symbol.length
+    if symbol.ends_block() { break }
+    place += symbol.zeros + 1
+    out[place * block.lanes] = F32(value)
+  }
+
+  position
+}
+
+inline fn next_in(table: Table, bytes: [u8], position: i32) -> (Symbol, i16) {
+  word = bytes.load_be64(position >> 3) <<% (position & 7)
+  symbol = table.find(word) catch _ { panic("every block was checked") }
+  (symbol, i16(symbol.number(word)))
 }

@@ -4,15 +4,13 @@ import cpu/simd512
 import ../picture { Color, Pixels }
 import ./block { batch_size, lanes }
 import ./header { Header }
-
-// A sample is loaded as the first byte of four, so this many have to follow the last.
-pub const padding = 3
+import ./tiles { Samples }
 
 // The smallest rectangle of tiles that has all the pixels.
 pub type Grid {
   pub readonly tiles: List<Size>,  // Those that have a pixel, in the file's order.
   cells: List<u32>,                // For each pixel, which of the rectangle's tiles it's in.
-  offsets: List<u32>,              // For each of those, where its samples will be.
+  numbers: List<u32>,              // For each of those that has a pixel, its index in `tiles`.
 }
 
 pub simd fn Grid.new(head: Header, wanted: Pixels) -> Grid {
@@ -27,19 +25,18 @@ pub simd fn Grid.new(head: Header, wanted: Pixels) -> Grid {
     cell = (down.tile_of(rows[i]) -% top) *% width +% (across.tile_of(columns[i]) -% left)
   }
 
-  var offsets = List.filled(Int(width) * (bottom - top + 1), u32(0)), tiles = List<Size>()
-  for cell in cells { offsets[cell] = 1 }
-  group_size = head.blocks_per_tile() * batch_size
+  var numbers = List.filled(Int(width) * (bottom - top + 1), u32(0)), tiles = List<Size>()
+  for cell in cells { numbers[cell] = 1 }
   for y in 0..=Int(bottom - top) {
     first = (top + y) * head.tiles_across() + left
-    for x, edit offset in offsets.chunk(y, width) {
-      if offset == 0 { continue }
-      offset = u32(tiles.size / lanes * group_size + tiles.size % lanes)
+    for x, edit number in numbers.chunk(y, width) {
+      if number == 0 { continue }
+      number = u32(tiles.size)
       tiles.push(first + x)
     }
   }
 
-  Grid { tiles, cells, offsets }
+  Grid { tiles, cells, numbers }
 }
 
 // Divides by the pixels across a tile, or down it. Vectors can only do that by multiplying.
@@ -83,14 +80,15 @@ fn steps_of(head: Header, index: Int) -> Steps {
 }
 
 // Takes the samples of `tiles`, and the pixels that the grid was made for.
-pub simd fn Grid.colors(self, head: Header, samples: [u8], wanted: Pixels) -> List<Color> {
-  require samples.size < 1 << 31, @offsets.size < 1 << 28
+pub simd fn Grid.colors(self, head: Header, decoded: Samples, wanted: Pixels) -> List<Color> {
+  require decoded.bytes.size < 1 << 31, @numbers.size < 1 << 28
 
   simd.enable_gathers()
   simd512.enable()
   (across, down) = (Divisor(head.channels[0].across), Divisor(head.channels[0].down))
   steps = List.filled_by(head.channels.size, index => steps_of(head, index))
-  (cells, offsets) = (@cells[..], @offsets[..])
+  places = @numbers.map(number => decoded.places[number])
+  (cells, samples, offsets) = (@cells[..], decoded.bytes[..], places[..@numbers.size])
   var colors = List.filled(cells.size.round_up(lanes), picture.transparent)
   for first in 0..cells.size by lanes {
     var tiles = row_at(cells, first)

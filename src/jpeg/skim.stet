@@ -77,8 +77,8 @@ fn Tracks.add_trail(edit self, trail: [Footprint]) {
   }
 
   for footprint in trail[known..] {
-    var levels = footprint.levels
-    for i, edit level in levels { level += shift.levels[i] }
+    [luma, blue, red] = footprint.levels
+    levels = [luma + shift.levels[0], blue + shift.levels[1], red + shift.levels[2]]
     @footprints.push(Footprint { ..footprint, tiles: footprint.tiles + shift.tiles, levels })
   }
 }
