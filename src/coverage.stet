@@ -1,5 +1,6 @@
 // The map as it fills in, one photo at a time.
 import parallel
+import cpu/simd512
 import ./forecast { Forecast, Outlook, Shot }
 import ./layout { Layout, Region }
 import ./offer { Offer, Span }
@@ -69,7 +70,7 @@ pub fn Coverage.new(take layout: Layout, take shots: List<Shot>) -> Coverage {
 // A core paints a batch of regions at a time, and decodes the photo's tiles for them together. More
 // batches are shared out more evenly, but have more tiles in common.
 const batches_per_photo = 8
-const max_batch_spots = 1 << 17
+const max_batch_spots = 20_000
 
 // A canvas that's lent to a batch.
 data Job { region: Size, canvas: Canvas }
@@ -136,6 +137,7 @@ fn unsettled_spots(region: Region, outlooks: [Outlook]) -> Size {
 
 // Returns how many of the colors were this canvas's.
 simd fn Canvas.apply(edit self, strokes: Strokes, colors: [Color]) -> Size {
+  simd512.enable()
   var used = 0
   for span in strokes.settled {
     edit spots = @spots[span.start..span.end]
@@ -169,10 +171,6 @@ pub fn Coverage.tally(self) -> Tally {
 }
 
 pub simd fn count_unseen(spots: [Spot]) -> Int {
-  var count = 0
-  for spot in spots {
-    count += Int((spot.red == 255) & (spot.green == 0) & (spot.blue == 255))
-  }
-
-  count
+  simd512.enable()
+  spots.count(spot => (spot.red & ~spot.green & spot.blue) == 255)
 }

@@ -30,11 +30,14 @@ pub fn add_piece(edit out: List<u8>, rows: [u8], row_size: Size) {
   lengths = code_lengths(sampled_counts(rows))
   codes = codes_of(lengths)
   var writer = Writer { at: out.size }
-  out.grow_by(rows.size * max_code_length / 8 + 256, 0)
+  out.reserve(rows.size / 2)
+  out.grow_by(symbol_count, 0)
   writer.put_table(edit out, lengths)
 
   pairs = pair_codes(codes)
   for row in rows.chunks(row_size) {
+    out.grow_to(writer.at + row.size * max_code_length / 8 + 16, 0)
+
     // The odd bytes come first, so that a group begins with a pixel.
     odd = row.size % group_size
     for byte in row[..odd] { writer.put_code(edit out, codes[byte]) }

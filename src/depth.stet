@@ -97,9 +97,24 @@ pub simd fn DepthBuffer.find_suspects(
       touching = masks.clear_first_set_bit(touching)
       [a, b, c] = @shapes[index]
       is_under = ceiling.is_above(a) & ceiling.is_above(b) & ceiling.is_above(c)
-      if not (is_under and @is_tame(a) and @is_tame(b) and @is_tame(c)) { found.push(index) }
+      is_harmless = is_under
+        or is_beside(window, a, b, c)
+        or is_beside(window, b, c, a)
+        or is_beside(window, c, a, b)
+      if not (is_harmless and @is_tame(a) and @is_tame(b) and @is_tame(c)) { found.push(index) }
     }
   }
+}
+
+// Says whether a triangle misses a window and a pixel around it, as seen along its edge from a to
+// b.
+inline fn is_beside(window: Window, a: PhotoPoint, b: PhotoPoint, c: PhotoPoint) -> Bool {
+  (dx, dy) = (b.x - a.x, b.y - a.y)
+  (x, y) = (F64(window.left + window.right + 1) / 2.0, F64(window.top + window.bottom + 1) / 2.0)
+  middle = dx * (y - a.y) - dy * (x - a.x)
+  reach = dx.abs() * (F64(window.bottom + 2) - y) + dy.abs() * (F64(window.right + 2) - x)
+  corner = dx * (c.y - a.y) - dy * (c.x - a.x)
+  middle - reach > larger(corner, 0.0) or middle + reach < smaller(corner, 0.0)
 }
 
 // Cutting a vast triangle can leave a corner well outside the frame. That's drawn at the frame's

@@ -8,7 +8,7 @@ import ./depth { DepthBuffer }
 import ./frame { Frustum, Window }
 import ./layout { Layout, Region }
 import ./picture { Format }
-import ./plate { Extent, Plate }
+import ./plate { Extent, Plate, Stack }
 import ./space { Bounds }
 import ./view { MaxAngle, View }
 
@@ -46,11 +46,13 @@ data Contender { photo: Size, most_details: List<F32> }
 pub simd fn Forecast.new(layout: Layout, region: Region, shots: [Shot]) -> Forecast {
   plates = region.shards.map(shard => Plate(layout.facet(shard), shard))
   var bounds = Bounds.empty(), contenders = List<Contender>()
-  for plate in plates { bounds = bounds.joined(plate.bounds()) }
+  for each_plate in plates { bounds = bounds.joined(each_plate.bounds()) }
+  stacks = plates.chunks(plate.lanes).map(some_plates => Stack(some_plates))
   for photo, shot in shots {
     if not shot.frustum.may_touch(bounds) { continue }
-    most_details = plates.map(plate => plate.most_detail(shot.view))
-    if most_details.any(detail => detail >= 0.0) {
+    var most_details = List<F32>()
+    most_details.reserve(stacks.size * plate.lanes)
+    if plate.most_details(stacks, shot.view, edit most_details) >= 0.0 {
       contenders.push(Contender { photo, most_details })
     }
   }

@@ -117,8 +117,10 @@ fn survey(options: Options) -> Coverage {
   shots = List.filled_by(poses.size, i => Shot(poses[i], formats[i], options.max_angle))
   var map = Coverage(flat, shots), reader = photo_file.Reader()
   for index, format in formats {
-    // The photo is freed before the next one is read.
-    map.add(index, read_photo(options, poses[index], format, edit reader))
+    // The photo is given up before the next one is read.
+    current = read_photo(options, poses[index], format, edit reader)
+    map.add(index, current)
+    reader.recycle(current)
   }
 
   map

@@ -19,15 +19,21 @@ fn jpeg_format(head: Header) -> Format {
   Format { width: head.width, height: head.height, may_be_masked: false }
 }
 
-// It keeps the last JPEG's codes for the next.
-pub type Reader { codes: Frozen<Codes>? }
+// It keeps the last JPEG's codes and buffers for the next.
+pub type Reader { codes: Frozen<Codes>?, buffers: List<List<u8>> }
 
-pub fn Reader.new() -> Reader { Reader { codes: none } }
+pub fn Reader.new() -> Reader { Reader { codes: none, buffers: [] } }
+
+// Takes back a photo that's finished with, so that the next one can be read over it.
+pub fn Reader.recycle(edit self, take photo: Photo) {
+  if take photo is :coded(file) { @buffers = file.into_buffers() }
+}
 
 // Fails if the file no longer has the format that was found earlier.
 pub fn Reader.read(edit self, path: Path, expected: Format) -> Photo {
   file = io.open(path)
   head = jpeg_header(file) else {
+    @buffers = []
     bytes = png_bytes(path)
     if png.format_of(bytes) != expected { fail file.error(:changed) }
     return :decoded(png.decode(bytes))
@@ -44,12 +50,10 @@ pub fn Reader.read(edit self, path: Path, expected: Format) -> Photo {
 
   @codes = codes
   file.fail_if_changed(() => {
-    Photo.coded(jpeg.load(head, size, plan, codes, (at, count) => part_of(file, at, count)))
+    Photo.coded(jpeg.load(head, size, plan, codes, @buffers.take(), (at, edit bytes) => {
+      if file.read_at(at, edit bytes) != bytes.size { fail file.error(:changed) }
+    }))
   })
-}
-
-fn part_of(file: io.File, at: Size, size: Size) -> List<u8> {
-  file.read_exact(at, size) else fail file.error(:changed)
 }
 
 // Returns none if the file isn't a JPEG. Nothing says how long a header is, so this reads more and
@@ -58,7 +62,7 @@ fn jpeg_header(file: io.File) -> Header? {
   size = file.size()
   var wanted = 4096
   loop {
-    start = part_of(file, 0, min(wanted, size))
+    start = file.read_exact(0, min(wanted, size)) else fail file.error(:changed)
     if not start.starts_with(header.signature) { return none }
     return header.parse(start) catch error {
       if wanted >= size or error != header.cut_short() { fail error }

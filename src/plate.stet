@@ -1,5 +1,6 @@
 // Bounds that hold for all of a shard's spots, so that most needn't be looked at one by one. Each
 // bound leaves room for rounding, and so never changes what a spot by itself would give.
+import cpu/simd512
 import ./camera { Camera }
 import ./depth { Ceiling }
 import ./frame { Window }
@@ -47,6 +48,70 @@ pub inline fn Plate.most_detail(self, view: View) -> F32 {
     & (lens.focal * (center.y.abs() - reach.y) <= (F64(lens.height) / 2.0 + 1.0) * far)
   detail = lens.focal * lens.focal * most_height / (least_depth * least_depth * least_depth)
   F32(if may_show { detail * (1.0 + detail_rounding) } else { -1.0 })
+}
+
+pub const lanes = 16
+
+type Row = [F64; lanes]
+
+data Vectors { x: Row = [0.0; lanes], y: Row = [0.0; lanes], z: Row = [0.0; lanes] }
+
+inline fn Vectors.get(self, k: Int) -> Vector { space.vector(@x[k], @y[k], @z[k]) }
+
+inline fn Vectors.set(edit self, k: Int, value: Vector) {
+  (@x[k], @y[k], @z[k]) = (value.x, value.y, value.z)
+}
+
+// Some plates, with one in each lane.
+pub type Stack { center: Vectors, across: Vectors, down: Vectors, normal: Vectors, slack: Row }
+
+pub inline fn Stack.new(plates: [Plate]) -> Stack {
+  require plates.size <= lanes
+
+  var stack = Stack {
+    center: Vectors {},
+    across: Vectors {},
+    down: Vectors {},
+    normal: Vectors {},
+    slack: [0.0; lanes],
+  }
+
+  for k, plate in plates {
+    stack.center.set(k, plate.center)
+    stack.across.set(k, plate.across)
+    stack.down.set(k, plate.down)
+    stack.normal.set(k, plate.normal)
+    stack.slack[k] = plate.slack
+  }
+
+  stack
+}
+
+// Adds `most_detail` for every lane of each stack to `out`, and returns the greatest.
+pub simd fn most_details(stacks: [Stack], view: View, edit out: List<F32>) -> F32 {
+  simd512.enable()
+  var greatest = [F32(-1); lanes]
+  for stack in stacks {
+    var details = [F32(0); lanes]
+    for k in 0..lanes {
+      (center, across, down) = (stack.center.get(k), stack.across.get(k), stack.down.get(k))
+      details[k] = Plate {
+        center,
+        across,
+        down,
+        normal: stack.normal.get(k),
+        slack: stack.slack[k],
+      }.most_detail(view)
+    }
+
+    for k in 0..lanes {
+      greatest[k] = if details[k] > greatest[k] { details[k] } else { greatest[k] }
+    }
+
+    out.extend(details)
+  }
+
+  greatest.max() else -1.0
 }
 
 // A plate in a camera's space. Each spot is within `reach` of the center along each axis. The

@@ -50,29 +50,55 @@ pub fn Codes.suit(self, head: Header, plan: Plan) -> Bool {
 // A JPEG whose blocks have all been checked, and are still coded.
 pub type Jpeg { pub readonly head: Header, coded: Stream, index: Index, codes: Frozen<Codes> }
 
-// `read` takes an offset and a size, and returns that part of the file. Each core reads a piece for
-// itself, and skims it while it's in that core's cache.
+// `read` fills some bytes from an offset of the file. Each core reads a piece for itself, and skims
+// it while it's in that core's cache. The buffers are an earlier photo's, which needn't be cleared
+// again.
 pub inline fn load<E: Copy>(
   take head: Header,
   file_size: Size,
   plan: Plan,
   take codes: Frozen<Codes>,
-  read: concurrent fn(Size, Size) -> List<u8> fails E,
+  take buffers: List<List<u8>>,
+  read: concurrent fn(Size, edit [u8]) fails E,
 ) -> Jpeg {
   book = codes.book
-  numbers_of_pieces =
-    List.filled_by((file_size - head.size).ceil_div(plan.piece_size), number => number)
-  parts = cores.map(numbers_of_pieces, number => {
-    start = head.size + number * plan.piece_size - stream.lead
-    end = min(stream.lead + plan.piece_size, file_size - start)
-
-    // The stream adds this much to a piece, and there's then no need to move it.
-    bytes = read(start, min(end + stream.longest_tile + 8, file_size - start))
-    prepare(head, book, Piece(bytes, end, number == 0))
-  })
+  (parts, _) = cores.fold_stream(
+    Queue { buffers, next: head.size, step: plan.piece_size, end: file_size },
+    Queue.take_next,
+    :in_order,
+    List<Part>(),
+    (take task) => {
+      // The stream adds a tile's worth to each piece, and there's then no need to move it.
+      (start, is_first) = (task.start - stream.lead, task.start == head.size)
+      end = min(stream.lead + plan.piece_size, file_size - start)
+      var bytes = resized(take task.buffer, end + stream.longest_tile + 8)
+      bytes.truncate(min(end + 1, file_size - start))
+      read(start, edit bytes)
+      prepare(head, book, Piece(bytes, end, is_first))
+    },
+    (edit so_far, take part) => so_far.push(part),
+  )
 
   Jpeg(head, codes, parts)
 }
+
+// The pieces that are still to be read.
+data Queue { buffers: List<List<u8>>, next: Size, step: Size, end: Size }
+
+data Task { start: Size, buffer: List<u8> }
+
+fn Queue.take_next(edit self) -> Task? {
+  if @next >= @end { return none }
+  Task { start: replace(edit @next, @next + @step), buffer: @buffers.pop() else [] }
+}
+
+fn resized(take buffer: List<u8>, size: Size) -> List<u8> {
+  buffer.reserve_exact(max(size - buffer.size, 0))
+  buffer.grow_to(size, 0)
+  buffer
+}
+
+pub fn Jpeg.into_buffers(take self) -> List<List<u8>> { (take @coded).into_buffers() }
 
 data Part { piece: Piece, tracks: Tracks }
 

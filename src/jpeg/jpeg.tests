@@ -13,7 +13,15 @@ fn loaded(file: [u8], chosen: Plan?) -> Jpeg {
   head = header.parse(file)
   plan = chosen else Plan(file.size - head.size, 4)
   codes = Frozen.of(Codes(head, plan))
-  load(head, file.size, plan, codes, (at, size) => file[at..at + size].list())
+  buffers = [List.filled(3, u8(0xff)), List.filled(20_000, u8(0xff))].list()
+  load(
+    head,
+    file.size,
+    plan,
+    codes,
+    buffers,
+    (at, edit bytes) => bytes.copy_from(file[at..at + bytes.size]),
+  )
 }
 
 // Asks for every pixel.

@@ -114,6 +114,8 @@ pub fn Stream.new(take parts: List<Piece>) -> Stream fails Error {
   stream
 }
 
+pub fn Stream.into_buffers(take self) -> List<List<u8>> { take @pieces }
+
 // The piece in which a tile begins. `start` is where in the stream its bytes do.
 pub data Window { piece: Size, start: Size, bytes: [u8] }
 
