@@ -88,9 +88,9 @@ pub fn Layout.new(blade: Model, width: Side, height: Side) -> Layout {
   })
 
   var regions = List<Region>(), unmapped_triangles = 0
-  for group in take groups {
-    unmapped_triangles += group.unmapped
-    regions.append(group.regions)
+  for (group_regions, unmapped) in take groups {
+    unmapped_triangles += unmapped
+    regions.append(group_regions)
   }
 
   Layout { width, height, tree: triangles, regions, unmapped_triangles, points }
@@ -119,18 +119,18 @@ data Group {
   shards: List<Shard> = [],
   runs: List<Run> = [],
   spot_count: Size = 0,
-  unmapped: Int = 0,
 }
 
 // `sources` has the model's index of each triangle, and `start` is the first one's in the tree.
+// Also returns how many of them aren't mapped.
 simd fn gather_group(
   blade: Model,
   points: [Corner],
   losses: [Loss],
   sources: [u32],
   start: Int,
-) -> Group {
-  var group = Group {}, rows = List<(Int, Run)>()
+) -> (List<Region>, Int) {
+  var group = Group {}, rows = List<(Int, Run)>(), unmapped = 0
   group.shards.reserve(sources.size)
   group.runs.reserve(16 * sources.size)
   for offset, source in sources {
@@ -142,7 +142,7 @@ simd fn gather_group(
     }
 
     covered = outline else {
-      group.unmapped += 1
+      unmapped += 1
       continue
     }
 
@@ -158,7 +158,7 @@ simd fn gather_group(
   }
 
   group.close_region()
-  group
+  (take group.regions, unmapped)
 }
 
 // `losses` begins with this triangle's.

@@ -1,11 +1,9 @@
 // The stitched picture of the blade's surface.
-import cpu/simd512
 import ./coverage { Coverage, Spot }
 import ./picture { Color }
 
 // Paints whole rows of the map, from this one on. Pixels outside the layout are left alone.
-pub simd fn draw(map: Coverage, top: Int, edit pixels: [Color]) {
-  simd512.enable()
+pub fn draw(map: Coverage, top: Int, edit pixels: [Color]) {
   width = map.layout.width
   for index, region in map.layout.regions {
     spots = map.canvases[index].spots

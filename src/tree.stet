@@ -4,7 +4,7 @@ import ./model { Model }
 import ./space { Bounds, Vector }
 import ./triple { each_corner }
 
-const leaf_size = 12
+const leaf_size = 24
 
 // The triangles start..end. A node's children come right after it, and `after` is the next node
 // that isn't inside it.
