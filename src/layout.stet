@@ -226,15 +226,15 @@ fn Group.close_region(edit self) {
   @spot_count = 0
 }
 
-// Calls visit(y, run, first_spot, shard) for each of a region's runs that's in the rows
+// Calls visit(y, run, first_spot, shard's index) for each of a region's runs that's in the rows
 // top..bottom.
-pub inline fn Region.each_run(self, top: Int, bottom: Int, visit: fn(Int, Run, Size, Shard)) {
+pub inline fn Region.each_run(self, top: Int, bottom: Int, visit: fn(Int, Run, Size, Size)) {
   if @bottom <= top or @top >= bottom { return }
-  for shard in @shards {
+  for index, shard in @shards {
     if (Int(shard.top) + shard.rows <= top) | (shard.top >= bottom) { continue }
     var first_spot: Size = shard.first_spot
     for row, run in @runs_of(shard).first_items(bottom - shard.top) {
-      if shard.top + row >= top { visit(shard.top + row, run, first_spot, shard) }
+      if shard.top + row >= top { visit(shard.top + row, run, first_spot, index) }
       first_spot += run.size()
     }
   }

@@ -24,7 +24,7 @@ fn drawing(layout: Layout) -> List<Text> {
   var rows = List.filled(layout.height, List.filled(layout.width, u8('.')))
   for region in layout.regions {
     region.each_run(0, layout.height, (y, run, _, shard) => {
-      rows[y][run.first..run.first + run.size()].fill('0' + u8(shard.triangle))
+      rows[y][run.first..run.first + run.size()].fill('0' + u8(region.shards[shard].triangle))
     })
   }
 
@@ -42,7 +42,7 @@ test "a pixel's center is placed on the blade, even in a mirrored layout" {
   layout = layout_of(if is_mirrored { "f 1/2 2/1 3/4 4/3" } else { "f 1/1 2/2 3/3 4/4" }, 4, 2)
   for region in layout.regions {
     region.each_run(0, 2, (y, run, _, shard) => {
-      facet = layout.facet(shard)
+      facet = layout.facet(region.shards[shard])
       expect facet.normal == space.vector(0.0, 0.0, 1.0)
       for x in Int(run.first)..=Int(run.last) {
         along = if is_mirrored { 3.5 - F64(x) } else { F64(x) + 0.5 }

@@ -1,7 +1,7 @@
 // Groups the unseen spots into patches, and says where on the blade each one is.
 import parallel
 import ./coverage { Coverage }
-import ./layout { Shard }
+import ./layout { Run }
 import ./space { Vector }
 
 // Unseen pixels that touch, if only at a corner. The bounds are inclusive.
@@ -15,9 +15,15 @@ pub data Patch {
   normal: Vector,    // The direction in which that spot faces.
 }
 
-// The unseen columns start..end of one row, all in one shard. Following `parent` leads to the
+// Unseen columns of one row, all in one of a region's shards. Following `parent` leads to the
 // patch's first gap.
-data Gap { y: Int, start: Int, end: Int, shard: Shard, parent: Int = 0 }
+data Gap { y: u16, columns: Run, shard: u16, region: u32, parent: Int = 0 }
+
+fn Gap.start(self) -> Int { @columns.first }
+
+fn Gap.end(self) -> Int { Int(@columns.last) + 1 }
+
+fn Gap.nearest_column(self, x: Int) -> Int { x.clamp(@columns.first, @columns.last) }
 
 // Returns the largest first, and equal ones from the top down.
 pub fn find(map: Coverage) -> List<Patch> {
@@ -33,20 +39,20 @@ pub fn find(map: Coverage) -> List<Patch> {
 
 fn linked_gaps(map: Coverage) -> List<Gap> {
   var gaps = parallel.filled_by(map.canvases.size, region => gaps_in(map, region)).flatten()
-  parallel.sort_by_int(edit gaps, gap => gap.y << 16 | gap.start)
+  parallel.sort_by_int(edit gaps, gap => Int(gap.y) << 16 | gap.start())
 
   // `above` walks along the previous row's gaps.
   var above = 0
   for index in 0..gaps.size {
     gaps[index].parent = index
-    Gap { y, start, end, .. } = gaps[index]
-    while (gaps[above].y, gaps[above].end) < (y - 1, start) { above += 1 }
+    (y, start, end) = (Int(gaps[index].y), gaps[index].start(), gaps[index].end())
+    while (Int(gaps[above].y), gaps[above].end()) < (y - 1, start) { above += 1 }
     for neighbor in above..index {
-      if gaps[neighbor].y == y or gaps[neighbor].start > end { break }
+      if gaps[neighbor].y == y or gaps[neighbor].start() > end { break }
       join(edit gaps, neighbor, index)
     }
 
-    if index > 0 and gaps[index - 1].y == y and gaps[index - 1].end == start {
+    if index > 0 and gaps[index - 1].y == y and gaps[index - 1].end() == start {
       join(edit gaps, index - 1, index)
     }
   }
@@ -65,7 +71,8 @@ fn gaps_in(map: Coverage, region: Int) -> List<Gap> {
     while row[end..].find(coverage.unseen) is some(skipped) {
       start = end + skipped
       end = start + (row[start..].find_where(spot => spot != coverage.unseen) else row.size - start)
-      gaps.push(Gap { y, start: run.first + start, end: run.first + end, shard })
+      columns = Run { first: u16(run.first + start), last: u16(run.first + end - 1) }
+      gaps.push(Gap { y: u16(y), columns, shard: u16(shard), region: u32(region) })
     }
   })
 
@@ -93,20 +100,20 @@ fn first_gap(edit gaps: [Gap], index: Int) -> Int {
 fn patch_of(map: Coverage, gaps: [Gap]) -> Patch {
   require gaps.size > 0
 
-  (top, bottom) = (gaps[0].y, gaps[gaps.size - 1].y)
-  var left = gaps[0].start, right = gaps[0].end - 1
+  (top, bottom) = (Int(gaps[0].y), Int(gaps[gaps.size - 1].y))
+  var left = gaps[0].start(), right = gaps[0].end() - 1
   for gap in gaps {
-    (left, right) = (min(left, gap.start), max(right, gap.end - 1))
+    (left, right) = (min(left, gap.start()), max(right, gap.end() - 1))
   }
 
   // The middle itself may have been seen, as in a ring.
   (middle_x, middle_y) = ((left + right) / 2, (top + bottom) / 2)
   nearest = gaps.min_by(gap => {
-    (middle_x.clamp(gap.start, gap.end - 1) - middle_x).pow(2) + (gap.y - middle_y).pow(2)
+    (gap.nearest_column(middle_x) - middle_x).pow(2) + (gap.y - middle_y).pow(2)
   }) else panic("there's a gap")
 
-  (x, y) = (middle_x.clamp(nearest.start, nearest.end - 1), nearest.y)
-  facet = map.layout.facet(nearest.shard)
-  pixels = gaps.sum(gap => gap.end - gap.start)
+  (x, y) = (nearest.nearest_column(middle_x), nearest.y)
+  facet = map.layout.facet(map.layout.regions[nearest.region].shards[nearest.shard])
+  pixels = gaps.sum(gap => gap.columns.size())
   Patch { pixels, left, top, right, bottom, position: facet.position(x, y), normal: facet.normal }
 }
