@@ -160,6 +160,7 @@ simd fn Canvas.apply(edit self, strokes: Strokes, colors: [Color]) -> Size {
 
 pub fn Coverage.tally(self) -> Tally {
   tested claim result.mapped == @mapped and result.seen + result.unseen == @mapped
+  claim (result.unseen == 0) == every canvas in @canvases { not canvas.spots.has(unseen) }
 
   counts = parallel.map(@canvases, canvas => count_unseen(canvas.spots))
   missed = counts.sum()

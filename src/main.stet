@@ -128,7 +128,7 @@ fn survey(options: Options) -> Coverage {
 
 // Saves the map and prints the report. Returns the exit code.
 fn publish(options: Options, map: Coverage) -> u8 {
-  tested claim if succeeds {
+  claim if succeeds {
     (result == 0) == every canvas in map.canvases { not canvas.spots.has(coverage.unseen) }
   }
 

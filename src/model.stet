@@ -44,13 +44,16 @@ pub fn parse(file: [u8], piece_size: Size = usual_piece_size) -> Model {
 
   // A face's numbers depend on how many points came before it, so those are read first.
   var model = Model { vertices: [], flat_points: [], triangles: [] }
-  var spans = List<Span>(), lines = 0
+  var spans = List<Span>()
   for piece in take parallel.map(pieces, read_points) {
-    start = Counts { lines, vertices: model.vertices.size, flat_points: model.flat_points.size }
-    lines += piece.lines
+    spans.push(Span {
+      vertices_before: model.vertices.size,
+      flat_points_before: model.flat_points.size,
+      problem: piece.problem,
+    })
+
     model.vertices.extend(piece.vertices)
     model.flat_points.extend(piece.flat_points)
-    spans.push(Span { start, problem: piece.problem })
     if piece.problem is not none { break }
   }
 
@@ -62,14 +65,20 @@ pub fn parse(file: [u8], piece_size: Size = usual_piece_size) -> Model {
   model
 }
 
-fn whole_lines(file: [u8], piece_size: Size) -> List<[u8]> {
-  var pieces = List<[u8]>(), rest = file
+data Piece { text: [u8], lines_before: Size }
+
+fn whole_lines(file: [u8], piece_size: Size) -> List<Piece> {
+  var pieces = List<Piece>(), rest = file, lines_before = 0
   while rest.size > piece_size and rest[piece_size..].find('\n') is some(more) {
-    pieces.push(rest[..piece_size + more])
-    rest = rest[piece_size + more + 1..]
+    invariant 0 <= lines_before <= file.size - rest.size
+
+    text = rest[..piece_size + more]
+    pieces.push(Piece { text, lines_before })
+    lines_before += text.count(byte => byte == '\n') + 1
+    rest = rest[text.size + 1..]
   }
 
-  pieces.push(rest)
+  pieces.push(Piece { text: rest, lines_before })
   pieces
 }
 
@@ -77,14 +86,13 @@ fn whole_lines(file: [u8], piece_size: Size) -> List<[u8]> {
 data Points {
   vertices: List<Vector> = [],
   flat_points: List<FlatPoint> = [],
-  lines: Size = 0,
-  problem: Error? = none,  // Its line is counted from the piece's start.
+  problem: Error? = none,
 }
 
 // How many of each the file has had so far.
-data Counts { lines: Int, vertices: Int, flat_points: Int }
+data Counts { vertices: Int, flat_points: Int } where vertices >= 0, flat_points >= 0
 
-data Span { start: Counts, problem: Error? }
+data Span { vertices_before: Size, flat_points_before: Size, problem: Error? }
 
 type Keyword = vertex | flat_point | face | other
 
@@ -101,10 +109,9 @@ inline fn statement(line: [u8]) -> (Keyword, [u8]) {
 
 inline fn ends_word(rest: [u8]) -> Bool { rest.is_empty() or rest[0].is_space() or rest[0] == '#' }
 
-fn read_points(piece: [u8]) -> Points {
+fn read_points(piece: Piece) -> Points {
   var points = Points {}
-  for line in piece.split('\n') {
-    points.lines += 1
+  for index, line in piece.text.split('\n') {
     {
       match statement(line) {
         (:vertex, rest) => points.vertices.push(parse_vertex(rest) else fail Problem.bad_vertex)
@@ -113,7 +120,7 @@ fn read_points(piece: [u8]) -> Points {
         else => {}
       }
     } catch problem {
-      points.problem = Error { line: points.lines, problem }
+      points.problem = Error { line: piece.lines_before + index + 1, problem }
       break
     }
   }
@@ -121,23 +128,25 @@ fn read_points(piece: [u8]) -> Points {
   points
 }
 
-fn read_faces(piece: [u8], span: Span, flat_points: [FlatPoint]) -> List<Triangle> {
-  var triangles = List<Triangle>(), counts = span.start, corners = List<Corner>()
-  for line in piece.split('\n') {
-    counts.lines += 1
-    if span.problem is some(error) and counts.lines == span.start.lines + error.line {
-      fail Error { ..error, line: counts.lines }
-    }
+fn read_faces(piece: Piece, span: Span, flat_points: [FlatPoint]) -> List<Triangle> {
+  var triangles = List<Triangle>(), corners = List<Corner>()
+  var known = Counts { vertices: span.vertices_before, flat_points: span.flat_points_before }
+  for index, line in piece.text.split('\n') {
+    invariant known.vertices <= span.vertices_before + index
+    invariant known.flat_points <= span.flat_points_before + index
+
+    number = piece.lines_before + index + 1
+    if span.problem is some(error) and error.line == number { fail error }
 
     match statement(line) {
-      (:vertex, _) => counts.vertices += 1
-      (:flat_point, _) => counts.flat_points += 1
+      (:vertex, _) => known.vertices += 1
+      (:flat_point, _) => known.flat_points += 1
       (:face, rest) => {
         {
-          read_corners(rest, counts.vertices, flat_points[..counts.flat_points], edit corners)
-          add_face(edit triangles, corners, counts.lines)
+          read_corners(rest, known, flat_points, edit corners)
+          add_face(edit triangles, corners, number)
         } catch problem {
-          fail Error { line: counts.lines, problem }
+          fail Error { line: number, problem }
         }
       }
       (:other, _) => {}
@@ -169,24 +178,26 @@ fn parse_flat_point(text: [u8]) -> FlatPoint? {
 // One corner of a face, as in 7/12/3.
 data Corner { vertex: u32, flat: u32? }
 
-fn read_corners(text: [u8], vertex_count: Size, flat_points: [FlatPoint], edit out: List<Corner>) {
+fn read_corners(text: [u8], known: Counts, flat_points: [FlatPoint], edit out: List<Corner>) {
   out.clear()
-  for word in text.cut('#').0.words() { out.push(parse_corner(word, vertex_count, flat_points)) }
+  for word in text.cut('#').0.words() { out.push(parse_corner(word, known, flat_points)) }
 }
 
-inline fn parse_corner(word: [u8], vertex_count: Size, flat_points: [FlatPoint]) -> Corner {
+inline fn parse_corner(word: [u8], known: Counts, flat_points: [FlatPoint]) -> Corner {
   (vertex_word, rest) = word.cut('/')
-  vertex = parse_index(vertex_word, vertex_count) else fail Problem.bad_index
+  vertex = parse_index(vertex_word, known.vertices) else fail Problem.bad_index
   flat_word = (rest else "").cut('/').0
   if flat_word.is_empty() { return Corner { vertex, flat: none } }
 
-  flat = parse_index(flat_word, flat_points.size) else fail Problem.bad_index
-  if not flat_points[flat].is_in_square() { fail Problem.outside_layout }
+  flat = parse_index(flat_word, known.flat_points) else fail Problem.bad_index
+  point = flat_points.get(flat) else fail Problem.bad_index
+  if not point.is_in_square() { fail Problem.outside_layout }
   Corner { vertex, flat }
 }
 
 // OBJ counts from 1, or backward from the latest item if the number is negative.
-fn parse_index(word: [u8], count: Size) -> u32? {
+fn parse_index(word: [u8], count: Int) -> u32? {
+  require count >= 0
   claim if result is some(index) { index < count }
 
   number = try word.to_int()

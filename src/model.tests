@@ -85,7 +85,8 @@ fn plain_parse(file: [u8]) -> Model {
         [_, some(u), some(v), ..] = numbers else fail Problem.bad_flat_point
         model.flat_points.push(FlatPoint { u, v })
       } else if words.first() == "f" {
-        corners = words[1..].map(word => parse_corner(word, model.vertices.size, model.flat_points))
+        known = Counts { vertices: model.vertices.size, flat_points: model.flat_points.size }
+        corners = words[1..].map(word => parse_corner(word, known, model.flat_points))
         add_face(edit model.triangles, corners, line)
       }
     } catch problem {
