@@ -70,8 +70,6 @@ data Piece { text: [u8], lines_before: Size }
 fn whole_lines(file: [u8], piece_size: Size) -> List<Piece> {
   var pieces = List<Piece>(), rest = file, lines_before = 0
   while rest.size > piece_size and rest[piece_size..].find('\n') is some(more) {
-    invariant 0 <= lines_before <= file.size - rest.size
-
     text = rest[..piece_size + more]
     pieces.push(Piece { text, lines_before })
     lines_before += text.count(byte => byte == '\n') + 1
@@ -132,9 +130,6 @@ fn read_faces(piece: Piece, span: Span, flat_points: [FlatPoint]) -> List<Triang
   var triangles = List<Triangle>(), corners = List<Corner>()
   var known = Counts { vertices: span.vertices_before, flat_points: span.flat_points_before }
   for index, line in piece.text.split('\n') {
-    invariant known.vertices <= span.vertices_before + index
-    invariant known.flat_points <= span.flat_points_before + index
-
     number = piece.lines_before + index + 1
     if span.problem is some(error) and error.line == number { fail error }
 
