@@ -28,7 +28,10 @@ The spec is a short brief, so these were decided without the owner.
   few unseen pixels along a sharp crease that was only shot from the side.
 - A photo's pixel that isn't fully opaque shows nothing, so a PNG can mask out a rope or a border.
 - A photo's EXIF orientation is ignored. Its pose describes the pixels as they're stored.
-- A missing, damaged or twice-listed photo stops the run, and no map is saved.
+- A missing, damaged or twice-listed photo stops the run, and no map is saved. That's so even if
+  nothing is wanted from it.
+- Each photo's size is looked at before any is stitched. One that has another size by its turn, or
+  has gained or lost an alpha channel, stops the run.
 - JPEGs that are progressive, 12-bit, CMYK, RGB or in several scans are refused by name. So are PNGs
   that are interlaced, or have a palette, a key color or under 8 bits a sample.
 - A photo's name may have folders in it, but can't lead out of the photo folder.

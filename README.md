@@ -40,24 +40,36 @@ unnoticed: within about one photo pixel's width of it in a head-on view, or up t
 
 Of the usable photos, the one with the most pixels per unit of the surface's area wins.
 
-On four cores, 30 JPEGs of 20 megapixels and a model of a million triangles take 7 seconds and
-620 MB. One such photo takes 600 MB. A map of 65,536 by 8,192 takes 23 seconds and 9 GB.
+## Speed
+On four cores with AVX-512, a whole blade takes 1.5 seconds and 170 MB, with its photos in the file
+cache. That's 400,000 triangles, 164 JPEGs of 20 megapixels and a map of 16,384 by 2,662, as made
+by `bench/make_survey.go`. The example on a map of 65,536 by 8,192 takes 3 seconds and 1.2 GB. A PNG
+photo is decoded whole, which takes about a third of a second for 20 megapixels.
+
+Most of the work is avoided:
+1. `layout` cuts the map into *shards*, each some rows of one triangle, and groups those that are
+   close on the blade into *regions*. A spot takes three bytes.
+2. `forecast` works out from the poses which photos could win each shard. Most are *settled*: one
+   photo has a clear view of all of it, and no other comes close.
+3. Each photo is read in turn. All of a JPEG is checked for damage (`jpeg/skim`), but only the tiles
+   with a winning pixel are decoded. A depth buffer is only drawn where something may be in the way.
+4. The map is compressed in bands, and each is written when it's ready.
 
 ## What's proved
-- A spot takes a photo's color just when its normal points toward that camera, the view passes the
-  program's tests of frame, angle and depth, and it's more detailed than what the spot had. The
-  color comes from the same pixel whose depth was tested, and no later photo makes a spot worse.
-  The positions, normals, depths and detail that go into this are only tested, and so is that every
-  spot is offered every photo.
-- The seen and unseen counts add up exactly to the number of mapped pixels, which no photo changes.
-  Which pixels are mapped is only tested.
-- In the stitched picture, a pixel is magenta just if it's unseen. Writing it as a PNG is only tested.
-- A finished survey's exit code is 0 just if no spot is unseen, and a gap never rounds to 100% seen.
+- A finished survey's exit code is 0 just if no spot has the unseen mark, and a photo's color is
+  never turned into that mark. Drawing the spots and writing the PNG are only tested.
+- The share that's seen only rounds to 100% if the seen count equals the mapped count.
+- The test of one spot's view only passes if its normal points toward the camera, and gives a pixel
+  inside the frame. A settled spot skips this test, and the forecast that settles it is only tested.
 - The map is only saved after the check that it isn't one of the inputs. The check itself is tested.
 - No file can crash the model reader, short of running out of memory.
 
 ## What's only tested
+- Which photo each spot takes its color from. Random surveys are compared, pixel for pixel, with a
+  plain version that draws whole depth buffers and offers every photo to every spot.
 - The geometry. A ray tracer checks random scenes for back views, obstructions, the choice of photo
   and false gaps. The rasterizer, the depth buffer and the patches each have a plain version too.
-- The JPEG and PNG readers, also on damaged files. Their indexes are checked at run time.
+- That the seen and unseen counts add up exactly to the number of mapped pixels.
+- The JPEG and PNG readers, also on damaged files. The JPEG reader is compared with a plain one.
+  Their indexes are checked at run time.
 - That only one photo is in memory at a time was measured by hand, as above.
