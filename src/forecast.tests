@@ -55,3 +55,8 @@ test "a shard that's partly hidden isn't settled" {
   wire = "v 0.5 -2 -9\nv 0.5001 -2 -9\nv 0.5 -2 9\nf -3 -2 -1\n"
   expect summary("{wall}{wire}", [shot_from(5.0)]) == (2, [0])
 }
+
+test "one speck in the way is enough" {
+  speck = "v 0.5 -2 0.1\nv 0.5001 -2 0.1\nv 0.5 -2 0.1001\nf -3 -2 -1\n"
+  expect summary("{wall}{speck}", [shot_from(5.0)]) == (2, [0])
+}
