@@ -1,94 +1,11 @@
 // Compares whole surveys of random scenes with the plain version.
-import math { tau }
-import random { Rng }
-import vectors { vec3 }
-import ./camera { Pose }
+import random
 import ./model
 import ./overlap { Overlap }
-import ./picture { Color, Picture }
+import ./picture { Color }
 import ./plain_survey
-import ./space { Vector }
+import ./scenes { Scene, any_placing, any_scene }
 import ./surveys
-
-fn pick<T: Copy>(edit rng: Rng, choices: [T]) -> T { choices[rng.below(choices.size)] }
-
-fn any_point(edit rng: Rng, reach: F64) -> Vector {
-  vec3(rng.float() * 2.0 - 1.0, rng.float() * 2.0 - 1.0, rng.float() * 2.0 - 1.0) * reach
-}
-
-// The scene is scaled, and then moved, perhaps so far that its coordinates round coarsely.
-data Placing { scale: F64, origin: Vector }
-
-fn Placing.vertex(self, point: Vector) -> Text {
-  at = point * @scale + @origin
-  "v {at.x} {at.y} {at.z}\n"
-}
-
-// A tube that may be rough or fluted, with a layout that may be uneven, or overlap at its seams.
-fn any_tube(edit rng: Rng, placing: Placing) -> Text {
-  (around, along) = (3 + rng.below(24), 1 + rng.below(10))
-  (roughness, flutes) = (pick(edit rng, [0.0, 0.0, 0.005, 0.1]), pick(edit rng, [0.0, 0.3]))
-  (jitter, spill) = (pick(edit rng, [0.0, 0.45]), pick(edit rng, [0.0, 0.0, 0.0, 0.0005, 0.002]))
-  var obj = ""
-  for j in 0..=along {
-    for i in 0..=around {
-      angle = tau * F64(i) / F64(around)
-      radius = 1.0 + flutes * (3.0 * angle).sin()
-      point = vec3(radius * angle.cos(), radius * angle.sin(), 3.0 * F64(j) / F64(along) - 1.5)
-      obj.add(placing.vertex(point + any_point(edit rng, roughness)))
-      u = (F64(i) + 0.5 + jitter * rng.float()) / F64(around + 1)
-      v = (F64(j) + 0.5 + jitter * rng.float()) / F64(along + 1)
-      obj.add("vt {u} {v}\nvt {u + spill} {v}\n")
-      if i == 0 or j == 0 { continue }
-      (below, spilled) = (around + 2, 2 * around + 4)
-      obj.add("f -{below + 1}/-{spilled + 2} -{below}/-{spilled - 1} -1/-1 -2/-4\n")
-    }
-  }
-
-  obj
-}
-
-// Triangles with no layout: wires, shards, and vast ones that reach behind the cameras.
-fn any_clutter(edit rng: Rng, placing: Placing) -> Text {
-  var obj = ""
-  for _ in 0..rng.below(5) {
-    first = any_point(edit rng, 2.0)
-    for reach in [0.0, pick(edit rng, [0.001, 0.1, 1.0]), pick(edit rng, [0.1, 2.0, 1e4])] {
-      obj.add(placing.vertex(first + any_point(edit rng, reach)))
-    }
-
-    obj.add("f -3 -2 -1\n")
-  }
-
-  obj
-}
-
-fn any_pose(edit rng: Rng, placing: Placing) -> Pose {
-  distance = pick(edit rng, [1.5, 4.0, 4.0, 4.0, 300.0])
-  eye = any_point(edit rng, 1.0).normalize_or_zero() * distance
-  (gaze, at) = (any_point(edit rng, 1.0) - eye, eye * placing.scale + placing.origin)
-  Pose {
-    photo: "",
-    x: at.x,
-    y: at.y,
-    z: at.z,
-    yaw: gaze.x.atan2(gaze.y).to_degrees(),
-    pitch: gaze.z.atan2(gaze.xy().length()).to_degrees(),
-    roll: rng.float() * 360.0,
-    focal: distance * pick(edit rng, [1.0, 10.0, 20.0, 20.0, 60.0]),
-  }
-}
-
-// Each pixel says where it is and in which photo. Some photos have stripes that are masked out.
-fn any_photo(edit rng: Rng, number: Int) -> Picture {
-  (width, height, is_masked) = (40 + rng.below(80), 40 + rng.below(40), rng.below(5) == 0)
-  pixels = List.filled_by(width * height, i => {
-    alpha = if is_masked and i % width % 9 < 3 { u8(0) } else { 255 }
-    Color { red: u8(i % width), green: u8(i / width), blue: u8(number), alpha }
-  })
-
-  Picture { width, height, pixels }
-}
 
 type Outcome = drawn(List<Color>) | refused(Overlap)
 
@@ -99,23 +16,8 @@ fn outcome(survey: fn() -> List<Color> fails Overlap | model.Error) -> Outcome {
 test "a survey gives the plain version's picture" (seed: u64) {
   set_time_limit(120s)
   var rng = random.new(seed)
-  placing = Placing {
-    scale: pick(edit rng, [1.0, 1.0, 1e-5, 1e3]),
-    origin: any_point(edit rng, pick(edit rng, [0.0, 0.0, 1e7, 9e11])),
-  }
-
-  obj = any_tube(edit rng, placing) + any_clutter(edit rng, placing)
-  var poses = List.filled_by(1 + rng.below(7), _ => any_pose(edit rng, placing))
-  var photos = List.filled_by(poses.size, number => any_photo(edit rng, number))
-
-  // A twin of the first photo ties with it everywhere.
-  if rng.below(4) == 0 {
-    poses.push(poses[0])
-    photos.push(surveys.numbered(photos[0], photos.size + 1)[photos.size])
-  }
-
-  (width, height) = pick(edit rng, [(7, 5), (90, 40), (90, 40), (30, 140), (300, 100)])
-  angle = pick(edit rng, [85, 85, 50])
+  placing = any_placing(edit rng)
+  Scene { obj, poses, photos, width, height, max_angle: angle } = any_scene(edit rng, placing)
   expect outcome(() => surveys.pixels_of(surveys.run(obj, poses, photos, width, height, angle)))
     == outcome(() => plain_survey.picture_of(model.parse(obj), poses, photos, width, height, angle))
 }
