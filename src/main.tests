@@ -1,11 +1,17 @@
 // These tests run the real main on a simulated machine.
+import random
 import server/scenarios {
   CommandResult, check_all_or_nothing, read_file_bytes, run_command, write_file,
 }
 import ./jpeg/header as jpeg_header
+import ./jpeg/plain
+import ./jpeg/writing
+import ./overlap { Overlap }
 import ./picture { Color, Picture }
 import ./pictures { png_file }
+import ./plain_survey
 import ./png
+import ./scenes { Scene }
 
 // A wall that's 4 wide and faces -y. It takes the top row of a map of 4 by 2.
 const wall = """
@@ -168,6 +174,58 @@ test "a JPEG is read, however long its header is" with scenarios {
       sample_jpeg[2..],
     ]))
     expect run_command(command).exit_code == 0 and saved_map() == expected
+  })
+}
+
+// Each photo is read over what the last one left behind, whatever its kind, size and codes.
+test "a random mix of JPEGs and PNGs gives the plain map, and its counts" (seed: u64)
+    with scenarios {
+  set_time_limit(120s)
+  var rng = random.new(seed)
+  placing = scenes.any_placing(edit rng)
+  Scene { obj, poses, photos, width, height, max_angle } = scenes.any_scene(edit rng, placing)
+  files = photos.map(photo => {
+    if rng.below(4) == 0 { return png_file(photo) }
+    style = writing.any_style(edit rng)
+    writing.any_jpeg(edit rng, photo.width, photo.height, style)
+  })
+
+  pictures = files.map(file => if file.starts_with(png.signature) {
+    png.decode(file)
+  } else {
+    plain.decode(file)
+  })
+
+  expected = plain_survey.picture_of(
+    model.parse(obj),
+    poses,
+    pictures,
+    width,
+    height,
+    max_angle,
+  ) catch Overlap(_) {
+    return
+  }
+
+  (mapped, unseen) =
+    (expected.count(color => color != clear), expected.count(color => color == magenta))
+
+  scenarios.run(main, autostart: false, () => {
+    var cameras: Text = header
+    for i, Pose { x, y, z, yaw, pitch, roll, focal, .. } in poses {
+      cameras.add("{i},{x},{y},{z},{yaw},{pitch},{roll},{focal}\n")
+      write_file("photos/{i}", files[i])
+    }
+
+    write_file("blade.obj", obj)
+    write_file("cameras.csv", cameras)
+    size = "--width {width} --height {height}"
+    result = run_command("blade.obj cameras.csv photos -o map.png {size} --max-angle {max_angle}")
+    expect result.exit_code == Int(unseen > 0)
+    expect saved_map() == expected
+    for (label, count) in [("mapped:", mapped), ("seen:  ", mapped - unseen), ("unseen:", unseen)] {
+      expect result.stdout.contains("\n{label} {count.with_commas()} pixel")
+    }
   })
 }
 

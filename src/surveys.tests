@@ -4,6 +4,7 @@ import ./coverage { Coverage }
 import ./forecast { Shot }
 import ./layout { Layout }
 import ./model
+import ./photo { Photo }
 import ./picture { Color, Format, Picture }
 import ./stitch
 import ./view { MaxAngle }
@@ -19,19 +20,36 @@ pub fn run(
   height: Int,
   max_angle: MaxAngle = 85,
 ) -> Coverage {
-  shots = List.filled_by(poses.size, index => {
-    photo = photos[index]
-    may_be_masked = photo.pixels.any(color => color.alpha != 255)
-    Shot(
-      poses[index],
-      Format { width: photo.width, height: photo.height, may_be_masked },
-      max_angle,
-    )
-  })
+  run_on(obj, poses, photos.map(photo => Photo.decoded(photo)), width, height, max_angle)
+}
 
+pub fn run_on(
+  obj: Str,
+  poses: [Pose],
+  photos: [Photo],
+  width: Int,
+  height: Int,
+  max_angle: MaxAngle,
+) -> Coverage {
+  shots = List.filled_by(poses.size, i => Shot(poses[i], format_of(photos[i]), max_angle))
   var map = Coverage(Layout(model.parse(obj), width, height), shots)
-  for index, photo in photos { map.add(index, :decoded(photo)) }
+  for index, photo in photos { map.add(index, photo) }
   map
+}
+
+pub fn format_of(photo: Photo) -> Format {
+  match photo {
+    :coded(file) => Format {
+      width: file.head.width,
+      height: file.head.height,
+      may_be_masked: false,
+    }
+    :decoded(image) => Format {
+      width: image.width,
+      height: image.height,
+      may_be_masked: image.pixels.any(color => color.alpha != 255),
+    }
+  }
 }
 
 // Returns a copy of the photo for each pose, with its own number as the blue.

@@ -2,27 +2,13 @@ import random
 import cursor/bits
 import ../picture { Picture }
 import ../png
+import ./loading { loaded }
 import ./plain
 import ./writing { Style, any_jpeg, any_style, put_segment }
 
 // Go's image/jpeg wrote this JPEG, and decoded it to this PNG.
 const sample: [u8] = embed "../../test/data/checks.jpg"
 const sample_decoded: [u8] = embed "../../test/data/checks.png"
-
-fn loaded(file: [u8], chosen: Plan?) -> Jpeg {
-  head = header.parse(file)
-  plan = chosen else Plan(file.size - head.size, 4)
-  codes = Frozen.of(Codes(head, plan))
-  buffers = [List.filled(3, u8(0xff)), List.filled(20_000, u8(0xff))].list()
-  load(
-    head,
-    file.size,
-    plan,
-    codes,
-    buffers,
-    (at, edit bytes) => bytes.copy_from(file[at..at + bytes.size]),
-  )
-}
 
 // Asks for every pixel.
 fn decode(file: [u8], plan: Plan? = none) -> Picture {
