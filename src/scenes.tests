@@ -46,7 +46,7 @@ fn any_tube(edit rng: Rng, placing: Placing) -> Text {
       obj.add(placing.vertex(point + any_point(edit rng, roughness)))
       u = (F64(i) + 0.5 + jitter * rng.float()) / F64(around + 1)
       v = (F64(j) + 0.5 + jitter * rng.float()) / F64(along + 1)
-      obj.add("vt {u} {v}\nvt {u + spill} {v}\n")
+      obj.add("vt {u} {v}\nvt {min(u + spill, 1.0)} {v}\n")
       if i == 0 or j == 0 { continue }
       (below, spilled) = (around + 2, 2 * around + 4)
       obj.add("f -{below + 1}/-{spilled + 2} -{below}/-{spilled - 1} -1/-1 -2/-4\n")
