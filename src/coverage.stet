@@ -111,7 +111,7 @@ fn paint(edit jobs: [Job], layout: Layout, number: Size, view: View, photo: Phot
       canvas.details = List.filled(unsettled_spots(region, canvas.outlooks), no_detail)
     }
 
-    settled = offer.find_settled(layout, region, canvas.outlooks, number, view.camera, edit wanted)
+    settled = offer.find_settled(layout, region, canvas.outlooks, number, view, edit wanted)
     offers = offer.find_contested(layout, region, canvas.outlooks, number, view, canvas.details)
     for found in offers {
       wanted.columns.push(found.glimpse.column)

@@ -15,12 +15,26 @@ import ./frame { Frustum, Shape, Window }
 import ./tree { Tree }
 import ./view { Glimpse }
 
-// A shape hides nothing on a surface if its nearness stays under a plane, or under
-// `least_nearness`.
-pub data Ceiling { per_x: F64, per_y: F64, at_origin: F64, least_nearness: F64 }
+// A plane of nearness over a photo.
+pub data Ceiling { per_x: F64, per_y: F64, at_origin: F64 }
 
 inline fn Ceiling.is_above(self, point: PhotoPoint) -> Bool {
   point.nearness <= @per_x * point.x + @per_y * point.y + @at_origin
+}
+
+// Where to look for whatever could hide some spots: in this window, no deeper than this, and above
+// the ceiling.
+pub data Search { window: Window, depth: F64, ceiling: Ceiling }
+
+// Says whether all that the search leaves out is harmless to this glimpse: it's in another pixel,
+// or far enough back to pass the glimpse's depth test.
+pub inline fn Search.covers(self, glimpse: Glimpse) -> Bool {
+  Ceiling { per_x, per_y, at_origin } = @ceiling
+  at_highest_corner = at_origin + larger(per_x, 0.0) + larger(per_y, 0.0)
+  @window.has(glimpse.column, glimpse.row)
+    & (1.0 / @depth <= glimpse.clear_up_to)
+    & (per_x * F64(glimpse.column) + per_y * F64(glimpse.row) + at_highest_corner
+      <= glimpse.clear_up_to)
 }
 
 const lanes = 16
@@ -37,8 +51,13 @@ data Boxes {
 pub type DepthBuffer { width: Size, height: Size, shapes: List<Shape>, boxes: List<Boxes> }
   where width > 0, height > 0
 
-// It has all that's in this window, as far as this depth.
-pub simd fn DepthBuffer.new(tree: Tree, lens: Camera, window: Window, depth: F64) -> DepthBuffer {
+// It has all that these searches could find.
+pub simd fn DepthBuffer.new(tree: Tree, lens: Camera, searches: [Search]) -> DepthBuffer {
+  var window = Window.empty(), depth = 0.0
+  for search in searches {
+    (window, depth) = (window.joined(search.window), max(depth, search.depth))
+  }
+
   var buffer = DepthBuffer { width: lens.width, height: lens.height, shapes: [], boxes: [] }
   buffer.shapes.reserve(256)
   frustum = Frustum(lens, window, depth)
@@ -71,18 +90,14 @@ inline fn DepthBuffer.add(edit self, shape: Shape, window: Window) {
   @shapes.push(shape)
 }
 
-// Replaces `found` with the shapes in a window that may rise above the ceiling.
-pub simd fn DepthBuffer.find_suspects(
-  self,
-  window: Window,
-  ceiling: Ceiling,
-  edit found: List<Int>,
-) {
+// Returns the shapes that a search finds. It has to be one that the buffer was made for.
+pub simd fn DepthBuffer.suspects(self, search: Search) -> List<Int> {
   simd512.enable()
-  found.clear()
+  Search { window, depth, ceiling } = search
+  var found = List<Int>()
   (left, top, right, bottom) =
     (i32(window.left), i32(window.top), i32(window.right), i32(window.bottom))
-  least_nearness = F32(ceiling.least_nearness)
+  least_nearness = F32(1.0 / depth)
   for group, boxes in @boxes {
     var touching = u64(masks.bitmask_x16(k => {
       (boxes.right[k] >= left)
@@ -104,6 +119,8 @@ pub simd fn DepthBuffer.find_suspects(
       if not (is_harmless and @is_tame(a) and @is_tame(b) and @is_tame(c)) { found.push(index) }
     }
   }
+
+  found
 }
 
 // Says whether a triangle misses a window and a pixel around it, as seen along its edge from a to
@@ -126,8 +143,18 @@ inline fn DepthBuffer.is_tame(self, point: PhotoPoint) -> Bool {
 // A window is drawn if it has no more than this many cells for each glimpse, and otherwise split.
 const cells_per_glimpse = 128
 
-// Sets whether each glimpse has a clear view, given the only shapes that could be in its way.
-pub fn DepthBuffer.test(self, suspects: [Int], glimpses: [Glimpse], edit is_clear: [Bool]) {
+// Says whether each glimpse has a clear view.
+pub fn DepthBuffer.test(self, search: Search, glimpses: [Glimpse]) -> List<Bool> {
+  if not glimpses.all(glimpse => search.covers(glimpse)) { panic("a search covers its glimpses") }
+
+  var is_clear = List.filled(glimpses.size, true)
+  suspects = @suspects(search)
+  if not suspects.is_empty() { @test_against(suspects, glimpses, edit is_clear) }
+  is_clear
+}
+
+// Takes the only shapes that could be in the glimpses' way.
+fn DepthBuffer.test_against(self, suspects: [Int], glimpses: [Glimpse], edit is_clear: [Bool]) {
   require is_clear.size == glimpses.size
 
   window = window_around(glimpses)
@@ -136,8 +163,8 @@ pub fn DepthBuffer.test(self, suspects: [Int], glimpses: [Glimpse], edit is_clea
     is_clear.fill(true)
   } else if window.area() / cells_per_glimpse > glimpses.size {
     half = glimpses.size / 2
-    @test(touching, glimpses[..half], edit is_clear[..half])
-    @test(touching, glimpses[half..], edit is_clear[half..])
+    @test_against(touching, glimpses[..half], edit is_clear[..half])
+    @test_against(touching, glimpses[half..], edit is_clear[half..])
   } else {
     cells = @draw(touching, window)
     for i, glimpse in glimpses {

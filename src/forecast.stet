@@ -4,11 +4,11 @@
 // detail than that photo's least. Most shards have no other photo that could reach this floor, and
 // so are settled. The forecast only saves work, and the map is the same as it would be without one.
 import ./camera { Camera, Pose }
-import ./depth { DepthBuffer }
+import ./depth { DepthBuffer, Search }
 import ./frame { Frustum, Window }
 import ./layout { Layout, Region }
 import ./picture { Format }
-import ./plate { Extent, Plate, Stack }
+import ./plate { Plate, Stack }
 import ./space { Bounds }
 import ./view { MaxAngle, View }
 
@@ -76,7 +76,7 @@ pub simd fn Forecast.new(layout: Layout, region: Region, shots: [Shot]) -> Forec
 }
 
 // A photo that has all of a shard in its frame and facing it, though something may be in the way.
-data Hope { shard: Int, photo: Size, extent: Extent, floor: F32 }
+data Hope { shard: Int, photo: Size, search: Search, floor: F32 }
 
 simd fn find_favorites(
   layout: Layout,
@@ -96,7 +96,7 @@ simd fn find_favorites(
         extent = plate.seen_from(shots[photo].view.camera)
         floor = extent.least_detail(shots[photo].view) else continue
         if shots[photo].may_be_masked { continue }
-        hopes.push(Hope { shard, photo, extent, floor })
+        hopes.push(Hope { shard, photo, search: extent.search(shots[photo].view.camera), floor })
         break
       }
     }
@@ -124,16 +124,9 @@ inline fn best_untried(contenders: [Contender], shard: Int, edit tried: F32) -> 
 // Takes hopes that are all of one photo, and accepts those that its depth buffer has nothing
 // against.
 simd fn confirm(layout: Layout, hopes: [Hope], view: View, edit outlooks: [Outlook]) {
-  windows = hopes.map(hope => hope.extent.window(view.camera))
-  var whole = Window.empty(), depth_needed = 0.0, suspects = List<Int>()
-  for i, hope in hopes {
-    (whole, depth_needed) = (whole.joined(windows[i]), max(depth_needed, hope.extent.most_depth()))
-  }
-
-  buffer = DepthBuffer(layout.tree, view.camera, whole, depth_needed)
-  for i, hope in hopes {
-    buffer.find_suspects(windows[i], hope.extent.ceiling(view.camera), edit suspects)
-    if suspects.is_empty() {
+  buffer = DepthBuffer(layout.tree, view.camera, hopes.map(hope => hope.search))
+  for hope in hopes {
+    if buffer.suspects(hope.search).is_empty() {
       outlooks[hope.shard] = Outlook { favorite: u32(hope.photo), floor: hope.floor }
     }
   }

@@ -26,6 +26,10 @@ pub fn Window.joined(self, other: Window) -> Window {
   }
 }
 
+pub inline fn Window.has(self, x: Int, y: Int) -> Bool {
+  (@left <= x) & (x <= @right) & (@top <= y) & (y <= @bottom)
+}
+
 pub fn Window.width(self) -> Int { @right - @left + 1 }
 
 pub fn Window.area(self) -> Int { @width() * (@bottom - @top + 1) }

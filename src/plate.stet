@@ -2,7 +2,7 @@
 // bound leaves room for rounding, and so never changes what a spot by itself would give.
 import cpu/simd512
 import ./camera { Camera }
-import ./depth { Ceiling }
+import ./depth { Ceiling, Search }
 import ./frame { Window }
 import ./layout { Facet, Shard }
 import ./picture { Side }
@@ -153,8 +153,13 @@ pub inline fn Extent.least_detail(self, view: View) -> F32? {
   if is_sure { F32(detail * (1.0 - detail_rounding)) } else { none }
 }
 
+// Whatever could hide a spot is within this search. They all have to be in the frame.
+pub inline fn Extent.search(self, lens: Camera) -> Search {
+  Search { window: @window(lens), depth: @most_depth(), ceiling: @ceiling(lens) }
+}
+
 // Returns pixels that include every spot's. They all have to be in the frame.
-pub inline fn Extent.window(self, lens: Camera) -> Window {
+inline fn Extent.window(self, lens: Camera) -> Window {
   scales = (lens.focal / (@center.z - @reach.z), lens.focal / @most_depth())
   (left, right) = pixel_range(@center.x, @reach.x, scales, lens.width)
   (top, bottom) = pixel_range(@center.y, @reach.y, scales, lens.height)
@@ -179,6 +184,5 @@ pub inline fn Extent.ceiling(self, lens: Camera) -> Ceiling {
     per_x: slope.x,
     per_y: slope.y,
     at_origin: at_middle - (slope.x * F64(lens.width) + slope.y * F64(lens.height)) / 2.0,
-    least_nearness,
   }
 }

@@ -67,11 +67,10 @@ test "a photo that's sure of a shard shows every spot, in its window and with it
 
 // Says whether a spot would pass its depth test, with the ceiling itself all over its pixel.
 fn is_above(ceiling: Ceiling, glimpse: Glimpse) -> Bool {
-  ceiling.least_nearness <= glimpse.clear_up_to
-    and [(0, 0), (0, 1), (1, 0), (1, 1)].all(((right, down)) => {
-      (x, y) = (F64(glimpse.column + right), F64(glimpse.row + down))
-      ceiling.per_x * x + ceiling.per_y * y + ceiling.at_origin <= glimpse.clear_up_to
-    })
+  [(0, 0), (0, 1), (1, 0), (1, 1)].all(((right, down)) => {
+    (x, y) = (F64(glimpse.column + right), F64(glimpse.row + down))
+    ceiling.per_x * x + ceiling.per_y * y + ceiling.at_origin <= glimpse.clear_up_to
+  })
 }
 
 test "plates side by side have the details that each has alone" (seed: u64) {

@@ -31,14 +31,26 @@ pub inline fn View.glimpse(self, spot: Vector, normal: Vector) -> Glimpse? {
 
   claim never panics
 
+  if @shows(spot, normal) { @glimpse_if_shown(spot, normal) } else { none }
+}
+
+// These two halves of `glimpse` have no branches, so that vectors can do them.
+pub inline fn View.shows(self, spot: Vector, normal: Vector) -> Bool {
   // This is how far the camera is in front of the spot's plane.
   height = -normal.dot(spot)
-  if not height > 0.0 or not spot.z >= camera.min_depth { return none }
-  if height * height < @least_cosine * @least_cosine * spot.length_squared() { return none }
+  point = @camera.project(spot)
+  (height > 0.0)
+    & (spot.z >= camera.min_depth)
+    & (height * height >= @least_cosine * @least_cosine * spot.length_squared())
+    & (0.0 <= point.x)
+    & (point.x < F64(@camera.width))
+    & (0.0 <= point.y)
+    & (point.y < F64(@camera.height))
+}
 
-  lens = @camera
+pub inline fn View.glimpse_if_shown(self, spot: Vector, normal: Vector) -> Glimpse {
+  (lens, height) = (@camera, -normal.dot(spot))
   point = lens.project(spot)
-  if not (0.0 <= point.x < F64(lens.width) and 0.0 <= point.y < F64(lens.height)) { return none }
 
   // The depth buffer has the spot's own surface too. So allow for how much nearer its plane can
   // come within one pixel, and for one pixel's width more, since the surface may curve.
