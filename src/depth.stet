@@ -143,8 +143,65 @@ inline fn DepthBuffer.is_tame(self, point: PhotoPoint) -> Bool {
 // A window is drawn if it has no more than this many cells for each glimpse, and otherwise split.
 const cells_per_glimpse = 128
 
+// The depth test gives this verdict on a glimpse: a buffer of the model was searched in a way that
+// covers the glimpse, and what was found decides it. That the search finds all that it should, and
+// how deep a shape is drawn, are only tested.
+pub spec fn is_verdict(tree: Tree, lens: Camera, glimpse: Glimpse, is_clear: Bool) -> Bool {
+  opaque
+
+  any searches: List<Search> {
+    any search in searches {
+      DepthBuffer(tree, lens, searches) returns _
+        and DepthBuffer(tree, lens, searches).answers(search, glimpse, is_clear)
+    }
+  }
+}
+
+pub spec fn DepthBuffer.answers(self, search: Search, glimpse: Glimpse, is_clear: Bool) -> Bool {
+  search.covers(glimpse)
+    and @suspects(search) returns _
+    and @decides(@suspects(search), glimpse, is_clear)
+}
+
+// Either no suspect touches the glimpse's own pixel, or those that do were drawn, and that pixel's
+// cell gives the verdict.
+spec fn DepthBuffer.decides(self, suspects: [Int], glimpse: Glimpse, is_clear: Bool) -> Bool {
+  opaque
+
+  (is_clear and every suspect in suspects { not @is_over(suspect, glimpse) })
+    or any drawn: List<Int> {
+      (every suspect in suspects {
+        if @is_over(suspect, glimpse) { drawn.has(suspect) }
+      }) and any window: Window { @reads(drawn, window, glimpse, is_clear) }
+    }
+}
+
+spec fn DepthBuffer.is_over(self, shape: Int, glimpse: Glimpse) -> Bool {
+  shape >= 0
+    and @boxes.get(shape / lanes) is some(boxes)
+    and boxes.left[shape % lanes] <= glimpse.column <= boxes.right[shape % lanes]
+    and boxes.top[shape % lanes] <= glimpse.row <= boxes.bottom[shape % lanes]
+}
+
+spec fn DepthBuffer.reads(
+  self,
+  drawn: [Int],
+  window: Window,
+  glimpse: Glimpse,
+  is_clear: Bool,
+) -> Bool {
+  at = (glimpse.row - window.top) * (window.right - window.left + 1) + glimpse.column - window.left
+  window.has(glimpse.column, glimpse.row)
+    and @draw(drawn, window) returns _
+    and @draw(drawn, window).get(at) is some(cell)
+    and is_clear == (F64(cell) <= glimpse.clear_up_to)
+}
+
 // Says whether each glimpse has a clear view.
 pub fn DepthBuffer.test(self, search: Search, glimpses: [Glimpse]) -> List<Bool> {
+  claim result.size == glimpses.size
+  claim every i, glimpse in glimpses { @answers(search, glimpse, result[i]) }
+
   if not glimpses.all(glimpse => search.covers(glimpse)) { panic("a search covers its glimpses") }
 
   var is_clear = List.filled(glimpses.size, true)
@@ -156,6 +213,7 @@ pub fn DepthBuffer.test(self, search: Search, glimpses: [Glimpse]) -> List<Bool>
 // Takes the only shapes that could be in the glimpses' way.
 fn DepthBuffer.test_against(self, suspects: [Int], glimpses: [Glimpse], edit is_clear: [Bool]) {
   require is_clear.size == glimpses.size
+  claim every i, glimpse in glimpses { @decides(suspects, glimpse, is_clear[i]) }
 
   window = window_around(glimpses)
   touching = suspects.filter(index => @touches(index, window))
@@ -175,6 +233,8 @@ fn DepthBuffer.test_against(self, suspects: [Int], glimpses: [Glimpse], edit is_
 }
 
 pub fn window_around(glimpses: [Glimpse]) -> Window {
+  claim every glimpse in glimpses { result.has(glimpse.column, glimpse.row) }
+
   var window = Window.empty()
   for glimpse in glimpses {
     (x, y) = (Int(glimpse.column), Int(glimpse.row))

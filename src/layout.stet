@@ -16,7 +16,7 @@ const region_spots = 1 << 14
 const shard_rows = 64
 
 // The columns from `first` to `last` of one row.
-pub data Run { first: u16, last: u16 }
+pub data Run { first: u16, last: u16 } where first <= last
 
 pub inline fn Run.size(self) -> Size { Int(@last) - @first + 1 }
 
@@ -33,13 +33,102 @@ pub data Shard {
 }
 
 // Shards that are close together on the blade. They lie within the rows top..bottom.
-pub data Region { shards: List<Shard>, runs: List<Run>, spot_count: Size, top: Int, bottom: Int }
+pub type Region {
+  pub readonly shards: List<Shard>,
+  pub readonly runs: List<Run>,
+  pub readonly spot_count: Size,
+  pub readonly top: Int,
+  pub readonly bottom: Int,
+}
+  claim is_packed(@shards, @runs, @spot_count)
+  claim every shard in @shards { @top <= shard.top and shard.top + shard.rows <= @bottom }
+
+pub spec fn spots_in(runs: [Run]) -> Int {
+  claim result >= 0
+
+  runs.sum(run => run.last - run.first + 1)
+}
+
+// The spots are numbered from 0, shard by shard and run by run, with none left out.
+spec fn is_packed(shards: [Shard], runs: [Run], spot_count: Int) -> Bool {
+  start_of(shards, 0, spot_count) == 0 and every i, shard in shards {
+    shard.first_run + shard.rows <= runs.size
+      and shard.first_spot + spots_in(runs[shard.first_run..shard.first_run + shard.rows])
+        == start_of(shards, i + 1, spot_count)
+  }
+}
+
+spec fn start_of(shards: [Shard], index: Int, spot_count: Int) -> Int {
+  if 0 <= index < shards.size { shards[index].first_spot } else { spot_count }
+}
+
+// The number of a shard's first spot. Past the last shard, it's the number of spots.
+pub spec fn Region.start(self, shard: Int) -> Int { start_of(@shards, shard, @spot_count) }
+
+// The index of the shard that a spot is in.
+pub spec fn Region.shard_at(self, spot: Int) -> Int {
+  opaque
+
+  claim if 0 <= spot < @spot_count {
+    0 <= result < @shards.size and @start(result) <= spot < @start(result + 1)
+  }
+
+  range_list(0, @shards.size).find_where(shard => spot < @start(shard + 1)) else 0
+}
+
+pub proof fn spots_of_shard(region: Region, shard: Int) {
+  require 0 <= shard < region.shards.size
+  claim 0 <= region.start(shard) <= region.start(shard + 1) <= region.spot_count
+  claim every spot in region.start(shard)..region.start(shard + 1) {
+    region.shard_at(spot) == shard
+  }
+
+  prove every later in shard + 1..=region.shards.size {
+    region.start(shard + 1) <= region.start(later)
+  }
+
+  prove every earlier in 0..=shard { region.start(earlier) <= region.start(shard) } by {
+    starts_rise(region, earlier, shard)
+  }
+}
+
+proof fn starts_rise(region: Region, earlier: Int, later: Int) {
+  require 0 <= earlier <= later <= region.shards.size
+  decreases later
+  claim region.start(earlier) <= region.start(later)
+
+  if earlier < later { starts_rise(region, earlier, later - 1) }
+}
+
+// Which of some runs has the spot with this number.
+pub spec fn row_at(runs: [Run], spot: Int) -> Int {
+  opaque
+
+  claim if 0 <= spot < spots_in(runs) {
+    0 <= result < runs.size and spots_in(runs[..result]) <= spot < spots_in(runs[..result + 1])
+  }
+
+  if runs.size == 0 { return 0 }
+  earlier = runs[..runs.size - 1]
+  if spot < spots_in(earlier) { row_at(earlier, spot) } else { earlier.size }
+}
+
+pub proof fn spots_of_row(runs: [Run], row: Int) {
+  require 0 <= row < runs.size
+  claim spots_in(runs[..row + 1]) == spots_in(runs[..row]) + runs[row].last - runs[row].first + 1
+  claim spots_in(runs[..row + 1]) <= spots_in(runs)
+  claim every spot in spots_in(runs[..row])..spots_in(runs[..row + 1]) { row_at(runs, spot) == row }
+
+  if row < runs.size - 1 { spots_of_row(runs[..runs.size - 1], row) }
+}
 
 pub inline fn Region.runs_of(self, shard: Shard) -> [Run] {
   @runs[shard.first_run..Int(shard.first_run) + shard.rows]
 }
 
 pub inline fn Region.spot_count_of(self, shard: Int) -> Size {
+  claim result == @start(shard + 1) - @start(shard)
+
   end = if @shards.get(shard + 1) is some(next) { Int(next.first_spot) } else { @spot_count }
   end - @shards[shard].first_spot
 }
@@ -114,12 +203,13 @@ pub inline fn Layout.facet(self, shard: Shard) -> Facet {
 }
 
 // The regions of one group of triangles. The last one is still open.
-data Group {
+type Group {
   regions: List<Region> = [],
   shards: List<Shard> = [],
   runs: List<Run> = [],
   spot_count: Size = 0,
 }
+  claim is_packed(@shards, @runs, @spot_count)
 
 // `sources` has the model's index of each triangle, and `start` is the first one's in the tree.
 // Also returns how many of them aren't mapped.
@@ -182,8 +272,12 @@ inline fn Group.add_triangle(edit self, triangle: u32, points: [u32; 3], rows: [
   while rows.get(next) is some((top, first_run)) {
     if @spot_count >= region_spots { @close_region() }
     (runs_before, first_spot) = (@runs.size, u16(@spot_count))
+    spec earlier_runs = @runs
     var columns = first_run, count = 0
     while rows.get(next + count) is some((y, run)) and y == top + count {
+      invariant @runs.size == runs_before + count and @runs[..runs_before] == earlier_runs
+      invariant @spot_count == first_spot + spots_in(@runs[runs_before..])
+
       columns = Run { first: min(columns.first, run.first), last: max(columns.last, run.last) }
       @runs.push(run)
       @spot_count += run.size()

@@ -22,18 +22,20 @@ pub simd fn find_settled(
   view: View,
   edit wanted: Pixels,
 ) -> List<Span> {
+  require wanted.columns.size == wanted.rows.size
+
   simd512.enable()
   var spans = List<Span>(), spots = Points()
   for index, shard in region.shards {
     if not outlooks[index].is_settled or outlooks[index].favorite != photo { continue }
-    (start, size, facet) = (Int(shard.first_spot), region.spot_count_of(index), layout.facet(shard))
+    (start, size) = (Int(shard.first_spot), region.spot_count_of(index))
     if edit spans.last() is some(last) and last.end == start {
       last.end += size
     } else {
       spans.push(Span { start, end: start + size })
     }
 
-    spots.place(facet, shard.top, region.runs_of(shard), size, view.camera)
+    facet = spots.fill(layout, region, index, view)
     add_favorite(spots, Plate(facet, shard), outlooks[index].floor, view, edit wanted)
   }
 
@@ -74,7 +76,7 @@ pub simd fn find_contested(
     plate = Plate(facet, shard)
     if outlook.favorite != photo and plate.most_detail(view) < outlook.floor { continue }
 
-    spots.place(facet, shard.top, region.runs_of(shard), size, view.camera)
+    _ = spots.fill(layout, region, index, view)
     offers = better_views(spots, view, outlook.floor, details, shard.first_spot, contest)
     if outlook.favorite == photo {
       var unused = Pixels {}
@@ -103,7 +105,7 @@ inline fn better_views(
   var offers = List<Offer>()
   offers.reserve(spots.count)
   for i in 0..spots.count {
-    if view.glimpse(spots.get(i), spots.normal) is some(glimpse)
+    if spots.look(view, i) is some(glimpse)
         and glimpse.detail >= floor
         and glimpse.detail > details[first_contest + i] {
       offers.push(Offer { spot: u32(first_spot + i), contest: u32(first_contest + i), glimpse })

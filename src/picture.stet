@@ -17,6 +17,20 @@ pub data Format { width: Side, height: Side, may_be_masked: Bool }
 // Some of a photo's pixels, in any order.
 pub data Pixels { columns: List<u32> = [], rows: List<u32> = [] }
 
+pub spec fn Pixels.has(self, index: Int, column: Int, row: Int) -> Bool {
+  0 <= index < @columns.size
+    and index < @rows.size
+    and @columns[index] == column
+    and @rows[index] == row
+}
+
+// These are the earlier ones, and perhaps some more.
+pub spec fn Pixels.extends(self, earlier: Pixels) -> Bool {
+  @columns.size == @rows.size
+    and earlier.columns.is_prefix_of(@columns)
+    and earlier.rows.is_prefix_of(@rows)
+}
+
 pub fn Pixels.part(self, start: Int, end: Int) -> Pixels {
   Pixels { columns: @columns[start..end].list(), rows: @rows[start..end].list() }
 }

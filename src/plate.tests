@@ -23,7 +23,7 @@ fn each_view(seed: u64, visit: fn(Plate, Shot, [Glimpse?])) {
         for row, run in region.runs_of(shard) {
           stride = Stride(layout.facet(shard), run.first, shard.top + row, shot.view.camera)
           for step in 0..run.size() {
-            glimpses.push(shot.view.glimpse(stride.spot(step), stride.normal))
+            glimpses.push(shot.view.glimpse(stride.spot(i32(step)), stride.normal))
           }
         }
 

@@ -1,10 +1,29 @@
 // One shard's spots in a camera's space, side by side, so that vectors can look at them.
 import ./camera { Camera }
 import ./depth { Search }
-import ./layout { Facet, Run }
+import ./layout { Facet, Layout, Region, Run, row_at, spots_in, spots_of_row, spots_of_shard }
 import ./picture { Pixels }
 import ./space { Vector }
-import ./view { Stride, View }
+import ./view { Glimpse, Stride, View }
+
+// What a view shows of one of a region's spots, though something may be in the way.
+pub spec fn glimpse_of(layout: Layout, region: Region, view: View, spot: Int) -> Glimpse? {
+  opaque
+
+  shard = try region.shards.get(region.shard_at(spot))
+  facet = layout.facet(shard)
+  place = place_of(facet, shard.top, region.runs_of(shard), view.camera, spot - shard.first_spot)
+  view.glimpse(place, view.camera.turn(facet.normal))
+}
+
+// Where one of the spots of some runs is, in a camera's space.
+spec fn place_of(facet: Facet, top: u16, runs: [Run], lens: Camera, spot: Int) -> Vector {
+  opaque
+
+  if not 0 <= spot < spots_in(runs) { return space.cube(0.0) }
+  row = row_at(runs, spot)
+  Stride(facet, runs[row].first, top + row, lens).spot(i32(spot - spots_in(runs[..row])))
+}
 
 const lanes = 8
 
@@ -20,23 +39,50 @@ pub type Points {
   zs: List<F64>,
 }
 
+spec fn Points.at(self, index: Int) -> Vector {
+  space.vector(@xs.get(index) else 0.0, @ys.get(index) else 0.0, @zs.get(index) else 0.0)
+}
+
+pub spec fn Points.glimpse(self, view: View, index: Int) -> Glimpse? {
+  view.glimpse(@at(index), @normal)
+}
+
 pub fn Points.new() -> Points {
   Points { count: 0, normal: space.cube(0.0), xs: [], ys: [], zs: [] }
 }
 
-pub inline fn Points.get(self, index: Int) -> Vector {
-  space.vector(@xs[index], @ys[index], @zs[index])
+pub inline fn Points.look(self, view: View, index: Size) -> Glimpse? {
+  claim identical(result, @glimpse(view, index))
+
+  view.glimpse(space.vector(@xs[index], @ys[index], @zs[index]), @normal)
+}
+
+// Returns the shard's facet.
+pub inline fn Points.fill(
+  edit self,
+  layout: Layout,
+  region: Region,
+  shard: Size,
+  view: View,
+) -> Facet {
+  claim @count == region.start(shard + 1) - region.start(shard)
+  claim every i in 0..@count {
+    identical(@glimpse(view, i), glimpse_of(layout, region, view, region.start(shard) + i))
+  }
+
+  own = region.shards[shard]
+  facet = layout.facet(own)
+  proof spots_of_shard(region, shard)
+  @place(facet, own.top, region.runs_of(own), region.spot_count_of(shard), view.camera)
+  facet
 }
 
 // Takes the runs of the rows from `top` down, which have `count` spots.
-pub inline fn Points.place(
-  edit self,
-  facet: Facet,
-  top: Int,
-  runs: [Run],
-  count: Size,
-  lens: Camera,
-) {
+inline fn Points.place(edit self, facet: Facet, top: u16, runs: [Run], count: Size, lens: Camera) {
+  proved require count == spots_in(runs)
+  claim @count == count and identical(@normal, lens.turn(facet.normal))
+  claim every i in 0..count { identical(@at(i), place_of(facet, top, runs, lens, i)) }
+
   @xs.grow_to(count + block_size, 0.0)
   @ys.grow_to(count + block_size, 0.0)
   @zs.grow_to(count + block_size, 0.0)
@@ -45,17 +91,27 @@ pub inline fn Points.place(
   // Each row of lanes is stored whole, and the next run overwrites what wasn't wanted.
   var at = 0
   for row, run in runs {
+    invariant at == spots_in(runs[..row])
+    invariant every i in 0..at { identical(@at(i), place_of(facet, top, runs, lens, i)) }
+
+    proof spots_of_row(runs, row)
     stride = Stride(facet, run.first, top + row, lens)
-    for first in 0..run.size() by lanes {
+    var first = 0
+    while first < run.size() {
+      invariant every i in 0..at + min(first, run.size()) {
+        identical(@at(i), place_of(facet, top, runs, lens, i))
+      }
+
       var xs = [0.0; lanes], ys = [0.0; lanes], zs = [0.0; lanes]
       for k in 0..lanes {
-        spot = stride.first + stride.step * (F64(first) + F64(k))
+        spot = stride.spot(i32(first + k))
         (xs[k], ys[k], zs[k]) = (spot.x, spot.y, spot.z)
       }
 
       @xs[at + first..][..lanes].copy_from(xs)
       @ys[at + first..][..lanes].copy_from(ys)
       @zs[at + first..][..lanes].copy_from(zs)
+      first += lanes
     }
 
     at += run.size()
@@ -66,8 +122,22 @@ pub inline fn Points.place(
 // detail, and the search that found nothing in the way covers them all.
 pub data Promise { floor: F32, search: Search }
 
+pub inline fn Promise.holds_for(self, glimpse: Glimpse) -> Bool {
+  (glimpse.detail >= @floor) & @search.covers(glimpse)
+}
+
 // Adds each spot's pixel to `wanted`, and says whether the promise is kept at all of them.
 pub inline fn Points.add_promised(self, view: View, promise: Promise, edit wanted: Pixels) -> Bool {
+  proved require wanted.columns.size == wanted.rows.size
+  claim wanted.extends(old wanted) and wanted.rows.size == old wanted.rows.size + @count
+  claim if result {
+    every i in 0..@count {
+      @glimpse(view, i) is some(glimpse)
+        and promise.holds_for(glimpse)
+        and wanted.has(old wanted.rows.size + i, glimpse.column, glimpse.row)
+    }
+  }
+
   (at, count, padded, normal) = (wanted.rows.size, @count, @count.round_up(block_size), @normal)
   wanted.columns.grow_by(padded, 0)
   wanted.rows.grow_by(padded, 0)
@@ -76,11 +146,17 @@ pub inline fn Points.add_promised(self, view: View, promise: Promise, edit wante
   (xs, ys, zs) = (@xs[..padded], @ys[..padded], @zs[..padded])
   var first_broken = count
   for i in 0..padded {
+    invariant every done in 0..min(i, first_broken) {
+      @glimpse(view, done) is some(found)
+        and promise.holds_for(found)
+        and columns[done] == found.column
+        and rows[done] == found.row
+    }
+
     spot = space.vector(xs[i], ys[i], zs[i])
     glimpse = view.glimpse_if_shown(spot, normal)
     (columns[i], rows[i]) = (glimpse.column, glimpse.row)
-    is_kept =
-      view.shows(spot, normal) & (glimpse.detail >= promise.floor) & promise.search.covers(glimpse)
+    is_kept = view.shows(spot, normal) & promise.holds_for(glimpse)
     first_broken = min(first_broken, if is_kept { count } else { i })
   }
 

@@ -75,4 +75,4 @@ pub inline fn Stride.new(facet: Facet, x: Int, y: Int, lens: Camera) -> Stride {
   }
 }
 
-pub inline fn Stride.spot(self, index: Int) -> Vector { @first + @step * F64(index) }
+pub inline fn Stride.spot(self, index: i32) -> Vector { @first + @step * F64(index) }
