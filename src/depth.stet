@@ -91,7 +91,7 @@ inline fn DepthBuffer.add(edit self, shape: Shape, window: Window) {
 }
 
 // Returns the shapes that a search finds. It has to be one that the buffer was made for.
-pub simd fn DepthBuffer.suspects(self, search: Search) -> List<Int> {
+simd fn DepthBuffer.suspects(self, search: Search) -> List<Int> {
   simd512.enable()
   Search { window, depth, ceiling } = search
   var found = List<Int>()
@@ -155,6 +155,59 @@ pub spec fn is_verdict(tree: Tree, lens: Camera, glimpse: Glimpse, is_clear: Boo
         and DepthBuffer(tree, lens, searches).answers(search, glimpse, is_clear)
     }
   }
+}
+
+// Every glimpse that the search covers has a clear view.
+pub spec fn is_open(tree: Tree, lens: Camera, search: Search) -> Bool {
+  opaque
+
+  every glimpse: Glimpse {
+    if search.covers(glimpse) { is_verdict(tree, lens, glimpse, true) }
+  }
+}
+
+// Says which searches find nothing.
+pub simd fn find_open(tree: Tree, lens: Camera, searches: [Search]) -> List<Bool> {
+  claim result.size == searches.size
+  claim every i, search in searches {
+    if result[i] { is_open(tree, lens, search) }
+  }
+
+  buffer = DepthBuffer(tree, lens, searches)
+  var found = List<Bool>()
+  for at, search in searches {
+    invariant found.size == at
+    invariant every i in 0..at {
+      if found[i] { is_open(tree, lens, searches[i]) }
+    }
+
+    suspects = buffer.suspects(search)
+    prove every glimpse: Glimpse {
+      if suspects.is_empty() and search.covers(glimpse) { is_verdict(tree, lens, glimpse, true) }
+    } by {
+      answer_is_verdict(tree, lens, searches, at, glimpse, true)
+    }
+
+    found.push(suspects.is_empty())
+  }
+
+  found
+}
+
+pub proof fn answer_is_verdict(
+  tree: Tree,
+  lens: Camera,
+  searches: List<Search>,
+  index: Int,
+  glimpse: Glimpse,
+  is_clear: Bool,
+) {
+  require 0 <= index < searches.size
+  require DepthBuffer(tree, lens, searches) returns _
+  require DepthBuffer(tree, lens, searches).answers(searches[index], glimpse, is_clear)
+  claim is_verdict(tree, lens, glimpse, is_clear)
+
+  unfold is_verdict(tree, lens, glimpse, is_clear)
 }
 
 pub spec fn DepthBuffer.answers(self, search: Search, glimpse: Glimpse, is_clear: Bool) -> Bool {

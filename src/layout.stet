@@ -53,6 +53,7 @@ pub spec fn spots_in(runs: [Run]) -> Int {
 spec fn is_packed(shards: [Shard], runs: [Run], spot_count: Int) -> Bool {
   start_of(shards, 0, spot_count) == 0 and every i, shard in shards {
     shard.first_run + shard.rows <= runs.size
+      and shard.first_spot < start_of(shards, i + 1, spot_count)
       and shard.first_spot + spots_in(runs[shard.first_run..shard.first_run + shard.rows])
         == start_of(shards, i + 1, spot_count)
   }
@@ -127,7 +128,7 @@ pub inline fn Region.runs_of(self, shard: Shard) -> [Run] {
 }
 
 pub inline fn Region.spot_count_of(self, shard: Int) -> Size {
-  claim result == @start(shard + 1) - @start(shard)
+  claim result == @start(shard + 1) - @start(shard) and result > 0
 
   end = if @shards.get(shard + 1) is some(next) { Int(next.first_spot) } else { @spot_count }
   end - @shards[shard].first_spot

@@ -45,7 +45,7 @@ pub simd fn find_settled(
 // Adds each spot's pixel in its favorite photo to `wanted`. The forecast's bounds aren't proved, so
 // they're checked at every spot, before a slip in one could paint what no photo saw.
 inline fn add_favorite(spots: Points, plate: Plate, floor: F32, view: View, edit wanted: Pixels) {
-  search = plate.seen_from(view.camera).search(view.camera)
+  search = plate.search(view.camera)
   is_kept = spots.add_promised(view, Promise { floor, search }, edit wanted)
   if not is_kept { panic("a shard's favorite sees it as the forecast said") }
 }

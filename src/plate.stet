@@ -50,7 +50,7 @@ pub inline fn Plate.most_detail(self, view: View) -> F32 {
   F32(if may_show { detail * (1.0 + detail_rounding) } else { -1.0 })
 }
 
-pub const lanes = 16
+const lanes = 16
 
 type Row = [F64; lanes]
 
@@ -65,8 +65,25 @@ inline fn Vectors.set(edit self, k: Int, value: Vector) {
 // Some plates, with one in each lane.
 pub type Stack { center: Vectors, across: Vectors, down: Vectors, normal: Vectors, slack: Row }
 
-pub inline fn Stack.new(plates: [Plate]) -> Stack {
+inline fn Stack.plate(self, k: Int) -> Plate {
+  (center, across, down) = (@center.get(k), @across.get(k), @down.get(k))
+  Plate { center, across, down, normal: @normal.get(k), slack: @slack[k] }
+}
+
+pub spec fn is_stacked(stacks: [Stack], plates: [Plate]) -> Bool {
+  plates.size <= stacks.size * lanes
+    and every i, plate in plates { identical(stacks[i / lanes].plate(i % lanes), plate) }
+}
+
+pub inline fn stacks_of(plates: [Plate]) -> List<Stack> {
+  claim is_stacked(result, plates)
+
+  List.filled_by(plates.size.ceil_div(lanes), i => Stack(plates[i * lanes..].first_items(lanes)))
+}
+
+inline fn Stack.new(plates: [Plate]) -> Stack {
   require plates.size <= lanes
+  claim every k, plate in plates { identical(result.plate(k), plate) }
 
   var stack = Stack {
     center: Vectors {},
@@ -77,6 +94,8 @@ pub inline fn Stack.new(plates: [Plate]) -> Stack {
   }
 
   for k, plate in plates {
+    invariant every done in 0..k { identical(stack.plate(done), plates[done]) }
+
     stack.center.set(k, plate.center)
     stack.across.set(k, plate.across)
     stack.down.set(k, plate.down)
@@ -87,31 +106,29 @@ pub inline fn Stack.new(plates: [Plate]) -> Stack {
   stack
 }
 
-// Adds `most_detail` for every lane of each stack to `out`, and returns the greatest.
-pub simd fn most_details(stacks: [Stack], view: View, edit out: List<F32>) -> F32 {
+// Returns `most_detail` for every lane of each stack, or none if the view shows nothing of any.
+pub simd fn most_details(stacks: [Stack], view: View) -> List<F32>? {
+  claim if result is some(details) { details.size == stacks.size * lanes }
+  claim every i in 0..stacks.size * lanes {
+    detail = stacks[i / lanes].plate(i % lanes).most_detail(view)
+    if result is some(details) { identical(details[i], detail) } else { not detail >= 0.0 }
+  }
+
   simd512.enable()
-  var greatest = [F32(-1); lanes]
-  for stack in stacks {
+  var out = List<F32>()
+  out.reserve(stacks.size * lanes)
+  for done, stack in stacks {
+    invariant out.size == done * lanes
+    invariant every i, detail in out {
+      identical(detail, stacks[i / lanes].plate(i % lanes).most_detail(view))
+    }
+
     var details = [F32(0); lanes]
-    for k in 0..lanes {
-      (center, across, down) = (stack.center.get(k), stack.across.get(k), stack.down.get(k))
-      details[k] = Plate {
-        center,
-        across,
-        down,
-        normal: stack.normal.get(k),
-        slack: stack.slack[k],
-      }.most_detail(view)
-    }
-
-    for k in 0..lanes {
-      greatest[k] = if details[k] > greatest[k] { details[k] } else { greatest[k] }
-    }
-
+    for k in 0..lanes { details[k] = stack.plate(k).most_detail(view) }
     out.extend(details)
   }
 
-  greatest.max() else -1.0
+  if out.count(detail => detail >= 0.0) > 0 { out } else { none }
 }
 
 // A plate in a camera's space. Each spot is within `reach` of the center along each axis. The
@@ -154,8 +171,9 @@ pub inline fn Extent.least_detail(self, view: View) -> F32? {
 }
 
 // Whatever could hide a spot is within this search. They all have to be in the frame.
-pub inline fn Extent.search(self, lens: Camera) -> Search {
-  Search { window: @window(lens), depth: @most_depth(), ceiling: @ceiling(lens) }
+pub inline fn Plate.search(self, lens: Camera) -> Search {
+  extent = @seen_from(lens)
+  Search { window: extent.window(lens), depth: extent.most_depth(), ceiling: extent.ceiling(lens) }
 }
 
 // Returns pixels that include every spot's. They all have to be in the frame.

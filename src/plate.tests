@@ -82,9 +82,9 @@ test "plates side by side have the details that each has alone" (seed: u64) {
   })
 
   view = views.last() else return
-  var details = List<F32>()
-  greatest =
-    most_details(plates.chunks(lanes).map(some_plates => Stack(some_plates)), view, edit details)
-  expect details[..plates.size] == plates.map(plate => plate.most_detail(view))
-  expect details.all(detail => detail <= greatest)
+  alone = plates.map(plate => plate.most_detail(view))
+  match most_details(stacks_of(plates), view) {
+    some(details) => expect details[..plates.size] == alone
+    none => expect alone.all(detail => detail < 0.0)
+  }
 }
