@@ -3,10 +3,9 @@ import parallel
 import cpu/simd512
 import ./forecast { Forecast, Outlook, Shot }
 import ./layout { Layout, Region }
-import ./offer { Offer, Span }
+import ./offer { Offer, Span, Turn }
 import ./photo { Photo }
 import ./picture { Color, Pixels }
-import ./view { View }
 
 // One pixel of the layout. It's magenta until a photo has seen it.
 pub data Spot { red: u8, green: u8, blue: u8 }
@@ -23,12 +22,7 @@ pub inline fn Spot.of(color: Color) -> Spot {
 
 // The spots of one of the layout's regions. While photos compete for those that aren't settled,
 // `details` has the best that each of those has had.
-pub type Canvas {
-  pub readonly spots: List<Spot>,
-  outlooks: List<Outlook>,
-  details: List<F32>,
-  visits_left: Int,
-}
+pub type Canvas { pub readonly spots: List<Spot>, details: List<F32>, visits_left: Int }
 
 // Any photo has more than this.
 const no_detail = F32(-1)
@@ -41,30 +35,29 @@ pub type Coverage {
   pub readonly canvases: List<Canvas>,  // One for each region.
   pub readonly mapped: Int,             // This is counted once, before any photo is added.
   shots: List<Shot>,
-  routes: List<List<Stop>>,  // One for each shot.
+  forecasts: List<Forecast>,  // One for each region.
+  routes: List<List<Stop>>,   // One for each shot.
 }
   tested claim @mapped == @canvases.sum(canvas => canvas.spots.size)
 
 pub data Tally { mapped: Int, seen: Int, unseen: Int }
 
 pub fn Coverage.new(take layout: Layout, take shots: List<Shot>) -> Coverage {
-  beginnings = parallel.map(layout.regions, region => {
-    Forecast { outlooks, visits } = take Forecast(layout, region, shots)
-    spots = List.filled(region.spot_count, unseen)
-    (Canvas { spots, outlooks, details: [], visits_left: visits.size }, visits)
+  forecasts = parallel.map(layout.regions, region => Forecast(layout, region, shots))
+  canvases = parallel.filled_by(forecasts.size, index => {
+    spots = List.filled(layout.regions[index].spot_count, unseen)
+    Canvas { spots, details: [], visits_left: forecasts[index].visits.size }
   })
 
-  var canvases = List<Canvas>(), routes = List.filled(shots.size, List<Stop>())
-  for (canvas, visits) in take beginnings {
-    for visit in visits {
-      routes[visit.photo].push(Stop { region: canvases.size, spots: visit.spots })
+  var routes = List.filled(shots.size, List<Stop>())
+  for region, own in forecasts {
+    for visit in own.visits {
+      routes[visit.photo].push(Stop { region, spots: visit.spots })
     }
-
-    canvases.push(canvas)
   }
 
   mapped = layout.spot_count()
-  Coverage { layout, canvases, mapped, shots, routes }
+  Coverage { layout, canvases, mapped, shots, forecasts, routes }
 }
 
 // A core paints a batch of regions at a time, and decodes the photo's tiles for them together. More
@@ -83,14 +76,14 @@ pub fn Coverage.add(edit self, number: Size, photo: Photo) {
   var batches = List<List<Job>>(), spots = 0
   for stop in route {
     if spots >= batches.size * batch_spots { batches.push([]) }
-    blank = Canvas { spots: [], outlooks: [], details: [], visits_left: 0 }
+    blank = Canvas { spots: [], details: [], visits_left: 0 }
     canvas = replace(edit @canvases[stop.region], blank)
     batches[batches.size - 1].push(Job { region: stop.region, canvas })
     spots += stop.spots
   }
 
-  (layout, view) = (@layout, @shots[number].view)
-  batches.parallel_each((_, edit jobs) => paint(edit jobs, layout, number, view, photo))
+  (layout, forecasts, shot) = (@layout, @forecasts, @shots[number])
+  batches.parallel_each((_, edit jobs) => paint(edit jobs, layout, forecasts, number, shot, photo))
   for jobs in take batches {
     for job in take jobs { @canvases[job.region] = take job.canvas }
   }
@@ -99,7 +92,14 @@ pub fn Coverage.add(edit self, number: Size, photo: Photo) {
 // What a photo is to paint on one canvas. The settled spots' colors come first.
 data Strokes { settled: List<Span>, offers: List<Offer> }
 
-fn paint(edit jobs: [Job], layout: Layout, number: Size, view: View, photo: Photo) {
+fn paint(
+  edit jobs: [Job],
+  layout: Layout,
+  forecasts: [Forecast],
+  number: Size,
+  shot: Shot,
+  photo: Photo,
+) {
   var wanted = Pixels {}, all_strokes = List<Strokes>()
   most_spots = jobs.sum(job => job.canvas.spots.size)
   wanted.columns.reserve(most_spots)
@@ -108,11 +108,13 @@ fn paint(edit jobs: [Job], layout: Layout, number: Size, view: View, photo: Phot
     region = layout.regions[job.region]
     edit canvas = job.canvas
     if canvas.details.is_empty() {
-      canvas.details = List.filled(unsettled_spots(region, canvas.outlooks), no_detail)
+      canvas.details =
+        List.filled(unsettled_spots(region, forecasts[job.region].outlooks), no_detail)
     }
 
-    settled = offer.find_settled(layout, region, canvas.outlooks, number, view, edit wanted)
-    offers = offer.find_contested(layout, region, canvas.outlooks, number, view, canvas.details)
+    turn = Turn { layout, region, forecast: forecasts[job.region], photo: number, shot }
+    settled = turn.find_settled(edit wanted)
+    offers = turn.find_contested(canvas.details)
     for found in offers {
       wanted.columns.push(found.glimpse.column)
       wanted.rows.push(found.glimpse.row)
@@ -154,7 +156,7 @@ simd fn Canvas.apply(edit self, strokes: Strokes, colors: [Color]) -> Size {
   }
 
   @visits_left -= 1
-  if @visits_left == 0 { (@outlooks, @details) = ([], []) }
+  if @visits_left == 0 { @details = [] }
   used + strokes.offers.size
 }
 

@@ -1,6 +1,7 @@
 import ./camera { Pose }
 import ./picture { Picture }
 import ./surveys { magenta, pixels_of }
+import ./view
 
 // A wall that fills the map. It's 8 wide and 2 tall, stands at y = 0, and faces -y.
 const wall = """

@@ -1,52 +1,136 @@
 // Finds which of a region's spots a photo should paint, and with which of its pixels.
 import cpu/simd512
-import ./camera { Camera }
+import ./choice
 import ./depth { DepthBuffer, Search }
-import ./forecast { Outlook }
-import ./layout { Layout, Region }
+import ./forecast { Forecast, Outlook, Shot }
+import ./layout { Layout, Region, spots_of_shard }
 import ./picture { Pixels }
 import ./plate { Plate }
 import ./points { Points, Promise }
-import ./tree { Tree }
-import ./view { Glimpse, View }
+import ./view { Glimpse }
 
-// The spots start..end of a region.
-pub data Span { start: Size, end: Size }
+// One photo's turn at one region.
+pub data Turn {
+  layout: read Layout,
+  region: read Region,
+  forecast: read Forecast,
+  photo: Size,
+  shot: read Shot,
+}
+
+pub spec fn Turn.is_forecast_fairly(self) -> Bool {
+  @forecast.is_fair_to(@layout, @region, @photo, @shot)
+}
+
+pub spec fn Turn.glimpse(self, spot: Int) -> Glimpse? {
+  points.glimpse_of(@layout, @region, @shot.view, spot)
+}
+
+pub spec fn Turn.outlook(self, spot: Int) -> Outlook { outlook_at(@region, @forecast, spot) }
+
+pub spec fn outlook_at(region: Region, forecast: Forecast, spot: Int) -> Outlook {
+  forecast.outlooks.get(region.shard_at(spot)) else Outlook {}
+}
+
+pub spec fn Turn.is_verdict(self, glimpse: Glimpse, is_clear: Bool) -> Bool {
+  depth.is_verdict(@layout.tree, @shot.view.camera, glimpse, is_clear)
+}
+
+// The photo has a clear view of the spot, with at least the floor's detail.
+pub spec fn Turn.keeps_promise(self, spot: Int) -> Bool {
+  @glimpse(spot) is some(glimpse)
+    and glimpse.detail >= @outlook(spot).floor
+    and @is_verdict(glimpse, true)
+}
+
+// The forecast's bounds leave the photo a chance at this spot.
+pub spec fn Turn.has_chance(self, spot: Int) -> Bool {
+  opaque
+
+  @region.shards.get(@region.shard_at(spot)) is some(shard)
+    and forecast.could_reach(@layout, @region, shard, @shot, @outlook(spot).floor)
+}
+
+pub spec fn Turn.is_settled_on_it(self, spot: Int) -> Bool {
+  @outlook(spot).is_settled and @outlook(spot).favorite == @photo
+}
+
+// The spots start..end of a region. Their pixels are the wanted ones from `first_pixel` on.
+pub data Span { start: Size, end: Size, first_pixel: Size }
+
+pub spec fn Turn.are_settled(self, spans: [Span], wanted: Pixels, up_to: Int) -> Bool {
+  (every span in spans {
+    span.start <= span.end <= up_to and every spot in span.start..span.end {
+      @is_settled_on_it(spot)
+        and @keeps_promise(spot)
+        and @wants(spot, wanted, span.first_pixel + spot - span.start)
+    }
+  })
+    and every spot in 0..up_to {
+      if @is_settled_on_it(spot) {
+        any span in spans { span.start <= spot < span.end }
+      }
+    }
+}
+
+// This one of the wanted pixels is the spot's.
+pub spec fn Turn.wants(self, spot: Int, wanted: Pixels, index: Int) -> Bool {
+  @glimpse(spot) is some(glimpse) and wanted.has(index, glimpse.column, glimpse.row)
+}
 
 // Adds the pixel of each spot that's settled on this photo to `wanted`, and returns those spots.
-pub simd fn find_settled(
-  layout: Layout,
-  region: Region,
-  outlooks: [Outlook],
-  photo: Size,
-  view: View,
-  edit wanted: Pixels,
-) -> List<Span> {
+pub simd fn Turn.find_settled(self, edit wanted: Pixels) -> List<Span> {
   require wanted.columns.size == wanted.rows.size
+  proved require @is_forecast_fairly()
+  claim wanted.extends(old wanted) and @are_settled(result, wanted, @region.spot_count)
 
   simd512.enable()
   var spans = List<Span>(), spots = Points()
-  for index, shard in region.shards {
-    if not outlooks[index].is_settled or outlooks[index].favorite != photo { continue }
-    (start, size) = (Int(shard.first_spot), region.spot_count_of(index))
-    if edit spans.last() is some(last) and last.end == start {
-      last.end += size
-    } else {
-      spans.push(Span { start, end: start + size })
+  for index, shard in @region.shards {
+    invariant wanted.extends(old wanted) and @are_settled(spans, wanted, @region.start(index))
+    invariant if spans.last() is some(last) {
+      last.first_pixel + last.end - last.start == wanted.rows.size
     }
 
-    facet = spots.fill(layout, region, index, view)
-    add_favorite(spots, Plate(facet, shard), outlooks[index].floor, view, edit wanted)
+    proof spots_of_shard(@region, index)
+    outlook = @forecast.outlooks[index]
+    if not outlook.is_settled or outlook.favorite != @photo { continue }
+    (start, first_pixel) = (Int(shard.first_spot), wanted.rows.size)
+    spots.fill(@layout, @region, index, @shot.view)
+    @add_favorite(index, spots, edit wanted)
+    if spans.last() is some(last) and last.end == start {
+      spans[spans.size - 1].end += spots.count
+    } else {
+      spans.push(Span { start, end: start + spots.count, first_pixel })
+    }
   }
 
   spans
 }
 
-// Adds each spot's pixel in its favorite photo to `wanted`. The forecast's bounds aren't proved, so
+spec fn Turn.has_points(self, shard: Int, spots: Points) -> Bool {
+  0 <= shard < @region.shards.size
+    and spots.count == @region.start(shard + 1) - @region.start(shard)
+    and every i in 0..spots.count {
+      identical(spots.glimpse(@shot.view, i), @glimpse(@region.start(shard) + i))
+    }
+}
+
+// Adds the pixel of each of a shard's spots to `wanted`. The forecast's bounds aren't proved, so
 // they're checked at every spot, before a slip in one could paint what no photo saw.
-inline fn add_favorite(spots: Points, plate: Plate, floor: F32, view: View, edit wanted: Pixels) {
-  search = plate.search(view.camera)
-  is_kept = spots.add_promised(view, Promise { floor, search }, edit wanted)
+inline fn Turn.add_favorite(self, shard: Size, spots: Points, edit wanted: Pixels) {
+  proved require wanted.columns.size == wanted.rows.size and @has_points(shard, spots)
+  proved require @is_forecast_fairly() and @forecast.outlooks[shard].favorite == @photo
+  claim wanted.extends(old wanted) and wanted.rows.size == old wanted.rows.size + spots.count
+  claim every spot in @region.start(shard)..@region.start(shard + 1) {
+    @keeps_promise(spot)
+      and @wants(spot, wanted, old wanted.rows.size + spot - @region.start(shard))
+  }
+
+  proof spots_of_shard(@region, shard)
+  search = forecast.plate_of(@layout, @region.shards[shard]).search(@shot.view.camera)
+  promise = Promise { floor: @forecast.outlooks[shard].floor, search }
+  is_kept = spots.add_promised(@shot.view, promise, edit wanted)
   if not is_kept { panic("a shard's favorite sees it as the forecast said") }
 }
 
@@ -54,57 +138,166 @@ inline fn add_favorite(spots: Points, plate: Plate, floor: F32, view: View, edit
 // number among the region's unsettled spots.
 pub data Offer { spot: u32, contest: u32, glimpse: Glimpse }
 
+pub spec fn contest_at(region: Region, forecast: Forecast, spot: Int) -> Int {
+  opaque
+
+  decreases spot
+
+  if spot <= 0 { return 0 }
+  contest_at(region, forecast, spot - 1)
+    + Int(not outlook_at(region, forecast, spot - 1).is_settled)
+}
+
+// The spot isn't settled, and this view of it has the floor's detail, and more than its best so
+// far.
+pub spec fn Turn.is_better(self, spot: Int, details: [F32]) -> Bool {
+  not @outlook(spot).is_settled
+    and @glimpse(spot) is some(glimpse)
+    and glimpse.detail >= @outlook(spot).floor
+    and glimpse.detail > @best_so_far(spot, details)
+}
+
+pub spec fn Turn.best_so_far(self, spot: Int, details: [F32]) -> F32 {
+  details.get(contest_at(@region, @forecast, spot)) else choice.no_detail
+}
+
+pub spec fn Turn.is_offer(self, offer: Offer, details: [F32]) -> Bool {
+  offer.spot < @region.spot_count
+    and @is_better(offer.spot, details)
+    and identical(@glimpse(offer.spot), some(offer.glimpse))
+    and offer.contest == contest_at(@region, @forecast, offer.spot)
+}
+
+pub spec fn has_spot(offers: [Offer], spot: Int) -> Bool {
+  any offer in offers { offer.spot == spot }
+}
+
+pub spec fn Turn.is_hidden(self, spot: Int) -> Bool {
+  @glimpse(spot) is some(glimpse) and @is_verdict(glimpse, false)
+}
+
+// These are the better views that are clear. None is left out unless the forecast gave it no
+// chance.
+pub spec fn Turn.are_offers(self, offers: [Offer], details: [F32]) -> Bool {
+  (every offer in offers {
+    @is_offer(offer, details) and @is_verdict(offer.glimpse, true)
+  })
+    and every spot in 0..@region.spot_count {
+      @is_dealt_with(spot, offers, details, @is_hidden(spot))
+    }
+}
+
+pub spec fn Turn.is_dealt_with(
+  self,
+  spot: Int,
+  offers: [Offer],
+  details: [F32],
+  is_excused: Bool,
+) -> Bool {
+  if @outlook(spot).is_settled {
+    true
+  } else if @outlook(spot).favorite == @photo {
+    @keeps_promise(spot) and (has_spot(offers, spot) or not @is_better(spot, details))
+  } else {
+    has_spot(offers, spot) or is_excused or not @is_better(spot, details) or not @has_chance(spot)
+  }
+}
+
 // One shard's offers, which something may be in the way of.
 data Doubt { offers: List<Offer>, search: Search }
 
-// Returns the offers whose view is clear. `details` has the best so far of each unsettled spot.
-pub simd fn find_contested(
-  layout: Layout,
-  region: Region,
-  outlooks: [Outlook],
-  photo: Size,
-  view: View,
-  details: [F32],
-) -> List<Offer> {
+// `details` has the best so far of each unsettled spot.
+pub simd fn Turn.find_contested(self, details: [F32]) -> List<Offer> {
+  proved require @is_forecast_fairly()
+  claim @are_offers(result, details)
+
   simd512.enable()
   var clear = List<Offer>(), doubts = List<Doubt>(), spots = Points(), next_contest = 0
-  for index, shard in region.shards {
-    outlook = outlooks[index]
-    if outlook.is_settled { continue }
-    (size, facet) = (region.spot_count_of(index), layout.facet(shard))
-    contest = replace(edit next_contest, next_contest + size)
-    plate = Plate(facet, shard)
-    if outlook.favorite != photo and plate.most_detail(view) < outlook.floor { continue }
+  for index, shard in @region.shards {
+    invariant next_contest == contest_at(@region, @forecast, @region.start(index))
+    invariant every offer in clear {
+      @is_offer(offer, details) and @is_verdict(offer.glimpse, true)
+    }
 
-    _ = spots.fill(layout, region, index, view)
-    offers = better_views(spots, view, outlook.floor, details, shard.first_spot, contest)
-    if outlook.favorite == photo {
+    invariant every doubt in doubts {
+      every offer in doubt.offers { @is_offer(offer, details) }
+    }
+
+    invariant every spot in 0..@region.start(index) {
+      @is_dealt_with(spot, clear, details, any doubt in doubts { has_spot(doubt.offers, spot) })
+    }
+
+    proof spots_of_shard(@region, index)
+    proof contests_of_shard(@region, @forecast, index)
+    outlook = @forecast.outlooks[index]
+    if outlook.is_settled { continue }
+    contest = replace(edit next_contest, next_contest + @region.spot_count_of(index))
+    plate = forecast.plate_of(@layout, shard)
+    if outlook.favorite != @photo and plate.most_detail(@shot.view) < outlook.floor { continue }
+
+    spots.fill(@layout, @region, index, @shot.view)
+    offers = @better_views(index, spots, details, contest)
+    if outlook.favorite == @photo {
       var unused = Pixels {}
-      add_favorite(spots, plate, outlook.floor, view, edit unused)
+      @add_favorite(index, spots, edit unused)
       clear.append(offers)
     } else if not offers.is_empty() {
-      extent = plate.seen_from(view.camera)
-      window = depth.window_around(offers.map(offer => offer.glimpse))
-      search = Search { window, depth: extent.most_depth(), ceiling: extent.ceiling(view.camera) }
-      doubts.push(Doubt { offers, search })
+      doubts.push(Doubt { search: @search_for(plate, offers), offers })
     }
   }
 
-  if not doubts.is_empty() { clear.append(unobstructed(layout.tree, view.camera, doubts)) }
+  if not doubts.is_empty() { clear.append(@unobstructed(doubts, details)) }
   clear
 }
 
-inline fn better_views(
+proof fn contests_of_shard(region: Region, forecast: Forecast, shard: Int) {
+  require 0 <= shard < region.shards.size, shard < forecast.outlooks.size
+
+  spec start = region.start(shard)
+  claim every spot in start..=region.start(shard + 1) {
+    contest_at(region, forecast, spot)
+      == contest_at(region, forecast, start)
+        + if forecast.outlooks[shard].is_settled { 0 } else { spot - start }
+  }
+
+  spots_of_shard(region, shard)
+}
+
+inline fn Turn.better_views(
+  self,
+  shard: Size,
   spots: Points,
-  view: View,
-  floor: F32,
   details: [F32],
-  first_spot: Size,
   first_contest: Size,
 ) -> List<Offer> {
+  spec start = @region.start(shard)
+  proved require @has_points(shard, spots)
+    and shard < @forecast.outlooks.size
+    and not @forecast.outlooks[shard].is_settled
+  proved require first_contest == contest_at(@region, @forecast, start)
+  claim every offer in result {
+    @is_offer(offer, details) and start <= offer.spot < start + spots.count
+  }
+
+  claim every spot in start..start + spots.count {
+    if @is_better(spot, details) { has_spot(result, spot) }
+  }
+
+  proof spots_of_shard(@region, shard)
+  proof contests_of_shard(@region, @forecast, shard)
+  (first_spot, floor, view) =
+    (@region.shards[shard].first_spot, @forecast.outlooks[shard].floor, @shot.view)
   var offers = List<Offer>()
   offers.reserve(spots.count)
   for i in 0..spots.count {
+    invariant every offer in offers {
+      @is_offer(offer, details) and start <= offer.spot < start + i
+    }
+
+    invariant every spot in start..start + i {
+      if @is_better(spot, details) { has_spot(offers, spot) }
+    }
+
     if spots.look(view, i) is some(glimpse)
         and glimpse.detail >= floor
         and glimpse.detail > details[first_contest + i] {
@@ -115,12 +308,52 @@ inline fn better_views(
   offers
 }
 
-fn unobstructed(tree: Tree, lens: Camera, doubts: [Doubt]) -> List<Offer> {
-  buffer = DepthBuffer(tree, lens, doubts.map(doubt => doubt.search))
+fn Turn.search_for(self, plate: Plate, offers: [Offer]) -> Search {
+  extent = plate.seen_from(@shot.view.camera)
+  Search {
+    window: depth.window_around(offers.map(offer => offer.glimpse)),
+    depth: extent.most_depth(),
+    ceiling: extent.ceiling(@shot.view.camera),
+  }
+}
+
+fn Turn.unobstructed(self, doubts: [Doubt], details: [F32]) -> List<Offer> {
+  proved require every doubt in doubts {
+    every offer in doubt.offers { @is_offer(offer, details) }
+  }
+
+  claim every offer in result {
+    @is_offer(offer, details) and @is_verdict(offer.glimpse, true)
+  }
+
+  claim every doubt in doubts {
+    every offer in doubt.offers { has_spot(result, offer.spot) or @is_hidden(offer.spot) }
+  }
+
+  (tree, lens, searches) = (@layout.tree, @shot.view.camera, doubts.map(doubt => doubt.search))
+  buffer = DepthBuffer(tree, lens, searches)
   var clear = List<Offer>()
-  for doubt in doubts {
+  for at, doubt in doubts {
+    invariant every offer in clear {
+      @is_offer(offer, details) and @is_verdict(offer.glimpse, true)
+    }
+
+    invariant every done in doubts[..at] {
+      every offer in done.offers { has_spot(clear, offer.spot) or @is_hidden(offer.spot) }
+    }
+
     is_clear = buffer.test(doubt.search, doubt.offers.map(offer => offer.glimpse))
     for i, offer in doubt.offers {
+      invariant every kept in clear { @is_offer(kept, details) and @is_verdict(kept.glimpse, true) }
+      invariant every done in doubts[..at] {
+        every each in done.offers { has_spot(clear, each.spot) or @is_hidden(each.spot) }
+      }
+
+      invariant every each in doubt.offers[..i] {
+        has_spot(clear, each.spot) or @is_hidden(each.spot)
+      }
+
+      proof depth.answer_is_verdict(tree, lens, searches, at, offer.glimpse, is_clear[i])
       if is_clear[i] { clear.push(offer) }
     }
   }

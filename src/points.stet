@@ -57,14 +57,7 @@ pub inline fn Points.look(self, view: View, index: Size) -> Glimpse? {
   view.glimpse(space.vector(@xs[index], @ys[index], @zs[index]), @normal)
 }
 
-// Returns the shard's facet.
-pub inline fn Points.fill(
-  edit self,
-  layout: Layout,
-  region: Region,
-  shard: Size,
-  view: View,
-) -> Facet {
+pub inline fn Points.fill(edit self, layout: Layout, region: Region, shard: Size, view: View) {
   claim @count == region.start(shard + 1) - region.start(shard)
   claim every i in 0..@count {
     identical(@glimpse(view, i), glimpse_of(layout, region, view, region.start(shard) + i))
@@ -74,7 +67,6 @@ pub inline fn Points.fill(
   facet = layout.facet(own)
   proof spots_of_shard(region, shard)
   @place(facet, own.top, region.runs_of(own), region.spot_count_of(shard), view.camera)
-  facet
 }
 
 // Takes the runs of the rows from `top` down, which have `count` spots.
