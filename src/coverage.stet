@@ -1,31 +1,10 @@
 // The map as it fills in, one photo at a time.
 import parallel
-import cpu/simd512
-import ./forecast { Forecast, Outlook, Shot }
-import ./layout { Layout, Region }
-import ./offer { Offer, Span, Turn }
+import ./canvas { Canvas, Job, unseen }
+import ./forecast { Forecast, Shot }
+import ./layout { Layout }
+import ./offer { Turn }
 import ./photo { Photo }
-import ./picture { Color, Pixels }
-
-// One pixel of the layout. It's magenta until a photo has seen it.
-pub data Spot { red: u8, green: u8, blue: u8 }
-
-pub const unseen = Spot { red: 255, green: 0, blue: 255 }
-
-// A photo's own pure magenta is moved by one step, so that the mark can only mean a gap.
-pub inline fn Spot.of(color: Color) -> Spot {
-  claim result != unseen
-
-  is_magenta = (color.red == 255) & (color.green == 0) & (color.blue == 255)
-  Spot { red: if is_magenta { 254 } else { color.red }, green: color.green, blue: color.blue }
-}
-
-// The spots of one of the layout's regions. While photos compete for those that aren't settled,
-// `details` has the best that each of those has had.
-pub type Canvas { pub readonly spots: List<Spot>, details: List<F32>, visits_left: Int }
-
-// Any photo has more than this.
-const no_detail = F32(-1)
 
 // A region that a photo could win some spots of, and how many.
 data Stop { region: Size, spots: Size }
@@ -34,30 +13,87 @@ pub type Coverage {
   pub readonly layout: Layout,
   pub readonly canvases: List<Canvas>,  // One for each region.
   pub readonly mapped: Int,             // This is counted once, before any photo is added.
-  shots: List<Shot>,
+  pub readonly shots: List<Shot>,
+  pub readonly added: Size,   // How many of the shots' photos it has had.
   forecasts: List<Forecast>,  // One for each region.
   routes: List<List<Stop>>,   // One for each shot.
 }
-  tested claim @mapped == @canvases.sum(canvas => canvas.spots.size)
+  claim @canvases.size == @layout.regions.size and @forecasts.size == @layout.regions.size
+  claim @added <= @shots.size and @routes.size == @shots.size
+  claim @mapped == @layout.regions.sum(region => region.spot_count)
+  claim every photo, route in @routes { is_route(route, @forecasts, photo) }
+  claim every index, region in @layout.regions {
+    @canvases[index].is_ready(region, @forecasts[index], @added)
+      and every photo, shot in @shots { @forecasts[index].is_fair_to(@layout, region, photo, shot) }
+  }
 
 pub data Tally { mapped: Int, seen: Int, unseen: Int }
 
 pub fn Coverage.new(take layout: Layout, take shots: List<Shot>) -> Coverage {
-  forecasts = parallel.map(layout.regions, region => Forecast(layout, region, shots))
-  canvases = parallel.filled_by(forecasts.size, index => {
-    spots = List.filled(layout.regions[index].spot_count, unseen)
-    Canvas { spots, details: [], visits_left: forecasts[index].visits.size }
-  })
+  // A new map has nothing seen.
+  claim result.added == 0 and identical(result.layout, layout) and identical(result.shots, shots)
+  claim every own in result.canvases {
+    every spot in own.spots { spot == unseen }
+  }
 
-  var routes = List.filled(shots.size, List<Stop>())
+  forecasts = parallel.map(layout.regions, region => Forecast(layout, region, shots))
+  canvases = parallel.map(layout.regions, region => Canvas(region.spot_count))
+  routes = parallel.filled_by(shots.size, photo => route_of(forecasts, photo))
+  mapped = layout.spot_count()
+  Coverage { layout, canvases, mapped, shots, added: 0, forecasts, routes }
+}
+
+// The stops are at just the regions that the photo visits, each once.
+spec fn is_route(route: [Stop], forecasts: [Forecast], photo: Int) -> Bool {
+  (every j, stop in route {
+    forecasts.get(stop.region) is some(own)
+      and own.has_visit(photo)
+      and every i in 0..j { route[i].region < stop.region }
+  })
+    and every region, own in forecasts {
+      if own.has_visit(photo) {
+        any stop in route { stop.region == region }
+      }
+    }
+}
+
+fn route_of(forecasts: [Forecast], photo: Size) -> List<Stop> {
+  claim is_route(result, forecasts, photo)
+
+  var route = List<Stop>()
   for region, own in forecasts {
-    for visit in own.visits {
-      routes[visit.photo].push(Stop { region, spots: visit.spots })
+    invariant is_route(route, forecasts[..region], photo)
+
+    if own.visits.first_where(visit => visit.photo == photo) is some(visit) {
+      route.push(Stop { region, spots: visit.spots })
     }
   }
 
-  mapped = layout.spot_count()
-  Coverage { layout, canvases, mapped, shots, forecasts, routes }
+  route
+}
+
+pub spec fn Coverage.turn(self, region: Int, photo: Size) -> Turn {
+  require 0 <= region < @layout.regions.size, photo < @shots.size
+
+  turn_of(@layout, @forecasts, @shots, region, photo)
+}
+
+inline fn turn_of(
+  layout: Layout,
+  forecasts: [Forecast],
+  shots: [Shot],
+  region: Size,
+  photo: Size,
+) -> Turn {
+  require region < layout.regions.size, region < forecasts.size, photo < shots.size
+
+  Turn {
+    layout,
+    region: layout.regions[region],
+    forecast: forecasts[region],
+    photo,
+    shot: shots[photo],
+  }
 }
 
 // A core paints a batch of regions at a time, and decodes the photo's tiles for them together. More
@@ -65,115 +101,178 @@ pub fn Coverage.new(take layout: Layout, take shots: List<Shot>) -> Coverage {
 const batches_per_photo = 8
 const max_batch_spots = 20_000
 
-// A canvas that's lent to a batch.
-data Job { region: Size, canvas: Canvas }
+// Takes the next shot's photo, and gives it each spot that it shows better than any earlier one
+// did.
+pub fn Coverage.add(edit self, photo: Photo) {
+  require @added < @shots.size
+  claim @added == old @added + 1 and @mapped == old @mapped
+  claim identical(@layout, old @layout) and identical(@shots, old @shots)
+  claim every region, after in @canvases {
+    canvas.is_turn_taken((old self).turn(region, old @added), photo, (old @canvases)[region], after)
+  }
 
-// Gives a photo each spot that it shows better than any earlier one did. Photos have to be added in
-// the order of their shots.
-pub fn Coverage.add(edit self, number: Size, photo: Photo) {
-  route = @routes[number]
+  var batches = lend(edit @canvases, @routes[@added], @layout, @forecasts, @shots, @added)
+  spec lent = batches
+  paint(edit batches, photo)
+  spec painted = batches
+  prove every region, own in @forecasts { has_job(painted, region) == own.has_visit(@added) }
+  prove every jobs in painted {
+    every job in jobs {
+      job.region < @canvases.size
+        and canvas.is_turn_taken(
+          (old self).turn(job.region, @added),
+          photo,
+          (old @canvases)[job.region],
+          job.canvas,
+        )
+    }
+  }
+
+  give_back(edit @canvases, batches)
+  prove every region, after in @canvases {
+    canvas.is_turn_taken((old self).turn(region, @added), photo, (old @canvases)[region], after)
+  } by {
+    if not @forecasts[region].has_visit(@added) {
+      canvas.turn_is_passed((old self).turn(region, @added), photo, after)
+    }
+  }
+
+  @added += 1
+}
+
+spec fn has_job(batches: [List<Job>], region: Int) -> Bool {
+  any jobs in batches {
+    any job in jobs { job.region == region }
+  }
+}
+
+// Moves the canvases on a photo's route into batches.
+fn lend(
+  edit canvases: [Canvas],
+  route: [Stop],
+  layout: Layout,
+  forecasts: [Forecast],
+  shots: [Shot],
+  photo: Size,
+) -> List<List<Job>> {
+  proved require is_route(route, forecasts, photo) and photo < shots.size
+  proved require canvases.size == forecasts.size and layout.regions.size == forecasts.size
+  proved require every region, own in forecasts {
+    if own.has_visit(photo) {
+      canvas.can_start(turn_of(layout, forecasts, shots, region, photo), canvases[region])
+    }
+  }
+
+  claim every jobs in result {
+    every job in jobs { is_lent(job, old canvases, layout, forecasts, shots, photo) }
+  }
+
+  claim every region, own in forecasts {
+    if own.has_visit(photo) {
+      has_job(result, region)
+    } else {
+      identical(canvases[region], (old canvases)[region])
+    }
+  }
+
   batch_spots = min(route.sum(stop => stop.spots).ceil_div(batches_per_photo), max_batch_spots)
   var batches = List<List<Job>>(), spots = 0
-  for stop in route {
-    if spots >= batches.size * batch_spots { batches.push([]) }
-    blank = Canvas { spots: [], details: [], visits_left: 0 }
-    canvas = replace(edit @canvases[stop.region], blank)
-    batches[batches.size - 1].push(Job { region: stop.region, canvas })
+  for at, stop in route {
+    invariant every jobs in batches {
+      every job in jobs { is_lent(job, old canvases, layout, forecasts, shots, photo) }
+    }
+
+    invariant every done in 0..at { has_job(batches, route[done].region) }
+    invariant every region in 0..canvases.size {
+      identical(canvases[region], (old canvases)[region])
+        or any done in 0..at { route[done].region == region }
+    }
+
+    turn = turn_of(layout, forecasts, shots, stop.region, photo)
+    job = Job(stop.region, turn, replace(edit canvases[stop.region], Canvas(0)))
+    add_job(edit batches, job, spots >= batches.size * batch_spots)
     spots += stop.spots
   }
 
-  (layout, forecasts, shot) = (@layout, @forecasts, @shots[number])
-  batches.parallel_each((_, edit jobs) => paint(edit jobs, layout, forecasts, number, shot, photo))
-  for jobs in take batches {
-    for job in take jobs { @canvases[job.region] = take job.canvas }
-  }
+  batches
 }
 
-// What a photo is to paint on one canvas. The settled spots' colors come first.
-data Strokes { settled: List<Span>, offers: List<Offer> }
-
-fn paint(
-  edit jobs: [Job],
+spec fn is_lent(
+  job: Job,
+  canvases: [Canvas],
   layout: Layout,
   forecasts: [Forecast],
-  number: Size,
-  shot: Shot,
-  photo: Photo,
-) {
-  var wanted = Pixels {}, all_strokes = List<Strokes>()
-  most_spots = jobs.sum(job => job.canvas.spots.size)
-  wanted.columns.reserve(most_spots)
-  wanted.rows.reserve(most_spots)
-  for edit job in jobs {
-    region = layout.regions[job.region]
-    edit canvas = job.canvas
-    if canvas.details.is_empty() {
-      canvas.details =
-        List.filled(unsettled_spots(region, forecasts[job.region].outlooks), no_detail)
-    }
-
-    turn = Turn { layout, region, forecast: forecasts[job.region], photo: number, shot }
-    settled = turn.find_settled(edit wanted)
-    offers = turn.find_contested(canvas.details)
-    for found in offers {
-      wanted.columns.push(found.glimpse.column)
-      wanted.rows.push(found.glimpse.row)
-    }
-
-    all_strokes.push(Strokes { settled, offers })
-  }
-
-  colors = photo.colors(wanted)
-  var used = 0
-  for index, edit job in jobs { used += job.canvas.apply(all_strokes[index], colors[used..]) }
+  shots: [Shot],
+  photo: Size,
+) -> Bool {
+  job.region < min(canvases.size, min(layout.regions.size, forecasts.size))
+    and photo < shots.size
+    and forecasts[job.region].has_visit(photo)
+    and identical(job.turn, turn_of(layout, forecasts, shots, job.region, photo))
+    and identical(job.canvas, canvases[job.region])
 }
 
-fn unsettled_spots(region: Region, outlooks: [Outlook]) -> Size {
-  var count = 0
-  for index, outlook in outlooks {
-    if not outlook.is_settled { count += region.spot_count_of(index) }
+inline fn add_job(edit batches: List<List<Job>>, take job: Job, is_new_batch: Bool) {
+  claim has_job(batches, job.region)
+  claim every region: Int {
+    if has_job(old batches, region) { has_job(batches, region) }
   }
 
-  count
+  claim every b, jobs in batches {
+    every i, each in jobs {
+      identical(each, job)
+        or (b < old batches.size
+          and i < (old batches)[b].size
+          and identical(each, (old batches)[b][i]))
+    }
+  }
+
+  if is_new_batch { batches.push([]) }
+  batches[batches.size - 1].push(job)
 }
 
-// Returns how many of the colors were this canvas's.
-simd fn Canvas.apply(edit self, strokes: Strokes, colors: [Color]) -> Size {
-  simd512.enable()
-  var used = 0
-  for span in strokes.settled {
-    edit spots = @spots[span.start..span.end]
-    own_colors = colors[used..used + spots.size]
-    for i in 0..spots.size { spots[i] = Spot.of(own_colors[i]) }
-    used += spots.size
-  }
+fn paint(edit batches: [List<Job>], photo: Photo) {
+  claim every b, jobs in batches { canvas.are_done((old batches)[b], jobs, photo) }
 
-  // A pixel that's masked out shows nothing.
-  for i, found in strokes.offers {
-    color = colors[used + i]
-    if color.alpha != 255 { continue }
-    (@spots[found.spot], @details[found.contest]) = (Spot.of(color), found.glimpse.detail)
-  }
+  batches.parallel_each((_, edit jobs) => canvas.paint(edit jobs, photo))
+}
 
-  @visits_left -= 1
-  if @visits_left == 0 { @details = [] }
-  used + strokes.offers.size
+fn give_back(edit canvases: [Canvas], take batches: List<List<Job>>) {
+  claim every region, own in canvases { is_back(batches, region, (old canvases)[region], own) }
+
+  for at, jobs in take batches {
+    invariant every region, own in canvases {
+      is_back((old batches)[..at], region, (old canvases)[region], own)
+    }
+
+    spec before = canvases
+    spec all = jobs
+    for done, job in take jobs {
+      invariant every region, own in canvases {
+        (any each in all[..done] { each.region == region and identical(each.canvas, own) })
+          or (identical(own, before[region])
+            and every each in all[..done] { each.region != region })
+      }
+
+      index = job.region
+      canvases[index] = job.into_canvas()
+    }
+  }
+}
+
+spec fn is_back(batches: [List<Job>], region: Int, before: Canvas, after: Canvas) -> Bool {
+  (any jobs in batches {
+    any job in jobs { job.region == region and identical(job.canvas, after) }
+  }) or (identical(after, before) and not has_job(batches, region))
 }
 
 pub fn Coverage.tally(self) -> Tally {
-  tested claim result.mapped == @mapped and result.seen + result.unseen == @mapped
-  claim (result.unseen == 0) == every canvas in @canvases { not canvas.spots.has(unseen) }
+  claim result.mapped == @mapped and result.seen + result.unseen == @mapped
+  claim result.seen == @canvases.sum(own => own.sightings.count(sighting => sighting is not none))
+  claim result.unseen == @canvases.sum(own => own.spots.count(spot => spot == unseen))
+  claim (result.unseen == 0) == every own in @canvases { not own.spots.has(unseen) }
 
-  counts = parallel.map(@canvases, canvas => count_unseen(canvas.spots))
+  counts = parallel.map(@canvases, own => canvas.count_unseen(own.spots))
   missed = counts.sum()
-  Tally {
-    mapped: @mapped,
-    seen: @canvases.sum(canvas => canvas.spots.size) - missed,
-    unseen: missed,
-  }
-}
-
-pub simd fn count_unseen(spots: [Spot]) -> Int {
-  simd512.enable()
-  spots.count(spot => (spot.red & ~spot.green & spot.blue) == 255)
+  Tally { mapped: @mapped, seen: @canvases.sum(own => own.spots.size) - missed, unseen: missed }
 }

@@ -1,5 +1,5 @@
 import ./camera { Pose }
-import ./picture { Picture }
+import ./picture { Color, Picture }
 import ./surveys { magenta, pixels_of }
 import ./view
 

@@ -70,8 +70,14 @@ pub spec fn could_reach(
   shot: Shot,
   detail: F32,
 ) -> Bool {
-  shot.frustum.may_touch(bounds_of(plates_of(layout, region)))
-    and plate_of(layout, shard).most_detail(shot.view) >= detail
+  bound_on_detail(layout, region, shard, shot) is some(most) and most >= detail
+}
+
+// The most detail that a shot could give any of a shard's spots, or none if the whole region is out
+// of its frame. That no spot has more is only tested.
+pub fn bound_on_detail(layout: Layout, region: Region, shard: Shard, shot: Shot) -> F32? {
+  if not shot.frustum.may_touch(bounds_of(plates_of(layout, region))) { return none }
+  plate_of(layout, shard).most_detail(shot.view)
 }
 
 pub spec fn is_vouched(layout: Layout, own: Plate, shot: Shot) -> Bool {

@@ -188,7 +188,15 @@ pub fn Layout.new(blade: Model, width: Side, height: Side) -> Layout {
 
 pub fn Layout.spot_count(self) -> Int { @regions.sum(region => region.spot_count) }
 
+pub spec fn Layout.has_corners(self, shard: Shard) -> Bool {
+  @tree.triangles.get(shard.triangle) is some(vertices)
+    and (every vertex in vertices { vertex < @tree.vertices.size })
+    and every point in shard.points { point < @points.size }
+}
+
 pub inline fn Layout.facet(self, shard: Shard) -> Facet {
+  claim @has_corners(shard)
+
   [a, b, c] = @tree.corners(shard.triangle)
   corners = each_corner(shard.points, index => @points[index])
   [(ax, ay), (bx, by), (cx, cy)] = each_corner(corners, corner => corner.in_pixels())

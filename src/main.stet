@@ -5,6 +5,7 @@ import cli
 import io
 import system
 import ./camera { Pose }
+import ./canvas
 import ./coverage { Coverage }
 import ./forecast { Shot }
 import ./layout { Layout }
@@ -119,7 +120,7 @@ fn survey(options: Options) -> Coverage {
   for index, format in formats {
     // The photo is given up before the next one is read.
     current = read_photo(options, poses[index], format, edit reader)
-    map.add(index, current)
+    map.add(current)
     reader.recycle(current)
   }
 
@@ -129,7 +130,7 @@ fn survey(options: Options) -> Coverage {
 // Saves the map and prints the report. Returns the exit code.
 fn publish(options: Options, map: Coverage) -> u8 {
   claim if succeeds {
-    (result == 0) == every canvas in map.canvases { not canvas.spots.has(coverage.unseen) }
+    (result == 0) == every own in map.canvases { not own.spots.has(canvas.unseen) }
   }
 
   tally = map.tally()

@@ -250,6 +250,27 @@ pub simd fn Turn.find_contested(self, details: [F32]) -> List<Offer> {
   clear
 }
 
+// No other unsettled spot has this one's number.
+pub proof fn contests_differ(region: Region, forecast: Forecast, spot: Int) {
+  require spot >= 0, not outlook_at(region, forecast, spot).is_settled
+  claim every other in 0..region.spot_count {
+    if other != spot and not outlook_at(region, forecast, other).is_settled {
+      contest_at(region, forecast, other) != contest_at(region, forecast, spot)
+    }
+  } by {
+    contests_rise(region, forecast, min(other, spot), max(other, spot))
+  }
+}
+
+proof fn contests_rise(region: Region, forecast: Forecast, earlier: Int, later: Int) {
+  decreases later
+  claim if 0 <= earlier < later and not outlook_at(region, forecast, earlier).is_settled {
+    contest_at(region, forecast, earlier) < contest_at(region, forecast, later)
+  }
+
+  if 0 <= earlier < later - 1 { contests_rise(region, forecast, earlier, later - 1) }
+}
+
 proof fn contests_of_shard(region: Region, forecast: Forecast, shard: Int) {
   require 0 <= shard < region.shards.size, shard < forecast.outlooks.size
 

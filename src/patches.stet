@@ -1,5 +1,6 @@
 // Groups the unseen spots into patches, and says where on the blade each one is.
 import parallel
+import ./canvas
 import ./coverage { Coverage }
 import ./layout { Run }
 import ./space { Vector }
@@ -63,14 +64,14 @@ fn linked_gaps(map: Coverage) -> List<Gap> {
 fn gaps_in(map: Coverage, region: Int) -> List<Gap> {
   spots = map.canvases[region].spots
   var gaps = List<Gap>()
-  if coverage.count_unseen(spots) == 0 { return gaps }
+  if canvas.count_unseen(spots) == 0 { return gaps }
 
   map.layout.regions[region].each_run(0, map.layout.height, (y, run, first_spot, shard) => {
     row = spots[first_spot..first_spot + run.size()]
     var end = 0
-    while row[end..].find(coverage.unseen) is some(skipped) {
+    while row[end..].find(canvas.unseen) is some(skipped) {
       start = end + skipped
-      end = start + (row[start..].find_where(spot => spot != coverage.unseen) else row.size - start)
+      end = start + (row[start..].find_where(spot => spot != canvas.unseen) else row.size - start)
       columns = Run { first: u16(run.first + start), last: u16(run.first + end - 1) }
       gaps.push(Gap { y: u16(y), columns, shard: u16(shard), region: u32(region) })
     }

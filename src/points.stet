@@ -11,6 +11,10 @@ pub spec fn glimpse_of(layout: Layout, region: Region, view: View, spot: Int) ->
   opaque
 
   shard = try region.shards.get(region.shard_at(spot))
+  if not layout.has_corners(shard) or shard.first_run + shard.rows > region.runs.size {
+    return none
+  }
+
   facet = layout.facet(shard)
   place = place_of(facet, shard.top, region.runs_of(shard), view.camera, spot - shard.first_spot)
   view.glimpse(place, view.camera.turn(facet.normal))
@@ -58,15 +62,15 @@ pub inline fn Points.look(self, view: View, index: Size) -> Glimpse? {
 }
 
 pub inline fn Points.fill(edit self, layout: Layout, region: Region, shard: Size, view: View) {
+  require shard < region.shards.size
   claim @count == region.start(shard + 1) - region.start(shard)
   claim every i in 0..@count {
     identical(@glimpse(view, i), glimpse_of(layout, region, view, region.start(shard) + i))
   }
 
-  own = region.shards[shard]
-  facet = layout.facet(own)
   proof spots_of_shard(region, shard)
-  @place(facet, own.top, region.runs_of(own), region.spot_count_of(shard), view.camera)
+  own = region.shards[shard]
+  @place(layout.facet(own), own.top, region.runs_of(own), region.spot_count_of(shard), view.camera)
 }
 
 // Takes the runs of the rows from `top` down, which have `count` spots.

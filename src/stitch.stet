@@ -1,5 +1,6 @@
 // The stitched picture of the blade's surface.
-import ./coverage { Coverage, Spot }
+import ./canvas { Spot }
+import ./coverage { Coverage }
 import ./picture { Color }
 
 // Paints whole rows of the map, from this one on. Pixels outside the layout are left alone.

@@ -33,7 +33,7 @@ pub fn run_on(
 ) -> Coverage {
   shots = List.filled_by(poses.size, i => Shot(poses[i], format_of(photos[i]), max_angle))
   var map = Coverage(Layout(model.parse(obj), width, height), shots)
-  for index, photo in photos { map.add(index, photo) }
+  for photo in photos { map.add(photo) }
   map
 }
 
