@@ -77,7 +77,7 @@ pub spec fn is_from(turn: Turn, photo: Photo, spot: Int, sighting: Sighting?) ->
 }
 
 // Returns the view's detail, unless it's blocked or the forecast rules it out.
-spec fn rival_detail(turn: Turn, photo: Photo, spot: Int) -> F32? {
+pub spec fn rival_detail(turn: Turn, photo: Photo, spot: Int) -> F32? {
   glimpse = try turn.glimpse(spot)
   if choice.is_blocked(glimpse, turn.layout.tree, turn.shot.view.camera, photo) { return none }
   if turn.has_chance(spot) and glimpse.detail >= turn.outlook(spot).floor {

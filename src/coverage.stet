@@ -1,10 +1,14 @@
 // The map as it fills in, one photo at a time.
+part rules
+
 import parallel
-import ./canvas { Canvas, Job, unseen }
+import ./canvas { Canvas, Job, Spot, unseen }
+import ./choice { Sighting }
 import ./forecast { Forecast, Shot }
 import ./layout { Layout }
 import ./offer { Turn }
 import ./photo { Photo }
+import ./points
 
 // A region that a photo could win some spots of, and how many.
 data Stop { region: Size, spots: Size }
@@ -14,17 +18,24 @@ pub type Coverage {
   pub readonly canvases: List<Canvas>,  // One for each region.
   pub readonly mapped: Int,             // This is counted once, before any photo is added.
   pub readonly shots: List<Shot>,
-  pub readonly added: Size,   // How many of the shots' photos it has had.
-  forecasts: List<Forecast>,  // One for each region.
-  routes: List<List<Stop>>,   // One for each shot.
+  pub readonly added: Size,                     // How many of the shots' photos it has had.
+  pub readonly photos: ProofOnly<List<Photo>>,  // Those photos, which only proofs keep.
+  forecasts: List<Forecast>,                    // One for each region.
+  routes: List<List<Stop>>,                     // One for each shot.
 }
   claim @canvases.size == @layout.regions.size and @forecasts.size == @layout.regions.size
-  claim @added <= @shots.size and @routes.size == @shots.size
+  claim @added <= @shots.size and @routes.size == @shots.size and @photos.size == @added
   claim @mapped == @layout.regions.sum(region => region.spot_count)
   claim every photo, route in @routes { is_route(route, @forecasts, photo) }
   claim every index, region in @layout.regions {
     @canvases[index].is_ready(region, @forecasts[index], @added)
       and every photo, shot in @shots { @forecasts[index].is_fair_to(@layout, region, photo, shot) }
+  }
+  claim every own in @forecasts {
+    every outlook in own.outlooks { outlook.favorite < @shots.size or outlook.floor == 0.0 }
+  }
+  claim every region, own in @canvases {
+    has_best(own, @layout, @forecasts, @shots, region, @photos)
   }
 
 pub data Tally { mapped: Int, seen: Int, unseen: Int }
@@ -40,7 +51,7 @@ pub fn Coverage.new(take layout: Layout, take shots: List<Shot>) -> Coverage {
   canvases = parallel.map(layout.regions, region => Canvas(region.spot_count))
   routes = parallel.filled_by(shots.size, photo => route_of(forecasts, photo))
   mapped = layout.spot_count()
-  Coverage { layout, canvases, mapped, shots, added: 0, forecasts, routes }
+  Coverage { layout, canvases, mapped, shots, added: 0, photos: proof_only([]), forecasts, routes }
 }
 
 // The stops are at just the regions that the photo visits, each once.
@@ -106,6 +117,7 @@ const max_batch_spots = 20_000
 pub fn Coverage.add(edit self, photo: Photo) {
   require @added < @shots.size
   claim @added == old @added + 1 and @mapped == old @mapped
+  claim identical(@photos, old @photos + [photo])
   claim identical(@layout, old @layout) and identical(@shots, old @shots)
   claim every region, after in @canvases {
     canvas.is_turn_taken((old self).turn(region, old @added), photo, (old @canvases)[region], after)
@@ -137,7 +149,23 @@ pub fn Coverage.add(edit self, photo: Photo) {
     }
   }
 
+  prove every region, after in @canvases {
+    has_best(after, @layout, @forecasts, @shots, region, @photos + [photo])
+  } by {
+    best_is_kept(
+      (old @canvases)[region],
+      after,
+      @layout,
+      @forecasts,
+      @shots,
+      region,
+      @photos,
+      photo,
+    )
+  }
+
   @added += 1
+  @photos = proof_only(@photos + [photo])
 }
 
 spec fn has_job(batches: [List<Job>], region: Int) -> Bool {

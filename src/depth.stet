@@ -32,6 +32,7 @@ pub inline fn Search.covers(self, glimpse: Glimpse) -> Bool {
   Ceiling { per_x, per_y, at_origin } = @ceiling
   at_highest_corner = at_origin + larger(per_x, 0.0) + larger(per_y, 0.0)
   @window.has(glimpse.column, glimpse.row)
+    & (@depth > 0.0)
     & (1.0 / @depth <= glimpse.clear_up_to)
     & (per_x * F64(glimpse.column) + per_y * F64(glimpse.row) + at_highest_corner
       <= glimpse.clear_up_to)
@@ -55,7 +56,7 @@ pub type DepthBuffer { width: Size, height: Size, shapes: List<Shape>, boxes: Li
 pub simd fn DepthBuffer.new(tree: Tree, lens: Camera, searches: [Search]) -> DepthBuffer {
   var window = Window.empty(), depth = 0.0
   for search in searches {
-    (window, depth) = (window.joined(search.window), max(depth, search.depth))
+    (window, depth) = (window.joined(search.window), larger(search.depth, depth))
   }
 
   var buffer = DepthBuffer { width: lens.width, height: lens.height, shapes: [], boxes: [] }

@@ -77,6 +77,8 @@ fn read_photo(
 }
 
 fn read_formats(options: Options, poses: [Pose]) -> List<Format> {
+  claim if succeeds { result.size == poses.size }
+
   var formats = List<Format>()
   for pose in poses {
     formats.push(photo_file.format_of(photo_path(options, pose)) catch e {
@@ -107,6 +109,8 @@ fn check_files(options: Options, poses: [Pose]) {
 }
 
 fn survey(options: Options) -> Coverage {
+  claim if succeeds { result.added == result.shots.size }
+
   poses = read_poses(options.cameras)
   check_files(options, poses)
   flat = read_layout(options)
@@ -129,6 +133,7 @@ fn survey(options: Options) -> Coverage {
 
 // Saves the map and prints the report. Returns the exit code.
 fn publish(options: Options, map: Coverage) -> u8 {
+  proved require map.added == map.shots.size
   claim if succeeds {
     (result == 0) == every own in map.canvases { not own.spots.has(canvas.unseen) }
   }

@@ -9,8 +9,9 @@ import ./scenes { Scene, any_placing, any_scene }
 import ./surveys
 import ./view { Glimpse, Stride }
 
-// Calls `visit` with each shard of a random scene, each shot, and that shot's glimpse of each spot.
-fn each_view(seed: u64, visit: fn(Plate, Shot, [Glimpse?])) {
+// Calls `visit` with each shard of a random scene, each shot, the bound on that shot's detail, and
+// its glimpse of each spot.
+fn each_view(seed: u64, visit: fn(Plate, Shot, F32?, [Glimpse?])) {
   var rng = random.new(seed)
   placing = any_placing(edit rng)
   Scene { obj, poses, photos, width, height, max_angle } = any_scene(edit rng, placing)
@@ -27,7 +28,8 @@ fn each_view(seed: u64, visit: fn(Plate, Shot, [Glimpse?])) {
           }
         }
 
-        visit(Plate(layout.facet(shard), shard), shot, glimpses)
+        bound = forecast.bound_on_detail(layout, region, shard, shot)
+        visit(forecast.plate_of(layout, shard), shot, bound, glimpses)
       }
     }
   }
@@ -37,11 +39,11 @@ test "a photo that shows a spot isn't ruled out, and has no more detail than was
   seed: u64,
 ) {
   set_time_limit(120s)
-  each_view(seed, (plate, shot, glimpses) => {
+  each_view(seed, (plate, shot, bound, glimpses) => {
     extent = plate.seen_from(shot.view.camera)
     for glimpse in glimpses.filter_map(each => each) {
       expect shot.frustum.may_touch(plate.bounds())
-      expect glimpse.detail <= plate.most_detail(shot.view)
+      expect bound is some(most) and 0.0 <= glimpse.detail <= most
       expect is_above(extent.ceiling(shot.view.camera), glimpse)
       expect 1.0 / extent.most_depth() <= glimpse.clear_up_to
     }
@@ -52,7 +54,7 @@ test "a photo that's sure of a shard shows every spot, in its window and with it
   seed: u64,
 ) {
   set_time_limit(120s)
-  each_view(seed, (plate, shot, glimpses) => {
+  each_view(seed, (plate, shot, _, glimpses) => {
     extent = plate.seen_from(shot.view.camera)
     floor = extent.least_detail(shot.view) else return
     Window { left, top, right, bottom } = extent.window(shot.view.camera)
@@ -76,7 +78,7 @@ fn is_above(ceiling: Ceiling, glimpse: Glimpse) -> Bool {
 test "plates side by side have the details that each has alone" (seed: u64) {
   set_time_limit(120s)
   var plates = List<Plate>(), views = List<View>()
-  each_view(seed, (plate, shot, _) => {
+  each_view(seed, (plate, shot, _, _) => {
     plates.push(plate)
     views.push(shot.view)
   })

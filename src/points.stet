@@ -10,14 +10,22 @@ import ./view { Glimpse, Stride, View }
 pub spec fn glimpse_of(layout: Layout, region: Region, view: View, spot: Int) -> Glimpse? {
   opaque
 
+  (place, normal) = try site_of(layout, region, view.camera, spot)
+  view.glimpse(place, normal)
+}
+
+// Where one of a region's spots is, and its normal, in a camera's space.
+pub spec fn site_of(layout: Layout, region: Region, lens: Camera, spot: Int) -> (Vector, Vector)? {
   shard = try region.shards.get(region.shard_at(spot))
   if not layout.has_corners(shard) or shard.first_run + shard.rows > region.runs.size {
     return none
   }
 
   facet = layout.facet(shard)
-  place = place_of(facet, shard.top, region.runs_of(shard), view.camera, spot - shard.first_spot)
-  view.glimpse(place, view.camera.turn(facet.normal))
+  (
+    place_of(facet, shard.top, region.runs_of(shard), lens, spot - shard.first_spot),
+    lens.turn(facet.normal),
+  )
 }
 
 // Where one of the spots of some runs is, in a camera's space.
