@@ -123,6 +123,40 @@ pub proof fn spots_of_row(runs: [Run], row: Int) {
   if row < runs.size - 1 { spots_of_row(runs[..runs.size - 1], row) }
 }
 
+// A spot's column and row in the map.
+pub spec fn Region.pixel_of(self, spot: Int) -> (Int, Int)? {
+  opaque
+
+  claim (result is not none) == (0 <= spot < @spot_count)
+  claim if result is some((_, y)) {
+    @shards.get(@shard_at(spot)) is some(own) and own.top <= y < own.top + own.rows
+  }
+
+  if not 0 <= spot < @spot_count { return none }
+  shard = @shards[@shard_at(spot)]
+  (runs, offset) = (@runs[shard.first_run..shard.first_run + shard.rows], spot - shard.first_spot)
+  row = row_at(runs, offset)
+  (runs[row].first + offset - spots_in(runs[..row]), shard.top + row)
+}
+
+pub proof fn pixels_of_run(region: Region, index: Int, row: Int) {
+  require 0 <= index < region.shards.size, 0 <= row < region.shards[index].rows
+
+  spec shard = region.shards[index]
+  spec runs = region.runs[shard.first_run..shard.first_run + shard.rows]
+  spec first = shard.first_spot + spots_in(runs[..row])
+  claim spots_in(runs[..row + 1]) == spots_in(runs[..row]) + runs[row].size()
+  claim first + runs[row].size() <= region.spot_count
+  claim every spot in first..first + runs[row].size() {
+    region.pixel_of(spot) is some((x, y))
+      and x == runs[row].first + spot - first
+      and y == shard.top + row
+  }
+
+  spots_of_shard(region, index)
+  spots_of_row(runs, row)
+}
+
 pub inline fn Region.runs_of(self, shard: Shard) -> [Run] {
   @runs[shard.first_run..Int(shard.first_run) + shard.rows]
 }
