@@ -8,12 +8,14 @@ import ./camera { Pose }
 import ./canvas
 import ./coverage { Coverage }
 import ./forecast { Shot }
+import ./jpeg/jpeg
 import ./layout { Layout }
 import ./map_file
 import ./model { Model }
 import ./photo { Photo }
 import ./photo_file
 import ./picture { Format }
+import ./png
 import ./raster { Side }
 import ./report
 import ./view { MaxAngle }
@@ -84,7 +86,11 @@ fn read_formats(options: Options, poses: [Pose]) -> List<Format> {
     formats.push(photo_file.format_of(photo_path(options, pose)) catch e {
       // An earlier photo may be damaged further in, and it's the first bad one that's reported.
       var reader = photo_file.Reader()
-      for index, format in formats { _ = read_photo(options, poses[index], format, edit reader) }
+      for index, format in formats {
+        earlier = read_photo(options, poses[index], format, edit reader)
+        reader.recycle(earlier)
+      }
+
       match e {
         picture.Error(error) => fail bad_photo(pose, error)
         io.Error(error) => fail error
@@ -151,6 +157,15 @@ fn publish(options: Options, map: Coverage) -> u8 {
 
 fn run(options: Options) -> u8 {
   claim before map_file.save(_, _) { check_files returned _ }
+
+  // A photo is only read once every earlier one has been given up, and there's no other way to load
+  // one.
+  claim before photo_file.Reader.read(_, _, _) {
+    photo_file.Reader.read.calls.size == photo_file.Reader.recycle.calls.size
+  }
+
+  claim never uses png.decode except [photo_file.Reader.read]
+  claim never uses jpeg.load except [photo_file.Reader.read]
   claim never uses files except [files.read, map_file.save]
 
   map = survey(options) catch io.Error(e) { fail Failure.bad_input(e.unquoted()) }

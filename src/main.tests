@@ -1,5 +1,6 @@
 // These tests run the real main on a simulated machine.
 import random
+import tasks
 import server/scenarios {
   CommandResult, check_all_or_nothing, read_file_bytes, run_command, write_file,
 }
@@ -266,5 +267,36 @@ test "whatever fails, the map is the old one or the new one" with scenarios {
   with_survey(left_camera + right_camera, () => {
     write_file("map.png", photo_in(blue))
     check_all_or_nothing(command)
+  })
+}
+
+// This is room to read one of the next test's photos, but not while another is kept.
+const memory_limit = 3 << 20
+
+fn main_in_little_memory() -> u8 {
+  tasks.isolated(limits: tasks.Limits { memory: memory_limit }, () => main()) catch _ { 102 }
+}
+
+test "only one photo is in memory at a time" with scenarios {
+  set_time_limit(120s)
+
+  // Each takes over 2 MB to read, and then holds at least 1 MB. A JPEG may go on after its last
+  // block.
+  file = if each(false, true) {
+    png_file(Picture { width: 512, height: 512, pixels: List.filled(1 << 18, blue) })
+  } else {
+    concat([sample_jpeg[..sample_jpeg.size - 2], List.filled(3 << 19, u8(0)), [0xff, 0xd9]])
+  }
+
+  scenarios.run(main_in_little_memory, autostart: false, () => {
+    var cameras: Text = header
+    for i in 0..3 {
+      cameras.add("{i},0,-1,0,0,0,0,4\n")
+      write_file("photos/{i}", file)
+    }
+
+    write_file("blade.obj", wall)
+    write_file("cameras.csv", cameras)
+    expect run_command(command).exit_code == 0
   })
 }

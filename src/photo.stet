@@ -2,7 +2,8 @@
 import ./jpeg/jpeg { Jpeg }
 import ./picture { Color, Picture, Pixels }
 
-pub type Photo = coded(Jpeg) | decoded(Picture)
+// It can't be copied, so one that's been handed back to the reader is gone.
+pub unique type Photo = coded(Jpeg) | decoded(Picture)
 
 // The photo has this color at this pixel. For a JPEG, that's what its decoder gives for the pixel.
 pub spec fn Photo.has(self, column: Int, row: Int, color: Color) -> Bool {

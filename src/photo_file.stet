@@ -31,6 +31,9 @@ pub fn Reader.recycle(edit self, take photo: Photo) {
 
 // Fails if the file no longer has the format that was found earlier.
 pub fn Reader.read(edit self, path: Path, expected: Format) -> Photo {
+  // It keeps none of an earlier photo's bytes beside the new one.
+  claim if succeeds { @buffers.is_empty() }
+
   file = io.open(path)
   head = jpeg_header(file) else {
     @buffers = []
