@@ -117,12 +117,16 @@ data Header { width: Side, height: Side, channels: Int, sample_size: Int }
 
 // This doesn't decompress anything.
 pub fn format_of(file: [u8]) -> Format fails Error {
+  claim never panics
+
   (header, _) = read_chunks(file) catch cursor.Error(_) { fail Error.damaged("it's cut short") }
   Format { width: header.width, height: header.height, may_be_masked: header.channels % 2 == 0 }
 }
 
 // Reads gray or color, with or without alpha, at 8 or 16 bits a sample.
 pub fn decode(file: [u8]) -> Picture fails Error {
+  claim never panics
+
   (header, compressed) = read_chunks(file) catch cursor.Error(_) {
     fail Error.damaged("it's cut short")
   }
@@ -138,12 +142,15 @@ pub fn decode(file: [u8]) -> Picture fails Error {
 
   var pixels = List<Color>(), above = List.filled(row_size - 1, u8(0))
   pixels.reserve(header.width * header.height)
-  for start in 0..size by row_size {
-    filter = Filter.all.get(rows[start]) else fail Error.damaged("a row has an unknown filter")
-    edit row = rows[start + 1..start + row_size]
+  for y in 0..header.height {
+    invariant pixels.size == y * header.width
+
+    edit stored = rows.chunk(y, row_size)
+    filter = Filter.all.get(stored[0]) else fail Error.damaged("a row has an unknown filter")
+    edit row = stored[1..]
     unfilter(edit row, above, filter, pixel_size)
     above.copy_from(row)
-    for at in 0..row.size by pixel_size { pixels.push(color_of(row[at..], header)) }
+    for x in 0..header.width { pixels.push(color_of(row.chunk(x, pixel_size), header)) }
   }
 
   Picture { width: header.width, height: header.height, pixels }
