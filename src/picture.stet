@@ -32,6 +32,8 @@ pub spec fn Pixels.extends(self, earlier: Pixels) -> Bool {
 }
 
 pub fn Pixels.part(self, start: Int, end: Int) -> Pixels {
+  require 0 <= start <= end <= min(@columns.size, @rows.size)
+
   Pixels { columns: @columns[start..end].list(), rows: @rows[start..end].list() }
 }
 

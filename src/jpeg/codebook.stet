@@ -1,4 +1,7 @@
 // Tables for passing over several of a JPEG's codes with one lookup, without reading their numbers.
+
+must not panic
+
 import ./header { Channel }
 import ./huffman { Symbol, Table }
 
@@ -32,6 +35,8 @@ pub type Codebook { pub readonly entries: List<u32>, pub readonly red_start: u32
   where entries.size == size, red_start <= 2 * channel_size
 
 pub fn Codebook.new(channels: [Channel]) -> Codebook {
+  require 1 <= channels.size <= 3
+
   // Blue and red nearly always have the same codes, and one copy takes less of the cache.
   is_shared =
     channels.size == 3 and channels[1].dc == channels[2].dc and channels[1].ac == channels[2].ac
@@ -62,20 +67,20 @@ pub fn Codebook.new(channels: [Channel]) -> Codebook {
 }
 
 // Only the first `known` bits of the word are the file's.
-fn start_entry(channel: Channel, word: u64, known: Int) -> u32 {
+fn start_entry(channel: Channel, word: u64, known: Size) -> u32 {
   symbol = channel.dc.find_within(word, known) else return 0
   change = symbol.number(word)
   if symbol.length > known or change.abs() > max_change { return 0 }
   u32.wrap(change << 16) | lengthened(u32(place + Int(symbol.length)), channel.ac, word, known)
 }
 
-fn middle_entry(ac: Table, word: u64, known: Int) -> u32 {
+fn middle_entry(ac: Table, word: u64, known: Size) -> u32 {
   first = step_over(ac.find_within(word, known) else return 0)
   first << 16 | lengthened(first, ac, word, known)
 }
 
 // Adds the following codes to a step, for as long as it stays short.
-fn lengthened(first: u32, ac: Table, word: u64, known: Int) -> u32 {
+fn lengthened(first: u32, ac: Table, word: u64, known: Size) -> u32 {
   var step = first
   while step < block_end {
     length = step & length_mask

@@ -1,4 +1,7 @@
 // Reads the segments that come before a JPEG's coded blocks.
+
+must not panic
+
 import cursor { Cursor }
 import ../picture { Error }
 import ./block { Scales }
@@ -19,17 +22,25 @@ pub data Header {
   width: Side,
   height: Side,
   channels: List<Channel>,  // Brightness, which may be followed by blue and red differences.
-  restart_interval: Size,   // In tiles, or 0 if the coding never restarts.
+  restart_interval: u16,    // In tiles, or 0 if the coding never restarts.
   size: Size,               // Where in the file the coded blocks begin.
-}
+} where 1 <= channels.size <= 3
 
 pub fn Header.tiles_across(self) -> Size { @width.ceil_div(8 * @channels[0].across) }
 
 pub fn Header.tile_height(self) -> Size { 8 * @channels[0].down }
 
-pub fn Header.tile_count(self) -> Size { @tiles_across() * @height.ceil_div(@tile_height()) }
+pub fn Header.tile_count(self) -> Size {
+  claim 1 <= result <= 1 << 26
 
-pub fn Header.blocks_per_tile(self) -> Size { @channels.sum(channel => channel.blocks()) }
+  @tiles_across() * @height.ceil_div(@tile_height())
+}
+
+pub fn Header.blocks_per_tile(self) -> Size {
+  claim 1 <= result <= 48
+
+  @channels.sum(channel => channel.blocks())
+}
 
 pub fn Header.tiles_per_interval(self) -> Size {
   if @restart_interval == 0 { @tile_count() } else { @restart_interval }
@@ -37,6 +48,8 @@ pub fn Header.tiles_per_interval(self) -> Size {
 
 // Returns how many bits the tile at bit `start` takes.
 pub simd fn Header.check_tile(self, bytes: [u8], start: Size, edit levels: [i16; 3]) -> Size {
+  claim if succeeds { start + result <= 8 * bytes.size }
+
   var position = start
   for index, channel in @channels {
     for _ in 0..channel.blocks() {
@@ -48,7 +61,7 @@ pub simd fn Header.check_tile(self, bytes: [u8], start: Size, edit levels: [i16;
 }
 
 // What the frame's segment declares, before the scan's picks the tables.
-data Frame { width: Side, height: Side, parts: List<Part> }
+data Frame { width: Side, height: Side, parts: List<Part> } where 1 <= parts.size <= 3
 data Part { id: u8, across: BlockCount, down: BlockCount, scales_id: u8 }
 
 // A Huffman table's key has 1 in its high four bits if it's for AC coefficients.
@@ -66,7 +79,7 @@ fn read_segments(file: [u8]) -> Header {
   var input = cursor.new(file)
   if input.bytes(2) != signature { fail invalid() }
 
-  var frame: Frame? = none, tables = Tables {}, restart_interval: Size = 0, is_rgb = false
+  var frame: Frame? = none, tables = Tables {}, restart_interval: u16 = 0, is_rgb = false
   loop {
     if input.u8() != 0xff { fail invalid() }
     var marker = input.u8()

@@ -1,4 +1,7 @@
 // A JPEG's Huffman codes, and the check that a block is validly coded.
+
+must not panic
+
 import cursor/bits
 import ../picture { Error }
 
@@ -26,7 +29,9 @@ pub fn Table.new(counts: [u8], values: [u8]) -> Table {
 
   var table = Table { quick: [no_symbol; 1 << quick_bits], long_codes: [] }
   var start = 0, used = 0
-  for code_length in 1..=16 {
+  for code_length in 1..17 {
+    invariant used == counts[..code_length - 1].sum(count => Int(count))
+
     for value in values[used..used + counts[code_length - 1]] {
       end = start + (1 << (16 - code_length))
       if end > 1 << 16 { fail Error.damaged("a Huffman table has too many codes") }

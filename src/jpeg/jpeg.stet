@@ -31,6 +31,8 @@ pub fn Plan.new(coded_size: Size, core_count: Int) -> Plan {
 pub type Codes { channels: List<Channel>, readers: List<numbers.Reader>, book: Codebook? }
 
 pub fn Codes.new(head: Header, plan: Plan) -> Codes {
+  claim never panics
+
   Codes {
     channels: head.channels,
     readers: head.channels.map(channel => numbers.Reader(channel.dc, channel.ac)),

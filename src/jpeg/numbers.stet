@@ -39,7 +39,9 @@ fn entries_of(table: Table) -> Entries {
 }
 
 fn entry_for(table: Table, bits: Int, known: Int) -> u32 {
-  symbol = table.find_within(u64(bits) << (64 - known), known) else return missing
+  require bits >= 0, 1 <= known <= 16
+
+  symbol = table.find_within(u64(bits) <<% (64 - known), known) else return missing
   advance = if symbol.ends_block() { 64 } else { Int(symbol.zeros) + 1 }
   u32(((1 << symbol.size) - 1) << 16 | advance << 8 | symbol.length)
 }

@@ -1,5 +1,8 @@
 // A JPEG's coded bytes, without their escapes and markers, in pieces that separate cores can
 // prepare.
+
+must not panic
+
 import masks
 import ../picture { Error }
 
@@ -18,15 +21,23 @@ pub type Piece {
   pub readonly restarts: List<Restart>,
   is_last: Bool,  // It has the marker that ends the coded bytes.
 }
+  claim every restart in @restarts { restart.at <= @bytes.size }
+  claim every i in 1..@restarts.size { @restarts[i - 1].at <= @restarts[i].at }
 
 // Takes part of a file, in which the piece's own bytes are those from `lead` up to `end`.
 pub fn Piece.new(take bytes: List<u8>, end: Size, is_first: Bool) -> Piece {
   require lead <= end <= bytes.size
+  claim result.bytes.size <= bytes.size
 
   // The byte after a 0xff is part of its escape, which belongs to the piece before.
   starts_in_escape = not is_first and bytes[lead - 1] == 0xff and bytes.get(lead) != 0xff
   var from = lead + Int(starts_in_escape), size = 0, restarts = List<Restart>(), is_last = false
   loop {
+    invariant size + lead <= from
+      and size <= bytes.size
+      and every restart in restarts { restart.at <= size }
+    invariant every i in 1..restarts.size { restarts[i - 1].at <= restarts[i].at }
+
     (from, size) = move_to_marker(edit bytes, from, size, end)
     if from >= end { break }
 
@@ -85,33 +96,59 @@ pub type Stream {
   pub readonly interval_ends: List<Size>,  // Where each restart interval ends.
   pub readonly size: Size,
 }
+  claim @pieces.size == @starts.size and @starts.first() == 0 and @size <= max_size
+  claim every end in @interval_ends { end <= @size }
+  claim every i in 1..@interval_ends.size { @interval_ends[i - 1] <= @interval_ends[i] }
+
+// No memory holds this many bytes, and their positions in bits fit in a Size.
+pub const max_size = 1 << 48
+
+pub fn Stream.piece_count(self) -> Size { @starts.size }
 
 pub fn Stream.new(take parts: List<Piece>) -> Stream fails Error {
-  var stream = Stream { pieces: [], starts: [], interval_ends: [], size: 0 }, is_whole = false
-  for part in take parts {
-    for restart in part.restarts {
-      if restart.number != stream.interval_ends.size % 8 { fail Error.damaged("a part is missing") }
-      stream.interval_ends.push(stream.size + restart.at)
+  claim if succeeds { result.piece_count() <= parts.size }
+
+  var pieces = List<List<u8>>(), starts = List<Size>(), interval_ends = List<Size>()
+  var size: Size = 0, is_whole = false
+  for at, part in take parts {
+    invariant pieces.size == at and starts.size == at and size <= max_size and not is_whole
+    invariant if at == 0 { size == 0 } else { starts[0] == 0 }
+    invariant every end in interval_ends { end <= size }
+    invariant every i in 1..interval_ends.size { interval_ends[i - 1] <= interval_ends[i] }
+
+    if part.bytes.size > max_size - size {
+      fail Error.unsupported("a JPEG that no memory could hold")
     }
 
-    stream.starts.push(stream.size)
-    stream.size += part.bytes.size
+    for done, restart in part.restarts {
+      invariant every end in interval_ends {
+        end <= size + if done == 0 { 0 } else { part.restarts[done - 1].at }
+      }
+
+      invariant every i in 1..interval_ends.size { interval_ends[i - 1] <= interval_ends[i] }
+
+      if restart.number != interval_ends.size % 8 { fail Error.damaged("a part is missing") }
+      interval_ends.push(size + restart.at)
+    }
+
+    starts.push(size)
+    size += part.bytes.size
     is_whole = part.is_last
-    stream.pieces.push(take part.bytes)
+    pieces.push(take part.bytes)
     if is_whole { break }
   }
 
   if not is_whole { fail Error.damaged("it's cut short") }
-  stream.interval_ends.push(stream.size)
+  interval_ends.push(size)
 
   // The zeros let a reader load a whole word at the very end.
   var following = List.filled(8, u8(0))
-  for index in reverse 0..stream.pieces.size {
-    stream.pieces[index].extend(following)
-    following = stream.pieces[index].first_items(longest_tile + 8).list()
+  for index in reverse 0..pieces.size {
+    pieces[index].extend(following)
+    following = pieces[index].first_items(longest_tile + 8).list()
   }
 
-  stream
+  Stream { pieces, starts, interval_ends, size }
 }
 
 pub fn Stream.into_buffers(take self) -> List<List<u8>> { take @pieces }
@@ -121,6 +158,8 @@ pub data Window { piece: Size, start: Size, bytes: [u8] }
 
 // Takes a position in bits.
 pub fn Stream.window_at(self, position: Size) -> Window {
+  claim result.piece < @piece_count() and 8 * result.start <= position
+
   piece = @starts.partition_point(start => 8 * start <= position) - 1
   Window { piece, start: @starts[piece], bytes: @pieces[piece] }
 }
