@@ -8,6 +8,8 @@ import ./picture { Error, Format }
 import ./png
 
 pub fn format_of(path: Path) -> Format {
+  claim never panics
+
   if jpeg_header(io.open(path)) is some(head) {
     jpeg_format(head)
   } else {
@@ -33,6 +35,7 @@ pub fn Reader.recycle(edit self, take photo: Photo) {
 pub fn Reader.read(edit self, path: Path, expected: Format) -> Photo {
   // It keeps none of an earlier photo's bytes beside the new one.
   claim if succeeds { @buffers.is_empty() }
+  claim never panics
 
   file = io.open(path)
   head = jpeg_header(file) else {

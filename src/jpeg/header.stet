@@ -6,6 +6,7 @@ import cursor { Cursor }
 import ../picture { Error }
 import ./block { Scales }
 import ./huffman { Table }
+import ./stream
 
 pub const signature: [u8; 2] = [0xff, 0xd8]
 
@@ -24,7 +25,7 @@ pub data Header {
   channels: List<Channel>,  // Brightness, which may be followed by blue and red differences.
   restart_interval: u16,    // In tiles, or 0 if the coding never restarts.
   size: Size,               // Where in the file the coded blocks begin.
-} where 1 <= channels.size <= 3
+} where 1 <= channels.size <= 3, size >= stream.lead
 
 pub fn Header.tiles_across(self) -> Size { @width.ceil_div(8 * @channels[0].across) }
 
@@ -103,6 +104,9 @@ fn read_segments(file: [u8]) -> Header {
         }
 
         channels = read_scan(edit segment, parts, tables)
+
+        // The scan has found its table of scales, which is longer than this by itself.
+        if input.position() < stream.lead { fail invalid() }
         return Header { width, height, channels, restart_interval, size: input.position() }
       }
       else => {}

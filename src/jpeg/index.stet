@@ -26,6 +26,9 @@ pub type Index { legs: List<Leg>, tracks: List<Tracks> }
 
 // Takes the tracks of each piece of the stream.
 pub fn Index.new(head: Header, coded: Stream, take tracks: List<Tracks>) -> Index fails Error {
+  require tracks.size >= coded.piece_count()
+  claim never panics
+
   // A block takes at least two bits, so a small file can't ask for a huge picture.
   if head.tile_count() * head.blocks_per_tile() > 4 * coded.size {
     fail Error.damaged("it's cut short")
@@ -62,10 +65,10 @@ pub fn Index.segments(self, coded: Stream, wanted: [Size]) -> List<Segment> {
     while wanted.get(next) is some(tile) and tile < leg_end.tile {
       passed = count_up_to(ahead, tile - start.tile)
       if passed > 0 {
-        (start, ahead) = (start.moved_along(ahead[..passed]), ahead[passed - 1..])
+        (start, ahead) = (start.moved_along(ahead[..passed]) else off_trail(), ahead[passed - 1..])
       }
 
-      end = if ahead.size > 1 { start.moved_along(ahead[..2]) } else { leg_end }
+      end = if ahead.size > 1 { start.moved_along(ahead[..2]) else off_trail() } else { leg_end }
 
       first_wanted = next
       while wanted.get(next) is some(other) and other < end.tile { next += 1 }
@@ -79,30 +82,36 @@ pub fn Index.segments(self, coded: Stream, wanted: [Size]) -> List<Segment> {
   segments
 }
 
+fn off_trail() -> never {
+  panic("a leg's trail goes forward, with its levels in range")
+}
+
 // Counts the footprints that are at most this many tiles past the first.
 fn count_up_to(footprints: [Footprint], tiles: Int) -> Size {
   // It's most often the first two.
-  near = if footprints.size > 2 and footprints[2].tiles - footprints[0].tiles > tiles {
+  near = if footprints.size > 2 and Int(footprints[2].tiles) - footprints[0].tiles > tiles {
     2
   } else {
     footprints.size
   }
 
-  footprints[..near].partition_point(footprint => footprint.tiles - footprints[0].tiles <= tiles)
+  footprints[..near].partition_point(
+    footprint => Int(footprint.tiles) - footprints[0].tiles <= tiles
+  )
 }
 
-// Takes a mark at the first footprint to the last.
-inline fn Mark.moved_along(self, footprints: [Footprint]) -> Mark {
-  (first, last) = (footprints[0], footprints[footprints.size - 1])
-  levels = [
-    i16(Int(@levels[0]) + last.levels[0] - first.levels[0]),
-    i16(Int(@levels[1]) + last.levels[1] - first.levels[1]),
-    i16(Int(@levels[2]) + last.levels[2] - first.levels[2]),
-  ]
+// Takes a mark at the first footprint to the last. Returns none if they make no sense as a trail.
+inline fn Mark.moved_along(self, footprints: [Footprint]) -> Mark? {
+  (first, last) = (try footprints.first(), try footprints.last())
+  if last.tiles < first.tiles or last.position < first.position { return none }
+  var levels = @levels
+  for i, edit level in levels {
+    level = try i16.of(Int(level) + last.levels[i] - first.levels[i])
+  }
 
   Mark {
-    tile: @tile + last.tiles - first.tiles,
-    position: @position + last.position - first.position,
+    tile: try Size.of(@tile + last.tiles - first.tiles),
+    position: try Size.of(@position + last.position - first.position),
     levels,
   }
 }
@@ -114,33 +123,22 @@ fn check_interval(
   interval: Size,
   edit legs: List<Leg>,
 ) {
+  require tracks.size >= coded.piece_count(), interval < 1 << 26
+
   end = coded.interval_ends.get(interval) else fail Error.damaged("a part is missing")
   start = if interval == 0 { 0 } else { coded.interval_ends[interval - 1] }
   var mark = Mark { tile: interval * head.tiles_per_interval(), position: 8 * start }
   var next_leg: Int = mark.tile
   end_tile = min(mark.tile + head.tiles_per_interval(), head.tile_count())
   while mark.tile < end_tile {
+    invariant mark.position <= 8 * end
+
     window = coded.window_at(mark.position)
     offset = 8 * window.start
-
-    // A trail from the interval's very end would be the next interval's.
-    trail = if mark.position < 8 * end {
-      safe_trail(
-        tracks[window.piece],
-        mark.position - offset,
-        mark.levels,
-        end_tile - mark.tile - 1,
-      )
-    } else {
-      none
-    }
-
-    if trail is not none or mark.tile >= next_leg or legs.last()?.piece != window.piece {
-      legs.push(Leg { start: mark, piece: window.piece, trail })
-      if trail is some(found) {
-        mark = mark.moved_along(tracks[window.piece].footprints[found.from..found.to])
-      }
-
+    leap = safe_leap(tracks[window.piece], offset, mark, end_tile, 8 * end)
+    if leap is not none or mark.tile >= next_leg or legs.last()?.piece != window.piece {
+      legs.push(Leg { start: mark, piece: window.piece, trail: leap?.trail })
+      if leap is some(found) { mark = copy found.end }
       next_leg = mark.tile + tiles_per_leg
     }
 
@@ -150,14 +148,35 @@ fn check_interval(
   }
 }
 
-// Returns up to `max_tiles` of a trail from here, unless a level might go out of range along it.
-fn safe_trail(tracks: Tracks, position: Size, levels: [i16; 3], max_tiles: Size) -> Trail? {
-  trail = try tracks.trail_from(position)
+// A trail, and the mark that it leads to.
+data Leap { trail: Trail, end: Mark }
+
+// Follows a trail from the mark, within its interval, unless a level might go out of range along
+// it. `offset` is where the tracks' piece begins. Skimming isn't proved, so where it leads is
+// checked.
+fn safe_leap(
+  tracks: Tracks,
+  offset: Size,
+  mark: Mark,
+  end_tile: Size,
+  end_position: Size,
+) -> Leap? {
+  require offset <= mark.position
+  claim if result is some(leap) {
+    mark.position <= leap.end.position <= end_position and leap.end.tile < end_tile
+  }
+
+  // A trail from the interval's very end would be the next interval's.
+  if mark.position >= end_position { return none }
+  trail = try tracks.trail_from(mark.position - offset)
   footprints = tracks.footprints[trail.from..trail.to]
-  for i, level in levels {
+  for i, level in mark.levels {
     shift = Int(level) - footprints[0].levels[i]
     if shift.abs() + skim.max_drift > i16.max_value() { return none }
   }
 
-  Trail { ..trail, to: trail.from + count_up_to(footprints, max_tiles) }
+  count = count_up_to(footprints, end_tile - mark.tile - 1)
+  end = try mark.moved_along(footprints[..count])
+  if end.tile >= end_tile or end.position > end_position { return none }
+  Leap { trail: Trail { ..trail, to: trail.from + count }, end }
 }

@@ -13,15 +13,19 @@ import ./tiles
 
 // How a file's coded bytes are divided among the cores. Tests choose their own, so that a small
 // file takes the paths of a large one.
-pub data Plan { piece_size: Size where it > 0, is_skimmed: Bool }
+pub data Plan { piece_size: PieceSize, is_skimmed: Bool }
 
 // A piece of this many bytes stays in a core's cache.
 const largest_piece = 1_100_000
+
+pub type PieceSize = Int where 1 <= it <= largest_piece
 
 // Fewer bytes than this are checked sooner than they could be shared out, or a codebook made.
 const smallest_piece = 50_000
 
 pub fn Plan.new(coded_size: Size, core_count: Int) -> Plan {
+  require core_count > 0
+
   even_count = coded_size.ceil_div(largest_piece).round_up(core_count)
   count = max(min(even_count, coded_size / smallest_piece), 1)
   Plan { piece_size: max(coded_size.ceil_div(count), 1), is_skimmed: coded_size >= smallest_piece }
@@ -71,12 +75,11 @@ pub inline fn load<E: Copy>(
     List<Part>(),
     (take task) => {
       // The stream adds a tile's worth to each piece, and there's then no need to move it.
-      (start, is_first) = (task.start - stream.lead, task.start == head.size)
-      end = min(stream.lead + plan.piece_size, file_size - start)
+      end = stream.lead + task.size
       var bytes = resized(take task.buffer, end + stream.longest_tile + 8)
-      bytes.truncate(min(end + 1, file_size - start))
-      read(start, edit bytes)
-      prepare(head, book, Piece(bytes, end, is_first))
+      bytes.truncate(end + Int(task.start + task.size < file_size))
+      read(task.start - stream.lead, edit bytes)
+      prepare(head, book, Piece(bytes, end, task.start == head.size))
     },
     (edit so_far, take part) => so_far.push(part),
   )
@@ -85,13 +88,15 @@ pub inline fn load<E: Copy>(
 }
 
 // The pieces that are still to be read.
-data Queue { buffers: List<List<u8>>, next: Size, step: Size, end: Size }
+data Queue { buffers: List<List<u8>>, next: Size, step: PieceSize, end: Size }
+  where next >= stream.lead
 
-data Task { start: Size, buffer: List<u8> }
+data Task { start: Size, size: PieceSize, buffer: List<u8> } where start >= stream.lead
 
 fn Queue.take_next(edit self) -> Task? {
   if @next >= @end { return none }
-  Task { start: replace(edit @next, @next + @step), buffer: @buffers.pop() else [] }
+  size = min(@step, @end - @next)
+  Task { start: replace(edit @next, @next + size), size, buffer: @buffers.pop() else [] }
 }
 
 fn resized(take buffer: List<u8>, size: Size) -> List<u8> {

@@ -4,6 +4,9 @@
 // into step with the right one, and from then on it's the same. So a lane's footprints mean nothing
 // by themselves. Once the true reading is found to pass through one, the rest of its trail is true
 // too.
+
+must not panic
+
 import masks
 import cpu/simd
 import cpu/simd512
@@ -44,6 +47,8 @@ pub data Footprint { position: u32, tiles: i32, levels: [i16; 3] }
 
 // Footprints in order. Each trail is a run of them between which every block is valid.
 pub type Tracks { pub readonly footprints: List<Footprint>, trail_ends: List<Size> }
+  claim every end in @trail_ends { end <= @footprints.size }
+  claim every i in 1..@trail_ends.size { @trail_ends[i - 1] <= @trail_ends[i] }
 
 // The footprints from..to.
 pub data Trail { from: Size, to: Size }
@@ -52,9 +57,11 @@ pub fn Tracks.empty() -> Tracks { Tracks { footprints: [], trail_ends: [] } }
 
 // Returns the rest of a trail that has a footprint just here.
 pub fn Tracks.trail_from(self, position: Size) -> Trail? {
+  claim if result is some(trail) { trail.from < trail.to <= @footprints.size }
+
   from = @footprints.partition_point(footprint => footprint.position < position)
   if @footprints.get(from)?.position != position { return none }
-  Trail { from, to: @trail_ends[@trail_ends.partition_point(end => end <= from)] }
+  Trail { from, to: try @trail_ends.get(@trail_ends.partition_point(end => end <= from)) }
 }
 
 fn Tracks.open_trail(self) -> [Footprint] { @footprints[@trail_ends.last() else 0..] }
@@ -76,11 +83,14 @@ fn Tracks.add_trail(edit self, trail: [Footprint]) {
     return
   }
 
-  for footprint in trail[known..] {
-    [luma, blue, red] = footprint.levels
-    levels = [luma + shift.levels[0], blue + shift.levels[1], red + shift.levels[2]]
-    @footprints.push(Footprint { ..footprint, tiles: footprint.tiles + shift.tiles, levels })
-  }
+  for footprint in trail[known..] { @footprints.push(footprint.shifted(shift) else break) }
+}
+
+// Trails only save time, so one may as well stop where its levels wouldn't fit.
+inline fn Footprint.shifted(self, shift: Shift) -> Footprint? {
+  var levels = @levels
+  for i, edit level in levels { level = try level.checked_add(shift.levels[i]) }
+  Footprint { position: @position, tiles: try @tiles.checked_add(shift.tiles), levels }
 }
 
 data Shift { tiles: i32, levels: [i16; 3] }
@@ -100,13 +110,17 @@ fn shift_between(own: [Footprint], other: [Footprint]) -> Shift? {
       level = i16(difference)
     }
 
-    return Shift { tiles: ours.tiles - theirs.tiles, levels }
+    return Shift { tiles: try ours.tiles.checked_sub(theirs.tiles), levels }
   }
 
   none
 }
 
 type Row = [i32; lanes]
+type Lane = Int where 0 <= it < lanes
+
+// A place in a piece, in bits.
+type Position = Int where 0 <= it < 1 << 29
 
 // `luma` has the brightness level in its high half, and the count of tiles in its low half.
 // `chroma` has the red level and the blue one. They're sums, so a negative low half borrows from
@@ -126,9 +140,9 @@ data Lanes {
 // One lane's part of the work. The positions are in bits.
 data Course {
   tracks: Tracks,
-  start: Int,
-  end: Int,
-  next_restart: Int = 0,
+  start: Position,
+  end: Position,
+  next_restart: Size = 0,
   fresh_from: Int = 0,  // An earlier footprint has been kept already, or came before a bad block.
 }
 
@@ -166,6 +180,8 @@ pub simd fn Tracks.new(head: Header, codes: Codebook, piece: Piece) -> Tracks {
 
   var active = (u64(1) << lanes) - 1
   while active != 0 {
+    invariant active < 1 << lanes
+
     var waiting = state.run_round(head, codes, piece.bytes) & active
     while waiting != 0 {
       lane = masks.first_set_bit(waiting)
@@ -187,7 +203,9 @@ pub simd fn Tracks.new(head: Header, codes: Codebook, piece: Piece) -> Tracks {
   whole.footprints.reserve(courses.sum(course => course.tracks.footprints.size))
   for course in courses {
     var from = 0
-    for to in course.tracks.trail_ends {
+    for done, to in course.tracks.trail_ends {
+      invariant from == if done == 0 { 0 } else { course.tracks.trail_ends[done - 1] }
+
       whole.add_trail(course.tracks.footprints[replace(edit from, to)..to])
     }
   }
@@ -197,7 +215,7 @@ pub simd fn Tracks.new(head: Header, codes: Codebook, piece: Piece) -> Tracks {
 }
 
 // Keeps a lane's latest footprint. Returns false if the lane can't go on from where it is.
-inline fn Lanes.note_round(edit self, lane: Int, edit course: Course) -> Bool {
+inline fn Lanes.note_round(edit self, lane: Lane, edit course: Course) -> Bool {
   if not @is_in_range(lane) { return false }
 
   (position, footprint) = (Int(@now.position[lane]), @footprint(lane))
@@ -216,8 +234,9 @@ inline fn Lanes.note_round(edit self, lane: Int, edit course: Course) -> Bool {
 }
 
 // A lane that's in step only gets stuck on a rare code, and stays in step if it skips that tile.
-fn Lanes.place_to_resume(self, lane: Int, course: Course, head: Header, bytes: [u8]) -> Int {
-  (position, tile_start) = (Int(@now.position[lane]), Int(@at_tile.position[lane]))
+fn Lanes.place_to_resume(self, lane: Lane, course: Course, head: Header, bytes: [u8]) -> Size {
+  (position, tile_start) =
+    (Int(u32.wrap(@now.position[lane])), Int(u32.wrap(@at_tile.position[lane])))
   if position >= min(course.end, course.next_restart) { return min(position, course.next_restart) }
 
   var levels = [i16(0); 3]
@@ -227,7 +246,7 @@ fn Lanes.place_to_resume(self, lane: Int, course: Course, head: Header, bytes: [
 }
 
 // Begins a new trail, on the guess that a tile starts here.
-fn Lanes.start_at(edit self, lane: Int, position: Int, edit course: Course, piece: Piece) {
+fn Lanes.start_at(edit self, lane: Lane, position: Position, edit course: Course, piece: Piece) {
   (@now.position[lane], @now.luma[lane], @now.chroma[lane]) = (i32(position), 0, 0)
   (@at_tile.position[lane], @at_tile.luma[lane], @at_tile.chroma[lane]) = (i32(position), 0, 0)
   (@room[lane], @block[lane]) = (whole_block, 0)
@@ -236,19 +255,19 @@ fn Lanes.start_at(edit self, lane: Int, position: Int, edit course: Course, piec
   course.fresh_from = position + 1
 
   next = piece.restarts.get(piece.restarts.partition_point(each => 8 * each.at <= position))
-  course.next_restart = if next is some(restart) { 8 * restart.at } else { Int.max_value() }
+  course.next_restart = if next is some(restart) { 8 * restart.at } else { Size.max_items() }
 }
 
-inline fn Lanes.footprint(self, lane: Int) -> Footprint {
+inline fn Lanes.footprint(self, lane: Lane) -> Footprint {
   ((tiles, luma), (blue, red)) = (halves(@at_tile.luma[lane]), halves(@at_tile.chroma[lane]))
   Footprint {
-    position: u32(@at_tile.position[lane]),
+    position: u32.wrap(@at_tile.position[lane]),
     tiles,
     levels: [i16(luma), i16(blue), i16(red)],
   }
 }
 
-inline fn Lanes.is_in_range(self, lane: Int) -> Bool {
+inline fn Lanes.is_in_range(self, lane: Lane) -> Bool {
   ((tiles, luma), (blue, red)) = (halves(@now.luma[lane]), halves(@now.chroma[lane]))
   (tiles <= max_tiles) & (max(luma.abs(), max(blue.abs(), red.abs())) <= max_level)
 }
