@@ -203,6 +203,40 @@ test "a skimmed file gives the plain decoder's picture, or its error once it's d
   expect outcome(() => decode(file, plan)) == outcome(() => plain.decode(file))
 }
 
+// Decoding the tiles of a file that passed the check isn't proved never to crash. So this favors
+// damage that passes, such as bytes that are left over before a marker.
+test "scattered pixels of a file that's damaged in several places are the plain decoder's" (
+  seed: u64,
+) {
+  set_time_limit(120s)
+  var rng = random.new(seed)
+  (width, height, style) = (1 + rng.below(160), 1 + rng.below(100), any_style(edit rng))
+  var file = any_jpeg(edit rng, width, height, style)
+  start = header.parse(file).size
+  for _ in 0..1 + rng.below(4) {
+    at = start + rng.below(file.size - start - 1)
+    var marker = at
+    while marker < file.size - 2 and (file[marker] != 0xff or file[marker + 1] == 0) { marker += 1 }
+    junk = List.filled_by(rng.below([4, 300, 20_000][rng.below(3)]), _ => u8(rng.below(255)))
+    match rng.below(4) {
+      0 => file[at] ^= u8(1 << rng.below(8))
+      1 => file[rng.below(start)] ^= u8(1 << rng.below(8))
+      else => file = concat([file[..marker], junk, file[marker..]])
+    }
+  }
+
+  plan = Plan { piece_size: 1 + file.size / (1 + rng.below(6)), is_skimmed: true }
+  expected = plain.decode(file) catch error {
+    expect outcome(() => decode(file, plan)) == :refused(error)
+    return
+  }
+
+  places = List.filled_by(1 + rng.below(40), _ => rng.below(expected.pixels.size))
+  columns = places.map(i => u32(i % expected.width))
+  wanted = Pixels { columns, rows: places.map(i => u32(i / expected.width)) }
+  expect loaded(file, plan).colors(wanted) == places.map(i => expected.pixels[i])
+}
+
 test "a level that creeps out of range is noticed in a skimmed file" {
   var rng = random.new(each(u64(1), 2, 3))
   style = Style { density: 3, rarity: 1_000_000, max_level: 33_000, drift: each(-40, 40) }
