@@ -6,7 +6,7 @@ import ./forecast { Forecast, Outlook, Shot }
 import ./layout { Layout, Region, spots_of_shard }
 import ./picture { Pixels }
 import ./plate { Plate }
-import ./points { Points, Promise }
+import ./points { Points, Promise, block_size }
 import ./view { Glimpse }
 
 // One photo's turn at one region.
@@ -204,7 +204,9 @@ pub spec fn Turn.is_dealt_with(
 }
 
 // One shard's offers, which something may be in the way of.
-data Doubt { offers: List<Offer>, search: Search }
+type Doubt { offers: List<Offer>, glimpses: List<Glimpse>, search: Search }
+  claim @glimpses.size == @offers.size
+    and every i, offer in @offers { identical(@glimpses[i], offer.glimpse) }
 
 // `details` has the best so far of each unsettled spot.
 pub simd fn Turn.find_contested(self, details: [F32]) -> List<Offer> {
@@ -240,13 +242,14 @@ pub simd fn Turn.find_contested(self, details: [F32]) -> List<Offer> {
     if outlook.favorite == @photo {
       var unused = Pixels {}
       @add_favorite(index, spots, edit unused)
-      clear.append(offers)
+      join(edit clear, offers)
     } else if not offers.is_empty() {
-      doubts.push(Doubt { search: @search_for(plate, offers), offers })
+      glimpses = offers.map(offer => offer.glimpse)
+      doubts.push(Doubt { search: @search_for(plate, glimpses), offers, glimpses })
     }
   }
 
-  if not doubts.is_empty() { clear.append(@unobstructed(doubts, details)) }
+  if not doubts.is_empty() { join(edit clear, @unobstructed(doubts, details)) }
   clear
 }
 
@@ -310,7 +313,12 @@ inline fn Turn.better_views(
     (@region.shards[shard].first_spot, @forecast.outlooks[shard].floor, @shot.view)
   var offers = List<Offer>()
   offers.reserve(spots.count)
+  var block = points.Block.empty()
   for i in 0..spots.count {
+    invariant i % block_size == 0 or every k in 0..block_size {
+      identical(block.get(k), spots.glimpse(view, i - i % block_size + k))
+    }
+
     invariant every offer in offers {
       @is_offer(offer, details) and start <= offer.spot < start + i
     }
@@ -319,7 +327,8 @@ inline fn Turn.better_views(
       if @is_better(spot, details) { has_spot(offers, spot) }
     }
 
-    if spots.look(view, i) is some(glimpse)
+    if i % block_size == 0 { block = spots.look(view, i) }
+    if block.get(i % block_size) is some(glimpse)
         and glimpse.detail >= floor
         and glimpse.detail > details[first_contest + i] {
       offers.push(Offer { spot: u32(first_spot + i), contest: u32(first_contest + i), glimpse })
@@ -329,16 +338,16 @@ inline fn Turn.better_views(
   offers
 }
 
-fn Turn.search_for(self, plate: Plate, offers: [Offer]) -> Search {
+fn Turn.search_for(self, plate: Plate, glimpses: [Glimpse]) -> Search {
   extent = plate.seen_from(@shot.view.camera)
   Search {
-    window: depth.window_around(offers.map(offer => offer.glimpse)),
+    window: depth.window_around(glimpses),
     depth: extent.most_depth(),
     ceiling: extent.ceiling(@shot.view.camera),
   }
 }
 
-fn Turn.unobstructed(self, doubts: [Doubt], details: [F32]) -> List<Offer> {
+fn Turn.unobstructed(self, take doubts: List<Doubt>, details: [F32]) -> List<Offer> {
   proved require every doubt in doubts {
     every offer in doubt.offers { @is_offer(offer, details) }
   }
@@ -354,30 +363,63 @@ fn Turn.unobstructed(self, doubts: [Doubt], details: [F32]) -> List<Offer> {
   (tree, lens, searches) = (@layout.tree, @shot.view.camera, doubts.map(doubt => doubt.search))
   buffer = DepthBuffer(tree, lens, searches)
   var clear = List<Offer>()
-  for at, doubt in doubts {
+  for at, doubt in take doubts {
     invariant every offer in clear {
       @is_offer(offer, details) and @is_verdict(offer.glimpse, true)
     }
 
-    invariant every done in doubts[..at] {
+    invariant every done in (old doubts)[..at] {
       every offer in done.offers { has_spot(clear, offer.spot) or @is_hidden(offer.spot) }
     }
 
-    is_clear = buffer.test(doubt.search, doubt.offers.map(offer => offer.glimpse))
-    for i, offer in doubt.offers {
-      invariant every kept in clear { @is_offer(kept, details) and @is_verdict(kept.glimpse, true) }
-      invariant every done in doubts[..at] {
-        every each in done.offers { has_spot(clear, each.spot) or @is_hidden(each.spot) }
-      }
-
-      invariant every each in doubt.offers[..i] {
-        has_spot(clear, each.spot) or @is_hidden(each.spot)
-      }
-
-      proof depth.answer_is_verdict(tree, lens, searches, at, offer.glimpse, is_clear[i])
-      if is_clear[i] { clear.push(offer) }
+    is_clear = buffer.test(doubt.search, doubt.glimpses)
+    prove every i, offer in doubt.offers { @is_verdict(offer.glimpse, is_clear[i]) } by {
+      depth.answer_is_verdict(tree, lens, searches, at, offer.glimpse, is_clear[i])
     }
+
+    Doubt { offers, .. } = take doubt
+    join(edit clear, only_clear(offers, is_clear))
   }
 
   clear
+}
+
+fn only_clear(take offers: List<Offer>, is_clear: [Bool]) -> List<Offer> {
+  require is_clear.size == offers.size
+  claim every kept in result {
+    any i, offer in offers { is_clear[i] and identical(offer, kept) }
+  }
+
+  claim every i, offer in offers {
+    if is_clear[i] { has_spot(result, offer.spot) }
+  }
+
+  var count = is_clear.find(false) else return offers
+  for at in count..offers.size {
+    invariant count <= at and every i in at..offers.size { identical(offers[i], (old offers)[i]) }
+    invariant every k in 0..count {
+      any i in 0..at { is_clear[i] and identical((old offers)[i], offers[k]) }
+    }
+
+    invariant every i in 0..at {
+      if is_clear[i] {
+        any k in 0..count { offers[k].spot == (old offers)[i].spot }
+      }
+    }
+
+    if is_clear[at] {
+      offers[count] = offers[at]
+      count += 1
+    }
+  }
+
+  offers.truncate(count)
+  offers
+}
+
+// A large shard is a whole region, and its offers then needn't be copied.
+inline fn join(edit all: List<Offer>, take more: List<Offer>) {
+  claim identical(all, old all + more)
+
+  if all.is_empty() { all = more } else { all.append(more) }
 }

@@ -40,7 +40,7 @@ spec fn place_of(facet: Facet, top: u16, runs: [Run], lens: Camera, spot: Int) -
 const lanes = 8
 
 // The spots are looked at in whole blocks of this many, so that none is left to scalar code.
-const block_size = 16
+pub const block_size = 16
 
 // The lists are used again for the next shard, and go on for a block after the spots.
 pub type Points {
@@ -63,10 +63,41 @@ pub fn Points.new() -> Points {
   Points { count: 0, normal: space.cube(0.0), xs: [], ys: [], zs: [] }
 }
 
-pub inline fn Points.look(self, view: View, index: Size) -> Glimpse? {
-  claim identical(result, @glimpse(view, index))
+// The glimpses of a block of spots, with one in each lane.
+pub type Block {
+  is_shown: [u32; block_size] = [0; block_size],
+  columns: [u32; block_size] = [0; block_size],
+  rows: [u32; block_size] = [0; block_size],
+  details: [F32; block_size] = [0.0; block_size],
+  clear_up_to: [F64; block_size] = [0.0; block_size],
+}
 
-  view.glimpse(space.vector(@xs[index], @ys[index], @zs[index]), @normal)
+pub fn Block.empty() -> Block { Block {} }
+
+pub inline fn Block.get(self, k: Int) -> Glimpse? {
+  require 0 <= k < block_size
+
+  if @is_shown[k] == 0 { return none }
+  Glimpse { column: @columns[k], row: @rows[k], detail: @details[k], clear_up_to: @clear_up_to[k] }
+}
+
+pub inline fn Points.look(self, view: View, first: Size) -> Block {
+  claim every k in 0..block_size { identical(result.get(k), @glimpse(view, first + k)) }
+
+  (xs, ys, zs) =
+    (@xs[first..][..block_size], @ys[first..][..block_size], @zs[first..][..block_size])
+  var block = Block {}
+  for k in 0..block_size {
+    invariant every done in 0..k { identical(block.get(done), @glimpse(view, first + done)) }
+
+    spot = space.vector(xs[k], ys[k], zs[k])
+    glimpse = view.glimpse_if_shown(spot, @normal)
+    block.is_shown[k] = if view.shows(spot, @normal) { 1 } else { 0 }
+    (block.columns[k], block.rows[k]) = (glimpse.column, glimpse.row)
+    (block.details[k], block.clear_up_to[k]) = (glimpse.detail, glimpse.clear_up_to)
+  }
+
+  block
 }
 
 pub inline fn Points.fill(edit self, layout: Layout, region: Region, shard: Size, view: View) {
