@@ -144,6 +144,10 @@ fn publish(options: Options, map: Coverage) -> u8 {
     (result == 0) == every own in map.canvases { not own.spots.has(canvas.unseen) }
   }
 
+  claim before report.text(_, told, _) {
+    (told.unseen == 0) == every own in map.canvases { not own.spots.has(canvas.unseen) }
+  }
+
   tally = map.tally()
   {
     map_file.save(options.out.path(), map)

@@ -5,6 +5,9 @@ import ./space { Vector }
 
 pub fn text(map: Coverage, tally: Tally, max_listed: Size) -> Text {
   require tally.mapped > 0
+  claim result.starts_with(
+    if tally.unseen == 0 { "Every spot was seen.\n" } else { "Some spots were missed.\n" }
+  )
 
   var report = if tally.unseen == 0 {
     "Every spot was seen.\n"
