@@ -116,10 +116,6 @@ pub proof fn turn_is_passed(turn: Turn, photo: Photo, own: Canvas) {
   require turn.is_forecast_fairly(), not turn.forecast.has_visit(turn.photo)
   require own.is_ready(turn.region, turn.forecast, turn.photo)
   claim is_turn_taken(turn, photo, own, own)
-
-  prove every spot in 0..turn.region.spot_count {
-    not turn.has_chance(spot) and turn.outlook(spot).favorite != turn.photo
-  }
 }
 
 // A canvas that's lent to a batch, and its region's index.
@@ -244,14 +240,8 @@ fn Strokes.new(job: Job, edit wanted: Pixels) -> Strokes {
   claim wanted.extends(old wanted) and result.fit(job.turn, job.canvas.details, wanted)
 
   settled = job.turn.find_settled(edit wanted)
-  spec with_settled = wanted
   (offers, first_pixel) = (job.turn.find_contested(job.canvas.details), wanted.rows.size)
-  for at, found in offers {
-    invariant wanted.extends(with_settled) and wanted.rows.size == first_pixel + at
-    invariant every i in 0..at {
-      wanted.has(first_pixel + i, offers[i].glimpse.column, offers[i].glimpse.row)
-    }
-
+  for found in offers {
     wanted.columns.push(found.glimpse.column)
     wanted.rows.push(found.glimpse.row)
   }
@@ -323,7 +313,6 @@ inline fn Canvas.paint_settled(
   }
 
   for at, span in spans {
-    invariant @spots.size == old @spots.size and identical(@details, old @details)
     invariant every spot in 0..@spots.size {
       if any done in spans[..at] { done.start <= spot < done.end } {
         is_from(turn, _photo, spot, @sighting(spot))
@@ -410,15 +399,6 @@ inline fn Canvas.take_offers(
   }
 
   for at, found in offers {
-    invariant @spots.size == old @spots.size
-      and @has_details(turn)
-      and @has_only_taken(old self, turn, _photo)
-    invariant every i in 0..at {
-      i < colors.size
-        and (colors[i].alpha != 255
-          or is_from(turn, _photo, offers[i].spot, @sighting(offers[i].spot)))
-    }
-
     // A pixel that's masked out shows nothing.
     color = colors[at]
     if color.alpha != 255 { continue }

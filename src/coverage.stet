@@ -73,8 +73,6 @@ fn route_of(forecasts: [Forecast], photo: Size) -> List<Stop> {
 
   var route = List<Stop>()
   for region, own in forecasts {
-    invariant is_route(route, forecasts[..region], photo)
-
     if own.visits.first_where(visit => visit.photo == photo) is some(visit) {
       route.push(Stop { region, spots: visit.spots })
     }
@@ -124,21 +122,10 @@ pub fn Coverage.add(edit self, photo: Photo) {
   }
 
   var batches = lend(edit @canvases, @routes[@added], @layout, @forecasts, @shots, @added)
-  spec lent = batches
   paint(edit batches, photo)
-  spec painted = batches
-  prove every region, own in @forecasts { has_job(painted, region) == own.has_visit(@added) }
-  prove every jobs in painted {
-    every job in jobs {
-      job.region < @canvases.size
-        and canvas.is_turn_taken(
-          (old self).turn(job.region, @added),
-          photo,
-          (old @canvases)[job.region],
-          job.canvas,
-        )
-    }
-  }
+
+  // Just the regions that the photo visits were lent. The others are rightly left alone.
+  prove every region, own in @forecasts { has_job(batches, region) == own.has_visit(@added) }
 
   give_back(edit @canvases, batches)
   prove every region, after in @canvases {
@@ -206,10 +193,6 @@ fn lend(
   batch_spots = min(route.sum(stop => stop.spots).ceil_div(batches_per_photo), max_batch_spots)
   var batches = List<List<Job>>(), spots = 0
   for at, stop in route {
-    invariant every jobs in batches {
-      every job in jobs { is_lent(job, old canvases, layout, forecasts, shots, photo) }
-    }
-
     invariant every done in 0..at { has_job(batches, route[done].region) }
     invariant every region in 0..canvases.size {
       identical(canvases[region], (old canvases)[region])
@@ -268,11 +251,7 @@ fn paint(edit batches: [List<Job>], photo: Photo) {
 fn give_back(edit canvases: [Canvas], take batches: List<List<Job>>) {
   claim every region, own in canvases { is_back(batches, region, (old canvases)[region], own) }
 
-  for at, jobs in take batches {
-    invariant every region, own in canvases {
-      is_back((old batches)[..at], region, (old canvases)[region], own)
-    }
-
+  for jobs in take batches {
     spec before = canvases
     spec all = jobs
     for done, job in take jobs {

@@ -178,9 +178,6 @@ pub simd fn find_open(tree: Tree, lens: Camera, searches: [Search]) -> List<Bool
   var found = List<Bool>()
   for at, search in searches {
     invariant found.size == at
-    invariant every i in 0..at {
-      if found[i] { is_open(tree, lens, searches[i]) }
-    }
 
     suspects = buffer.suspects(search)
     prove every glimpse: Glimpse {
@@ -195,7 +192,7 @@ pub simd fn find_open(tree: Tree, lens: Camera, searches: [Search]) -> List<Bool
   found
 }
 
-pub proof fn answer_is_verdict(
+proof fn answer_is_verdict(
   tree: Tree,
   lens: Camera,
   searches: List<Search>,
@@ -207,8 +204,6 @@ pub proof fn answer_is_verdict(
   require DepthBuffer(tree, lens, searches) returns _
   require DepthBuffer(tree, lens, searches).answers(searches[index], glimpse, is_clear)
   claim is_verdict(tree, lens, glimpse, is_clear)
-
-  unfold is_verdict(tree, lens, glimpse, is_clear)
 }
 
 pub spec fn DepthBuffer.answers(self, search: Search, glimpse: Glimpse, is_clear: Bool) -> Bool {

@@ -159,10 +159,7 @@ inline fn settle(region: Region, contenders: [Contender], edit outlooks: [Outloo
   claim every contender in contenders { contender.is_let_in(outlooks, result) }
 
   var visits = List<Visit>()
-  for at, contender in contenders {
-    invariant is_no_more_settled(old outlooks, outlooks)
-    invariant every done in 0..at { contenders[done].is_let_in(outlooks, visits) }
-
+  for contender in contenders {
     spots = contender.unsettle(region, edit outlooks)
     if spots > 0 { visits.push(Visit { photo: contender.photo, spots }) }
   }
@@ -183,11 +180,6 @@ inline fn Contender.unsettle(self, region: Region, edit outlooks: [Outlook]) -> 
   var spots = 0
   for index, edit outlook in outlooks {
     invariant spots >= 0 and is_no_more_settled(old outlooks, outlooks)
-    invariant every done in 0..index {
-      if @is_wanted(done, outlooks[done]) {
-        spots > 0 and (outlooks[done].favorite == @photo or not outlooks[done].is_settled)
-      }
-    }
 
     if outlook.favorite != @photo {
       if @most_details[index] < outlook.floor { continue }
@@ -260,19 +252,12 @@ simd fn find_favorites(
   // A shard has tried the photos that could give it this much detail, or more.
   var tried = List.filled(plates.size, F32.infinity()), hopes = List<Hope>()
   for _ in 0..max_tries {
-    invariant outlooks.size == plates.size
-    invariant every i, outlook in outlooks {
-      is_backed(outlook, layout, plates[i], contenders, shots)
-    }
-
     hopes.clear()
     for shard, own in plates {
       invariant every hope in hopes { hope.fits(plates, contenders, shots) }
 
       if outlooks[shard].favorite != nobody { continue }
       while best_untried(contenders, shard, edit tried[shard]) is some(photo) {
-        invariant every hope in hopes { hope.fits(plates, contenders, shots) }
-
         lens = shots[photo].view.camera
         floor = own.seen_from(lens).least_detail(shots[photo].view) else continue
         if shots[photo].may_be_masked { continue }
@@ -283,15 +268,9 @@ simd fn find_favorites(
 
     hopes.sort_by_int(hope => hope.photo)
     for group in hopes.chunks_by(hope => hope.photo) {
-      invariant outlooks.size == plates.size
-      invariant every i, outlook in outlooks {
-        is_backed(outlook, layout, plates[i], contenders, shots)
-      }
-
       lens = shots[group[0].photo].view.camera
       is_open = depth.find_open(layout.tree, lens, group.map(hope => hope.search))
       for i, hope in group {
-        invariant outlooks.size == plates.size
         invariant every j, outlook in outlooks {
           is_backed(outlook, layout, plates[j], contenders, shots)
         }

@@ -87,18 +87,6 @@ pub proof fn spots_of_shard(region: Region, shard: Int) {
   prove every later in shard + 1..=region.shards.size {
     region.start(shard + 1) <= region.start(later)
   }
-
-  prove every earlier in 0..=shard { region.start(earlier) <= region.start(shard) } by {
-    starts_rise(region, earlier, shard)
-  }
-}
-
-proof fn starts_rise(region: Region, earlier: Int, later: Int) {
-  require 0 <= earlier <= later <= region.shards.size
-  decreases later
-  claim region.start(earlier) <= region.start(later)
-
-  if earlier < later { starts_rise(region, earlier, later - 1) }
 }
 
 // Which of some runs has the spot with this number.

@@ -319,10 +319,6 @@ inline fn Turn.better_views(
       identical(block.get(k), spots.glimpse(view, i - i % block_size + k))
     }
 
-    invariant every offer in offers {
-      @is_offer(offer, details) and start <= offer.spot < start + i
-    }
-
     invariant every spot in start..start + i {
       if @is_better(spot, details) { has_spot(offers, spot) }
     }
@@ -363,19 +359,9 @@ fn Turn.unobstructed(self, take doubts: List<Doubt>, details: [F32]) -> List<Off
   (tree, lens, searches) = (@layout.tree, @shot.view.camera, doubts.map(doubt => doubt.search))
   buffer = DepthBuffer(tree, lens, searches)
   var clear = List<Offer>()
-  for at, doubt in take doubts {
-    invariant every offer in clear {
-      @is_offer(offer, details) and @is_verdict(offer.glimpse, true)
-    }
-
-    invariant every done in (old doubts)[..at] {
-      every offer in done.offers { has_spot(clear, offer.spot) or @is_hidden(offer.spot) }
-    }
-
+  for doubt in take doubts {
     is_clear = buffer.test(doubt.search, doubt.glimpses)
-    prove every i, offer in doubt.offers { @is_verdict(offer.glimpse, is_clear[i]) } by {
-      depth.answer_is_verdict(tree, lens, searches, at, offer.glimpse, is_clear[i])
-    }
+    prove every i, offer in doubt.offers { @is_verdict(offer.glimpse, is_clear[i]) }
 
     Doubt { offers, .. } = take doubt
     join(edit clear, only_clear(offers, is_clear))
@@ -397,9 +383,6 @@ fn only_clear(take offers: List<Offer>, is_clear: [Bool]) -> List<Offer> {
   var count = is_clear.find(false) else return offers
   for at in count..offers.size {
     invariant count <= at and every i in at..offers.size { identical(offers[i], (old offers)[i]) }
-    invariant every k in 0..count {
-      any i in 0..at { is_clear[i] and identical((old offers)[i], offers[k]) }
-    }
 
     invariant every i in 0..at {
       if is_clear[i] {

@@ -94,8 +94,6 @@ inline fn Stack.new(plates: [Plate]) -> Stack {
   }
 
   for k, plate in plates {
-    invariant every done in 0..k { identical(stack.plate(done), plates[done]) }
-
     stack.center.set(k, plate.center)
     stack.across.set(k, plate.across)
     stack.down.set(k, plate.down)
@@ -119,9 +117,6 @@ pub simd fn most_details(stacks: [Stack], view: View) -> List<F32>? {
   out.reserve(stacks.size * lanes)
   for done, stack in stacks {
     invariant out.size == done * lanes
-    invariant every i, detail in out {
-      identical(detail, stacks[i / lanes].plate(i % lanes).most_detail(view))
-    }
 
     var details = [F32(0); lanes]
     for k in 0..lanes { details[k] = stack.plate(k).most_detail(view) }

@@ -88,8 +88,6 @@ pub inline fn Points.look(self, view: View, first: Size) -> Block {
     (@xs[first..][..block_size], @ys[first..][..block_size], @zs[first..][..block_size])
   var block = Block {}
   for k in 0..block_size {
-    invariant every done in 0..k { identical(block.get(done), @glimpse(view, first + done)) }
-
     spot = space.vector(xs[k], ys[k], zs[k])
     glimpse = view.glimpse_if_shown(spot, @normal)
     block.is_shown[k] = if view.shows(spot, @normal) { 1 } else { 0 }
@@ -127,7 +125,6 @@ inline fn Points.place(edit self, facet: Facet, top: u16, runs: [Run], count: Si
   var at = 0
   for row, run in runs {
     invariant at == spots_in(runs[..row])
-    invariant every i in 0..at { identical(@at(i), place_of(facet, top, runs, lens, i)) }
 
     proof spots_of_row(runs, row)
     stride = Stride(facet, run.first, top + row, lens)

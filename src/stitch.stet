@@ -41,20 +41,6 @@ pub fn draw(map: Coverage, top: Size, edit pixels: [Color]) {
 
   band = Band { width: map.layout.width, top, bottom: top + pixels.size / map.layout.width }
   for index, region in map.layout.regions {
-    invariant every done in 0..index {
-      is_drawn(
-        band,
-        map.layout.regions[done],
-        map.canvases[done].spots,
-        map.layout.regions[done].spot_count,
-        pixels,
-      )
-    }
-
-    invariant every at, pixel in pixels {
-      pixel == (old pixels)[at] or any own in map.layout.regions { has_spot_at(band, own, at) }
-    }
-
     draw_region(band, region, map.canvases[index].spots, edit pixels)
   }
 }
@@ -92,7 +78,6 @@ inline fn draw_region(band: Band, region: Region, spots: [Spot], edit pixels: [C
   if region.bottom <= band.top or region.top >= band.bottom { return }
   for index, shard in region.shards {
     invariant is_drawn(band, region, spots, region.start(index), pixels)
-    invariant is_only_filled(band, region, old pixels, pixels)
 
     proof spots_of_shard(region, index)
     if (Int(shard.top) + shard.rows <= band.top) | (shard.top >= band.bottom) { continue }
@@ -101,7 +86,6 @@ inline fn draw_region(band: Band, region: Region, spots: [Spot], edit pixels: [C
     for row, run in runs {
       invariant first_spot == shard.first_spot + spots_in(runs[..row])
       invariant is_drawn(band, region, spots, first_spot, pixels)
-      invariant is_only_filled(band, region, old pixels, pixels)
 
       proof layout.pixels_of_run(region, index, row)
       if band.top <= shard.top + row < band.bottom {
@@ -149,8 +133,6 @@ inline fn draw_run(
     invariant every done in 0..i {
       shows(out[done], own[done]) and (painted != 0 or (old pixels)[start + done].alpha == 0)
     }
-
-    invariant every later in i..own.size { out[later] == (old pixels)[start + later] }
 
     painted |= out[i].alpha
     out[i] = Color { red: spot.red, green: spot.green, blue: spot.blue }

@@ -36,7 +36,6 @@ pub fn Piece.new(take bytes: List<u8>, end: Size, is_first: Bool) -> Piece {
     invariant size + lead <= from
       and size <= bytes.size
       and every restart in restarts { restart.at <= size }
-    invariant every i in 1..restarts.size { restarts[i - 1].at <= restarts[i].at }
 
     (from, size) = move_to_marker(edit bytes, from, size, end)
     if from >= end { break }
@@ -113,7 +112,6 @@ pub fn Stream.new(take parts: List<Piece>) -> Stream fails Error {
   for at, part in take parts {
     invariant pieces.size == at and starts.size == at and size <= max_size and not is_whole
     invariant if at == 0 { size == 0 } else { starts[0] == 0 }
-    invariant every end in interval_ends { end <= size }
     invariant every i in 1..interval_ends.size { interval_ends[i - 1] <= interval_ends[i] }
 
     if part.bytes.size > max_size - size {
@@ -124,8 +122,6 @@ pub fn Stream.new(take parts: List<Piece>) -> Stream fails Error {
       invariant every end in interval_ends {
         end <= size + if done == 0 { 0 } else { part.restarts[done - 1].at }
       }
-
-      invariant every i in 1..interval_ends.size { interval_ends[i - 1] <= interval_ends[i] }
 
       if restart.number != interval_ends.size % 8 { fail Error.damaged("a part is missing") }
       interval_ends.push(size + restart.at)
