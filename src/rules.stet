@@ -1,6 +1,8 @@
 // The brief's rules about a spot's color, for a whole survey. None of this is built.
 part of coverage
 
+import ./schedule
+
 // A spot that isn't marked has its color from a photo that faces its front, and from the one pixel
 // that it lands in, where the depth test found it clear.
 pub proof fn a_color_is_from_a_clear_view_of_the_front(map: Coverage, region: Size, spot: Size) {
@@ -77,14 +79,19 @@ spec fn has_best(
       (if sighting is some(seen) {
         seen.photo < photos.size
           and canvas.is_from(
-            turn_of(layout, forecasts, shots, region, seen.photo),
+            schedule.turn_of(layout, forecasts, shots, region, seen.photo),
             photos[seen.photo],
             spot,
             sighting,
           )
       })
         and every number, photo in photos {
-          is_outdone(turn_of(layout, forecasts, shots, region, number), photo, spot, sighting)
+          is_outdone(
+            schedule.turn_of(layout, forecasts, shots, region, number),
+            photo,
+            spot,
+            sighting,
+          )
         }
     }
 }
@@ -110,7 +117,7 @@ proof fn best_is_kept(
 ) {
   require has_best(before, layout, forecasts, shots, region, photos), photos.size < shots.size
   require canvas.is_turn_taken(
-    turn_of(layout, forecasts, shots, region, photos.size),
+    schedule.turn_of(layout, forecasts, shots, region, photos.size),
     photo,
     before,
     after,
