@@ -1,15 +1,15 @@
 // Which regions each photo visits, and how their canvases are shared out among the cores.
-import ./canvas
-import ./forecast
-import ./layout
-import ./offer
-import ./photo
+import ./canvas { Canvas, Job }
+import ./forecast { Forecast, Shot }
+import ./layout { Layout }
+import ./offer { Turn }
+import ./photo { Photo }
 
 // A region that a photo could win some spots of, and how many.
 pub data Stop { region: Size, spots: Size }
 
 // The stops are at just the regions that the photo visits, each once.
-pub spec fn is_route(route: [Stop], forecasts: [forecast.Forecast], photo: Int) -> Bool {
+pub spec fn is_route(route: [Stop], forecasts: [Forecast], photo: Int) -> Bool {
   (every j, stop in route {
     forecasts.get(stop.region) is some(own)
       and own.has_visit(photo)
@@ -22,7 +22,7 @@ pub spec fn is_route(route: [Stop], forecasts: [forecast.Forecast], photo: Int) 
     }
 }
 
-pub fn route_of(forecasts: [forecast.Forecast], photo: Size) -> List<Stop> {
+pub fn route_of(forecasts: [Forecast], photo: Size) -> List<Stop> {
   claim is_route(result, forecasts, photo)
 
   var route = List<Stop>()
@@ -36,15 +36,15 @@ pub fn route_of(forecasts: [forecast.Forecast], photo: Size) -> List<Stop> {
 }
 
 pub inline fn turn_of(
-  layout: layout.Layout,
-  forecasts: [forecast.Forecast],
-  shots: [forecast.Shot],
+  layout: Layout,
+  forecasts: [Forecast],
+  shots: [Shot],
   region: Size,
   photo: Size,
-) -> offer.Turn {
+) -> Turn {
   require region < layout.regions.size, region < forecasts.size, photo < shots.size
 
-  offer.Turn {
+  Turn {
     layout,
     region: layout.regions[region],
     forecast: forecasts[region],
@@ -58,7 +58,7 @@ pub inline fn turn_of(
 const batches_per_photo = 8
 const max_batch_spots = 20_000
 
-pub spec fn has_job(batches: [List<canvas.Job>], region: Int) -> Bool {
+pub spec fn has_job(batches: [List<Job>], region: Int) -> Bool {
   any jobs in batches {
     any job in jobs { job.region == region }
   }
@@ -66,13 +66,13 @@ pub spec fn has_job(batches: [List<canvas.Job>], region: Int) -> Bool {
 
 // Moves the canvases on a photo's route into batches.
 pub fn lend(
-  edit canvases: [canvas.Canvas],
+  edit canvases: [Canvas],
   route: [Stop],
-  layout: layout.Layout,
-  forecasts: [forecast.Forecast],
-  shots: [forecast.Shot],
+  layout: Layout,
+  forecasts: [Forecast],
+  shots: [Shot],
   photo: Size,
-) -> List<List<canvas.Job>> {
+) -> List<List<Job>> {
   proved require is_route(route, forecasts, photo) and photo < shots.size
   proved require canvases.size == forecasts.size and layout.regions.size == forecasts.size
   proved require every region, own in forecasts {
@@ -94,7 +94,7 @@ pub fn lend(
   }
 
   batch_spots = min(route.sum(stop => stop.spots).ceil_div(batches_per_photo), max_batch_spots)
-  var batches = List<List<canvas.Job>>(), spots = 0
+  var batches = List<List<Job>>(), spots = 0
   for at, stop in route {
     invariant every done in 0..at { has_job(batches, route[done].region) }
     invariant every region in 0..canvases.size {
@@ -103,7 +103,7 @@ pub fn lend(
     }
 
     turn = turn_of(layout, forecasts, shots, stop.region, photo)
-    job = canvas.Job(stop.region, turn, replace(edit canvases[stop.region], canvas.Canvas(0)))
+    job = Job(stop.region, turn, replace(edit canvases[stop.region], Canvas(0)))
     add_job(edit batches, job, spots >= batches.size * batch_spots)
     spots += stop.spots
   }
@@ -112,11 +112,11 @@ pub fn lend(
 }
 
 spec fn is_lent(
-  job: canvas.Job,
-  canvases: [canvas.Canvas],
-  layout: layout.Layout,
-  forecasts: [forecast.Forecast],
-  shots: [forecast.Shot],
+  job: Job,
+  canvases: [Canvas],
+  layout: Layout,
+  forecasts: [Forecast],
+  shots: [Shot],
   photo: Size,
 ) -> Bool {
   job.region < min(canvases.size, min(layout.regions.size, forecasts.size))
@@ -126,7 +126,7 @@ spec fn is_lent(
     and identical(job.canvas, canvases[job.region])
 }
 
-inline fn add_job(edit batches: List<List<canvas.Job>>, take job: canvas.Job, is_new_batch: Bool) {
+inline fn add_job(edit batches: List<List<Job>>, take job: Job, is_new_batch: Bool) {
   claim has_job(batches, job.region)
   claim every region: Int {
     if has_job(old batches, region) { has_job(batches, region) }
@@ -145,13 +145,13 @@ inline fn add_job(edit batches: List<List<canvas.Job>>, take job: canvas.Job, is
   batches[batches.size - 1].push(job)
 }
 
-pub fn paint(edit batches: [List<canvas.Job>], photo: photo.Photo) {
+pub fn paint(edit batches: [List<Job>], photo: Photo) {
   claim every b, jobs in batches { canvas.are_done((old batches)[b], jobs, photo) }
 
   batches.parallel_each((_, edit jobs) => canvas.paint(edit jobs, photo))
 }
 
-pub fn give_back(edit canvases: [canvas.Canvas], take batches: List<List<canvas.Job>>) {
+pub fn give_back(edit canvases: [Canvas], take batches: List<List<Job>>) {
   claim every region, own in canvases { is_back(batches, region, (old canvases)[region], own) }
 
   for jobs in take batches {
@@ -170,12 +170,7 @@ pub fn give_back(edit canvases: [canvas.Canvas], take batches: List<List<canvas.
   }
 }
 
-spec fn is_back(
-  batches: [List<canvas.Job>],
-  region: Int,
-  before: canvas.Canvas,
-  after: canvas.Canvas,
-) -> Bool {
+spec fn is_back(batches: [List<Job>], region: Int, before: Canvas, after: Canvas) -> Bool {
   (any jobs in batches {
     any job in jobs { job.region == region and identical(job.canvas, after) }
   }) or (identical(after, before) and not has_job(batches, region))
