@@ -21,7 +21,7 @@ In this made-up survey, the tower hides part of the blade, and nothing was shot 
 
 Each patch has a position on the model and the way that it faces, so you know where to fly. The exit
 code is 0 if every spot was seen, 1 if some weren't, 2 for bad input, and 3 if the results couldn't
-be written. `--help` lists the options.
+be written. Any other code means a bug, and no verdict. `--help` lists the options.
 
 ## What it takes
 - **The model** is an OBJ file with z up. Its texture coordinates, from 0 to 1, are the flattened
@@ -50,26 +50,56 @@ Most of the work is avoided:
 1. `layout` cuts the map into *shards*, each some rows of one triangle, and groups those that are
    close on the blade into *regions*. A spot takes three bytes.
 2. `forecast` works out from the poses which photos could win each shard. Most are *settled*: one
-   photo has a clear view of all of it, and no other comes close.
+   photo has a clear view of all of it, and no other comes close. A settled spot skips only the
+   depth buffer and the comparison with other photos.
 3. Each photo is read in turn. All of a JPEG is checked for damage (`jpeg/skim`), but only the tiles
    with a winning pixel are decoded. A depth buffer is only drawn where something may be in the way.
 4. The map is compressed in bands, and each is written when it's ready.
 
 ## What's proved
-- A finished survey's exit code is 0 just if no spot has the unseen mark, and a photo's color is
-  never turned into that mark. Drawing the spots and writing the PNG are only tested.
-- The share that's seen only rounds to 100% if the seen count equals the mapped count.
-- The test of one spot's view only passes if its normal points toward the camera, and gives a pixel
-  inside the frame. A settled spot skips this test, and the forecast that settles it is only tested.
+`src/rules.stet` states the first two for a whole survey.
+- **A spot's color is from a clear view of its front.** Its normal points toward that camera, and the
+  view passed the tests of angle, frame and depth. The color is from the same pixel whose depth was
+  tested, and that pixel is opaque. For a settled spot, this rests on a check at run time, below.
+- **The most detailed usable view wins,** or the first listed of equal ones, so a spot that has a
+  usable view isn't marked. This takes it as given that the forecast's upper bounds, on a photo's
+  detail and on what's in its frame, are right. Those are only tested.
+- No photo makes a spot worse: a spot only changes for a usable view with more detail. Every photo
+  is added before the map is saved.
+- The seen and unseen counts add up exactly to the layout's spots, and no photo changes that number.
+  A new map has nothing seen, and the seen count is of the spots that a photo gave a color.
+- In the stitched picture, a spot's pixel is magenta just if the spot is unseen, and otherwise has
+  the spot's color. Other pixels are left as they were. A photo's color is never turned into the mark.
+- The exit code of a finished survey is 0, and its report begins "Every spot was seen", just if no
+  spot has the mark. The share that's seen only rounds to 100% if nothing is unseen.
+- A photo is only read once every earlier one has been handed back to the reader, which keeps no old
+  bytes beside the new photo. That nothing else keeps a copy of the pixels is only tested.
 - The map is only saved after the check that it isn't one of the inputs. The check itself is tested.
-- No file can crash the model reader, short of running out of memory.
+- No file can crash the model reader, the PNG reader, or the reading and checking of a JPEG, short
+  of running out of memory. Decoding tiles from a JPEG that passed that check is only tested.
+
+The proofs about views stop at the geometry. They use the program's own positions, normals, angles,
+detail and depths, and its own search for what's in the way. A JPEG's pixel is whatever its decoder
+gives for that pixel.
+
+## What's checked as it runs
+If one of these fails, the program stops with code 101, and gives no map and no verdict.
+- At every spot where the forecast chose a photo, that photo faces the spot within the angle, has it
+  in its frame, and gives it the detail that was forecast.
+- Every search for obstructions was wide, deep and low enough for each spot that relies on it.
+- A photo with no alpha channel gives only opaque pixels.
+- No pixel of the map is painted by two spots.
 
 ## What's only tested
-- Which photo each spot takes its color from. Random surveys are compared, pixel for pixel, with a
-  plain version that draws whole depth buffers and offers every photo to every spot.
-- The geometry. A ray tracer checks random scenes for back views, obstructions, the choice of photo
-  and false gaps. The rasterizer, the depth buffer and the patches each have a plain version too.
-- That the seen and unseen counts add up exactly to the number of mapped pixels.
-- The JPEG and PNG readers, also on damaged files. The JPEG reader is compared with a plain one.
-  Their indexes are checked at run time.
-- That only one photo is in memory at a time was measured by hand, as above.
+- The geometry. A ray tracer that shares none of it checks for back views, obstructions, the choice
+  of photo and false gaps. It gets loose triangles, and meshes among clutter at several scales, far
+  from the origin, on maps of up to 300 by 100, and at 20°, 50° and 85°.
+- The forecast's bounds, at every spot of random scenes.
+- Whole surveys, of decoded pictures and of drawn JPEGs, in memory and through the command. They're
+  compared, pixel for pixel, with a plain version that decodes every block, draws whole depth
+  buffers and offers every photo to every spot. This covers giving each photo its own pose too.
+- Which pixels are mapped. The rasterizer, the depth buffer and the patches each have a plain version.
+- The colors that the JPEG and PNG readers give, and which files they refuse. The JPEG reader is
+  compared with a plain one, also on damaged files.
+- Writing the picture as a PNG, and the rest of the report.
+- That a run fits in too little memory to keep a second photo.
