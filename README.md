@@ -58,9 +58,10 @@ Most of the work is avoided:
 
 ## What's proved
 `src/rules.stet` states the first two for a whole survey.
-- **A spot's color is from a clear view of its front.** Its normal points toward that camera, and the
-  view passed the tests of angle, frame and depth. The color is from the same pixel whose depth was
-  tested, and that pixel is opaque. For a settled spot, this rests on a check at run time, below.
+- **A spot's color is from a clear view of its front.** Its normal points toward that camera, and
+  the view passed the tests of angle, frame and depth. The color is from the same pixel whose depth
+  was tested, and that pixel is opaque. For a settled spot, this rests on a check at run time,
+  below.
 - **The most detailed usable view wins,** or the first listed of equal ones, so a spot that has a
   usable view isn't marked. This takes it as given that the forecast's upper bounds, on a photo's
   detail and on what's in its frame, are right. Those are only tested.
@@ -69,7 +70,8 @@ Most of the work is avoided:
 - The seen and unseen counts add up exactly to the layout's spots, and no photo changes that number.
   A new map has nothing seen, and the seen count is of the spots that a photo gave a color.
 - In the stitched picture, a spot's pixel is magenta just if the spot is unseen, and otherwise has
-  the spot's color. Other pixels are left as they were. A photo's color is never turned into the mark.
+  the spot's color. Other pixels are left as they were. A photo's color is never turned into the
+  mark.
 - The exit code of a finished survey is 0, and its report begins "Every spot was seen", just if no
   spot has the mark. The share that's seen only rounds to 100% if nothing is unseen.
 - A photo is only read once every earlier one has been handed back to the reader, which keeps no old
@@ -98,7 +100,8 @@ If one of these fails, the program stops with code 101, and gives no map and no 
 - Whole surveys, of decoded pictures and of drawn JPEGs, in memory and through the command. They're
   compared, pixel for pixel, with a plain version that decodes every block, draws whole depth
   buffers and offers every photo to every spot. This covers giving each photo its own pose too.
-- Which pixels are mapped. The rasterizer, the depth buffer and the patches each have a plain version.
+- Which pixels are mapped. The rasterizer, the depth buffer and the patches each have a plain
+  version.
 - The colors that the JPEG and PNG readers give, and which files they refuse. The JPEG reader is
   compared with a plain one, also on damaged files.
 - Writing the picture as a PNG, and the rest of the report.
