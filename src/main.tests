@@ -154,6 +154,21 @@ test "bad input is refused by name, and no map is saved" with scenarios {
   })
 }
 
+test "a finely cut back that shares the front's layout is refused" with scenarios {
+  var obj: Text = wall
+  for i in 0..=20 {
+    (z, v) = (F64(i) / 20.0 - 0.5, 0.5 + F64(i) / 40.0)
+    obj.add("v 2 0.1 {z}\nv -2 0.1 {z}\nvt 1 {v}\nvt 0 {v}\n")
+    if i > 0 { obj.add("f -4/-4 -3/-3 -1/-1 -2/-2\n") }
+  }
+
+  with_survey(left_camera + right_camera, () => {
+    write_file("blade.obj", obj)
+    expect run_command(command)
+      == refusal("blade.obj: the faces on lines 9 and 63 overlap in the layout")
+  })
+}
+
 test "a photo that's cut short is refused" with scenarios {
   with_survey(left_camera, () => {
     write_file("photos/left.png", each(photo_in(blue)[..40].list(), jpeg_header.signature.list()))
