@@ -39,6 +39,7 @@ The spec is a short brief, so these were decided without the owner.
 - Unseen pixels that touch at a corner are one patch. A patch that crosses a seam of the layout is
   listed once for each side.
 - A face with more than three corners is cut into a fan, so it has to be convex.
-- Faces may overlap in the layout by 1/16 of a pixel, and the earlier one keeps the pixel.
+- Faces may overlap in the layout by 1/16 of a pixel, and the earlier one keeps the pixel. An overlap
+  is refused if it reaches that far all around a pixel's center, however thin the faces in it are.
 - A layout that covers no pixel is refused. A face with a layout but no area on the blade is unseen.
 - Coordinates are within ±1e12, angles within ±360°, and focal lengths from 1 to 1,000,000 pixels.

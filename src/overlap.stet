@@ -1,7 +1,7 @@
 // Two triangles can't share a pixel of the map, since seeing one would hide a gap in the other.
 import parallel
 import ./model { Model }
-import ./raster { Corner, Outline, Side }
+import ./raster { Corner, Nudge, Outline, Side }
 import ./triple { each_corner }
 
 pub data Overlap { first_line: Int, second_line: Int }
@@ -12,8 +12,11 @@ Overlap is Shown {
   }
 }
 
-// A file's numbers are rounded, so neighbors may overlap slightly. This is in pixels.
-const allowance = 1.0 / 16.0
+// A file's numbers are rounded, so neighbors may overlap in a strip of up to 1/16 of a pixel. An
+// overlap is real if a pixel's center stays in it when the layout is nudged each of these ways. No
+// such strip is wide enough for that, and it makes no difference how finely the faces are cut. The
+// nudges are askew, so that they don't run along two seams where those cross.
+const nudges: [(Nudge, Nudge); 4] = [(15, 5), (-5, 15), (-15, -5), (5, -15)]
 
 // Each band of this many rows is checked by one core.
 const band_rows = 64
@@ -26,7 +29,9 @@ pub data Loss { triangle: u32, y: u16, x: u16 }
 pub fn find_losses(blade: Model, points: [Corner], width: Side, height: Side) -> List<Loss> {
   spans = parallel.map(blade.triangles, triangle => {
     (top, bottom) = raster.rows_of(each_corner(triangle.flat else return (0, 0), i => points[i]))
-    (u16(top / band_rows), u16(bottom.ceil_div(band_rows)))
+
+    // A nudge can bring it into one more row.
+    (u16(max(top - 1, 0) / band_rows), u16((bottom + 1).ceil_div(band_rows)))
   })
 
   findings = parallel.filled_by(height.ceil_div(band_rows), number => {
@@ -35,7 +40,7 @@ pub fn find_losses(blade: Model, points: [Corner], width: Side, height: Side) ->
       if (first <= number) & (number < end) { band.triangles.push(u32(index)) }
     }
 
-    if band.has_shared_pixel() { band.shared_pixels() } else { Finding {} }
+    band.check()
   })
 
   clashes = findings.filter_map(finding => finding.clash)
@@ -58,33 +63,44 @@ inline fn Band.outline(self, triangle: u32) -> Outline? {
   Outline.of(each_corner(try @blade.triangles[triangle].flat, index => @points[index]))
 }
 
-// Most layouts have none, and this takes only a bit for each pixel.
-simd fn Band.has_shared_pixel(self) -> Bool {
-  row_words = @width.ceil_div(64)
-  var taken = List.filled(band_rows * row_words, u64(0)), shared = u64(0)
+fn Band.check(self) -> Finding {
+  var deep = @covered_twice(0, 0)
+  if deep.all(word => word == 0) { return Finding {} }
+
+  for (right, down) in nudges {
+    for i, word in @covered_twice(right, down) { deep[i] &= word }
+  }
+
+  @share_out(deep)
+}
+
+inline fn Band.word_at(self, x: Int, y: Int) -> Int { (y - @top) * @width.ceil_div(64) + x / 64 }
+
+// Returns a bit for each pixel, which is set if several triangles cover it once they're nudged.
+simd fn Band.covered_twice(self, right: Nudge, down: Nudge) -> List<u64> {
+  size = band_rows * @width.ceil_div(64)
+  var once = List.filled(size, u64(0)), twice = List.filled(size, u64(0))
   for triangle in @triangles {
     outline = @outline(triangle) else continue
-    outline.each_row(@top, @top + band_rows, (y, start, end) => {
-      (first, last) = ((y - @top) * row_words + start / 64, (y - @top) * row_words + (end - 1) / 64)
+    outline.nudged(right, down).each_row(@top, @top + band_rows, (y, start, end) => {
+      (first, last) = (@word_at(start, y), @word_at(end - 1, y))
       var bits = u64.max_value() <<% (start & 63)
-      for edit word in taken[first..last] {
-        shared |= word & bits
-        word |= replace(edit bits, u64.max_value())
+      for i in first..last {
+        twice[i] |= once[i] & bits
+        once[i] |= replace(edit bits, u64.max_value())
       }
 
       bits &= u64.max_value() >> (-end & 63)
-      shared |= taken[last] & bits
-      taken[last] |= bits
+      twice[last] |= once[last] & bits
+      once[last] |= bits
     })
-
-    if shared != 0 { return true }
   }
 
-  false
+  twice
 }
 
-// Stops at the first pixel that isn't on the very rim of either of the triangles that share it.
-fn Band.shared_pixels(self) -> Finding {
+// Gives each pixel to its first triangle. Stops at one that's shared, and has its bit in `deep`.
+fn Band.share_out(self, deep: [u64]) -> Finding {
   var owners = List<u32?>.filled(band_rows * @width, none), losses = List<Loss>()
   for triangle in @triangles {
     outline = @outline(triangle) else continue
@@ -96,10 +112,7 @@ fn Band.shared_pixels(self) -> Finding {
           continue
         }
 
-        earlier = @outline(first) else panic("it covers a pixel")
-        if min(earlier.inset(x, y), outline.inset(x, y)) >= allowance {
-          fail Clash { first, second: triangle }
-        }
+        if (deep[@word_at(x, y)] >> (x % 64)) & 1 == 1 { fail Clash { first, second: triangle } }
 
         losses.push(Loss { triangle, y: u16(y), x: u16(x) })
       }

@@ -60,14 +60,25 @@ fn places_of(blade: Model, width: Int, height: Int) -> List<Place?> {
     Corner(blade.flat_points[index].u, 1.0 - blade.flat_points[index].v, width, height)
   })))
 
-  var owners = List<(Int, Outline)?>.filled(width * height, none)
+  outlines = corners.map(flat => Outline.of(try flat))
+  layers = [(15, 5), (-5, 15), (-15, -5), (5, -15)].map(((right, down)) => {
+    var counts = List.filled(width * height, 0)
+    for outline in outlines {
+      (outline else continue).nudged(right, down).each_row(0, height, (y, start, end) => {
+        for x in start..end { counts[y * width + x] += 1 }
+      })
+    }
+
+    counts
+  })
+
+  var owners = List<Int?>.filled(width * height, none)
   for index, triangle in blade.triangles {
-    outline = Outline.of(corners[index] else continue) else continue
-    outline.each_row(0, height, (y, start, end) => {
-      for x in start..end {
-        if owners[y * width + x] is not some((first, earlier)) {
-          owners[y * width + x] = (index, outline)
-        } else if min(earlier.inset(x, y), outline.inset(x, y)) >= 1.0 / 16.0 {
+    (outlines[index] else continue).each_row(0, height, (y, start, end) => {
+      for at in y * width + start..y * width + end {
+        if owners[at] is not some(first) {
+          owners[at] = index
+        } else if layers.all(counts => counts[at] > 1) {
           fail Overlap { first_line: blade.triangles[first].line, second_line: triangle.line }
         }
       }
@@ -76,8 +87,8 @@ fn places_of(blade: Model, width: Int, height: Int) -> List<Place?> {
 
   var steps = 0
   List.filled_by(owners.size, at => {
-    (owner, _) = try owners[at]
-    steps = if at % width > 0 and owners[at - 1]?.0 == owner { steps + 1 } else { 0 }
+    owner = try owners[at]
+    steps = if at % width > 0 and owners[at - 1] == owner { steps + 1 } else { 0 }
     flat = try corners[owner]
     [a, b, c] = each_corner(blade.triangles[owner].corners, vertex => blade.vertices[vertex])
     [(ax, ay), (bx, by), (cx, cy)] = each_corner(flat, corner => corner.in_pixels())

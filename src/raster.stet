@@ -1,13 +1,17 @@
 // Finds the pixels whose centers lie in a triangle of the flat map. The arithmetic is exact, so
 // triangles that share an edge neither leave a crack nor cover a pixel twice.
+import ./triple { each_corner }
 
 // With corners placed to 2^-14 of a pixel, this is as large as keeps the products within an Int.
 pub type Side = Int where 1 <= it <= 65_536
 
 const pixel = 1 << 14
 
-// A distance from the map's left or top, in 2^-14 of a pixel.
-type Fixed = Int where 0 <= it <= 65_536 * pixel
+// A distance from the map's left or top, in 2^-14 of a pixel. A nudge can take it just outside.
+type Fixed = Int where -pixel <= it <= 65_537 * pixel
+
+// A small distance, in 256ths of a pixel.
+pub type Nudge = Int where -16 <= it <= 16
 
 pub data Corner { x: Fixed, y: Fixed }
 
@@ -99,16 +103,11 @@ inline fn Edge.step_down(edit self) {
   (@column, @excess) = (@column + @columns_per_row - carry, excess + (@height & carry))
 }
 
-// Returns how far a pixel's center is inside the nearest edge, in pixels.
-pub fn Outline.inset(self, x: Int, y: Int) -> F64 {
-  var least = F64.infinity()
-  for i in 0..3 {
-    (from, to) = (@corners[i], @corners[(i + 1) % 3])
-    length = F64(to.x - from.x).hypot(F64(to.y - from.y))
-    least = min(least, F64(inside_by(from, to, center(x), center(y))) / length)
+pub inline fn Outline.nudged(self, right: Nudge, down: Nudge) -> Outline {
+  (dx, dy) = (right * (pixel / 256), down * (pixel / 256))
+  Outline {
+    corners: each_corner(@corners, corner => Corner { x: corner.x + dx, y: corner.y + dy }),
   }
-
-  least / F64(pixel)
 }
 
 fn center(index: Int) -> Fixed { index * pixel + pixel / 2 }
