@@ -169,6 +169,22 @@ test "a finely cut back that shares the front's layout is refused" with scenario
   })
 }
 
+// Each has a panel that hides the wall, but in a form that the reader can't use.
+test "a model isn't surveyed without a part that couldn't be read" with scenarios {
+  corners = "v -9 -0.5 -9\nv 9 -0.5 -9\nv 9 -0.5 9\nv -9 -0.5 9\n"
+  (panel, line) = each(
+    ("{corners}{"\u{0}".repeat(10)}", 14),
+    ("{corners}surf 0 1 0 1 5 6 8 7\n", 14),
+    ("{corners}f 5 6 7 8\n".replace("\n", "\r"), 10),
+  )
+
+  with_survey(left_camera + right_camera, () => {
+    write_file("blade.obj", wall + panel)
+    result = run_command(command)
+    expect result.exit_code == 2 and result.stderr.starts_with("blademap: blade.obj: line {line}: ")
+  })
+}
+
 test "a photo that's cut short is refused" with scenarios {
   with_survey(left_camera, () => {
     write_file("photos/left.png", each(photo_in(blue)[..40].list(), jpeg_header.signature.list()))
