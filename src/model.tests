@@ -1,3 +1,5 @@
+import arrays
+import random
 import sim
 
 const square = """
@@ -67,6 +69,50 @@ test "a layout point has to be inside the square, if a face uses it" {
   stray = "{square}vt {each("1.01 0", "-0.01 0", "0 1.01", "0 -0.01")}\n"
   expect parse("{stray}f 1/1 2/2 3/3").triangles.size == 1
   expect parse("{stray}f 1/1 2/2 3/5") fails Error { line: 10, problem: :outside_layout }
+}
+
+fn surfaces_of(model: Model) -> List<[Vector; 3]> {
+  model.triangles.map(triangle => arrays.map(triangle.corners, vertex => model.vertices[vertex]))
+}
+
+// Each kind of damage leaves a trace, unlike a file that's cut short or has a digit changed.
+test "a file with damaged lines is refused, or has all of its surfaces" (seed: u64) {
+  var rng = random.new(seed), file = copy square.bytes
+  for i in 0..4 {
+    file.extend("# part {i}\nv {i} 5 5\nvn 0 0 1\ng part\nf 1 2 -1\n")
+  }
+
+  expected = surfaces_of(parse(file))
+  starts = List.filled_by(file.size, at => at).filter(at => at == 0 or file[at - 1] == '\n')
+  (line, at) = (starts[rng.below(starts.size)], rng.below(file.size))
+  match rng.below(4) {
+    0 => file[at..at + 1 + rng.below(file.size - at)].fill(0)
+    1 => file = concat([file[..at], file[at..].replace("\n", "\r")])
+    2 => file = concat([file[..line], "\u{feff}", file[line..]])
+    else => if file[line] != '#' { file[line] = u8(0x80 + rng.below(0x80)) }
+  }
+
+  expect surfaces_of(parse(file) catch _ { return }) == expected
+}
+
+test "what the format has besides surfaces is skipped" {
+  line = each(
+    "",
+    "#v",
+    "vn 0 0 1",
+    "vp 0.5",
+    "o blade",
+    "g",
+    "s off",
+    "usemtl paint",
+    "l 1 2\r\r",
+    "p 1",
+    "cstype bspline",
+    "curv 0 1 1 2",
+    "end",
+  )
+
+  expect parse("{square}{line}\nf 1 2 3").triangles.size == 1
 }
 
 // Reads a line at a time, and splits each into words.
