@@ -38,6 +38,8 @@ The spec is a short brief, so these were decided without the owner.
 - Pixels outside the layout are transparent. A photo's own pure magenta is saved as (254, 0, 255).
 - Unseen pixels that touch at a corner are one patch. A patch that crosses a seam of the layout is
   listed once for each side.
+- A model is refused for a line that could hide a surface: a free-form one, a statement that isn't
+  in the OBJ format, a zero byte or a bare CR. Its lines and curves are skipped, and block nothing.
 - A face with more than three corners is cut into a fan, so it has to be convex.
 - Faces may overlap in the layout by 1/16 of a pixel, and the earlier one keeps the pixel. An overlap
   is refused if it reaches that far all around a pixel's center, however thin the faces in it are.

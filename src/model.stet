@@ -27,6 +27,8 @@ pub table Problem | message: Str {
   bad_index       | "a face names a vertex or a layout point that no earlier line gives"
   partly_flat     | "only some corners of this face have a layout point"
   outside_layout  | "a face uses a layout point outside the square from 0 to 1"
+  not_text        | "this line has a zero byte, or a CR with no LF"
+  unknown_line    | "this kind of line can't be read, and only f lines can give a surface"
 }
 
 pub data Error { line: Int, problem: Problem }
@@ -38,7 +40,7 @@ Error is Shown {
 // Each core reads a piece of the file at a time, of about this many bytes.
 const usual_piece_size = 1 << 18
 
-// Reads the v, vt and f lines. The rest, such as normals and materials, don't affect coverage.
+// Reads the v, vt and f lines, and only skips a line that's known to hold no surface.
 pub fn parse(file: [u8], piece_size: Size = usual_piece_size) -> Model {
   pieces = whole_lines(file.strip_prefix("\u{feff}") else file, piece_size)
 
@@ -107,15 +109,33 @@ inline fn statement(line: [u8]) -> (Keyword, [u8]) {
 
 inline fn ends_word(rest: [u8]) -> Bool { rest.is_empty() or rest[0].is_space() or rest[0] == '#' }
 
+// The format's other statements that give no surface: comments, normals, groups and materials, and
+// lines and curves, which have no thickness.
+const skipped: List<Text> = [
+  "", "vn", "o", "g", "s", "mg", "mtllib", "usemtl", "maplib", "usemap", "lod", "bevel", "c_interp",
+  "d_interp", "shadow_obj", "trace_obj", "p", "l", "vp", "cstype", "deg", "bmat", "step", "curv",
+  "curv2", "parm", "sp", "end", "ctech", "stech",
+]
+
+fn is_skipped(line: [u8]) -> Bool {
+  keyword = line.cut('#').0.words().first() else ""
+  skipped.any(word => word.bytes == keyword)
+}
+
+// A line with one of these inside it may have swallowed others.
+const signs_of_damage = ascii_set("\u{0}\r")
+
 fn read_points(piece: Piece) -> Points {
   var points = Points {}
   for index, line in piece.text.split('\n') {
     {
+      if line.trim().find_in(signs_of_damage) is not none { fail Problem.not_text }
       match statement(line) {
         (:vertex, rest) => points.vertices.push(parse_vertex(rest) else fail Problem.bad_vertex)
         (:flat_point, rest) =>
           points.flat_points.push(parse_flat_point(rest) else fail Problem.bad_flat_point)
-        else => {}
+        (:face, _) => {}
+        (:other, _) => if not is_skipped(line) { fail Problem.unknown_line }
       }
     } catch problem {
       points.problem = Error { line: piece.lines_before + index + 1, problem }

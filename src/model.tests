@@ -63,6 +63,9 @@ test problem_with {
   "f 1/1 2/2 3/5"   => :bad_index
   "f 1/1 2/2 3"     => :partly_flat
   "f 1/1 2/2 3/3 4" => :partly_flat
+  "# a\rf 1 2 3"    => :not_text
+  "v 1 2 3 \u{0}"   => :not_text
+  "surf 0 1 0 1 1"  => :unknown_line
 }
 
 test "a layout point has to be inside the square, if a face uses it" {
@@ -134,6 +137,8 @@ fn plain_parse(file: [u8]) -> Model {
         known = Counts { vertices: model.vertices.size, flat_points: model.flat_points.size }
         corners = words[1..].map(word => parse_corner(word, known, model.flat_points))
         add_face(edit model.triangles, corners, line)
+      } else if words.first() is some(keyword) and keyword != "vn" {
+        fail Problem.unknown_line
       }
     } catch problem {
       fail Error { line, problem }
