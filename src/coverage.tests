@@ -69,6 +69,13 @@ test "a camera sees nothing from behind the wall, or with its back to it" {
     == "........"
 }
 
+test "a concave face is seen from its front, and not from its back" {
+  dart =
+    wall.replace("v -4 0 -1\nv 4 0 -1\nv 4 0 1\nv -4 0 1", "v -4 0 -1\nv 0 0 0\nv 4 0 -1\nv 0 0 1")
+  expect survey(dart, [pose(0.0, 5.0, 180.0)]).tally().seen == 0
+  expect survey(dart, [pose(0.0, -5.0)]).tally().unseen == 0
+}
+
 test "a panel hides what's behind it, whichever way it faces" {
   panel = "v 0 -1 -9\nv 0 -1 9\nv 1.6 -1 9\nv 1.6 -1 -9\nf {each("5 6 7 8", "8 7 6 5")}"
   expect survey(wall + panel, [pose(0.0, -5.0)]).top_row() == "0000..00"
