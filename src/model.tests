@@ -1,6 +1,8 @@
 import arrays
+import math { tau }
 import random
 import sim
+import ./scenes
 
 const square = """
   v 0 0 0
@@ -30,6 +32,34 @@ test "every way to write a face gives the same triangle" {
 test "a quad becomes two triangles that face the same way" {
   model = parse("{square}f 1/1 2/2 3/3 4/4")
   expect model.triangles.map(triangle => triangle.corners) == [[0, 1, 2], [0, 2, 3]]
+}
+
+// The corners go counterclockwise around the origin of a tilted plane, at any distance from it.
+test "a face's triangles all face its way and cover just its area, unless it's refused" (
+  seed: u64,
+) {
+  var rng = random.new(seed), obj = "", face = "f", outline = List<Vector>()
+  (count, is_convex) = (4 + rng.below(2) * rng.below(9), rng.below(4) == 0)
+  (across, up) = (scenes.any_point(edit rng, 1.0), scenes.any_point(edit rng, 1.0))
+  for i in 0..count {
+    angle = tau * (F64(i) + 0.9 * rng.float()) / F64(count)
+    radius = if is_convex { 1.0 } else { 0.05 + rng.float() }
+    point = (across * angle.cos() + up * angle.sin()) * radius
+    outline.push(point)
+    obj.add("v {point.x} {point.y} {point.z}\n")
+    face.add(" {i + 1}")
+  }
+
+  model = parse(obj + face) catch _ {
+    expect count > 4 and not is_convex
+    return
+  }
+
+  front = across.cross(up)
+  area = List.filled_by(count, i => outline[i].cross(outline[(i + 1) % count]).dot(front)).sum()
+  parts = surfaces_of(model).map(([a, b, c]) => (b - a).cross(c - a).dot(front))
+  expect (parts.sum() - area).abs() <= 1e-9 * area
+  expect parts.all(part => part >= -1e-3 * area)
 }
 
 test "a face may have no layout" {
