@@ -40,7 +40,9 @@ The spec is a short brief, so these were decided without the owner.
   listed once for each side.
 - A model is refused for a line that could hide a surface: a free-form one, a statement that isn't
   in the OBJ format, a zero byte or a bare CR. Its lines and curves are skipped, and block nothing.
-- A face with more than three corners is cut into a fan, so it has to be convex.
+- A face with more than three corners is cut into a fan, from the first corner where that doesn't
+  fold over. One with no such corner, such as a U, is refused. A quad never is: if it crosses itself,
+  it's cut from its first corner.
 - Faces may overlap in the layout by 1/16 of a pixel, and the earlier one keeps the pixel. An overlap
   is refused if it reaches that far all around a pixel's center, however thin the faces in it are.
 - A layout that covers no pixel is refused. A face with a layout but no area on the blade is unseen.

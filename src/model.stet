@@ -27,6 +27,7 @@ pub table Problem | message: Str {
   bad_index       | "a face names a vertex or a layout point that no earlier line gives"
   partly_flat     | "only some corners of this face have a layout point"
   outside_layout  | "a face uses a layout point outside the square from 0 to 1"
+  concave_face    | "this face is too concave, and has to be cut into triangles"
   not_text        | "this line has a zero byte, or a CR with no LF"
   unknown_line    | "this kind of line can't be read, and only f lines can give a surface"
 }
@@ -59,9 +60,8 @@ pub fn parse(file: [u8], piece_size: Size = usual_piece_size) -> Model {
     if piece.problem is not none { break }
   }
 
-  faces = parallel.filled_by(spans.size, index => {
-    read_faces(pieces[index], spans[index], model.flat_points)
-  })
+  faces =
+    parallel.filled_by(spans.size, index => { read_faces(pieces[index], spans[index], model) })
 
   model.triangles = faces.flatten()
   model
@@ -146,7 +146,8 @@ fn read_points(piece: Piece) -> Points {
   points
 }
 
-fn read_faces(piece: Piece, span: Span, flat_points: [FlatPoint]) -> List<Triangle> {
+// Takes a model that only has its points so far.
+fn read_faces(piece: Piece, span: Span, model: Model) -> List<Triangle> {
   var triangles = List<Triangle>(), corners = List<Corner>()
   var known = Counts { vertices: span.vertices_before, flat_points: span.flat_points_before }
   for index, line in piece.text.split('\n') {
@@ -158,8 +159,8 @@ fn read_faces(piece: Piece, span: Span, flat_points: [FlatPoint]) -> List<Triang
       (:flat_point, _) => known.flat_points += 1
       (:face, rest) => {
         {
-          read_corners(rest, known, flat_points, edit corners)
-          add_face(edit triangles, corners, number)
+          read_corners(rest, known, model.flat_points, edit corners)
+          add_face(edit triangles, corners, model.vertices, number)
         } catch problem {
           fail Error { line: number, problem }
         }
@@ -221,11 +222,12 @@ fn parse_index(word: [u8], count: Int) -> u32? {
 }
 
 // A face with more than three corners becomes a fan of triangles.
-fn add_face(edit triangles: List<Triangle>, corners: [Corner], line: Int) {
+fn add_face(edit triangles: List<Triangle>, corners: [Corner], vertices: [Vector], line: Int) {
   if corners.size < 3 { fail Problem.short_face }
 
+  hub = if corners.size == 3 { 0 } else { hub_of(corners, vertices) }
   for i in 2..corners.size {
-    (a, b, c) = (corners[0], corners[i - 1], corners[i])
+    [a, b, c] = fan_triangle(corners, hub, i)
     flat: [u32; 3]? = match (a.flat, b.flat, c.flat) {
       (some(first), some(second), some(third)) => [first, second, third]
       (none, none, none) => none
@@ -234,4 +236,53 @@ fn add_face(edit triangles: List<Triangle>, corners: [Corner], line: Int) {
 
     triangles.push(Triangle { corners: [a.vertex, b.vertex, c.vertex], flat, line })
   }
+}
+
+// The triangle that ends `i` corners after the hub.
+inline fn fan_triangle<T: Plain>(corners: [T], hub: Size, i: Size) -> [T; 3] {
+  require hub < corners.size, 2 <= i < corners.size
+
+  [corners[hub], corners[(hub + i - 1) % corners.size], corners[(hub + i) % corners.size]]
+}
+
+// Corners that should be in line are rounded, so a triangle with this share of a face's area may be
+// the wrong way up.
+const fold_allowance = 1e-3
+
+// Returns the first corner whose fan doesn't fold over, which would turn part of the face around.
+fn hub_of(corners: [Corner], vertices: [Vector]) -> Size {
+  require corners.size > 3
+  claim if succeeds { result < corners.size }
+
+  var points = List<Vector>(), front = space.cube(0.0)
+  for corner in corners {
+    points.push(vertices.get(corner.vertex) else fail Problem.bad_index)
+  }
+
+  for i in 2..points.size { front = front + doubled_area(fan_triangle(points, 0, i)) }
+  for hub in 0..points.size {
+    if not folds_over(points, hub, front) { return hub }
+  }
+
+  // Only a quad that crosses itself has none. Rounding does that to one with no width, as along a
+  // trailing edge.
+  if corners.size == 4 { 0 } else { fail Problem.concave_face }
+}
+
+// `front` is the way that the face faces, and is as long as twice its area.
+fn folds_over(points: [Vector], hub: Size, front: Vector) -> Bool {
+  require hub < points.size
+
+  least = -fold_allowance * front.length_squared()
+  for i in 2..points.size {
+    if doubled_area(fan_triangle(points, hub, i)).dot(front) < least { return true }
+  }
+
+  false
+}
+
+// It points the way that the triangle faces.
+fn doubled_area(triangle: [Vector; 3]) -> Vector {
+  [a, b, c] = triangle
+  (b - a).cross(c - a)
 }

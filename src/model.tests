@@ -62,6 +62,19 @@ test "a face's triangles all face its way and cover just its area, unless it's r
   expect parts.all(part => part >= -1e-3 * area)
 }
 
+test "a U has no fan, and is refused" {
+  outline = ["0 3", "0 0", "3 0", "3 3", "2 3", "2 1", "1 1", "1 3"].map(point => "v {point} 0\n")
+  expect parse("{outline.join("")}f 1 2 3 4 5 6 7 8") fails Error {
+    line: 9,
+    problem: :concave_face,
+  }
+}
+
+test "a quad that crosses itself or has no area is still read" {
+  face = each("f 1 2 4 3", "f 1 2 2 1", "f 1 1 1 1")
+  expect parse("{square}{face}").triangles.size == 2
+}
+
 test "a face may have no layout" {
   model = parse("{square}{each("f 1 2 3", "f 1//1 2//1 3//1")}")
   expect model.triangles == [Triangle { corners: [0, 1, 2], flat: none, line: 9 }]
@@ -166,7 +179,7 @@ fn plain_parse(file: [u8]) -> Model {
       } else if words.first() == "f" {
         known = Counts { vertices: model.vertices.size, flat_points: model.flat_points.size }
         corners = words[1..].map(word => parse_corner(word, known, model.flat_points))
-        add_face(edit model.triangles, corners, line)
+        add_face(edit model.triangles, corners, model.vertices, line)
       } else if words.first() is some(keyword) and keyword != "vn" {
         fail Problem.unknown_line
       }
