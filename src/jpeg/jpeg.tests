@@ -135,6 +135,11 @@ test "a lost restart marker is noticed" {
   )
 }
 
+test "a file with a stretch that was copied twice is refused" {
+  at = header.parse(sample).size + 140
+  expect decode(concat([sample[..at + 100], sample[at..]])) fails :damaged(_)
+}
+
 // Changes the bytes that are this far past the frame's marker.
 fn with_frame_bytes(offset: Int, bytes: [u8]) -> List<u8> {
   var file = copy sample
