@@ -208,6 +208,40 @@ test "a skimmed file gives the plain decoder's picture, or its error once it's d
   expect outcome(() => decode(file, plan)) == outcome(() => plain.decode(file))
 }
 
+// Returns the first marker from this place on, which is the end of a restart interval.
+fn marker_from(file: [u8], start: Int) -> Int {
+  var at = start
+  while at < file.size - 2 and (file[at] != 0xff or file[at + 1] == 0) { at += 1 }
+  at
+}
+
+// Some cameras leave a few stray bytes before a marker, or fill up with zeros.
+fn any_padding(edit rng: random.Rng) -> List<u8> {
+  stray = List.filled_by(rng.below(9), _ => u8(rng.below(255)))
+  stray + List.filled(rng.below([4, 300, 20_000][rng.below(3)]), u8(0))
+}
+
+test "data that no tile uses is damage, unless it's only padding" (seed: u64) {
+  set_time_limit(120s)
+  var rng = random.new(seed)
+  (width, height, style) = (1 + rng.below(100), 1 + rng.below(60), any_style(edit rng))
+  file = any_jpeg(edit rng, width, height, style)
+  start = header.parse(file).size
+  at = marker_from(file, start + rng.below(file.size - start - 1))
+  plan = Plan { piece_size: 1 + file.size / (1 + rng.below(6)), is_skimmed: rng.below(4) > 0 }
+  padding = any_padding(edit rng)
+  expect decode(concat([file[..at], padding, file[at..]]), plan) == decode(file, plan)
+
+  data = List.filled_by(9, _ => u8(1 + rng.below(254)))
+  expect decode(concat([file[..at], padding, data, file[at..]]), plan) fails :damaged(_)
+}
+
+test "so is a restart interval after the last" {
+  file = flat_file(24, 8, [(1, 1)], 1)
+  extra = concat([[0xff, 0xd2], [u8(1)].repeat(9)])
+  expect decode(concat([file[..file.size - 2], extra, [0xff, 0xd9]])) fails :damaged(_)
+}
+
 // Decoding the tiles of a file that passed the check isn't proved never to crash. So this favors
 // damage that passes, such as bytes that are left over before a marker.
 test "scattered pixels of a file that's damaged in several places are the plain decoder's" (
