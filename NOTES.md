@@ -30,6 +30,8 @@ The spec is a short brief, so these were decided without the owner.
 - A photo's EXIF orientation is ignored. Its pose describes the pixels as they're stored.
 - A missing, damaged or twice-listed photo stops the run, and no map is saved. That's so even if
   nothing is wanted from it.
+- A JPEG is damaged if its data goes on after its tiles end, apart from up to 8 stray bytes and then
+  zeros. Whatever follows its end marker is ignored.
 - Each photo's size is looked at before any is stitched. One that has another size by its turn, or
   has gained or lost an alpha channel, stops the run.
 - JPEGs that are progressive, 12-bit, CMYK, RGB or in several scans are refused by name. So are PNGs

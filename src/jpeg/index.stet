@@ -21,6 +21,9 @@ const tiles_per_leg = 4
 // Restart intervals don't depend on each other, so they're checked in this many groups.
 const group_count = 32
 
+// An encoder may leave this many bytes after an interval's last tile, and then any number of zeros.
+const max_stray_bytes = 8
+
 // A leg's tiles all begin in one restart interval, and in one piece.
 pub type Index { legs: List<Leg>, tracks: List<Tracks> }
 
@@ -145,6 +148,12 @@ fn check_interval(
     bytes = window.bytes.first_items(end - window.start)
     length = head.check_tile(bytes, mark.position - offset, edit mark.levels)
     mark = Mark { ..mark, tile: mark.tile + 1, position: mark.position + length }
+  }
+
+  // Damage often leaves the codes valid, and only shows in that the tiles end before the data does.
+  unused_end = if end_tile == head.tile_count() { coded.size } else { end }
+  if not coded.is_blank(mark.position.ceil_div(8) + max_stray_bytes, unused_end) {
+    fail Error.damaged("it has more data than its picture needs")
   }
 }
 

@@ -243,7 +243,7 @@ test "so is a restart interval after the last" {
 }
 
 // Decoding the tiles of a file that passed the check isn't proved never to crash. So this favors
-// damage that passes, such as bytes that are left over before a marker.
+// damage that passes, such as padding before a marker.
 test "scattered pixels of a file that's damaged in several places are the plain decoder's" (
   seed: u64,
 ) {
@@ -254,9 +254,13 @@ test "scattered pixels of a file that's damaged in several places are the plain 
   start = header.parse(file).size
   for _ in 0..1 + rng.below(4) {
     at = start + rng.below(file.size - start - 1)
-    var marker = at
-    while marker < file.size - 2 and (file[marker] != 0xff or file[marker + 1] == 0) { marker += 1 }
-    junk = List.filled_by(rng.below([4, 300, 20_000][rng.below(3)]), _ => u8(rng.below(255)))
+    marker = marker_from(file, at)
+    junk = if rng.below(4) == 0 {
+      List.filled_by(rng.below([4, 300, 20_000][rng.below(3)]), _ => u8(rng.below(255)))
+    } else {
+      any_padding(edit rng)
+    }
+
     match rng.below(4) {
       0 => file[at] ^= u8(1 << rng.below(8))
       1 => file[rng.below(start)] ^= u8(1 << rng.below(8))

@@ -38,6 +38,14 @@ pub fn decode(file: [u8]) -> Picture {
         read_block(bytes[..end], edit position, channel, edit levels[index])
       })
     }))
+
+    is_last = tile + 1 == head.tile_count()
+    if is_last or (tile + 1) % head.tiles_per_interval() == 0 {
+      unused = bytes[position.ceil_div(8)..if is_last { bytes.size } else { end }]
+      if unused.find_last_where(byte => byte != 0) is some(at) and at >= 8 {
+        fail Error.damaged("it has more data than its picture needs")
+      }
+    }
   }
 
   (across, down) = (head.channels[0].across, head.channels[0].down)

@@ -147,6 +147,17 @@ pub fn Stream.new(take parts: List<Piece>) -> Stream fails Error {
   Stream { pieces, starts, interval_ends, size }
 }
 
+// Says whether the bytes start..end are all zeros.
+pub fn Stream.is_blank(self, start: Size, end: Size) -> Bool {
+  if start >= end { return true }
+  for index, piece in @pieces {
+    (from, to) = (start - @starts[index], min(end - @starts[index], piece.size))
+    if max(from, 0) < to and piece[max(from, 0)..to].any(byte => byte != 0) { return false }
+  }
+
+  true
+}
+
 pub fn Stream.into_buffers(take self) -> List<List<u8>> { take @pieces }
 
 // The piece in which a tile begins. `start` is where in the stream its bytes do.
