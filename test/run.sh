@@ -23,6 +23,16 @@ diff all.txt reordered.txt
 "$PROGRAM" "$example/blade.obj" "$example/cameras.csv" "$example/photos" -o /dev/null \
   --width 1500 --height 500 | diff all.txt -
 
+# A photo can't stand in for a second one under another name, whichever kind of link that is.
+cp -R "$example/photos" linked
+chmod u+w linked
+for link in "ln -sf front-1.jpg" "ln -f linked/front-1.jpg"; do
+  $link linked/back-1.jpg
+  "$PROGRAM" "$example/blade.obj" "$example/cameras.csv" linked -o linked.png 2>&1 \
+    | grep -q '"back-1.jpg" is the same file as "front-1.jpg"' \
+    || { echo "$link: a photo was used twice"; exit 1; }
+done
+
 # One core makes the same map as several.
 export STET_CORES=1
 survey one_core "$example/cameras.csv"
