@@ -29,7 +29,7 @@ The spec is a short brief, so these were decided without the owner.
 - A photo's pixel that isn't fully opaque shows nothing, so a PNG can mask out a rope or a border.
 - A photo's EXIF orientation is ignored. Its pose describes the pixels as they're stored.
 - A missing, damaged or twice-listed photo stops the run, and no map is saved. That's so even if
-  nothing is wanted from it.
+  nothing is wanted from it. A link to a listed photo is that photo again, but a copy isn't.
 - A JPEG is damaged if its data goes on after its tiles end, apart from up to 8 stray bytes and then
   zeros. Whatever follows its end marker is ignored.
 - Each photo's size is looked at before any is stitched. One that has another size by its turn, or

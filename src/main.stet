@@ -104,14 +104,28 @@ fn read_formats(options: Options, poses: [Pose]) -> List<Format> {
 
 // This is done first, so that nobody waits for hundreds of photos to hear that the last is missing.
 fn check_files(options: Options, poses: [Pose]) {
-  var inputs: List<Path> = [options.model.path(), options.cameras.path()]
-  for pose in poses { inputs.push(photo_path(options, pose)) }
-  for input in inputs {
-    if not io.exists(input) { fail io.error(input, :missing) }
-    if io.is_same_file(input, options.out.path()) {
-      fail bad_file(options.out, "the map would overwrite this input")
+  _ = check_input(options, options.model.path())
+  _ = check_input(options, options.cameras.path())
+
+  // One file can have several names, through links or on a disk that ignores case.
+  var names = Map<(Int, Int), Text>()
+  for pose in poses {
+    file = check_input(options, photo_path(options, pose))
+    if names.get((file.device, file.inode)) is some(earlier) {
+      fail bad_file(options.cameras, "\"{pose.photo}\" is the same file as \"{earlier}\"")
     }
+
+    names[(file.device, file.inode)] = pose.photo
   }
+}
+
+fn check_input(options: Options, input: Path) -> io.Stat {
+  file = io.stat(input) else fail io.error(input, :missing)
+  if io.is_same_file(input, options.out.path()) {
+    fail bad_file(options.out, "the map would overwrite this input")
+  }
+
+  file
 }
 
 fn survey(options: Options) -> Coverage {
