@@ -269,6 +269,16 @@ test "the first bad photo is named, even if nothing is wanted from it" with scen
   })
 }
 
+test "a photo's name may be spelled in any way that stays in the folder" with scenarios {
+  name = each("./day 2/right.png", "day 2//right.png", "day 2/./right.png")
+  with_survey("{left_camera}{name},1,-1,0,0,0,0,4\n", () => {
+    expect run_command(command).exit_code == 0
+    write_file("cameras.csv", "{header}{right_camera}{name},-1,-1,0,0,0,0,4\n")
+    expect run_command(command)
+      == refusal("cameras.csv: \"{name}\" is the same file as \"day 2/right.png\"")
+  })
+}
+
 test "the map never overwrites an input" with scenarios {
   input = each("blade.obj", "./cameras.csv", "photos/../photos/left.png")
   with_survey(left_camera, () => {
