@@ -36,7 +36,7 @@ The spec is a short brief, so these were decided without the owner.
   has gained or lost an alpha channel, stops the run.
 - JPEGs that are progressive, 12-bit, CMYK, RGB or in several scans are refused by name. So are PNGs
   that are interlaced, or have a palette, a key color or under 8 bits a sample.
-- A photo's name may have folders in it, but can't lead out of the photo folder.
+- A photo's name may have folders in it, but no `..`, and can't lead out of the photo folder.
 - Pixels outside the layout are transparent. A photo's own pure magenta is saved as (254, 0, 255).
 - Unseen pixels that touch at a corner are one patch. A patch that crosses a seam of the layout is
   listed once for each side.

@@ -63,8 +63,9 @@ fn read_poses(file: cli.File) -> List<Pose> {
 }
 
 fn photo_path(options: Options, pose: Pose) -> Path {
-  options.photos.path().inside(pose.photo)
-    else fail bad_file(options.cameras, "\"{pose.photo}\" isn't a name inside the photo folder")
+  options.photos.path().resolve_inside(pose.photo) catch _ {
+    fail bad_file(options.cameras, "\"{pose.photo}\" isn't a name inside the photo folder")
+  }
 }
 
 fn bad_photo(pose: Pose, error: picture.Error) -> Failure { :bad_input("{pose.photo}: {error}") }
