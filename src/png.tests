@@ -68,6 +68,16 @@ test only_color {
   16, 6, [1, 9, 2, 9, 3, 9, 4, 9] => Color { red: 1, green: 2, blue: 3, alpha: 4 }
 }
 
+test "a 16-bit pixel is only opaque if all of its alpha is" {
+  (high, low) = (each(u8(0), 254, 255), each(u8(0), 254, 255))
+  for color in [
+    only_color(16, 4, [1, 2, high, low]),
+    only_color(16, 6, [1, 2, 3, 4, 5, 6, high, low]),
+  ] {
+    expect (color.alpha == 255) == (high == 255 and low == 255)
+  }
+}
+
 test "a file that's cut short, or has any byte changed, is refused" {
   var file = file_of(2, 1, 8, 0, [0, 1, 2])
   at = each(0..file.size)
