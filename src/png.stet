@@ -235,10 +235,17 @@ fn paeth(left: u8, up: u8, corner: u8) -> u8 {
 // Of a 16-bit sample, this keeps the high byte.
 inline fn color_of(samples: [u8], header: Header) -> Color {
   step = header.sample_size
-  alpha = if header.channels % 2 == 0 { samples[(header.channels - 1) * step] } else { 255 }
+  alpha = if header.channels % 2 == 0 { alpha_of(samples.last_items(step)) } else { 255 }
   if header.channels <= 2 {
     Color { red: samples[0], green: samples[0], blue: samples[0], alpha }
   } else {
     Color { red: samples[0], green: samples[step], blue: samples[2 * step], alpha }
   }
+}
+
+// Only a sample that's all ones is opaque.
+inline fn alpha_of(sample: [u8]) -> u8 {
+  require sample.size > 0
+
+  if sample[sample.size - 1] == 255 { sample[0] } else { min(sample[0], 254) }
 }
