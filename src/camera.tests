@@ -31,6 +31,12 @@ test "a missing column or a word for a number is refused" {
   expect parse_poses("{header}a.jpg,0,0,high,0,0,0,100") fails csv.RecordError { .. }
 }
 
+test "a list with no rows still needs its header" {
+  expect parse_poses(header).is_empty()
+  text = each("", "a.jpg,1,2,3,4,5,6,700\n", "photo,x,y,z,yaw,pitch,roll\n")
+  expect parse_poses(text) fails Error { line: 1, .. }
+}
+
 // Where a camera at (10, 20, 30), with a photo of 200 by 100, sees a point that's this far from it.
 fn landing(yaw: F64, pitch: F64, roll: F64, offset: [F64; 3]) -> Text {
   pose = Pose { photo: "", x: 10.0, y: 20.0, z: 30.0, yaw, pitch, roll, focal: 100.0 }
