@@ -17,7 +17,10 @@ pub data Pose {
 
 Pose is csv.Csv
 
+const columns: List<Text> = ["photo", "x", "y", "z", "yaw", "pitch", "roll", "focal"]
+
 pub table Problem | message: Str {
+  no_header       | "the first line has to name photo, x, y, z, yaw, pitch, roll and focal"
   bad_position    | "x, y and z have to be from -1e12 to 1e12"
   bad_angle       | "yaw, pitch and roll have to be from -360 to 360 degrees"
   bad_focal       | "focal has to be from 1 to 1000000 pixels"
@@ -43,6 +46,8 @@ pub fn parse_poses(text: Str) -> List<Pose> {
     poses.push(pose)
   }
 
+  // Reading a row finds a missing column, but there may be no rows.
+  if not columns.all(name => reader.names.has(name)) { fail Error { line: 1, problem: :no_header } }
   poses
 }
 
