@@ -60,8 +60,7 @@ pub fn parse(file: [u8], piece_size: Size = usual_piece_size) -> Model {
     if piece.problem is not none { break }
   }
 
-  faces =
-    parallel.filled_by(spans.size, index => { read_faces(pieces[index], spans[index], model) })
+  faces = parallel.filled_by(spans.size, index => read_faces(pieces[index], spans[index], model))
 
   model.triangles = faces.flatten()
   model
