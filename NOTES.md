@@ -9,7 +9,23 @@ The spec is a short brief, so these were decided without the owner.
   photo counts as having seen a spot. A view over 85° from head-on doesn't, because a depth buffer
   can't tell there whether something is in the way.
 - **Should a face with no layout fail the survey?** It doesn't, so that a tower or a hub can be in
-  the model. A blade's face that lost its layout shows only in the report's "not checked" line.
+  the model. A blade's face that lost its layout shows only in the report's "not checked" line, and
+  the exit code can still be 0.
+- **Should the report name faces whose layout is too small to cover a pixel?** It doesn't, since a
+  fine mesh has many. But if a whole side of the blade is squeezed between two rows of the map, it's
+  never checked, and nothing says so. The report could give the share of the blade's area that's in
+  such faces.
+- **Should a model or a camera list that's cut short be refused?** It's only noticed if the last
+  line makes no sense. A model that lost its last faces, or a list whose last `focal` lost a digit,
+  can give "Every spot was seen". Asking for a final newline would catch most, and refuse some good
+  files.
+- **Should a copy of a listed photo be refused?** It isn't, so it counts as seen from both poses.
+  Finding copies would mean comparing the photos' contents.
+- **Should a JPEG with data left over be refused?** It is, because that's often the only sign that
+  its picture has shifted. If a camera pads its files with more than the rule below allows, all of
+  its photos are refused, and a warning would be better. A flipped bit mostly goes unnoticed anyway.
+- **Should a concave face be refused if no fan covers it?** It is, even with no layout, and so the
+  model has to be exported as triangles. The reader could cut up any outline instead.
 
 ## Rules that must always hold
 1. A spot never takes its color from a camera that faces its back.
@@ -43,9 +59,10 @@ The spec is a short brief, so these were decided without the owner.
 - A model is refused for a line that could hide a surface: a free-form one, a statement that isn't
   in the OBJ format, a zero byte or a bare CR. Its lines and curves are skipped, and block nothing.
 - A face with more than three corners is cut into a fan, from the first corner where that doesn't
-  fold over. One with no such corner, such as a U, is refused. A quad never is: if it crosses itself,
-  it's cut from its first corner.
-- Faces may overlap in the layout by 1/16 of a pixel, and the earlier one keeps the pixel. An overlap
-  is refused if it reaches that far all around a pixel's center, however thin the faces in it are.
+  fold over. One with no such corner, such as a U, is refused. A quad never is: if it crosses
+  itself, it's cut from its first corner.
+- Faces may overlap in the layout by 1/16 of a pixel, and the earlier one keeps the pixel. An
+  overlap is refused if it reaches that far all around a pixel's center, however thin the faces in
+  it are.
 - A layout that covers no pixel is refused. A face with a layout but no area on the blade is unseen.
 - Coordinates are within ±1e12, angles within ±360°, and focal lengths from 1 to 1,000,000 pixels.

@@ -27,10 +27,12 @@ be written. Any other code means a bug, and no verdict. `--help` lists the optio
 - **The model** is an OBJ file with z up. Its texture coordinates, from 0 to 1, are the flattened
   layout, in which faces may not overlap. A face's corners go counterclockwise as seen from outside.
   Faces with no layout, such as the example's tower, block the view and are reported as not checked.
+  Only faces count, so export free-form surfaces as a mesh, and give a wire faces of its own.
 - **The camera list** is a CSV file with the columns `photo,x,y,z,yaw,pitch,roll,focal`. Positions
   are in the model's space. Angles are in degrees: yaw 0 looks along +y and 90 along +x, pitch is
   upward, and roll is clockwise. `focal` is the focal length in pixels.
-- **The photos** are baseline JPEG or PNG files, without lens distortion.
+- **The photos** are baseline JPEG or PNG files, without lens distortion. A JPEG has no checksum, so
+  damage that leaves it validly coded goes unnoticed.
 
 ## How a photo is chosen
 A photo is usable for a spot if the spot is in its frame, faces it within 85° (`--max-angle`), and
@@ -52,7 +54,7 @@ Most of the work is avoided:
 2. `forecast` works out from the poses which photos could win each shard. Most are *settled*: one
    photo has a clear view of all of it, and no other comes close. A settled spot skips only the
    depth buffer and the comparison with other photos.
-3. Each photo is read in turn. All of a JPEG is checked for damage (`jpeg/skim`), but only the tiles
+3. Each photo is read in turn. All of a JPEG's coding is checked (`jpeg/skim`), but only the tiles
    with a winning pixel are decoded. A depth buffer is only drawn where something may be in the way.
 4. The map is compressed in bands, and each is written when it's ready.
 
@@ -80,9 +82,10 @@ Most of the work is avoided:
 - No file can crash the model reader, the PNG reader, or the reading and checking of a JPEG, short
   of running out of memory. Decoding tiles from a JPEG that passed that check is only tested.
 
-The proofs about views stop at the geometry. They use the program's own positions, normals, angles,
-detail and depths, and its own search for what's in the way. A JPEG's pixel is whatever its decoder
-gives for that pixel.
+The proofs take the faces, the poses and the photos' pixels as they were read, and the spots as they
+were laid out. So they don't say that every part of the blade has spots. They also stop at the
+geometry, and use the program's own positions, normals, angles, detail and depths, and its own
+search for what's in the way.
 
 ## What's checked as it runs
 If one of these fails, the program stops with code 101, and gives no map and no verdict.
@@ -100,8 +103,11 @@ If one of these fails, the program stops with code 101, and gives no map and no 
 - Whole surveys, of decoded pictures and of drawn JPEGs, in memory and through the command. They're
   compared, pixel for pixel, with a plain version that decodes every block, draws whole depth
   buffers and offers every photo to every spot. This covers giving each photo its own pose too.
-- Which pixels are mapped. The rasterizer, the depth buffer and the patches each have a plain
-  version.
+- Reading the model: that a damaged line can't drop a surface, and that a face's triangles face the
+  way that it does.
+- Which pixels are mapped, and that faces which overlap are refused. The rasterizer, the depth
+  buffer and the patches each have a plain version.
+- That no photo is used twice under two names.
 - The colors that the JPEG and PNG readers give, and which files they refuse. The JPEG reader is
   compared with a plain one, also on damaged files.
 - Writing the picture as a PNG, and the rest of the report.
