@@ -1,8 +1,8 @@
-import arrays
 import math { tau }
 import random
 import sim
 import ./scenes
+import ./triple { each_corner }
 
 const square = """
   v 0 0 0
@@ -118,7 +118,7 @@ test "a layout point has to be inside the square, if a face uses it" {
 }
 
 fn surfaces_of(model: Model) -> List<[Vector; 3]> {
-  model.triangles.map(triangle => arrays.map(triangle.corners, vertex => model.vertices[vertex]))
+  model.triangles.map(triangle => each_corner(triangle.corners, vertex => model.vertices[vertex]))
 }
 
 // Each kind of damage leaves a trace, unlike a file that's cut short or has a digit changed.
