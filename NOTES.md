@@ -1,31 +1,7 @@
 # Notes
 
 ## Open questions
-The spec is a short brief, so these were decided without the owner.
-- **Which files come in?** An OBJ model, a CSV of camera poses, and JPEG or PNG photos.
-- **Are the photos free of lens distortion?** They're taken to be, with the optical axis through
-  the middle of the picture. Raw wide-angle photos have to be undistorted first.
-- **How poor may a view be and still count?** The spec gives no least detail, so even a distant
-  photo counts as having seen a spot. A view over 85° from head-on doesn't, because a depth buffer
-  can't tell there whether something is in the way.
-- **Should a face with no layout fail the survey?** It doesn't, so that a tower or a hub can be in
-  the model. A blade's face that lost its layout shows only in the report's "not checked" line, and
-  the exit code can still be 0.
-- **Should the report name faces whose layout is too small to cover a pixel?** It doesn't, since a
-  fine mesh has many. But if a whole side of the blade is squeezed between two rows of the map, it's
-  never checked, and nothing says so. The report could give the share of the blade's area that's in
-  such faces.
-- **Should a model or a camera list that's cut short be refused?** It's only noticed if the last
-  line makes no sense. A model that lost its last faces, or a list whose last `focal` lost a digit,
-  can give "Every spot was seen". Asking for a final newline would catch most, and refuse some good
-  files.
-- **Should a copy of a listed photo be refused?** It isn't, so it counts as seen from both poses.
-  Finding copies would mean comparing the photos' contents.
-- **Should a JPEG with data left over be refused?** It is, because that's often the only sign that
-  its picture has shifted. If a camera pads its files with more than the rule below allows, all of
-  its photos are refused, and a warning would be better. A flipped bit mostly goes unnoticed anyway.
-- **Should a concave face be refused if no fan covers it?** It is, even with no layout, and so the
-  model has to be exported as triangles. The reader could cut up any outline instead.
+None.
 
 ## Rules that must always hold
 1. A spot never takes its color from a camera that faces its back.
@@ -38,6 +14,8 @@ The spec is a short brief, so these were decided without the owner.
 
 ## Other rules
 - A spot is the center of a map pixel, so a gap that's smaller than a pixel can be missed.
+- A view over 85° from head-on doesn't count, because a depth buffer can't tell there whether
+  something is in the way.
 - A spot takes the color of the one photo pixel that it lands in, with no blending.
 - Of two equally detailed photos, the one that's listed first wins.
 - A spot that shares its photo pixel with something nearer counts as obstructed. This can leave a

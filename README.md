@@ -31,8 +31,13 @@ be written. Any other code means a bug, and no verdict. `--help` lists the optio
 - **The camera list** is a CSV file with the columns `photo,x,y,z,yaw,pitch,roll,focal`. Positions
   are in the model's space. Angles are in degrees: yaw 0 looks along +y and 90 along +x, pitch is
   upward, and roll is clockwise. `focal` is the focal length in pixels.
-- **The photos** are baseline JPEG or PNG files, without lens distortion. A JPEG has no checksum, so
-  damage that leaves it validly coded goes unnoticed.
+- **The photos** are baseline JPEG or PNG files, without lens distortion, and with the optical axis
+  through their middle. Undistort raw wide-angle photos first.
+
+Some bad input may go unnoticed, and still give "Every spot was seen":
+- A model or a camera list that's cut short, if what's left still makes sense.
+- A copy of a listed photo, which counts as seen from both poses.
+- A flipped bit in a JPEG, or other damage that leaves it validly coded, since it has no checksum.
 
 ## How a photo is chosen
 A photo is usable for a spot if the spot is in its frame, faces it within 85° (`--max-angle`), and
@@ -40,7 +45,8 @@ passes its depth buffer. That has the nearest point of the model in any part of 
 a wire that's thinner than a pixel blocks the view. Only something very close to the spot goes
 unnoticed: within about one photo pixel's width of it in a head-on view, or up to 18 at 85°.
 
-Of the usable photos, the one with the most pixels per unit of the surface's area wins.
+Of the usable photos, the one with the most pixels per unit of the surface's area wins. A photo
+counts however distant it is.
 
 ## Speed
 On four cores with AVX-512, a whole blade takes 1.5 seconds and 170 MB, with its photos in the file
