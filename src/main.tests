@@ -169,6 +169,117 @@ test "a finely cut back that shares the front's layout is refused" with scenario
   })
 }
 
+// Surveys a model with no photos. It checks that a map is saved just if the run isn't refused.
+fn run_on_model(obj: Str, width: Int, height: Int) -> CommandResult {
+  write_file("blade.obj", obj)
+  result = run_command("blade.obj cameras.csv . -o map.png --width {width} --height {height}")
+  expect (read_file_bytes("map.png") is none) == (result.exit_code == 2)
+  result
+}
+
+// The report on a map with nothing seen. `rest` follows the counts.
+fn all_missed(pixels: Str, rest: Str) -> CommandResult {
+  counts = "mapped: {pixels}\nseen:   0 pixels (0.00%)\nunseen: {pixels} (100.00%)"
+  CommandResult { exit_code: 1, stdout: "Some spots were missed.\n{counts}\n{rest}\n" }
+}
+
+fn left_out(percent: Str, line: Int) -> CommandResult {
+  refusal(
+    "blade.obj: the map leaves out {percent}% of the blade, starting with the face on line {line}. "
+      + "Give that part more room in the layout, or use a larger map. If it isn't blade, give it "
+      + "no layout and vertices of its own"
+  )
+}
+
+// A front with an area of 6 that faces -y, and a layout that leaves the map's top 16th free.
+const front = """
+  v 0 0 0
+  v 4 0 0
+  v 4 0 1.5
+  v 0 0 1.5
+  vt 0 0
+  vt 1 0
+  vt 1 0.9375
+  vt 0 0.9375
+
+  """
+
+const front_face = "f 1/1 2/2 3/3 4/4\n"
+
+test "a back that has lost its layout is refused" with scenarios {
+  back = "v 0 0.3 1.1\nv 4 0.3 1.1\nv 0 0.6 0.7\nv 4 0.6 0.7\n"
+  with_survey("", () => {
+    expect run_on_model("{front}{back}{front_face}f 5 6 8 7\nf 4 3 6 5\n", 16, 16)
+      == left_out("40.00", 14)
+  })
+}
+
+test "a back that lies between two rows is refused, until the map is larger" with scenarios {
+  back = "v 0 0.2 0.5\nv 2 0.2 0.5\nv 2 0.2 1.5\nv 0 0.2 1.5\n"
+  obj = "{front}{back}vt 0 0.98\nvt 1 0.98\nvt 1 1\nvt 0 1\n{front_face}f 6/5 5/6 8/7 7/8\n"
+  with_survey("", () => {
+    expect run_on_model(obj, 16, 16) == left_out("25.00", 18)
+    expect run_on_model(obj, 16, 64) == all_missed(
+      "976 pixels",
+      """
+
+        2 unseen patches, largest first:
+          960 pixels at (1.88, 0.00, 0.76), facing (0.00, -1.00, 0.00), in columns 0-15 and rows 4-63
+          16 pixels at (1.06, 0.20, 1.11), facing (0.00, 1.00, 0.00), in columns 0-15 and rows 0-0
+        """,
+    )
+  })
+}
+
+test "a scrap of the blade may be left out, and so may a tower that touches it" with scenarios {
+  others = "v 4 0.004 0\nv 0 0 0\nv 0 0 1.5\nv 0 9 0\n"
+  with_survey("", () => {
+    expect run_on_model("{front}{others}{front_face}f 2 5 3\nf 6 7 8\n", 16, 16) == all_missed(
+      "240 pixels",
+      """
+        not checked: 2 triangles with no area in the layout
+
+        1 unseen patch, largest first:
+          240 pixels at (1.88, 0.00, 0.75), facing (0.00, -1.00, 0.00), in columns 0-15 and rows 1-15
+        """,
+    )
+  })
+}
+
+test "a mesh that's finer than the map isn't left out" with scenarios {
+  var obj = ""
+  for j in 0..4 {
+    for i in 0..4 {
+      obj.add("v {i} 0 {j}\nvt {F64(3 * i) / 10.0} {F64(32 * j) / 100.0}\n")
+      if i > 0 and j > 0 { obj.add("f -6/-6 -5/-5 -1/-1 -2/-2\n") }
+    }
+  }
+
+  with_survey("", () => {
+    expect run_on_model(obj, 1, 1) == all_missed(
+      "1 pixel",
+      """
+
+        1 unseen patch, largest first:
+          1 pixel at (1.67, 0.00, 1.56), facing (0.00, -1.00, 0.00), in columns 0-0 and rows 0-0
+        """,
+    )
+  })
+}
+
+test "the model's other errors come before what's left out" with scenarios {
+  (rest, message) = each(
+    ("{front_face}f 1/1 2/2 3/3", "the faces on lines 11 and 12 overlap in the layout"),
+    ("vt 0.01 0\nvt 0 0.01\nf 1/1 2/5 3/6", "its layout covers no pixel of the map"),
+    ("{front_face}f 1 2", "line 12: a face needs at least three corners"),
+  )
+
+  with_survey("", () => {
+    expect run_on_model("{front}v 0 9 0\nf 1 2 5\n{rest}", 16, 16)
+      == refusal("blade.obj: {message}")
+  })
+}
+
 // Each has a panel that hides the wall, but in a form that the reader can't use.
 test "a model isn't surveyed without a part that couldn't be read" with scenarios {
   corners = "v -9 -0.5 -9\nv 9 -0.5 -9\nv 9 -0.5 9\nv -9 -0.5 9\n"
