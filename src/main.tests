@@ -1,5 +1,5 @@
 // These tests run the real main on a simulated machine.
-import random
+import random { Rng }
 import tasks
 import server/scenarios {
   CommandResult, check_all_or_nothing, read_file_bytes, run_command, write_file,
@@ -12,7 +12,7 @@ import ./picture { Color, Picture }
 import ./pictures { png_file }
 import ./plain_survey
 import ./png
-import ./scenes { Scene }
+import ./scenes { Scene, pick }
 
 // A wall that's 4 wide and faces -y. It takes the top row of a map of 4 by 2.
 const wall = """
@@ -277,6 +277,50 @@ test "the model's other errors come before what's left out" with scenarios {
   with_survey("", () => {
     expect run_on_model("{front}v 0 9 0\nf 1 2 5\n{rest}", 16, 16)
       == refusal("blade.obj: {message}")
+  })
+}
+
+// A sheet that's 4 wide goes back from the front's top edge, in strips that come in any order. It
+// has no spots, in one of several ways. Returns its points and its faces.
+fn any_unmapped_sheet(edit rng: Rng, depth: F64) -> (Text, Text) {
+  strips = pick(edit rng, [1, 7, 600])
+  height: F64? = pick(edit rng, [none, 0.0, 1e-9, 1e-6 * depth, 1e-3 * min(depth, 1.0)])
+
+  // With area in the layout, it's blade even if it shares no vertex.
+  first = if (height else 0.0) > 0.0 and rng.below(2) == 0 { 5 } else { 3 }
+  var points = "", faces = List<Text>()
+  for i in 0..=strips {
+    share = F64(i) / F64(strips)
+    (y, v) = (depth * share, 0.98 + (height else 0.0) * share)
+    points.add("v 4 {y} 1.5\nv 0 {y} 1.5\nvt 1 {v}\nvt 0 {v}\n")
+    if i == 0 { continue }
+
+    near = if i == 1 { first } else { 3 + 2 * i }
+    corners = [(near + 1, 4), (near, 3), (5 + 2 * i, 5), (6 + 2 * i, 6)].map(((vertex, flat)) => {
+      if height is none { "{vertex}" } else { "{vertex}/{flat + 2 * i}" }
+    })
+
+    faces.push("f {corners.join(" ")}\n")
+  }
+
+  rng.shuffle(edit faces)
+  (points, faces.join(""))
+}
+
+test "there's no verdict just if over 0.1% has no spots, however that's cut" (seed: u64)
+    with scenarios {
+  var rng = random.new(seed)
+  share = pick(edit rng, [0.000_99, 0.001_01, 0.002 * rng.float(), 0.9 * rng.float()])
+  (points, faces) = any_unmapped_sheet(edit rng, 1.5 * share / (1.0 - share))
+  tower = "v 0 9 0\nv 99 9 0\nv 0 9 99\nf -3 -2 -1\n"
+  before = "{front}{points}{tower}"
+  with_survey("", () => {
+    result = run_on_model("{before}{faces}{front_face}", 16, 16)
+    if share > 0.001 {
+      expect result == left_out((100.0 * share).to_fixed(2), before.count("\n") + 1)
+    } else {
+      expect result.exit_code == 1
+    }
   })
 }
 
