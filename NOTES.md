@@ -11,6 +11,8 @@ None.
 5. Every unseen spot is marked, and I'm never told that the blade is covered while one is left.
 6. Only one photo is in memory at a time.
 7. A run never overwrites my model, my camera list or a photo that it lists.
+8. I get no verdict from a map that leaves out more than 0.1% of the blade, however finely that
+   part is cut.
 
 ## Other rules
 - A spot is the center of a map pixel, so a gap that's smaller than a pixel can be missed.
@@ -43,4 +45,7 @@ None.
   overlap is refused if it reaches that far all around a pixel's center, however thin the faces in
   it are.
 - A layout that covers no pixel is refused. A face with a layout but no area on the blade is unseen.
+- The model's other errors come before a map that leaves out too much of the blade.
+- What's blade goes by the layout's area in the file, whatever the map's size. The report's "not
+  checked" line goes by the map, and also counts triangles that are too thin to have area there.
 - Coordinates are within ±1e12, angles within ±360°, and focal lengths from 1 to 1,000,000 pixels.

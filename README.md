@@ -27,6 +27,7 @@ be written. Any other code means a bug, and no verdict. `--help` lists the optio
 - **The model** is an OBJ file with z up. Its texture coordinates, from 0 to 1, are the flattened
   layout, in which faces may not overlap. A face's corners go counterclockwise as seen from outside.
   Faces with no layout, such as the example's tower, block the view and are reported as not checked.
+  Give them vertices of their own, or they count as blade.
   Only faces count, so export free-form surfaces as a mesh, and give a wire faces of its own.
 - **The camera list** is a CSV file with the columns `photo,x,y,z,yaw,pitch,roll,focal`. Positions
   are in the model's space. Angles are in degrees: yaw 0 looks along +y and 90 along +x, pitch is
@@ -38,6 +39,26 @@ Some bad input may go unnoticed, and still give "Every spot was seen":
 - A model or a camera list that's cut short, if what's left still makes sense.
 - A copy of a listed photo, which counts as seen from both poses.
 - A flipped bit in a JPEG, or other damage that leaves it validly coded, since it has no checksum.
+
+## A map has to cover the blade
+A spot is the center of a map pixel, and only spots are checked. So a run is refused, with exit code
+2 and no map, if more than 0.1% of the blade's area is left out.
+- **The blade** is every triangle with area in the layout, and every triangle that's joined to one
+  of those by shared vertex numbers, directly or through others. The rest only blocks the view.
+- One of its triangles is **left out** if it has no spot, and its share of the layout's area is
+  under a tenth of its share of the blade's area. The layout's area is that of all its triangles.
+
+The message gives the share, and the line of the first such face. Give that part more room in the
+layout, or use a larger map. If it isn't blade, give it no layout and vertices of its own.
+
+A model can't say for sure what is blade, so the rule has limits:
+- A part of the blade that has no area in the layout, and shares no vertex number with the rest, is
+  taken for a tower. It only shows in the report's "not checked" line.
+- A tower or a hub that shares a vertex number with the blade is taken for blade.
+- A part with at least a tenth of its share of the layout isn't left out, even if it has no spot. So
+  a coarse map, or a long and thin strip of the layout, can still miss some of the blade.
+- A triangle with one spot counts as mapped, however large it is.
+- Up to 0.1% of the blade may go unchecked.
 
 ## How a photo is chosen
 A photo is usable for a spot if the spot is in its frame, faces it within 85° (`--max-angle`), and
@@ -82,6 +103,8 @@ Most of the work is avoided:
   mark.
 - The exit code of a finished survey is 0, and its report begins "Every spot was seen", just if no
   spot has the mark. The share that's seen only rounds to 100% if nothing is unseen.
+- No map is saved and no verdict is given if the share that was found to be left out is over 0.1%.
+  Finding that share is only tested.
 - A photo is only read once every earlier one has been handed back to the reader, which keeps no old
   bytes beside the new photo. That nothing else keeps a copy of the pixels is only tested.
 - The map is only saved after the check that it isn't one of the inputs. The check itself is tested.
@@ -113,6 +136,8 @@ If one of these fails, the program stops with code 101, and gives no map and no 
   way that it does.
 - Which pixels are mapped, and that faces which overlap are refused. The rasterizer, the depth
   buffer and the patches each have a plain version.
+- How much of the blade is left out. It's compared with a plain version, and tried through the
+  command on parts of known size, cut coarsely and finely.
 - That no photo is used twice under two names.
 - The colors that the JPEG and PNG readers give, and which files they refuse. The JPEG reader is
   compared with a plain one, also on damaged files.

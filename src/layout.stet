@@ -4,6 +4,7 @@
 // photo is close together, and no room goes to pixels that are outside the layout.
 import parallel
 import ./model { Model }
+import ./omission { Omission }
 import ./overlap { Loss }
 import ./raster { Corner, Outline, Side }
 import ./space { Vector }
@@ -176,6 +177,7 @@ pub type Layout {
   pub readonly tree: Tree,
   pub readonly regions: List<Region>,
   pub readonly unmapped_triangles: Int,  // Those that have no layout, or one with no area.
+  pub readonly omission: Omission?,
   points: List<Corner>,
 }
 
@@ -205,7 +207,13 @@ pub fn Layout.new(blade: Model, width: Side, height: Side) -> Layout {
     regions.append(group_regions)
   }
 
-  Layout { width, height, tree: triangles, regions, unmapped_triangles, points }
+  var has_spot = List.filled(blade.triangles.size, false)
+  for region in regions {
+    for shard in region.shards { has_spot[sources[shard.triangle]] = true }
+  }
+
+  left_out = omission.find(blade, has_spot)
+  Layout { width, height, tree: triangles, regions, unmapped_triangles, omission: left_out, points }
 }
 
 pub fn Layout.spot_count(self) -> Int { @regions.sum(region => region.spot_count) }

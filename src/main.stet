@@ -129,14 +129,24 @@ fn check_input(options: Options, input: Path) -> io.Stat {
   file
 }
 
+spec fn maps_the_blade(flat: Layout) -> Bool {
+  if flat.omission is some(left_out) { not left_out.share > 0.001 } else { true }
+}
+
 fn survey(options: Options) -> Coverage {
-  claim if succeeds { result.added == result.shots.size }
+  claim if succeeds {
+    result.added == result.shots.size and maps_the_blade(result.layout)
+  }
 
   poses = read_poses(options.cameras)
   check_files(options, poses)
   flat = read_layout(options)
   if flat.spot_count() == 0 {
     fail bad_file(options.model, "its layout covers no pixel of the map")
+  }
+
+  if flat.omission is some(left_out) and left_out.is_too_large() {
+    fail bad_file(options.model, "{left_out}")
   }
 
   formats = read_formats(options, poses)
@@ -154,7 +164,7 @@ fn survey(options: Options) -> Coverage {
 
 // Saves the map and prints the report. Returns the exit code.
 fn publish(options: Options, map: Coverage) -> u8 {
-  proved require map.added == map.shots.size
+  proved require map.added == map.shots.size, maps_the_blade(map.layout)
   claim if succeeds {
     (result == 0) == every own in map.canvases { not own.spots.has(canvas.unseen) }
   }

@@ -111,7 +111,7 @@ test "patches that aren't listed are still counted" with scenarios {
 
 test "the report counts the triangles that weren't checked" with scenarios {
   with_survey(left_camera + right_camera, () => {
-    write_file("blade.obj", "{wall}v 0 9 0\nf 1 2 5")
+    write_file("blade.obj", "{wall}v -2 0 -0.5\nv 2 0 -0.5\nv 0 9 0\nf 5 6 7")
     expect run_command(command).stdout.contains("not checked: 1 triangle with no area")
   })
 }
@@ -383,17 +383,14 @@ test "a random mix of JPEGs and PNGs gives the plain map, and its counts" (seed:
     plain.decode(file)
   })
 
+  blade = model.parse(obj)
   expected = plain_survey.picture_of(
-    model.parse(obj),
-    poses,
-    pictures,
-    width,
-    height,
-    max_angle,
+    blade, poses, pictures, width, height, max_angle,
   ) catch Overlap(_) {
     return
   }
 
+  omitted = plain_survey.omission_of(blade, plain_survey.has_spots(blade, width, height))
   (mapped, unseen) =
     (expected.count(color => color != clear), expected.count(color => color == magenta))
 
@@ -408,6 +405,11 @@ test "a random mix of JPEGs and PNGs gives the plain map, and its counts" (seed:
     write_file("cameras.csv", cameras)
     size = "--width {width} --height {height}"
     result = run_command("blade.obj cameras.csv photos -o map.png {size} --max-angle {max_angle}")
+    if omitted is some(part) and part.share > 0.001 {
+      expect result == left_out((100.0 * part.share).to_fixed(2), part.line)
+      return
+    }
+
     expect result.exit_code == Int(unseen > 0)
     expect saved_map() == expected
     for (label, count) in [("mapped:", mapped), ("seen:  ", mapped - unseen), ("unseen:", unseen)] {

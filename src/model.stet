@@ -4,12 +4,14 @@
 must not panic
 
 import parallel
-import ./space { Vector }
+import ./space { Vector, doubled_area }
 
 // A place in the flattened layout. u runs from left to right, and v from bottom to top.
 pub data FlatPoint { u: F64, v: F64 }
 
 pub fn FlatPoint.is_in_square(self) -> Bool { 0.0 <= @u <= 1.0 and 0.0 <= @v <= 1.0 }
+
+pub fn FlatPoint.in_space(self) -> Vector { space.vector(@u, @v, 0.0) }
 
 pub data Triangle {
   corners: [u32; 3],  // Indexes of vertices, counterclockwise as seen from the front.
@@ -278,10 +280,4 @@ fn folds_over(points: [Vector], hub: Size, front: Vector) -> Bool {
   }
 
   false
-}
-
-// It points the way that the triangle faces.
-fn doubled_area(triangle: [Vector; 3]) -> Vector {
-  [a, b, c] = triangle
-  (b - a).cross(c - a)
 }

@@ -2,6 +2,7 @@
 // one has to give just the same picture.
 import ./camera { Camera, PhotoPoint, Pose }
 import ./model { Model }
+import ./omission { Omission }
 import ./overlap { Overlap }
 import ./picture { Color, Picture }
 import ./raster { Corner, Outline }
@@ -55,12 +56,47 @@ pub fn picture_of(
   colors
 }
 
-fn places_of(blade: Model, width: Int, height: Int) -> List<Place?> {
-  corners = blade.triangles.map(triangle => triangle.flat.map(flat => each_corner(flat, index => {
+// Takes whether each triangle has a spot, and follows the rule's words.
+pub fn omission_of(blade: Model, has_spot: [Bool]) -> Omission? {
+  flat_areas = blade.triangles.map(triangle => {
+    [a, b, c] = each_corner(triangle.flat else return 0.0, index => blade.flat_points[index])
+    (a.u * (b.v - c.v) + b.u * (c.v - a.v) + c.u * (a.v - b.v)).abs() / 2.0
+  })
+
+  areas = blade.triangles.map(triangle => {
+    [a, b, c] = each_corner(triangle.corners, index => blade.vertices[index])
+    (c - b).cross(a - b).length() / 2.0
+  })
+
+  all = List.filled_by(areas.size, i => i)
+  var members = all.filter(i => flat_areas[i] > 0.0), earlier_size = 0
+  while members.size > earlier_size {
+    earlier_size = members.size
+    vertices = Set.of(members.flat_map(i => blade.triangles[i].corners.list()))
+    members = all.filter(i => blade.triangles[i].corners.any(vertex => vertices.has(vertex)))
+  }
+
+  (whole, whole_flat) = (members.sum(i => areas[i]), flat_areas.sum())
+  missing =
+    members.filter(i => not has_spot[i] and flat_areas[i] / whole_flat < areas[i] / whole / 10.0)
+  line = try missing.map(i => blade.triangles[i].line).min()
+  Omission { share: missing.sum(i => areas[i]) / whole, line }
+}
+
+pub fn has_spots(blade: Model, width: Int, height: Int) -> List<Bool> {
+  owners = Set.of(owners_of(blade, width, height).filter_map(owner => owner))
+  List.filled_by(blade.triangles.size, index => owners.has(index))
+}
+
+fn corners_of(blade: Model, width: Int, height: Int) -> List<[Corner; 3]?> {
+  blade.triangles.map(triangle => triangle.flat.map(flat => each_corner(flat, index => {
     Corner(blade.flat_points[index].u, 1.0 - blade.flat_points[index].v, width, height)
   })))
+}
 
-  outlines = corners.map(flat => Outline.of(try flat))
+// Returns each pixel's triangle.
+fn owners_of(blade: Model, width: Int, height: Int) -> List<Int?> {
+  outlines = corners_of(blade, width, height).map(flat => Outline.of(try flat))
   layers = [(15, 5), (-5, 15), (-15, -5), (5, -15)].map(((right, down)) => {
     var counts = List.filled(width * height, 0)
     for outline in outlines {
@@ -85,6 +121,11 @@ fn places_of(blade: Model, width: Int, height: Int) -> List<Place?> {
     })
   }
 
+  owners
+}
+
+fn places_of(blade: Model, width: Int, height: Int) -> List<Place?> {
+  (corners, owners) = (corners_of(blade, width, height), owners_of(blade, width, height))
   var steps = 0
   List.filled_by(owners.size, at => {
     owner = try owners[at]

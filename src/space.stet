@@ -18,6 +18,19 @@ pub const rounding = 1e-14
 
 pub inline fn bulk(point: Vector) -> F64 { point.x.abs() + point.y.abs() + point.z.abs() }
 
+// It points the way that the triangle faces.
+pub inline fn doubled_area(triangle: [Vector; 3]) -> Vector {
+  [a, b, c] = triangle
+  (b - a).cross(c - a)
+}
+
+// Decimals that are exactly in line seldom stay so as floats. This allows for that, and no more.
+pub inline fn is_in_line(triangle: [Vector; 3]) -> Bool {
+  [a, b, c] = triangle
+  error = 2.0 * F64.epsilon() * (bulk(a) + bulk(b) + bulk(c))
+  bulk(doubled_area(triangle)) <= error * (bulk(b - a) + bulk(c - a))
+}
+
 // A box whose sides are along the axes.
 pub data Bounds { low: Vector, high: Vector }
 
