@@ -324,6 +324,58 @@ test "there's no verdict just if over 0.1% has no spots, however that's cut" (se
   })
 }
 
+const square_layout = "vt 0 0\nvt 1 0\nvt 1 1\nvt 0 1\n"
+
+test "a quad with a slight dent is seen from its front, and not from its back" with scenarios {
+  obj = "v -1 0 -1\nv -0.0009 0 0.0009\nv 1 0 1\nv -1 0 1\n{square_layout}{front_face}"
+  with_survey("", () => {
+    expect run_on_model(obj, 9, 9) == all_missed(
+      "81 pixels",
+      """
+
+        1 unseen patch, largest first:
+          81 pixels at (-0.50, 0.00, 0.50), facing (0.00, -1.00, 0.00), in columns 0-8 and rows 0-8
+        """,
+    )
+
+    for (pose, seen) in [("0,4,0,180", 0), ("0,-4,0,0", 81)] {
+      write_file("cameras.csv", "{header}photos/left.png,{pose},0,0,8")
+      expect run_on_model(obj, 9, 9).stdout.contains("\nseen:   {seen} pixels")
+    }
+  })
+}
+
+test "a square whose layout is dented is mapped" with scenarios {
+  obj = "v -1 0 -1\nv 1 0 -1\nv 1 0 1\nv -1 0 1\nvt 0 0\nvt 0.31 0.72\nvt 1 1\nvt 0 1\n{front_face}"
+  with_survey("", () => {
+    expect run_on_model(obj, 9, 9) == all_missed(
+      "24 pixels",
+      """
+
+        1 unseen patch, largest first:
+          24 pixels at (0.79, 0.00, -0.85), facing (0.00, -1.00, 0.00), in columns 0-7 and rows 0-7
+        """,
+    )
+  })
+}
+
+const airfoil_cap: [u8] = embed "../test/data/cap.obj"
+
+test "a cambered airfoil's cap is mapped" with scenarios {
+  with_survey("", () => {
+    expect run_on_model(airfoil_cap.utf8_lossy(), 400, 400) == all_missed(
+      "15,957 pixels",
+      """
+
+        3 unseen patches, largest first:
+          15,955 pixels at (0.49, 0.00, 0.04), facing (0.00, -1.00, 0.00), in columns 0-391 and rows 150-221
+          1 pixel at (0.98, 0.00, 0.01), facing (0.00, -1.00, 0.00), in columns 393-393 and rows 197-197
+          1 pixel at (0.99, 0.00, 0.00), facing (0.00, -1.00, 0.00), in columns 396-396 and rows 198-198
+        """,
+    )
+  })
+}
+
 // Each has a panel that hides the wall, but in a form that the reader can't use.
 test "a model isn't surveyed without a part that couldn't be read" with scenarios {
   corners = "v -9 -0.5 -9\nv 9 -0.5 -9\nv 9 -0.5 9\nv -9 -0.5 9\n"
