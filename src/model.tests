@@ -1,7 +1,7 @@
 import math { tau }
-import random
+import random { Rng }
 import sim
-import ./scenes
+import ./scenes { pick }
 import ./triple { each_corner }
 
 const square = """
@@ -60,6 +60,70 @@ test "a face's triangles all face its way and cover just its area, unless it's r
   parts = surfaces_of(model).map(([a, b, c]) => (b - a).cross(c - a).dot(front))
   expect (parts.sum() - area).abs() <= 1e-9 * area
   expect parts.all(part => part >= -1e-3 * area)
+}
+
+// An outline in ten-millionths, so that its areas are exact. It goes around the middle of the unit
+// square. One corner may be between its neighbors, or off their line by any amount.
+fn any_outline(edit rng: Rng, count: Int) -> List<(Int, Int)> {
+  (is_convex, turn) = (rng.below(2) == 0, pick(edit rng, [tau, -tau]))
+  var outline = List.filled_by(count, i => {
+    angle = turn * (F64(i) + 0.9 * rng.float()) / F64(count)
+    radius = if is_convex { 2e6 } else { 1e5 + 2e6 * rng.float() }
+    (x, y) = ((radius * angle.cos()).to_int_clamped(), (radius * angle.sin()).to_int_clamped())
+    (5_000_000 + 2 * x, 5_000_000 + 2 * y)
+  })
+
+  at = rng.below(count)
+  ((ax, ay), (bx, by)) = (outline[(at + count - 1) % count], outline[(at + 1) % count])
+  offset = pick(edit rng, [-1, 0, 1]) * Int(10).pow(rng.below(6))
+  if rng.below(4) > 0 { outline[at] = ((ax + bx) / 2 + offset, (ay + by) / 2) }
+  outline
+}
+
+fn plain_fan(count: Int, hub: Int) -> List<[u32; 3]> {
+  List.filled_by(count - 2, i => each_corner([0, i + 1, i + 2], step => u32((hub + step) % count)))
+}
+
+// Returns twice the area of the largest triangle that the fan turns over, or else 0.
+fn worst_fold(outline: [(Int, Int)], fan: [[u32; 3]]) -> Int {
+  areas = fan.map(corners => {
+    [(ax, ay), (bx, by), (cx, cy)] = each_corner(corners, index => outline[index])
+    (bx - ax) * (cy - ay) - (by - ay) * (cx - ax)
+  })
+
+  areas.filter(area => area.sign() != areas.sum().sign()).map(area => area.abs()).max() else 0
+}
+
+test "a face is cut from the first corner that turns nothing over, on the blade or in the layout" (
+  seed: u64,
+) {
+  var rng = random.new(seed), obj = "", face = "f"
+  count = 4 + rng.below(2) * rng.below(9)
+  (surface, flat) = (any_outline(edit rng, count), any_outline(edit rng, count))
+  (across, up) = (rng.below(5) - 2, rng.below(5) - 2)
+  for i, (x, z) in surface {
+    obj.add("v {x}e-7 {across * x + up * z}e-7 {z}e-7\nvt {flat[i].0}e-7 {flat[i].1}e-7\n")
+    face.add(" {i + 1}/{i + 1}")
+  }
+
+  fans = List.filled_by(count, hub => plain_fan(count, hub))
+  proper = fans.filter(fan => worst_fold(surface, fan) == 0 and worst_fold(flat, fan) == 0)
+  model = parse(obj + face) catch error {
+    expect proper.is_empty() and error == Error { line: 2 * count + 1, problem: :concave_face }
+    return
+  }
+
+  found = model.triangles.map(triangle => triangle.corners)
+  expect model.triangles.all(triangle => triangle.flat == triangle.corners)
+  if proper.first() is some(first) {
+    expect found == first
+  } else {
+    // Only rounding excuses a fold. This is a sliver that's 1 long and 0.001 thick.
+    sliver = 10_000_000 * 10_000
+    is_crossed_quad = count == 4 and fans.all(fan => worst_fold(surface, fan) > 0)
+    expect worst_fold(flat, found) < sliver
+    expect is_crossed_quad or worst_fold(surface, found) < sliver
+  }
 }
 
 test "a U has no fan, and is refused" {

@@ -4,7 +4,8 @@ import ./model { Model }
 import ./raster { Corner, Nudge, Outline, Side }
 import ./triple { each_corner }
 
-pub data Overlap { first_line: Int, second_line: Int }
+// No face is ever said to overlap itself.
+pub data Overlap { first_line: Int, second_line: Int } where first_line != second_line
 
 Overlap is Shown {
   fn text(self) -> Text {
