@@ -1,7 +1,10 @@
 # Notes
 
 ## Open questions
-None.
+- **How far out of line is "only by rounding"?** It's taken to be 0.0002, as with four decimals, in
+  the layout and on the blade. On the blade, a face that's over 1 long gets 0.02% of its length, and
+  no face gets over 1%. So a model with three decimals may have a face refused as too concave, if
+  that has corners along its straight sides. Allowing for those would pass real dents of 0.001.
 
 ## Rules that must always hold
 1. A spot never takes its color from a camera that faces its back.
@@ -38,9 +41,11 @@ None.
   listed once for each side.
 - A model is refused for a line that could hide a surface: a free-form one, a statement that isn't
   in the OBJ format, a zero byte or a bare CR. Its lines and curves are skipped, and block nothing.
-- A face with more than three corners is cut into a fan, from the first corner where that doesn't
-  fold over. One with no such corner, such as a U, is refused. A quad never is: if it crosses
-  itself, it's cut from its first corner.
+- A face with more than three corners is cut into a fan, from the first corner whose fan turns no
+  triangle over, however thin, on the blade or in the layout. One with no area isn't turned over.
+- With no such corner, it's cut from the first whose fan only folds back by rounding. Failing that,
+  a quad that crosses itself on the blade is cut from its first corner, if that doesn't fold its
+  layout by more than rounding. Any other face, such as a U, is refused as too concave.
 - Faces may overlap in the layout by 1/16 of a pixel, and the earlier one keeps the pixel. An
   overlap is refused if it reaches that far all around a pixel's center, however thin the faces in
   it are.

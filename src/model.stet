@@ -4,7 +4,8 @@
 must not panic
 
 import parallel
-import ./space { Vector, doubled_area }
+import ./fan { Polygon }
+import ./space { Vector }
 
 // A place in the flattened layout. u runs from left to right, and v from bottom to top.
 pub data FlatPoint { u: F64, v: F64 }
@@ -161,7 +162,7 @@ fn read_faces(piece: Piece, span: Span, model: Model) -> List<Triangle> {
       (:face, rest) => {
         {
           read_corners(rest, known, model.flat_points, edit corners)
-          add_face(edit triangles, corners, model.vertices, number)
+          add_face(edit triangles, corners, model, number)
         } catch problem {
           fail Error { line: number, problem }
         }
@@ -223,12 +224,12 @@ fn parse_index(word: [u8], count: Int) -> u32? {
 }
 
 // A face with more than three corners becomes a fan of triangles.
-fn add_face(edit triangles: List<Triangle>, corners: [Corner], vertices: [Vector], line: Int) {
+fn add_face(edit triangles: List<Triangle>, corners: [Corner], model: Model, line: Int) {
   if corners.size < 3 { fail Problem.short_face }
 
-  hub = if corners.size == 3 { 0 } else { hub_of(corners, vertices) }
+  hub = if corners.size == 3 { 0 } else { hub_of(corners, model) }
   for i in 2..corners.size {
-    [a, b, c] = fan_triangle(corners, hub, i)
+    [a, b, c] = fan.triangle(corners, hub, i)
     flat: [u32; 3]? = match (a.flat, b.flat, c.flat) {
       (some(first), some(second), some(third)) => [first, second, third]
       (none, none, none) => none
@@ -239,45 +240,19 @@ fn add_face(edit triangles: List<Triangle>, corners: [Corner], vertices: [Vector
   }
 }
 
-// The triangle that ends `i` corners after the hub.
-inline fn fan_triangle<T: Plain>(corners: [T], hub: Size, i: Size) -> [T; 3] {
-  require hub < corners.size, 2 <= i < corners.size
-
-  [corners[hub], corners[(hub + i - 1) % corners.size], corners[(hub + i) % corners.size]]
-}
-
-// Corners that should be in line are rounded, so a triangle with this share of a face's area may be
-// the wrong way up.
-const fold_allowance = 1e-3
-
-// Returns the first corner whose fan doesn't fold over, which would turn part of the face around.
-fn hub_of(corners: [Corner], vertices: [Vector]) -> Size {
-  require corners.size > 3
+fn hub_of(corners: [Corner], model: Model) -> Size {
   claim if succeeds { result < corners.size }
 
-  var points = List<Vector>(), front = space.cube(0.0)
-  for corner in corners {
-    points.push(vertices.get(corner.vertex) else fail Problem.bad_index)
+  // A face with no layout is given one with no area, which no fan turns over.
+  var points = List.filled(corners.size, space.cube(0.0)), flat_points = copy points
+  has_layout = corners.all(corner => corner.flat is not none)
+  for i, corner in corners {
+    points[i] = model.vertices.get(corner.vertex) else fail Problem.bad_index
+    if has_layout and corner.flat is some(flat) {
+      flat_points[i] = (model.flat_points.get(flat) else fail Problem.bad_index).in_space()
+    }
   }
 
-  for i in 2..points.size { front = front + doubled_area(fan_triangle(points, 0, i)) }
-  for hub in 0..points.size {
-    if not folds_over(points, hub, front) { return hub }
-  }
-
-  // Only a quad that crosses itself has none. Rounding does that to one with no width, as along a
-  // trailing edge.
-  if corners.size == 4 { 0 } else { fail Problem.concave_face }
-}
-
-// `front` is the way that the face faces, and is as long as twice its area.
-fn folds_over(points: [Vector], hub: Size, front: Vector) -> Bool {
-  require hub < points.size
-
-  least = -fold_allowance * front.length_squared()
-  for i in 2..points.size {
-    if doubled_area(fan_triangle(points, hub, i)).dot(front) < least { return true }
-  }
-
-  false
+  fan.hub_of(Polygon.on_blade(points), Polygon.in_layout(flat_points))
+    else fail Problem.concave_face
 }

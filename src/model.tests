@@ -59,7 +59,10 @@ test "a face's triangles all face its way and cover just its area, unless it's r
   area = List.filled_by(count, i => outline[i].cross(outline[(i + 1) % count]).dot(front)).sum()
   parts = surfaces_of(model).map(([a, b, c]) => (b - a).cross(c - a).dot(front))
   expect (parts.sum() - area).abs() <= 1e-9 * area
-  expect parts.all(part => part >= -1e-3 * area)
+  for i, [a, b, c] in surfaces_of(model) {
+    longest = max((b - a).length(), max((c - b).length(), (a - c).length()))
+    expect parts[i] >= 0.0 or (count > 4 and -parts[i] / front.length() / longest <= 1e-3)
+  }
 }
 
 // An outline in ten-millionths, so that its areas are exact. It goes around the middle of the unit
@@ -137,6 +140,76 @@ test "a U has no fan, and is refused" {
 test "a quad that crosses itself or has no area is still read" {
   face = each("f 1 2 4 3", "f 1 2 2 1", "f 1 1 1 1")
   expect parse("{square}{face}").triangles.size == 2
+}
+
+// A face with these corners in the plane z = 0, and these in the layout. Returns its first
+// triangle, or none if it's too concave.
+fn first_cut(corners: Str, flat: Str) -> [u32; 3]? {
+  var obj = "", face = "f"
+  for point in flat.split_text(", ") { obj.add("vt {point}\n") }
+  for i, point in corners.split_text(", ").list() {
+    obj.add("v {point} 0\n")
+    face.add(if flat.is_empty() { " {i + 1}" } else { " {i + 1}/{i + 1}" })
+  }
+
+  model = parse(obj.replace("vt \n", "") + face) catch Error { problem: :concave_face, .. } {
+    return none
+  }
+
+  model.triangles[0].corners
+}
+
+const unit_square = "0 0, 1 0, 1 1, 0 1"
+const crossed = "0 0, 1 0, 0 1, 0.9 1"
+
+test first_cut {
+  // The layout may be mirrored, and a triangle with no area isn't turned over.
+  unit_square, "0 0, 0.72 0.31, 1 1, 1 0"               => [1, 2, 3]
+  "0.1 0.7, 0.2 0.8, 0.3 0.9, 0 1", unit_square         => [0, 1, 2]
+  "0.1 0.7, 0.2 0.8, 0.3 0.9, 1 0", unit_square         => [0, 1, 2]
+  // The blade's dent calls for one diagonal, and the layout's for the other.
+  "0 0, 1 1.0018, 2 2, 0 2", "0.7 0.7, 1 0, 1 1, 0 1"   => none
+  "0 0, 1 1.000001, 2 2, 0 2", "0.7 0.7, 1 0, 1 1, 0 1" => [0, 1, 2]
+  // A quad may cross itself on the blade, but in the layout only by rounding.
+  crossed, unit_square                                  => [0, 1, 2]
+  crossed, crossed                                      => none
+  unit_square, crossed                                  => none
+  unit_square, "0 0, 1 0, 0 1, 1 1"                     => none
+  unit_square, "0 0.5, 1 0.5, 1 0.5001, 0 0.4999"       => [0, 1, 2]
+  // No other face may cross itself, even if its halves are equal.
+  "0 0, 1 0, 2 0, 0 1, 1 1, 2 1", ""                    => none
+  // This has no width, apart from rounding.
+  "0 0, 1 1e-6, 2 -1e-6, 3 0, 2 1e-6, 1 -1e-6", ""      => [0, 1, 2]
+  // A notch is more than rounding, though it has little area.
+  "0 0, 1 0, 1 1, 0.51 1, 0.51 0.99, 0.49 0.99, 0.49 1, 0 1", "" => none
+}
+
+// Cuts each side into pieces, and gives the outline as a face. Its numbers have six decimals.
+fn finely_cut(outline: [Vector], pieces: Int) -> Text {
+  var obj = "", face = "f"
+  for i in 0..outline.size * pieces {
+    (from, to) = (outline[i / pieces], outline[(i / pieces + 1) % outline.size])
+    point = from.mix(to, F64(i % pieces) / F64(pieces))
+    obj.add("v {point.x.to_fixed(6)} {point.y.to_fixed(6)} {point.z.to_fixed(6)}\n")
+    face.add(" {i + 1}")
+  }
+
+  obj + face
+}
+
+test "a convex face is taken, however many rounded corners its sides have" (seed: u64) {
+  var rng = random.new(seed)
+  (size, pieces) = (pick(edit rng, [0.01, 1.0, 1e4]), pick(edit rng, [2, 3, 40]))
+  outline = List.filled_by(3, _ => scenes.any_point(edit rng, size))
+  expect parse(finely_cut(outline, pieces)).triangles.size == 3 * pieces - 2
+}
+
+test "a U is refused, at any size and however finely it's cut" {
+  (size, pieces) = each((1e-3, 1), (1e6, 1), (1.0, 500))
+  outline = [(0, 30), (0, 0), (30, 0), (30, 30), (16, 30), (16, 29), (14, 29), (14, 30)].map(
+    ((x, y)) => space.vector(F64(x), F64(y), 0.0) * size / 30.0
+  )
+  expect parse(finely_cut(outline, pieces)) fails Error { problem: :concave_face, .. }
 }
 
 test "a face may have no layout" {
@@ -243,7 +316,9 @@ fn plain_parse(file: [u8]) -> Model {
       } else if words.first() == "f" {
         known = Counts { vertices: model.vertices.size, flat_points: model.flat_points.size }
         corners = words[1..].map(word => parse_corner(word, known, model.flat_points))
-        add_face(edit model.triangles, corners, model.vertices, line)
+        var triangles = List<Triangle>()
+        add_face(edit triangles, corners, model, line)
+        model.triangles.extend(triangles)
       } else if words.first() is some(keyword) and keyword != "vn" {
         fail Problem.unknown_line
       }

@@ -1,0 +1,96 @@
+// Cuts a face into a fan of triangles, which all have one of its corners, the hub.
+
+must not panic
+
+import ./space { Bounds, Vector, doubled_area }
+
+// The triangle that ends `i` corners after the hub.
+pub inline fn triangle<T: Plain>(corners: [T], hub: Size, i: Size) -> [T; 3] {
+  require hub < corners.size, 2 <= i < corners.size
+
+  [corners[hub], corners[(hub + i - 1) % corners.size], corners[(hub + i) % corners.size]]
+}
+
+// A face's corners, on the blade or in the layout.
+pub type Polygon {
+  pub readonly points: [Vector],
+  front: Vector,  // The way that it faces.
+  rounding: F64,  // How far out of line a corner may be, and only by rounding.
+}
+
+// This allows for numbers that are written with four decimals.
+const rounding_error = 2e-4
+
+pub fn Polygon.in_layout(points: [Vector]) -> Polygon {
+  claim result.points.size == points.size
+
+  Polygon { points, front: front_of(points), rounding: rounding_error }
+}
+
+// The model's unit isn't known. So a face over 1 long gets more room, in proportion, and a tiny one
+// gets no more than 1% of its length.
+pub fn Polygon.on_blade(points: [Vector]) -> Polygon {
+  claim result.points.size == points.size
+
+  var bounds = Bounds.empty()
+  for point in points { bounds = bounds.with_point(point) }
+  length = (bounds.high - bounds.low).length()
+  rounding = min(rounding_error * max(length, 1.0), 0.01 * length)
+  Polygon { points, front: front_of(points), rounding }
+}
+
+fn front_of(points: [Vector]) -> Vector {
+  var front = space.cube(0.0)
+  for i in 2..points.size { front = front + doubled_area(triangle(points, 0, i)) }
+  front
+}
+
+// Returns none if the face is too concave.
+pub fn hub_of(surface: Polygon, flat: Polygon) -> Size? {
+  require flat.points.size == surface.points.size
+  claim if result is some(hub) { hub < surface.points.size }
+
+  for hub in 0..surface.points.size {
+    if not surface.folds(hub, 0.0) and not flat.folds(hub, 0.0) { return hub }
+  }
+
+  for hub in 0..surface.points.size {
+    if not surface.folds(hub, surface.rounding) and not flat.folds(hub, flat.rounding) {
+      return hub
+    }
+  }
+
+  if surface.is_crossed_quad() and not flat.folds(0, flat.rounding) { 0 } else { none }
+}
+
+fn Polygon.is_crossed_quad(self) -> Bool {
+  claim if result { @points.size == 4 }
+
+  @points.size == 4 and @folds(0, 0.0) and @folds(1, 0.0)
+}
+
+// Whether the fan from this corner turns back over itself by more than the allowance. Turned
+// triangles add up, so that a deep fold can't pass as many thin ones.
+fn Polygon.folds(self, hub: Size, allowance: F64) -> Bool {
+  require hub < @points.size
+
+  var depth = 0.0
+  for i in 2..@points.size {
+    corners = triangle(@points, hub, i)
+    if doubled_area(corners).dot(@front) <= 0.0 {
+      depth += thickness(corners)
+      if depth > allowance { return true }
+    } else if depth > 0.0 {
+      depth = max(depth - thickness(corners), 0.0)
+    }
+  }
+
+  false
+}
+
+// A triangle's height over its longest side.
+fn thickness(corners: [Vector; 3]) -> F64 {
+  if space.is_in_line(corners) { return 0.0 }
+  [a, b, c] = corners
+  doubled_area(corners).length() / max((b - a).length(), max((c - b).length(), (a - c).length()))
+}
