@@ -359,6 +359,23 @@ test "a square whose layout is dented is mapped" with scenarios {
   })
 }
 
+test "a face whose own triangles overlap in the layout is too concave" with scenarios {
+  wall_points = wall.replace(front_face, "")
+  (obj, height) = each(
+    // This goes around twice, so no triangle is turned over.
+    ("{wall_points}f 1/1 2/2 3/3 1/1 2/2 3/3", 16),
+    // This crosses itself, on the blade and in the layout.
+    ("{wall_points}f 1/1 2/2 4/4 3/3", 16),
+    // This only folds by rounding, but the map is so large that it matters.
+    (wall.replace("vt 1 1\nvt 0 1", "vt 0 0.5001\nvt 1 0.5001"), 65_536),
+  )
+
+  with_survey("", () => {
+    expect run_on_model(obj, 16, height)
+      == refusal("blade.obj: line 9: this face is too concave, and has to be cut into triangles")
+  })
+}
+
 const airfoil_cap: [u8] = embed "../test/data/cap.obj"
 
 test "a cambered airfoil's cap is mapped" with scenarios {

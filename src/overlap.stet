@@ -26,7 +26,8 @@ const band_rows = 64
 pub data Loss { triangle: u32, y: u16, x: u16 }
 
 // Takes where each of the model's flat points is on the map. Returns the losses in order, or fails
-// with the first overlap that's more than a rounding error.
+// with the first overlap that's more than a rounding error. If that's within one face, the face is
+// too concave.
 pub fn find_losses(blade: Model, points: [Corner], width: Side, height: Side) -> List<Loss> {
   spans = parallel.map(blade.triangles, triangle => {
     (top, bottom) = raster.rows_of(each_corner(triangle.flat else return (0, 0), i => points[i]))
@@ -47,6 +48,10 @@ pub fn find_losses(blade: Model, points: [Corner], width: Side, height: Side) ->
   clashes = findings.filter_map(finding => finding.clash)
   if clashes.min_by(clash => clash.second) is some(clash) {
     (first, second) = (blade.triangles[clash.first], blade.triangles[clash.second])
+    if first.line == second.line {
+      fail model.Error { line: first.line, problem: :concave_face }
+    }
+
     fail Overlap { first_line: first.line, second_line: second.line }
   }
 

@@ -115,7 +115,9 @@ fn owners_of(blade: Model, width: Int, height: Int) -> List<Int?> {
         if owners[at] is not some(first) {
           owners[at] = index
         } else if layers.all(counts => counts[at] > 1) {
-          fail Overlap { first_line: blade.triangles[first].line, second_line: triangle.line }
+          line = blade.triangles[first].line
+          if line == triangle.line { fail model.Error { line, problem: :concave_face } }
+          fail Overlap { first_line: line, second_line: triangle.line }
         }
       }
     })
