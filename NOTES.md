@@ -16,6 +16,8 @@
 7. A run never overwrites my model, my camera list or a photo that it lists.
 8. I get no verdict from a map that leaves out more than 0.1% of the blade, however finely that
    part is cut.
+9. No part of a flat face whose outline doesn't cross itself takes its color from a camera behind
+   it.
 
 ## Other rules
 - A spot is the center of a map pixel, so a gap that's smaller than a pixel can be missed.
@@ -46,6 +48,8 @@
 - With no such corner, it's cut from the first whose fan only folds back by rounding. Failing that,
   a quad that crosses itself on the blade is cut from its first corner, if that doesn't fold its
   layout by more than rounding. Any other face, such as a U, is refused as too concave.
+- A face's triangle that's no thicker than rounding, and tips over 5° from the face, is taken to
+  face the way that the face does. That's not so in a quad that crosses itself and has no width.
 - Faces may overlap in the layout by 1/16 of a pixel, and the earlier one keeps the pixel. An
   overlap is refused if it reaches that far all around a pixel's center, however thin the faces in
   it are. If it's between one face's own triangles, that face is refused as too concave.

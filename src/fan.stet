@@ -3,6 +3,7 @@
 must not panic
 
 import ./space { Bounds, Vector, doubled_area }
+import ./view
 
 // The triangle that ends `i` corners after the hub.
 pub inline fn triangle<T: Plain>(corners: [T], hub: Size, i: Size) -> [T; 3] {
@@ -61,6 +62,24 @@ pub fn hub_of(surface: Polygon, flat: Polygon) -> Size? {
   }
 
   if surface.is_crossed_quad() and not flat.folds(0, flat.rounding) { 0 } else { none }
+}
+
+// If a triangle tips further than this from its face, a camera behind the face could see its front.
+const least_cosine = F64(90 - view.widest_angle).to_radians().cos()
+
+// A triangle that's no thicker than rounding faces wherever that has sent it. If that's too far
+// from the way that its face does, this returns the face's unit normal, to use in place of its own.
+pub fn Polygon.normal_of_sliver(self, corners: [Vector; 3]) -> Vector? {
+  (own, front_length) = (doubled_area(corners), @front.length())
+  is_tipped = own.dot(@front) < least_cosine * own.length() * front_length
+  if not is_tipped or thickness(corners) > @rounding { return none }
+
+  // A crossed quad with no width, as along a trailing edge, has no front to go by.
+  if @is_crossed_quad() and [2, 3].all(i => thickness(triangle(@points, 0, i)) <= @rounding) {
+    return none
+  }
+
+  @front / front_length
 }
 
 fn Polygon.is_crossed_quad(self) -> Bool {

@@ -83,3 +83,8 @@ test "a flat face is seen from its front, and no part of it from behind" (seed: 
     expect seen_from(obj, (across * angle.cos() + up * angle.sin()) * 4.0 - front * behind).0 == 0
   }
 }
+
+test "each half of a crossed quad with no width faces its own way" {
+  obj = "v -1 0 0\nv 1 0 0\nv 1 0 0.000002\nv -1 0 -0.000001\nf 1 2 3 4"
+  expect model.parse(obj).triangles.map(part => part.normal) == [none, none]
+}

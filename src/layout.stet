@@ -179,6 +179,7 @@ pub type Layout {
   pub readonly unmapped_triangles: Int,  // Those that have no layout, or one with no area.
   pub readonly omission: Omission?,
   points: List<Corner>,
+  normals: Map<u32, Vector>,  // For the tree's triangles that come with one.
 }
 
 pub fn Layout.new(blade: Model, width: Side, height: Side) -> Layout {
@@ -212,8 +213,22 @@ pub fn Layout.new(blade: Model, width: Side, height: Side) -> Layout {
     for shard in region.shards { has_spot[sources[shard.triangle]] = true }
   }
 
+  var normals = Map<u32, Vector>()
+  for index, source in sources {
+    if blade.triangles[source].normal is some(normal) { normals[u32(index)] = normal }
+  }
+
   left_out = omission.find(blade, has_spot)
-  Layout { width, height, tree: triangles, regions, unmapped_triangles, omission: left_out, points }
+  Layout {
+    width,
+    height,
+    tree: triangles,
+    regions,
+    unmapped_triangles,
+    omission: left_out,
+    points,
+    normals,
+  }
 }
 
 pub fn Layout.spot_count(self) -> Int { @regions.sum(region => region.spot_count) }
@@ -237,7 +252,7 @@ pub inline fn Layout.facet(self, shard: Shard) -> Facet {
     row: ay,
     per_column: ((b - a) * (cy - ay) - (c - a) * (by - ay)) / area,
     per_row: ((c - a) * (bx - ax) - (b - a) * (cx - ax)) / area,
-    normal: (b - a).cross(c - a).normalize_or_zero(),
+    normal: @normals.get(shard.triangle) else (b - a).cross(c - a).normalize_or_zero(),
   }
 }
 

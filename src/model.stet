@@ -19,6 +19,8 @@ pub data Triangle {
   // Indexes of flat points. With none, it isn't mapped, but still blocks the view.
   flat: [u32; 3]?,
   line: Int,  // Where the file has it, for messages.
+  // The way that it faces, if it's a sliver whose corners can't be trusted to say.
+  normal: Vector? = none,
 }
 
 pub data Model { vertices: List<Vector>, flat_points: List<FlatPoint>, triangles: List<Triangle> }
@@ -227,23 +229,38 @@ fn parse_index(word: [u8], count: Int) -> u32? {
 fn add_face(edit triangles: List<Triangle>, corners: [Corner], model: Model, line: Int) {
   if corners.size < 3 { fail Problem.short_face }
 
-  hub = if corners.size == 3 { 0 } else { hub_of(corners, model) }
-  for i in 2..corners.size {
-    [a, b, c] = fan.triangle(corners, hub, i)
-    flat: [u32; 3]? = match (a.flat, b.flat, c.flat) {
-      (some(first), some(second), some(third)) => [first, second, third]
-      (none, none, none) => none
-      else => fail Problem.partly_flat
-    }
+  if corners is [a, b, c] {
+    triangles.push(triangle_of([a, b, c], line))
+    return
+  }
 
-    triangles.push(Triangle { corners: [a.vertex, b.vertex, c.vertex], flat, line })
+  (points, flat_points) = points_of(corners, model)
+  surface = Polygon.on_blade(points)
+  hub = fan.hub_of(surface, Polygon.in_layout(flat_points)) else fail Problem.concave_face
+  for i in 2..corners.size {
+    normal = surface.normal_of_sliver(fan.triangle(points, hub, i))
+    triangles.push(Triangle { ..triangle_of(fan.triangle(corners, hub, i), line), normal })
   }
 }
 
-fn hub_of(corners: [Corner], model: Model) -> Size {
-  claim if succeeds { result < corners.size }
+inline fn triangle_of(corners: [Corner; 3], line: Int) -> Triangle {
+  [a, b, c] = corners
+  flat: [u32; 3]? = match (a.flat, b.flat, c.flat) {
+    (some(first), some(second), some(third)) => [first, second, third]
+    (none, none, none) => none
+    else => fail Problem.partly_flat
+  }
 
-  // A face with no layout is given one with no area, which no fan turns over.
+  Triangle { corners: [a.vertex, b.vertex, c.vertex], flat, line }
+}
+
+// Returns where the corners are on the blade, and in the layout. A face with no layout is given one
+// with no area, which no fan turns over.
+fn points_of(corners: [Corner], model: Model) -> (List<Vector>, List<Vector>) {
+  claim if succeeds {
+    result.0.size == corners.size and result.1.size == corners.size
+  }
+
   var points = List.filled(corners.size, space.cube(0.0)), flat_points = copy points
   has_layout = corners.all(corner => corner.flat is not none)
   for i, corner in corners {
@@ -253,6 +270,5 @@ fn hub_of(corners: [Corner], model: Model) -> Size {
     }
   }
 
-  fan.hub_of(Polygon.on_blade(points), Polygon.in_layout(flat_points))
-    else fail Problem.concave_face
+  (points, flat_points)
 }

@@ -77,8 +77,15 @@ fn may_be_within(reach: F64, eye: Vector, spot: Vector, triangle: [Vector; 3]) -
     <= reach + max((b - a).length(), (c - a).length())
 }
 
-// A spot on a triangle. The program may place it as far off as `blur`, by rounding.
-data Target { spot: Vector, blur: F64, own: [Vector; 3], others: List<[Vector; 3]> }
+// A spot on a triangle. The program may place it as far off as `blur`, by rounding. A sliver may
+// have its face's normal.
+data Target {
+  spot: Vector,
+  blur: F64,
+  own: [Vector; 3],
+  others: List<[Vector; 3]>,
+  face_normal: Vector? = none,
+}
 
 // A view that passes within a pixel or so of an obstruction is neither surely bad nor surely good.
 // `pixels` has the colors of those that the spot may land in.
@@ -91,9 +98,9 @@ data Verdict {
 }
 
 fn judge(pose: Pose, photo: Picture, max_angle: Int, target: Target) -> Verdict {
-  Target { spot, blur, own, others } = target
+  Target { spot, blur, own, others, face_normal } = target
   (eye, at) = (eye_of(pose), in_photo(pose, photo, spot))
-  normal = (own[1] - own[0]).cross(own[2] - own[0]).normalize_or_zero()
+  normal = face_normal else (own[1] - own[0]).cross(own[2] - own[0]).normalize_or_zero()
   cosine = normal.dot((eye - spot).normalize_or_zero())
   (least_cosine, wobble) = (F64(max_angle).to_radians().cos(), blur / (eye - spot).length())
   if at.z <= 0.0 or cosine < least_cosine - wobble { return Verdict {} }
@@ -110,7 +117,7 @@ fn judge(pose: Pose, photo: Picture, max_angle: Int, target: Target) -> Verdict 
   if pixels.is_empty() { return Verdict {} }
 
   // Detail is measured by photographing a tiny square of the surface.
-  across = (own[1] - own[0]).normalize_or_zero() * 1e-6
+  across = normal.cross(own[1] - own[0]).normalize_or_zero() * 1e-6
   a = in_photo(pose, photo, spot + across) - at
   b = in_photo(pose, photo, spot + normal.cross(across)) - at
 
@@ -268,7 +275,8 @@ fn trace_scene(seed: u64) -> List<List<Verdict>> {
     }
 
     others = triangles[..owner.triangle] + triangles[owner.triangle + 1..]
-    target = Target { spot, blur, own: [a, b, c], others }
+    face_normal = blade.triangles[owner.triangle].normal
+    target = Target { spot, blur, own: [a, b, c], others, face_normal }
     verdicts = List.filled_by(poses.size, i => judge(cameras[i], photos[i], max_angle, target))
     expect color.alpha == 255
     check_spot(color, verdicts)
