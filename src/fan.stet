@@ -3,7 +3,6 @@
 must not panic
 
 import ./space { Bounds, Vector, doubled_area }
-import ./view
 
 // The triangle that ends `i` corners after the hub.
 pub inline fn triangle<T: Plain>(corners: [T], hub: Size, i: Size) -> [T; 3] {
@@ -65,7 +64,8 @@ pub fn hub_of(surface: Polygon, flat: Polygon) -> Size? {
 }
 
 // If a triangle tips further than this from its face, a camera behind the face could see its front.
-const least_cosine = F64(90 - view.widest_angle).to_radians().cos()
+const most_tilt = 5
+const least_cosine = F64(most_tilt).to_radians().cos()
 
 // A triangle that's no thicker than rounding faces wherever that has sent it. If that's too far
 // from the way that its face does, this returns the face's unit normal, to use in place of its own.

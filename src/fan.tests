@@ -5,6 +5,9 @@ import ./model
 import ./picture { Color, Picture }
 import ./scenes { any_point, pick }
 import ./surveys
+import ./view
+
+expect most_tilt + view.widest_angle <= 90
 
 // Counts the spots that one photo from `eye` gives a color, and those that it doesn't. The camera
 // looks at the origin.
