@@ -90,7 +90,7 @@ fn Polygon.is_crossed_quad(self) -> Bool {
 
 // Whether the fan from this corner turns back over itself by more than the allowance. Turned
 // triangles add up, so that a deep fold can't pass as many thin ones.
-fn Polygon.folds(self, hub: Size, allowance: F64) -> Bool {
+inline fn Polygon.folds(self, hub: Size, allowance: F64) -> Bool {
   require hub < @points.size
 
   var depth = 0.0

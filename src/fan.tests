@@ -89,5 +89,5 @@ test "a flat face is seen from its front, and no part of it from behind" (seed: 
 
 test "each half of a crossed quad with no width faces its own way" {
   obj = "v -1 0 0\nv 1 0 0\nv 1 0 0.000002\nv -1 0 -0.000001\nf 1 2 3 4"
-  expect model.parse(obj).triangles.map(part => part.normal) == [none, none]
+  expect model.parse(obj).normals.is_empty()
 }

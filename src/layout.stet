@@ -215,7 +215,7 @@ pub fn Layout.new(blade: Model, width: Side, height: Side) -> Layout {
 
   var normals = Map<u32, Vector>()
   for index, source in sources {
-    if blade.triangles[source].normal is some(normal) { normals[u32(index)] = normal }
+    if blade.normals.get(source) is some(normal) { normals[u32(index)] = normal }
   }
 
   left_out = omission.find(blade, has_spot)

@@ -19,11 +19,15 @@ pub data Triangle {
   // Indexes of flat points. With none, it isn't mapped, but still blocks the view.
   flat: [u32; 3]?,
   line: Int,  // Where the file has it, for messages.
-  // The way that it faces, if it's a sliver whose corners can't be trusted to say.
-  normal: Vector? = none,
 }
 
-pub data Model { vertices: List<Vector>, flat_points: List<FlatPoint>, triangles: List<Triangle> }
+pub data Model {
+  vertices: List<Vector>,
+  flat_points: List<FlatPoint>,
+  triangles: List<Triangle>,
+  // The way that a triangle faces, by its index, if it's a sliver whose corners can't be trusted.
+  normals: Map<Int, Vector> = Map(),
+}
 
 pub table Problem | message: Str {
   bad_vertex      | "a vertex needs three numbers, each from -1e12 to 1e12"
@@ -67,8 +71,17 @@ pub fn parse(file: [u8], piece_size: Size = usual_piece_size) -> Model {
 
   faces = parallel.filled_by(spans.size, index => read_faces(pieces[index], spans[index], model))
 
-  model.triangles = faces.flatten()
+  model.triangles.reserve(faces.sum(part => part.triangles.size))
+  for part in faces { model.append(part) }
   model
+}
+
+// The triangles of some faces, and the normals of the slivers among them, by their indexes here.
+data Faces { triangles: List<Triangle> = [], normals: List<(Size, Vector)> = [] }
+
+fn Model.append(edit self, faces: Faces) {
+  for (index, normal) in faces.normals { @normals[@triangles.size + index] = normal }
+  @triangles.extend(faces.triangles)
 }
 
 data Piece { text: [u8], lines_before: Size }
@@ -151,8 +164,8 @@ fn read_points(piece: Piece) -> Points {
 }
 
 // Takes a model that only has its points so far.
-fn read_faces(piece: Piece, span: Span, model: Model) -> List<Triangle> {
-  var triangles = List<Triangle>(), corners = List<Corner>()
+fn read_faces(piece: Piece, span: Span, model: Model) -> Faces {
+  var faces = Faces {}, corners = List<Corner>()
   var known = Counts { vertices: span.vertices_before, flat_points: span.flat_points_before }
   for index, line in piece.text.split('\n') {
     number = piece.lines_before + index + 1
@@ -164,7 +177,7 @@ fn read_faces(piece: Piece, span: Span, model: Model) -> List<Triangle> {
       (:face, rest) => {
         {
           read_corners(rest, known, model.flat_points, edit corners)
-          add_face(edit triangles, corners, model, number)
+          faces.add(corners, model, number)
         } catch problem {
           fail Error { line: number, problem }
         }
@@ -173,7 +186,7 @@ fn read_faces(piece: Piece, span: Span, model: Model) -> List<Triangle> {
     }
   }
 
-  triangles
+  faces
 }
 
 // Some programs write a weight or a color after the coordinates.
@@ -226,11 +239,11 @@ fn parse_index(word: [u8], count: Int) -> u32? {
 }
 
 // A face with more than three corners becomes a fan of triangles.
-fn add_face(edit triangles: List<Triangle>, corners: [Corner], model: Model, line: Int) {
+fn Faces.add(edit self, corners: [Corner], model: Model, line: Int) {
   if corners.size < 3 { fail Problem.short_face }
 
   if corners is [a, b, c] {
-    triangles.push(triangle_of([a, b, c], line))
+    @triangles.push(triangle_of([a, b, c], line))
     return
   }
 
@@ -238,8 +251,11 @@ fn add_face(edit triangles: List<Triangle>, corners: [Corner], model: Model, lin
   surface = Polygon.on_blade(points)
   hub = fan.hub_of(surface, Polygon.in_layout(flat_points)) else fail Problem.concave_face
   for i in 2..corners.size {
-    normal = surface.normal_of_sliver(fan.triangle(points, hub, i))
-    triangles.push(Triangle { ..triangle_of(fan.triangle(corners, hub, i), line), normal })
+    if surface.normal_of_sliver(fan.triangle(points, hub, i)) is some(normal) {
+      @normals.push((@triangles.size, normal))
+    }
+
+    @triangles.push(triangle_of(fan.triangle(corners, hub, i), line))
   }
 }
 

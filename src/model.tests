@@ -212,6 +212,11 @@ test "a U is refused, at any size and however finely it's cut" {
   expect parse(finely_cut(outline, pieces)) fails Error { problem: :concave_face, .. }
 }
 
+test "a sliver's normal goes with its triangle, in whichever piece of the file it is" {
+  model = parse("{square}f 1 2 3 4\nv 1 0.500001 1e-5\nf 1 2 4\nf 1 5 3 2", each(1, 999))
+  expect model.normals.keys() == [3] and model.triangles[3].corners == [0, 4, 2]
+}
+
 test "a face may have no layout" {
   model = parse("{square}{each("f 1 2 3", "f 1//1 2//1 3//1")}")
   expect model.triangles == [Triangle { corners: [0, 1, 2], flat: none, line: 9 }]
@@ -316,9 +321,9 @@ fn plain_parse(file: [u8]) -> Model {
       } else if words.first() == "f" {
         known = Counts { vertices: model.vertices.size, flat_points: model.flat_points.size }
         corners = words[1..].map(word => parse_corner(word, known, model.flat_points))
-        var triangles = List<Triangle>()
-        add_face(edit triangles, corners, model, line)
-        model.triangles.extend(triangles)
+        var faces = Faces {}
+        faces.add(corners, model, line)
+        model.append(faces)
       } else if words.first() is some(keyword) and keyword != "vn" {
         fail Problem.unknown_line
       }

@@ -138,7 +138,7 @@ fn places_of(blade: Model, width: Int, height: Int) -> List<Place?> {
     step = ((b - a) * (cy - ay) - (c - a) * (by - ay)) / raster.doubled_area(flat)
     per_row = ((c - a) * (bx - ax) - (b - a) * (cx - ax)) / raster.doubled_area(flat)
     first = a + step * (F64(at % width - steps) - ax) + per_row * (F64(at / width) - ay)
-    normal = blade.triangles[owner].normal else (b - a).cross(c - a).normalize_or_zero()
+    normal = blade.normals.get(owner) else (b - a).cross(c - a).normalize_or_zero()
     some(Place { first, step, steps, normal })
   })
 }

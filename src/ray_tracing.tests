@@ -275,7 +275,7 @@ fn trace_scene(seed: u64) -> List<List<Verdict>> {
     }
 
     others = triangles[..owner.triangle] + triangles[owner.triangle + 1..]
-    face_normal = blade.triangles[owner.triangle].normal
+    face_normal = blade.normals.get(owner.triangle)
     target = Target { spot, blur, own: [a, b, c], others, face_normal }
     verdicts = List.filled_by(poses.size, i => judge(cameras[i], photos[i], max_angle, target))
     expect color.alpha == 255
