@@ -53,7 +53,8 @@
 - Faces may overlap in the layout by 1/16 of a pixel, and the earlier one keeps the pixel. An
   overlap is refused if it reaches that far all around a pixel's center, however thin the faces in
   it are. If it's between one face's own triangles, that face is refused as too concave.
-- A layout that covers no pixel is refused. A face with a layout but no area on the blade is unseen.
+- A layout that covers no pixel is refused. A triangle with a layout but no area on the blade is
+  unseen, even if the rest of its face has area.
 - The model's other errors come before a map that leaves out too much of the blade.
 - What's blade goes by the layout's area in the file, whatever the map's size. The report's "not
   checked" line goes by the map, and also counts triangles that are too thin to have area there.
