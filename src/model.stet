@@ -71,7 +71,6 @@ pub fn parse(file: [u8], piece_size: Size = usual_piece_size) -> Model {
 
   faces = parallel.filled_by(spans.size, index => read_faces(pieces[index], spans[index], model))
 
-  model.triangles.reserve(faces.sum(part => part.triangles.size))
   for part in faces { model.append(part) }
   model
 }
