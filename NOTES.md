@@ -1,10 +1,11 @@
 # Notes
 
 ## Open questions
-- **How far out of line is "only by rounding"?** It's taken to be 0.0002, as with four decimals, in
-  the layout and on the blade. On the blade, a face that's over 1 long gets 0.02% of its length, and
-  no face gets over 1%. So a model with three decimals may have a face refused as too concave, if
-  that has corners along its straight sides. Allowing for those would pass real dents of 0.001.
+- **How far out of line is "only by rounding"?** It's taken to be 0.002 if none of the face's
+  numbers has more than three decimals, and otherwise 0.0002. The layout is judged by its own
+  numbers. On the blade, the allowance is kept between 0.02% and 1% of the diagonal of the face's
+  box. So a model that's rounded more coarsely may have a face refused as too concave, if that has
+  corners along its straight sides.
 
 ## Rules that must always hold
 1. A spot never takes its color from a camera that faces its back.

@@ -18,24 +18,29 @@ pub type Polygon {
   rounding: F64,  // How far out of line a corner may be, and only by rounding.
 }
 
-// This allows for numbers that are written with four decimals.
-const rounding_error = 2e-4
+// Two units of the third decimal, if no number has more than three, and otherwise of the fourth.
+fn rounding_of(points: [Vector]) -> F64 {
+  is_coarse = points.all(point => [point.x, point.y, point.z].all(has_three_decimals))
+  if is_coarse { 2e-3 } else { 2e-4 }
+}
+
+fn has_three_decimals(number: F64) -> Bool { (number * 1000.0).round() / 1000.0 == number }
 
 pub fn Polygon.in_layout(points: [Vector]) -> Polygon {
   claim result.points.size == points.size
 
-  Polygon { points, front: front_of(points), rounding: rounding_error }
+  Polygon { points, front: front_of(points), rounding: rounding_of(points) }
 }
 
-// The model's unit isn't known. So a face over 1 long gets more room, in proportion, and a tiny one
-// gets no more than 1% of its length.
+// The model's unit isn't known. So however its numbers are written, a face is allowed from 0.02% to
+// 1% of its length.
 pub fn Polygon.on_blade(points: [Vector]) -> Polygon {
   claim result.points.size == points.size
 
   var bounds = Bounds.empty()
   for point in points { bounds = bounds.with_point(point) }
   length = (bounds.high - bounds.low).length()
-  rounding = min(rounding_error * max(length, 1.0), 0.01 * length)
+  rounding = min(max(rounding_of(points), 2e-4 * length), 0.01 * length)
   Polygon { points, front: front_of(points), rounding }
 }
 

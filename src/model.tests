@@ -184,13 +184,13 @@ test first_cut {
   "0 0, 1 0, 1 1, 0.51 1, 0.51 0.99, 0.49 0.99, 0.49 1, 0 1", "" => none
 }
 
-// Cuts each side into pieces, and gives the outline as a face. Its numbers have six decimals.
-fn finely_cut(outline: [Vector], pieces: Int) -> Text {
+// Cuts each side into pieces, and gives the outline as a face.
+fn finely_cut(outline: [Vector], pieces: Int, decimals: u8 = 6) -> Text {
   var obj = "", face = "f"
   for i in 0..outline.size * pieces {
     (from, to) = (outline[i / pieces], outline[(i / pieces + 1) % outline.size])
     point = from.mix(to, F64(i % pieces) / F64(pieces))
-    obj.add("v {point.x.to_fixed(6)} {point.y.to_fixed(6)} {point.z.to_fixed(6)}\n")
+    obj.add("v {[point.x, point.y, point.z].map(part => part.to_fixed(decimals)).join(" ")}\n")
     face.add(" {i + 1}")
   }
 
@@ -199,9 +199,10 @@ fn finely_cut(outline: [Vector], pieces: Int) -> Text {
 
 test "a convex face is taken, however many rounded corners its sides have" (seed: u64) {
   var rng = random.new(seed)
-  (size, pieces) = (pick(edit rng, [0.01, 1.0, 1e4]), pick(edit rng, [2, 3, 40]))
+  (size, decimals) = pick(edit rng, [(0.01, 6), (1.0, 6), (1e4, 6), (1.0, 4), (1.0, 3)])
+  pieces = pick(edit rng, [2, 3, 40])
   outline = List.filled_by(3, _ => scenes.any_point(edit rng, size))
-  expect parse(finely_cut(outline, pieces)).triangles.size == 3 * pieces - 2
+  expect parse(finely_cut(outline, pieces, u8(decimals))).triangles.size == 3 * pieces - 2
 }
 
 test "a U is refused, at any size and however finely it's cut" {
