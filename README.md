@@ -28,6 +28,8 @@ be written. Any other code means a bug, and no verdict. `--help` lists the optio
   layout, in which faces may not overlap. A face's corners go counterclockwise as seen from outside.
   Faces with no layout, such as the example's tower, block the view and are reported as not checked.
   Give them vertices of their own, or they count as blade.
+  A face is cut into a fan from one of its corners. If none covers it, on the blade and in the
+  layout, it's refused as too concave, and has to be exported as triangles.
   Only faces count, so export free-form surfaces as a mesh, and give a wire faces of its own.
 - **The camera list** is a CSV file with the columns `photo,x,y,z,yaw,pitch,roll,focal`. Positions
   are in the model's space. Angles are in degrees: yaw 0 looks along +y and 90 along +x, pitch is
@@ -123,6 +125,7 @@ If one of these fails, the program stops with code 101, and gives no map and no 
 - Every search for obstructions was wide, deep and low enough for each spot that relies on it.
 - A photo with no alpha channel gives only opaque pixels.
 - No pixel of the map is painted by two spots.
+- No face is said to overlap itself.
 
 ## What's only tested
 - The geometry. A ray tracer that shares none of it checks for back views, obstructions, the choice
@@ -132,8 +135,9 @@ If one of these fails, the program stops with code 101, and gives no map and no 
 - Whole surveys, of decoded pictures and of drawn JPEGs, in memory and through the command. They're
   compared, pixel for pixel, with a plain version that decodes every block, draws whole depth
   buffers and offers every photo to every spot. This covers giving each photo its own pose too.
-- Reading the model: that a damaged line can't drop a surface, and that a face's triangles face the
-  way that it does.
+- Reading the model: that a damaged line can't drop a surface, and that a face is cut from the
+  first corner that turns nothing over, by exact arithmetic. Flat faces with dents and rounded
+  corners are photographed from both sides, to check that no part takes its color from behind.
 - Which pixels are mapped, and that faces which overlap are refused. The rasterizer, the depth
   buffer and the patches each have a plain version.
 - How much of the blade is left out. It's compared with a plain version, and tried through the
