@@ -130,7 +130,8 @@ If one of these fails, the program stops with code 101, and gives no map and no 
 ## What's only tested
 - The geometry. A ray tracer that shares none of it checks for back views, obstructions, the choice
   of photo and false gaps. It gets loose triangles, and meshes among clutter at several scales, far
-  from the origin, on maps of up to 300 by 100, and at 20°, 50° and 85°.
+  from the origin, on maps of up to 300 by 100, and at 20°, 50° and 85°. It takes the triangles from
+  the model's reader, and so too the normals of slivers.
 - The forecast's bounds, at every spot of random scenes.
 - Whole surveys, of decoded pictures and of drawn JPEGs, in memory and through the command. They're
   compared, pixel for pixel, with a plain version that decodes every block, draws whole depth

@@ -102,3 +102,9 @@ test "each half of a crossed quad with no width faces its own way" {
   obj = "v -1 0 0\nv 1 0 0\nv 1 0 0.000002\nv -1 0 -0.000001\nf 1 2 3 4"
   expect model.parse(obj).normals.is_empty()
 }
+
+// The ray tracer takes slivers' normals on trust, so it wouldn't notice one too many.
+test "a bent quad's triangles face their own ways, if they're thicker than rounding" {
+  obj = sliver_quad(each("0.0001 0.001 0", "0.001 0.01 0", "1 1 -1"), "0 0")
+  expect model.parse(obj).normals.is_empty()
+}
