@@ -1,11 +1,9 @@
 # Notes
 
 ## Open questions
-- **How far out of line is "only by rounding"?** It's taken to be 0.002 if none of the face's
-  numbers has more than three decimals, and otherwise 0.0002. The layout is judged by its own
-  numbers. On the blade, the allowance is kept between 0.02% and 1% of the diagonal of the face's
-  box. So a model that's rounded more coarsely may have a face refused as too concave, if that has
-  corners along its straight sides.
+- **What are "a real photo's limits" for `--plan-camera`?** They're taken to be those of a listed
+  photo: whole sides from 1 to 2,147,483,647, as in a PNG, and a focal length from 1 to 1,000,000.
+  So a side over 65,535 is accepted, though no JPEG has one.
 
 ## Rules that must always hold
 1. A spot never takes its color from a camera that faces its back.
@@ -14,11 +12,17 @@
 4. The seen and unseen pixels add up exactly to the mapped surface.
 5. Every unseen spot is marked, and I'm never told that the blade is covered while one is left.
 6. Only one photo is in memory at a time.
-7. A run never overwrites my model, my camera list or a photo that it lists.
+7. A run never overwrites my model, my camera list or a photo that it lists, and its plan never
+   overwrites its map.
 8. I get no verdict from a map that leaves out more than 0.1% of the blade, however finely that
    part is cut.
 9. No part of a flat face whose outline doesn't cross itself takes its color from a camera behind
    it.
+10. With a required pixel size, I get exit 0 only if every spot has a usable view at least that
+    fine.
+11. If I add the planned photos, taken exactly as the file gives them, just the stated number of
+    pixels is left unseen or coarse.
+12. No planned position is within the clearance of the model.
 
 ## Other rules
 - A spot is the center of a map pixel, so a gap that's smaller than a pixel can be missed.
@@ -40,8 +44,15 @@
   that are interlaced, or have a palette, a key color or under 8 bits a sample.
 - A photo's name may have folders in it, but no `..`, and can't lead out of the photo folder.
 - Pixels outside the layout are transparent. A photo's own pure magenta is saved as (254, 0, 255).
-- Unseen pixels that touch at a corner are one patch. A patch that crosses a seam of the layout is
-  listed once for each side.
+- With `--pixel-size`, a photo's own pure yellow is saved as (254, 255, 0).
+- A view's pixel size is compared with the required one to about seven digits, and an equal one
+  isn't coarse.
+- Unseen pixels that touch at a corner are one patch, and so are coarse ones. A patch that crosses a
+  seam of the layout is listed once for each side.
+- A planned photo's name is skipped if it leads to a listed photo, however that's spelled or linked.
+- A planned position is one that a camera list can hold, and its numbers aren't rounded.
+- The map is saved before the plan. If the plan can't be written, the map stays and there's no
+  report.
 - A model is refused for a line that could hide a surface: a free-form one, a statement that isn't
   in the OBJ format, a zero byte or a bare CR. Its lines and curves are skipped, and block nothing.
 - A face with more than three corners is cut into a fan, from the first corner whose fan turns no
@@ -49,6 +60,9 @@
 - With no such corner, it's cut from the first whose fan only folds back by rounding. Failing that,
   a quad that crosses itself on the blade is cut from its first corner, if that doesn't fold its
   layout by more than rounding. Any other face, such as a U, is refused as too concave.
+- "By rounding" is 0.002 if none of the face's numbers has more than three decimals, and otherwise
+  0.0002. The layout is judged by its own numbers. On the blade, the allowance is kept between 0.02%
+  and 1% of the diagonal of the face's box.
 - A face's triangle that's no thicker than rounding, and tips over 5° from the face, is taken to
   face the way that the face does. That's not so in a quad that crosses itself and has no width.
 - Faces may overlap in the layout by 1/16 of a pixel, and the earlier one keeps the pixel. An
