@@ -13,15 +13,28 @@ pub data Spot { red: u8, green: u8, blue: u8 }
 
 pub const unseen = Spot { red: 255, green: 0, blue: 255 }
 
-// A photo's own pure magenta is moved by one step, so that the mark can only mean a gap.
-pub inline fn Spot.of(color: Color) -> Spot {
-  claim result != unseen
-  claim result.green == color.green and result.blue == color.blue
-  claim result.red
-    == if (color.red, color.green, color.blue) == (255, 0, 255) { 254 } else { color.red }
+// This is only a mark if some detail is required.
+pub const coarse = Spot { red: 255, green: 255, blue: 0 }
 
-  is_magenta = (color.red == 255) & (color.green == 0) & (color.blue == 255)
-  Spot { red: if is_magenta { 254 } else { color.red }, green: color.green, blue: color.blue }
+// A photo's own color is moved by one step if it's a mark's, so that a mark has only one meaning.
+pub inline fn Spot.of(color: Color, required: F32?) -> Spot {
+  spec own = Spot { red: color.red, green: color.green, blue: color.blue }
+  claim not result.is_mark(required)
+  claim result == if own.is_mark(required) { Spot { ..own, red: 254 } } else { own }
+
+  is_magenta = (color.green == 0) & (color.blue == 255)
+  is_yellow = (color.green == 255) & (color.blue == 0)
+  is_mark = (color.red == 255) & (is_magenta | (is_yellow & (required is not none)))
+  Spot { red: if is_mark { 254 } else { color.red }, green: color.green, blue: color.blue }
+}
+
+pub inline fn Spot.is_mark(self, required: F32?) -> Bool {
+  self == unseen or (self == coarse and required is not none)
+}
+
+// What a spot shows once a view of this detail has won it.
+pub inline fn Spot.seen(color: Color, detail: F32, required: F32?) -> Spot {
+  if view.is_coarse(detail, required) { coarse } else { Spot.of(color, required) }
 }
 
 // While photos compete for the spots that aren't settled, `details` has the best that each of those
@@ -29,18 +42,24 @@ pub inline fn Spot.of(color: Color) -> Spot {
 pub type Canvas {
   pub readonly spots: List<Spot>,
   pub readonly sightings: ProofOnly<List<Sighting?>>,
+  pub readonly required: F32?,
   details: List<F32>,
 }
-  // A spot has its sighting's color, or the mark if it has none.
+  // A spot has its sighting's color, or a mark if that's coarse or it has none.
   claim @sightings.size == @spots.size and every i, spot in @spots {
-    spot == if @sightings[i] is some(seen) { Spot.of(seen.color) } else { unseen }
+    spot
+      == if @sightings[i] is some(seen) {
+        Spot.seen(seen.color, seen.glimpse.detail, @required)
+      } else {
+        unseen
+      }
   }
 
-pub fn Canvas.new(size: Size) -> Canvas {
-  claim result.spots.size == size and result.is_blank()
+pub fn Canvas.new(size: Size, required: F32? = none) -> Canvas {
+  claim result.spots.size == size and result.is_blank() and identical(result.required, required)
 
   sightings: ProofOnly<List<Sighting?>> = proof_only(range_list(0, size).map(_ => none))
-  Canvas { spots: List.filled(size, unseen), sightings, details: [] }
+  Canvas { spots: List.filled(size, unseen), sightings, required, details: [] }
 }
 
 pub spec fn Canvas.is_blank(self) -> Bool {
@@ -90,16 +109,18 @@ pub spec fn rival_detail(turn: Turn, photo: Photo, spot: Int) -> F32? {
 // The canvas is as the photos before this one should have left it: a settled spot waits for its
 // favorite, and `details` is up to date for as long as any photo is still to come.
 pub spec fn Canvas.is_ready(self, region: Region, forecast: Forecast, photo: Int) -> Bool {
-  @spots.size == region.spot_count and every spot in 0..@spots.size {
-    outlook = offer.outlook_at(region, forecast, spot)
-    if outlook.is_settled {
-      outlook.favorite < photo or @sighting(spot) is none
-    } else {
-      not forecast.visits.any(visit => visit.photo >= photo)
-        or (@details.get(offer.contest_at(region, forecast, spot)) else no_detail)
-          == detail_of(@sighting(spot))
+  @spots.size == region.spot_count
+    and identical(@required, forecast.required)
+    and every spot in 0..@spots.size {
+      outlook = offer.outlook_at(region, forecast, spot)
+      if outlook.is_settled {
+        outlook.favorite < photo or @sighting(spot) is none
+      } else {
+        not forecast.visits.any(visit => visit.photo >= photo)
+          or (@details.get(offer.contest_at(region, forecast, spot)) else no_detail)
+            == detail_of(@sighting(spot))
+      }
     }
-  }
 }
 
 pub spec fn is_turn_taken(turn: Turn, photo: Photo, before: Canvas, after: Canvas) -> Bool {
@@ -339,8 +360,9 @@ inline fn Canvas.paint_span(edit self, _turn: Turn, start: Size, colors: [Color]
     )
   }
 
+  required = @required
   edit spots = @spots[start..start + colors.size]
-  for i in 0..colors.size { spots[i] = Spot.of(colors[i]) }
+  for i in 0..colors.size { spots[i] = Spot.of(colors[i], required) }
   @sightings = proof_only(with_span(@sightings, _turn, start, colors, colors.size))
 }
 
@@ -403,7 +425,8 @@ inline fn Canvas.take_offers(
     color = colors[at]
     if color.alpha != 255 { continue }
     proof offer.contests_differ(turn.region, turn.forecast, found.spot)
-    (@spots[found.spot], @details[found.contest]) = (Spot.of(color), found.glimpse.detail)
+    @spots[found.spot] = Spot.seen(color, found.glimpse.detail, @required)
+    @details[found.contest] = found.glimpse.detail
     @sightings = proof_only(
       @sightings.with_item_at(found.spot, Sighting {
         photo: turn.photo,
@@ -427,9 +450,11 @@ spec fn Canvas.has_only_taken(self, before: Canvas, turn: Turn, photo: Photo) ->
   }
 }
 
-pub simd fn count_unseen(spots: [Spot]) -> Int {
-  claim result == spots.count(spot => spot == unseen)
+pub simd fn count_marked(spots: [Spot], mark: Spot) -> Int {
+  claim result == spots.count(spot => spot == mark)
 
   simd512.enable()
-  spots.count(spot => (spot.red & ~spot.green & spot.blue) == 255)
+  spots.count(
+    spot => (spot.red == mark.red) & (spot.green == mark.green) & (spot.blue == mark.blue)
+  )
 }

@@ -2,7 +2,7 @@
 part rules
 
 import parallel
-import ./canvas { Canvas, Job, Spot, unseen }
+import ./canvas { Canvas, Job, Spot, coarse, unseen }
 import ./choice { Sighting }
 import ./forecast { Forecast, Shot }
 import ./layout { Layout }
@@ -15,6 +15,7 @@ pub type Coverage {
   pub readonly layout: Layout,
   pub readonly canvases: List<Canvas>,  // One for each region.
   pub readonly mapped: Int,             // This is counted once, before any photo is added.
+  pub readonly required: F32?,          // A spot that's seen with less detail is coarse.
   pub readonly shots: List<Shot>,
   pub readonly added: Size,                     // How many of the shots' photos it has had.
   pub readonly photos: ProofOnly<List<Photo>>,  // Those photos, which only proofs keep.
@@ -31,6 +32,7 @@ pub type Coverage {
     @canvases[index].is_ready(region, @forecasts[index], @added)
       and every photo, shot in @shots { @forecasts[index].is_fair_to(@layout, region, photo, shot) }
   }
+  claim every own in @forecasts { identical(own.required, @required) }
   // A shard with no favorite has no floor.
   claim every own in @forecasts {
     every outlook in own.outlooks { outlook.favorite < @shots.size or outlook.floor == 0.0 }
@@ -40,20 +42,32 @@ pub type Coverage {
     has_best(own, @layout, @forecasts, @shots, region, @photos)
   }
 
-pub data Tally { mapped: Int, seen: Int, unseen: Int }
+// The coarse spots are among those that were seen.
+pub data Tally { mapped: Int, seen: Int, unseen: Int, coarse: Int = 0 }
 
-pub fn Coverage.new(take layout: Layout, take shots: List<Shot>) -> Coverage {
+pub fn Coverage.new(take layout: Layout, take shots: List<Shot>, required: F32?) -> Coverage {
   // A new map has nothing seen.
   claim result.added == 0 and identical(result.layout, layout) and identical(result.shots, shots)
+  claim identical(result.required, required)
   claim every own in result.canvases {
     every spot in own.spots { spot == unseen }
   }
 
-  forecasts = parallel.map(layout.regions, region => Forecast(layout, region, shots))
-  canvases = parallel.map(layout.regions, region => Canvas(region.spot_count))
+  forecasts = parallel.map(layout.regions, region => Forecast(layout, region, shots, required))
+  canvases = parallel.map(layout.regions, region => Canvas(region.spot_count, required))
   routes = parallel.filled_by(shots.size, photo => schedule.route_of(forecasts, photo))
   mapped = layout.spot_count()
-  Coverage { layout, canvases, mapped, shots, added: 0, photos: proof_only([]), forecasts, routes }
+  Coverage {
+    layout,
+    canvases,
+    mapped,
+    required,
+    shots,
+    added: 0,
+    photos: proof_only([]),
+    forecasts,
+    routes,
+  }
 }
 
 pub spec fn Coverage.turn(self, region: Int, photo: Size) -> Turn {
@@ -69,6 +83,7 @@ pub fn Coverage.add(edit self, photo: Photo) {
   claim @added == old @added + 1 and @mapped == old @mapped
   claim identical(@photos, old @photos + [photo])
   claim identical(@layout, old @layout) and identical(@shots, old @shots)
+  claim identical(@required, old @required)
   claim every region, after in @canvases {
     canvas.is_turn_taken((old self).turn(region, old @added), photo, (old @canvases)[region], after)
   }
@@ -114,8 +129,22 @@ pub fn Coverage.tally(self) -> Tally {
   claim result.seen == @canvases.sum(own => own.sightings.count(sighting => sighting is not none))
   claim result.unseen == @canvases.sum(own => own.spots.count(spot => spot == unseen))
   claim (result.unseen == 0) == every own in @canvases { not own.spots.has(unseen) }
+  claim result.coarse
+    == if @required is none {
+      0
+    } else {
+      @canvases.sum(own => own.spots.count(spot => spot == coarse))
+    }
 
-  counts = parallel.map(@canvases, own => canvas.count_unseen(own.spots))
-  missed = counts.sum()
-  Tally { mapped: @mapped, seen: @canvases.sum(own => own.spots.size) - missed, unseen: missed }
+  missed = @count_marked(unseen)
+  Tally {
+    mapped: @mapped,
+    seen: @canvases.sum(own => own.spots.size) - missed,
+    unseen: missed,
+    coarse: if @required is none { 0 } else { @count_marked(coarse) },
+  }
+}
+
+fn Coverage.count_marked(self, mark: Spot) -> Int {
+  parallel.map(@canvases, own => canvas.count_marked(own.spots, mark)).sum()
 }

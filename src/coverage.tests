@@ -1,6 +1,6 @@
 import ./camera { Pose }
 import ./picture { Color, Picture }
-import ./surveys { magenta, pixels_of }
+import ./surveys { magenta, pixels_of, yellow }
 import ./view
 
 // A wall that fills the map. It's 8 wide and 2 tall, stands at y = 0, and faces -y.
@@ -33,8 +33,9 @@ fn survey(
   poses: [Pose],
   photo: Picture = plain_photo(),
   max_angle: view.MaxAngle = 85,
+  pixel_size: view.PixelSize? = none,
 ) -> Coverage {
-  surveys.run(obj, poses, surveys.numbered(photo, poses.size), 8, 2, max_angle)
+  surveys.run(obj, poses, surveys.numbered(photo, poses.size), 8, 2, max_angle, pixel_size)
 }
 
 // Shows the top row, with the number of the photo that each spot came from.
@@ -44,6 +45,8 @@ fn Coverage.top_row(self) -> Text {
       " "
     } else if color == magenta {
       "."
+    } else if color == yellow {
+      "~"
     } else {
       "{color.blue}"
     })
@@ -119,6 +122,34 @@ test "a transparent part of a photo shows nothing" {
   pixels = List.filled_by(4000, i => Color { ..gray, alpha: if i % 100 < 50 { 254 } else { 255 } })
   expect survey(wall, [pose(0.0, -5.0)], Picture { width: 100, height: 40, pixels }).top_row()
     == "....0000"
+}
+
+test "a spot is coarse if its best view's pixels are too large, and still counts as seen" {
+  (far, near) = (pose(0.0, -5.0), pose(-3.0, -2.0))
+  expect survey(wall, [far, near], pixel_size: 0.05).top_row() == "111~~~~~"
+  expect survey(wall, [near, far], pixel_size: 0.05).top_row() == "000~~~~~"
+  expect survey(wall, [near], pixel_size: 0.03).tally()
+    == Tally { mapped: 16, seen: 6, unseen: 10, coarse: 6 }
+}
+
+test "a view of just the required size isn't coarse, and one that's a millionth over is" {
+  (distance, size) = each((5.0, 0.1), (7.0, 0.14), (9.0, 0.18), (15.0, 0.3), (55.0, 1.1))
+  expect survey(wall, [pose(0.0, -distance)], pixel_size: size).top_row() == "00000000"
+  expect survey(wall, [pose(0.0, -distance)], pixel_size: size * 0.999_999).top_row() == "~~~~~~~~"
+}
+
+test "any finite size can be required" {
+  expect survey(wall, [pose(0.0, -5.0)], pixel_size: 1e300).top_row() == "00000000"
+  expect survey(wall, [pose(0.0, -5.0)], pixel_size: 1e-300).top_row() == "~~~~~~~~"
+}
+
+// With twins, no spot is settled.
+test "a photo's own yellow is only moved if it could be taken for the mark" {
+  poses = List.filled(each(1, 2), pose(0.0, -5.0))
+  photo = Picture { ..plain_photo(), pixels: List.filled(4000, yellow) }
+  (free, held) = (survey(wall, poses, photo), survey(wall, poses, photo, pixel_size: 1.0))
+  expect pixels_of(free)[0] == yellow and free.tally().coarse == 0
+  expect pixels_of(held)[0] == Color { ..yellow, red: 254 } and held.tally().coarse == 0
 }
 
 // Numbers at the ends of what the files allow.

@@ -38,10 +38,12 @@ const nobody = u32.max_value()
 pub data Visit { photo: Size, spots: Size }
 
 // There's an outlook for each shard, and the visits are in the photos' order.
-pub data Forecast { outlooks: List<Outlook>, visits: List<Visit> }
+pub data Forecast { outlooks: List<Outlook>, visits: List<Visit>, required: F32? }
 
 // The forecast only passes over a photo where its bounds say that the photo can't reach the floor.
-// And it only makes a photo a favorite if it's opaque, and a search found nothing in its way.
+// It only makes a photo a favorite if it's opaque, and a search found nothing in its way. And it
+// settles no shard that may be coarse, since a settled spot is painted without a look at its
+// detail.
 pub spec fn Forecast.is_fair_to(
   self,
   layout: Layout,
@@ -53,6 +55,7 @@ pub spec fn Forecast.is_fair_to(
     shard = region.shards[index]
     (outlook.favorite != photo
         or (@has_visit(photo) and is_vouched(layout, plate_of(layout, shard), shot)))
+      and not (outlook.is_settled and view.is_coarse(outlook.floor, @required))
       and if could_reach(layout, region, shard, shot, outlook.floor) {
         @has_visit(photo) and (outlook.favorite == photo or not outlook.is_settled)
       }
@@ -104,17 +107,22 @@ simd fn bounds_of(plates: [Plate]) -> Bounds {
 // shard.
 data Contender { photo: Size, most_details: List<F32> }
 
-pub simd fn Forecast.new(layout: Layout, region: Region, shots: [Shot]) -> Forecast {
+pub simd fn Forecast.new(
+  layout: Layout,
+  region: Region,
+  shots: [Shot],
+  required: F32?,
+) -> Forecast {
   require shots.size < nobody
-  claim result.outlooks.size == region.shards.size
+  claim result.outlooks.size == region.shards.size and identical(result.required, required)
   claim every photo, shot in shots { result.is_fair_to(layout, region, photo, shot) }
   claim every outlook in result.outlooks { outlook.favorite < shots.size or outlook.floor == 0.0 }
 
   plates = plates_of(layout, region)
   contenders = find_contenders(plates, shots)
-  var outlooks = find_favorites(layout, plates, contenders, shots)
+  var outlooks = find_favorites(layout, plates, contenders, shots, required)
   visits = settle(region, contenders, edit outlooks)
-  Forecast { outlooks, visits }
+  Forecast { outlooks, visits, required }
 }
 
 fn find_contenders(plates: [Plate], shots: [Shot]) -> List<Contender> {
@@ -237,14 +245,19 @@ spec fn is_backed(
       and is_vouched(layout, own, shot))
 }
 
-// Every shard that gets a favorite is taken to be settled.
+// Every shard that gets a favorite is taken to be settled, unless it may be coarse.
 simd fn find_favorites(
   layout: Layout,
   plates: [Plate],
   contenders: [Contender],
   shots: [Shot],
+  required: F32?,
 ) -> List<Outlook> {
   claim result.size == plates.size
+  claim every outlook in result {
+    not (outlook.is_settled and view.is_coarse(outlook.floor, required))
+  }
+
   claim every i, outlook in result { is_backed(outlook, layout, plates[i], contenders, shots) }
 
   var outlooks = List.filled(plates.size, Outlook {})
@@ -279,7 +292,7 @@ simd fn find_favorites(
           outlooks[hope.shard] = Outlook {
             favorite: u32(hope.photo),
             floor: hope.floor,
-            is_settled: true,
+            is_settled: not view.is_coarse(hope.floor, required),
           }
         }
       }

@@ -38,7 +38,7 @@ fn shot_from(distance: F64, may_be_masked: Bool = false) -> Shot {
 // Returns how many of the four shards are settled, and which photos have anything to paint.
 fn summary(obj: Str, shots: [Shot]) -> (Int, List<Size>) {
   layout = Layout(model.parse(obj), 40, 20)
-  Forecast { outlooks, visits } = Forecast(layout, layout.regions[0], shots)
+  Forecast { outlooks, visits, .. } = Forecast(layout, layout.regions[0], shots, none)
   (outlooks.count(outlook => outlook.is_settled), visits.map(visit => visit.photo))
 }
 

@@ -151,7 +151,7 @@ fn survey(options: Options) -> Coverage {
 
   formats = read_formats(options, poses)
   shots = List.filled_by(poses.size, i => Shot(poses[i], formats[i], options.max_angle))
-  var map = Coverage(flat, shots), reader = photo_file.Reader()
+  var map = Coverage(flat, shots, none), reader = photo_file.Reader()
   for index, format in formats {
     // The photo is given up before the next one is read.
     current = read_photo(options, poses[index], format, edit reader)

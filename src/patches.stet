@@ -64,7 +64,7 @@ fn linked_gaps(map: Coverage) -> List<Gap> {
 fn gaps_in(map: Coverage, region: Int) -> List<Gap> {
   spots = map.canvases[region].spots
   var gaps = List<Gap>()
-  if canvas.count_unseen(spots) == 0 { return gaps }
+  if canvas.count_marked(spots, canvas.unseen) == 0 { return gaps }
 
   map.layout.regions[region].each_run(0, map.layout.height, (y, run, first_spot, shard) => {
     row = spots[first_spot..first_spot + run.size()]

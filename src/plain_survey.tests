@@ -19,6 +19,7 @@ pub fn picture_of(
   width: Int,
   height: Int,
   max_angle: Int,
+  pixel_size: F64? = none,
 ) -> List<Color> {
   places = places_of(blade, width, height)
   var details = List<F32?>.filled(places.size, none)
@@ -51,6 +52,13 @@ pub fn picture_of(
       is_magenta = color == Color { red: 255, green: 0, blue: 255 }
       colors[index] = if is_magenta { Color { ..color, red: 254 } } else { color }
     }
+  }
+
+  yellow = Color { red: 255, green: 255, blue: 0 }
+  for index, edit color in colors {
+    (some(largest), some(detail)) = (pixel_size, details[index]) else continue
+    if color == yellow { color.red = 254 }
+    if 1.0 / F64(detail).sqrt() > largest { color = yellow }
   }
 
   colors

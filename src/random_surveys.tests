@@ -27,6 +27,20 @@ test "a survey gives the plain version's picture" (seed: u64) {
     == outcome(() => plain_survey.picture_of(model.parse(obj), poses, photos, width, height, angle))
 }
 
+test "so does one that's held to a pixel size" (seed: u64) {
+  set_time_limit(120s)
+  var rng = random.new(seed)
+  placing = any_placing(edit rng)
+  Scene { obj, poses, photos, width, height, max_angle: angle } = any_scene(edit rng, placing)
+  size = scenes.any_pixel_size(edit rng, placing)
+  expect outcome(
+    () => surveys.pixels_of(surveys.run(obj, poses, photos, width, height, angle, size))
+  )
+    == outcome(
+      () => plain_survey.picture_of(model.parse(obj), poses, photos, width, height, angle, size)
+    )
+}
+
 // The plain side decodes every block of every photo, and the real one only the tiles that win.
 test "a survey of JPEGs gives the plain decoder's and the plain survey's picture" (seed: u64) {
   set_time_limit(120s)

@@ -3,15 +3,15 @@ part of coverage
 
 import ./schedule
 
-// A spot that isn't marked has its color from a photo that faces its front, and from the one pixel
-// that it lands in, where the depth test found it clear.
+// A spot that isn't unseen was won by a photo that faces its front. Unless it's coarse, its color
+// is from the one pixel that it lands in, where the depth test found it clear.
 pub proof fn a_color_is_from_a_clear_view_of_the_front(map: Coverage, region: Size, spot: Size) {
   require region < map.canvases.size, spot < map.canvases[region].spots.size
 
   spec own = map.canvases[region]
   claim own.spots[spot] == unseen
     or (own.sighting(spot) is some(seen)
-      and own.spots[spot] == Spot.of(seen.color)
+      and own.spots[spot] == Spot.seen(seen.color, seen.glimpse.detail, map.required)
       and map.shots.get(seen.photo) is some(shot)
       and map.photos.get(seen.photo) is some(photo)
       and points.site_of(map.layout, map.layout.regions[region], shot.view.camera, spot)

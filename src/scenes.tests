@@ -106,6 +106,11 @@ pub fn any_placing(edit rng: Rng) -> Placing {
   }
 }
 
+// Most of a scene's photos have a pixel size of about this.
+pub fn any_pixel_size(edit rng: Rng, placing: Placing) -> F64 {
+  placing.scale * (0.01 + 0.1 * rng.float())
+}
+
 // `sharpness` multiplies the photos' sizes and focal lengths.
 pub fn any_scene(edit rng: Rng, placing: Placing, sharpness: Int = 1) -> Scene {
   obj = any_tube(edit rng, placing) + any_clutter(edit rng, placing)

@@ -7,9 +7,10 @@ import ./model
 import ./photo { Photo }
 import ./picture { Color, Format, Picture }
 import ./stitch
-import ./view { MaxAngle }
+import ./view { MaxAngle, PixelSize }
 
 pub const magenta = Color { red: 255, green: 0, blue: 255 }
+pub const yellow = Color { red: 255, green: 255, blue: 0 }
 
 // Takes a photo for each pose.
 pub fn run(
@@ -19,8 +20,17 @@ pub fn run(
   width: Int,
   height: Int,
   max_angle: MaxAngle = 85,
+  pixel_size: PixelSize? = none,
 ) -> Coverage {
-  run_on(obj, poses, photos.map(photo => Photo.decoded(photo)), width, height, max_angle)
+  run_on(
+    obj,
+    poses,
+    photos.map(photo => Photo.decoded(photo)),
+    width,
+    height,
+    max_angle,
+    pixel_size,
+  )
 }
 
 pub fn run_on(
@@ -30,9 +40,10 @@ pub fn run_on(
   width: Int,
   height: Int,
   max_angle: MaxAngle,
+  pixel_size: PixelSize? = none,
 ) -> Coverage {
   shots = List.filled_by(poses.size, i => Shot(poses[i], format_of(photos[i]), max_angle))
-  var map = Coverage(Layout(model.parse(obj), width, height), shots)
+  var map = Coverage(Layout(model.parse(obj), width, height), shots, pixel_size.map(view.detail_at))
   for photo in photos { map.add(photo) }
   map
 }

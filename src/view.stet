@@ -8,6 +8,16 @@ import ./space { Vector }
 pub const widest_angle = 85
 pub type MaxAngle = Int where 1 <= it <= widest_angle
 
+// How much of the surface one of a photo's pixels spans, in the model's units.
+pub type PixelSize = F64 where 0.0 < it < F64.infinity(), "has to be a finite number above 0"
+
+// It's rounded as a glimpse's detail is, so that a view of just this size isn't coarse.
+pub fn detail_at(size: PixelSize) -> F32 { F32(1.0 / (size * size)) }
+
+pub inline fn is_coarse(detail: F32, required: F32?) -> Bool {
+  required is some(least) and not detail >= least
+}
+
 pub data View { camera: Camera, least_cosine: F64 }
 
 pub fn View.new(lens: Camera, max_angle: MaxAngle) -> View {
