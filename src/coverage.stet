@@ -124,11 +124,18 @@ pub fn Coverage.add(edit self, photo: Photo) {
   @photos = proof_only(@photos + [photo])
 }
 
+pub spec fn Coverage.has_no_mark(self) -> Bool {
+  every own in @canvases {
+    not own.spots.has(unseen) and (@required is none or not own.spots.has(coarse))
+  }
+}
+
 pub fn Coverage.tally(self) -> Tally {
   claim result.mapped == @mapped and result.seen + result.unseen == @mapped
   claim result.seen == @canvases.sum(own => own.sightings.count(sighting => sighting is not none))
   claim result.unseen == @canvases.sum(own => own.spots.count(spot => spot == unseen))
   claim (result.unseen == 0) == every own in @canvases { not own.spots.has(unseen) }
+  claim (result.unseen == 0 and result.coarse == 0) == @has_no_mark()
   claim result.coarse
     == if @required is none {
       0

@@ -18,12 +18,12 @@ import ./picture { Format }
 import ./png
 import ./raster { Side }
 import ./report
-import ./view { MaxAngle }
+import ./view { MaxAngle, PixelSize }
 
 // Stitches inspection photos into a flat map of a blade, and marks what they missed.
 //
-// Exits with 0 if every spot was seen, 1 if some weren't, 2 if the input is wrong, and 3 if the
-// results can't be written.
+// Exits with 0 if every spot was seen, 1 if some weren't or are too coarse, 2 if the input is
+// wrong, and 3 if the results can't be written.
 data Options {
   model: cli.File,  // an OBJ file, with the flattened layout as its texture coordinates
   cameras: cli.File,  // a CSV file with the columns photo, x, y, z, yaw, pitch, roll and focal
@@ -32,7 +32,8 @@ data Options {
   width: Side = 4096,  // the map's width in pixels
   height: Side = 4096,  // the map's height in pixels
   max_angle: MaxAngle = view.widest_angle,  // how far from head-on a view may be
-  patches: Size = 20,  // how many of the largest unseen patches to list
+  patches: Size = 20,  // how many of the largest patches of each kind to list
+  pixel_size: PixelSize?,  // the most that a photo's pixel may span, in the model's units
 }
 
 Options is cli.Cli {
@@ -41,6 +42,7 @@ Options is cli.Cli {
   photos as "PHOTOS"
   out as "-o --out MAP"
   max_angle as "--max-angle DEGREES"
+  pixel_size as "--pixel-size SIZE"
 }
 
 // Each case holds the message for the user.
@@ -135,7 +137,9 @@ spec fn maps_the_blade(flat: Layout) -> Bool {
 
 fn survey(options: Options) -> Coverage {
   claim if succeeds {
-    result.added == result.shots.size and maps_the_blade(result.layout)
+    result.added == result.shots.size
+      and maps_the_blade(result.layout)
+      and identical(result.required, options.pixel_size.map(view.detail_at))
   }
 
   poses = read_poses(options.cameras)
@@ -151,7 +155,8 @@ fn survey(options: Options) -> Coverage {
 
   formats = read_formats(options, poses)
   shots = List.filled_by(poses.size, i => Shot(poses[i], formats[i], options.max_angle))
-  var map = Coverage(flat, shots, none), reader = photo_file.Reader()
+  var map = Coverage(flat, shots, options.pixel_size.map(view.detail_at))
+  var reader = photo_file.Reader()
   for index, format in formats {
     // The photo is given up before the next one is read.
     current = read_photo(options, poses[index], format, edit reader)
@@ -165,12 +170,11 @@ fn survey(options: Options) -> Coverage {
 // Saves the map and prints the report. Returns the exit code.
 fn publish(options: Options, map: Coverage) -> u8 {
   proved require map.added == map.shots.size, maps_the_blade(map.layout)
-  claim if succeeds {
-    (result == 0) == every own in map.canvases { not own.spots.has(canvas.unseen) }
-  }
+  claim if succeeds { (result == 0) == map.has_no_mark() }
 
   claim before report.text(_, told, _) {
-    (told.unseen == 0) == every own in map.canvases { not own.spots.has(canvas.unseen) }
+    (told.unseen == 0) == (every own in map.canvases { not own.spots.has(canvas.unseen) })
+      and (told.unseen == 0 and told.coarse == 0) == map.has_no_mark()
   }
 
   tally = map.tally()
@@ -181,7 +185,7 @@ fn publish(options: Options, map: Coverage) -> u8 {
     fail Failure.write_failed(e.unquoted())
   }
 
-  if tally.unseen == 0 { 0 } else { 1 }
+  if tally.unseen == 0 and tally.coarse == 0 { 0 } else { 1 }
 }
 
 fn run(options: Options) -> u8 {

@@ -324,6 +324,106 @@ test "there's no verdict just if over 0.1% has no spots, however that's cut" (se
   })
 }
 
+const panel_command = "blade.obj cameras.csv photos -o map.png --width 16 --height 16"
+const far_camera = "far.png,2,-8,0.75,0,0,0,1000\n"
+const near_camera = "near.png,1,-2,0.75,0,0,0,1000\n"
+const yellow = Color { red: 255, green: 255, blue: 0 }
+
+// It's blue, and 1,000 pixels square.
+const large_photo: [u8] = embed "../test/data/blue.png"
+
+fn with_panel(cameras: Str, scene: fn()) {
+  with_survey(cameras, () => {
+    write_file("blade.obj", front + front_face)
+    write_file("photos/far.png", large_photo)
+    write_file("photos/near.png", large_photo)
+    scene()
+  })
+}
+
+const all_seen = "mapped: 240 pixels\nseen:   240 pixels (100.00%)\nunseen: 0 pixels (0.00%)\n"
+
+test "a survey that's fine enough exits with 0, and has no coarse pixels" with scenarios {
+  with_panel(far_camera, () => {
+    expect run_command("{panel_command} --pixel-size {each("0.01", "0.008")}")
+      == CommandResult { stdout: "Every spot was seen.\n{all_seen}coarse: 0 pixels\n" }
+    expect saved_map()[16..].all(color => color == blue)
+  })
+}
+
+test "a survey that's too coarse is yellow, and exits with 1" with scenarios {
+  with_panel(far_camera, () => {
+    stdout = """
+      Some spots are too coarse.
+      {all_seen}coarse: 240 pixels
+
+      1 coarse patch, largest first:
+        240 pixels at (1.88, 0.00, 0.75), facing (0.00, -1.00, 0.00), in columns 0-15 and rows 1-15
+
+      """
+    expect run_command("{panel_command} --pixel-size 0.005")
+      == CommandResult { exit_code: 1, stdout }
+    expect saved_map() == List.filled(16, clear) + List.filled(240, yellow)
+  })
+}
+
+test "a closer photo leaves coarse only what it doesn't show" with scenarios {
+  with_panel(far_camera + near_camera, () => {
+    result = run_command("{panel_command} --pixel-size 0.005")
+    expect result.exit_code == 1 and result.stdout.ends_with("""
+      coarse: 120 pixels
+
+      1 coarse patch, largest first:
+        120 pixels at (2.88, 0.00, 0.75), facing (0.00, -1.00, 0.00), in columns 8-15 and rows 1-15
+
+      """)
+    expect saved_map()[16..] == (List.filled(8, blue) + List.filled(8, yellow)).repeat(15)
+  })
+}
+
+test "coarse patches follow the unseen ones, and each list has its own limit" with scenarios {
+  with_survey("left.png,-1.5,-0.25,0,0,0,0,4\nday 2/right.png,0.5,-0.25,0,0,0,0,4", () => {
+    stdout = """
+      Some spots were missed.
+      mapped: 4 pixels
+      seen:   2 pixels (50.00%)
+      unseen: 2 pixels (50.00%)
+      coarse: 2 pixels
+
+      2 unseen patches, largest first:
+        1 pixel at (-0.50, 0.00, 0.00), facing (0.00, -1.00, 0.00), in columns 1-1 and rows 0-0
+        and 1 more, with 1 pixel in all
+
+      2 coarse patches, largest first:
+        1 pixel at (-1.50, 0.00, 0.00), facing (0.00, -1.00, 0.00), in columns 0-0 and rows 0-0
+        and 1 more, with 1 pixel in all
+
+      """
+    expect run_command("{command} --pixel-size 0.05 --patches 1")
+      == CommandResult { exit_code: 1, stdout }
+    expect saved_map()[..4] == [yellow, magenta, yellow, magenta]
+  })
+}
+
+const unseen_panel = """
+  Some spots were missed.
+  mapped: 240 pixels
+  seen:   0 pixels (0.00%)
+  unseen: 240 pixels (100.00%)
+  coarse: 0 pixels
+
+  1 unseen patch, largest first:
+    240 pixels at (1.88, 0.00, 0.75), facing (0.00, -1.00, 0.00), in columns 0-15 and rows 1-15
+
+  """
+
+test "an unseen spot isn't coarse" with scenarios {
+  with_panel("", () => {
+    expect run_command("{panel_command} --pixel-size 0.01")
+      == CommandResult { exit_code: 1, stdout: unseen_panel }
+  })
+}
+
 const square_layout = "vt 0 0\nvt 1 0\nvt 1 1\nvt 0 1\n"
 
 test "a quad with a slight dent is seen from its front, and not from its back" with scenarios {
@@ -514,7 +614,16 @@ test "the map never overwrites an input" with scenarios {
 }
 
 test "options out of range are refused" with scenarios {
-  option = each("--width 0", "--height 65537", "--max-angle 86")
+  option = each(
+    "--width 0",
+    "--height 65537",
+    "--max-angle 86",
+    "--pixel-size 0",
+    "--pixel-size -1",
+    "--pixel-size inf",
+    "--pixel-size nan",
+    "--pixel-size 1e999",
+  )
   with_survey(left_camera, () => {
     result = run_command("blade.obj cameras.csv photos -o map.png {option}")
     expect result.exit_code == 2 and result.stderr.contains(option.cut(' ').0)

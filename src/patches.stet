@@ -1,22 +1,22 @@
-// Groups the unseen spots into patches, and says where on the blade each one is.
+// Groups the unseen or the coarse spots into patches, and says where on the blade each one is.
 import parallel
-import ./canvas
+import ./canvas { Spot }
 import ./coverage { Coverage }
 import ./layout { Run }
 import ./space { Vector }
 
-// Unseen pixels that touch, if only at a corner. The bounds are inclusive.
+// Pixels with one mark that touch, if only at a corner. The bounds are inclusive.
 pub data Patch {
   pixels: Int,
   left: Int,
   top: Int,
   right: Int,
   bottom: Int,
-  position: Vector,  // The unseen spot that's nearest to the middle of the bounds.
+  position: Vector,  // Its spot that's nearest to the middle of the bounds.
   normal: Vector,    // The direction in which that spot faces.
 }
 
-// Unseen columns of one row, all in one of a region's shards. Following `parent` leads to the
+// Marked columns of one row, all in one of a region's shards. Following `parent` leads to the
 // patch's first gap.
 data Gap { y: u16, columns: Run, shard: u16, region: u32, parent: Int = 0 }
 
@@ -27,8 +27,8 @@ fn Gap.end(self) -> Int { Int(@columns.last) + 1 }
 fn Gap.nearest_column(self, x: Int) -> Int { x.clamp(@columns.first, @columns.last) }
 
 // Returns the largest first, and equal ones from the top down.
-pub fn find(map: Coverage) -> List<Patch> {
-  var gaps = linked_gaps(map), groups = Map<Int, List<Gap>>()
+pub fn find(map: Coverage, mark: Spot) -> List<Patch> {
+  var gaps = linked_gaps(map, mark), groups = Map<Int, List<Gap>>()
   for index in 0..gaps.size {
     groups.get_or_insert(first_gap(edit gaps, index), []).push(gaps[index])
   }
@@ -38,8 +38,8 @@ pub fn find(map: Coverage) -> List<Patch> {
   patches
 }
 
-fn linked_gaps(map: Coverage) -> List<Gap> {
-  var gaps = parallel.filled_by(map.canvases.size, region => gaps_in(map, region)).flatten()
+fn linked_gaps(map: Coverage, mark: Spot) -> List<Gap> {
+  var gaps = parallel.filled_by(map.canvases.size, region => gaps_in(map, region, mark)).flatten()
   parallel.sort_by_int(edit gaps, gap => Int(gap.y) << 16 | gap.start())
 
   // `above` walks along the previous row's gaps.
@@ -61,17 +61,17 @@ fn linked_gaps(map: Coverage) -> List<Gap> {
   gaps
 }
 
-fn gaps_in(map: Coverage, region: Int) -> List<Gap> {
+fn gaps_in(map: Coverage, region: Int, mark: Spot) -> List<Gap> {
   spots = map.canvases[region].spots
   var gaps = List<Gap>()
-  if canvas.count_marked(spots, canvas.unseen) == 0 { return gaps }
+  if canvas.count_marked(spots, mark) == 0 { return gaps }
 
   map.layout.regions[region].each_run(0, map.layout.height, (y, run, first_spot, shard) => {
     row = spots[first_spot..first_spot + run.size()]
     var end = 0
-    while row[end..].find(canvas.unseen) is some(skipped) {
+    while row[end..].find(mark) is some(skipped) {
       start = end + skipped
-      end = start + (row[start..].find_where(spot => spot != canvas.unseen) else row.size - start)
+      end = start + (row[start..].find_where(spot => spot != mark) else row.size - start)
       columns = Run { first: u16(run.first + start), last: u16(run.first + end - 1) }
       gaps.push(Gap { y: u16(y), columns, shard: u16(shard), region: u32(region) })
     }

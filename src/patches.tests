@@ -56,7 +56,7 @@ fn plain_patches(is_unseen: [Bool]) -> List<List<(Int, Int)>> {
 test "it finds the patches that a flood fill does" (seed: u64, density: u8) {
   var rng = random.new(seed)
   is_unseen = List.filled_by(side * side, _ => rng.below(10) <= density % 10)
-  (found, expected) = (find(map_with_gaps(is_unseen)), plain_patches(is_unseen))
+  (found, expected) = (find(map_with_gaps(is_unseen), canvas.unseen), plain_patches(is_unseen))
   expect found.size == expected.size
   for i, patch in found {
     (xs, ys) = (expected[i].map(((x, _)) => x), expected[i].map(((_, y)) => y))
@@ -71,6 +71,6 @@ test "it finds the patches that a flood fill does" (seed: u64, density: u8) {
 }
 
 test "a large patch is located by its middle" {
-  patches = find(map_with_gaps([true; side * side]))
+  patches = find(map_with_gaps([true; side * side]), canvas.unseen)
   expect patches.size == 1 and (patches[0].position - space.vector(3.0, 0.0, -3.0)).length() < 1e-9
 }

@@ -1,4 +1,5 @@
 // What the technician reads.
+import ./canvas
 import ./coverage { Coverage, Tally }
 import ./patches { Patch }
 import ./space { Vector }
@@ -6,19 +7,28 @@ import ./space { Vector }
 pub fn text(map: Coverage, tally: Tally, max_listed: Size) -> Text {
   require tally.mapped > 0
   claim result.starts_with(
-    if tally.unseen == 0 { "Every spot was seen.\n" } else { "Some spots were missed.\n" }
+    if tally.unseen != 0 {
+      "Some spots were missed.\n"
+    } else if tally.coarse != 0 {
+      "Some spots are too coarse.\n"
+    } else {
+      "Every spot was seen.\n"
+    }
   )
 
-  var report = if tally.unseen == 0 {
-    "Every spot was seen.\n"
-  } else {
+  var report = if tally.unseen != 0 {
     "Some spots were missed.\n"
+  } else if tally.coarse != 0 {
+    "Some spots are too coarse.\n"
+  } else {
+    "Every spot was seen.\n"
   }
 
   seen_share = seen_hundredths(tally.seen, tally.mapped)
   report.add("mapped: {pixels(tally.mapped)}\n")
   report.add("seen:   {pixels(tally.seen)} ({percent(seen_share)})\n")
   report.add("unseen: {pixels(tally.unseen)} ({percent(10_000 - seen_share)})\n")
+  if map.required is not none { report.add("coarse: {pixels(tally.coarse)}\n") }
 
   unmapped = map.layout.unmapped_triangles
   if unmapped > 0 {
@@ -27,12 +37,19 @@ pub fn text(map: Coverage, tally: Tally, max_listed: Size) -> Text {
     )
   }
 
-  if tally.unseen > 0 { report.add("\n{patch_list(patches.find(map), max_listed)}") }
+  if tally.unseen > 0 {
+    report.add(patch_list("unseen", patches.find(map, canvas.unseen), max_listed))
+  }
+
+  if tally.coarse > 0 {
+    report.add(patch_list("coarse", patches.find(map, canvas.coarse), max_listed))
+  }
+
   report
 }
 
-fn patch_list(found: [Patch], max_listed: Size) -> Text {
-  var list = "{found.size.with_noun("unseen patch", "unseen patches")}, largest first:\n"
+fn patch_list(kind: Str, found: [Patch], max_listed: Size) -> Text {
+  var list = "\n{found.size.with_noun("{kind} patch", "{kind} patches")}, largest first:\n"
   listed = found.first_items(max_listed)
   for patch in listed {
     list.add("  {pixels(patch.pixels)} at {triple(patch.position)}, facing {triple(patch.normal)},")

@@ -21,6 +21,21 @@ pub proof fn a_color_is_from_a_clear_view_of_the_front(map: Coverage, region: Si
       and seen.is_usable(map.layout.tree, shot.view.camera, photo))
 }
 
+// If a map has no mark, as it must for exit code 0, each spot has a usable view with the detail
+// that was required.
+pub proof fn no_mark_means_enough_detail(map: Coverage, region: Size, spot: Size) {
+  require map.has_no_mark(), region < map.canvases.size, spot < map.canvases[region].spots.size
+  claim map.canvases[region].sighting(spot) is some(seen)
+    and (if map.required is some(least) { seen.glimpse.detail >= least })
+    and map.shots.get(seen.photo) is some(shot)
+    and map.photos.get(seen.photo) is some(photo)
+    and identical(
+      points.glimpse_of(map.layout, map.layout.regions[region], shot.view, spot),
+      some(seen.glimpse),
+    )
+    and seen.is_usable(map.layout.tree, shot.view.camera, photo)
+}
+
 // Once every photo is in, a spot has a more detailed view than any rival's that isn't blocked, or
 // an equal one that's listed no later. So it isn't marked. This takes it as given that the rival's
 // detail is within the forecast's bound, which is only tested.
