@@ -126,6 +126,27 @@ pub inline fn Tree.each_within(self, may_touch: fn(Bounds) -> Bool, visit: fn([V
   }
 }
 
+// Returns the first of those triangles that's wanted, and looks no further.
+pub inline fn Tree.first_within(
+  self,
+  may_touch: fn(Bounds) -> Bool,
+  is_wanted: fn([Vector; 3]) -> Bool,
+) -> [Vector; 3]? {
+  var index = 0
+  while @nodes.get(index) is some(node) {
+    is_touched = may_touch(node.bounds)
+    if is_touched and node.after == index + 1 {
+      for triangle in node.start..node.end {
+        if is_wanted(@corners(triangle)) { return @corners(triangle) }
+      }
+    }
+
+    index = if is_touched { index + 1 } else { node.after }
+  }
+
+  none
+}
+
 // Divides the triangles into compact groups of at most this many, or a leaf's. Returns the start
 // and the end of each.
 pub fn Tree.groups(self, max_size: Size) -> List<(Int, Int)> {
