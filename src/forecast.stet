@@ -79,7 +79,7 @@ pub spec fn could_reach(
 // The most detail that a shot could give any of a shard's spots, or none if the whole region is out
 // of its frame. That no spot has more is only tested.
 pub fn bound_on_detail(layout: Layout, region: Region, shard: Shard, shot: Shot) -> F32? {
-  if not shot.frustum.may_touch(bounds_of(plates_of(layout, region))) { return none }
+  if not shot.frustum.may_touch(region_bounds(layout, region)) { return none }
   plate_of(layout, shard).most_detail(shot.view)
 }
 
@@ -101,6 +101,19 @@ simd fn bounds_of(plates: [Plate]) -> Bounds {
   var bounds = Bounds.empty()
   for each_plate in plates { bounds = bounds.joined(each_plate.bounds()) }
   bounds
+}
+
+pub fn region_bounds(layout: Layout, region: Region) -> Bounds {
+  bounds_of(plates_of(layout, region))
+}
+
+// For a single photo, which may have any spot that it gives the required detail.
+pub fn Forecast.open(region: Region, required: F32) -> Forecast {
+  Forecast {
+    outlooks: List.filled(region.shards.size, Outlook { floor: required }),
+    visits: [Visit { photo: 0, spots: region.spot_count }],
+    required,
+  }
 }
 
 // A photo that has some of the region in its frame, and the most detail that it could give each
