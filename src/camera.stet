@@ -51,7 +51,9 @@ pub fn parse_poses(text: Str) -> List<Pose> {
   poses
 }
 
-fn Pose.problem(self) -> Problem? {
+pub fn Pose.position(self) -> Vector { space.vector(@x, @y, @z) }
+
+pub fn Pose.problem(self) -> Problem? {
   if not [@x, @y, @z].all(space.is_coordinate) { return :bad_position }
   if not [@yaw, @pitch, @roll].all(angle => angle.abs() <= 360.0) { return :bad_angle }
 
@@ -78,13 +80,19 @@ pub data Camera {
 // is 1 over the depth, which changes at an even rate across a flat surface.
 pub data PhotoPoint { x: F64, y: F64, nearness: F64 }
 
+// The direction in which a camera looks. It takes degrees.
+pub fn forward_of(yaw: F64, pitch: F64) -> Vector {
+  (around, up) = (yaw.to_radians(), pitch.to_radians())
+  space.vector(around.sin() * up.cos(), around.cos() * up.cos(), up.sin())
+}
+
 pub fn Camera.new(pose: Pose, width: Side, height: Side) -> Camera {
-  (yaw, pitch, roll) = (pose.yaw.to_radians(), pose.pitch.to_radians(), pose.roll.to_radians())
-  forward = space.vector(yaw.sin() * pitch.cos(), yaw.cos() * pitch.cos(), pitch.sin())
+  (yaw, roll) = (pose.yaw.to_radians(), pose.roll.to_radians())
+  forward = forward_of(pose.yaw, pose.pitch)
   level_right = space.vector(yaw.cos(), -yaw.sin(), 0.0)
   level_down = forward.cross(level_right)
   Camera {
-    position: space.vector(pose.x, pose.y, pose.z),
+    position: pose.position(),
     right: level_right * roll.cos() + level_down * roll.sin(),
     down: level_down * roll.cos() - level_right * roll.sin(),
     forward,

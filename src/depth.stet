@@ -259,6 +259,13 @@ pub fn DepthBuffer.test(self, search: Search, glimpses: [Glimpse]) -> List<Bool>
   is_clear
 }
 
+// Tests a single glimpse, of a spot at this depth.
+pub fn has_clear_view(tree: Tree, lens: Camera, glimpse: Glimpse, depth: F64) -> Bool {
+  ceiling = Ceiling { per_x: 0.0, per_y: 0.0, at_origin: 0.0 }
+  search = Search { window: window_around([glimpse]), depth, ceiling }
+  DepthBuffer(tree, lens, [search]).test(search, [glimpse])[0]
+}
+
 // Takes the only shapes that could be in the glimpses' way.
 fn DepthBuffer.test_against(self, suspects: [Int], glimpses: [Glimpse], edit is_clear: [Bool]) {
   require is_clear.size == glimpses.size

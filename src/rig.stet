@@ -1,0 +1,88 @@
+// The camera that a plan is for, and what one of its photos would do for one spot.
+import ./camera { Camera, Pose }
+import ./depth
+import ./forecast { Shot }
+import ./layout { Facet, Layout, Region }
+import ./obstacles
+import ./picture { Format, Side }
+import ./space { Vector }
+import ./tree { Tree }
+import ./view { MaxAngle, PixelSize, Stride, View }
+
+pub type Clearance = F64 where 0.0 < it < F64.infinity(), "has to be a finite number above 0"
+
+pub data Rig {
+  width: Side,
+  height: Side,
+  focal: F64,
+  max_angle: MaxAngle,
+  pixel_size: PixelSize,
+  clearance: Clearance,
+}
+
+// A head-on view from further than this is coarse.
+pub fn Rig.reach(self) -> F64 { @pixel_size * @focal }
+
+pub fn Rig.shot(self, pose: Pose) -> Shot {
+  Shot(pose, Format { width: @width, height: @height, may_be_masked: false }, @max_angle)
+}
+
+// A camera that has the target in the middle of its frame. The angles are a pose's.
+pub data Aim { target: Vector, yaw: F64, pitch: F64, distance: F64 }
+
+// Takes the direction from the target to the camera. Adding 0 turns -0 into 0.
+pub fn Aim.from(target: Vector, direction: Vector, distance: F64) -> Aim {
+  gaze = -direction + space.cube(0.0)
+  Aim {
+    target,
+    yaw: gaze.x.atan2(gaze.y).to_degrees(),
+    pitch: gaze.z.atan2(gaze.xy().length()).to_degrees(),
+    distance,
+  }
+}
+
+// The pose has no name yet.
+pub fn Rig.pose(self, aim: Aim) -> Pose {
+  Aim { target, yaw, pitch, distance } = aim
+  eye = target - camera.forward_of(yaw, pitch) * distance
+  Pose { photo: "", x: eye.x, y: eye.y, z: eye.z, yaw, pitch, roll: 0.0, focal: @focal }
+}
+
+// A camera list can hold the pose, and it keeps the clearance.
+pub fn Rig.allows(self, tree: Tree, pose: Pose) -> Bool {
+  pose.problem() is none and obstacles.intruder(tree, pose.position(), @clearance) is none
+}
+
+// A spot, which is `steps` along from the start of its run. A survey places it that way, and any
+// other would round differently.
+pub data Site { facet: Facet, run_start: Int, row: Int, steps: i32 }
+
+pub fn Site.new(layout: Layout, region: Region, spot: Int) -> Site {
+  shard = region.shards[region.shards.partition_point(shard => shard.first_spot <= spot) - 1]
+  runs = region.runs_of(shard)
+  var row = 0, steps = spot - shard.first_spot
+  while steps >= runs[row].size() {
+    steps -= runs[row].size()
+    row += 1
+  }
+
+  Site {
+    facet: layout.facet(shard),
+    run_start: runs[row].first,
+    row: shard.top + row,
+    steps: i32(steps),
+  }
+}
+
+pub fn Site.position(self) -> Vector { @facet.position(@run_start + @steps, @row) }
+
+// The pose is allowed, and its photo would be usable at the site, and fine enough.
+pub fn Rig.mends(self, tree: Tree, pose: Pose, site: Site) -> Bool {
+  sight = View(Camera(pose, @width, @height), @max_angle)
+  stride = Stride(site.facet, site.run_start, site.row, sight.camera)
+  spot = stride.spot(site.steps)
+  sight.glimpse(spot, stride.normal) is some(glimpse)
+    and glimpse.detail >= view.detail_at(@pixel_size)
+    and @allows(tree, pose)
+    and depth.has_clear_view(tree, sight.camera, glimpse, spot.z)
+}
