@@ -4,6 +4,7 @@ import random { Rng }
 import vectors { vec3 }
 import ./camera { Pose }
 import ./picture { Color, Picture }
+import ./rig { Rig }
 import ./space { Vector }
 import ./surveys
 import ./view { MaxAngle }
@@ -109,6 +110,20 @@ pub fn any_placing(edit rng: Rng) -> Placing {
 // Most of a scene's photos have a pixel size of about this.
 pub fn any_pixel_size(edit rng: Rng, placing: Placing) -> F64 {
   placing.scale * (0.01 + 0.1 * rng.float())
+}
+
+// A camera to plan for. Its clearance may leave it no room.
+pub fn any_rig(edit rng: Rng, placing: Placing, max_angle: MaxAngle) -> Rig {
+  (pixel_size, focal) = (any_pixel_size(edit rng, placing), pick(edit rng, [20.0, 60.0, 300.0]))
+  clearance = pixel_size * focal * pick(edit rng, [0.02, 0.1, 0.3, 0.3, 0.79, 0.9, 2.0])
+  Rig {
+    width: 40 + rng.below(80),
+    height: 40 + rng.below(40),
+    focal,
+    max_angle,
+    pixel_size,
+    clearance,
+  }
 }
 
 // `sharpness` multiplies the photos' sizes and focal lengths.

@@ -5,7 +5,7 @@ pub type Vector = vectors.Vec3<F64>
 
 // This is far beyond any survey, even one in millimeters on a national grid. It keeps products of
 // coordinates from overflowing.
-const max_coordinate = 1e12
+pub const max_coordinate = 1e12
 
 pub fn vector(x: F64, y: F64, z: F64) -> Vector { vectors.vec3(x, y, z) }
 

@@ -1,0 +1,141 @@
+// Tries a spot from several slants and distances, to find where it could be photographed from.
+import math { tau }
+import ./camera
+import ./obstacles { Ray }
+import ./rig { Aim, Rig, Site }
+import ./space { Vector }
+import ./tree { Tree }
+
+// Besides head-on, a spot is tried at these shares of the widest angle, each from several sides.
+const slants = [0.25, 0.5, 0.75, 0.95]
+const sides = 8
+
+// Each distance is this share of the last.
+const distance_step = 0.7
+
+// A direction from a spot, as parts along its level side, its upward side and its normal. The
+// distances are from near to far.
+pub data Approach {
+  parts: Vector,
+  distances: List<F64>,
+  // The depth test surely notices whatever is further from the spot than this share of the
+  // distance.
+  blind_share: F64,
+}
+
+pub fn approaches(kit: Rig) -> List<Approach> {
+  var head_on = Approach(kit, 0.0, 0.0)
+  head_on.distances.push_unique(0.8 * kit.reach())
+  head_on.distances.sort()
+
+  var all: List<Approach> = [head_on]
+  for share in slants {
+    slant = (share * F64(kit.max_angle)).to_radians()
+    for side in 0..sides { all.push(Approach(kit, slant, tau * F64(side) / F64(sides))) }
+  }
+
+  for edit approach in all {
+    approach.distances.retain(distance => distance >= kit.clearance)
+  }
+
+  all
+}
+
+fn Approach.new(kit: Rig, slant: F64, side: F64) -> Approach {
+  // From beyond the limit the view is coarse, or else a camera list can't give the position.
+  limit = min(kit.reach() * slant.cos().sqrt(), space.max_coordinate)
+  nearest = 1.001 * max(kit.clearance, camera.min_depth)
+  var distances = List<F64>(), distance = 0.98 * limit
+  while distance > nearest {
+    distances.push(distance)
+    distance *= distance_step
+  }
+
+  if nearest <= limit { distances.push(nearest) }
+
+  // This is a little more than `View.glimpse` allows for, at any roll.
+  allowance = 1.2 * (1.42 * slant.tan() + 1.0) / kit.focal
+  Approach {
+    parts: space.vector(slant.sin() * side.cos(), slant.sin() * side.sin(), slant.cos()),
+    distances: distances.reversed(),
+    blind_share: allowance / (1.0 + allowance),
+  }
+}
+
+// Whatever spoiled an approach to one spot mostly spoils it for the next too. So the last few such
+// triangles are tried before the model is searched, which makes hopeless spots quick to rule out.
+const remembered = 4
+
+data Memory { blockers: List<[Vector; 3]> = [], intruders: List<[Vector; 3]> = [] }
+
+fn remember(edit triangles: List<[Vector; 3]>, triangle: [Vector; 3]) {
+  triangles.insert(0, triangle)
+  triangles.truncate(remembered)
+}
+
+pub type Scout { tree: read Tree, kit: Rig, approaches: [Approach], memories: List<Memory> }
+
+pub fn Scout.new(tree: Tree, kit: Rig, ways: [Approach]) -> Scout {
+  Scout { tree, kit, approaches: ways, memories: List.filled(ways.size, Memory {}) }
+}
+
+// Returns the tries that mend the site, and stops when it has found enough.
+pub fn Scout.aims(edit self, site: Site, enough: Int = Int.max_value()) -> List<Aim> {
+  (origin, normal) = (site.position(), site.facet.normal)
+  var found = List<Aim>()
+  if normal == space.cube(0.0) { return found }
+
+  level = space.vector(-normal.y, normal.x, 0.0).normalize() else space.vector(1.0, 0.0, 0.0)
+  upward = normal.cross(level)
+  for index, Approach { parts, distances, blind_share } in @approaches {
+    direction = level * parts.x + upward * parts.y + normal * parts.z
+    edit memory = @memories[index]
+
+    // How far away something crosses this line of sight, if that's known.
+    var crossing = F64.infinity()
+    for distance in distances {
+      ray = Ray {
+        origin,
+        direction,
+        near: blind_share * distance,
+        far: distance - camera.min_depth,
+      }
+
+      if ray.near < crossing < ray.far { continue }
+      if memory.crossing(ray) is some(at) {
+        crossing = at
+        continue
+      }
+
+      if memory.is_spoiled(@tree, ray, origin + direction * distance, @kit.clearance) { continue }
+      aim = Aim.from(origin, direction, distance)
+      if not @kit.mends(@tree, @kit.pose(aim), site) { continue }
+      found.push(aim)
+      if found.size == enough { return found }
+    }
+  }
+
+  found
+}
+
+inline fn Memory.crossing(self, ray: Ray) -> F64? {
+  for triangle in @blockers {
+    if ray.crossing(triangle) is some(at) { return at }
+  }
+
+  none
+}
+
+// Says whether something is in the ray's way, or too near to the eye, and remembers what.
+fn Memory.is_spoiled(edit self, tree: Tree, ray: Ray, eye: Vector, clearance: F64) -> Bool {
+  if @intruders.any(triangle => obstacles.distance(eye, triangle) < clearance) { return true }
+  if obstacles.blocker(tree, ray) is some(triangle) {
+    remember(edit @blockers, triangle)
+  } else if obstacles.intruder(tree, eye, clearance) is some(triangle) {
+    remember(edit @intruders, triangle)
+  } else {
+    return false
+  }
+
+  true
+}

@@ -1,0 +1,77 @@
+import random
+import ./layout { Layout }
+import ./model
+import ./overlap { Overlap }
+import ./scenes { Placing, Scene, pick }
+
+const usual = Rig {
+  width: 100,
+  height: 100,
+  focal: 1000.0,
+  max_angle: 80,
+  pixel_size: 0.01,
+  clearance: 3.0,
+}
+
+fn distances_of(approach: Approach) -> Text {
+  approach.distances.map(distance => distance.to_fixed(2)).join(" ")
+}
+
+test "the tries go from just outside the clearance to nearly as far as is fine enough" {
+  ways = approaches(usual)
+  expect ways.size == 33 and distances_of(ways[0]) == "3.00 3.36 4.80 6.86 8.00 9.80"
+  expect distances_of(ways[17]) == "3.00 3.40 4.85 6.93"
+  expect approaches(Rig { ..usual, clearance: 10.5 }).all(way => way.distances.is_empty())
+}
+
+// The wall's one spot is at the origin, and faces -y.
+fn aims_at_wall(others: Str) -> List<Aim> {
+  wall =
+    "v -1 0 -1\nv 1 0 -1\nv 1 0 1\nv -1 0 1\nvt 0 0\nvt 1 0\nvt 1 1\nvt 0 1\nf 1/1 2/2 3/3 4/4\n"
+  flat = Layout(model.parse(wall + others), 1, 1)
+  ways = approaches(usual)
+  var search = Scout(flat.tree, usual, ways)
+  search.aims(Site(flat, flat.regions[0], 0))
+}
+
+fn screen(y: F64, size: F64) -> Text {
+  "v -{size} {y} -{size}\nv {size} {y} -{size}\nv 0 {y} {size}\nf 5 6 7"
+}
+
+test "a spot that's hidden from the front is tried from the sides" {
+  aims = aims_at_wall(screen(-1.0, 0.5))
+  expect not aims.is_empty() and aims.all(aim => aim.yaw != 0.0 or aim.pitch != 0.0)
+}
+
+test "a spot in a narrow space is tried from closer, if the clearance leaves room" {
+  expect aims_at_wall(screen(-6.1, 999.0)).any(aim => aim.yaw == 0.0 and aim.pitch == 0.0)
+  expect aims_at_wall(screen(-3.5, 999.0)).is_empty()
+}
+
+// Makes every try in full.
+fn plain_aims(tree: Tree, kit: Rig, site: Site) -> List<Aim> {
+  normal = site.facet.normal
+  level = space.vector(-normal.y, normal.x, 0.0).normalize_or_zero()
+  approaches(kit)
+    .flat_map(way => {
+      direction = level * way.parts.x + normal.cross(level) * way.parts.y + normal * way.parts.z
+      way.distances.map(distance => Aim.from(site.position(), direction, distance))
+    })
+    .filter(aim => kit.mends(tree, kit.pose(aim), site))
+}
+
+test "the shortcuts rule out no try that would mend the spot" (seed: u64) {
+  set_time_limit(120s)
+  var rng = random.new(seed)
+  placing = Placing { scale: pick(edit rng, [1.0, 1e-3, 1e3]), origin: space.cube(0.0) }
+  Scene { obj, width, height, max_angle, .. } = scenes.any_scene(edit rng, placing)
+  flat = Layout(model.parse(obj), width, height) catch Overlap(_) { return }
+  kit = scenes.any_rig(edit rng, placing, max_angle)
+  (region, ways) = (flat.regions[rng.below(flat.regions.size)], approaches(kit))
+  var search = Scout(flat.tree, kit, ways)
+  first = rng.below(region.spot_count)
+  for spot in first..min(first + 4, region.spot_count) {
+    site = Site(flat, region, spot)
+    expect search.aims(site) == plain_aims(flat.tree, kit, site)
+  }
+}
