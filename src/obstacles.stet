@@ -5,7 +5,7 @@ import ./tree { Tree }
 // Returns a triangle that's nearer to the point than the clearance, if there is one.
 pub fn intruder(tree: Tree, point: Vector, clearance: F64) -> [Vector; 3]? {
   tree.first_within(
-    bounds => (point.max(bounds.low).min(bounds.high) - point).length() <= clearance,
+    bounds => bounds.distance(point) <= clearance,
     triangle => distance(point, triangle) < clearance,
   )
 }

@@ -46,3 +46,7 @@ pub fn Bounds.with_point(self, point: Vector) -> Bounds {
 pub fn Bounds.joined(self, other: Bounds) -> Bounds {
   Bounds { low: @low.min(other.low), high: @high.max(other.high) }
 }
+
+pub inline fn Bounds.distance(self, point: Vector) -> F64 {
+  (point.max(@low).min(@high) - point).length()
+}

@@ -1,0 +1,113 @@
+import random
+import extra/space/shapes
+import ./model
+import ./overlap { Overlap }
+import ./picture { Color, Picture }
+import ./plain_survey
+import ./rig { Aim }
+import ./scenes { Placing, Scene, pick }
+import ./surveys { magenta, yellow }
+import ./tree
+import ./triple
+
+fn blank_photo(kit: Rig) -> Picture {
+  pixels = List.filled(kit.width * kit.height, Color { red: 9, green: 9, blue: 9 })
+  Picture { width: kit.width, height: kit.height, pixels }
+}
+
+// Which pixels the plain survey marks.
+fn marks(scene: Scene, kit: Rig, poses: [Pose], photos: [Picture]) -> List<Bool> {
+  plain_survey.picture_of(
+    model.parse(scene.obj),
+    poses,
+    photos,
+    scene.width,
+    scene.height,
+    kit.max_angle,
+    kit.pixel_size,
+  ).map(color => color == magenta or color == yellow)
+}
+
+// Checks a random scene's plan against the ticket's rules, and returns it. Only the plain survey
+// says what a photo mends.
+fn checked_plan(seed: u64) -> Plan {
+  var rng = random.new(seed)
+  placing = scenes.any_placing(edit rng)
+  scene = Scene { ..scenes.any_scene(edit rng, placing), width: 12, height: 8 }
+  kit = scenes.any_rig(edit rng, placing, scene.max_angle)
+  map = surveys.run(
+    scene.obj,
+    scene.poses,
+    scene.photos,
+    12,
+    8,
+    kit.max_angle,
+    kit.pixel_size,
+  ) catch Overlap(_) {
+    return Plan { poses: [], left: 0 }
+  }
+
+  (found, photo, tree) = (make(map, kit), blank_photo(kit), map.layout.tree)
+  var marked = marks(scene, kit, scene.poses, scene.photos)
+  for pose in found.poses {
+    expect pose.roll == 0.0 and pose.pitch.abs() <= 90.0 and pose.problem() is none
+    expect nearest_distance(tree, pose) >= kit.clearance * (1.0 - 1e-9)
+
+    (before, alone) = (marked, marks(scene, kit, [pose], [photo]))
+    marked = List.filled_by(before.size, i => before[i] and alone[i])
+    expect marked != before
+  }
+
+  photos = scene.photos + List.filled(found.poses.size, photo)
+  tally = surveys.run(
+    scene.obj,
+    scene.poses + found.poses,
+    photos,
+    12,
+    8,
+    kit.max_angle,
+    kit.pixel_size,
+  ).tally()
+  expect found.left == marked.count(is_marked => is_marked)
+    and found.left == tally.unseen + tally.coarse
+
+  // At the furthest placings, positions round by more than a pixel, so no photo is quite head-on.
+  if space.bulk(placing.origin) > 1e9 * placing.scale { return found }
+  for region in map.layout.regions {
+    for spot in 0..region.spot_count {
+      site = Site(map.layout, region, spot)
+      pixel = site.row * 12 + site.run_start + site.steps
+      if not marked[pixel] { continue }
+      head_on =
+        kit.pose(Aim.from(site.position(), site.facet.normal, 0.8 * kit.pixel_size * kit.focal))
+      expect nearest_distance(tree, head_on) < kit.clearance
+        or marks(scene, kit, [head_on], [photo])[pixel]
+    }
+  }
+
+  found
+}
+
+fn nearest_distance(tree: tree.Tree, pose: Pose) -> F64 {
+  List
+      .filled_by(tree.triangles.size, index => {
+        [a, b, c] = triple.each_corner(tree.corners(index), corner => corner - pose.position())
+        shapes.closest_point_on_triangle(space.cube(0.0), a, b, c).length()
+      })
+      .min()
+    else F64.infinity()
+}
+
+test "a plan keeps its clearance, wastes no photo, and leaves just what it says and may" (
+  seed: u64,
+) {
+  set_time_limit(120s)
+  _ = checked_plan(seed)
+}
+
+// Scenes in which nothing could be planned would pass that test.
+test "some of those plans have several photos, and still leave spots" {
+  set_time_limit(120s)
+  plans = List.filled_by(20, seed => checked_plan(u64(seed)))
+  expect plans.count(found => found.poses.size >= 3 and found.left > 0) >= 3
+}
