@@ -51,8 +51,9 @@
   seam of the layout is listed once for each side.
 - A planned photo's name is skipped if it leads to a listed photo, however that's spelled or linked.
 - A planned position is one that a camera list can hold, and its numbers aren't rounded.
-- The map is saved before the plan. If the plan can't be written, the map stays and there's no
-  report.
+- A plan whose name only leads to the map once that exists, as through a link, is refused after the
+  map is saved.
+- If the plan can't be written, there's no report, though the map may have been saved.
 - A model is refused for a line that could hide a surface: a free-form one, a statement that isn't
   in the OBJ format, a zero byte or a bare CR. Its lines and curves are skipped, and block nothing.
 - A face with more than three corners is cut into a fan, from the first corner whose fan turns no

@@ -57,9 +57,21 @@ pub fn Pose.problem(self) -> Problem? {
   if not [@x, @y, @z].all(space.is_coordinate) { return :bad_position }
   if not [@yaw, @pitch, @roll].all(angle => angle.abs() <= 360.0) { return :bad_angle }
 
-  // With a longer lens, the depth buffer's F32s couldn't tell depths apart that differ by a pixel.
-  if not 1.0 <= @focal <= 1e6 { return :bad_focal }
+  if not is_focal_length(@focal) { return :bad_focal }
   none
+}
+
+// With a longer lens, the depth buffer's F32s couldn't tell depths apart that differ by a pixel.
+pub fn is_focal_length(pixels: F64) -> Bool { 1.0 <= pixels <= 1e6 }
+
+// Each number reads back as just the same float. The names have to need no quotes.
+pub fn list_text(poses: [Pose]) -> Text {
+  var text = "{columns.join(",")}\n"
+  for Pose { photo, x, y, z, yaw, pitch, roll, focal } in poses {
+    text.add("{photo},{x},{y},{z},{yaw},{pitch},{roll},{focal}\n")
+  }
+
+  text
 }
 
 // Nothing that's closer to the lens than this is in the photo. It's in the model's units.

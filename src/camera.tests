@@ -1,3 +1,5 @@
+import random
+
 const header = "photo,x,y,z,yaw,pitch,roll,focal\n"
 
 test "columns are found by name, and others are ignored" {
@@ -54,4 +56,13 @@ test landing {
   0.0, -90.0, 0.0, [2.0, 1.0, -10.0] => "120.0 40.0 0.10"
   90.0, 90.0, 0.0, [1.0, -2.0, 10.0] => "120.0 60.0 0.10"
   0.0, 0.0, 90.0, [2.0, 10.0, 1.0]   => "90.0 30.0 0.10"
+}
+
+test "a list that was written reads back as the same poses" (seed: u64) {
+  var rng = random.new(seed)
+  [x, y, z] =
+    [1e12, 1.0, 1e-200].map(scale => (rng.float() - 0.5) * scale) else panic("there are three")
+  (yaw, pitch, focal) = (360.0 * rng.float(), -1e-9 * rng.float(), 1.0 + 9e5 * rng.float())
+  poses = [Pose { photo: "plan-1.jpg", x, y, z, yaw, pitch, roll: 0.0, focal }]
+  expect parse_poses(list_text(poses)) == poses.list() and list_text([]) == header
 }

@@ -15,9 +15,11 @@ import ./model { Model }
 import ./photo { Photo }
 import ./photo_file
 import ./picture { Format }
+import ./plan { Plan }
 import ./png
 import ./raster { Side }
 import ./report
+import ./rig { Clearance, Optics, Rig }
 import ./view { MaxAngle, PixelSize }
 
 // Stitches inspection photos into a flat map of a blade, and marks what they missed.
@@ -34,7 +36,15 @@ data Options {
   max_angle: MaxAngle = view.widest_angle,  // how far from head-on a view may be
   patches: Size = 20,  // how many of the largest patches of each kind to list
   pixel_size: PixelSize?,  // the most that a photo's pixel may span, in the model's units
+  plan: cli.File?,  // where to save the photos that are still needed, as a camera list
+  plan_camera: Optics?,  // the size and the focal length of those photos, in pixels
+  clearance: Clearance?,  // how far from the model they have to be taken
 }
+  where plan is none or pixel_size is not none, "--plan needs --pixel-size",
+    plan is none or plan_camera is not none, "--plan needs --plan-camera",
+    plan is none or clearance is not none, "--plan needs --clearance",
+    plan is not none or plan_camera is none, "--plan-camera needs --plan",
+    plan is not none or clearance is none, "--clearance needs --plan"
 
 Options is cli.Cli {
   model as "MODEL"
@@ -43,6 +53,22 @@ Options is cli.Cli {
   out as "-o --out MAP"
   max_angle as "--max-angle DEGREES"
   pixel_size as "--pixel-size SIZE"
+  plan as "--plan FILE"
+  plan_camera as "--plan-camera WIDTH,HEIGHT,FOCAL"
+  clearance as "--clearance DISTANCE"
+}
+
+// It's none unless a plan is wanted.
+fn Options.rig(self) -> Rig? {
+  Optics { width, height, focal } = try @plan_camera
+  Rig {
+    width,
+    height,
+    focal,
+    max_angle: @max_angle,
+    pixel_size: try @pixel_size,
+    clearance: try @clearance,
+  }
 }
 
 // Each case holds the message for the user.
@@ -105,13 +131,17 @@ fn read_formats(options: Options, poses: [Pose]) -> List<Format> {
   formats
 }
 
+// The listed photos' names, by their device and inode. One file can have several names, through
+// links or on a disk that ignores case.
+type PhotoFiles = Map<(Int, Int), Text>
+
 // This is done first, so that nobody waits for hundreds of photos to hear that the last is missing.
-fn check_files(options: Options, poses: [Pose]) {
+fn check_files(options: Options, poses: [Pose]) -> PhotoFiles {
   _ = check_input(options, options.model.path())
   _ = check_input(options, options.cameras.path())
+  check_plan_spares(options, options.out.path(), "the map")
 
-  // One file can have several names, through links or on a disk that ignores case.
-  var names = Map<(Int, Int), Text>()
+  var names = PhotoFiles()
   for pose in poses {
     file = check_input(options, photo_path(options, pose))
     if names.get((file.device, file.inode)) is some(earlier) {
@@ -120,6 +150,8 @@ fn check_files(options: Options, poses: [Pose]) {
 
     names[(file.device, file.inode)] = pose.photo
   }
+
+  names
 }
 
 fn check_input(options: Options, input: Path) -> io.Stat {
@@ -128,22 +160,33 @@ fn check_input(options: Options, input: Path) -> io.Stat {
     fail bad_file(options.out, "the map would overwrite this input")
   }
 
+  check_plan_spares(options, input, "this input")
   file
+}
+
+// Neither file has to exist yet. If the plan's name can't be looked up, it can't be written.
+fn check_plan_spares(options: Options, other: Path, what: Str) {
+  file = options.plan else return
+  path = file.path()
+  is_same = (io.is_same_file(path, other)
+      or (io.is_within(path, other) and io.is_within(other, path))) catch e {
+    fail Failure.write_failed(e.unquoted())
+  }
+
+  if is_same { fail bad_file(file, "the plan would overwrite {what}") }
 }
 
 spec fn maps_the_blade(flat: Layout) -> Bool {
   if flat.omission is some(left_out) { not left_out.share > 0.001 } else { true }
 }
 
-fn survey(options: Options) -> Coverage {
+fn survey(options: Options, poses: [Pose]) -> Coverage {
   claim if succeeds {
     result.added == result.shots.size
       and maps_the_blade(result.layout)
       and identical(result.required, options.pixel_size.map(view.detail_at))
   }
 
-  poses = read_poses(options.cameras)
-  check_files(options, poses)
   flat = read_layout(options)
   if flat.spot_count() == 0 {
     fail bad_file(options.model, "its layout covers no pixel of the map")
@@ -167,8 +210,31 @@ fn survey(options: Options) -> Coverage {
   map
 }
 
-// Saves the map and prints the report. Returns the exit code.
-fn publish(options: Options, map: Coverage) -> u8 {
+// Names the planned photos, skipping any name that leads to a listed one.
+fn named(options: Options, listed: PhotoFiles, take poses: List<Pose>) -> List<Pose> {
+  var number = 0
+  for edit pose in poses {
+    loop {
+      number += 1
+      pose.photo = "plan-{number}.jpg"
+
+      // Every listed photo could be looked up, so a name that can't be isn't one of theirs.
+      file = (io.stat(photo_path(options, pose)) catch _ { none }) else break
+      if not listed.has((file.device, file.inode)) { break }
+    }
+  }
+
+  poses
+}
+
+fn save_plan(options: Options, file: cli.File, poses: [Pose]) {
+  // A link, or a name in another case, may only lead to the map now that it's there.
+  check_plan_spares(options, options.out.path(), "the map")
+  io.save(file.path(), camera.list_text(poses))
+}
+
+// Saves the map and any plan, and prints the report. Returns the exit code.
+fn publish(options: Options, map: Coverage, listed: PhotoFiles) -> u8 {
   proved require map.added == map.shots.size, maps_the_blade(map.layout)
   claim if succeeds { (result == 0) == map.has_no_mark() }
 
@@ -177,11 +243,17 @@ fn publish(options: Options, map: Coverage) -> u8 {
       and (told.unseen == 0 and told.coarse == 0) == map.has_no_mark()
   }
 
-  tally = map.tally()
+  (tally, planned) = (map.tally(), options.rig().map(kit => plan.make(map, kit)))
   {
     map_file.save(options.out.path(), map)
-    io.write_stdout(report.text(map, tally, options.patches))
-  } catch e {
+    var text = report.text(map, tally, options.patches)
+    if options.plan is some(file) and planned is some(found) {
+      save_plan(options, file, named(options, listed, found.poses))
+      text.add(report.plan_line(found))
+    }
+
+    io.write_stdout(text)
+  } catch io.Error(e) {
     fail Failure.write_failed(e.unquoted())
   }
 
@@ -190,6 +262,7 @@ fn publish(options: Options, map: Coverage) -> u8 {
 
 fn run(options: Options) -> u8 {
   claim before map_file.save(_, _) { check_files returned _ }
+  claim before save_plan(_, _, _) { check_files returned _ and map_file.save returned _ }
 
   // A photo is only read once every earlier one has been given up, and there's no other way to load
   // one.
@@ -199,10 +272,16 @@ fn run(options: Options) -> u8 {
 
   claim never uses png.decode except [photo_file.Reader.read]
   claim never uses jpeg.load except [photo_file.Reader.read]
-  claim never uses files except [files.read, map_file.save]
+  claim never uses files except [files.read, map_file.save, save_plan]
 
-  map = survey(options) catch io.Error(e) { fail Failure.bad_input(e.unquoted()) }
-  publish(options, map)
+  (listed, map) = {
+    poses = read_poses(options.cameras)
+    (check_files(options, poses), survey(options, poses))
+  } catch io.Error(e) {
+    fail Failure.bad_input(e.unquoted())
+  }
+
+  publish(options, map, listed)
 }
 
 fn main() -> u8 {

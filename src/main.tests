@@ -2,7 +2,7 @@
 import random { Rng }
 import tasks
 import server/scenarios {
-  CommandResult, check_all_or_nothing, read_file_bytes, run_command, write_file,
+  CommandResult, check_all_or_nothing, read_file, read_file_bytes, run_command, write_file,
 }
 import ./jpeg/header as jpeg_header
 import ./jpeg/plain
@@ -421,6 +421,184 @@ test "an unseen spot isn't coarse" with scenarios {
   with_panel("", () => {
     expect run_command("{panel_command} --pixel-size 0.01")
       == CommandResult { exit_code: 1, stdout: unseen_panel }
+  })
+}
+
+const plan_options = "--plan plan.csv --plan-camera 1000,1000,1000 --clearance 2"
+const plan_command = "{panel_command} --pixel-size 0.01 {plan_options}"
+
+fn saved_plan() -> List<Pose> {
+  camera.parse_poses(read_file("plan.csv") else panic("no plan was saved"))
+}
+
+test "a plan follows the report, and is a camera list" with scenarios {
+  with_panel("", () => {
+    stdout = "{unseen_panel}\nplan: 1 photo, leaving 0 pixels unseen or coarse\n"
+    expect run_command(plan_command) == CommandResult { exit_code: 1, stdout }
+    expect run_command("blade.obj plan.csv photos -o map.png")
+      == refusal("photos/plan-1.jpg: no such file or folder")
+  })
+}
+
+test "planning changes nothing else, and its photo brings the exit code to 0" with scenarios {
+  with_panel(far_camera + near_camera, () => {
+    held = "{panel_command} --pixel-size 0.005"
+    (report, picture) = (run_command(held).stdout, saved_map())
+    stdout = "{report}\nplan: 1 photo, leaving 0 pixels unseen or coarse\n"
+    expect run_command("{held} {plan_options}") == CommandResult { exit_code: 1, stdout }
+    expect saved_map() == picture
+
+    rows = (read_file("plan.csv") else "").trim_prefix(header)
+    write_file("cameras.csv", header + far_camera + near_camera + rows)
+    write_file("photos/plan-1.jpg", large_photo)
+    result = run_command("{held} {plan_options}")
+    expect result.exit_code == 0 and read_file("plan.csv") == header
+    expect result.stdout.ends_with(
+      "coarse: 0 pixels\n\nplan: 0 photos, leaving 0 pixels unseen or coarse\n"
+    )
+  })
+}
+
+test "nothing is planned if the clearance keeps the camera too far away" with scenarios {
+  with_panel("", () => {
+    stdout = "{unseen_panel}\nplan: 0 photos, leaving 240 pixels unseen or coarse\n"
+    expect run_command("{plan_command}0") == CommandResult { exit_code: 1, stdout }
+    expect read_file("plan.csv") == header
+  })
+}
+
+// A panel like the front, and room for a second. Each gets 112 pixels.
+const two_panels = """
+  vt 0 0
+  vt 1 0
+  vt 1 0.4375
+  vt 0 0.4375
+  vt 0 0.5625
+  vt 1 0.5625
+  vt 1 1
+  vt 0 1
+  v 0 0 0
+  v 4 0 0
+  v 4 0 1.4
+  v 0 0 1.4
+  {front_face}
+  """
+
+const two_sides = "{two_panels}v 4 0.3 0\nv 0 0.3 0\nv 0 0.3 1.4\nv 4 0.3 1.4\nf 5/5 6/6 7/7 8/8\n"
+const both_missed = "Some spots were missed.\nmapped: 224 pixels\nseen:   0 pixels (0.00%)\nunseen: 224 pixels (100.00%)\ncoarse: 0 pixels"
+
+test "a front and a back take a photo each" with scenarios {
+  with_panel("", () => {
+    write_file("blade.obj", two_sides)
+    stdout = """
+      {both_missed}
+
+      2 unseen patches, largest first:
+        112 pixels at (2.13, 0.30, 0.70), facing (0.00, 1.00, 0.00), in columns 0-15 and rows 0-6
+        112 pixels at (1.88, 0.00, 0.70), facing (0.00, -1.00, 0.00), in columns 0-15 and rows 9-15
+
+      plan: 2 photos, leaving 0 pixels unseen or coarse
+
+      """
+    expect run_command(plan_command) == CommandResult { exit_code: 1, stdout }
+  })
+}
+
+test "a panel in a closed box is left" with scenarios {
+  panel = "v 30 0 0\nv 34 0 0\nv 34 0 1.4\nv 30 0 1.4\nf 5/5 6/6 7/7 8/8\n"
+  corners = ["-1", "2.4"].map(z => "v 29 -0.5 {z}\nv 35 -0.5 {z}\nv 35 0.5 {z}\nv 29 0.5 {z}\n")
+  sides = "f 9 10 14 13\nf 10 11 15 14\nf 11 12 16 15\nf 12 9 13 16\nf 13 14 15 16\nf 12 11 10 9\n"
+  with_panel("", () => {
+    write_file("blade.obj", two_panels + panel + corners.join("") + sides)
+    stdout = """
+      {both_missed}
+      not checked: 12 triangles with no area in the layout
+
+      2 unseen patches, largest first:
+        112 pixels at (31.88, 0.00, 0.70), facing (0.00, -1.00, 0.00), in columns 0-15 and rows 0-6
+        112 pixels at (1.88, 0.00, 0.70), facing (0.00, -1.00, 0.00), in columns 0-15 and rows 9-15
+
+      plan: 1 photo, leaving 112 pixels unseen or coarse
+
+      """
+    expect run_command(plan_command) == CommandResult { exit_code: 1, stdout }
+  })
+}
+
+test "a planned photo doesn't take a listed one's name, however that's spelled" with scenarios {
+  with_panel(
+    "{each("plan-1.jpg", "./plan-1.jpg")},0,9,0,0,0,0,4\nday 2/plan-2.jpg,0,9,0,0,0,0,4",
+    () => {
+      write_file("blade.obj", two_sides)
+      for name in ["plan-1.jpg", "day 2/plan-2.jpg", "plan-3.jpg"] {
+        write_file("photos/{name}", photo_in(blue))
+      }
+
+      expect run_command(plan_command).exit_code == 1
+      expect saved_plan().map(pose => pose.photo) == ["plan-2.jpg", "plan-3.jpg"]
+    },
+  )
+}
+
+test "a plan's option that's missing, bad or alone is refused by name" with scenarios {
+  (given, changed, name) = each(
+    (" --pixel-size 0.01", "", "--pixel-size"),
+    (" --plan-camera 1000,1000,1000", "", "--plan-camera"),
+    (" --clearance 2", "", "--clearance"),
+    (plan_options, "--clearance 2", "--clearance"),
+    (plan_options, "--plan-camera 9,9,9", "--plan-camera"),
+    ("--clearance 2", "--clearance 0", "--clearance"),
+    ("--clearance 2", "--clearance inf", "--clearance"),
+    ("--clearance 2", "--clearance nan", "--clearance"),
+    ("1000,1000,1000", "9,9", "--plan-camera"),
+    ("1000,1000,1000", "9,9,9,9", "--plan-camera"),
+    ("1000,1000,1000", "0,9,9", "--plan-camera"),
+    ("1000,1000,1000", "9,9.5,9", "--plan-camera"),
+    ("1000,1000,1000", "9,2147483648,9", "--plan-camera"),
+    ("1000,1000,1000", "9,9,0.5", "--plan-camera"),
+    ("1000,1000,1000", "9,9,2e6", "--plan-camera"),
+    ("1000,1000,1000", "9,9,nan", "--plan-camera"),
+  )
+
+  with_panel("", () => {
+    result = run_command(plan_command.replace(given, changed))
+    expect result.exit_code == 2 and result.stdout == "" and result.stderr.lines()[0].contains(name)
+    expect read_file("plan.csv") is none and read_file_bytes("map.png") is none
+  })
+}
+
+test "a plan never overwrites an input or the map, even one that isn't there yet" with scenarios {
+  (name, victim) = each(
+    ("blade.obj", "this input"),
+    ("./cameras.csv", "this input"),
+    ("photos/far.png", "this input"),
+    ("map.png", "the map"),
+    ("photos/../map.png", "the map"),
+  )
+
+  with_panel(far_camera, () => {
+    expect run_command(plan_command.replace("plan.csv", name))
+      == refusal("{name}: the plan would overwrite {victim}")
+    expect read_file_bytes("map.png") is none
+  })
+}
+
+test "a refused run saves no plan" with scenarios {
+  with_panel(far_camera, () => {
+    write_file(each("blade.obj", "photos/far.png"), "v 1")
+    expect run_command(plan_command).exit_code == 2 and read_file("plan.csv") is none
+  })
+}
+
+test "a plan that can't be saved exits with 3, and gives no verdict" with scenarios {
+  (name, reason) = each(
+    ("nowhere/plan.csv", "no such file or folder"),
+    ("blade.obj/plan.csv", "it isn't a folder"),
+    ("photos", "it's a folder"),
+  )
+  with_panel("", () => {
+    expect run_command(plan_command.replace("plan.csv", name))
+      == CommandResult { exit_code: 3, stderr: "blademap: {name}: {reason}\n" }
   })
 }
 

@@ -2,6 +2,7 @@
 import ./canvas
 import ./coverage { Coverage, Tally }
 import ./patches { Patch }
+import ./plan { Plan }
 import ./space { Vector }
 
 pub fn text(map: Coverage, tally: Tally, max_listed: Size) -> Text {
@@ -46,6 +47,12 @@ pub fn text(map: Coverage, tally: Tally, max_listed: Size) -> Text {
   }
 
   report
+}
+
+// This follows the rest of the report.
+pub fn plan_line(found: Plan) -> Text {
+  photos = found.poses.size.with_noun("photo", "photos")
+  "\nplan: {photos}, leaving {pixels(found.left)} unseen or coarse\n"
 }
 
 fn patch_list(kind: Str, found: [Patch], max_listed: Size) -> Text {

@@ -11,6 +11,28 @@ import ./view { MaxAngle, PixelSize, Stride, View }
 
 pub type Clearance = F64 where 0.0 < it < F64.infinity(), "has to be a finite number above 0"
 
+// The size of a photo and its focal length, in pixels.
+pub data Optics { width: Side, height: Side, focal: F64 }
+
+Optics is Shown {
+  fn text(self) -> Text { "{@width},{@height},{@focal}" }
+}
+
+pub Optics is FromText {
+  misfit = "must be WIDTH,HEIGHT,FOCAL, with whole sides from 1 to 2147483647 and a focal length from 1 to 1000000"
+
+  fn read(text: Str) -> Optics? {
+    [width, height, focal] = text.split(',').map(part => part.trim()) else return none
+    length = try focal.to_float()
+    if not camera.is_focal_length(length) { return none }
+    Optics {
+      width: try Side.of(try width.to_int()),
+      height: try Side.of(try height.to_int()),
+      focal: length,
+    }
+  }
+}
+
 pub data Rig {
   width: Side,
   height: Side,

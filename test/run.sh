@@ -33,6 +33,13 @@ for link in "ln -sf front-1.jpg" "ln -f linked/front-1.jpg"; do
     || { echo "$link: a photo was used twice"; exit 1; }
 done
 
+# A plan can't overwrite the map through a link, even if the map isn't there yet.
+ln -s fresh.png link.csv
+"$PROGRAM" "$example/blade.obj" "$example/cameras.csv" "$example/photos" -o fresh.png \
+  --width 150 --height 50 --pixel-size 0.01 --plan link.csv --plan-camera 4000,3000,4000 \
+  --clearance 3 2>&1 | grep -q "the plan would overwrite the map"
+head -c 4 fresh.png | grep -q PNG
+
 # One core makes the same map as several.
 export STET_CORES=1
 survey one_core "$example/cameras.csv"
