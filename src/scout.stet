@@ -94,12 +94,8 @@ pub fn Scout.aims(edit self, site: Site, enough: Int = Int.max_value()) -> List<
     // How far away something crosses this line of sight, if that's known.
     var crossing = F64.infinity()
     for distance in distances {
-      ray = Ray {
-        origin,
-        direction,
-        near: blind_share * distance,
-        far: distance - camera.min_depth,
-      }
+      // Whatever crosses it just behind the camera is within the clearance.
+      ray = Ray { origin, direction, near: blind_share * distance, far: distance + @kit.clearance }
 
       if ray.near < crossing < ray.far { continue }
       if memory.crossing(ray) is some(at) {
