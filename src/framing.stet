@@ -2,6 +2,7 @@
 //
 // It goes by a sample of the spots, and by rays in place of a depth buffer. So it only decides how
 // long the plan is, and never what the plan is said to mend.
+import parallel
 import ./camera { Camera }
 import ./layout { Layout }
 import ./needs { Need }
@@ -16,14 +17,64 @@ pub fn best(layout: Layout, left: [Need], kit: Rig, site: Site, aims: [Aim]) -> 
   furthest = aims.max_by(aim => aim.distance) else panic("some try mends the site")
   diagonal = furthest.distance * F64(kit.width).hypot(F64(kit.height)) / kit.focal
   judge = Judge { tree: layout.tree, kit, samples: samples_around(layout, left, site, diagonal) }
-  aims.max_by(aim => judge.score(aim)) else panic("some try mends the site")
+  var starts = parallel.map(aims, aim => Scored { aim, score: judge.score(aim) })
+  starts.sort_by(start => -start.score)
+  ends = parallel.map(starts.first_items(climbs), start => judge.climb(start, site))
+  (ends.max_by(end => end.score) else panic("some try mends the site")).aim
+}
+
+// How many of the best tries are improved on.
+const climbs = 4
+
+// A climb moves in steps of these sizes in turn, each for as long as that helps, up to a limit.
+const step_sizes = [0.25, 0.1, 0.04, 0.015]
+const max_rounds = 8
+
+data Scored { aim: Aim, score: F64 }
+
+// Each aim along the way still mends the site.
+fn Judge.climb(self, start: Scored, site: Site) -> Scored {
+  var best = start
+  for step in step_sizes {
+    for _ in 0..max_rounds {
+      before = best.score
+      for move in Move.all {
+        for signed_step in [step, -step] {
+          aim = @moved(best.aim, move, signed_step)
+          if aim.pitch.abs() > 90.0 or @score_if_clear(aim) <= best.score { continue }
+          if not @kit.mends(@tree, @kit.pose(aim), site) { continue }
+          score = @score(aim)
+          if score > best.score { best = Scored { aim, score } }
+        }
+      }
+
+      if best.score == before { break }
+    }
+  }
+
+  best
+}
+
+type Move = sideways | downward | back | around | over
+
+// A step is a share of the frame or of the distance, or an angle in radians around the target.
+fn Judge.moved(self, aim: Aim, move: Move, step: F64) -> Aim {
+  lens = @view_of(aim).camera
+  shift = step * aim.distance / lens.focal
+  match move {
+    :sideways => Aim { ..aim, target: aim.target + lens.right * (shift * F64(lens.width)) }
+    :downward => Aim { ..aim, target: aim.target + lens.down * (shift * F64(lens.height)) }
+    :back => Aim { ..aim, distance: aim.distance * (1.0 + step) }
+    :around => Aim { ..aim, yaw: aim.yaw + step.to_degrees() }
+    :over => Aim { ..aim, pitch: aim.pitch + step.to_degrees() }
+  }
 }
 
 data Sample { position: Vector, normal: Vector }
 
 // Spots near the site count for more, since a scrap that's left there would cost a photo of its
 // own.
-const circles = [(1.0, 256), (0.25, 96), (0.06, 32)]
+const circles = [(1.0, 768), (0.3, 384), (0.08, 96)]
 
 fn samples_around(layout: Layout, left: [Need], site: Site, radius: F64) -> List<Sample> {
   circles.flat_map(
@@ -75,22 +126,30 @@ fn fraction_of(number: F64) -> F64 { number - number.floor() }
 
 type Judge { tree: read Tree, kit: Rig, samples: List<Sample> }
 
-// A sample that's within this share of a limit is worth a little less, since the spots beside it
+// A sample that's within this share of a limit is worth down to half, since the spots beside it
 // may be past that limit.
-const margin = 0.1
-const margin_worth = 0.1
+const margin = 0.05
+
+fn Judge.view_of(self, aim: Aim) -> View { @kit.shot(@kit.pose(aim)).view }
 
 // Adds up the samples that the photo would mend.
 fn Judge.score(self, aim: Aim) -> F64 {
-  sight = View(Camera(@kit.pose(aim), @kit.width, @kit.height), @kit.max_angle)
+  sight = @view_of(aim)
   @samples.sum(sample => {
-    room = @room(sight, sample) else return 0.0
-    if @is_hidden(sight.camera, sample) {
-      0.0
-    } else {
-      1.0 + margin_worth * min(room / margin, 1.0)
-    }
+    worth = @worth(sight, sample)
+    if worth > 0.0 and @is_hidden(sight.camera, sample) { 0.0 } else { worth }
   })
+}
+
+// This is never less than the score, and is far quicker.
+fn Judge.score_if_clear(self, aim: Aim) -> F64 {
+  sight = @view_of(aim)
+  @samples.sum(sample => @worth(sight, sample))
+}
+
+inline fn Judge.worth(self, sight: View, sample: Sample) -> F64 {
+  room = @room(sight, sample) else return 0.0
+  1.0 + min(room / margin, 1.0)
 }
 
 // How far a sample is from the nearest limit of frame, angle and detail, as a share of that limit.

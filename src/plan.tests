@@ -111,3 +111,34 @@ test "some of those plans have several photos, and still leave spots" {
   plans = List.filled_by(20, seed => checked_plan(u64(seed)))
   expect plans.count(found => found.poses.size >= 3 and found.left > 0) >= 3
 }
+
+// An upright panel that's 40 long and 2 high, turned about its left edge.
+fn long_panel(turn: F64) -> Text {
+  (x, y) = (40.0 * turn.to_radians().cos(), 40.0 * turn.to_radians().sin())
+  "v 0 0 0\nv {x} {y} 0\nv {x} {y} 2\nv 0 0 2\nvt 0 0\nvt 1 0\nvt 1 1\nvt 0 1\nf 1/1 2/2 3/3 4/4\n"
+}
+
+const drone = Rig {
+  width: 5472,
+  height: 3648,
+  focal: 5472.0,
+  max_angle: 85,
+  pixel_size: 0.002,
+  clearance: 3.0,
+}
+
+fn plan_for(obj: Str, width: Int, height: Int, kit: Rig) -> Plan {
+  make(surveys.run(obj, [], [], width, height, kit.max_angle, kit.pixel_size), kit)
+}
+
+test "a long panel takes few photos, and always the same ones" {
+  (obj, (width, height)) = (long_panel(each(0.0, 90.0, 217.0)), each((16, 16), (1000, 50)))
+  found = plan_for(obj, width, height, drone)
+  expect found.poses.size <= 8 and found.left == 0
+  expect plan_for(obj, width, height, drone) == found
+}
+
+test "a panel that fits in the frame with a fifth to spare takes one photo" {
+  found = plan_for(long_panel(0.0), 200, 10, Rig { ..drone, pixel_size: 0.009 })
+  expect found.poses.size == 1 and found.left == 0
+}
