@@ -142,3 +142,33 @@ test "a panel that fits in the frame with a fifth to spare takes one photo" {
   found = plan_for(long_panel(0.0), 200, 10, Rig { ..drone, pixel_size: 0.009 })
   expect found.poses.size == 1 and found.left == 0
 }
+
+const extremes: List<F64> = [-1e12, -1.0, 0.0, 1e-300, 1e-6, 1.0, 1e12]
+
+// The plan's photos are only surveyed if they're small enough to make.
+test "a plan is made, and is true, for numbers at the ends of what's allowed" (seed: u64) {
+  set_time_limit(120s)
+  var rng = random.new(seed), obj = long_panel(0.0).replace("f 1/1 2/2 3/3 4/4", "f 1/1 2/2 3/3")
+  for _ in 0..3 {
+    obj.add("v {List.filled_by(3, _ => "{pick(edit rng, extremes)}").join(" ")}\n")
+  }
+
+  obj.add("f 5/1 6/3 7/4")
+
+  sizes = [1e-300, 1e-6, 0.01, 0.01, 1.0, 1e9, F64.max_value()]
+  kit = Rig {
+    width: pick(edit rng, [1, 2, 50, (1 << 31) - 1]),
+    height: pick(edit rng, [1, 2, 50, 50]),
+    focal: pick(edit rng, [1.0, 100.0, 1e6]),
+    max_angle: pick(edit rng, [1, 85]),
+    pixel_size: pick(edit rng, sizes),
+    clearance: pick(edit rng, sizes),
+  }
+
+  found = plan_for(obj, 4, 4, kit)
+  expect found.poses.all(pose => pose.problem() is none) and found.poses.size + found.left <= 16
+  if kit.width > 50 { return }
+  photos = List.filled(found.poses.size, blank_photo(kit))
+  tally = surveys.run(obj, found.poses, photos, 4, 4, kit.max_angle, kit.pixel_size).tally()
+  expect tally.unseen + tally.coarse == found.left
+}

@@ -40,8 +40,17 @@ ln -s fresh.png link.csv
   --clearance 3 2>&1 | grep -q "the plan would overwrite the map"
 head -c 4 fresh.png | grep -q PNG
 
-# One core makes the same map as several.
+plan() {
+  "$PROGRAM" "$example/blade.obj" "$example/cameras.csv" "$example/photos" -o /dev/null \
+    --width 1500 --height 500 --pixel-size 0.003 --plan "$1.csv" --plan-camera 5472,3648,5472 \
+    --clearance 3 | grep -q "^plan: [1-9]"
+}
+
+# One core makes the same map and the same plan as several.
+plan all
 export STET_CORES=1
+plan one_core
+cmp all.csv one_core.csv
 survey one_core "$example/cameras.csv"
 cmp all.png one_core.png
 
