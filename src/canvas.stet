@@ -324,6 +324,10 @@ inline fn Canvas.paint_settled(
   proved require turn.are_settled(spans, _wanted, @spots.size) and _photo.gives(_wanted, colors)
   proved require (every color in colors { color.alpha == 255 })
     or every spot in 0..@spots.size { not turn.is_settled_on_it(spot) }
+  proved require every spot in 0..@spots.size {
+    if turn.is_settled_on_it(spot) { not view.is_coarse(turn.outlook(spot).floor, @required) }
+  }
+
   claim @spots.size == old @spots.size and identical(@details, old @details)
   claim every spot in 0..@spots.size {
     if turn.is_settled_on_it(spot) {
@@ -348,6 +352,10 @@ inline fn Canvas.paint_settled(
 
 // Gives the spots from `start` on these colors.
 inline fn Canvas.paint_span(edit self, _turn: Turn, start: Size, colors: [Color]) {
+  proved require every spot in start..start + colors.size {
+    _turn.glimpse(spot) is some(glimpse) and not view.is_coarse(glimpse.detail, @required)
+  }
+
   claim @spots.size == old @spots.size and identical(@details, old @details)
   claim every spot in 0..@spots.size {
     identical(

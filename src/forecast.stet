@@ -109,6 +109,11 @@ pub fn region_bounds(layout: Layout, region: Region) -> Bounds {
 
 // For a single photo, which may have any spot that it gives the required detail.
 pub fn Forecast.open(region: Region, required: F32) -> Forecast {
+  claim result.has_visit(0) and result.outlooks.size == region.shards.size
+  claim every outlook in result.outlooks {
+    outlook.favorite != 0 and not outlook.is_settled and identical(outlook.floor, required)
+  }
+
   Forecast {
     outlooks: List.filled(region.shards.size, Outlook { floor: required }),
     visits: [Visit { photo: 0, spots: region.spot_count }],

@@ -6,6 +6,8 @@ import ./forecast { Forecast, Shot }
 import ./layout { Layout, Region }
 import ./offer { Turn }
 import ./space { Bounds }
+import ./points
+import ./depth
 
 // The numbers of one region's unseen and coarse spots, in order, and a box around the region.
 pub data Need { spots: List<u32>, bounds: Bounds }
@@ -36,6 +38,14 @@ pub fn mend(edit needs: [Need], layout: Layout, shot: Shot, required: F32) {
 // The photo gets a turn just as a real one does, so a later survey can't judge it differently. It
 // can beat what the needed spots have had, and no others.
 fn mend_region(edit spots: List<u32>, layout: Layout, region: Region, shot: Shot, required: F32) {
+  // A spot is only taken away for a clear view that's fine enough.
+  claim every spot in old spots {
+    spots.has(spot)
+      or (points.glimpse_of(layout, region, shot.view, spot) is some(glimpse)
+        and glimpse.detail >= required
+        and depth.is_verdict(layout.tree, shot.view.camera, glimpse, true))
+  }
+
   var details = List.filled(region.spot_count, F32.infinity())
   for spot in spots { details[spot] = choice.no_detail }
 

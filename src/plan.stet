@@ -18,6 +18,7 @@ pub data Plan { poses: List<Pose>, left: Int }
 
 pub fn make(map: Coverage, kit: Rig) -> Plan {
   require map.required == view.detail_at(kit.pixel_size)
+  claim every pose in result.poses { kit.allows(map.layout.tree, pose) }
 
   (flat, ways) = (map.layout, scout.approaches(kit))
   var left = needs.of(map), leads = List.filled(left.size, Lead.unknown), poses = List<Pose>()
@@ -31,6 +32,8 @@ pub fn make(map: Coverage, kit: Rig) -> Plan {
       leads.filter_map(lead => lead.site()).min_by(site => site.position().dot(along)) else break
     var search = Scout(flat.tree, kit, ways)
     pose = kit.pose(framing.best(flat, left, kit, site, search.aims(site)))
+    if not kit.allows(flat.tree, pose) { panic("a planned photo keeps the clearance") }
+
     before = needs.count(left)
     needs.mend(edit left, flat, kit.shot(pose), view.detail_at(kit.pixel_size))
     if needs.count(left) == before {
