@@ -16,12 +16,12 @@ In this made-up survey, the tower hides part of the blade, and nothing was shot 
     not checked: 16 triangles with no area in the layout
 
     6 unseen patches, largest first:
-      10,007 pixels at (6.88, 0.41, 58.53), facing (0.03, 1.00, -0.01), in columns 396-476 and rows 338-475
-      …
+      10,007 pixels at (6.88, 0.41, 58.53), facing (0.03, 1.00, -0.01), in columns 396-476 and rows
+      338-475 …
 
 Each patch has a position on the model and the way that it faces, so you know where to fly. The exit
-code is 0 if every spot was seen, 1 if some weren't, 2 for bad input, and 3 if the results couldn't
-be written. Any other code means a bug, and no verdict. `--help` lists the options.
+code is 0 if every spot was seen, 1 if some weren't or are too coarse, 2 for bad input, and 3 if the
+results couldn't be written. Any other code means a bug, and no verdict. `--help` lists the options.
 
 ## What it takes
 - **The model** is an OBJ file with z up. Its texture coordinates, from 0 to 1, are the flattened
@@ -69,7 +69,41 @@ a wire that's thinner than a pixel blocks the view. Only something very close to
 unnoticed: within about one photo pixel's width of it in a head-on view, or up to 18 at 85°.
 
 Of the usable photos, the one with the most pixels per unit of the surface's area wins. A photo
-counts however distant it is.
+counts however distant it is, so use `--pixel-size` to say how much detail is enough.
+
+## Required detail
+A view's pixel size is 1 over the square root of its photo pixels per unit of the surface's area.
+With `--pixel-size S`, in the model's units, a spot is *coarse* if its winning view's is over S. It
+still counts as seen, but it's painted yellow and makes the exit code 1. The report counts the
+coarse spots, and lists their patches after the unseen ones.
+
+## Planning the photos that are still needed
+    tmp/main example/blade.obj example/cameras.csv example/photos \
+      --out tmp/map.png --width 1500 --height 500 --pixel-size 0.02 \
+      --plan tmp/plan.csv --plan-camera 1200,800,1000 --clearance 3
+
+This saves a camera list of photos named `plan-1.jpg` and so on, and the report ends with:
+
+    plan: 2 photos, leaving 0 pixels unseen or coarse
+
+`--plan-camera` is the width, the height and the focal length of the photos to be taken, in pixels.
+No position is nearer than `--clearance` to any triangle of the model. A photo *mends* an unseen or
+coarse spot if it would be usable there, and fine enough. Each mends a spot that no earlier one
+does.
+
+**The plan gives positions, and no safe route between them.** It only knows what's in the model, so
+a position may be under the sea if that isn't modeled, or inside a hollow part that has room. The
+number that's left holds for photos that are taken exactly as listed, with nothing masked out.
+
+A spot is only left if each of these tries, aimed straight at it, breaks the clearance or doesn't
+mend it:
+- **Slants:** head-on, and at 25%, 50%, 75% and 95% of `--max-angle`, each from eight sides.
+- **Distances,** at each slant: 98% of the furthest that's fine enough, then 70% of that again and
+  again down to the clearance, and 0.1% over the clearance. Head-on, also 0.8 × S × FOCAL.
+
+So a spot that can only be seen through a narrow gap may be left. The planner works along the blade,
+takes the best tries at the next spot, and shifts and turns them to take in as many more as it can.
+That makes a short plan, but not always the shortest.
 
 ## Speed
 On four cores with AVX-512, a whole blade takes 1.5 seconds and 170 MB, with its photos in the file
@@ -77,39 +111,48 @@ cache. That's 400,000 triangles, 164 JPEGs of 20 megapixels and a map of 16,384 
 by `bench/make_survey.go`. The example on a map of 65,536 by 8,192 takes 3 seconds and 1.2 GB. A PNG
 photo is decoded whole, which takes about a third of a second for 20 megapixels.
 
-Most of the work is avoided:
+Planning that blade from no photos, at a pixel size of 0.003 and a clearance of 3, takes 2.5 seconds
+and 340 MB, and gives 37 photos. Spots that are hidden behind a fine mesh take longest, since each
+gets every try: the same blade turned inside out takes four minutes.
+
+Most of a survey's work is avoided:
 1. `layout` cuts the map into *shards*, each some rows of one triangle, and groups those that are
    close on the blade into *regions*. A spot takes three bytes.
 2. `forecast` works out from the poses which photos could win each shard. Most are *settled*: one
    photo has a clear view of all of it, and no other comes close. A settled spot skips only the
-   depth buffer and the comparison with other photos.
+   depth buffer and the comparison with other photos. A shard that may be coarse isn't settled.
 3. Each photo is read in turn. All of a JPEG's coding is checked (`jpeg/skim`), but only the tiles
    with a winning pixel are decoded. A depth buffer is only drawn where something may be in the way.
 4. The map is compressed in bands, and each is written when it's ready.
 
 ## What's proved
-`src/rules.stet` states the first two for a whole survey.
+`src/rules.stet` states the first three for a whole survey.
 - **A spot's color is from a clear view of its front.** Its normal points toward that camera, and
   the view passed the tests of angle, frame and depth. The color is from the same pixel whose depth
   was tested, and that pixel is opaque. For a settled spot, this rests on a check at run time,
   below.
 - **The most detailed usable view wins,** or the first listed of equal ones, so a spot that has a
-  usable view isn't marked. This takes it as given that the forecast's upper bounds, on a photo's
-  detail and on what's in its frame, are right. Those are only tested.
+  usable view isn't marked unseen. This takes it as given that the forecast's upper bounds, on a
+  photo's detail and on what's in its frame, are right. Those are only tested.
+- **With a required pixel size, the exit code is 0 only if every spot has a usable view with that
+  much detail.** Turning the size into a detail is only tested.
 - No photo makes a spot worse: a spot only changes for a usable view with more detail. Every photo
   is added before the map is saved.
 - The seen and unseen counts add up exactly to the layout's spots, and no photo changes that number.
-  A new map has nothing seen, and the seen count is of the spots that a photo gave a color.
+  A new map has nothing seen, and the seen count is of the spots that a photo won.
 - In the stitched picture, a spot's pixel is magenta just if the spot is unseen, and otherwise has
-  the spot's color. Other pixels are left as they were. A photo's color is never turned into the
-  mark.
+  the spot's color. That's yellow if its view is coarse. Other pixels are left as they were. A
+  photo's color is never turned into a mark.
 - The exit code of a finished survey is 0, and its report begins "Every spot was seen", just if no
-  spot has the mark. The share that's seen only rounds to 100% if nothing is unseen.
+  spot has a mark. The share that's seen only rounds to 100% if nothing is unseen.
 - No map is saved and no verdict is given if the share that was found to be left out is over 0.1%.
   Finding that share is only tested.
 - A photo is only read once every earlier one has been handed back to the reader, which keeps no old
   bytes beside the new photo. That nothing else keeps a copy of the pixels is only tested.
-- The map is only saved after the check that it isn't one of the inputs. The check itself is tested.
+- The map and the plan are only saved after the check that they aren't inputs, and the plan only
+  after the map. The check itself is tested.
+- The planner only takes a spot off a region's list for a photo whose view of it passed the tests of
+  angle, frame and depth, with the required detail. The number that the plan leaves is only tested.
 - No file can crash the model reader, the PNG reader, or the reading and checking of a JPEG, short
   of running out of memory. Decoding tiles from a JPEG that passed that check is only tested.
 
@@ -126,6 +169,9 @@ If one of these fails, the program stops with code 101, and gives no map and no 
 - A photo with no alpha channel gives only opaque pixels.
 - No pixel of the map is painted by two spots.
 - No face is said to overlap itself.
+- Each planned position keeps the clearance and fits in a camera list, and its photo mends a spot
+  that no earlier one does. It's proved that no position skips its check. The distance to a triangle
+  is only tested.
 
 ## What's only tested
 - The geometry. A ray tracer that shares none of it checks for back views, obstructions, the choice
@@ -135,7 +181,13 @@ If one of these fails, the program stops with code 101, and gives no map and no 
 - The forecast's bounds, at every spot of random scenes.
 - Whole surveys, of decoded pictures and of drawn JPEGs, in memory and through the command. They're
   compared, pixel for pixel, with a plain version that decodes every block, draws whole depth
-  buffers and offers every photo to every spot. This covers giving each photo its own pose too.
+  buffers and offers every photo to every spot. This covers giving each photo its own pose too. Some
+  of those in memory are held to a pixel size.
+- Plans of random scenes. The plain survey checks the number that's left, that each photo mends a
+  new spot, and that no spot is left which the head-on photo would mend. A library's distances check
+  the clearance. The whole blade is planned, and then surveyed with the planned photos.
+- That the planner's shortcuts skip no try that would work, that plans are short and always the
+  same, and their names and their file.
 - Reading the model: that a damaged line can't drop a surface, and that a face is cut from the
   first corner that turns nothing over, by exact arithmetic. Flat faces with dents and rounded
   corners are photographed from both sides, to check that no part takes its color from behind.
