@@ -1,9 +1,9 @@
 # Notes
 
 ## Open questions
-- **What are "a real photo's limits" for `--plan-camera`?** They're taken to be those of a listed
-  photo: whole sides from 1 to 2,147,483,647, as in a PNG, and a focal length from 1 to 1,000,000.
-  So a side over 65,535 is accepted, though no JPEG has one.
+- **May `--plan-decimals` change which photos are planned?** It's taken that it may. Rounding a
+  finished plan could break rules 11 and 12, so each photo is rounded before it's judged. The plan
+  can then have other positions and another number of photos, and leave other spots.
 
 ## Rules that must always hold
 1. A spot never takes its color from a camera that faces its back.
@@ -23,6 +23,9 @@
 11. If I add the planned photos, taken exactly as the file gives them, just the stated number of
     pixels is left unseen or coarse.
 12. No planned position is within the clearance of the model.
+13. With `--plan-decimals N`, every coordinate in the plan has exactly N decimals, and every yaw and
+    pitch is a whole number in its range: 0 to 359, and -90 to 90.
+14. Without `--plan-decimals`, the plan is the same, byte for byte, as before there was that option.
 
 ## Other rules
 - A spot is the center of a map pixel, so a gap that's smaller than a pixel can be missed.
@@ -50,7 +53,10 @@
 - Unseen pixels that touch at a corner are one patch, and so are coarse ones. A patch that crosses a
   seam of the layout is listed once for each side.
 - A planned photo's name is skipped if it leads to a listed photo, however that's spelled or linked.
-- A planned position is one that a camera list can hold, and its numbers aren't rounded.
+- `--plan-camera` has a listed photo's limits: whole sides from 1 to 2,147,483,647, and a focal
+  length from 1 to 1,000,000.
+- A planned position is one that a camera list can hold. Its numbers are only rounded with
+  `--plan-decimals`, and it may be exactly the clearance away.
 - A plan whose name only leads to the map once that exists, as through a link, is refused after the
   map is saved.
 - If the plan can't be written, there's no report, though the map may have been saved.
