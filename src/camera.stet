@@ -64,11 +64,27 @@ pub fn Pose.problem(self) -> Problem? {
 // With a longer lens, the depth buffer's F32s couldn't tell depths apart that differ by a pixel.
 pub fn is_focal_length(pixels: F64) -> Bool { 1.0 <= pixels <= 1e6 }
 
-// Each number reads back as just the same float. The names have to need no quotes.
-pub fn list_text(poses: [Pose]) -> Text {
+// How many decimals a pilot types for a coordinate.
+pub type Decimals = Int where 0 <= it <= 6
+
+// A pilot can type just this pose, with that many decimals, whole degrees and a compass heading.
+pub fn Pose.is_rounded(self, places: Decimals) -> Bool {
+  [@x, @y, @z].all(part => part.to_fixed(places).to_float() == part)
+    and [@yaw, @pitch].all(angle => angle == angle.round())
+    and 0.0 <= @yaw <= 359.0
+    and -90.0 <= @pitch <= 90.0
+    and not [@x, @y, @z, @yaw, @pitch].any(number => number.bits() == (-0.0).bits())
+}
+
+// Each number reads back as just the same float, so with decimals the poses have to be rounded
+// already. The names have to need no quotes.
+pub fn list_text(poses: [Pose], decimals: Decimals? = none) -> Text {
+  require if decimals is some(places) { poses.all(pose => pose.is_rounded(places)) }
+
   var text = "{columns.join(",")}\n"
   for Pose { photo, x, y, z, yaw, pitch, roll, focal } in poses {
-    text.add("{photo},{x},{y},{z},{yaw},{pitch},{roll},{focal}\n")
+    position = [x, y, z].map(part => decimals.map(places => part.to_fixed(places)) else "{part}")
+    text.add("{photo},{position.join(",")},{yaw},{pitch},{roll},{focal}\n")
   }
 
   text

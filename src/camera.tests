@@ -66,3 +66,35 @@ test "a list that was written reads back as the same poses" (seed: u64) {
   poses = [Pose { photo: "plan-1.jpg", x, y, z, yaw, pitch, roll: 0.0, focal }]
   expect parse_poses(list_text(poses)) == poses.list() and list_text([]) == header
 }
+
+fn is_rounded(x: F64, yaw: F64, pitch: F64, places: Decimals) -> Bool {
+  Pose { photo: "", x, y: 1.0, z: 1.0, yaw, pitch, roll: 0.0, focal: 9.0 }.is_rounded(places)
+}
+
+test is_rounded {
+  3.92, 359.0, 90.0, 2 => true
+  0.0, 0.0, -90.0, 0   => true
+  3.92, 0.0, 0.0, 1    => false
+  -0.0, 0.0, 0.0, 2    => false
+  1.0, -0.0, 0.0, 2    => false
+  1.0, 0.0, -0.0, 2    => false
+  1.0, 360.0, 0.0, 2   => false
+  1.0, -1.0, 0.0, 2    => false
+  1.0, 0.5, 0.0, 2     => false
+  1.0, 0.0, 0.5, 2     => false
+  1.0, 0.0, 91.0, 2    => false
+  1.0, 0.0, -91.0, 2   => false
+}
+
+fn rounded_row(x: F64, y: F64, z: F64, places: Decimals) -> Text {
+  pose = Pose { photo: "a.jpg", x, y, z, yaw: 164.0, pitch: -14.0, roll: 0.0, focal: 5472.5 }
+  text = list_text([pose], places)
+  expect parse_poses(text) == [pose]
+  text.trim_prefix(header)
+}
+
+test rounded_row {
+  3.92, -8.0, 0.0, 2  => "a.jpg,3.92,-8.00,0.00,164,-14,0,5472.5\n"
+  4.0, -80.0, 0.0, 0  => "a.jpg,4,-80,0,164,-14,0,5472.5\n"
+  1e-6, -1e12, 0.5, 6 => "a.jpg,0.000001,-1000000000000.000000,0.500000,164,-14,0,5472.5\n"
+}
