@@ -1,5 +1,5 @@
 // The camera that a plan is for, and what one of its photos would do for one spot.
-import ./camera { Camera, Pose }
+import ./camera { Camera, Decimals, Pose }
 import ./depth
 import ./forecast { Shot }
 import ./layout { Facet, Layout, Region }
@@ -40,6 +40,7 @@ pub data Rig {
   max_angle: MaxAngle,
   pixel_size: PixelSize,
   clearance: Clearance,
+  decimals: Decimals? = none,  // With these, every pose is rounded for a pilot to type.
 }
 
 // A head-on view from further than this is coarse.
@@ -63,10 +64,29 @@ pub fn Aim.from(target: Vector, direction: Vector, distance: F64) -> Aim {
   }
 }
 
-// The pose has no name yet.
+fn Aim.eye(self) -> Vector { @target - camera.forward_of(@yaw, @pitch) * @distance }
+
+// The yaw becomes a compass heading, and neither angle is -0.
+pub fn Aim.in_whole_degrees(self) -> Aim {
+  Aim { ..self, yaw: @yaw.round().floor_mod(360.0) + 0.0, pitch: @pitch.round() + 0.0 }
+}
+
+// The pose has no name yet. It's rounded here, before anything judges it, since rounding it later
+// could take it within the clearance, or change what its photo mends.
 pub fn Rig.pose(self, aim: Aim) -> Pose {
-  Aim { target, yaw, pitch, distance } = aim
-  eye = target - camera.forward_of(yaw, pitch) * distance
+  places = @decimals else return @pose_at(aim.eye(), aim)
+
+  // The camera backs off along whole degrees, so that even a long lens has the target in its frame.
+  whole = aim.in_whole_degrees()
+  eye = space.rounded(whole.eye(), places)
+
+  // Rounding moved it, so it turns back to the target. Straight up or down, any yaw does that.
+  turned = Aim.from(aim.target, eye - aim.target, aim.distance).in_whole_degrees()
+  @pose_at(eye, if turned.pitch.abs() == 90.0 { Aim { ..turned, yaw: whole.yaw } } else { turned })
+}
+
+fn Rig.pose_at(self, eye: Vector, aim: Aim) -> Pose {
+  Aim { yaw, pitch, .. } = aim
   Pose { photo: "", x: eye.x, y: eye.y, z: eye.z, yaw, pitch, roll: 0.0, focal: @focal }
 }
 

@@ -13,6 +13,13 @@ pub fn cube(side: F64) -> Vector { vectors.vec3(side, side, side) }
 
 pub fn is_coordinate(number: F64) -> Bool { number.abs() <= max_coordinate }
 
+// Adding 0 turns -0 into 0.
+pub fn rounded(point: Vector, places: Int) -> Vector {
+  require 0 <= places <= 15
+
+  vector(point.x.round_to(places), point.y.round_to(places), point.z.round_to(places)) + cube(0.0)
+}
+
 // A few sums and products of vectors are off by far less than this share of their bulk.
 pub const rounding = 1e-14
 
