@@ -67,8 +67,13 @@ pub fn Aim.from(target: Vector, direction: Vector, distance: F64) -> Aim {
 fn Aim.eye(self) -> Vector { @target - camera.forward_of(@yaw, @pitch) * @distance }
 
 // The yaw becomes a compass heading, and neither angle is -0.
-pub fn Aim.in_whole_degrees(self) -> Aim {
+fn Aim.in_whole_degrees(self) -> Aim {
   Aim { ..self, yaw: @yaw.round().floor_mod(360.0) + 0.0, pitch: @pitch.round() + 0.0 }
+}
+
+// The direction in which a rounded pose backs off from its target, in place of this one.
+pub fn in_whole_degrees(direction: Vector) -> Vector {
+  Aim.from(space.cube(0.0), direction, 1.0).in_whole_degrees().eye()
 }
 
 // The pose has no name yet. It's rounded here, before anything judges it, since rounding it later

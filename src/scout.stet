@@ -53,13 +53,18 @@ fn Approach.new(kit: Rig, slant: F64, side: F64) -> Approach {
 
   if nearest <= limit { distances.push(nearest) }
 
-  // This is a little more than `View.glimpse` allows for, at any roll.
-  allowance = 1.2 * (1.42 * slant.tan() + 1.0) / kit.focal
   Approach {
     parts: space.vector(slant.sin() * side.cos(), slant.sin() * side.sin(), slant.cos()),
     distances: distances.reversed(),
-    blind_share: allowance / (1.0 + allowance),
+    blind_share: blind_share_at(slant.tan(), kit.focal),
   }
+}
+
+// Takes the tangent of the slant.
+fn blind_share_at(slope: F64, focal: F64) -> F64 {
+  // This is a little more than `View.glimpse` allows for, at any roll.
+  allowance = 1.2 * (1.42 * slope + 1.0) / focal
+  allowance / (1.0 + allowance)
 }
 
 // Whatever spoiled an approach to one spot mostly spoils it for the next too. So the last few such
@@ -90,20 +95,32 @@ pub fn Scout.aims(edit self, site: Site, enough: Int = Int.max_value()) -> List<
   for index, Approach { parts, distances, blind_share } in @approaches {
     direction = level * parts.x + upward * parts.y + normal * parts.z
     edit memory = @memories[index]
+    course = if @kit.decimals is none { direction } else { rig.in_whole_degrees(direction) }
 
     // How far away something crosses this line of sight, if that's known.
     var crossing = F64.infinity()
     for distance in distances {
-      // Whatever crosses it just behind the camera is within the clearance.
-      ray = Ray { origin, direction, near: blind_share * distance, far: distance + @kit.clearance }
+      eye = origin + course * distance
+      if @kit.decimals is some(places) {
+        if memory.rules_out(@tree, @kit, origin, normal, space.rounded(eye, places)) { continue }
+      } else {
+        // Whatever crosses it just behind the camera is within the clearance.
+        ray = Ray {
+          origin,
+          direction,
+          near: blind_share * distance,
+          far: distance + @kit.clearance,
+        }
 
-      if ray.near < crossing < ray.far { continue }
-      if memory.crossing(ray) is some(at) {
-        crossing = at
-        continue
+        if ray.near < crossing < ray.far { continue }
+        if memory.crossing(ray) is some(at) {
+          crossing = at
+          continue
+        }
+
+        if memory.is_spoiled(@tree, ray, eye, @kit.clearance) { continue }
       }
 
-      if memory.is_spoiled(@tree, ray, origin + direction * distance, @kit.clearance) { continue }
       aim = Aim.from(origin, direction, distance)
       if not @kit.mends(@tree, @kit.pose(aim), site) { continue }
       found.push(aim)
@@ -112,6 +129,28 @@ pub fn Scout.aims(edit self, site: Site, enough: Int = Int.max_value()) -> List<
   }
 
   found
+}
+
+// Rounding takes a camera off its approach, so it has a slant, a distance and a line of sight of
+// its own.
+fn Memory.rules_out(
+  edit self,
+  tree: Tree,
+  kit: Rig,
+  origin: Vector,
+  normal: Vector,
+  eye: Vector,
+) -> Bool {
+  offset = eye - origin
+  (distance, height) = (offset.length(), normal.dot(offset))
+  if height <= 0.0 { return true }
+
+  // The spot may be a little off the middle of the frame, where the detail is slightly finer.
+  if distance > 1.001 * kit.reach() * (height / distance).sqrt() { return true }
+
+  near = blind_share_at(normal.cross(offset).length() / height, kit.focal) * distance
+  ray = Ray { origin, direction: offset / distance, near, far: distance + kit.clearance }
+  @crossing(ray) is not none or @is_spoiled(tree, ray, eye, kit.clearance)
 }
 
 inline fn Memory.crossing(self, ray: Ray) -> F64? {

@@ -1,4 +1,5 @@
 import random
+import ./camera { Decimals }
 import ./layout { Layout }
 import ./model
 import ./overlap { Overlap }
@@ -60,13 +61,12 @@ fn plain_aims(tree: Tree, kit: Rig, site: Site) -> List<Aim> {
     .filter(aim => kit.mends(tree, kit.pose(aim), site))
 }
 
-test "the shortcuts rule out no try that would mend the spot" (seed: u64) {
-  set_time_limit(120s)
+fn check_shortcuts(seed: u64, decimals: Decimals?) {
   var rng = random.new(seed)
   placing = Placing { scale: pick(edit rng, [1.0, 1e-3, 1e3]), origin: space.cube(0.0) }
   Scene { obj, width, height, max_angle, .. } = scenes.any_scene(edit rng, placing)
   flat = Layout(model.parse(obj), width, height) catch Overlap(_) { return }
-  kit = scenes.any_rig(edit rng, placing, max_angle)
+  kit = Rig { ..scenes.any_rig(edit rng, placing, max_angle), decimals }
   (region, ways) = (flat.regions[rng.below(flat.regions.size)], approaches(kit))
   var search = Scout(flat.tree, kit, ways)
   first = rng.below(region.spot_count)
@@ -74,4 +74,14 @@ test "the shortcuts rule out no try that would mend the spot" (seed: u64) {
     site = Site(flat, region, spot)
     expect search.aims(site) == plain_aims(flat.tree, kit, site)
   }
+}
+
+test "the shortcuts rule out no try that would mend the spot" (seed: u64) {
+  set_time_limit(120s)
+  check_shortcuts(seed, none)
+}
+
+test "nor do they rule out one that would mend it once it's rounded" (seed: u64, places: Decimals) {
+  set_time_limit(120s)
+  check_shortcuts(seed, places)
 }
