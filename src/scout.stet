@@ -13,6 +13,9 @@ const sides = 8
 // Each distance is this share of the last.
 const distance_step = 0.7
 
+// Rounding moves a position by less than this many units of its last decimal.
+const max_drift = 0.87
+
 // A direction from a spot, as parts along its level side, its upward side and its normal. The
 // distances are from near to far.
 pub data Approach {
@@ -51,11 +54,20 @@ fn Approach.new(kit: Rig, slant: F64, side: F64) -> Approach {
     distance *= distance_step
   }
 
-  if nearest <= limit { distances.push(nearest) }
+  if nearest <= limit {
+    distances.push(nearest)
+
+    // If rounding could take the nearest or the furthest try past its limit, one more leaves room.
+    if kit.decimals is some(places) {
+      drift = max_drift / 10.0.powi(places)
+      if nearest - drift < kit.clearance { distances.push(kit.clearance + drift) }
+      if 0.98 * limit + drift > limit { distances.push(limit - drift) }
+    }
+  }
 
   Approach {
     parts: space.vector(slant.sin() * side.cos(), slant.sin() * side.sin(), slant.cos()),
-    distances: distances.reversed(),
+    distances: distances.sorted(),
     blind_share: blind_share_at(slant.tan(), kit.focal),
   }
 }

@@ -25,13 +25,22 @@ test "the tries go from just outside the clearance to nearly as far as is fine e
   expect approaches(Rig { ..usual, clearance: 10.5 }).all(way => way.distances.is_empty())
 }
 
+test "there's one more try at each end where rounding could spoil it" {
+  (places, distances) = each(
+    (0, "3.00 3.36 3.87 4.80 6.86 8.00 9.13 9.80"),
+    (1, "3.00 3.09 3.36 4.80 6.86 8.00 9.80"),
+    (3, "3.00 3.36 4.80 6.86 8.00 9.80"),
+  )
+  expect distances_of(approaches(Rig { ..usual, decimals: places })[0]) == distances
+}
+
 // The wall's one spot is at the origin, and faces -y.
-fn aims_at_wall(others: Str) -> List<Aim> {
+fn aims_at_wall(others: Str, kit: Rig = usual) -> List<Aim> {
   wall =
     "v -1 0 -1\nv 1 0 -1\nv 1 0 1\nv -1 0 1\nvt 0 0\nvt 1 0\nvt 1 1\nvt 0 1\nf 1/1 2/2 3/3 4/4\n"
   flat = Layout(model.parse(wall + others), 1, 1)
-  ways = approaches(usual)
-  var search = Scout(flat.tree, usual, ways)
+  ways = approaches(kit)
+  var search = Scout(flat.tree, kit, ways)
   search.aims(Site(flat, flat.regions[0], 0))
 }
 
@@ -47,6 +56,14 @@ test "a spot that's hidden from the front is tried from the sides" {
 test "a spot in a narrow space is tried from closer, if the clearance leaves room" {
   expect aims_at_wall(screen(-6.1, 999.0)).any(aim => aim.yaw == 0.0 and aim.pitch == 0.0)
   expect aims_at_wall(screen(-3.5, 999.0)).is_empty()
+}
+
+test "a whole distance is found if it's between the clearance and the furthest that's fine enough" {
+  (clearance, reach) = (10.0 + 0.1 * F64(each(1..10)), 11.0 + 0.1 * F64(each(1..10)))
+  kit = Rig { ..usual, max_angle: 1, pixel_size: reach / 1000.0, clearance, decimals: 0 }
+  aims = aims_at_wall("", kit)
+  expect not aims.is_empty()
+  expect aims.all(aim => kit.pose(aim).position() == space.vector(0.0, -11.0, 0.0))
 }
 
 // Makes every try in full.
