@@ -19,6 +19,9 @@ pub data Plan { poses: List<Pose>, left: Int }
 pub fn make(map: Coverage, kit: Rig) -> Plan {
   require map.required == view.detail_at(kit.pixel_size)
   claim every pose in result.poses { kit.allows(map.layout.tree, pose) }
+  claim if kit.decimals is some(places) {
+    every pose in result.poses { pose.is_rounded(places) }
+  }
 
   (flat, ways) = (map.layout, scout.approaches(kit))
   var left = needs.of(map), leads = List.filled(left.size, Lead.unknown), poses = List<Pose>()
@@ -33,6 +36,9 @@ pub fn make(map: Coverage, kit: Rig) -> Plan {
     var search = Scout(flat.tree, kit, ways)
     pose = kit.pose(framing.best(flat, left, kit, site, search.aims(site)))
     if not kit.allows(flat.tree, pose) { panic("a planned photo keeps the clearance") }
+    if kit.decimals is some(places) and not pose.is_rounded(places) {
+      panic("a planned photo is judged as it will be written")
+    }
 
     before = needs.count(left)
     needs.mend(edit left, flat, kit.shot(pose), view.detail_at(kit.pixel_size))

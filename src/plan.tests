@@ -1,5 +1,6 @@
 import random
 import extra/space/shapes
+import ./camera { Decimals }
 import ./model
 import ./overlap { Overlap }
 import ./picture { Color, Picture }
@@ -28,13 +29,20 @@ fn marks(scene: Scene, kit: Rig, poses: [Pose], photos: [Picture]) -> List<Bool>
   ).map(color => color == magenta or color == yellow)
 }
 
+// Plans a survey, and returns the plan as its file gives it.
+fn written_plan(map: Coverage, kit: Rig) -> Plan {
+  var found = make(map, kit)
+  for number, edit pose in found.poses { pose.photo = "{number}" }
+  Plan { ..found, poses: camera.parse_poses(camera.list_text(found.poses, kit.decimals)) }
+}
+
 // Checks a random scene's plan against the ticket's rules, and returns it. Only the plain survey
 // says what a photo mends.
-fn checked_plan(seed: u64) -> Plan {
+fn checked_plan(seed: u64, decimals: Decimals? = none) -> Plan {
   var rng = random.new(seed)
   placing = scenes.any_placing(edit rng)
   scene = Scene { ..scenes.any_scene(edit rng, placing), width: 12, height: 8 }
-  kit = scenes.any_rig(edit rng, placing, scene.max_angle)
+  kit = Rig { ..scenes.any_rig(edit rng, placing, scene.max_angle), decimals }
   map = surveys.run(
     scene.obj,
     scene.poses,
@@ -47,7 +55,7 @@ fn checked_plan(seed: u64) -> Plan {
     return Plan { poses: [], left: 0 }
   }
 
-  (found, photo, tree) = (make(map, kit), blank_photo(kit), map.layout.tree)
+  (found, photo, tree) = (written_plan(map, kit), blank_photo(kit), map.layout.tree)
   var marked = marks(scene, kit, scene.poses, scene.photos)
   for pose in found.poses {
     expect pose.roll == 0.0 and pose.pitch.abs() <= 90.0 and pose.problem() is none
@@ -105,10 +113,18 @@ test "a plan keeps its clearance, wastes no photo, and leaves just what it says 
   _ = checked_plan(seed)
 }
 
-// Scenes in which nothing could be planned would pass that test.
+test "so does a rounded plan" (seed: u64, places: Decimals) {
+  set_time_limit(120s)
+  _ = checked_plan(seed, places)
+}
+
+// Scenes in which nothing could be planned would pass those tests.
 test "some of those plans have several photos, and still leave spots" {
   set_time_limit(120s)
-  plans = List.filled_by(20, seed => checked_plan(u64(seed)))
+
+  // The tiny scenes have no position with few decimals, so that takes more of them.
+  (decimals, count): (Decimals?, Int) = each((none, 20), (6, 20), (2, 40), (0, 40))
+  plans = List.filled_by(count, seed => checked_plan(u64(seed), decimals))
   expect plans.count(found => found.poses.size >= 3 and found.left > 0) >= 3
 }
 
@@ -128,19 +144,25 @@ const drone = Rig {
 }
 
 fn plan_for(obj: Str, width: Int, height: Int, kit: Rig) -> Plan {
-  make(surveys.run(obj, [], [], width, height, kit.max_angle, kit.pixel_size), kit)
+  written_plan(surveys.run(obj, [], [], width, height, kit.max_angle, kit.pixel_size), kit)
 }
 
 test "a long panel takes few photos, and always the same ones" {
   (obj, (width, height)) = (long_panel(each(0.0, 90.0, 217.0)), each((16, 16), (1000, 50)))
-  found = plan_for(obj, width, height, drone)
+  kit = Rig { ..drone, decimals: each(none, 0, 2) }
+  found = plan_for(obj, width, height, kit)
   expect found.poses.size <= 8 and found.left == 0
-  expect plan_for(obj, width, height, drone) == found
+  expect plan_for(obj, width, height, kit) == found
 }
 
 test "a panel that fits in the frame with a fifth to spare takes one photo" {
   found = plan_for(long_panel(0.0), 200, 10, Rig { ..drone, pixel_size: 0.009 })
   expect found.poses.size == 1 and found.left == 0
+}
+
+test "whole degrees leave no spot, even if the frame is a tenth of a degree wide" {
+  kit = Rig { ..drone, width: 200, height: 200, focal: 1e5, decimals: 2 }
+  expect plan_for(long_panel(217.4), 8, 2, kit).left == 0
 }
 
 const extremes: List<F64> = [-1e12, -1.0, 0.0, 1e-300, 1e-6, 1.0, 1e12]
@@ -163,6 +185,7 @@ test "a plan is made, and is true, for numbers at the ends of what's allowed" (s
     max_angle: pick(edit rng, [1, 85]),
     pixel_size: pick(edit rng, sizes),
     clearance: pick(edit rng, sizes),
+    decimals: each(none, 0, 6),
   }
 
   found = plan_for(obj, 4, 4, kit)
