@@ -13,8 +13,10 @@ const sides = 8
 // Each distance is this share of the last.
 const distance_step = 0.7
 
-// Rounding moves a position by less than this many units of its last decimal.
-const max_drift = 0.87
+// Rounding moves a position by no more than this, which is half the diagonal of its last decimal.
+fn drift_of(kit: Rig) -> F64 {
+  kit.decimals.map(places => 0.87 / 10.0.powi(places)) else 0.0
+}
 
 // A direction from a spot, as parts along its level side, its upward side and its normal. The
 // distances are from near to far.
@@ -38,7 +40,7 @@ pub fn approaches(kit: Rig) -> List<Approach> {
   }
 
   for edit approach in all {
-    approach.distances.retain(distance => distance >= kit.clearance)
+    approach.distances.retain(distance => distance + drift_of(kit) >= kit.clearance)
   }
 
   all
@@ -58,11 +60,9 @@ fn Approach.new(kit: Rig, slant: F64, side: F64) -> Approach {
     distances.push(nearest)
 
     // If rounding could take the nearest or the furthest try past its limit, one more leaves room.
-    if kit.decimals is some(places) {
-      drift = max_drift / 10.0.powi(places)
-      if nearest - drift < kit.clearance { distances.push(kit.clearance + drift) }
-      if 0.98 * limit + drift > limit { distances.push(limit - drift) }
-    }
+    drift = drift_of(kit)
+    if nearest - drift < kit.clearance { distances.push(kit.clearance + drift) }
+    if 0.98 * limit + drift > limit and limit - drift > nearest { distances.push(limit - drift) }
   }
 
   Approach {

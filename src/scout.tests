@@ -34,6 +34,12 @@ test "there's one more try at each end where rounding could spoil it" {
   expect distances_of(approaches(Rig { ..usual, decimals: places })[0]) == distances
 }
 
+test "the head-on try is kept if rounding could take it outside the clearance" {
+  kit = Rig { ..usual, clearance: 8.4 }
+  expect distances_of(approaches(kit)[0]) == "8.41 9.80"
+  expect distances_of(approaches(Rig { ..kit, decimals: 0 })[0]) == "8.00 8.41 9.13 9.27 9.80"
+}
+
 // The wall's one spot is at the origin, and faces -y.
 fn aims_at_wall(others: Str, kit: Rig = usual) -> List<Aim> {
   wall =
