@@ -4,7 +4,7 @@
 import cli
 import io
 import system
-import ./camera { Pose }
+import ./camera { Decimals, Pose }
 import ./canvas
 import ./coverage { Coverage }
 import ./forecast { Shot }
@@ -39,10 +39,12 @@ data Options {
   plan: cli.File?,  // where to save the photos that are still needed, as a camera list
   plan_camera: Optics?,  // the size and the focal length of those photos, in pixels
   clearance: Clearance?,  // how far from the model they have to be taken
+  plan_decimals: Decimals?,  // plan in whole degrees, and positions with this many decimals
 }
   where plan is none or pixel_size is not none, "--plan needs --pixel-size",
     plan is none or plan_camera is not none, "--plan needs --plan-camera",
     plan is none or clearance is not none, "--plan needs --clearance",
+    plan is not none or plan_decimals is none, "--plan-decimals needs --plan",
     plan is not none or plan_camera is none, "--plan-camera needs --plan",
     plan is not none or clearance is none, "--clearance needs --plan"
 
@@ -56,6 +58,7 @@ Options is cli.Cli {
   plan as "--plan FILE"
   plan_camera as "--plan-camera WIDTH,HEIGHT,FOCAL"
   clearance as "--clearance DISTANCE"
+  plan_decimals as "--plan-decimals N"
 }
 
 // It's none unless a plan is wanted.
@@ -68,6 +71,7 @@ fn Options.rig(self) -> Rig? {
     max_angle: @max_angle,
     pixel_size: try @pixel_size,
     clearance: try @clearance,
+    decimals: @plan_decimals,
   }
 }
 
@@ -230,7 +234,7 @@ fn named(options: Options, listed: PhotoFiles, take poses: List<Pose>) -> List<P
 fn save_plan(options: Options, file: cli.File, poses: [Pose]) {
   // A link, or a name in another case, may only lead to the map now that it's there.
   check_plan_spares(options, options.out.path(), "the map")
-  io.save(file.path(), camera.list_text(poses))
+  io.save(file.path(), camera.list_text(poses, options.plan_decimals))
 }
 
 // Saves the map and any plan, and prints the report. Returns the exit code.

@@ -432,26 +432,28 @@ fn saved_plan() -> List<Pose> {
 }
 
 test "a plan follows the report, and is a camera list" with scenarios {
+  decimals = each("", " --plan-decimals 2")
   with_panel("", () => {
     stdout = "{unseen_panel}\nplan: 1 photo, leaving 0 pixels unseen or coarse\n"
-    expect run_command(plan_command) == CommandResult { exit_code: 1, stdout }
+    expect run_command(plan_command + decimals) == CommandResult { exit_code: 1, stdout }
     expect run_command("blade.obj plan.csv photos -o map.png")
       == refusal("photos/plan-1.jpg: no such file or folder")
   })
 }
 
 test "planning changes nothing else, and its photo brings the exit code to 0" with scenarios {
+  options = plan_options + each("", " --plan-decimals 0")
   with_panel(far_camera + near_camera, () => {
     held = "{panel_command} --pixel-size 0.005"
     (report, picture) = (run_command(held).stdout, saved_map())
     stdout = "{report}\nplan: 1 photo, leaving 0 pixels unseen or coarse\n"
-    expect run_command("{held} {plan_options}") == CommandResult { exit_code: 1, stdout }
+    expect run_command("{held} {options}") == CommandResult { exit_code: 1, stdout }
     expect saved_map() == picture
 
     rows = (read_file("plan.csv") else "").trim_prefix(header)
     write_file("cameras.csv", header + far_camera + near_camera + rows)
     write_file("photos/plan-1.jpg", large_photo)
-    result = run_command("{held} {plan_options}")
+    result = run_command("{held} {options}")
     expect result.exit_code == 0 and read_file("plan.csv") == header
     expect result.stdout.ends_with(
       "coarse: 0 pixels\n\nplan: 0 photos, leaving 0 pixels unseen or coarse\n"
@@ -460,9 +462,10 @@ test "planning changes nothing else, and its photo brings the exit code to 0" wi
 }
 
 test "nothing is planned if the clearance keeps the camera too far away" with scenarios {
+  decimals = each("", " --plan-decimals 0")
   with_panel("", () => {
     stdout = "{unseen_panel}\nplan: 0 photos, leaving 240 pixels unseen or coarse\n"
-    expect run_command("{plan_command}0") == CommandResult { exit_code: 1, stdout }
+    expect run_command("{plan_command}0{decimals}") == CommandResult { exit_code: 1, stdout }
     expect read_file("plan.csv") == header
   })
 }
@@ -500,7 +503,8 @@ test "a front and a back take a photo each" with scenarios {
       plan: 2 photos, leaving 0 pixels unseen or coarse
 
       """
-    expect run_command(plan_command) == CommandResult { exit_code: 1, stdout }
+    expect run_command(plan_command + each("", " --plan-decimals 1"))
+      == CommandResult { exit_code: 1, stdout }
   })
 }
 
@@ -521,7 +525,58 @@ test "a panel in a closed box is left" with scenarios {
       plan: 1 photo, leaving 112 pixels unseen or coarse
 
       """
-    expect run_command(plan_command) == CommandResult { exit_code: 1, stdout }
+    expect run_command(plan_command + each("", " --plan-decimals 6"))
+      == CommandResult { exit_code: 1, stdout }
+  })
+}
+
+fn is_digits(text: Str) -> Bool {
+  not text.is_empty() and text.bytes.all(byte => byte.is_digit())
+}
+
+fn has_decimals(number: Str, places: Int) -> Bool {
+  (whole, fraction) = number.trim_prefix("-").cut('.')
+  is_digits(whole)
+    and (if fraction is some(part) { is_digits(part) and part.size == places } else { places == 0 })
+    and not (number.starts_with("-") and number.to_float() == 0.0)
+}
+
+test "a rounded plan has just the decimals asked for, whole degrees and compass headings"
+    with scenarios {
+  places = each(0..=6)
+  with_panel("", () => {
+    write_file("blade.obj", two_sides)
+    expect run_command("{plan_command} --plan-decimals {places}").exit_code == 1
+    lines = (read_file("plan.csv") else "").lines()
+    expect lines.size == 3 and lines[0] == header.trim()
+    for index, line in lines[1..] {
+      [name, x, y, z, yaw, pitch, roll, focal] =
+        line.split(',').list() else panic("there are eight columns")
+      expect name == "plan-{index + 1}.jpg" and roll == "0" and focal == "1000"
+      expect [x, y, z].all(part => has_decimals(part, places))
+      expect has_decimals(yaw, 0) and yaw.to_int() is some(heading) and 0 <= heading <= 359
+      expect has_decimals(pitch, 0) and pitch.to_int() is some(tilt) and -90 <= tilt <= 90
+    }
+  })
+}
+
+// A head-on view is coarse from over 2.45 away. So with a clearance of 2.1, no position in front of
+// the panel is in whole numbers, though some beside it are.
+test "a plan isn't rounded into the clearance, or said to mend what it no longer does"
+    with scenarios {
+  (clearance, places, is_complete) = each((2.1, 0, false), (2.0, 0, true), (2.1, 1, true))
+  with_panel("", () => {
+    held = "{panel_command} --pixel-size 0.00245 --max-angle 40"
+    options = "--plan plan.csv --plan-camera 1000,1000,1000 --clearance {clearance}"
+    report = run_command("{held} {options} --plan-decimals {places}").stdout
+    for Pose { photo, x, y, z, .. } in saved_plan() {
+      expect y.hypot(x - x.clamp(0.0, 4.0)).hypot(z - z.clamp(0.0, 1.5)) >= clearance
+      write_file("photos/{photo}", large_photo)
+    }
+
+    expect run_command(held.replace("cameras.csv", "plan.csv")).exit_code == Int(not is_complete)
+    left = saved_map().count(color => color == magenta or color == yellow)
+    expect report.ends_with("leaving {left} pixels unseen or coarse\n")
   })
 }
 
@@ -558,6 +613,13 @@ test "a plan's option that's missing, bad or alone is refused by name" with scen
     ("1000,1000,1000", "9,9,0.5", "--plan-camera"),
     ("1000,1000,1000", "9,9,2e6", "--plan-camera"),
     ("1000,1000,1000", "9,9,nan", "--plan-camera"),
+    (plan_options, "--plan-decimals 2", "--plan-decimals"),
+    ("--plan plan.csv", "--plan-decimals 2", "--plan-decimals"),
+    ("--clearance 2", "--clearance 2 --plan-decimals 7", "--plan-decimals"),
+    ("--clearance 2", "--clearance 2 --plan-decimals -1", "--plan-decimals"),
+    ("--clearance 2", "--clearance 2 --plan-decimals 1.5", "--plan-decimals"),
+    ("--clearance 2", "--clearance 2 --plan-decimals two", "--plan-decimals"),
+    ("--clearance 2", "--clearance 2 --plan-decimals", "--plan-decimals"),
   )
 
   with_panel("", () => {

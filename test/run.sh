@@ -55,3 +55,4 @@ survey one_core "$example/cameras.csv"
 cmp all.png one_core.png
 
 "$PROGRAM" --help | grep -q usage
+"$PROGRAM" --help | grep -q -e --plan-decimals
