@@ -74,8 +74,8 @@ with open("none.csv", "w") as file:
 
 # The wider clearance leaves some spots that can't be mended.
 photo = blank_photo()
-for clearance in (3, 14):
-    options = f"--plan plan.csv --plan-camera 5472,3648,5472 --clearance {clearance}"
+for clearance, rounding in ((3, ""), (14, ""), (14, "--plan-decimals 0")):
+    options = f"--plan plan.csv --plan-camera 5472,3648,5472 --clearance {clearance} {rounding}"
     words = survey("none.csv", options)[-1].split()
     photos, left = int(words[1]), int(words[4])
     assert photos <= 100 and (left == 0) == (clearance == 3), words

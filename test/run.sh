@@ -40,6 +40,12 @@ ln -s fresh.png link.csv
   --clearance 3 2>&1 | grep -q "the plan would overwrite the map"
 head -c 4 fresh.png | grep -q PNG
 
+# A plan that isn't rounded keeps every digit.
+"$PROGRAM" "$example/blade.obj" "$example/cameras.csv" "$example/photos" -o /dev/null \
+  --width 1500 --height 500 --pixel-size 0.02 --plan exact.csv --plan-camera 1200,800,1000 \
+  --clearance 3 | grep -q "^plan: 2 photos"
+diff "$example/plan.csv" exact.csv
+
 plan() {
   "$PROGRAM" "$example/blade.obj" "$example/cameras.csv" "$example/photos" -o /dev/null \
     --width 1500 --height 500 --pixel-size 0.003 --plan "$1.csv" --plan-camera 5472,3648,5472 \
