@@ -83,7 +83,11 @@ fn blind_share_at(slope: F64, focal: F64) -> F64 {
 // triangles are tried before the model is searched, which makes hopeless spots quick to rule out.
 const remembered = 4
 
-data Memory { blockers: List<[Vector; 3]> = [], intruders: List<[Vector; 3]> = [] }
+data Memory {
+  blockers: List<[Vector; 3]> = [],
+  intruders: List<[Vector; 3]> = [],
+  rounded: (Vector, Vector)? = none,  // The last direction, and the same in whole degrees.
+}
 
 fn remember(edit triangles: List<[Vector; 3]>, triangle: [Vector; 3]) {
   triangles.insert(0, triangle)
@@ -107,7 +111,7 @@ pub fn Scout.aims(edit self, site: Site, enough: Int = Int.max_value()) -> List<
   for index, Approach { parts, distances, blind_share } in @approaches {
     direction = level * parts.x + upward * parts.y + normal * parts.z
     edit memory = @memories[index]
-    course = if @kit.decimals is none { direction } else { rig.in_whole_degrees(direction) }
+    course = if @kit.decimals is none { direction } else { memory.in_whole_degrees(direction) }
 
     // How far away something crosses this line of sight, if that's known.
     var crossing = F64.infinity()
@@ -141,6 +145,14 @@ pub fn Scout.aims(edit self, site: Site, enough: Int = Int.max_value()) -> List<
   }
 
   found
+}
+
+// An approach has the same direction at all of a triangle's spots, and rounding that is slow.
+fn Memory.in_whole_degrees(edit self, direction: Vector) -> Vector {
+  if @rounded is some((last, course)) and last == direction { return course }
+  course = rig.in_whole_degrees(direction)
+  @rounded = (direction, course)
+  course
 }
 
 // Rounding takes a camera off its approach, so it has a slant, a distance and a line of sight of
