@@ -105,6 +105,24 @@ So a spot that can only be seen through a narrow gap may be left. The planner wo
 takes the best tries at the next spot, and shifts and turns them to take in as many more as it can.
 That makes a short plan, but not always the shortest.
 
+### Numbers that a pilot can type
+Add `--plan-decimals N`, from 0 to 6, and x, y and z have exactly N decimals. Yaw is in whole
+degrees from 0 to 359, as on a compass, and pitch from -90 to 90. None has an exponent, and no zero
+has a minus sign. At 2, the plan above begins:
+
+    plan-1.jpg,-0.99,3.24,57.13,134,14,0,1000
+
+**Use this, and don't shorten a plan by hand,** which can take a position within the clearance, or
+leave spots out. Each photo is rounded before it's judged, so the clearance and the number that's
+left hold for the numbers in the file. The plan may therefore have other photos than an unrounded
+one, and leave other spots. It can leave many more if the last decimal is large beside the room
+between the clearance and S × FOCAL, so then try a larger N.
+
+Each try is rounded too. It backs off from its spot along whole degrees, its position is rounded,
+and it turns back to the spot, to the nearest degree. Where rounding could take a slant's nearest or
+furthest try past its limit, there's one more, 0.87 of the last decimal inside that limit. The
+far one is dropped if that brings it in as far as the nearest.
+
 ## Speed
 On four cores with AVX-512, a whole blade takes 1.5 seconds and 170 MB, with its photos in the file
 cache. That's 400,000 triangles, 164 JPEGs of 20 megapixels and a map of 16,384 by 2,662, as made
@@ -113,7 +131,9 @@ photo is decoded whole, which takes about a third of a second for 20 megapixels.
 
 Planning that blade from no photos, at a pixel size of 0.003 and a clearance of 3, takes 2.5 seconds
 and 340 MB, and gives 37 photos. Spots that are hidden behind a fine mesh take longest, since each
-gets every try: the same blade turned inside out takes four minutes.
+gets every try: the same blade turned inside out takes four minutes. With `--plan-decimals`, the
+blade takes about as long, and 35 to 40 photos. But spots that can't be mended take longer: the
+blade in a closed box takes 47 seconds in place of 7.
 
 Most of a survey's work is avoided:
 1. `layout` cuts the map into *shards*, each some rows of one triangle, and groups those that are
@@ -172,6 +192,9 @@ If one of these fails, the program stops with code 101, and gives no map and no 
 - Each planned position keeps the clearance and fits in a camera list, and its photo mends a spot
   that no earlier one does. It's proved that no position skips its check. The distance to a triangle
   is only tested.
+- With `--plan-decimals`, each planned pose is already rounded when it's checked for that: its
+  coordinates read back unchanged from N decimals, and its yaw and pitch are whole and in range.
+  It's proved that no pose skips this check either.
 
 ## What's only tested
 - The geometry. A ray tracer that shares none of it checks for back views, obstructions, the choice
@@ -185,9 +208,10 @@ If one of these fails, the program stops with code 101, and gives no map and no 
   of those in memory are held to a pixel size.
 - Plans of random scenes. The plain survey checks the number that's left, that each photo mends a
   new spot, and that no spot is left which the head-on photo would mend. A library's distances check
-  the clearance. The whole blade is planned, and then surveyed with the planned photos.
+  the clearance. The whole blade is planned, and then surveyed with the planned photos. All of that
+  is done for rounded plans too, as their files give them, and with the head-on photo rounded.
 - That the planner's shortcuts skip no try that would work, that plans are short and always the
-  same, and their names and their file.
+  same, and their names and their file, including how its numbers are written.
 - Reading the model: that a damaged line can't drop a surface, and that a face is cut from the
   first corner that turns nothing over, by exact arithmetic. Flat faces with dents and rounded
   corners are photographed from both sides, to check that no part takes its color from behind.
