@@ -147,39 +147,44 @@ Most of a survey's work is avoided:
 
 ## What's proved
 `src/rules.stet` states the first three for a whole survey.
-- **A spot's color is from a clear view of its front.** Its normal points toward that camera, and
-  the view passed the tests of angle, frame and depth. The color is from the same pixel whose depth
-  was tested, and that pixel is opaque. For a settled spot, this rests on a check at run time,
-  below.
+- **A spot's color is from a clear view of its front.** The spot faces that camera, and the view
+  passed the tests of angle, frame and depth. The color is from the same pixel whose depth was
+  tested, and that pixel is opaque. For a settled spot (see Speed), this rests on a check at run
+  time, below.
 - **The most detailed usable view wins,** or the first listed of equal ones, so a spot that has a
-  usable view isn't marked unseen. This takes it as given that the forecast's upper bounds, on a
-  photo's detail and on what's in its frame, are right. Those are only tested.
+  usable view isn't marked unseen. The forecast skips photos that it finds can't win, and that it's
+  right to skip them is only tested.
 - **With a required pixel size, the exit code is 0 only if every spot has a usable view with that
   much detail.** Turning the size into a detail is only tested.
-- No photo makes a spot worse: a spot only changes for a usable view with more detail. Every photo
-  is added before the map is saved.
+- No photo makes a spot worse: a spot only changes for a usable view with more detail. The map is
+  only saved after the survey's last photo.
 - The seen and unseen counts add up exactly to the layout's spots, and no photo changes that number.
-  A new map has nothing seen, and the seen count is of the spots that a photo won.
-- In the stitched picture, a spot's pixel is magenta just if the spot is unseen, and otherwise has
-  the spot's color. That's yellow if its view is coarse. Other pixels are left as they were. A
-  photo's color is never turned into a mark.
-- The exit code of a finished survey is 0, and its report begins "Every spot was seen", just if no
-  spot has a mark. The share that's seen only rounds to 100% if nothing is unseen.
-- No map is saved and no verdict is given if the share that was found to be left out is over 0.1%.
+  A spot counts as seen just if a photo won it.
+- In the stitched picture, a spot is magenta just if it's unseen. It's yellow if it's coarse, and
+  otherwise has its photo's color, which is never turned into a mark. Nothing outside the layout is
+  painted.
+- A finished survey has exit code 0, and says "Every spot was seen", just if no spot is unseen or
+  coarse. The share that's seen only rounds to 100% if nothing is unseen.
+- No map is saved and no verdict is given if over 0.1% of the blade was found to be left out.
   Finding that share is only tested.
-- A photo is only read once every earlier one has been handed back to the reader, which keeps no old
-  bytes beside the new photo. That nothing else keeps a copy of the pixels is only tested.
+- Each photo is given up before the next is loaded, and the reader keeps none of its bytes beside
+  the new one. That nothing else keeps a copy is only tested.
 - The map and the plan are only saved after the check that they aren't inputs, and the plan only
-  after the map. The check itself is tested.
-- The planner only takes a spot off a region's list for a photo whose view of it passed the tests of
-  angle, frame and depth, with the required detail. The number that the plan leaves is only tested.
-- No file can crash the model reader, the PNG reader, or the reading and checking of a JPEG, short
-  of running out of memory. Decoding tiles from a JPEG that passed that check is only tested.
+  after the map. The check itself is only tested.
+- The planner only counts a spot as mended by a view that passed the tests of angle, frame and
+  depth, with the required detail. That the plan's file gives those same views, and leaves the
+  number that's reported, is only tested.
+- No file can crash the reading of a model or a PNG, or the reading and checking of a JPEG, short of
+  running out of memory. That doesn't cover reading the camera list, laying out the model, decoding
+  a checked JPEG's pixels, or the survey and the plan, which are only tested.
 
-The proofs take the faces, the poses and the photos' pixels as they were read, and the spots as they
-were laid out. So they don't say that every part of the blade has spots. They also stop at the
-geometry, and use the program's own positions, normals, angles, detail and depths, and its own
-search for what's in the way.
+These rules share three gaps, all of which are only tested:
+- **What goes in.** The proofs start from the faces, poses and pixels as they were read, and the
+  spots as they were laid out. They don't say that every part of the blade has spots, or that every
+  listed photo is used, with its own pose and your `--max-angle`.
+- **The geometry.** They trust the program's own positions, normals, angles, detail and depths, and
+  its search for what's in the way.
+- **What comes out.** They stop before the picture, the report and the exit code are written out.
 
 ## What's checked as it runs
 If one of these fails, the program stops with code 101, and gives no map and no verdict.
@@ -189,9 +194,10 @@ If one of these fails, the program stops with code 101, and gives no map and no 
 - A photo with no alpha channel gives only opaque pixels.
 - No pixel of the map is painted by two spots.
 - No face is said to overlap itself.
-- Each planned position keeps the clearance and fits in a camera list, and its photo mends a spot
-  that no earlier one does. It's proved that no position skips its check. The distance to a triangle
-  is only tested.
+- Each planned position keeps the clearance and fits in a camera list. It's proved that the planner
+  gives no position without this check. Finding the triangles near it, and their distances, is only
+  tested.
+- Each planned photo mends a spot that no earlier one does.
 - With `--plan-decimals`, each planned pose is already rounded when it's checked for that: its
   coordinates read back unchanged from N decimals, and its yaw and pitch are whole and in range.
   It's proved that no pose skips this check either.
