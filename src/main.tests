@@ -6,7 +6,7 @@ import server/scenarios {
 }
 import ./jpeg/header as jpeg_header
 import ./jpeg/plain
-import ./jpeg/writing
+import ./jpeg/writing { orientation }
 import ./overlap { Overlap }
 import ./picture { Color, Picture }
 import ./pictures { png_file }
@@ -770,6 +770,41 @@ test "a JPEG is read, however long its header is" with scenarios {
       sample_jpeg[2..],
     ]))
     expect run_command(command).exit_code == 0 and saved_map() == expected
+  })
+}
+
+// A JPEG that's stored as 1,200 by 800, in front of a panel of 4 by 2.
+fn with_tagged_photo(exif: [u8], yaw: Int, scene: fn()) {
+  var rng = random.new(1)
+  file =
+    writing.any_jpeg(edit rng, 1200, 800, writing.Style { density: 0, rarity: 9, max_level: 9 })
+  with_survey("portrait.jpg,2,-3.5,1,{yaw},0,0,1000", () => {
+    write_file("blade.obj", front.replace("1.5", "2") + front_face)
+    write_file("photos/portrait.jpg", writing.with_segment(file, 0xe1, exif))
+    scene()
+  })
+}
+
+fn turned(photo: Str, value: Int) -> CommandResult {
+  refusal(
+    "{photo}: its EXIF orientation is {value}, so a viewer shows it turned or mirrored. Reset the "
+      + "tag to 1, and give the pose of the pixels as stored"
+  )
+}
+
+test "a turned JPEG is refused and nothing is saved, even if it faces away" with scenarios {
+  (value, yaw) = each((6, 0), (3, 0), (8, 0), (6, 180))
+  with_tagged_photo(writing.exif(:little, [orientation(value)], []), yaw, () => {
+    for name in ["map.png", "plan.csv"] { write_file(name, "earlier") }
+    expect run_command(plan_command) == turned("portrait.jpg", value)
+    expect read_file("map.png") == "earlier" and read_file("plan.csv") == "earlier"
+  })
+}
+
+test "any other orientation, or a thumbnail's, is ignored" with scenarios {
+  with_tagged_photo(writing.exif(:big, [orientation(each(1, 0, 9))], [orientation(6)]), 0, () => {
+    expect run_command(panel_command)
+      == CommandResult { stdout: "Every spot was seen.\n{all_seen}" }
   })
 }
 

@@ -1,5 +1,6 @@
 // Writes random JPEGs, with odd codes, samplings and numbers.
 import random { Rng }
+import cursor { ByteOrder }
 import cursor/bits
 
 pub fn put_segment(edit file: List<u8>, marker: u8, contents: [u8]) {
@@ -155,4 +156,41 @@ pub fn any_jpeg(edit rng: Rng, width: Int, height: Int, style: Style) -> List<u8
   }
 
   file + [0xff, 0xd9]
+}
+
+// Puts a segment before all of a JPEG's others.
+pub fn with_segment(file: [u8], marker: u8, contents: [u8]) -> List<u8> {
+  var start = file[..2].list()
+  put_segment(edit start, marker, contents)
+  concat([start, file[2..]])
+}
+
+// An EXIF tag with one number, of this many bytes.
+pub data Tag { id: Int, value: Int, size: Int = 2 }
+
+pub fn orientation(value: Int) -> Tag { Tag { id: 0x112, value } }
+
+fn number_in(order: ByteOrder, value: Int, size: Int) -> List<u8> {
+  bytes = u32(value).le_bytes()[..size].list()
+  if order is :little { bytes } else { bytes.reversed() }
+}
+
+// Returns what an EXIF segment holds. The picture's tags come `gap` bytes after its header.
+pub fn exif(order: ByteOrder, picture: [Tag], thumbnail: [Tag], gap: Int = 0) -> List<u8> {
+  start = if order is :little { "II" } else { "MM" }
+  var tiff = concat([start, number_in(order, 42, 2), number_in(order, 8 + gap, 4)])
+  tiff.grow_by(gap, 0)
+  for index, tags in [picture, thumbnail] {
+    tiff.extend(number_in(order, tags.size, 2))
+    for Tag { id, value, size } in tags {
+      kind = if size == 2 { 3 } else { size }
+      for (part, bytes) in [(id, 2), (kind, 2), (1, 4), (value, size), (0, 4 - size)] {
+        tiff.extend(number_in(order, part, bytes))
+      }
+    }
+
+    tiff.extend(number_in(order, if index == 0 { tiff.size + 4 } else { 0 }, 4))
+  }
+
+  concat(["Exif\u{0}\u{0}", tiff])
 }
