@@ -26,6 +26,7 @@
 13. With `--plan-decimals N`, every coordinate in the plan has exactly N decimals, and every yaw and
     pitch is a whole number in its range: 0 to 359, and -90 to 90.
 14. Without `--plan-decimals`, the plan is the same, byte for byte, as before there was that option.
+15. I get no verdict from a JPEG whose EXIF orientation is 2 to 8.
 
 ## Other rules
 - A spot is the center of a map pixel, so a gap that's smaller than a pixel can be missed.
@@ -36,7 +37,8 @@
 - A spot that shares its photo pixel with something nearer counts as obstructed. This can leave a
   few unseen pixels along a sharp crease that was only shot from the side.
 - A photo's pixel that isn't fully opaque shows nothing, so a PNG can mask out a rope or a border.
-- A photo's EXIF orientation is ignored. Its pose describes the pixels as they're stored.
+- An orientation counts if it's one whole number of any size, in any EXIF segment before the JPEG's
+  coded data, even if the rest of that segment is damaged.
 - A missing, damaged or twice-listed photo stops the run, and no map is saved. That's so even if
   nothing is wanted from it. A link to a listed photo is that photo again, but a copy isn't.
 - A JPEG is damaged if its data goes on after its tiles end, apart from up to 8 stray bytes and then

@@ -36,10 +36,14 @@ results couldn't be written. Any other code means a bug, and no verdict. `--help
   upward, and roll is clockwise. `focal` is the focal length in pixels.
 - **The photos** are baseline JPEG or PNG files, without lens distortion, and with the optical axis
   through their middle. Undistort raw wide-angle photos first.
+  A pose is that of the pixels as they're stored. A JPEG whose EXIF orientation is 2 to 8 is shown
+  turned or mirrored by a viewer, so it's refused. Reset its tag to 1, and give that pose.
 
 Some bad input may go unnoticed, and still give "Every spot was seen":
 - A model or a camera list that's cut short, if what's left still makes sense.
 - A copy of a listed photo, which counts as seen from both poses.
+- A photo that's listed as a viewer turns it, if it's a PNG, or its EXIF can't be read. Only a
+  JPEG's own EXIF orientation is looked at, and not a thumbnail's, or any value but 2 to 8.
 - A flipped bit in a JPEG, or other damage that leaves it validly coded, since it has no checksum.
 
 ## A map has to cover the blade
@@ -227,6 +231,7 @@ If one of these fails, the program stops with code 101, and gives no map and no 
   command on parts of known size, cut coarsely and finely.
 - That no photo is used twice under two names.
 - The colors that the JPEG and PNG readers give, and which files they refuse. The JPEG reader is
-  compared with a plain one, also on damaged files.
+  compared with a plain one, also on damaged files. JPEGs with drawn EXIF go through the command, to
+  check that just the turned ones are refused.
 - Writing the picture as a PNG, and the rest of the report.
 - That a run fits in too little memory to keep a second photo.

@@ -37,14 +37,18 @@ pub fn Pixels.part(self, start: Int, end: Int) -> Pixels {
   Pixels { columns: @columns[start..end].list(), rows: @rows[start..end].list() }
 }
 
-// Why a file can't be read as a picture.
-pub type Error = damaged(Text) | unsupported(Text)
+// Why a file can't be read as a picture. If it's turned, nothing says whether its pose is for the
+// pixels as they're stored, or as they're shown.
+pub type Error = damaged(Text) | unsupported(Text) | turned(orientation: u32)
 
 Error is Shown {
   fn text(self) -> Text {
     match self {
       :damaged(reason) => "the photo is damaged: {reason}"
       :unsupported(kind) => "{kind} can't be read"
+      :turned(orientation) =>
+        "its EXIF orientation is {orientation}, so a viewer shows it turned or mirrored. Reset the "
+          + "tag to 1, and give the pose of the pixels as stored"
     }
   }
 }

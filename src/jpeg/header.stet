@@ -5,6 +5,7 @@ must not panic
 import cursor { Cursor }
 import ../picture { Error }
 import ./block { Scales }
+import ./exif
 import ./huffman { Table }
 import ./stream
 
@@ -96,6 +97,9 @@ fn read_segments(file: [u8]) -> Header {
       0xc4 => while not segment.is_at_end() { tables.read_codes(edit segment) }
       0xdb => while not segment.is_at_end() { tables.read_scales(edit segment) }
       0xdd => restart_interval = segment.be16()
+      0xe1 => if exif.orientation(segment.rest) is some(orientation) and 2 <= orientation <= 8 {
+        fail Error.turned(orientation)
+      }
       0xee => if segment.rest.starts_with("Adobe") and segment.rest.get(11) == 0 { is_rgb = true }
       0xda => {
         Frame { width, height, parts } = frame else fail invalid()

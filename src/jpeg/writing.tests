@@ -1,6 +1,6 @@
 // Writes random JPEGs, with odd codes, samplings and numbers.
-import random { Rng }
 import cursor { ByteOrder }
+import random { Rng }
 import cursor/bits
 
 pub fn put_segment(edit file: List<u8>, marker: u8, contents: [u8]) {
