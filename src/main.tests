@@ -596,6 +596,22 @@ test "a planned photo doesn't take a listed one's name, however that's spelled" 
   )
 }
 
+test "a planned photo doesn't take the name of an old one that isn't listed" with scenarios {
+  with_panel("", () => {
+    for name in ["photos/plan-1.jpg", "photos/plan-2.jpg", "photos/plan-4.jpg", "plan-3.jpg"] {
+      write_file(name, "old\n")
+    }
+
+    stdout = "{unseen_panel}\nplan: 1 photo, leaving 0 pixels unseen or coarse\n"
+    expect run_command(plan_command) == CommandResult { exit_code: 1, stdout }
+    expect run_command("blade.obj plan.csv photos -o map.png")
+      == refusal("photos/plan-3.jpg: no such file or folder")
+
+    expect run_command(plan_command.replace("1000,1000,", "100,100,")).exit_code == 1
+    expect saved_plan()[..3].map(pose => pose.photo) == ["plan-3.jpg", "plan-5.jpg", "plan-6.jpg"]
+  })
+}
+
 test "a plan's option that's missing, bad or alone is refused by name" with scenarios {
   (given, changed, name) = each(
     (" --pixel-size 0.01", "", "--pixel-size"),
