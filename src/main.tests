@@ -1,5 +1,6 @@
 // These tests run the real main on a simulated machine.
 import cursor { ByteOrder }
+import file_details
 import random { Rng }
 import tasks
 import server/scenarios {
@@ -609,6 +610,31 @@ test "a planned photo doesn't take the name of an old one that isn't listed" wit
 
     expect run_command(plan_command.replace("1000,1000,", "100,100,")).exit_code == 1
     expect saved_plan()[..3].map(pose => pose.photo) == ["plan-3.jpg", "plan-5.jpg", "plan-6.jpg"]
+  })
+}
+
+type Entry = nothing | file | folder | link | link_to_outside | broken_link | link_to_itself
+
+test "a plan takes the lowest numbers that nothing in the photo folder has" (entries: [Entry; 5])
+    with scenarios {
+  with_panel("", () => {
+    var free = List<Text>()
+    for index, entry in entries {
+      name = "plan-{index + 1}.jpg"
+      match entry {
+        :nothing => free.push(name)
+        :file => write_file("photos/{name}", "")
+        :folder => write_file("photos/{name}/plan-6.jpg", "")
+        :link => file_details.make_symlink("far.png", "photos/{name}")
+        :link_to_outside => file_details.make_symlink("../blade.obj", "photos/{name}")
+        :broken_link => file_details.make_symlink("lost.jpg", "photos/{name}")
+        :link_to_itself => file_details.make_symlink("./{name}", "photos/{name}")
+      }
+    }
+
+    write_file("blade.obj", two_sides)
+    expect run_command(plan_command).exit_code == 1
+    expect saved_plan().map(pose => pose.photo) == (free + ["plan-6.jpg", "plan-7.jpg"])[..2]
   })
 }
 
