@@ -27,6 +27,7 @@
     pitch is a whole number in its range: 0 to 359, and -90 to 90.
 14. Without `--plan-decimals`, the plan is the same, byte for byte, as before there was that option.
 15. I get no verdict from a JPEG whose EXIF orientation is 2 to 8.
+16. No planned photo has the name of anything already in my photo folder.
 
 ## Other rules
 - A spot is the center of a map pixel, so a gap that's smaller than a pixel can be missed.
@@ -54,7 +55,8 @@
   isn't coarse.
 - Unseen pixels that touch at a corner are one patch, and so are coarse ones. A patch that crosses a
   seam of the layout is listed once for each side.
-- A planned photo's name is skipped if it leads to a listed photo, however that's spelled or linked.
+- A folder or a broken link in the photo folder takes up a planned photo's name too. If a name can't
+  be looked up there, the plan can't be written.
 - `--plan-camera` has a listed photo's limits: whole sides from 1 to 2,147,483,647, and a focal
   length from 1 to 1,000,000.
 - A planned position is one that a camera list can hold. Its numbers are only rounded with

@@ -86,7 +86,8 @@ coarse spots, and lists their patches after the unseen ones.
       --out tmp/map.png --width 1500 --height 500 --pixel-size 0.02 \
       --plan tmp/plan.csv --plan-camera 1200,800,1000 --clearance 3
 
-This saves a camera list of photos named `plan-1.jpg` and so on, and the report ends with:
+This saves a camera list of photos named `plan-1.jpg` and so on, skipping any name that something in
+the photo folder already has. The report ends with:
 
     plan: 2 photos, leaving 0 pixels unseen or coarse
 

@@ -135,17 +135,15 @@ fn read_formats(options: Options, poses: [Pose]) -> List<Format> {
   formats
 }
 
-// The listed photos' names, by their device and inode. One file can have several names, through
-// links or on a disk that ignores case.
-type PhotoFiles = Map<(Int, Int), Text>
-
 // This is done first, so that nobody waits for hundreds of photos to hear that the last is missing.
-fn check_files(options: Options, poses: [Pose]) -> PhotoFiles {
+fn check_files(options: Options, poses: [Pose]) {
   _ = check_input(options, options.model.path())
   _ = check_input(options, options.cameras.path())
   check_plan_spares(options, options.out.path(), "the map")
 
-  var names = PhotoFiles()
+  // The listed photos' names, by their device and inode. One file can have several names, through
+  // links or on a disk that ignores case.
+  var names = Map<(Int, Int), Text>()
   for pose in poses {
     file = check_input(options, photo_path(options, pose))
     if names.get((file.device, file.inode)) is some(earlier) {
@@ -154,8 +152,6 @@ fn check_files(options: Options, poses: [Pose]) -> PhotoFiles {
 
     names[(file.device, file.inode)] = pose.photo
   }
-
-  names
 }
 
 fn check_input(options: Options, input: Path) -> io.Stat {
@@ -214,17 +210,15 @@ fn survey(options: Options, poses: [Pose]) -> Coverage {
   map
 }
 
-// Names the planned photos, skipping any name that leads to a listed one.
-fn named(options: Options, listed: PhotoFiles, take poses: List<Pose>) -> List<Pose> {
+// Names the planned photos. It skips any name that's in the photo folder, since an old picture
+// would otherwise stand in for a shot that was missed.
+fn named(options: Options, take poses: List<Pose>) -> List<Pose> {
   var number = 0
   for edit pose in poses {
     loop {
       number += 1
       pose.photo = "plan-{number}.jpg"
-
-      // Every listed photo could be looked up, so a name that can't be isn't one of theirs.
-      file = (io.stat(photo_path(options, pose)) catch _ { none }) else break
-      if not listed.has((file.device, file.inode)) { break }
+      if not io.exists(photo_path(options, pose)) { break }
     }
   }
 
@@ -238,7 +232,7 @@ fn save_plan(options: Options, file: cli.File, poses: [Pose]) {
 }
 
 // Saves the map and any plan, and prints the report. Returns the exit code.
-fn publish(options: Options, map: Coverage, listed: PhotoFiles) -> u8 {
+fn publish(options: Options, map: Coverage) -> u8 {
   proved require map.added == map.shots.size, maps_the_blade(map.layout)
   claim if succeeds { (result == 0) == map.has_no_mark() }
 
@@ -252,7 +246,7 @@ fn publish(options: Options, map: Coverage, listed: PhotoFiles) -> u8 {
     map_file.save(options.out.path(), map)
     var text = report.text(map, tally, options.patches)
     if options.plan is some(file) and planned is some(found) {
-      save_plan(options, file, named(options, listed, found.poses))
+      save_plan(options, file, named(options, found.poses))
       text.add(report.plan_line(found))
     }
 
@@ -278,14 +272,15 @@ fn run(options: Options) -> u8 {
   claim never uses jpeg.load except [photo_file.Reader.read]
   claim never uses files except [files.read, map_file.save, save_plan]
 
-  (listed, map) = {
+  map = {
     poses = read_poses(options.cameras)
-    (check_files(options, poses), survey(options, poses))
+    check_files(options, poses)
+    survey(options, poses)
   } catch io.Error(e) {
     fail Failure.bad_input(e.unquoted())
   }
 
-  publish(options, map, listed)
+  publish(options, map)
 }
 
 fn main() -> u8 {

@@ -592,7 +592,7 @@ test "a planned photo doesn't take a listed one's name, however that's spelled" 
       }
 
       expect run_command(plan_command).exit_code == 1
-      expect saved_plan().map(pose => pose.photo) == ["plan-2.jpg", "plan-3.jpg"]
+      expect saved_plan().map(pose => pose.photo) == ["plan-2.jpg", "plan-4.jpg"]
     },
   )
 }
@@ -628,7 +628,8 @@ test "a plan takes the lowest numbers that nothing in the photo folder has" (ent
         :link => file_details.make_symlink("far.png", "photos/{name}")
         :link_to_outside => file_details.make_symlink("../blade.obj", "photos/{name}")
         :broken_link => file_details.make_symlink("lost.jpg", "photos/{name}")
-        :link_to_itself => file_details.make_symlink("./{name}", "photos/{name}")
+        :link_to_itself =>
+          file_details.make_symlink_below(io.Folder.open_to_edit("photos"), name, name)
       }
     }
 

@@ -80,8 +80,10 @@ for clearance, rounding in ((3, ""), (14, ""), (14, "--plan-decimals 0")):
     photos, left = int(words[1]), int(words[4])
     assert photos <= 100 and (left == 0) == (clearance == 3), words
 
-    for number in range(1, photos + 1):
-        with open(f"plan-{number}.jpg", "wb") as file:
-            file.write(photo)
+    # The earlier plans' photos are still in the folder, and "x" fails if a name is used again.
+    with open("plan.csv") as plan:
+        for row in plan.readlines()[1:]:
+            with open(row.split(",")[0], "xb") as file:
+                file.write(photo)
     unseen, coarse = (int(line.split()[1]) for line in survey("plan.csv")[3:5])
     assert unseen + coarse == left, (unseen, coarse, left)

@@ -40,6 +40,15 @@ ln -s fresh.png link.csv
   --clearance 3 2>&1 | grep -q "the plan would overwrite the map"
 head -c 4 fresh.png | grep -q PNG
 
+# A planned photo doesn't take a link's name, even if that's broken or leads out of the folder.
+mkdir old
+ln -s lost.jpg old/plan-1.jpg
+ln -s ../all.png old/plan-2.jpg
+head -n 1 "$example/cameras.csv" > none.csv
+"$PROGRAM" "$example/blade.obj" none.csv old -o /dev/null --width 150 --height 50 \
+  --pixel-size 0.01 --plan new.csv --plan-camera 4000,3000,4000 --clearance 3 | grep -q "^plan: "
+sed -n 2p new.csv | grep -q "^plan-3.jpg,"
+
 # A plan that isn't rounded keeps every digit.
 "$PROGRAM" "$example/blade.obj" "$example/cameras.csv" "$example/photos" -o /dev/null \
   --width 1500 --height 500 --pixel-size 0.02 --plan exact.csv --plan-camera 1200,800,1000 \
