@@ -708,6 +708,85 @@ test "a plan that can't be saved exits with 3, and gives no verdict" with scenar
   })
 }
 
+// The front, with its right side closed to a point.
+const pointed = front.replace("v 4 0 0\nv 4 0 1.5", "v 4 0 0.75\nv 4 0 0.75")
+
+// Its second corner is on a straight side, but off that side in the layout.
+const straight_side = """
+  v 0 0 0
+  v 2 0 0
+  v 4 0 0
+  v 4 0 1.5
+  v 0 0 1.5
+  vt 0 0.2
+  vt 0.5 0
+  vt 1 0.2
+  vt 1 1
+  vt 0 1
+  f 1/1 2/2 3/3 4/4 5/5
+  """
+
+test "a triangle with no area is in no count, patch or plan, though a thin one is" with scenarios {
+  (obj, count, z, place) = each(
+    (pointed + front_face, 120, "0.40", "0-14 and rows 1-15"),
+    ("{straight_side}", 208, "0.74", "0-15 and rows 0-12"),
+    (pointed.replace("0.75\nv 0", "0.751\nv 0") + front_face, 240, "0.40", "0-15 and rows 1-15"),
+  )
+
+  with_panel("", () => {
+    write_file("blade.obj", obj)
+    expect run_command(plan_command) == all_missed(
+      "{count} pixels",
+      """
+        coarse: 0 pixels
+
+        1 unseen patch, largest first:
+          {count} pixels at (1.88, 0.00, {z}), facing (0.00, -1.00, 0.00), in columns {place}
+
+        plan: 1 photo, leaving 0 pixels unseen or coarse
+        """,
+    )
+  })
+}
+
+test "a face with such a triangle passes, and that part is transparent" with scenarios {
+  (obj, count) = each((pointed + front_face, 120), ("{straight_side}", 208))
+  with_panel(far_camera, () => {
+    write_file("blade.obj", obj)
+    expect run_command(panel_command)
+      == CommandResult { stdout: "Every spot was seen.\n{all_seen.replace("240", "{count}")}" }
+    expect saved_map().filter(color => color != clear) == List.filled(count, blue)
+  })
+}
+
+test "a whole face with no area has no spots either" with scenarios {
+  with_survey("", () => {
+    expect run_on_model("{pointed}f 1/1 2/2 4/4\nf 2/2 2/3 4/4\n", 16, 16) == all_missed(
+      "120 pixels",
+      """
+
+        1 unseen patch, largest first:
+          120 pixels at (1.88, 0.00, 1.10), facing (0.00, -1.00, 0.00), in columns 0-14 and rows 1-15
+        """,
+    )
+  })
+}
+
+test "a model with no area covers no pixel" with scenarios {
+  with_survey("", () => {
+    expect run_on_model("{front}v 2 0 0\nf 1/1 5/2 2/3\n", 16, 16)
+      == refusal("blade.obj: its layout covers no pixel of the map")
+  })
+}
+
+test "what's joined to a face that only has area in the layout is still blade" with scenarios {
+  back = "v 0 0.3 0\nv 4 0.3 0\nv 0 0.3 1\nvt 0 0.95\nvt 1 0.95\nvt 1 1\n"
+  with_survey("", () => {
+    expect run_on_model("{front}{back}{front_face}f 5/5 6/6 6/7\nf 6 5 7\n", 16, 16)
+      == left_out("25.00", 17)
+  })
+}
+
 const square_layout = "vt 0 0\nvt 1 0\nvt 1 1\nvt 0 1\n"
 
 test "a quad with a slight dent is seen from its front, and not from its back" with scenarios {
