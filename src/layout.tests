@@ -1,4 +1,6 @@
+import random
 import ./overlap { Overlap }
+import ./scenes { pick }
 
 // A plate that's 4 by 2. The layout points 5 and 6 are halfway along the bottom and the top.
 const plate = """
@@ -66,4 +68,31 @@ test "where rounding makes neighbors overlap, the first keeps the pixel" {
 
 test "triangles with no area in the layout are counted" {
   expect layout_of("f 1/1 2/2 3/3\nf 1 3 4\nf 1/1 3/5 4/2", 4, 2).unmapped_triangles == 2
+}
+
+// The corners are whole numbers of some decimal, so that their area can be found exactly. They
+// start on one line, where some may coincide, and each may then be moved a little.
+test "a triangle has spots just if the file's numbers give it area, and they face some way" (
+  seed: u64,
+) {
+  var rng = random.new(seed)
+  (decimals, length) = (rng.below(10), pick(edit rng, [2, 1000]))
+  start = List.filled_by(3, _ => rng.below(pick(edit rng, [1, 100, 100_000_000_000])))
+  step = List.filled_by(3, _ => rng.below(2 * length) - length)
+  corners = List.filled_by(3, _ => {
+    steps = rng.below(5)
+    List.filled_by(3, axis => start[axis] + steps * step[axis] + Int(rng.below(12) == 0))
+  })
+
+  (a, b, c) = (corners[0], corners[1], corners[2])
+  has_area = [(0, 1), (1, 2), (2, 0)].any(((i, j)) => {
+    (b[i] - a[i]) * (c[j] - a[j]) != (b[j] - a[j]) * (c[i] - a[i])
+  })
+
+  vertices = corners.map(corner => "v {corner.map(part => "{part}e-{decimals}").join(" ")}\n")
+  layout = layout_of("{vertices.join("")}f 5/1 6/2 7/3", 4, 2)
+  expect layout.spot_count() == 4 * Int(has_area) and layout.unmapped_triangles == 0
+  for region in layout.regions {
+    expect region.shards.all(shard => (layout.facet(shard).normal.length() - 1.0).abs() < 1e-9)
+  }
 }
