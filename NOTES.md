@@ -1,9 +1,9 @@
 # Notes
 
 ## Open questions
-- **May `--plan-decimals` change which photos are planned?** It's taken that it may. Rounding a
-  finished plan could break rules 11 and 12, so each photo is rounded before it's judged. The plan
-  can then have other positions and another number of photos, and leave other spots.
+- **May a triangle with no area on the blade overlap another in the layout?** It's taken that it may
+  not, like any other. So a deep overlap is refused, and where it's the earlier one in a slight
+  overlap, the pixel is transparent.
 
 ## Rules that must always hold
 1. A spot never takes its color from a camera that faces its back.
@@ -28,6 +28,7 @@
 14. Without `--plan-decimals`, the plan is the same, byte for byte, as before there was that option.
 15. I get no verdict from a JPEG whose EXIF orientation is 2 to 8.
 16. No planned photo has the name of anything already in my photo folder.
+17. Every mapped spot is on a triangle that has area on the blade.
 
 ## Other rules
 - A spot is the center of a map pixel, so a gap that's smaller than a pixel can be missed.
@@ -79,8 +80,10 @@
 - Faces may overlap in the layout by 1/16 of a pixel, and the earlier one keeps the pixel. An
   overlap is refused if it reaches that far all around a pixel's center, however thin the faces in
   it are. If it's between one face's own triangles, that face is refused as too concave.
-- A layout that covers no pixel is refused. A triangle with a layout but no area on the blade is
-  unseen, even if the rest of its face has area.
+- A layout that covers no pixel is refused, and so is one that only covers pixels with triangles
+  that have no area on the blade.
+- A triangle has no area if its corners are in line, as nearly as floats can tell, which is to about
+  16 digits of each coordinate.
 - The model's other errors come before a map that leaves out too much of the blade.
 - What's blade goes by the layout's area in the file, whatever the map's size. The report's "not
   checked" line goes by the map, and also counts triangles that are too thin to have area there.

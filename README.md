@@ -30,6 +30,8 @@ results couldn't be written. Any other code means a bug, and no verdict. `--help
   Give them vertices of their own, or they count as blade.
   A face is cut into a fan from one of its corners. If none covers it, on the blade and in the
   layout, it's refused as too concave, and has to be exported as triangles.
+  A triangle with no area on the blade, as in a quad that closes to a point, has no spots. Its
+  pixels are transparent, and are in no count, patch or plan.
   Only faces count, so export free-form surfaces as a mesh, and give a wire faces of its own.
 - **The camera list** is a CSV file with the columns `photo,x,y,z,yaw,pitch,roll,focal`. Positions
   are in the model's space. Angles are in degrees: yaw 0 looks along +y and 90 along +x, pitch is
@@ -227,7 +229,8 @@ If one of these fails, the program stops with code 101, and gives no map and no 
   first corner that turns nothing over, by exact arithmetic. Flat faces with dents and rounded
   corners are photographed from both sides, to check that no part takes its color from behind.
 - Which pixels are mapped, and that faces which overlap are refused. The rasterizer, the depth
-  buffer and the patches each have a plain version.
+  buffer and the patches each have a plain version. Which triangles have area is checked by exact
+  arithmetic.
 - How much of the blade is left out. It's compared with a plain version, and tried through the
   command on parts of known size, cut coarsely and finely.
 - That no photo is used twice under two names.

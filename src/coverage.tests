@@ -1,5 +1,7 @@
 import ./camera { Pose }
+import ./model
 import ./picture { Color, Picture }
+import ./space
 import ./surveys { magenta, pixels_of, yellow }
 import ./view
 
@@ -176,7 +178,9 @@ test "the counts add up for extreme and degenerate geometry" (
   camera =
     pose(numbers[9].value, numbers[10].value, each(0.0, 45.0), if is_long_lens { 1e6 } else { 1.0 })
   tally = survey(obj, [camera]).tally()
-  expect tally.mapped == 16 and tally.seen + tally.unseen == 16
+  vertices = model.parse(obj).vertices
+  spots = if space.has_area([vertices[4], vertices[5], vertices[6]]) { 16 } else { 8 }
+  expect tally.mapped == spots and tally.seen + tally.unseen == spots
 }
 
 test "a vast panel hides the wall" {

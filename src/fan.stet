@@ -37,8 +37,7 @@ pub fn Polygon.in_layout(points: [Vector]) -> Polygon {
 pub fn Polygon.on_blade(points: [Vector]) -> Polygon {
   claim result.points.size == points.size
 
-  var bounds = Bounds.empty()
-  for point in points { bounds = bounds.with_point(point) }
+  bounds = Bounds.around(points)
   length = (bounds.high - bounds.low).length()
   rounding = min(max(rounding_of(points), 2e-4 * length), 0.01 * length)
   Polygon { points, front: front_of(points), rounding }

@@ -5,7 +5,6 @@ import ./model
 import ./picture { Color, Picture }
 import ./scenes { any_point, pick }
 import ./surveys
-import ./triple { each_corner }
 import ./view
 
 expect most_tilt + view.widest_angle <= 90
@@ -38,10 +37,10 @@ test "a sliver that rounding has turned over or tipped up is only seen from its 
   expect seen_from(obj, space.vector(0.0, -4.0, 0.0)).1 == 0
 }
 
-test "a triangle with no area at all is seen from neither side" {
+test "a triangle with no area at all has no spots" {
   obj = sliver_quad("0 0 0", "0 0")
-  expect seen_from(obj, space.vector(0.0, 4.0, 0.0)) == (0, 256)
-  expect seen_from(obj, space.vector(0.0, -4.0, 0.0)) == (120, 136)
+  expect seen_from(obj, space.vector(0.0, 4.0, 0.0)) == (0, 120)
+  expect seen_from(obj, space.vector(0.0, -4.0, 0.0)) == (120, 0)
 }
 
 // A face around the origin that goes counterclockwise from `across` to `up`. Its sides may have
@@ -87,11 +86,7 @@ test "a flat face is seen from its front, and no part of it from behind" (seed: 
     return
   }
 
-  blade = model.parse(obj)
-  expect missed == 0 or blade.triangles.any(part => {
-    doubled_area(each_corner(part.corners, index => blade.vertices[index])) == space.cube(0.0)
-  })
-
+  expect missed == 0
   for _ in 0..6 {
     (angle, behind) = (tau * rng.float(), pick(edit rng, [0.01, 1.0, 9.0]))
     expect seen_from(obj, (across * angle.cos() + up * angle.sin()) * 4.0 - front * behind).0 == 0

@@ -164,7 +164,7 @@ pub data Facet {
   row: F64,
   per_column: Vector,
   per_row: Vector,
-  normal: Vector,  // It has a length of 1, or is zero if the triangle has no area on the blade.
+  normal: Vector,  // It has a length of 1.
 }
 
 pub inline fn Facet.position(self, x: Int, y: Int) -> Vector {
@@ -289,6 +289,10 @@ simd fn gather_group(
       unmapped += 1
       continue
     }
+
+    // There's nothing to photograph on a triangle with no area, as at a pointed tip.
+    corners = each_corner(blade.triangles[source].corners, index => blade.vertices[index])
+    if not space.has_area(corners) { continue }
 
     rows.clear()
     covered.each_row(

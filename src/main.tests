@@ -1024,6 +1024,11 @@ test "a random mix of JPEGs and PNGs gives the plain map, and its counts" (seed:
     write_file("cameras.csv", cameras)
     size = "--width {width} --height {height}"
     result = run_command("blade.obj cameras.csv photos -o map.png {size} --max-angle {max_angle}")
+    if mapped == 0 {
+      expect result == refusal("blade.obj: its layout covers no pixel of the map")
+      return
+    }
+
     if omitted is some(part) and part.share > 0.001 {
       expect result == left_out((100.0 * part.share).to_fixed(2), part.line)
       return

@@ -131,6 +131,12 @@ fn owners_of(blade: Model, width: Int, height: Int) -> List<Int?> {
     })
   }
 
+  // A triangle with no area on the blade has no spots.
+  for edit owner in owners {
+    corners = each_corner(blade.triangles[owner else continue].corners, i => blade.vertices[i])
+    if not space.has_area(corners) { owner = none }
+  }
+
   owners
 }
 

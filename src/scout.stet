@@ -104,8 +104,6 @@ pub fn Scout.new(tree: Tree, kit: Rig, ways: [Approach]) -> Scout {
 pub fn Scout.aims(edit self, site: Site, enough: Int = Int.max_value()) -> List<Aim> {
   (origin, normal) = (site.position(), site.facet.normal)
   var found = List<Aim>()
-  if normal == space.cube(0.0) { return found }
-
   level = space.vector(-normal.y, normal.x, 0.0).normalize() else space.vector(1.0, 0.0, 0.0)
   upward = normal.cross(level)
   for index, Approach { parts, distances, blind_share } in @approaches {

@@ -38,12 +38,30 @@ pub inline fn is_in_line(triangle: [Vector; 3]) -> Bool {
   bulk(doubled_area(triangle)) <= error * (bulk(b - a) + bulk(c - a))
 }
 
+// It has more area than reading its numbers as floats could give it. Unlike `is_in_line`, this
+// takes each axis by itself, so that being far along one doesn't hide a thickness along another.
+pub inline fn has_area(triangle: [Vector; 3]) -> Bool {
+  Bounds { low, high } = Bounds.around(triangle)
+  (size, area) = (high - low, doubled_area(triangle).abs())
+  error = (low.abs().max(high.abs()) + size * 2.0) * F64.epsilon()
+  area.normalize() is not none
+    and (area.x > error.y * size.z + error.z * size.y
+      or area.y > error.z * size.x + error.x * size.z
+      or area.z > error.x * size.y + error.y * size.x)
+}
+
 // A box whose sides are along the axes.
 pub data Bounds { low: Vector, high: Vector }
 
 pub fn Bounds.empty() -> Bounds {
   far = vector(F64.infinity(), F64.infinity(), F64.infinity())
   Bounds { low: far, high: -far }
+}
+
+pub inline fn Bounds.around(points: [Vector]) -> Bounds {
+  var bounds = Bounds.empty()
+  for point in points { bounds = bounds.with_point(point) }
+  bounds
 }
 
 pub fn Bounds.with_point(self, point: Vector) -> Bounds {
