@@ -2,6 +2,7 @@
 # Times the built program, $PROGRAM, on blades of long faces. Each is held to the processor time that
 # the same shape takes when it's finely cut, so the machine's speed doesn't matter.
 import os
+import random
 import resource
 import struct
 import subprocess
@@ -11,6 +12,14 @@ MOST_SLOWDOWN = 4
 
 SURVEY = "cameras.csv . --width 16384 --height 2662"
 PLAN = "none.csv . --pixel-size 0.003 --plan plan.csv --plan-camera 5472,3648,5472 --clearance 3"
+
+# The blade may run along the map's rows, down its columns, or askew.
+LAYOUTS = {
+    "rows": lambda s, a: (s, a),
+    "columns": lambda s, a: (a, s),
+    "askew": lambda s, a: (s, 0.05 * s + 0.95 * a),
+}
+
 HEADER = "photo,x,y,z,yaw,pitch,roll,focal\n"
 
 
@@ -28,12 +37,13 @@ def gray_jpeg(width, height):
     return b"\xff\xd8" + header + bytes(width * height // 256) + b"\xff\xd9"
 
 
-def write_scene(along, around, slope=0, pitch=0):
+def write_scene(along, around, slope=0, heading=0, pitch=0, layout="rows"):
     """Writes REVIEWS.md's hollow blade with this many faces each way, and 164 poses around it."""
-    up, turn = radians(slope), radians(pitch)
+    up, bearing, turn = radians(slope), radians(heading), radians(pitch)
 
     def placed(x, y, z):
-        return x * cos(up) - z * sin(up), y, 100 + x * sin(up) + z * cos(up)
+        x, z = x * cos(up) - z * sin(up), 100 + x * sin(up) + z * cos(up)
+        return x * cos(bearing) + y * sin(bearing), y * cos(bearing) - x * sin(bearing), z
 
     with open("blade.obj", "w") as obj:
         for i in range(along + 1):
@@ -42,7 +52,7 @@ def write_scene(along, around, slope=0, pitch=0):
                 y, z = 0.3 * radius * sin(angle) * (1.1 - cos(angle)), -radius * cos(angle)
                 y, z = y * cos(turn) - z * sin(turn), y * sin(turn) + z * cos(turn)
                 obj.write("v %.6f %.6f %.6f\n" % placed(80 * i / along, y, z))
-                obj.write("vt %.6f %.6f\n" % (i / along, j / around))
+                obj.write("vt %.6f %.6f\n" % LAYOUTS[layout](i / along, j / around))
         for n in (i * (around + 1) + j + 1 for i in range(along) for j in range(around)):
             print("f", *(f"{k}/{k}" for k in (n, n + 1, n + around + 2, n + around + 1)), file=obj)
 
@@ -50,7 +60,7 @@ def write_scene(along, around, slope=0, pitch=0):
         cameras.write(HEADER)
         for number in range(164):
             y, z = ((-8, 0), (0, 8), (8, 0), (0, -8))[number // 41]
-            yaw = degrees(atan2(z * sin(up), -y))
+            yaw = heading + degrees(atan2(z * sin(up), -y))
             tilt = degrees(atan2(-z * cos(up), hypot(z * sin(up), y)))
             eye = placed(2 * (number % 41), y, z)
             print(f"{number}.jpg", *eye, yaw, tilt, 0, 5500, sep=",", file=cameras)
@@ -88,3 +98,11 @@ for number in range(164):
 
 check([SURVEY], (500, 400), [(20, 400), (1, 400)], slope=30)
 check([PLAN, f"{PLAN} --plan-decimals 2"], (200, 1000), [(10, 1000), (1, 1000)], pitch=90)
+
+# Any other way to place, cut and lay out the blade is as quick.
+draw = random.Random(1)
+for layout in ("rows", "rows", "columns", "askew"):
+    slope, heading, pitch = draw.uniform(-90, 90), draw.uniform(-180, 180), draw.uniform(0, 360)
+    cuts = [(1, draw.randint(4, 40)), (draw.randint(2, 30), 400), (1, draw.randint(1000, 4000))]
+    jobs = ["cameras.csv .", PLAN + draw.choice(["", " --plan-decimals 1"])]
+    check(jobs, (250, 400), cuts, slope=slope, heading=heading, pitch=pitch, layout=layout)
