@@ -113,19 +113,21 @@ simd fn DepthBuffer.suspects(self, search: Search) -> List<Int> {
       touching = masks.clear_first_set_bit(touching)
       [a, b, c] = @shapes[index]
       is_under = ceiling.is_above(a) & ceiling.is_above(b) & ceiling.is_above(c)
-      is_harmless = is_under
-        or is_beside(window, a, b, c)
-        or is_beside(window, b, c, a)
-        or is_beside(window, c, a, b)
-      if not (is_harmless and @is_tame(a) and @is_tame(b) and @is_tame(c)) { found.push(index) }
+      is_harmless = is_under or misses(@shapes[index], window)
+      if not (is_harmless and @is_tame(@shapes[index])) { found.push(index) }
     }
   }
 
   found
 }
 
-// Says whether a triangle misses a window and a pixel around it, as seen along its edge from a to
-// b.
+// It's true only if the shape misses the window, and a pixel around it.
+inline fn misses(shape: Shape, window: Window) -> Bool {
+  [a, b, c] = shape
+  is_beside(window, a, b, c) or is_beside(window, b, c, a) or is_beside(window, c, a, b)
+}
+
+// Says whether a triangle misses those, as seen along its edge from a to b.
 inline fn is_beside(window: Window, a: PhotoPoint, b: PhotoPoint, c: PhotoPoint) -> Bool {
   (dx, dy) = (b.x - a.x, b.y - a.y)
   (x, y) = (F64(window.left + window.right + 1) / 2.0, F64(window.top + window.bottom + 1) / 2.0)
@@ -137,8 +139,10 @@ inline fn is_beside(window: Window, a: PhotoPoint, b: PhotoPoint, c: PhotoPoint)
 
 // Cutting a vast triangle can leave a corner well outside the frame. That's drawn at the frame's
 // edge, where the ceiling is another height.
-inline fn DepthBuffer.is_tame(self, point: PhotoPoint) -> Bool {
-  (-1e-3 <= point.x <= F64(@width) + 1e-3) & (-1e-3 <= point.y <= F64(@height) + 1e-3)
+inline fn DepthBuffer.is_tame(self, shape: Shape) -> Bool {
+  shape.all(point => {
+    (-1e-3 <= point.x <= F64(@width) + 1e-3) & (-1e-3 <= point.y <= F64(@height) + 1e-3)
+  })
 }
 
 // A window is drawn if it has no more than this many cells for each glimpse, and otherwise split.
@@ -312,7 +316,14 @@ fn DepthBuffer.touches(self, index: Int, window: Window) -> Bool {
 // nothing.
 fn DepthBuffer.draw(self, shapes: [Int], window: Window) -> List<F32> {
   var cells = List.filled(window.area(), F32(0))
-  for index in shapes { draw_shape(edit cells, window, @width, @shapes[index]) }
+  for index in shapes {
+    // A long shape that lies askew misses most of the windows that its box touches.
+    shape = @shapes[index]
+    if not (misses(shape, window) and @is_tame(shape)) {
+      draw_shape(edit cells, window, @width, shape)
+    }
+  }
+
   cells
 }
 
