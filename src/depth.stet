@@ -146,7 +146,7 @@ inline fn DepthBuffer.is_tame(self, shape: Shape) -> Bool {
 }
 
 // A window is drawn if it has no more than this many cells for each glimpse, and otherwise split.
-const cells_per_glimpse = 128
+const cells_per_glimpse = 32
 
 // The depth test gives this verdict on a glimpse: a buffer of the model was searched in a way that
 // covers the glimpse, and what was found decides it. That the search finds all that it should, and
@@ -234,6 +234,12 @@ spec fn DepthBuffer.is_over(self, shape: Int, glimpse: Glimpse) -> Bool {
     and @boxes.get(shape / lanes) is some(boxes)
     and boxes.left[shape % lanes] <= glimpse.column <= boxes.right[shape % lanes]
     and boxes.top[shape % lanes] <= glimpse.row <= boxes.bottom[shape % lanes]
+    and not any window: Window {
+      window.has(glimpse.column, glimpse.row)
+        and @shapes.get(shape) is some(own)
+        and @passes_by(own, window) returns _
+        and @passes_by(own, window)
+    }
 }
 
 spec fn DepthBuffer.reads(
@@ -277,6 +283,12 @@ fn DepthBuffer.test_against(self, suspects: [Int], glimpses: [Glimpse], edit is_
 
   window = window_around(glimpses)
   touching = suspects.filter(index => @touches(index, window))
+  prove every glimpse in glimpses {
+    every suspect in suspects {
+      if @is_over(suspect, glimpse) { touching.has(suspect) }
+    }
+  }
+
   if touching.is_empty() {
     is_clear.fill(true)
   } else if window.area() / cells_per_glimpse > glimpses.size {
@@ -310,20 +322,19 @@ fn DepthBuffer.touches(self, index: Int, window: Window) -> Bool {
     and boxes.left[k] <= window.right
     and boxes.bottom[k] >= window.top
     and boxes.top[k] <= window.bottom
+    and not @passes_by(@shapes[index], window)
+}
+
+// A long shape that lies askew passes by most of the windows that its box touches.
+inline fn DepthBuffer.passes_by(self, shape: Shape, window: Window) -> Bool {
+  misses(shape, window) and @is_tame(shape)
 }
 
 // Returns the greatest nearness in each of a window's pixels, row by row, with 0 where there's
 // nothing.
 fn DepthBuffer.draw(self, shapes: [Int], window: Window) -> List<F32> {
   var cells = List.filled(window.area(), F32(0))
-  for index in shapes {
-    // A long shape that lies askew misses most of the windows that its box touches.
-    shape = @shapes[index]
-    if not (misses(shape, window) and @is_tame(shape)) {
-      draw_shape(edit cells, window, @width, shape)
-    }
-  }
-
+  for index in shapes { draw_shape(edit cells, window, @width, @shapes[index]) }
   cells
 }
 

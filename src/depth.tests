@@ -73,6 +73,20 @@ test "a window has just the whole buffer's cells" (triangles: TestShapes, corner
   }
 }
 
+test "a search finds each shape that has a cell in its window" (triangles: TestShapes) {
+  var buffer = DepthBuffer { width, height, shapes: [], boxes: [] }
+  whole = Window { left: 0, top: 0, right: width - 1, bottom: height - 1 }
+  for [a, b, c] in triangles { buffer.add([a.point(), b.point(), c.point()], whole) }
+  ceiling = Ceiling { per_x: 0.0, per_y: 0.0, at_origin: 0.0 }
+  for index, shape in buffer.shapes {
+    for at, cell in plain_survey.depth_buffer([shape], width, height) {
+      window = Window { left: at % width, top: at / width, right: at % width, bottom: at / width }
+      is_found = buffer.suspects(Search { window, depth: 2.0, ceiling }).has(index)
+      expect cell == 0.0 or (is_found and buffer.touches(index, window))
+    }
+  }
+}
+
 test "a wire that passes between the pixels' centers is drawn" {
   wire = [
     PhotoPoint { x: 1.1, y: 0.0, nearness: 2.0 },
