@@ -25,10 +25,9 @@
 12. No planned position is within the clearance of the model.
 13. With `--plan-decimals N`, every coordinate in the plan has exactly N decimals, and every yaw and
     pitch is a whole number in its range: 0 to 359, and -90 to 90.
-14. Without `--plan-decimals`, the plan is the same, byte for byte, as before there was that option.
-15. I get no verdict from a JPEG whose EXIF orientation is 2 to 8.
-16. No planned photo has the name of anything already in my photo folder.
-17. Every mapped spot is on a triangle that has area on the blade.
+14. I get no verdict from a JPEG whose EXIF orientation is 2 to 8.
+15. No planned photo has the name of anything already in my photo folder.
+16. Every mapped spot is on a triangle that has area on the blade.
 
 ## Other rules
 - A spot is the center of a map pixel, so a gap that's smaller than a pixel can be missed.

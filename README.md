@@ -115,9 +115,9 @@ That makes a short plan, but not always the shortest.
 ### Numbers that a pilot can type
 Add `--plan-decimals N`, from 0 to 6, and x, y and z have exactly N decimals. Yaw is in whole
 degrees from 0 to 359, as on a compass, and pitch from -90 to 90. None has an exponent, and no zero
-has a minus sign. At 2, the plan above begins:
+has a minus sign. At 2, the example's plan is:
 
-    plan-1.jpg,-0.99,3.24,57.13,134,14,0,1000
+    plan-1.jpg,0.72,7.86,51.41,173,28,0,1000
 
 **Use this, and don't shorten a plan by hand,** which can take a position within the clearance, or
 leave spots out. Each photo is rounded before it's judged, so the clearance and the number that's
@@ -143,8 +143,8 @@ blade takes about as long, and 35 to 40 photos. But spots that can't be mended t
 blade in a closed box takes 47 seconds in place of 7.
 
 Most of a survey's work is avoided:
-1. `layout` cuts the map into *shards*, each some rows of one triangle, and groups those that are
-   close on the blade into *regions*. A spot takes three bytes.
+1. `layout` cuts the map into *shards*, each some rows and columns of one triangle, and groups those
+   that are close on the blade into *regions*. A spot takes three bytes.
 2. `forecast` works out from the poses which photos could win each shard. Most are *settled*: one
    photo has a clear view of all of it, and no other comes close. A settled spot skips only the
    depth buffer and the comparison with other photos. A shard that may be coarse isn't settled.

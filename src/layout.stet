@@ -11,15 +11,32 @@ import ./space { Vector }
 import ./tree { Tree }
 import ./triple { each_corner }
 
-// A region is closed when it has this many triangles or spots, and a shard at this many rows.
+// A region is closed when it has this many triangles or spots.
 const region_triangles = 128
 const region_spots = 1 << 14
-const shard_rows = 64
 
-// The columns from `first` to `last` of one row.
-pub data Run { first: u16, last: u16 } where first <= last
+// A shard has at most this many rows. It's at most a few times as wide as it's tall, within these
+// limits, so that one photo can win all of it even on a long face.
+const shard_rows = 64
+const shard_widths = [32, 64, 128, 256]
+
+// The columns from `first` to `last` of one row. It may be cut from a longer run, which has
+// `skipped` more before it. Spots are placed by steps from there, so that a cut doesn't move them.
+pub data Run { first: u16, last: u16, skipped: u16 = 0 } where first <= last
 
 pub inline fn Run.size(self) -> Size { Int(@last) - @first + 1 }
+
+// The column that its spots are placed from.
+pub inline fn Run.origin(self) -> Int { Int(@first) - @skipped }
+
+inline fn Run.joined(self, other: Run) -> Run {
+  Run { first: min(@first, other.first), last: max(@last, other.last) }
+}
+
+inline fn Run.within(self, columns: Run) -> Run? {
+  (first, last) = (max(@first, columns.first), min(@last, columns.last))
+  if first <= last { Run { first, last, skipped: u16(first - @origin()) } } else { none }
+}
 
 // Some of one triangle's pixels: a run in each of some rows, from `top` down. Most triangles are
 // one shard. Its runs and spots are counted from its region's first.
@@ -274,9 +291,7 @@ simd fn gather_group(
   sources: [u32],
   start: Int,
 ) -> (List<Region>, Int) {
-  var group = Group {}, rows = List<(Int, Run)>(), unmapped = 0
-  group.shards.reserve(sources.size)
-  group.runs.reserve(16 * sources.size)
+  var rows = List<(Int, Run)>(), pieces = List<Piece>(), unmapped = 0
   for offset, source in sources {
     flat = blade.triangles[source].flat else [0; 3]
     outline = if blade.triangles[source].flat is none {
@@ -294,19 +309,78 @@ simd fn gather_group(
     corners = each_corner(blade.triangles[source].corners, index => blade.vertices[index])
     if not space.has_area(corners) { continue }
 
-    rows.clear()
+    first_row = rows.size
     covered.each_row(
       0,
       65_536,
       (y, first, end) => rows.push((y, Run { first: u16(first), last: u16(end - 1) })),
     )
     lost = losses[losses.partition_point(loss => loss.triangle < source)..]
-    if lost.first()?.triangle == source { rows = without(rows, source, lost) }
-    group.add_triangle(u32(start + offset), flat, rows)
+    if lost.first()?.triangle == source {
+      own = rows.split_off(first_row)
+      rows.append(without(own, source, lost))
+    }
+
+    add_pieces(edit pieces, u32(start + offset), flat, rows, first_row)
+  }
+
+  (regions_of(pieces, rows), unmapped)
+}
+
+// A part of a triangle that's no larger than a shard: these columns of the rows start..end in its
+// group's list.
+data Piece { triangle: u32, points: [u32; 3], start: Int, end: Int, columns: Run }
+
+// Cuts up a triangle, whose rows are those from `first_row` on.
+inline fn add_pieces(
+  edit pieces: List<Piece>,
+  triangle: u32,
+  points: [u32; 3],
+  rows: [(Int, Run)],
+  first_row: Int,
+) {
+  for start in first_row..rows.size by shard_rows {
+    end = min(start + shard_rows, rows.size)
+    var columns = rows[start].1, spots = 0
+    for (_, run) in rows[start..end] {
+      (columns, spots) = (columns.joined(run), spots + run.size())
+    }
+
+    (whole, height) = (Piece { triangle, points, start, end, columns }, spots / columns.size())
+    width = shard_widths.last_where(each => each <= 8 * height) else shard_widths[0]
+    if columns.size() <= width {
+      pieces.push(whole)
+      continue
+    }
+
+    // Neighbors are cut at the same columns, so that their pieces lie side by side.
+    for first in columns.first - columns.first % width..=columns.last by width {
+      pieces.push(Piece {
+        ..whole,
+        columns: Run { first: u16(first), last: u16(first + width - 1) },
+      })
+    }
+  }
+}
+
+// A region takes a short stretch of many long triangles, and not the whole length of one.
+inline fn regions_of(take pieces: List<Piece>, rows: [(Int, Run)]) -> List<Region> {
+  pieces.sort_by_int(piece => {
+    (rows[piece.start].0 / shard_rows) << 16 | Int(piece.columns.first / shard_widths[0])
+  })
+
+  var group = Group {}, own = List<(Int, Run)>()
+  for piece in pieces {
+    own.clear()
+    for (y, run) in rows[piece.start..piece.end] {
+      if run.within(piece.columns) is some(part) { own.push((y, part)) }
+    }
+
+    group.add_shards(piece.triangle, piece.points, own)
   }
 
   group.close_region()
-  (take group.regions, unmapped)
+  take group.regions
 }
 
 // `losses` begins with this triangle's.
@@ -325,7 +399,7 @@ fn without(rows: [(Int, Run)], triangle: u32, losses: [Loss]) -> List<(Int, Run)
   kept
 }
 
-inline fn Group.add_triangle(edit self, triangle: u32, points: [u32; 3], rows: [(Int, Run)]) {
+inline fn Group.add_shards(edit self, triangle: u32, points: [u32; 3], rows: [(Int, Run)]) {
   var next = 0
   while rows.get(next) is some((top, first_run)) {
     if @spot_count >= region_spots { @close_region() }
@@ -336,11 +410,11 @@ inline fn Group.add_triangle(edit self, triangle: u32, points: [u32; 3], rows: [
       invariant @runs.size == runs_before + count and @runs[..runs_before] == earlier_runs
       invariant @spot_count == first_spot + spots_in(@runs[runs_before..])
 
-      columns = Run { first: min(columns.first, run.first), last: max(columns.last, run.last) }
+      columns = columns.joined(run)
       @runs.push(run)
       @spot_count += run.size()
       count += 1
-      if count == shard_rows or @spot_count >= region_spots { break }
+      if @spot_count >= region_spots { break }
     }
 
     @shards.push(Shard {

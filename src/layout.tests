@@ -96,3 +96,12 @@ test "a triangle has spots just if the file's numbers give it area, and they fac
     expect region.shards.all(shard => (layout.facet(shard).normal.length() - 1.0).abs() < 1e-9)
   }
 }
+
+test "a long face is cut into short shards, whose spots are placed as if it weren't" {
+  layout = layout_of("f 1/1 2/2 4/4", 4000, 4)
+  expect drawing(layout) == [500, 1500, 2500, 3500].map(size => "0".repeat(size).pad_end(4000, '.'))
+  for region in layout.regions {
+    expect region.shards.all(shard => shard.columns.size() <= 32)
+    expect region.runs.all(run => run.origin() == 0)
+  }
+}

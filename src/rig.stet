@@ -115,9 +115,9 @@ pub fn Site.new(layout: Layout, region: Region, spot: Int) -> Site {
 
   Site {
     facet: layout.facet(shard),
-    run_start: runs[row].first,
+    run_start: runs[row].origin(),
     row: shard.top + row,
-    steps: i32(steps),
+    steps: i32(runs[row].skipped + steps),
   }
 }
 
