@@ -63,7 +63,7 @@ pub simd fn DepthBuffer.new(tree: Tree, lens: Camera, searches: [Search]) -> Dep
   buffer.shapes.reserve(256)
   frustum = Frustum(lens, window, depth)
   tree.each_within(
-    bounds => frustum.may_touch(bounds),
+    box => frustum.may_touch_hull(box),
     triangle => {
       frame.each_shape(lens, triangle, shape => buffer.add(shape, window))
     },

@@ -1,5 +1,6 @@
 // The part of the model that's inside a photo's frame, or inside a window of it.
 import ./camera { Camera, PhotoPoint }
+import ./hull { Hull }
 import ./space { Bounds, Vector }
 import ./triple { each_corner }
 
@@ -58,6 +59,31 @@ pub inline fn Frustum.may_touch(self, bounds: Bounds) -> Bool {
   reach = size * 0.5 + space.cube(space.rounding * (space.bulk(center) + space.bulk(size)))
   @sides.all(side => side.dot(center) + side.abs().dot(reach) >= 0.0)
     and @forward.dot(center) - @forward.abs().dot(reach) <= @depth
+}
+
+// The same goes for a hull. A long one can be partly inside every side, and yet pass the window by.
+// So this looks for a stretch of its length that's inside them all.
+pub inline fn Frustum.may_touch_hull(self, box: Hull) -> Bool {
+  eye = box.place(@eye)
+  reach = box.reach_beside(eye)
+  section = space.vector(space.rounding * (space.bulk(eye) + reach.x), reach.y, reach.z)
+  var from = -reach.x, to = reach.x
+  for plane in 0..=4 {
+    (inward, offset) = if plane < 4 { (@sides[plane], 0.0) } else { (-@forward, @depth) }
+    side = box.turn(inward)
+    at_middle = offset - side.dot(eye) + side.abs().dot(section)
+    if side.x > 0.0 {
+      from = max(from, -at_middle / side.x)
+    } else if side.x < 0.0 {
+      to = min(to, -at_middle / side.x)
+    } else if at_middle < 0.0 {
+      return false
+    }
+
+    if from > to { return false }
+  }
+
+  true
 }
 
 // A camera sees what's within five planes: one just before the lens, and one for each edge.

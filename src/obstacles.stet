@@ -1,11 +1,12 @@
 // The model's triangles as things that a camera has to keep away from, and to look past.
-import ./space { Bounds, Vector }
+import ./hull { Hull }
+import ./space { Vector }
 import ./tree { Tree }
 
 // Returns a triangle that's nearer to the point than the clearance, if there is one.
 pub fn intruder(tree: Tree, point: Vector, clearance: F64) -> [Vector; 3]? {
   tree.first_within(
-    bounds => bounds.distance(point) <= clearance,
+    box => box.distance(point) <= clearance,
     triangle => distance(point, triangle) < clearance,
   )
 }
@@ -49,16 +50,17 @@ pub fn blocker(tree: Tree, ray: Ray) -> [Vector; 3]? {
   half = ray.direction * ((ray.far - ray.near) / 2.0)
   middle = ray.origin + ray.direction * ray.near + half
   tree.first_within(
-    bounds => may_touch(bounds, middle, half),
+    box => may_touch(box, middle, half),
     triangle => ray.crossing(triangle) is not none,
   )
 }
 
 // Takes the segment `middle ± half`. It misses the box just if they're apart along one of the box's
 // axes, or along a direction that's square to both that axis and the segment.
-inline fn may_touch(bounds: Bounds, middle: Vector, half: Vector) -> Bool {
-  (offset, reach) = ((bounds.low + bounds.high) * 0.5 - middle, (bounds.high - bounds.low) * 0.5)
-  (gap, turn, span) = (offset.abs() - reach, offset.cross(half).abs(), half.abs())
+inline fn may_touch(box: Hull, middle: Vector, half: Vector) -> Bool {
+  (offset, along) = (box.place(middle), box.turn(half))
+  reach = box.reach_beside(offset)
+  (gap, turn, span) = (offset.abs() - reach, offset.cross(along).abs(), along.abs())
   (gap.x <= span.x)
     & (gap.y <= span.y)
     & (gap.z <= span.z)

@@ -56,8 +56,7 @@ fn longest_axis(left: [Need]) -> Vector {
   var bounds = Bounds.empty()
   for need in left { bounds = bounds.joined(need.bounds) }
   size = bounds.high - bounds.low
-  axes = [space.vector(1.0, 0.0, 0.0), space.vector(0.0, 1.0, 0.0), space.vector(0.0, 0.0, 1.0)]
-  axes.max_by(axis => axis.dot(size)) else panic("there are three")
+  space.axes.max_by(axis => axis.dot(size)) else panic("there are three")
 }
 
 // The first of a region's needed spots that some try would mend. No other photo changes what a try

@@ -11,6 +11,8 @@ pub fn vector(x: F64, y: F64, z: F64) -> Vector { vectors.vec3(x, y, z) }
 
 pub fn cube(side: F64) -> Vector { vectors.vec3(side, side, side) }
 
+pub const axes = [vector(1.0, 0.0, 0.0), vector(0.0, 1.0, 0.0), vector(0.0, 0.0, 1.0)]
+
 pub fn is_coordinate(number: F64) -> Bool { number.abs() <= max_coordinate }
 
 // Adding 0 turns -0 into 0.
@@ -29,6 +31,16 @@ pub inline fn bulk(point: Vector) -> F64 { point.x.abs() + point.y.abs() + point
 pub inline fn doubled_area(triangle: [Vector; 3]) -> Vector {
   [a, b, c] = triangle
   (b - a).cross(c - a)
+}
+
+pub inline fn longest_edge(triangle: [Vector; 3]) -> Vector {
+  [a, b, c] = triangle
+  var longest = b - a
+  for edge in [c - b, a - c] {
+    if edge.length_squared() > longest.length_squared() { longest = edge }
+  }
+
+  longest
 }
 
 // Decimals that are exactly in line seldom stay so as floats. This allows for that, and no more.

@@ -1,5 +1,6 @@
-// The model's triangles in nested boxes, so that those in one place can be found without the rest.
+// The model's triangles in a tree of hulls, so that those in one place are found without the rest.
 import parallel
+import ./hull { Hull }
 import ./model { Model }
 import ./space { Bounds, Vector }
 import ./triple { each_corner }
@@ -8,12 +9,13 @@ const leaf_size = 24
 
 // The triangles start..end. A node's children come right after it, and `after` is the next node
 // that isn't inside it.
-data Node { bounds: Bounds, start: u32, end: u32, after: u32 }
+data Node { start: u32, end: u32, after: u32 }
 
 pub type Tree {
   pub readonly vertices: List<Vector>,
   pub readonly triangles: List<[u32; 3]>,  // Neighbors in space are mostly neighbors here.
   nodes: List<Node>,
+  hulls: List<Hull>,  // One around each node's triangles.
 }
 
 // Also returns each of the tree's triangles' index in the model.
@@ -24,9 +26,8 @@ pub fn arrange(blade: Model) -> (Tree, List<u32>) {
   if not entries.is_empty() { add_nodes(edit nodes, edit entries, 0, blade) }
 
   triangles = parallel.map(entries, entry => blade.triangles[entry.triangle].corners)
-  var tree = Tree { vertices: blade.vertices, triangles, nodes }
-  tree.fit_bounds()
-  (tree, entries.map(entry => entry.triangle))
+  hulls = hulls_of(nodes, blade.vertices, triangles)
+  (Tree { vertices: blade.vertices, triangles, nodes, hulls }, entries.map(entry => entry.triangle))
 }
 
 // A cell's number has the bits of its x, y and z in turn, so each leading bit halves the space.
@@ -34,13 +35,7 @@ data Entry { cell: u32, triangle: u32 }
 
 fn add_nodes(edit nodes: List<Node>, edit entries: [Entry], start: Size, blade: Model) {
   own = nodes.size
-  nodes.push(Node {
-    bounds: Bounds.empty(),
-    start: u32(start),
-    end: u32(start + entries.size),
-    after: 0,
-  })
-
+  nodes.push(Node { start: u32(start), end: u32(start + entries.size), after: 0 })
   if entries.size > leaf_size {
     // Triangles that share a cell get a finer grid of their own.
     if entries[0].cell == entries[entries.size - 1].cell { sort_into_cells(edit entries, blade) }
@@ -92,32 +87,28 @@ inline fn spread(share: F64) -> u32 {
   (bits | bits <<% 2) & 0x0924_9249
 }
 
-fn Tree.fit_bounds(edit self) {
-  (vertices, triangles) = (@vertices[..], @triangles[..])
-  @nodes.parallel_each((index, edit node) => {
-    if node.after != index + 1 { return }
-    for corners in triangles[node.start..node.end] {
-      for vertex in corners { node.bounds = node.bounds.with_point(vertices[vertex]) }
-    }
-  })
+// Each is turned to fit its longest triangle.
+fn hulls_of(nodes: [Node], vertices: [Vector], triangles: [[u32; 3]]) -> List<Hull> {
+  parallel.map(nodes, node => {
+    own = triangles[node.start..node.end]
+    longest = own.max_by(corners => {
+      space.longest_edge(each_corner(corners, vertex => vertices[vertex])).length_squared()
+    }) else panic("a node has a triangle")
 
-  for index in reverse 0..@nodes.size {
-    if @nodes[index].after == index + 1 { continue }
-    first = @nodes[index + 1]
-    @nodes[index].bounds = first.bounds.joined(@nodes[first.after].bounds)
-  }
+    Hull(each_corner(longest, vertex => vertices[vertex]), vertices, own)
+  })
 }
 
 pub inline fn Tree.corners(self, triangle: Int) -> [Vector; 3] {
   each_corner(@triangles[triangle], vertex => @vertices[vertex])
 }
 
-// Calls `visit` with the triangles of each leaf whose box, and every box around it, passes the
+// Calls `visit` with the triangles of each leaf whose hull, and every hull above it, passes the
 // test.
-pub inline fn Tree.each_within(self, may_touch: fn(Bounds) -> Bool, visit: fn([Vector; 3])) {
+pub inline fn Tree.each_within(self, may_touch: fn(Hull) -> Bool, visit: fn([Vector; 3])) {
   var index = 0
   while @nodes.get(index) is some(node) {
-    is_touched = may_touch(node.bounds)
+    is_touched = may_touch(@hulls[index])
     if is_touched and node.after == index + 1 {
       for triangle in node.start..node.end { visit(@corners(triangle)) }
     }
@@ -129,12 +120,12 @@ pub inline fn Tree.each_within(self, may_touch: fn(Bounds) -> Bool, visit: fn([V
 // Returns the first of those triangles that's wanted, and looks no further.
 pub inline fn Tree.first_within(
   self,
-  may_touch: fn(Bounds) -> Bool,
+  may_touch: fn(Hull) -> Bool,
   is_wanted: fn([Vector; 3]) -> Bool,
 ) -> [Vector; 3]? {
   var index = 0
   while @nodes.get(index) is some(node) {
-    is_touched = may_touch(node.bounds)
+    is_touched = may_touch(@hulls[index])
     if is_touched and node.after == index + 1 {
       for triangle in node.start..node.end {
         if is_wanted(@corners(triangle)) { return @corners(triangle) }

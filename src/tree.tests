@@ -13,7 +13,7 @@ fn any_model(seed: u64, count: Int) -> Model {
   Model { vertices, flat_points: [], triangles }
 }
 
-test "each triangle is in one group, and inside the bounds of its nodes" (seed: u64, count: u8) {
+test "each triangle is in one group, and inside the hulls of its nodes" (seed: u64, count: u8) {
   blade = any_model(seed, count)
   (tree, sources) = arrange(blade)
   expect sources.sorted() == List.filled_by(count, index => u32(index))
@@ -26,9 +26,9 @@ test "each triangle is in one group, and inside the bounds of its nodes" (seed: 
   }
 
   expect next == count
-  for node in tree.nodes {
+  for index, node in tree.nodes {
     for triangle in node.start..node.end {
-      expect tree.corners(triangle).all(corner => node.bounds.with_point(corner) == node.bounds)
+      expect tree.corners(triangle).all(corner => tree.hulls[index].distance(corner) == 0.0)
     }
   }
 }
