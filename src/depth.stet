@@ -38,6 +38,31 @@ pub inline fn Search.covers(self, glimpse: Glimpse) -> Bool {
       <= glimpse.clear_up_to)
 }
 
+// A straight band of the photo: the points where `x * across + y * down` is from `low` to `high`.
+// Long shapes that lie askew fit one far better than a box.
+data Band { across: F64, down: F64, low: F64 = F64.infinity(), high: F64 = -F64.infinity() }
+
+// It's empty, and runs the way that the shape does if that's long and thin.
+inline fn Band.along(shape: Shape) -> Band {
+  [a, b, c] = shape
+  (to_b, to_c) = ((b.x - a.x).abs() + (b.y - a.y).abs(), (c.x - a.x).abs() + (c.y - a.y).abs())
+  far = if to_b > to_c { b } else { c }
+  Band { across: a.y - far.y, down: far.x - a.x }
+}
+
+inline fn Band.add(edit self, point: PhotoPoint) {
+  at = point.x * @across + point.y * @down
+  (@low, @high) = (smaller(@low, at), larger(@high, at))
+}
+
+// Says whether it misses the window, and a pixel around it.
+inline fn Band.misses(self, window: Window) -> Bool {
+  (x, y) = (F64(window.left + window.right + 1) / 2.0, F64(window.top + window.bottom + 1) / 2.0)
+  middle = x * @across + y * @down
+  reach = (F64(window.right + 2) - x) * @across.abs() + (F64(window.bottom + 2) - y) * @down.abs()
+  middle - reach > @high or middle + reach < @low
+}
+
 const lanes = 16
 
 // The cells that some shapes may touch, and their greatest nearness, with a shape in each lane.
@@ -47,6 +72,7 @@ data Boxes {
   right: [i32; lanes] = [-1; lanes],
   bottom: [i32; lanes] = [-1; lanes],
   nearest: [F32; lanes] = [0.0; lanes],
+  band: Band?,  // One that has all of the shapes, if they're tame.
 }
 
 pub type DepthBuffer { width: Size, height: Size, shapes: List<Shape>, boxes: List<Boxes> }
@@ -82,12 +108,17 @@ inline fn DepthBuffer.add(edit self, shape: Shape, window: Window) {
     return
   }
 
-  lane = @shapes.size % lanes
-  if lane == 0 { @boxes.push(Boxes {}) }
+  (lane, is_tame) = (@shapes.size % lanes, @is_tame(shape))
+  if lane == 0 { @boxes.push(Boxes { band: Band.along(shape) }) }
   edit boxes = @boxes[@shapes.size / lanes]
   (boxes.left[lane], boxes.right[lane]) = (i32(left), i32(right))
   (boxes.top[lane], boxes.bottom[lane]) = (i32(top), i32(bottom))
   boxes.nearest[lane] = F32(most(a.nearness, b.nearness, c.nearness))
+  if not is_tame { boxes.band = none }
+  if edit boxes.band is some(band) {
+    for point in shape { band.add(point) }
+  }
+
   @shapes.push(shape)
 }
 
@@ -100,6 +131,7 @@ simd fn DepthBuffer.suspects(self, search: Search) -> List<Int> {
     (i32(window.left), i32(window.top), i32(window.right), i32(window.bottom))
   least_nearness = F32(1.0 / depth)
   for group, boxes in @boxes {
+    if boxes.band is some(band) and band.misses(window) { continue }
     var touching = u64(masks.bitmask_x16(k => {
       (boxes.right[k] >= left)
         & (boxes.left[k] <= right)
