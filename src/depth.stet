@@ -178,7 +178,7 @@ inline fn DepthBuffer.is_tame(self, shape: Shape) -> Bool {
 }
 
 // A window is drawn if it has no more than this many cells for each glimpse, and otherwise split.
-const cells_per_glimpse = 32
+const cells_per_glimpse = 8
 
 // The depth test gives this verdict on a glimpse: a buffer of the model was searched in a way that
 // covers the glimpse, and what was found decides it. That the search finds all that it should, and
