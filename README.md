@@ -137,10 +137,20 @@ by `bench/make_survey.go`. The example on a map of 65,536 by 8,192 takes 3 secon
 photo is decoded whole, which takes about a third of a second for 20 megapixels.
 
 Planning that blade from no photos, at a pixel size of 0.003 and a clearance of 3, takes 2.5 seconds
-and 340 MB, and gives 37 photos. Spots that are hidden behind a fine mesh take longest, since each
+and 340 MB, and gives 41 photos. Spots that are hidden behind a fine mesh take longest, since each
 gets every try: the same blade turned inside out takes four minutes. With `--plan-decimals`, the
 blade takes about as long, and 35 to 40 photos. But spots that can't be mended take longer: the
 blade in a closed box takes 47 seconds in place of 7.
+
+A smooth blade of long faces also takes seconds to survey or to plan, at any slope and heading. At
+1 by 400 or 1 by 1,000 faces, that's one to three times as long as when it's finely cut. These
+shapes are still slow:
+- **Long faces that are pleated, on a sloping blade,** since they're then in each other's way. A
+  survey at 1 by 1,000 faces takes 8 seconds if the model is rounded to millimeters, and 25 if each
+  face twists from a round root to a flat tip. More sections along the blade help.
+- **Many thousands of long faces around a sloping blade.** A plan takes 7 seconds at 1 by 4,000, and
+  20 at 1 by 10,000. If they're pleated too, a survey can take minutes.
+- **A crumpled scan,** whose plan can need thousands of photos, and take minutes.
 
 Most of a survey's work is avoided:
 1. `layout` cuts the map into *shards*, each some rows and columns of one triangle, and groups those
@@ -239,3 +249,5 @@ If one of these fails, the program stops with code 101, and gives no map and no 
   check that just the turned ones are refused.
 - Writing the picture as a PNG, and the rest of the report.
 - That a run fits in too little memory to keep a second photo.
+- That long faces take at most four times as long as a fine cut. `test/long_faces.py` times a few
+  blades, and `slow/any_blade.py`, which the gate doesn't run, draws their slopes, cuts and layouts.

@@ -1,4 +1,6 @@
 # Reviews
+Each describes the program at its commit. Since then, both bugs of speed have been mended, and so
+have the gaps about reused names, EXIF orientation and pointed tips.
 
 ## 2027-01-07, at 407a47c
 One bug, of speed. No wrong answer, lost data or panic was found.
