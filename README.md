@@ -131,7 +131,7 @@ furthest try past its limit, there's one more, 0.87 of the last decimal inside t
 far one is dropped if that brings it in as far as the nearest.
 
 ## Speed
-On four cores with AVX-512, a whole blade takes 1.5 seconds and 170 MB, with its photos in the file
+On four cores with AVX-512, a whole blade takes 1.5 seconds and 180 MB, with its photos in the file
 cache. That's 400,000 triangles, 164 JPEGs of 20 megapixels and a map of 16,384 by 2,662, as made
 by `bench/make_survey.go`. The example on a map of 65,536 by 8,192 takes 3 seconds and 1.2 GB. A PNG
 photo is decoded whole, which takes about a third of a second for 20 megapixels.
