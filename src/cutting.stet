@@ -47,11 +47,7 @@ simd fn gather_group(
     if not space.has_area(corners) { continue }
 
     first_row = rows.size
-    covered.each_row(
-      0,
-      65_536,
-      (y, first, end) => rows.push((y, Run { first: u16(first), last: u16(end - 1) })),
-    )
+    covered.each_row(0, 65_536, (y, first, end) => rows.push((y, Run(u16(first), u16(end - 1)))))
     lost = losses[losses.partition_point(loss => loss.triangle < source)..]
     if lost.first()?.triangle == source {
       own = rows.split_off(first_row)
@@ -66,7 +62,7 @@ simd fn gather_group(
 
 // A part of a triangle that's no larger than a shard: these columns of the rows start..end in its
 // group's list.
-data Piece { triangle: u32, points: [u32; 3], start: Int, end: Int, columns: Run }
+data Piece { triangle: u32, points: [u32; 3], start: Int, end: Int, columns: Columns }
 
 // Cuts up a triangle, whose rows are those from `first_row` on.
 inline fn add_pieces(
@@ -78,9 +74,9 @@ inline fn add_pieces(
 ) {
   for start in first_row..rows.size by shard_rows {
     end = min(start + shard_rows, rows.size)
-    var columns = rows[start].1, spots = 0
+    var columns = rows[start].1.columns, spots = 0
     for (_, run) in rows[start..end] {
-      (columns, spots) = (columns.joined(run), spots + run.size())
+      (columns, spots) = (columns.joined(run.columns), spots + run.size())
     }
 
     (whole, height) = (Piece { triangle, points, start, end, columns }, spots / columns.size())
@@ -94,7 +90,7 @@ inline fn add_pieces(
     for first in columns.first - columns.first % width..=columns.last by width {
       pieces.push(Piece {
         ..whole,
-        columns: Run { first: u16(first), last: u16(first + width - 1) },
+        columns: Columns { first: u16(first), last: u16(first + width - 1) },
       })
     }
   }
@@ -110,7 +106,7 @@ inline fn regions_of(take pieces: List<Piece>, rows: [(Int, Run)]) -> List<Regio
   for piece in pieces {
     own.clear()
     for (y, run) in rows[piece.start..piece.end] {
-      if run.within(piece.columns) is some(part) { own.push((y, part)) }
+      if run.cut_to(piece.columns) is some(part) { own.push((y, part)) }
     }
 
     group.add_shards(piece.triangle, piece.points, own)
@@ -124,13 +120,13 @@ inline fn regions_of(take pieces: List<Piece>, rows: [(Int, Run)]) -> List<Regio
 fn without(rows: [(Int, Run)], triangle: u32, losses: [Loss]) -> List<(Int, Run)> {
   var kept = List<(Int, Run)>(), next = 0
   for (y, run) in rows {
-    var first = Int(run.first)
+    var first = Int(run.columns.first)
     while losses.get(next) is some(loss) and loss.triangle == triangle and loss.y == y {
-      if first < loss.x { kept.push((y, Run { first: u16(first), last: loss.x - 1 })) }
+      if first < loss.x { kept.push((y, Run(u16(first), loss.x - 1))) }
       (first, next) = (Int(loss.x) + 1, next + 1)
     }
 
-    if first <= run.last { kept.push((y, Run { first: u16(first), last: run.last })) }
+    if first <= run.columns.last { kept.push((y, Run(u16(first), run.columns.last))) }
   }
 
   kept
@@ -142,12 +138,12 @@ inline fn Group.add_shards(edit self, triangle: u32, points: [u32; 3], rows: [(I
     if @spot_count >= region_spots { @close_region() }
     (runs_before, first_spot) = (@runs.size, u16(@spot_count))
     spec earlier_runs = @runs
-    var columns = first_run, count = 0
+    var columns = first_run.columns, count = 0
     while rows.get(next + count) is some((y, run)) and y == top + count {
       invariant @runs.size == runs_before + count and @runs[..runs_before] == earlier_runs
       invariant @spot_count == first_spot + spots_in(@runs[runs_before..])
 
-      columns = columns.joined(run)
+      columns = columns.joined(run.columns)
       @runs.push(run)
       @spot_count += run.size()
       count += 1

@@ -16,22 +16,29 @@ import ./space { Vector }
 import ./tree { Tree }
 import ./triple { each_corner }
 
-// The columns from `first` to `last` of one row. It may be cut from a longer run, which has
-// `skipped` more before it. Spots are placed by steps from there, so that a cut doesn't move them.
-pub data Run { first: u16, last: u16, skipped: u16 = 0 } where first <= last
+// The map's columns from `first` to `last`.
+pub data Columns { first: u16, last: u16 } where first <= last
 
-pub inline fn Run.size(self) -> Size { Int(@last) - @first + 1 }
+pub inline fn Columns.size(self) -> Size { Int(@last) - @first + 1 }
 
-// The column that its spots are placed from.
-pub inline fn Run.origin(self) -> Int { Int(@first) - @skipped }
-
-inline fn Run.joined(self, other: Run) -> Run {
-  Run { first: min(@first, other.first), last: max(@last, other.last) }
+inline fn Columns.joined(self, other: Columns) -> Columns {
+  Columns { first: min(@first, other.first), last: max(@last, other.last) }
 }
 
-inline fn Run.within(self, columns: Run) -> Run? {
-  (first, last) = (max(@first, columns.first), min(@last, columns.last))
-  if first <= last { Run { first, last, skipped: u16(first - @origin()) } } else { none }
+// One triangle's spots, side by side in a row. They're placed on the blade by steps from the column
+// `origin`. A run that's cut from a longer one keeps its origin, so that the cut moves no spot.
+pub data Run { columns: Columns, origin: u16 } where origin <= columns.first
+
+// A run that hasn't been cut.
+pub inline fn Run.new(first: u16, last: u16) -> Run {
+  Run { columns: Columns { first, last }, origin: first }
+}
+
+pub inline fn Run.size(self) -> Size { @columns.size() }
+
+inline fn Run.cut_to(self, kept: Columns) -> Run? {
+  (first, last) = (max(@columns.first, kept.first), min(@columns.last, kept.last))
+  if first <= last { Run { ..self, columns: Columns { first, last } } } else { none }
 }
 
 // Some of one triangle's pixels: a run in each of some rows, from `top` down. Most triangles are
@@ -41,7 +48,7 @@ pub data Shard {
   points: [u32; 3],  // Its corners' indexes among the layout's points.
   top: u16,
   rows: u16,
-  columns: Run,  // From the leftmost to the rightmost.
+  columns: Columns,  // From the leftmost to the rightmost.
   first_run: u16,
   first_spot: u16,
 }

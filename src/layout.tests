@@ -26,7 +26,9 @@ fn drawing(layout: Layout) -> List<Text> {
   var rows = List.filled(layout.height, List.filled(layout.width, u8('.')))
   for region in layout.regions {
     region.each_run(0, layout.height, (y, run, _, shard) => {
-      rows[y][run.first..run.first + run.size()].fill('0' + u8(region.shards[shard].triangle))
+      rows[y][run.columns.first..run.columns.first + run.size()].fill(
+        '0' + u8(region.shards[shard].triangle)
+      )
     })
   }
 
@@ -46,7 +48,7 @@ test "a pixel's center is placed on the blade, even in a mirrored layout" {
     region.each_run(0, 2, (y, run, _, shard) => {
       facet = layout.facet(region.shards[shard])
       expect facet.normal == space.vector(0.0, 0.0, 1.0)
-      for x in Int(run.first)..=Int(run.last) {
+      for x in Int(run.columns.first)..=Int(run.columns.last) {
         along = if is_mirrored { 3.5 - F64(x) } else { F64(x) + 0.5 }
         expect facet.position(x, y) == space.vector(along, 1.5 - F64(y), 7.0)
       }
@@ -102,6 +104,6 @@ test "a long face is cut into short shards, whose spots are placed as if it were
   expect drawing(layout) == [500, 1500, 2500, 3500].map(size => "0".repeat(size).pad_end(4000, '.'))
   for region in layout.regions {
     expect region.shards.all(shard => shard.columns.size() <= 32)
-    expect region.runs.all(run => run.origin() == 0)
+    expect region.runs.all(run => run.origin == 0)
   }
 }

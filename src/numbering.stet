@@ -4,7 +4,7 @@ part of layout
 pub spec fn spots_in(runs: [Run]) -> Int {
   claim result >= 0
 
-  runs.sum(run => run.last - run.first + 1)
+  runs.sum(run => run.columns.last - run.columns.first + 1)
 }
 
 // The spots are numbered from 0, shard by shard and run by run, with none left out.
@@ -62,7 +62,8 @@ pub spec fn row_at(runs: [Run], spot: Int) -> Int {
 
 pub proof fn spots_of_row(runs: [Run], row: Int) {
   require 0 <= row < runs.size
-  claim spots_in(runs[..row + 1]) == spots_in(runs[..row]) + runs[row].last - runs[row].first + 1
+  claim spots_in(runs[..row + 1])
+    == spots_in(runs[..row]) + runs[row].columns.last - runs[row].columns.first + 1
   claim spots_in(runs[..row + 1]) <= spots_in(runs)
   claim every spot in spots_in(runs[..row])..spots_in(runs[..row + 1]) { row_at(runs, spot) == row }
 
@@ -82,7 +83,7 @@ pub spec fn Region.pixel_of(self, spot: Int) -> (Int, Int)? {
   shard = @shards[@shard_at(spot)]
   (runs, offset) = (@runs[shard.first_run..shard.first_run + shard.rows], spot - shard.first_spot)
   row = row_at(runs, offset)
-  (runs[row].first + offset - spots_in(runs[..row]), shard.top + row)
+  (runs[row].columns.first + offset - spots_in(runs[..row]), shard.top + row)
 }
 
 pub proof fn pixels_of_run(region: Region, index: Int, row: Int) {
@@ -95,7 +96,7 @@ pub proof fn pixels_of_run(region: Region, index: Int, row: Int) {
   claim first + runs[row].size() <= region.spot_count
   claim every spot in first..first + runs[row].size() {
     region.pixel_of(spot) is some((x, y))
-      and x == runs[row].first + spot - first
+      and x == runs[row].columns.first + spot - first
       and y == shard.top + row
   }
 

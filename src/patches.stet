@@ -2,7 +2,7 @@
 import parallel
 import ./canvas { Spot }
 import ./coverage { Coverage }
-import ./layout { Run }
+import ./layout { Columns }
 import ./space { Vector }
 
 // Pixels with one mark that touch, if only at a corner. The bounds are inclusive.
@@ -18,7 +18,7 @@ pub data Patch {
 
 // Marked columns of one row, all in one of a region's shards. Following `parent` leads to the
 // patch's first gap.
-data Gap { y: u16, columns: Run, shard: u16, region: u32, parent: Int = 0 }
+data Gap { y: u16, columns: Columns, shard: u16, region: u32, parent: Int = 0 }
 
 fn Gap.start(self) -> Int { @columns.first }
 
@@ -67,12 +67,12 @@ fn gaps_in(map: Coverage, region: Int, mark: Spot) -> List<Gap> {
   if canvas.count_marked(spots, mark) == 0 { return gaps }
 
   map.layout.regions[region].each_run(0, map.layout.height, (y, run, first_spot, shard) => {
-    row = spots[first_spot..first_spot + run.size()]
+    (row, left) = (spots[first_spot..first_spot + run.size()], run.columns.first)
     var end = 0
     while row[end..].find(mark) is some(skipped) {
       start = end + skipped
       end = start + (row[start..].find_where(spot => spot != mark) else row.size - start)
-      columns = Run { first: u16(run.first + start), last: u16(run.first + end - 1) }
+      columns = Columns { first: u16(left + start), last: u16(left + end - 1) }
       gaps.push(Gap { y: u16(y), columns, shard: u16(shard), region: u32(region) })
     }
   })

@@ -84,7 +84,7 @@ fn checked_plan(seed: u64, decimals: Decimals? = none) -> Plan {
   for region in map.layout.regions {
     for spot in 0..region.spot_count {
       site = Site(map.layout, region, spot)
-      pixel = site.row * 12 + site.run_start + site.steps
+      pixel = site.row * 12 + site.column()
       if not marked[pixel] { continue }
       head_on =
         kit.pose(Aim.from(site.position(), site.facet.normal, 0.8 * kit.pixel_size * kit.focal))

@@ -22,9 +22,9 @@ fn each_view(seed: u64, visit: fn(Plate, Shot, F32?, [Glimpse?])) {
       for shard in region.shards {
         var glimpses = List<Glimpse?>()
         for row, run in region.runs_of(shard) {
-          stride = Stride(layout.facet(shard), run.origin(), shard.top + row, shot.view.camera)
+          stride = Stride(layout.facet(shard), run, shard.top + row, shot.view.camera)
           for step in 0..run.size() {
-            glimpses.push(shot.view.glimpse(stride.spot(i32(run.skipped + step)), stride.normal))
+            glimpses.push(shot.view.glimpse(stride.spot(i32(step)), stride.normal))
           }
         }
 

@@ -34,8 +34,7 @@ spec fn place_of(facet: Facet, top: u16, runs: [Run], lens: Camera, spot: Int) -
 
   if not 0 <= spot < spots_in(runs) { return space.cube(0.0) }
   row = row_at(runs, spot)
-  steps = runs[row].skipped + spot - spots_in(runs[..row])
-  Stride(facet, runs[row].origin(), top + row, lens).spot(i32(steps))
+  Stride(facet, runs[row], top + row, lens).spot(i32(spot - spots_in(runs[..row])))
 }
 
 const lanes = 8
@@ -128,7 +127,7 @@ inline fn Points.place(edit self, facet: Facet, top: u16, runs: [Run], count: Si
     invariant at == spots_in(runs[..row])
 
     proof spots_of_row(runs, row)
-    stride = Stride(facet, run.origin(), top + row, lens)
+    stride = Stride(facet, run, top + row, lens)
     var first = 0
     while first < run.size() {
       invariant every i in 0..at + min(first, run.size()) {
@@ -137,7 +136,7 @@ inline fn Points.place(edit self, facet: Facet, top: u16, runs: [Run], count: Si
 
       var xs = [0.0; lanes], ys = [0.0; lanes], zs = [0.0; lanes]
       for k in 0..lanes {
-        spot = stride.spot(i32(run.skipped + first + k))
+        spot = stride.spot(i32(first + k))
         (xs[k], ys[k], zs[k]) = (spot.x, spot.y, spot.z)
       }
 

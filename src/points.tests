@@ -20,7 +20,7 @@ fn pixels_for(count: Size, promise: Promise, facing: F64 = -1.0) -> Pixels? {
   }
 
   var spots = Points(), wanted = Pixels {}
-  spots.place(facet, 0, [Run { first: 0, last: u16(count - 1) }], count, view_of_wall().camera)
+  spots.place(facet, 0, [Run(0, u16(count - 1))], count, view_of_wall().camera)
   if spots.add_promised(view_of_wall(), promise, edit wanted) { wanted } else { none }
 }
 

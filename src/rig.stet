@@ -2,7 +2,7 @@
 import ./camera { Camera, Decimals, Pose }
 import ./depth
 import ./forecast { Shot }
-import ./layout { Facet, Layout, Region }
+import ./layout { Facet, Layout, Region, Run }
 import ./obstacles
 import ./picture { Format, Side }
 import ./space { Vector }
@@ -100,34 +100,30 @@ pub fn Rig.allows(self, tree: Tree, pose: Pose) -> Bool {
   pose.problem() is none and obstacles.intruder(tree, pose.position(), @clearance) is none
 }
 
-// A spot, which is `steps` along from the start of its run. A survey places it that way, and any
-// other would round differently.
-pub data Site { facet: Facet, run_start: Int, row: Int, steps: i32 }
+// One spot, with all that a `Stride` needs to place it just as a survey does.
+pub data Site { facet: Facet, run: Run, row: Int, index: i32 }
 
 pub fn Site.new(layout: Layout, region: Region, spot: Int) -> Site {
   shard = region.shards[region.shards.partition_point(shard => shard.first_spot <= spot) - 1]
   runs = region.runs_of(shard)
-  var row = 0, steps = spot - shard.first_spot
-  while steps >= runs[row].size() {
-    steps -= runs[row].size()
+  var row = 0, index = spot - shard.first_spot
+  while index >= runs[row].size() {
+    index -= runs[row].size()
     row += 1
   }
 
-  Site {
-    facet: layout.facet(shard),
-    run_start: runs[row].origin(),
-    row: shard.top + row,
-    steps: i32(runs[row].skipped + steps),
-  }
+  Site { facet: layout.facet(shard), run: runs[row], row: shard.top + row, index: i32(index) }
 }
 
-pub fn Site.position(self) -> Vector { @facet.position(@run_start + @steps, @row) }
+pub fn Site.column(self) -> Int { @run.columns.first + @index }
+
+pub fn Site.position(self) -> Vector { @facet.position(@column(), @row) }
 
 // The pose is allowed, and its photo would be usable at the site, and fine enough.
 pub fn Rig.mends(self, tree: Tree, pose: Pose, site: Site) -> Bool {
   sight = View(Camera(pose, @width, @height), @max_angle)
-  stride = Stride(site.facet, site.run_start, site.row, sight.camera)
-  spot = stride.spot(site.steps)
+  stride = Stride(site.facet, site.run, site.row, sight.camera)
+  spot = stride.spot(site.index)
   sight.glimpse(spot, stride.normal) is some(glimpse)
     and glimpse.detail >= view.detail_at(@pixel_size)
     and @allows(tree, pose)

@@ -108,10 +108,12 @@ inline fn draw_run(
   spots: [Spot],
   edit pixels: [Color],
 ) {
-  require band.top <= y < band.bottom, run.last < band.width
+  require band.top <= y < band.bottom, run.columns.last < band.width
   proved require first_spot + run.size() <= _region.spot_count
   proved require every spot in first_spot..first_spot + run.size() {
-    _region.pixel_of(spot) is some((x, row)) and x == run.first + spot - first_spot and row == y
+    _region.pixel_of(spot) is some((x, row))
+      and x == run.columns.first + spot - first_spot
+      and row == y
   }
 
   claim is_only_filled(band, _region, old pixels, pixels)
@@ -121,7 +123,7 @@ inline fn draw_run(
       and shows(pixels.get(at), spots[spot])
   }
 
-  start = (y - band.top) * band.width + run.first
+  start = (y - band.top) * band.width + run.columns.first
   own = spots[first_spot..first_spot + run.size()]
   prove every at in start..start + own.size {
     band.index_of(_region, first_spot + at - start) == at

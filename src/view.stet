@@ -1,6 +1,6 @@
 // What one photo shows of a spot on the blade.
 import ./camera { Camera }
-import ./layout { Facet }
+import ./layout { Facet, Run }
 import ./space { Vector }
 
 // How far from head-on a camera may look at a spot, in degrees. Nearer to edge-on, one pixel spans
@@ -74,15 +74,20 @@ pub inline fn View.glimpse_if_shown(self, spot: Vector, normal: Vector) -> Glimp
   }
 }
 
-// A run of spots, in a camera's space.
-pub data Stride { first: Vector, step: Vector, normal: Vector }
+// A run's spots in a camera's space. The survey and the planner both place spots by this, since any
+// other way would round differently.
+pub type Stride { origin: Vector, step: Vector, steps_to_first: u16, pub readonly normal: Vector }
 
-pub inline fn Stride.new(facet: Facet, x: Int, y: Int, lens: Camera) -> Stride {
+pub inline fn Stride.new(facet: Facet, run: Run, y: Int, lens: Camera) -> Stride {
   Stride {
-    first: lens.place(facet.position(x, y)),
+    origin: lens.place(facet.position(run.origin, y)),
     step: lens.turn(facet.per_column),
+    steps_to_first: run.columns.first - run.origin,
     normal: lens.turn(facet.normal),
   }
 }
 
-pub inline fn Stride.spot(self, index: i32) -> Vector { @first + @step * F64(index) }
+// The run's first spot has the index 0.
+pub inline fn Stride.spot(self, index: i32) -> Vector {
+  @origin + @step * F64(@steps_to_first + index)
+}
