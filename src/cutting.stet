@@ -1,26 +1,21 @@
 // Cuts triangles into shards, and packs the shards into regions.
 part of layout
 
-// A region is closed when it has this many triangles or spots.
+// Regions are made from groups of up to this many triangles, which are close together on the blade.
 const region_triangles = 128
+
+// A region is closed when it has this many spots.
 const region_spots = 1 << 14
 
-// A shard has at most this many rows. It's at most a few times as wide as it's tall, within these
-// limits, so that one photo can win all of it even on a long face.
+// A shard is kept short, so that one photo can win all of it even on a long face. It has at most
+// `shard_rows`. It may be as wide as the last of `shard_widths` that's within `shard_aspect` times
+// its average height, and always as wide as the first.
 const shard_rows = 64
 const shard_widths = [32, 64, 128, 256]
+const shard_aspect = 8
 
-// The regions of one group of triangles. The last one is still open.
-type Group {
-  regions: List<Region> = [],
-  shards: List<Shard> = [],
-  runs: List<Run> = [],
-  spot_count: Size = 0,
-}
-  claim is_packed(@shards, @runs, @spot_count)
-
-// `sources` has the model's index of each triangle, and `start` is the first one's in the tree.
-// Also returns how many of them aren't mapped.
+// Returns a group's regions, and how many of its triangles aren't mapped. `sources` has the model's
+// index of each triangle, and `start` is the first one's in the tree.
 simd fn gather_group(
   blade: Model,
   points: [Corner],
@@ -30,24 +25,22 @@ simd fn gather_group(
 ) -> (List<Region>, Int) {
   var rows = List<(Int, Run)>(), pieces = List<Piece>(), unmapped = 0
   for offset, source in sources {
-    flat = blade.triangles[source].flat else [0; 3]
-    outline = if blade.triangles[source].flat is none {
-      none
-    } else {
-      Outline.of(each_corner(flat, index => points[index]))
-    }
-
-    covered = outline else {
+    triangle = blade.triangles[source]
+    (flat, outline) = on_map(triangle, points) else {
       unmapped += 1
       continue
     }
 
     // There's nothing to photograph on a triangle with no area, as at a pointed tip.
-    corners = each_corner(blade.triangles[source].corners, index => blade.vertices[index])
+    corners = each_corner(triangle.corners, index => blade.vertices[index])
     if not space.has_area(corners) { continue }
 
     first_row = rows.size
-    covered.each_row(0, 65_536, (y, first, end) => rows.push((y, Run(u16(first), u16(end - 1)))))
+    outline.each_row(
+      0,
+      raster.max_side,
+      (y, first, end) => rows.push((y, Run(u16(first), u16(end - 1)))),
+    )
     lost = losses[losses.partition_point(loss => loss.triangle < source)..]
     if lost.first()?.triangle == source {
       own = rows.split_off(first_row)
@@ -60,9 +53,39 @@ simd fn gather_group(
   (regions_of(pieces, rows), unmapped)
 }
 
+// Returns the indexes of a triangle's points, and its outline. It's none if the triangle has no
+// layout, or no area on the map.
+inline fn on_map(triangle: model.Triangle, points: [Corner]) -> ([u32; 3], Outline)? {
+  flat = try triangle.flat
+  (flat, try Outline.of(each_corner(flat, index => points[index])))
+}
+
+// Takes out the pixels that earlier triangles keep. `losses` begins with this triangle's.
+fn without(rows: [(Int, Run)], triangle: u32, losses: [Loss]) -> List<(Int, Run)> {
+  var kept = List<(Int, Run)>(), next = 0
+  for (y, run) in rows {
+    var first = Int(run.columns.first)
+    while losses.get(next) is some(loss) and loss.triangle == triangle and loss.y == y {
+      if first < loss.x { kept.push((y, Run(u16(first), loss.x - 1))) }
+      (first, next) = (Int(loss.x) + 1, next + 1)
+    }
+
+    if first <= run.columns.last { kept.push((y, Run(u16(first), run.columns.last))) }
+  }
+
+  kept
+}
+
 // A part of a triangle that's no larger than a shard: these columns of the rows start..end in its
 // group's list.
 data Piece { triangle: u32, points: [u32; 3], start: Int, end: Int, columns: Columns }
+
+// Numbers the cell where a piece begins, in a grid of the tallest and narrowest shards. The numbers
+// go in reading order, since the cell's row is packed above the 16 bits that any column fits in.
+inline fn Piece.cell(self, rows: [(Int, Run)]) -> Int {
+  (row, column) = (rows[@start].0 / shard_rows, Int(@columns.first / shard_widths[0]))
+  row << 16 | column
+}
 
 // Cuts up a triangle, whose rows are those from `first_row` on.
 inline fn add_pieces(
@@ -80,7 +103,7 @@ inline fn add_pieces(
     }
 
     (whole, height) = (Piece { triangle, points, start, end, columns }, spots / columns.size())
-    width = shard_widths.last_where(each => each <= 8 * height) else shard_widths[0]
+    width = shard_widths.last_where(each => each <= shard_aspect * height) else shard_widths[0]
     if columns.size() <= width {
       pieces.push(whole)
       continue
@@ -96,11 +119,10 @@ inline fn add_pieces(
   }
 }
 
-// A region takes a short stretch of many long triangles, and not the whole length of one.
+// The pieces are packed cell by cell, so that a region takes a short stretch of many long
+// triangles, and not the whole length of one.
 inline fn regions_of(take pieces: List<Piece>, rows: [(Int, Run)]) -> List<Region> {
-  pieces.sort_by_int(piece => {
-    (rows[piece.start].0 / shard_rows) << 16 | Int(piece.columns.first / shard_widths[0])
-  })
+  pieces.sort_by_int(piece => piece.cell(rows))
 
   var group = Group {}, own = List<(Int, Run)>()
   for piece in pieces {
@@ -116,21 +138,14 @@ inline fn regions_of(take pieces: List<Piece>, rows: [(Int, Run)]) -> List<Regio
   take group.regions
 }
 
-// `losses` begins with this triangle's.
-fn without(rows: [(Int, Run)], triangle: u32, losses: [Loss]) -> List<(Int, Run)> {
-  var kept = List<(Int, Run)>(), next = 0
-  for (y, run) in rows {
-    var first = Int(run.columns.first)
-    while losses.get(next) is some(loss) and loss.triangle == triangle and loss.y == y {
-      if first < loss.x { kept.push((y, Run(u16(first), loss.x - 1))) }
-      (first, next) = (Int(loss.x) + 1, next + 1)
-    }
-
-    if first <= run.columns.last { kept.push((y, Run(u16(first), run.columns.last))) }
-  }
-
-  kept
+// The regions of one group of triangles. The last one is still open.
+type Group {
+  regions: List<Region> = [],
+  shards: List<Shard> = [],
+  runs: List<Run> = [],
+  spot_count: Size = 0,
 }
+  claim is_packed(@shards, @runs, @spot_count)
 
 inline fn Group.add_shards(edit self, triangle: u32, points: [u32; 3], rows: [(Int, Run)]) {
   var next = 0

@@ -3,12 +3,13 @@
 import ./triple { each_corner }
 
 // With corners placed to 2^-14 of a pixel, this is as large as keeps the products within an Int.
-pub type Side = Int where 1 <= it <= 65_536
+pub const max_side = 65_536
+pub type Side = Int where 1 <= it <= max_side
 
 const pixel = 1 << 14
 
 // A distance from the map's left or top, in 2^-14 of a pixel. A nudge can take it just outside.
-type Fixed = Int where -pixel <= it <= 65_537 * pixel
+type Fixed = Int where -pixel <= it <= (max_side + 1) * pixel
 
 // A small distance, in 256ths of a pixel.
 pub type Nudge = Int where -16 <= it <= 16
