@@ -13,10 +13,10 @@ import ./tree { Tree }
 import ./view { View }
 
 // Takes the tries that mend the site.
-pub fn best(layout: Layout, left: [Need], kit: Rig, site: Site, aims: [Aim]) -> Aim {
+pub fn best(layout: Layout, left: [Need], rig: Rig, site: Site, aims: [Aim]) -> Aim {
   furthest = aims.max_by(aim => aim.distance) else panic("some try mends the site")
-  diagonal = furthest.distance * F64(kit.width).hypot(F64(kit.height)) / kit.focal
-  judge = Judge { tree: layout.tree, kit, samples: samples_around(layout, left, site, diagonal) }
+  diagonal = furthest.distance * F64(rig.width).hypot(F64(rig.height)) / rig.focal
+  judge = Judge { tree: layout.tree, rig, samples: samples_around(layout, left, site, diagonal) }
   var starts = parallel.map(aims, aim => Scored { aim, score: judge.score(aim) })
   starts.sort_by(start => -start.score)
   ends = parallel.map(starts.first_items(climbs), start => judge.climb(start, site))
@@ -42,7 +42,7 @@ fn Judge.climb(self, start: Scored, site: Site) -> Scored {
         for signed_step in [step, -step] {
           aim = @moved(best.aim, move, signed_step)
           if aim.pitch.abs() > 90.0 or @score_if_clear(aim) <= best.score { continue }
-          if not @kit.mends(@tree, @kit.pose(aim), site) { continue }
+          if not @rig.mends(@tree, @rig.pose(aim), site) { continue }
           score = @score(aim)
           if score > best.score { best = Scored { aim, score } }
         }
@@ -124,13 +124,13 @@ const golden_ratio = 1.618_033_988_749_895
 
 fn fraction_of(number: F64) -> F64 { number - number.floor() }
 
-type Judge { tree: read Tree, kit: Rig, samples: List<Sample> }
+type Judge { tree: read Tree, rig: Rig, samples: List<Sample> }
 
 // A sample that's within this share of a limit is worth down to half, since the spots beside it
 // may be past that limit.
 const margin = 0.05
 
-fn Judge.view_of(self, aim: Aim) -> View { @kit.shot(@kit.pose(aim)).view }
+fn Judge.view_of(self, aim: Aim) -> View { @rig.shot(@rig.pose(aim)).view }
 
 // Adds up the samples that the photo would mend.
 fn Judge.score(self, aim: Aim) -> F64 {
@@ -158,7 +158,7 @@ inline fn Judge.room(self, sight: View, sample: Sample) -> F64? {
   lens = sight.camera
   (spot, normal) = (lens.place(sample.position), lens.turn(sample.normal))
   glimpse = try sight.glimpse(spot, normal)
-  size = 1.0 / (F64(glimpse.detail).sqrt() * @kit.pixel_size)
+  size = 1.0 / (F64(glimpse.detail).sqrt() * @rig.pixel_size)
   sideways =
     2.0 * lens.focal / spot.z * max(spot.x.abs() / F64(lens.width), spot.y.abs() / F64(lens.height))
   slant = (1.0 + normal.dot(spot) / spot.length()) / (1.0 - sight.least_cosine)

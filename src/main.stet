@@ -241,7 +241,7 @@ fn publish(options: Options, map: Coverage) -> u8 {
       and (told.unseen == 0 and told.coarse == 0) == map.has_no_mark()
   }
 
-  (tally, planned) = (map.tally(), options.rig().map(kit => plan.make(map, kit)))
+  (tally, planned) = (map.tally(), options.rig().map(rig => plan.make(map, rig)))
   {
     map_file.save(options.out.path(), map)
     var text = report.text(map, tally, options.patches)

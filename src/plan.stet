@@ -16,32 +16,32 @@ import ./view
 // The poses have no names yet. `left` is how many spots would still be unseen or coarse.
 pub data Plan { poses: List<Pose>, left: Int }
 
-pub fn make(map: Coverage, kit: Rig) -> Plan {
-  require map.required == view.detail_at(kit.pixel_size)
-  claim every pose in result.poses { kit.allows(map.layout.tree, pose) }
-  claim if kit.decimals is some(places) {
+pub fn make(map: Coverage, rig: Rig) -> Plan {
+  require map.required == view.detail_at(rig.pixel_size)
+  claim every pose in result.poses { rig.allows(map.layout.tree, pose) }
+  claim if rig.decimals is some(places) {
     every pose in result.poses { pose.is_rounded(places) }
   }
 
-  (flat, ways) = (map.layout, scout.approaches(kit))
+  (flat, ways) = (map.layout, scout.approaches(rig))
   var left = needs.of(map), leads = List.filled(left.size, Lead.unknown), poses = List<Pose>()
   along = longest_axis(left)
   loop {
     leads.parallel_each((index, edit lead) => {
-      lead = next_lead(lead, flat, flat.regions[index], left[index], kit, ways)
+      lead = next_lead(lead, flat, flat.regions[index], left[index], rig, ways)
     })
 
     site =
       leads.filter_map(lead => lead.site()).min_by(site => site.position().dot(along)) else break
-    var search = Scout(flat.tree, kit, ways)
-    pose = kit.pose(framing.best(flat, left, kit, site, search.aims(site)))
-    if not kit.allows(flat.tree, pose) { panic("a planned photo keeps the clearance") }
-    if kit.decimals is some(places) and not pose.is_rounded(places) {
+    var search = Scout(flat.tree, rig, ways)
+    pose = rig.pose(framing.best(flat, left, rig, site, search.aims(site)))
+    if not rig.allows(flat.tree, pose) { panic("a planned photo keeps the clearance") }
+    if rig.decimals is some(places) and not pose.is_rounded(places) {
       panic("a planned photo is judged as it will be written")
     }
 
     before = needs.count(left)
-    needs.mend(edit left, flat, kit.shot(pose), view.detail_at(kit.pixel_size))
+    needs.mend(edit left, flat, rig.shot(pose), view.detail_at(rig.pixel_size))
     if needs.count(left) == before {
       panic("a planned photo mends the spot that it was framed for")
     }
@@ -72,7 +72,7 @@ fn next_lead(
   layout: Layout,
   region: Region,
   need: Need,
-  kit: Rig,
+  rig: Rig,
   ways: [Approach],
 ) -> Lead {
   first = match last {
@@ -84,7 +84,7 @@ fn next_lead(
   untried = need.spots[need.spots.partition_point(spot => spot < first)..]
   if last is :found(_, _) and untried.first() == first { return last }
 
-  var search = Scout(layout.tree, kit, ways)
+  var search = Scout(layout.tree, rig, ways)
   for spot in untried {
     site = Site(layout, region, spot)
     if not search.aims(site, enough: 1).is_empty() { return :found(spot, site) }

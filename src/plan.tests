@@ -11,29 +11,29 @@ import ./surveys { magenta, yellow }
 import ./tree
 import ./triple
 
-fn blank_photo(kit: Rig) -> Picture {
-  pixels = List.filled(kit.width * kit.height, Color { red: 9, green: 9, blue: 9 })
-  Picture { width: kit.width, height: kit.height, pixels }
+fn blank_photo(rig: Rig) -> Picture {
+  pixels = List.filled(rig.width * rig.height, Color { red: 9, green: 9, blue: 9 })
+  Picture { width: rig.width, height: rig.height, pixels }
 }
 
 // Which pixels the plain survey marks.
-fn marks(scene: Scene, kit: Rig, poses: [Pose], photos: [Picture]) -> List<Bool> {
+fn marks(scene: Scene, rig: Rig, poses: [Pose], photos: [Picture]) -> List<Bool> {
   plain_survey.picture_of(
     model.parse(scene.obj),
     poses,
     photos,
     scene.width,
     scene.height,
-    kit.max_angle,
-    kit.pixel_size,
+    rig.max_angle,
+    rig.pixel_size,
   ).map(color => color == magenta or color == yellow)
 }
 
 // Plans a survey, and returns the plan as its file gives it.
-fn written_plan(map: Coverage, kit: Rig) -> Plan {
-  var found = make(map, kit)
+fn written_plan(map: Coverage, rig: Rig) -> Plan {
+  var found = make(map, rig)
   for number, edit pose in found.poses { pose.photo = "{number}" }
-  Plan { ..found, poses: camera.parse_poses(camera.list_text(found.poses, kit.decimals)) }
+  Plan { ..found, poses: camera.parse_poses(camera.list_text(found.poses, rig.decimals)) }
 }
 
 // Checks a random scene's plan against the ticket's rules, and returns it. Only the plain survey
@@ -42,26 +42,26 @@ fn checked_plan(seed: u64, decimals: Decimals? = none) -> Plan {
   var rng = random.new(seed)
   placing = scenes.any_placing(edit rng)
   scene = Scene { ..scenes.any_scene(edit rng, placing), width: 12, height: 8 }
-  kit = Rig { ..scenes.any_rig(edit rng, placing, scene.max_angle), decimals }
+  rig = Rig { ..scenes.any_rig(edit rng, placing, scene.max_angle), decimals }
   map = surveys.run(
     scene.obj,
     scene.poses,
     scene.photos,
     12,
     8,
-    kit.max_angle,
-    kit.pixel_size,
+    rig.max_angle,
+    rig.pixel_size,
   ) catch Overlap(_) {
     return Plan { poses: [], left: 0 }
   }
 
-  (found, photo, tree) = (written_plan(map, kit), blank_photo(kit), map.layout.tree)
-  var marked = marks(scene, kit, scene.poses, scene.photos)
+  (found, photo, tree) = (written_plan(map, rig), blank_photo(rig), map.layout.tree)
+  var marked = marks(scene, rig, scene.poses, scene.photos)
   for pose in found.poses {
     expect pose.roll == 0.0 and pose.pitch.abs() <= 90.0 and pose.problem() is none
-    expect nearest_distance(tree, pose) >= kit.clearance * (1.0 - 1e-9)
+    expect nearest_distance(tree, pose) >= rig.clearance * (1.0 - 1e-9)
 
-    (before, alone) = (marked, marks(scene, kit, [pose], [photo]))
+    (before, alone) = (marked, marks(scene, rig, [pose], [photo]))
     marked = List.filled_by(before.size, i => before[i] and alone[i])
     expect marked != before
   }
@@ -73,8 +73,8 @@ fn checked_plan(seed: u64, decimals: Decimals? = none) -> Plan {
     photos,
     12,
     8,
-    kit.max_angle,
-    kit.pixel_size,
+    rig.max_angle,
+    rig.pixel_size,
   ).tally()
   expect found.left == marked.count(is_marked => is_marked)
     and found.left == tally.unseen + tally.coarse
@@ -87,9 +87,9 @@ fn checked_plan(seed: u64, decimals: Decimals? = none) -> Plan {
       pixel = site.row * 12 + site.column()
       if not marked[pixel] { continue }
       head_on =
-        kit.pose(Aim.from(site.position(), site.facet.normal, 0.8 * kit.pixel_size * kit.focal))
-      expect nearest_distance(tree, head_on) < kit.clearance
-        or marks(scene, kit, [head_on], [photo])[pixel]
+        rig.pose(Aim.from(site.position(), site.facet.normal, 0.8 * rig.pixel_size * rig.focal))
+      expect nearest_distance(tree, head_on) < rig.clearance
+        or marks(scene, rig, [head_on], [photo])[pixel]
     }
   }
 
@@ -143,16 +143,16 @@ const drone = Rig {
   clearance: 3.0,
 }
 
-fn plan_for(obj: Str, width: Int, height: Int, kit: Rig) -> Plan {
-  written_plan(surveys.run(obj, [], [], width, height, kit.max_angle, kit.pixel_size), kit)
+fn plan_for(obj: Str, width: Int, height: Int, rig: Rig) -> Plan {
+  written_plan(surveys.run(obj, [], [], width, height, rig.max_angle, rig.pixel_size), rig)
 }
 
 test "a long panel takes few photos, and always the same ones" {
   (obj, (width, height)) = (long_panel(each(0.0, 90.0, 217.0)), each((16, 16), (1000, 50)))
-  kit = Rig { ..drone, decimals: each(none, 0, 2) }
-  found = plan_for(obj, width, height, kit)
+  rig = Rig { ..drone, decimals: each(none, 0, 2) }
+  found = plan_for(obj, width, height, rig)
   expect found.poses.size <= 8 and found.left == 0
-  expect plan_for(obj, width, height, kit) == found
+  expect plan_for(obj, width, height, rig) == found
 }
 
 test "a panel that fits in the frame with a fifth to spare takes one photo" {
@@ -161,8 +161,8 @@ test "a panel that fits in the frame with a fifth to spare takes one photo" {
 }
 
 test "whole degrees leave no spot, even if the frame is a tenth of a degree wide" {
-  kit = Rig { ..drone, width: 200, height: 200, focal: 1e5, decimals: 2 }
-  expect plan_for(long_panel(217.4), 8, 2, kit).left == 0
+  rig = Rig { ..drone, width: 200, height: 200, focal: 1e5, decimals: 2 }
+  expect plan_for(long_panel(217.4), 8, 2, rig).left == 0
 }
 
 const extremes: List<F64> = [-1e12, -1.0, 0.0, 1e-300, 1e-6, 1.0, 1e12]
@@ -178,7 +178,7 @@ test "a plan is made, and is true, for numbers at the ends of what's allowed" (s
   obj.add("f 5/1 6/3 7/4")
 
   sizes = [1e-300, 1e-6, 0.01, 0.01, 1.0, 1e9, F64.max_value()]
-  kit = Rig {
+  rig = Rig {
     width: pick(edit rng, [1, 2, 50, (1 << 31) - 1]),
     height: pick(edit rng, [1, 2, 50, 50]),
     focal: pick(edit rng, [1.0, 100.0, 1e6]),
@@ -188,10 +188,10 @@ test "a plan is made, and is true, for numbers at the ends of what's allowed" (s
     decimals: each(none, 0, 6),
   }
 
-  found = plan_for(obj, 4, 4, kit)
+  found = plan_for(obj, 4, 4, rig)
   expect found.poses.all(pose => pose.problem() is none) and found.poses.size + found.left <= 16
-  if kit.width > 50 { return }
-  photos = List.filled(found.poses.size, blank_photo(kit))
-  tally = surveys.run(obj, found.poses, photos, 4, 4, kit.max_angle, kit.pixel_size).tally()
+  if rig.width > 50 { return }
+  photos = List.filled(found.poses.size, blank_photo(rig))
+  tally = surveys.run(obj, found.poses, photos, 4, 4, rig.max_angle, rig.pixel_size).tally()
   expect tally.unseen + tally.coarse == found.left
 }

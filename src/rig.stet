@@ -71,10 +71,14 @@ fn Aim.in_whole_degrees(self) -> Aim {
   Aim { ..self, yaw: @yaw.round().floor_mod(360.0) + 0.0, pitch: @pitch.round() + 0.0 }
 }
 
-// The direction in which a rounded pose backs off from its target, in place of this one.
-pub fn in_whole_degrees(direction: Vector) -> Vector {
+// The direction in which a pose backs off from its target, if it's aimed from this one.
+pub fn Rig.course(self, direction: Vector) -> Vector {
+  if @decimals is none { return direction }
   Aim.from(space.cube(0.0), direction, 1.0).in_whole_degrees().eye()
 }
+
+// Rounding moves a position by no more than this, which is half the diagonal of its last decimal.
+pub fn Rig.drift(self) -> F64 { @decimals.map(places => 0.87 / 10.0.powi(places)) else 0.0 }
 
 // The pose has no name yet. It's rounded here, before anything judges it, since rounding it later
 // could take it within the clearance, or change what its photo mends.

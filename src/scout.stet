@@ -13,11 +13,6 @@ const sides = 8
 // Each distance is this share of the last.
 const distance_step = 0.7
 
-// Rounding moves a position by no more than this, which is half the diagonal of its last decimal.
-fn drift_of(kit: Rig) -> F64 {
-  kit.decimals.map(places => 0.87 / 10.0.powi(places)) else 0.0
-}
-
 // A direction from a spot, as parts along its level side, its upward side and its normal. The
 // distances are from near to far.
 pub data Approach {
@@ -28,28 +23,28 @@ pub data Approach {
   blind_share: F64,
 }
 
-pub fn approaches(kit: Rig) -> List<Approach> {
-  var head_on = Approach(kit, 0.0, 0.0)
-  head_on.distances.push_unique(0.8 * kit.reach())
+pub fn approaches(rig: Rig) -> List<Approach> {
+  var head_on = Approach(rig, 0.0, 0.0)
+  head_on.distances.push_unique(0.8 * rig.reach())
   head_on.distances.sort()
 
   var all: List<Approach> = [head_on]
   for share in slants {
-    slant = (share * F64(kit.max_angle)).to_radians()
-    for side in 0..sides { all.push(Approach(kit, slant, tau * F64(side) / F64(sides))) }
+    slant = (share * F64(rig.max_angle)).to_radians()
+    for side in 0..sides { all.push(Approach(rig, slant, tau * F64(side) / F64(sides))) }
   }
 
   for edit approach in all {
-    approach.distances.retain(distance => distance + drift_of(kit) >= kit.clearance)
+    approach.distances.retain(distance => distance + rig.drift() >= rig.clearance)
   }
 
   all
 }
 
-fn Approach.new(kit: Rig, slant: F64, side: F64) -> Approach {
+fn Approach.new(rig: Rig, slant: F64, side: F64) -> Approach {
   // From beyond the limit the view is coarse, or else a camera list can't give the position.
-  limit = min(kit.reach() * slant.cos().sqrt(), space.max_coordinate)
-  nearest = 1.001 * max(kit.clearance, camera.min_depth)
+  limit = min(rig.reach() * slant.cos().sqrt(), space.max_coordinate)
+  nearest = 1.001 * max(rig.clearance, camera.min_depth)
   var distances = List<F64>(), distance = 0.98 * limit
   while distance > nearest {
     distances.push(distance)
@@ -60,15 +55,15 @@ fn Approach.new(kit: Rig, slant: F64, side: F64) -> Approach {
     distances.push(nearest)
 
     // If rounding could take the nearest or the furthest try past its limit, one more leaves room.
-    drift = drift_of(kit)
-    if nearest - drift < kit.clearance { distances.push(kit.clearance + drift) }
+    drift = rig.drift()
+    if nearest - drift < rig.clearance { distances.push(rig.clearance + drift) }
     if 0.98 * limit + drift > limit and limit - drift > nearest { distances.push(limit - drift) }
   }
 
   Approach {
     parts: space.vector(slant.sin() * side.cos(), slant.sin() * side.sin(), slant.cos()),
     distances: distances.sorted(),
-    blind_share: blind_share_at(slant.tan(), kit.focal),
+    blind_share: blind_share_at(slant.tan(), rig.focal),
   }
 }
 
@@ -86,7 +81,7 @@ const remembered = 4
 data Memory {
   blockers: List<[Vector; 3]> = [],
   intruders: List<[Vector; 3]> = [],
-  rounded: (Vector, Vector)? = none,  // The last direction, and the same in whole degrees.
+  last_course: (Vector, Vector)? = none,  // A direction, and the rig's course for it.
 }
 
 fn remember(edit triangles: List<[Vector; 3]>, triangle: [Vector; 3]) {
@@ -94,10 +89,10 @@ fn remember(edit triangles: List<[Vector; 3]>, triangle: [Vector; 3]) {
   triangles.truncate(remembered)
 }
 
-pub type Scout { tree: read Tree, kit: Rig, approaches: [Approach], memories: List<Memory> }
+pub type Scout { tree: read Tree, rig: Rig, approaches: [Approach], memories: List<Memory> }
 
-pub fn Scout.new(tree: Tree, kit: Rig, ways: [Approach]) -> Scout {
-  Scout { tree, kit, approaches: ways, memories: List.filled(ways.size, Memory {}) }
+pub fn Scout.new(tree: Tree, rig: Rig, ways: [Approach]) -> Scout {
+  Scout { tree, rig, approaches: ways, memories: List.filled(ways.size, Memory {}) }
 }
 
 // Returns the tries that mend the site, and stops when it has found enough.
@@ -109,21 +104,21 @@ pub fn Scout.aims(edit self, site: Site, enough: Int = Int.max_value()) -> List<
   for index, Approach { parts, distances, blind_share } in @approaches {
     direction = level * parts.x + upward * parts.y + normal * parts.z
     edit memory = @memories[index]
-    course = if @kit.decimals is none { direction } else { memory.in_whole_degrees(direction) }
+    course = memory.course(@rig, direction)
 
     // How far away something crosses this line of sight, if that's known.
     var crossing = F64.infinity()
     for distance in distances {
       eye = origin + course * distance
-      if @kit.decimals is some(places) {
-        if memory.rules_out(@tree, @kit, origin, normal, space.rounded(eye, places)) { continue }
+      if @rig.decimals is some(places) {
+        if memory.rules_out(@tree, @rig, origin, normal, space.rounded(eye, places)) { continue }
       } else {
         // Whatever crosses it just behind the camera is within the clearance.
         ray = Ray {
           origin,
           direction,
           near: blind_share * distance,
-          far: distance + @kit.clearance,
+          far: distance + @rig.clearance,
         }
 
         if ray.near < crossing < ray.far { continue }
@@ -132,11 +127,11 @@ pub fn Scout.aims(edit self, site: Site, enough: Int = Int.max_value()) -> List<
           continue
         }
 
-        if memory.is_spoiled(@tree, ray, eye, @kit.clearance) { continue }
+        if memory.is_spoiled(@tree, ray, eye, @rig.clearance) { continue }
       }
 
       aim = Aim.from(origin, direction, distance)
-      if not @kit.mends(@tree, @kit.pose(aim), site) { continue }
+      if not @rig.mends(@tree, @rig.pose(aim), site) { continue }
       found.push(aim)
       if found.size == enough { return found }
     }
@@ -146,10 +141,10 @@ pub fn Scout.aims(edit self, site: Site, enough: Int = Int.max_value()) -> List<
 }
 
 // An approach has the same direction at all of a triangle's spots, and rounding that is slow.
-fn Memory.in_whole_degrees(edit self, direction: Vector) -> Vector {
-  if @rounded is some((last, course)) and last == direction { return course }
-  course = rig.in_whole_degrees(direction)
-  @rounded = (direction, course)
+inline fn Memory.course(edit self, rig: Rig, direction: Vector) -> Vector {
+  if @last_course is some((last, course)) and last == direction { return course }
+  course = rig.course(direction)
+  @last_course = (direction, course)
   course
 }
 
@@ -158,7 +153,7 @@ fn Memory.in_whole_degrees(edit self, direction: Vector) -> Vector {
 fn Memory.rules_out(
   edit self,
   tree: Tree,
-  kit: Rig,
+  rig: Rig,
   origin: Vector,
   normal: Vector,
   eye: Vector,
@@ -168,11 +163,11 @@ fn Memory.rules_out(
   if height <= 0.0 { return true }
 
   // The spot may be a little off the middle of the frame, where the detail is slightly finer.
-  if distance > 1.001 * kit.reach() * (height / distance).sqrt() { return true }
+  if distance > 1.001 * rig.reach() * (height / distance).sqrt() { return true }
 
-  near = blind_share_at(normal.cross(offset).length() / height, kit.focal) * distance
-  ray = Ray { origin, direction: offset / distance, near, far: distance + kit.clearance }
-  @crossing(ray) is not none or @is_spoiled(tree, ray, eye, kit.clearance)
+  near = blind_share_at(normal.cross(offset).length() / height, rig.focal) * distance
+  ray = Ray { origin, direction: offset / distance, near, far: distance + rig.clearance }
+  @crossing(ray) is not none or @is_spoiled(tree, ray, eye, rig.clearance)
 }
 
 inline fn Memory.crossing(self, ray: Ray) -> F64? {

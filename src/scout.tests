@@ -35,18 +35,18 @@ test "there's one more try at each end where rounding could spoil it" {
 }
 
 test "the head-on try is kept if rounding could take it outside the clearance" {
-  kit = Rig { ..usual, clearance: 8.4 }
-  expect distances_of(approaches(kit)[0]) == "8.41 9.80"
-  expect distances_of(approaches(Rig { ..kit, decimals: 0 })[0]) == "8.00 8.41 9.13 9.27 9.80"
+  rig = Rig { ..usual, clearance: 8.4 }
+  expect distances_of(approaches(rig)[0]) == "8.41 9.80"
+  expect distances_of(approaches(Rig { ..rig, decimals: 0 })[0]) == "8.00 8.41 9.13 9.27 9.80"
 }
 
 // The wall's one spot is at the origin, and faces -y.
-fn aims_at_wall(others: Str, kit: Rig = usual) -> List<Aim> {
+fn aims_at_wall(others: Str, rig: Rig = usual) -> List<Aim> {
   wall =
     "v -1 0 -1\nv 1 0 -1\nv 1 0 1\nv -1 0 1\nvt 0 0\nvt 1 0\nvt 1 1\nvt 0 1\nf 1/1 2/2 3/3 4/4\n"
   flat = Layout(model.parse(wall + others), 1, 1)
-  ways = approaches(kit)
-  var search = Scout(flat.tree, kit, ways)
+  ways = approaches(rig)
+  var search = Scout(flat.tree, rig, ways)
   search.aims(Site(flat, flat.regions[0], 0))
 }
 
@@ -66,22 +66,22 @@ test "a spot in a narrow space is tried from closer, if the clearance leaves roo
 
 test "a whole distance is found if it's between the clearance and the furthest that's fine enough" {
   (clearance, reach) = (10.0 + 0.1 * F64(each(1..10)), 11.0 + 0.1 * F64(each(1..10)))
-  kit = Rig { ..usual, max_angle: 1, pixel_size: reach / 1000.0, clearance, decimals: 0 }
-  aims = aims_at_wall("", kit)
+  rig = Rig { ..usual, max_angle: 1, pixel_size: reach / 1000.0, clearance, decimals: 0 }
+  aims = aims_at_wall("", rig)
   expect not aims.is_empty()
-  expect aims.all(aim => kit.pose(aim).position() == space.vector(0.0, -11.0, 0.0))
+  expect aims.all(aim => rig.pose(aim).position() == space.vector(0.0, -11.0, 0.0))
 }
 
 // Makes every try in full.
-fn plain_aims(tree: Tree, kit: Rig, site: Site) -> List<Aim> {
+fn plain_aims(tree: Tree, rig: Rig, site: Site) -> List<Aim> {
   normal = site.facet.normal
   level = space.vector(-normal.y, normal.x, 0.0).normalize_or_zero()
-  approaches(kit)
+  approaches(rig)
     .flat_map(way => {
       direction = level * way.parts.x + normal.cross(level) * way.parts.y + normal * way.parts.z
       way.distances.map(distance => Aim.from(site.position(), direction, distance))
     })
-    .filter(aim => kit.mends(tree, kit.pose(aim), site))
+    .filter(aim => rig.mends(tree, rig.pose(aim), site))
 }
 
 fn check_shortcuts(seed: u64, decimals: Decimals?) {
@@ -89,13 +89,13 @@ fn check_shortcuts(seed: u64, decimals: Decimals?) {
   placing = Placing { scale: pick(edit rng, [1.0, 1e-3, 1e3]), origin: space.cube(0.0) }
   Scene { obj, width, height, max_angle, .. } = scenes.any_scene(edit rng, placing)
   flat = Layout(model.parse(obj), width, height) catch Overlap(_) { return }
-  kit = Rig { ..scenes.any_rig(edit rng, placing, max_angle), decimals }
-  (region, ways) = (flat.regions[rng.below(flat.regions.size)], approaches(kit))
-  var search = Scout(flat.tree, kit, ways)
+  rig = Rig { ..scenes.any_rig(edit rng, placing, max_angle), decimals }
+  (region, ways) = (flat.regions[rng.below(flat.regions.size)], approaches(rig))
+  var search = Scout(flat.tree, rig, ways)
   first = rng.below(region.spot_count)
   for spot in first..min(first + 4, region.spot_count) {
     site = Site(flat, region, spot)
-    expect search.aims(site) == plain_aims(flat.tree, kit, site)
+    expect search.aims(site) == plain_aims(flat.tree, rig, site)
   }
 }
 
