@@ -7,7 +7,7 @@ import ./camera { Camera }
 import ./layout { Layout }
 import ./needs { Need }
 import ./obstacles { Ray }
-import ./rig { Aim, Rig, Site }
+import ./rig { Aim, Optics, Rig, Site }
 import ./space { Vector }
 import ./tree { Tree }
 import ./view { View }
@@ -15,7 +15,8 @@ import ./view { View }
 // Takes the tries that mend the site.
 pub fn best(layout: Layout, left: [Need], rig: Rig, site: Site, aims: [Aim]) -> Aim {
   furthest = aims.max_by(aim => aim.distance) else panic("some try mends the site")
-  diagonal = furthest.distance * F64(rig.width).hypot(F64(rig.height)) / rig.focal
+  Optics { width, height, focal } = rig.optics
+  diagonal = furthest.distance * F64(width).hypot(F64(height)) / focal
   judge = Judge { tree: layout.tree, rig, samples: samples_around(layout, left, site, diagonal) }
   var starts = parallel.map(aims, aim => Scored { aim, score: judge.score(aim) })
   starts.sort_by(start => -start.score)

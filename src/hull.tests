@@ -1,14 +1,20 @@
 import random { Rng }
 import ./camera { Camera }
 import ./frame { Frustum, Window }
-import ./rig { Aim, Rig }
+import ./rig { Aim, Optics, Rig }
 import ./scenes { any_point, pick }
 
 fn hull_of(corners: [Vector; 3]) -> Hull { Hull(corners, corners, [[0, 1, 2]]) }
 
 // The middle pixel of a photo that's aimed at a point, as deep as that point.
 fn frustum_to(point: Vector, direction: Vector, distance: F64) -> Frustum {
-  rig = Rig { width: 99, height: 99, focal: 1000.0, max_angle: 85, pixel_size: 1.0, clearance: 1.0 }
+  rig = Rig {
+    optics: Optics { width: 99, height: 99, focal: 1000.0 },
+    max_angle: 85,
+    pixel_size: 1.0,
+    clearance: 1.0,
+  }
+
   lens = Camera(rig.pose(Aim.from(point, direction, distance)), 99, 99)
   Frustum(lens, Window { left: 49, top: 49, right: 49, bottom: 49 }, lens.place(point).z)
 }

@@ -61,18 +61,20 @@ Options is cli.Cli {
   plan_decimals as "--plan-decimals N"
 }
 
-// It's none unless a plan is wanted.
-fn Options.rig(self) -> Rig? {
-  Optics { width, height, focal } = try @plan_camera
-  Rig {
-    width,
-    height,
-    focal,
+// Where to save a plan, and the rig that it's for.
+data PlanRequest { file: cli.File, rig: Rig }
+
+// It's none unless a plan is wanted, since these options come together or not at all.
+fn Options.plan_request(self) -> PlanRequest? {
+  rig = Rig {
+    optics: try @plan_camera,
     max_angle: @max_angle,
     pixel_size: try @pixel_size,
     clearance: try @clearance,
     decimals: @plan_decimals,
   }
+
+  PlanRequest { file: try @plan, rig }
 }
 
 // Each case holds the message for the user.
@@ -241,11 +243,13 @@ fn publish(options: Options, map: Coverage) -> u8 {
       and (told.unseen == 0 and told.coarse == 0) == map.has_no_mark()
   }
 
-  (tally, planned) = (map.tally(), options.rig().map(rig => plan.make(map, rig)))
+  // The plan is made first, so that no map is saved if one of its checks fails.
+  planned = options.plan_request().map(request => (request.file, plan.make(map, request.rig)))
+  tally = map.tally()
   {
     map_file.save(options.out.path(), map)
     var text = report.text(map, tally, options.patches)
-    if options.plan is some(file) and planned is some(found) {
+    if planned is some((file, found)) {
       save_plan(options, file, named(options, found.poses))
       text.add(report.plan_line(found))
     }

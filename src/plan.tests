@@ -5,15 +5,15 @@ import ./model
 import ./overlap { Overlap }
 import ./picture { Color, Picture }
 import ./plain_survey
-import ./rig { Aim }
+import ./rig { Aim, Optics }
 import ./scenes { Placing, Scene, pick }
 import ./surveys { magenta, yellow }
 import ./tree
 import ./triple
 
 fn blank_photo(rig: Rig) -> Picture {
-  pixels = List.filled(rig.width * rig.height, Color { red: 9, green: 9, blue: 9 })
-  Picture { width: rig.width, height: rig.height, pixels }
+  pixels = List.filled(rig.optics.width * rig.optics.height, Color { red: 9, green: 9, blue: 9 })
+  Picture { width: rig.optics.width, height: rig.optics.height, pixels }
 }
 
 // Which pixels the plain survey marks.
@@ -86,8 +86,9 @@ fn checked_plan(seed: u64, decimals: Decimals? = none) -> Plan {
       site = Site(map.layout, region, spot)
       pixel = site.row * 12 + site.column()
       if not marked[pixel] { continue }
-      head_on =
-        rig.pose(Aim.from(site.position(), site.facet.normal, 0.8 * rig.pixel_size * rig.focal))
+      head_on = rig.pose(
+        Aim.from(site.position(), site.facet.normal, 0.8 * rig.pixel_size * rig.optics.focal)
+      )
       expect nearest_distance(tree, head_on) < rig.clearance
         or marks(scene, rig, [head_on], [photo])[pixel]
     }
@@ -135,9 +136,7 @@ fn long_panel(turn: F64) -> Text {
 }
 
 const drone = Rig {
-  width: 5472,
-  height: 3648,
-  focal: 5472.0,
+  optics: Optics { width: 5472, height: 3648, focal: 5472.0 },
   max_angle: 85,
   pixel_size: 0.002,
   clearance: 3.0,
@@ -161,7 +160,7 @@ test "a panel that fits in the frame with a fifth to spare takes one photo" {
 }
 
 test "whole degrees leave no spot, even if the frame is a tenth of a degree wide" {
-  rig = Rig { ..drone, width: 200, height: 200, focal: 1e5, decimals: 2 }
+  rig = Rig { ..drone, optics: Optics { width: 200, height: 200, focal: 1e5 }, decimals: 2 }
   expect plan_for(long_panel(217.4), 8, 2, rig).left == 0
 }
 
@@ -179,9 +178,11 @@ test "a plan is made, and is true, for numbers at the ends of what's allowed" (s
 
   sizes = [1e-300, 1e-6, 0.01, 0.01, 1.0, 1e9, F64.max_value()]
   rig = Rig {
-    width: pick(edit rng, [1, 2, 50, (1 << 31) - 1]),
-    height: pick(edit rng, [1, 2, 50, 50]),
-    focal: pick(edit rng, [1.0, 100.0, 1e6]),
+    optics: Optics {
+      width: pick(edit rng, [1, 2, 50, (1 << 31) - 1]),
+      height: pick(edit rng, [1, 2, 50, 50]),
+      focal: pick(edit rng, [1.0, 100.0, 1e6]),
+    },
     max_angle: pick(edit rng, [1, 85]),
     pixel_size: pick(edit rng, sizes),
     clearance: pick(edit rng, sizes),
@@ -190,7 +191,7 @@ test "a plan is made, and is true, for numbers at the ends of what's allowed" (s
 
   found = plan_for(obj, 4, 4, rig)
   expect found.poses.all(pose => pose.problem() is none) and found.poses.size + found.left <= 16
-  if rig.width > 50 { return }
+  if rig.optics.width > 50 { return }
   photos = List.filled(found.poses.size, blank_photo(rig))
   tally = surveys.run(obj, found.poses, photos, 4, 4, rig.max_angle, rig.pixel_size).tally()
   expect tally.unseen + tally.coarse == found.left

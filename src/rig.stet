@@ -33,10 +33,9 @@ pub Optics is FromText {
   }
 }
 
+// The camera that will take the planned photos, and the limits that each of them has to keep.
 pub data Rig {
-  width: Side,
-  height: Side,
-  focal: F64,
+  optics: Optics,
   max_angle: MaxAngle,
   pixel_size: PixelSize,
   clearance: Clearance,
@@ -44,10 +43,14 @@ pub data Rig {
 }
 
 // A head-on view from further than this is coarse.
-pub fn Rig.reach(self) -> F64 { @pixel_size * @focal }
+pub fn Rig.reach(self) -> F64 { @pixel_size * @optics.focal }
 
 pub fn Rig.shot(self, pose: Pose) -> Shot {
-  Shot(pose, Format { width: @width, height: @height, may_be_masked: false }, @max_angle)
+  Shot(
+    pose,
+    Format { width: @optics.width, height: @optics.height, may_be_masked: false },
+    @max_angle,
+  )
 }
 
 // A camera that has the target in the middle of its frame. The angles are a pose's.
@@ -96,7 +99,7 @@ pub fn Rig.pose(self, aim: Aim) -> Pose {
 
 fn Rig.pose_at(self, eye: Vector, aim: Aim) -> Pose {
   Aim { yaw, pitch, .. } = aim
-  Pose { photo: "", x: eye.x, y: eye.y, z: eye.z, yaw, pitch, roll: 0.0, focal: @focal }
+  Pose { photo: "", x: eye.x, y: eye.y, z: eye.z, yaw, pitch, roll: 0.0, focal: @optics.focal }
 }
 
 // A camera list can hold the pose, and it keeps the clearance.
@@ -125,7 +128,7 @@ pub fn Site.position(self) -> Vector { @facet.position(@column(), @row) }
 
 // The pose is allowed, and its photo would be usable at the site, and fine enough.
 pub fn Rig.mends(self, tree: Tree, pose: Pose, site: Site) -> Bool {
-  sight = View(Camera(pose, @width, @height), @max_angle)
+  sight = View(Camera(pose, @optics.width, @optics.height), @max_angle)
   stride = Stride(site.facet, site.run, site.row, sight.camera)
   spot = stride.spot(site.index)
   sight.glimpse(spot, stride.normal) is some(glimpse)

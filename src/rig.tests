@@ -14,9 +14,7 @@ test "a photo mends a spot by itself just if it does so among all the others" (s
   map = surveys.run(obj, [], [], width, height, max_angle, pixel_size) catch Overlap(_) { return }
   (pose, photo) = (poses[0], photos[0])
   rig = Rig {
-    width: photo.width,
-    height: photo.height,
-    focal: pose.focal,
+    optics: Optics { width: photo.width, height: photo.height, focal: pose.focal },
     max_angle,
     pixel_size,
     clearance: 1e-300,
@@ -43,14 +41,26 @@ test "an aim has its target in the middle of the frame, from any direction" (see
     vec3(0.0, 0.0, -1.0),
   )
   target = scenes.any_point(edit rng, 9.0)
-  rig = Rig { width: 9, height: 9, focal: 9.0, max_angle: 85, pixel_size: 1.0, clearance: 1.0 }
+  rig = Rig {
+    optics: Optics { width: 9, height: 9, focal: 9.0 },
+    max_angle: 85,
+    pixel_size: 1.0,
+    clearance: 1.0,
+  }
+
   lens = Camera(rig.pose(Aim.from(target, direction, 5.0)), 9, 9)
   expect (lens.position - target - direction * 5.0).length() < 1e-12
   expect (lens.place(target) - vec3(0.0, 0.0, 5.0)).length() < 1e-12
 }
 
 fn rounded_pose(aim: Aim, places: Decimals) -> Pose {
-  rig = Rig { width: 9, height: 9, focal: 9.0, max_angle: 85, pixel_size: 1.0, clearance: 1.0 }
+  rig = Rig {
+    optics: Optics { width: 9, height: 9, focal: 9.0 },
+    max_angle: 85,
+    pixel_size: 1.0,
+    clearance: 1.0,
+  }
+
   Rig { ..rig, decimals: places }.pose(aim)
 }
 

@@ -4,7 +4,7 @@ import random { Rng }
 import vectors { vec3 }
 import ./camera { Pose }
 import ./picture { Color, Picture }
-import ./rig { Rig }
+import ./rig { Optics, Rig }
 import ./space { Vector }
 import ./surveys
 import ./view { MaxAngle }
@@ -117,9 +117,7 @@ pub fn any_rig(edit rng: Rng, placing: Placing, max_angle: MaxAngle) -> Rig {
   (pixel_size, focal) = (any_pixel_size(edit rng, placing), pick(edit rng, [20.0, 60.0, 300.0]))
   clearance = pixel_size * focal * pick(edit rng, [0.02, 0.1, 0.3, 0.3, 0.79, 0.9, 2.0])
   Rig {
-    width: 40 + rng.below(80),
-    height: 40 + rng.below(40),
-    focal,
+    optics: Optics { width: 40 + rng.below(80), height: 40 + rng.below(40), focal },
     max_angle,
     pixel_size,
     clearance,

@@ -63,7 +63,7 @@ fn Approach.new(rig: Rig, slant: F64, side: F64) -> Approach {
   Approach {
     parts: space.vector(slant.sin() * side.cos(), slant.sin() * side.sin(), slant.cos()),
     distances: distances.sorted(),
-    blind_share: blind_share_at(slant.tan(), rig.focal),
+    blind_share: blind_share_at(slant.tan(), rig.optics.focal),
   }
 }
 
@@ -165,7 +165,7 @@ fn Memory.rules_out(
   // The spot may be a little off the middle of the frame, where the detail is slightly finer.
   if distance > 1.001 * rig.reach() * (height / distance).sqrt() { return true }
 
-  near = blind_share_at(normal.cross(offset).length() / height, rig.focal) * distance
+  near = blind_share_at(normal.cross(offset).length() / height, rig.optics.focal) * distance
   ray = Ray { origin, direction: offset / distance, near, far: distance + rig.clearance }
   @crossing(ray) is not none or @is_spoiled(tree, ray, eye, rig.clearance)
 }

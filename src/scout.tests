@@ -3,12 +3,11 @@ import ./camera { Decimals }
 import ./layout { Layout }
 import ./model
 import ./overlap { Overlap }
+import ./rig { Optics }
 import ./scenes { Placing, Scene, pick }
 
 const usual = Rig {
-  width: 100,
-  height: 100,
-  focal: 1000.0,
+  optics: Optics { width: 100, height: 100, focal: 1000.0 },
   max_angle: 80,
   pixel_size: 0.01,
   clearance: 3.0,
