@@ -74,21 +74,6 @@ fn blind_share_at(slope: F64, focal: F64) -> F64 {
   allowance / (1.0 + allowance)
 }
 
-// Whatever spoiled an approach to one spot mostly spoils it for the next too. So the last few such
-// triangles are tried before the model is searched, which makes hopeless spots quick to rule out.
-const remembered = 4
-
-data Memory {
-  blockers: List<[Vector; 3]> = [],
-  intruders: List<[Vector; 3]> = [],
-  last_course: (Vector, Vector)? = none,  // A direction, and the rig's course for it.
-}
-
-fn remember(edit triangles: List<[Vector; 3]>, triangle: [Vector; 3]) {
-  triangles.insert(0, triangle)
-  triangles.truncate(remembered)
-}
-
 pub type Scout { tree: read Tree, rig: Rig, approaches: [Approach], memories: List<Memory> }
 
 pub fn Scout.new(tree: Tree, rig: Rig, ways: [Approach]) -> Scout {
@@ -106,29 +91,27 @@ pub fn Scout.aims(edit self, site: Site, enough: Int = Int.max_value()) -> List<
     edit memory = @memories[index]
     course = memory.course(@rig, direction)
 
-    // How far away something crosses this line of sight, if that's known.
+    // How far along the course something is known to cross it. Only unrounded tries share that
+    // line.
     var crossing = F64.infinity()
     for distance in distances {
-      eye = origin + course * distance
+      var stretch = Stretch(@rig, distance, blind_share)
+      if stretch.near < crossing < stretch.far { continue }
+
+      // Rounding takes the camera off the course, so that it has a line of sight of its own.
+      var eye = origin + course * distance, toward = course
       if @rig.decimals is some(places) {
-        if memory.rules_out(@tree, @rig, origin, normal, space.rounded(eye, places)) { continue }
-      } else {
-        // Whatever crosses it just behind the camera is within the clearance.
-        ray = Ray {
-          origin,
-          direction,
-          near: blind_share * distance,
-          far: distance + @rig.clearance,
-        }
-
-        if ray.near < crossing < ray.far { continue }
-        if memory.crossing(ray) is some(at) {
-          crossing = at
-          continue
-        }
-
-        if memory.is_spoiled(@tree, ray, eye, @rig.clearance) { continue }
+        eye = space.rounded(eye, places)
+        (toward, stretch) = line_of_sight(@rig, normal, eye - origin) else continue
       }
+
+      ray = Ray { origin, direction: toward, near: stretch.near, far: stretch.far }
+      if memory.crossing(ray) is some(at) {
+        if @rig.decimals is none { crossing = at }
+        continue
+      }
+
+      if memory.is_spoiled(@tree, ray, eye, @rig.clearance) { continue }
 
       aim = Aim.from(origin, direction, distance)
       if not @rig.mends(@tree, @rig.pose(aim), site) { continue }
@@ -140,34 +123,43 @@ pub fn Scout.aims(edit self, site: Site, enough: Int = Int.max_value()) -> List<
   found
 }
 
+// The part of the line from a spot to a camera that has to be clear. It goes on past the camera,
+// since whatever crosses it just behind the camera is within the clearance.
+data Stretch { near: F64, far: F64 }
+
+inline fn Stretch.new(rig: Rig, distance: F64, blind_share: F64) -> Stretch {
+  Stretch { near: blind_share * distance, far: distance + rig.clearance }
+}
+
+// Takes a camera's offset from a spot. Returns its direction and its stretch, or none if it's
+// behind the spot or too far away to mend it.
+inline fn line_of_sight(rig: Rig, normal: Vector, offset: Vector) -> (Vector, Stretch)? {
+  (distance, height) = (offset.length(), normal.dot(offset))
+  if height <= 0.0 { return none }
+
+  // The spot may be a little off the middle of the frame, where the detail is slightly finer.
+  if distance > 1.001 * rig.reach() * (height / distance).sqrt() { return none }
+
+  blind_share = blind_share_at(normal.cross(offset).length() / height, rig.optics.focal)
+  (offset / distance, Stretch(rig, distance, blind_share))
+}
+
+// Whatever spoiled an approach to one spot mostly spoils it for the next too. So the last few such
+// triangles are tried before the model is searched, which makes hopeless spots quick to rule out.
+const remembered = 4
+
+data Memory {
+  blockers: List<[Vector; 3]> = [],
+  intruders: List<[Vector; 3]> = [],
+  last_course: (Vector, Vector)? = none,  // A direction, and the rig's course for it.
+}
+
 // An approach has the same direction at all of a triangle's spots, and rounding that is slow.
 inline fn Memory.course(edit self, rig: Rig, direction: Vector) -> Vector {
   if @last_course is some((last, course)) and last == direction { return course }
   course = rig.course(direction)
   @last_course = (direction, course)
   course
-}
-
-// Rounding takes a camera off its approach, so it has a slant, a distance and a line of sight of
-// its own.
-fn Memory.rules_out(
-  edit self,
-  tree: Tree,
-  rig: Rig,
-  origin: Vector,
-  normal: Vector,
-  eye: Vector,
-) -> Bool {
-  offset = eye - origin
-  (distance, height) = (offset.length(), normal.dot(offset))
-  if height <= 0.0 { return true }
-
-  // The spot may be a little off the middle of the frame, where the detail is slightly finer.
-  if distance > 1.001 * rig.reach() * (height / distance).sqrt() { return true }
-
-  near = blind_share_at(normal.cross(offset).length() / height, rig.optics.focal) * distance
-  ray = Ray { origin, direction: offset / distance, near, far: distance + rig.clearance }
-  @crossing(ray) is not none or @is_spoiled(tree, ray, eye, rig.clearance)
 }
 
 inline fn Memory.crossing(self, ray: Ray) -> F64? {
@@ -190,4 +182,9 @@ fn Memory.is_spoiled(edit self, tree: Tree, ray: Ray, eye: Vector, clearance: F6
   }
 
   true
+}
+
+fn remember(edit triangles: List<[Vector; 3]>, triangle: [Vector; 3]) {
+  triangles.insert(0, triangle)
+  triangles.truncate(remembered)
 }
