@@ -38,28 +38,45 @@ pub inline fn Search.covers(self, glimpse: Glimpse) -> Bool {
       <= glimpse.clear_up_to)
 }
 
-// A straight band of the photo: the points where `x * across + y * down` is from `low` to `high`.
-// Long shapes that lie askew fit one far better than a box.
-data Band { across: F64, down: F64, low: F64 = F64.infinity(), high: F64 = -F64.infinity() }
-
-// It's empty, and runs the way that the shape does if that's long and thin.
-inline fn Band.along(shape: Shape) -> Band {
-  [a, b, c] = shape
-  (to_b, to_c) = ((b.x - a.x).abs() + (b.y - a.y).abs(), (c.x - a.x).abs() + (c.y - a.y).abs())
-  far = if to_b > to_c { b } else { c }
-  Band { across: a.y - far.y, down: far.x - a.x }
+// A straight strip of the photo: the points whose offset is from `low` to `high`. Long shapes that
+// lie askew fit one far better than a box.
+data Strip {
+  origin: (F64, F64) = (0.0, 0.0),
+  per_x: F64,
+  per_y: F64,
+  low: F64 = F64.infinity(),
+  high: F64 = -F64.infinity(),
 }
 
-inline fn Band.add(edit self, point: PhotoPoint) {
-  at = point.x * @across + point.y * @down
+inline fn Strip.offset(self, x: F64, y: F64) -> F64 {
+  (x - @origin.0) * @per_x + (y - @origin.1) * @per_y
+}
+
+inline fn Strip.add(edit self, point: PhotoPoint) {
+  at = @offset(point.x, point.y)
   (@low, @high) = (smaller(@low, at), larger(@high, at))
 }
 
+// It's empty, and runs the way that the shape does if that's long and thin.
+inline fn Strip.along(shape: Shape) -> Strip {
+  [a, b, c] = shape
+  (to_b, to_c) = ((b.x - a.x).abs() + (b.y - a.y).abs(), (c.x - a.x).abs() + (c.y - a.y).abs())
+  far = if to_b > to_c { b } else { c }
+  Strip { per_x: a.y - far.y, per_y: far.x - a.x }
+}
+
+// It has a triangle's edge from a to b on one side, and its corner c on the other.
+inline fn Strip.around(a: PhotoPoint, b: PhotoPoint, c: PhotoPoint) -> Strip {
+  var strip = Strip { origin: (a.x, a.y), per_x: a.y - b.y, per_y: b.x - a.x, low: 0.0, high: 0.0 }
+  strip.add(c)
+  strip
+}
+
 // Says whether it misses the window, and a pixel around it.
-inline fn Band.misses(self, window: Window) -> Bool {
+inline fn Strip.misses(self, window: Window) -> Bool {
   (x, y) = (F64(window.left + window.right + 1) / 2.0, F64(window.top + window.bottom + 1) / 2.0)
-  middle = x * @across + y * @down
-  reach = (F64(window.right + 2) - x) * @across.abs() + (F64(window.bottom + 2) - y) * @down.abs()
+  middle = @offset(x, y)
+  reach = (F64(window.right + 2) - x) * @per_x.abs() + (F64(window.bottom + 2) - y) * @per_y.abs()
   middle - reach > @high or middle + reach < @low
 }
 
@@ -72,7 +89,7 @@ data Boxes {
   right: [i32; lanes] = [-1; lanes],
   bottom: [i32; lanes] = [-1; lanes],
   nearest: [F32; lanes] = [0.0; lanes],
-  band: Band?,  // One that has all of the shapes, if they're tame.
+  strip: Strip?,  // One that has all of the shapes, unless some reach outside the frame.
 }
 
 pub type DepthBuffer { width: Size, height: Size, shapes: List<Shape>, boxes: List<Boxes> }
@@ -98,6 +115,31 @@ pub simd fn DepthBuffer.new(tree: Tree, lens: Camera, searches: [Search]) -> Dep
   buffer
 }
 
+// A shape is tame if it's inside the frame, as nearly all are. Cutting a vast triangle down to the
+// frame can leave a corner well outside, which is drawn at the frame's edge. So only a tame shape
+// is drawn where its corners say, and may be ruled out by a strip or a ceiling.
+inline fn DepthBuffer.is_tame(self, shape: Shape) -> Bool {
+  shape.all(point => {
+    (-1e-3 <= point.x <= F64(@width) + 1e-3) & (-1e-3 <= point.y <= F64(@height) + 1e-3)
+  })
+}
+
+// It's true only if the shape would be drawn in none of the window's cells. A long shape that lies
+// askew passes by most of the windows that its box touches.
+inline fn DepthBuffer.passes_by(self, shape: Shape, window: Window) -> Bool {
+  [a, b, c] = shape
+  is_beside = Strip.around(a, b, c).misses(window)
+    or Strip.around(b, c, a).misses(window)
+    or Strip.around(c, a, b).misses(window)
+  is_beside and @is_tame(shape)
+}
+
+// It's true only if none of the shape would be drawn above the ceiling.
+inline fn DepthBuffer.stays_under(self, shape: Shape, ceiling: Ceiling) -> Bool {
+  [a, b, c] = shape
+  (ceiling.is_above(a) & ceiling.is_above(b) & ceiling.is_above(c)) and @is_tame(shape)
+}
+
 inline fn DepthBuffer.add(edit self, shape: Shape, window: Window) {
   // A point along an edge may round to just outside its ends.
   [a, b, c] = shape
@@ -109,14 +151,14 @@ inline fn DepthBuffer.add(edit self, shape: Shape, window: Window) {
   }
 
   (lane, is_tame) = (@shapes.size % lanes, @is_tame(shape))
-  if lane == 0 { @boxes.push(Boxes { band: Band.along(shape) }) }
+  if lane == 0 { @boxes.push(Boxes { strip: Strip.along(shape) }) }
   edit boxes = @boxes[@shapes.size / lanes]
   (boxes.left[lane], boxes.right[lane]) = (i32(left), i32(right))
   (boxes.top[lane], boxes.bottom[lane]) = (i32(top), i32(bottom))
   boxes.nearest[lane] = F32(most(a.nearness, b.nearness, c.nearness))
-  if not is_tame { boxes.band = none }
-  if edit boxes.band is some(band) {
-    for point in shape { band.add(point) }
+  if not is_tame { boxes.strip = none }
+  if edit boxes.strip is some(strip) {
+    for point in shape { strip.add(point) }
   }
 
   @shapes.push(shape)
@@ -131,7 +173,7 @@ simd fn DepthBuffer.suspects(self, search: Search) -> List<Int> {
     (i32(window.left), i32(window.top), i32(window.right), i32(window.bottom))
   least_nearness = F32(1.0 / depth)
   for group, boxes in @boxes {
-    if boxes.band is some(band) and band.misses(window) { continue }
+    if boxes.strip is some(strip) and strip.misses(window) { continue }
     var touching = u64(masks.bitmask_x16(k => {
       (boxes.right[k] >= left)
         & (boxes.left[k] <= right)
@@ -143,38 +185,12 @@ simd fn DepthBuffer.suspects(self, search: Search) -> List<Int> {
     while touching != 0 {
       index = group * lanes + masks.first_set_bit(touching)
       touching = masks.clear_first_set_bit(touching)
-      [a, b, c] = @shapes[index]
-      is_under = ceiling.is_above(a) & ceiling.is_above(b) & ceiling.is_above(c)
-      is_harmless = is_under or misses(@shapes[index], window)
-      if not (is_harmless and @is_tame(@shapes[index])) { found.push(index) }
+      shape = @shapes[index]
+      if not (@stays_under(shape, ceiling) or @passes_by(shape, window)) { found.push(index) }
     }
   }
 
   found
-}
-
-// It's true only if the shape misses the window, and a pixel around it.
-inline fn misses(shape: Shape, window: Window) -> Bool {
-  [a, b, c] = shape
-  is_beside(window, a, b, c) or is_beside(window, b, c, a) or is_beside(window, c, a, b)
-}
-
-// Says whether a triangle misses those, as seen along its edge from a to b.
-inline fn is_beside(window: Window, a: PhotoPoint, b: PhotoPoint, c: PhotoPoint) -> Bool {
-  (dx, dy) = (b.x - a.x, b.y - a.y)
-  (x, y) = (F64(window.left + window.right + 1) / 2.0, F64(window.top + window.bottom + 1) / 2.0)
-  middle = dx * (y - a.y) - dy * (x - a.x)
-  reach = dx.abs() * (F64(window.bottom + 2) - y) + dy.abs() * (F64(window.right + 2) - x)
-  corner = dx * (c.y - a.y) - dy * (c.x - a.x)
-  middle - reach > larger(corner, 0.0) or middle + reach < smaller(corner, 0.0)
-}
-
-// Cutting a vast triangle can leave a corner well outside the frame. That's drawn at the frame's
-// edge, where the ceiling is another height.
-inline fn DepthBuffer.is_tame(self, shape: Shape) -> Bool {
-  shape.all(point => {
-    (-1e-3 <= point.x <= F64(@width) + 1e-3) & (-1e-3 <= point.y <= F64(@height) + 1e-3)
-  })
 }
 
 // A window is drawn if it has no more than this many cells for each glimpse, and otherwise split.
@@ -355,11 +371,6 @@ fn DepthBuffer.touches(self, index: Int, window: Window) -> Bool {
     and boxes.bottom[k] >= window.top
     and boxes.top[k] <= window.bottom
     and not @passes_by(@shapes[index], window)
-}
-
-// A long shape that lies askew passes by most of the windows that its box touches.
-inline fn DepthBuffer.passes_by(self, shape: Shape, window: Window) -> Bool {
-  misses(shape, window) and @is_tame(shape)
 }
 
 // Returns the greatest nearness in each of a window's pixels, row by row, with 0 where there's
