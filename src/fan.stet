@@ -113,7 +113,6 @@ inline fn Polygon.folds(self, hub: Size, allowance: F64) -> Bool {
 
 // A triangle's height over its longest side.
 fn thickness(corners: [Vector; 3]) -> F64 {
-  if space.is_in_line(corners) { return 0.0 }
-  [a, b, c] = corners
-  doubled_area(corners).length() / max((b - a).length(), max((c - b).length(), (a - c).length()))
+  if space.may_be_in_line(corners) { return 0.0 }
+  doubled_area(corners).length() / space.longest_edge(corners).length()
 }

@@ -73,6 +73,6 @@ fn areas_of(blade: Model, triangle: Triangle) -> Areas {
     each_corner(triangle.flat else return Areas { surface }, i => blade.flat_points[i].in_space())
   Areas {
     surface,
-    flat: if space.is_in_line(flat) { 0.0 } else { space.doubled_area(flat).length() },
+    flat: if space.may_be_in_line(flat) { 0.0 } else { space.doubled_area(flat).length() },
   }
 }

@@ -43,15 +43,21 @@ pub inline fn longest_edge(triangle: [Vector; 3]) -> Vector {
   longest
 }
 
-// Decimals that are exactly in line seldom stay so as floats. This allows for that, and no more.
-pub inline fn is_in_line(triangle: [Vector; 3]) -> Bool {
+// Decimals that are exactly in line seldom stay so as floats. The next two tests allow for that by
+// different amounts, so neither is the other's opposite.
+
+// The way that the triangle faces may be down to that error, which is reckoned from all three axes
+// together. Ask this before you take a triangle to be turned over, as `fan` does, or its layout to
+// make it blade, as `omission` does.
+pub inline fn may_be_in_line(triangle: [Vector; 3]) -> Bool {
   [a, b, c] = triangle
   error = 2.0 * F64.epsilon() * (bulk(a) + bulk(b) + bulk(c))
   bulk(doubled_area(triangle)) <= error * (bulk(b - a) + bulk(c - a))
 }
 
-// It has more area than reading its numbers as floats could give it. Unlike `is_in_line`, this
-// takes each axis by itself, so that being far along one doesn't hide a thickness along another.
+// The triangle has more area than that error could give it. This takes each axis by itself, so that
+// being far along one doesn't hide a thickness along another. Ask this, and never `may_be_in_line`,
+// to decide whether a triangle gets spots, since one that gets none isn't checked.
 pub inline fn has_area(triangle: [Vector; 3]) -> Bool {
   Bounds { low, high } = Bounds.around(triangle)
   (size, area) = (high - low, doubled_area(triangle).abs())

@@ -103,21 +103,8 @@ pub inline fn Tree.corners(self, triangle: Int) -> [Vector; 3] {
   each_corner(@triangles[triangle], vertex => @vertices[vertex])
 }
 
-// Calls `visit` with the triangles of each leaf whose hull, and every hull above it, passes the
-// test.
-pub inline fn Tree.each_within(self, may_touch: fn(Hull) -> Bool, visit: fn([Vector; 3])) {
-  var index = 0
-  while @nodes.get(index) is some(node) {
-    is_touched = may_touch(@hulls[index])
-    if is_touched and node.after == index + 1 {
-      for triangle in node.start..node.end { visit(@corners(triangle)) }
-    }
-
-    index = if is_touched { index + 1 } else { node.after }
-  }
-}
-
-// Returns the first of those triangles that's wanted, and looks no further.
+// Looks at the triangles of each leaf whose hull, and every hull above it, passes the test. Returns
+// the first that's wanted, and looks no further.
 pub inline fn Tree.first_within(
   self,
   may_touch: fn(Hull) -> Bool,
@@ -136,6 +123,14 @@ pub inline fn Tree.first_within(
   }
 
   none
+}
+
+// Calls `visit` with every one of those triangles.
+pub inline fn Tree.each_within(self, may_touch: fn(Hull) -> Bool, visit: fn([Vector; 3])) {
+  _ = @first_within(may_touch, triangle => {
+    visit(triangle)
+    false
+  })
 }
 
 // Divides the triangles into compact groups of at most this many, or a leaf's. Returns the start
