@@ -1,4 +1,7 @@
-// Writes the survey that TICKET.md describes: go run bench/make_survey.go FOLDER
+// Writes the survey that the program is timed on: a blade of 80 m and 400,000 triangles beside its
+// tower, and 164 JPEGs of 20 megapixels from four sides.
+//
+//	go run bench/make_survey.go FOLDER
 //
 // The photos take 1.2 GB, so choose a folder outside the project.
 package main

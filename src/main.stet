@@ -35,10 +35,11 @@ data Options {
   height: Side = 4096,  // the map's height in pixels
   max_angle: MaxAngle = view.widest_angle,  // how far from head-on a view may be
   patches: Size = 20,  // how many of the largest patches of each kind to list
-  pixel_size: PixelSize?,  // the most that a photo's pixel may span, in the model's units
-  plan: cli.File?,  // where to save the photos that are still needed, as a camera list
-  plan_camera: Optics?,  // the size and the focal length of those photos, in pixels
-  clearance: Clearance?,  // how far from the model they have to be taken
+  // a photo's pixel may cover an area of at most SIZE squared, in the model's units
+  pixel_size: PixelSize?,
+  plan: cli.File?,           // where to save the photos that are still needed, as a camera list
+  plan_camera: Optics?,      // the size and the focal length of those photos, in pixels
+  clearance: Clearance?,     // how far from the model they have to be taken
   plan_decimals: Decimals?,  // plan in whole degrees, and positions with this many decimals
 }
   where plan is none or pixel_size is not none, "--plan needs --pixel-size",

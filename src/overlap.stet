@@ -37,12 +37,12 @@ pub fn find_losses(blade: Model, points: [Corner], width: Side, height: Side) ->
   })
 
   findings = parallel.filled_by(height.ceil_div(band_rows), number => {
-    var band = Band { blade, points, width, top: number * band_rows, triangles: [] }
+    var sweep = Sweep { blade, points, width, top: number * band_rows, triangles: [] }
     for index, (first, end) in spans {
-      if (first <= number) & (number < end) { band.triangles.push(u32(index)) }
+      if (first <= number) & (number < end) { sweep.triangles.push(u32(index)) }
     }
 
-    band.check()
+    sweep.check()
   })
 
   clashes = findings.filter_map(finding => finding.clash)
@@ -58,18 +58,18 @@ pub fn find_losses(blade: Model, points: [Corner], width: Side, height: Side) ->
   findings.flat_map(finding => finding.losses).sorted_by(loss => loss.triangle)
 }
 
-// Some rows of the map, and the triangles that reach into them.
-data Band { blade: read Model, points: [Corner], width: Side, top: Int, triangles: List<u32> }
+// One core's share of the work: a band of the map's rows, and the triangles that reach into it.
+data Sweep { blade: read Model, points: [Corner], width: Side, top: Int, triangles: List<u32> }
 
 data Clash { first: u32, second: u32 }
 
 data Finding { losses: List<Loss> = [], clash: Clash? = none }
 
-inline fn Band.outline(self, triangle: u32) -> Outline? {
+inline fn Sweep.outline(self, triangle: u32) -> Outline? {
   Outline.of(each_corner(try @blade.triangles[triangle].flat, index => @points[index]))
 }
 
-fn Band.check(self) -> Finding {
+fn Sweep.check(self) -> Finding {
   var deep = @covered_twice(0, 0)
   if deep.all(word => word == 0) { return Finding {} }
 
@@ -80,10 +80,10 @@ fn Band.check(self) -> Finding {
   @share_out(deep)
 }
 
-inline fn Band.word_at(self, x: Int, y: Int) -> Int { (y - @top) * @width.ceil_div(64) + x / 64 }
+inline fn Sweep.word_at(self, x: Int, y: Int) -> Int { (y - @top) * @width.ceil_div(64) + x / 64 }
 
 // Returns a bit for each pixel, which is set if several triangles cover it once they're nudged.
-simd fn Band.covered_twice(self, right: Nudge, down: Nudge) -> List<u64> {
+simd fn Sweep.covered_twice(self, right: Nudge, down: Nudge) -> List<u64> {
   size = band_rows * @width.ceil_div(64)
   var once = List.filled(size, u64(0)), twice = List.filled(size, u64(0))
   for triangle in @triangles {
@@ -106,7 +106,7 @@ simd fn Band.covered_twice(self, right: Nudge, down: Nudge) -> List<u64> {
 }
 
 // Gives each pixel to its first triangle. Stops at one that's shared, and has its bit in `deep`.
-fn Band.share_out(self, deep: [u64]) -> Finding {
+fn Sweep.share_out(self, deep: [u64]) -> Finding {
   var owners = List<u32?>.filled(band_rows * @width, none), losses = List<Loss>()
   for triangle in @triangles {
     outline = @outline(triangle) else continue

@@ -2,7 +2,7 @@
 import cores
 import io
 import ./jpeg/header { Header }
-import ./jpeg/jpeg { Codes, Plan }
+import ./jpeg/jpeg { Codes, Division }
 import ./photo { Photo }
 import ./picture { Error, Format }
 import ./png
@@ -47,16 +47,16 @@ pub fn Reader.read(edit self, path: Path, expected: Format) -> Photo {
 
   size = file.size()
   if jpeg_format(head) != expected or size < head.size { fail file.error(:changed) }
-  plan = Plan(size - head.size, cores.count())
-  codes = if @codes is some(last) and last.suit(head, plan) {
+  division = Division(size - head.size, cores.count())
+  codes = if @codes is some(last) and last.suit(head, division) {
     last
   } else {
-    Frozen.of(Codes(head, plan))
+    Frozen.of(Codes(head, division))
   }
 
   @codes = codes
   file.fail_if_changed(() => {
-    Photo.coded(jpeg.load(head, size, plan, codes, @buffers.take(), (at, edit bytes) => {
+    Photo.coded(jpeg.load(head, size, division, codes, @buffers.take(), (at, edit bytes) => {
       if file.read_at(at, edit bytes) != bytes.size { fail file.error(:changed) }
     }))
   })

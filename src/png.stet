@@ -20,7 +20,7 @@ pub type Encoder { pub readonly width: Size, pub readonly height: Size, checksum
   where width > 0, height > 0
 
 // Some rows as one chunk of the file, and the checksum of their filtered bytes.
-pub type Band { chunk: List<u8>, checksum: Checksum }
+pub type CompressedBand { chunk: List<u8>, checksum: Checksum }
 
 pub fn Encoder.new(width: Size, height: Size) -> Encoder {
   require width > 0, height > 0
@@ -39,7 +39,7 @@ fn Encoder.band_rows(self) -> Size { 16 * band_pixels.ceil_div(16 * @width) }
 pub fn Encoder.band_count(self) -> Size { @height.ceil_div(@band_rows()) }
 
 // `draw` gets the number of the band's first row, and paints the band over transparent pixels.
-pub fn Encoder.band(self, index: Int, draw: fn(Int, edit [Color])) -> Band {
+pub fn Encoder.band(self, index: Int, draw: fn(Int, edit [Color])) -> CompressedBand {
   top = index * @band_rows()
   var pixels = List.filled(min(@band_rows(), @height - top) * @width, picture.transparent)
   draw(top, edit pixels)
@@ -47,7 +47,7 @@ pub fn Encoder.band(self, index: Int, draw: fn(Int, edit [Color])) -> Band {
 }
 
 // Takes the bands in order.
-pub fn Encoder.next_chunk(edit self, take band: Band) -> List<u8> {
+pub fn Encoder.next_chunk(edit self, take band: CompressedBand) -> List<u8> {
   @checksum.append(band.checksum)
   band.chunk
 }
@@ -70,7 +70,7 @@ pub fn Encoder.closing(self) -> List<u8> {
   file
 }
 
-fn compress(pixels: [Color], width: Size) -> Band {
+fn compress(pixels: [Color], width: Size) -> CompressedBand {
   require width > 0
 
   row_size = 1 + 4 * width
@@ -83,7 +83,7 @@ fn compress(pixels: [Color], width: Size) -> Band {
   deflate.add_piece(edit chunk, rows, row_size)
   chunk.store_be32(0, u32(chunk.size - 8))
   chunk.put_be32(crc.crc32(0, chunk[4..]))
-  Band { chunk, checksum: Checksum.of(rows) }
+  CompressedBand { chunk, checksum: Checksum.of(rows) }
 }
 
 simd fn filter_row(pixels: [Color], edit out: [u8]) {

@@ -1,6 +1,6 @@
 // Compares whole surveys of random scenes with the plain version.
 import random
-import ./jpeg/jpeg { Plan }
+import ./jpeg/jpeg { Division }
 import ./jpeg/loading
 import ./jpeg/plain
 import ./jpeg/writing
@@ -53,8 +53,12 @@ test "a survey of JPEGs gives the plain decoder's and the plain survey's picture
   })
 
   photos = files.map(file => {
-    plan = Plan { piece_size: 1 + file.size / (1 + rng.below(3)), is_skimmed: rng.below(4) > 0 }
-    Photo.coded(loading.loaded(file, plan))
+    division = Division {
+      piece_size: 1 + file.size / (1 + rng.below(3)),
+      is_skimmed: rng.below(4) > 0,
+    }
+
+    Photo.coded(loading.loaded(file, division))
   })
 
   pictures = files.map(file => plain.decode(file))

@@ -8,7 +8,8 @@ import ./space { Vector }
 pub const widest_angle = 85
 pub type MaxAngle = Int where 1 <= it <= widest_angle
 
-// How much of the surface one of a photo's pixels spans, in the model's units.
+// The square root of the area of surface that one of a photo's pixels covers, in the model's units.
+// In a slanted view, the pixel is longer than this one way, and shorter the other.
 pub type PixelSize = F64 where 0.0 < it < F64.infinity(), "has to be a finite number above 0"
 
 // It's rounded as a glimpse's detail is, so that a view of just this size isn't coarse.

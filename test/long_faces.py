@@ -2,7 +2,6 @@
 # Times the built program, $PROGRAM, on blades of long faces. Each is held to a few times the
 # processor time of the same shape when it's finely cut, so the machine's speed doesn't matter.
 import os
-import random
 import resource
 import struct
 import subprocess
@@ -40,7 +39,10 @@ def gray_jpeg(width, height):
 
 
 def write_scene(along, around, slope=0, heading=0, pitch=0, layout="rows"):
-    """Writes REVIEWS.md's hollow blade with this many faces each way, and 164 poses around it."""
+    """Writes a blade with this many faces each way, and 164 poses around it.
+
+    It's 80 m long, tapered, and slightly hollow toward its trailing edge.
+    """
     up, bearing, turn = radians(slope), radians(heading), radians(pitch)
 
     def placed(x, y, z):

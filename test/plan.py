@@ -59,7 +59,7 @@ def blank_photo():
 
 
 def survey(cameras, options=""):
-    """Returns the report's lines. The ticket allows a minute."""
+    """Returns the report's lines. A run has a minute, since the boat is waiting."""
     arguments = f"blade.obj {cameras} . -o map.png --width 16384 --height 2662 --pixel-size 0.003"
     command = [os.environ["PROGRAM"], *arguments.split(), *options.split()]
     run = subprocess.run(command, capture_output=True, text=True, timeout=60)

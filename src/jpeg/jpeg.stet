@@ -13,7 +13,7 @@ import ./tiles
 
 // How a file's coded bytes are divided among the cores. Tests choose their own, so that a small
 // file takes the paths of a large one.
-pub data Plan { piece_size: PieceSize, is_skimmed: Bool }
+pub data Division { piece_size: PieceSize, is_skimmed: Bool }
 
 // A piece of this many bytes stays in a core's cache.
 const largest_piece = 1_100_000
@@ -23,29 +23,35 @@ pub type PieceSize = Int where 1 <= it <= largest_piece
 // Fewer bytes than this are checked sooner than they could be shared out, or a codebook made.
 const smallest_piece = 50_000
 
-pub fn Plan.new(coded_size: Size, core_count: Int) -> Plan {
+pub fn Division.new(coded_size: Size, core_count: Int) -> Division {
   require core_count > 0
 
   even_count = coded_size.ceil_div(largest_piece).round_up(core_count)
   count = max(min(even_count, coded_size / smallest_piece), 1)
-  Plan { piece_size: max(coded_size.ceil_div(count), 1), is_skimmed: coded_size >= smallest_piece }
+  Division {
+    piece_size: max(coded_size.ceil_div(count), 1),
+    is_skimmed: coded_size >= smallest_piece,
+  }
 }
 
 // What's worked out from a file's Huffman codes. Most cameras give every photo the same ones.
 pub type Codes { channels: List<Channel>, readers: List<numbers.Reader>, book: Codebook? }
 
-pub fn Codes.new(head: Header, plan: Plan) -> Codes {
+pub fn Codes.new(head: Header, division: Division) -> Codes {
   claim never panics
 
   Codes {
     channels: head.channels,
     readers: head.channels.map(channel => numbers.Reader(channel.dc, channel.ac)),
-    book: if plan.is_skimmed { Codebook(head.channels) } else { none },
+    book: if division.is_skimmed { Codebook(head.channels) } else { none },
   }
 }
 
-pub fn Codes.suit(self, head: Header, plan: Plan) -> Bool {
-  if head.channels.size != @channels.size or (plan.is_skimmed and @book is none) { return false }
+pub fn Codes.suit(self, head: Header, division: Division) -> Bool {
+  if head.channels.size != @channels.size or (division.is_skimmed and @book is none) {
+    return false
+  }
+
   for i, channel in head.channels {
     if channel.dc != @channels[i].dc or channel.ac != @channels[i].ac { return false }
   }
@@ -62,14 +68,14 @@ pub type Jpeg { pub readonly head: Header, coded: Stream, index: Index, codes: F
 pub inline fn load<E: Copy>(
   take head: Header,
   file_size: Size,
-  plan: Plan,
+  division: Division,
   take codes: Frozen<Codes>,
   take buffers: List<List<u8>>,
   read: concurrent fn(Size, edit [u8]) fails E,
 ) -> Jpeg {
   book = codes.book
   (parts, _) = cores.fold_stream(
-    Queue { buffers, next: head.size, step: plan.piece_size, end: file_size },
+    Queue { buffers, next: head.size, step: division.piece_size, end: file_size },
     Queue.take_next,
     :in_order,
     List<Part>(),

@@ -11,8 +11,8 @@ const sample: [u8] = embed "../../test/data/checks.jpg"
 const sample_decoded: [u8] = embed "../../test/data/checks.png"
 
 // Asks for every pixel.
-fn decode(file: [u8], plan: Plan? = none) -> Picture {
-  photo = loaded(file, plan)
+fn decode(file: [u8], division: Division? = none) -> Picture {
+  photo = loaded(file, division)
   (width, height) = (photo.head.width, photo.head.height)
   columns = List.filled_by(width * height, i => u32(i % width))
   rows = List.filled_by(width * height, i => u32(i / width))
@@ -189,9 +189,9 @@ test "a skimmed file gives the plain decoder's picture, or its error once it's d
   var rng = random.new(seed)
   (width, height, style) = (1 + rng.below(160), 1 + rng.below(100), any_style(edit rng))
   var file = any_jpeg(edit rng, width, height, style)
-  plan = Plan { piece_size: 1 + file.size / (1 + rng.below(3)), is_skimmed: true }
+  division = Division { piece_size: 1 + file.size / (1 + rng.below(3)), is_skimmed: true }
   expected = plain.decode(file)
-  expect decode(file, plan) == expected
+  expect decode(file, division) == expected
 
   // Scattered pixels make it skip tiles.
   places = List.filled_by(rng.below(40), _ => rng.below(width * height))
@@ -200,12 +200,12 @@ test "a skimmed file gives the plain decoder's picture, or its error once it's d
     rows: places.map(i => u32(i / width)),
   }
 
-  expect loaded(file, plan).colors(wanted) == places.map(i => expected.pixels[i])
+  expect loaded(file, division).colors(wanted) == places.map(i => expected.pixels[i])
 
   start = header.parse(file).size
   at = start + rng.below(file.size - start - 1)
   if rng.below(2) == 0 { file[at] = u8(rng.below(256)) } else { _ = file.remove(at) }
-  expect outcome(() => decode(file, plan)) == outcome(() => plain.decode(file))
+  expect outcome(() => decode(file, division)) == outcome(() => plain.decode(file))
 }
 
 // Returns the first marker from this place on, which is the end of a restart interval.
@@ -228,12 +228,16 @@ test "data that no tile uses is damage, unless it's only padding" (seed: u64) {
   file = any_jpeg(edit rng, width, height, style)
   start = header.parse(file).size
   at = marker_from(file, start + rng.below(file.size - start - 1))
-  plan = Plan { piece_size: 1 + file.size / (1 + rng.below(6)), is_skimmed: rng.below(4) > 0 }
+  division = Division {
+    piece_size: 1 + file.size / (1 + rng.below(6)),
+    is_skimmed: rng.below(4) > 0,
+  }
+
   padding = any_padding(edit rng)
-  expect decode(concat([file[..at], padding, file[at..]]), plan) == decode(file, plan)
+  expect decode(concat([file[..at], padding, file[at..]]), division) == decode(file, division)
 
   data = List.filled_by(9, _ => u8(1 + rng.below(254)))
-  expect decode(concat([file[..at], padding, data, file[at..]]), plan) fails :damaged(_)
+  expect decode(concat([file[..at], padding, data, file[at..]]), division) fails :damaged(_)
 }
 
 test "so is a restart interval after the last" {
@@ -268,30 +272,30 @@ test "scattered pixels of a file that's damaged in several places are the plain 
     }
   }
 
-  plan = Plan { piece_size: 1 + file.size / (1 + rng.below(6)), is_skimmed: true }
+  division = Division { piece_size: 1 + file.size / (1 + rng.below(6)), is_skimmed: true }
   expected = plain.decode(file) catch error {
-    expect outcome(() => decode(file, plan)) == :refused(error)
+    expect outcome(() => decode(file, division)) == :refused(error)
     return
   }
 
   places = List.filled_by(1 + rng.below(40), _ => rng.below(expected.pixels.size))
   columns = places.map(i => u32(i % expected.width))
   wanted = Pixels { columns, rows: places.map(i => u32(i / expected.width)) }
-  expect loaded(file, plan).colors(wanted) == places.map(i => expected.pixels[i])
+  expect loaded(file, division).colors(wanted) == places.map(i => expected.pixels[i])
 }
 
 test "a level that creeps out of range is noticed in a skimmed file" {
   var rng = random.new(each(u64(1), 2, 3))
   style = Style { density: 3, rarity: 1_000_000, max_level: 33_000, drift: each(-40, 40) }
-  expect decode(any_jpeg(edit rng, 320, 200, style), Plan {
+  expect decode(any_jpeg(edit rng, 320, 200, style), Division {
     piece_size: 20_000,
     is_skimmed: true,
   }) fails :damaged("a brightness is out of range")
 }
 
 test "codes are only used again for a file that has the same ones" {
-  (head, plan) = (header.parse(sample), Plan(100, 4))
-  codes = Codes(head, plan)
-  expect codes.suit(head, plan) and not codes.suit(head, Plan(1_000_000, 4))
-  expect not codes.suit(header.parse(flat_file(8, 8, [(1, 1)].repeat(each(1, 3)), 0)), plan)
+  (head, division) = (header.parse(sample), Division(100, 4))
+  codes = Codes(head, division)
+  expect codes.suit(head, division) and not codes.suit(head, Division(1_000_000, 4))
+  expect not codes.suit(header.parse(flat_file(8, 8, [(1, 1)].repeat(each(1, 3)), 0)), division)
 }
