@@ -44,6 +44,10 @@ pub data Forecast { outlooks: List<Outlook>, visits: List<Visit>, required: F32?
 // It only makes a photo a favorite if it's opaque, and a search found nothing in its way. And it
 // settles no shard that may be coarse, since a settled spot is painted without a look at its
 // detail.
+//
+// The bounds are only asked about a photo that isn't let in, since they panic on a region that
+// isn't the layout's. So `Forecast.open`, which lets its photo in everywhere, is fair for any
+// region.
 pub spec fn Forecast.is_fair_to(
   self,
   layout: Layout,
@@ -53,12 +57,11 @@ pub spec fn Forecast.is_fair_to(
 ) -> Bool {
   @outlooks.size == region.shards.size and every index, outlook in @outlooks {
     shard = region.shards[index]
+    is_let_in = @has_visit(photo) and (outlook.favorite == photo or not outlook.is_settled)
     (outlook.favorite != photo
         or (@has_visit(photo) and is_vouched(layout, plate_of(layout, shard), shot)))
       and not (outlook.is_settled and view.is_coarse(outlook.floor, @required))
-      and if could_reach(layout, region, shard, shot, outlook.floor) {
-        @has_visit(photo) and (outlook.favorite == photo or not outlook.is_settled)
-      }
+      and (is_let_in or not could_reach(layout, region, shard, shot, outlook.floor))
   }
 }
 
