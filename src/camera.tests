@@ -1,4 +1,5 @@
 import random
+import ./fixtures { pose_at }
 
 const header = "photo,x,y,z,yaw,pitch,roll,focal\n"
 
@@ -41,7 +42,7 @@ test "a list with no rows still needs its header" {
 
 // Where a camera at (10, 20, 30), with a photo of 200 by 100, sees a point that's this far from it.
 fn landing(yaw: F64, pitch: F64, roll: F64, offset: [F64; 3]) -> Text {
-  pose = Pose { photo: "", x: 10.0, y: 20.0, z: 30.0, yaw, pitch, roll, focal: 100.0 }
+  pose = pose_at(10.0, 20.0, 30.0, focal: 100.0, yaw: yaw, pitch: pitch, roll: roll)
   camera = Camera(pose, 200, 100)
   seen =
     camera.project(camera.place(space.vector(10.0 + offset[0], 20.0 + offset[1], 30.0 + offset[2])))
@@ -68,7 +69,7 @@ test "a list that was written reads back as the same poses" (seed: u64) {
 }
 
 fn is_rounded(x: F64, yaw: F64, pitch: F64, places: Decimals) -> Bool {
-  Pose { photo: "", x, y: 1.0, z: 1.0, yaw, pitch, roll: 0.0, focal: 9.0 }.is_rounded(places)
+  pose_at(x, 1.0, 1.0, focal: 9.0, yaw: yaw, pitch: pitch).is_rounded(places)
 }
 
 test is_rounded {

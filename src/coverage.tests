@@ -1,39 +1,25 @@
 import ./camera { Pose }
+import ./fixtures { Wall, first_quad, pose_at, square_layout }
 import ./model
 import ./picture { Color, Picture }
+import ./pictures { gray, magenta, yellow }
 import ./space
-import ./surveys { magenta, pixels_of, yellow }
+import ./surveys { pixels_of }
 import ./view
 
 // A wall that fills the map. It's 8 wide and 2 tall, stands at y = 0, and faces -y.
-const wall = """
-  v -4 0 -1
-  v 4 0 -1
-  v 4 0 1
-  v -4 0 1
-  vt 0 0
-  vt 1 0
-  vt 1 1
-  vt 0 1
-  f 1/1 2/2 3/3 4/4
-
-  """
-
-const gray = Color { red: 9, green: 9, blue: 9 }
+const wall_shape = Wall { x: (-4.0, 4.0), z: (-1.0, 1.0) }
+const wall = wall_shape.obj()
 
 fn pose(x: F64, y: F64, yaw: F64 = 0.0, focal: F64 = 50.0) -> Pose {
-  Pose { photo: "", x, y, z: 0.0, yaw, pitch: 0.0, roll: 0.0, focal }
-}
-
-fn plain_photo() -> Picture {
-  Picture { width: 100, height: 40, pixels: List.filled(4000, gray) }
+  pose_at(x, y, 0.0, focal, yaw)
 }
 
 // Each pose takes the same photo, but with its own number as the blue.
 fn survey(
   obj: Str,
   poses: [Pose],
-  photo: Picture = plain_photo(),
+  photo: Picture = pictures.filled(100, 40, gray),
   max_angle: view.MaxAngle = 85,
   pixel_size: view.PixelSize? = none,
 ) -> Coverage {
@@ -75,8 +61,7 @@ test "a camera sees nothing from behind the wall, or with its back to it" {
 }
 
 test "a concave face is seen from its front, and not from its back" {
-  dart =
-    wall.replace("v -4 0 -1\nv 4 0 -1\nv 4 0 1\nv -4 0 1", "v -4 0 -1\nv 0 0 0\nv 4 0 -1\nv 0 0 1")
+  dart = "v -4 0 -1\nv 0 0 0\nv 4 0 -1\nv 0 0 1\n{square_layout}{first_quad}"
   expect survey(dart, [pose(0.0, 5.0, 180.0)]).tally().seen == 0
   expect survey(dart, [pose(0.0, -5.0)]).tally().unseen == 0
 }
@@ -148,7 +133,7 @@ test "any finite size can be required" {
 // With twins, no spot is settled.
 test "a photo's own yellow is only moved if it could be taken for the mark" {
   poses = List.filled(each(1, 2), pose(0.0, -5.0))
-  photo = Picture { ..plain_photo(), pixels: List.filled(4000, yellow) }
+  photo = pictures.filled(100, 40, yellow)
   (free, held) = (survey(wall, poses, photo), survey(wall, poses, photo, pixel_size: 1.0))
   expect pixels_of(free)[0] == yellow and free.tally().coarse == 0
   expect pixels_of(held)[0] == Color { ..yellow, red: 254 } and held.tally().coarse == 0
@@ -169,12 +154,12 @@ test "the counts add up for extreme and degenerate geometry" (
   numbers: [Extreme; 11],
   is_long_lens: Bool,
 ) {
-  var obj: Text = wall
+  var obj = wall_shape.points()
   for corner in numbers[..9].chunks(3) {
     obj.add("v {corner[0].value} {corner[1].value} {corner[2].value}\n")
   }
 
-  obj = obj.replace("f 1/1 2/2 3/3 4/4", "f 1/1 2/2 3/3") + "f 5/1 6/3 7/4"
+  obj.add("f 1/1 2/2 3/3\nf 5/1 6/3 7/4")
   camera =
     pose(numbers[9].value, numbers[10].value, each(0.0, 45.0), if is_long_lens { 1e6 } else { 1.0 })
   tally = survey(obj, [camera]).tally()

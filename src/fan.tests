@@ -1,9 +1,10 @@
 import math { tau }
 import random { Rng }
-import ./camera { Pose }
+import ./chance { pick }
+import ./fixtures { pose_at }
 import ./model
-import ./picture { Color, Picture }
-import ./scenes { any_point, pick }
+import ./pictures { gray }
+import ./scenes { any_point }
 import ./surveys
 import ./view
 
@@ -14,10 +15,8 @@ expect most_tilt + view.widest_angle <= 90
 fn seen_from(obj: Str, eye: Vector) -> (Int, Int) {
   (yaw, pitch) =
     ((-eye.x).atan2(-eye.y).to_degrees(), (-eye.z).atan2(eye.xy().length()).to_degrees())
-  pose = Pose { photo: "", x: eye.x, y: eye.y, z: eye.z, yaw, pitch, roll: 0.0, focal: 40.0 }
-  gray = Color { red: 9, green: 9, blue: 9 }
-  photo = Picture { width: 64, height: 64, pixels: List.filled(64 * 64, gray) }
-  tally = surveys.run(obj, [pose], [photo], 16, 16).tally()
+  pose = pose_at(eye.x, eye.y, eye.z, focal: 40.0, yaw: yaw, pitch: pitch)
+  tally = surveys.run(obj, [pose], [pictures.filled(64, 64, gray)], 16, 16).tally()
   (tally.seen, tally.unseen)
 }
 

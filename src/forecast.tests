@@ -1,36 +1,13 @@
 // random_surveys.tests checks that a forecast changes no map. These check that it saves the work.
+import ./fixtures { Wall, pose_at }
 import ./model
 
 // A wall of two squares, which faces -y.
-const wall = """
-  v -2 0 -1
-  v 0 0 -1
-  v 2 0 -1
-  v 2 0 1
-  v 0 0 1
-  v -2 0 1
-  vt 0 0
-  vt 0.5 0
-  vt 1 0
-  vt 1 1
-  vt 0.5 1
-  vt 0 1
-  f 1/1 2/2 5/5 6/6
-  f 2/2 3/3 4/4 5/5
-
-  """
+const wall = Wall { x: (-2.0, 0.0), z: (-1.0, 1.0), u: (0.0, 0.5) }.obj()
+  + Wall { x: (0.0, 2.0), z: (-1.0, 1.0), u: (0.5, 1.0) }.obj()
 
 fn shot_from(distance: F64, may_be_masked: Bool = false) -> Shot {
-  pose = Pose {
-    photo: "",
-    x: 0.0,
-    y: -distance,
-    z: 0.0,
-    yaw: 0.0,
-    pitch: 0.0,
-    roll: 0.0,
-    focal: 500.0,
-  }
+  pose = pose_at(0.0, -distance, 0.0, focal: 500.0)
 
   Shot(pose, Format { width: 1000, height: 1000, may_be_masked }, view.widest_angle)
 }

@@ -1,18 +1,10 @@
+import ./fixtures { pose_at }
 import ./model
 
 // The camera is at the origin and looks along +y. At a depth of 1, it sees from -1 to 1.
 fn shapes_of(vertices: Str) -> List<Shape> {
   corners = model.parse(vertices).vertices
-  pose = camera.Pose {
-    photo: "",
-    x: 0.0,
-    y: 0.0,
-    z: 0.0,
-    yaw: 0.0,
-    pitch: 0.0,
-    roll: 0.0,
-    focal: 5.0,
-  }
+  pose = pose_at(0.0, 0.0, 0.0, focal: 5.0)
 
   var shapes = List<Shape>()
   each_shape(

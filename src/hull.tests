@@ -1,8 +1,9 @@
 import random { Rng }
 import ./camera { Camera }
+import ./chance { pick }
 import ./frame { Frustum, Window }
 import ./rig { Aim, Optics, Rig }
-import ./scenes { any_point, pick }
+import ./scenes { any_point }
 
 fn hull_of(corners: [Vector; 3]) -> Hull { Hull(corners, corners, [[0, 1, 2]]) }
 

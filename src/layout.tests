@@ -1,6 +1,6 @@
 import random
+import ./chance { pick }
 import ./overlap { Overlap }
-import ./scenes { pick }
 
 // A plate that's 4 by 2. The layout points 5 and 6 are halfway along the bottom and the top.
 const plate = """

@@ -6,15 +6,16 @@ import tasks
 import server/scenarios {
   CommandResult, check_all_or_nothing, read_file, read_file_bytes, run_command, write_file,
 }
+import ./chance { pick }
 import ./jpeg/header as jpeg_header
 import ./jpeg/plain
 import ./jpeg/writing { orientation }
 import ./overlap { Overlap }
-import ./picture { Color, Picture }
-import ./pictures { png_file }
+import ./picture { Color }
+import ./pictures { blue, magenta, png_file, sample_jpeg, yellow }
 import ./plain_survey
 import ./png
-import ./scenes { Scene, pick }
+import ./scenes { Scene }
 
 // A wall that's 4 wide and faces -y. It takes the top row of a map of 4 by 2.
 const wall = """
@@ -35,13 +36,9 @@ const left_camera = "left.png,-1,-1,0,0,0,0,4\n"
 const right_camera = "day 2/right.png,1,-1,0,0,0,0,4\n"
 const command = "blade.obj cameras.csv photos -o map.png --width 4 --height 2"
 
-const blue = Color { red: 0, green: 0, blue: 200 }
-const magenta = Color { red: 255, green: 0, blue: 255 }
 const clear = Color { red: 0, green: 0, blue: 0, alpha: 0 }
 
-fn photo_in(color: Color) -> List<u8> {
-  png_file(Picture { width: 8, height: 8, pixels: List.filled(64, color) })
-}
+fn photo_in(color: Color) -> List<u8> { png_file(pictures.filled(8, 8, color)) }
 
 fn with_survey(cameras: Str, scene: fn()) {
   scenarios.run(main, autostart: false, () => {
@@ -329,7 +326,6 @@ test "there's no verdict just if over 0.1% has no spots, however that's cut" (se
 const panel_command = "blade.obj cameras.csv photos -o map.png --width 16 --height 16"
 const far_camera = "far.png,2,-8,0.75,0,0,0,1000\n"
 const near_camera = "near.png,1,-2,0.75,0,0,0,1000\n"
-const yellow = Color { red: 255, green: 255, blue: 0 }
 
 // It's blue, and 1,000 pixels square.
 const large_photo: [u8] = embed "../test/data/blue.png"
@@ -879,8 +875,6 @@ test "a photo that's cut short is refused" with scenarios {
   })
 }
 
-const sample_jpeg: [u8] = embed "../test/data/checks.jpg"
-
 test "a JPEG is read, however long its header is" with scenarios {
   comment = concat([[0xff, 0xfe, 0xff, 0xff], List.filled(0xfffd, u8(0))])
   with_survey(left_camera, () => {
@@ -1114,7 +1108,7 @@ test "only one photo is in memory at a time" with scenarios {
   // Each takes over 2 MB to read, and then holds at least 1 MB. A JPEG may go on after its last
   // block.
   file = if each(false, true) {
-    png_file(Picture { width: 512, height: 512, pixels: List.filled(1 << 18, blue) })
+    png_file(pictures.filled(512, 512, blue))
   } else {
     concat([sample_jpeg[..sample_jpeg.size - 2], List.filled(3 << 19, u8(0)), [0xff, 0xd9]])
   }

@@ -1,7 +1,8 @@
 import math { tau }
 import random { Rng }
 import sim
-import ./scenes { pick }
+import ./chance { pick }
+import ./scenes
 import ./triple { each_corner }
 
 const square = """

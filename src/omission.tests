@@ -1,7 +1,7 @@
 import random { Rng }
+import ./chance { pick }
 import ./layout { Layout }
 import ./plain_survey
-import ./scenes { pick }
 
 // Takes a first triangle with a spot, and then others with none.
 fn omission_in(obj: Str) -> Omission? {

@@ -1,7 +1,7 @@
 import random { Rng }
+import ./chance { pick }
 import ./layout { Layout }
 import ./model
-import ./scenes { pick }
 
 const side = 80
 

@@ -1,22 +1,12 @@
 import random
-import ./camera { Pose }
+import ./fixtures { Wall, pose_at }
 import ./picture { Color, Picture }
 import ./surveys
 
 const side = 7
 
 // A wall on which the spot in column x and row y is at (x, 0, -y).
-const wall = """
-  v -0.5 0 -6.5
-  v 6.5 0 -6.5
-  v 6.5 0 0.5
-  v -0.5 0 0.5
-  vt 0 0
-  vt 1 0
-  vt 1 1
-  vt 0 1
-  f 1/1 2/2 3/3 4/4
-  """
+const wall = Wall { x: (-0.5, 6.5), z: (-6.5, 0.5) }.obj()
 
 // Photographs the wall, pixel for pixel, and masks out the spots that are to stay unseen.
 fn map_with_gaps(is_unseen: [Bool]) -> Coverage {
@@ -27,7 +17,7 @@ fn map_with_gaps(is_unseen: [Bool]) -> Coverage {
     alpha: if is_gap { 0 } else { 255 },
   })
 
-  pose = Pose { photo: "", x: 3.0, y: -9.0, z: -3.0, yaw: 0.0, pitch: 0.0, roll: 0.0, focal: 9.0 }
+  pose = pose_at(3.0, -9.0, -3.0, focal: 9.0)
   surveys.run(wall, [pose], [Picture { width: side, height: side, pixels }], side, side)
 }
 

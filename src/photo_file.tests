@@ -1,12 +1,7 @@
 import system
-import ./picture { Picture }
-import ./pictures { png_file }
+import ./pictures { png_file, sample_jpeg }
 
-const sample_jpeg: [u8] = embed "../test/data/checks.jpg"
-
-fn png_of_width(width: Int) -> List<u8> {
-  png_file(Picture { width, height: 1, pixels: List.filled(width, picture.transparent) })
-}
+fn png_of_width(width: Int) -> List<u8> { png_file(pictures.filled(width, 1, picture.transparent)) }
 
 // The forecast was made for the old format, and so could ask for pixels that aren't there.
 test "a photo whose format has changed since it was first looked at is refused" {

@@ -5,6 +5,7 @@ import ./model { Model }
 import ./omission { Omission }
 import ./overlap { Overlap }
 import ./picture { Color, Picture }
+import ./pictures { magenta, yellow }
 import ./raster { Corner, Outline }
 import ./space { Vector }
 import ./triple { each_corner }
@@ -24,7 +25,7 @@ pub fn picture_of(
   places = places_of(blade, width, height)
   var details = List<F32?>.filled(places.size, none)
   var colors = places.map(place => {
-    if place is none { picture.transparent } else { Color { red: 255, green: 0, blue: 255 } }
+    if place is none { picture.transparent } else { magenta }
   })
 
   least_cosine = F64(max_angle).to_radians().cos()
@@ -49,12 +50,10 @@ pub fn picture_of(
       detail = F32(lens.focal * lens.focal * rise * nearness * nearness * nearness)
       if details[index] is some(earlier) and not detail > earlier { continue }
       details[index] = detail
-      is_magenta = color == Color { red: 255, green: 0, blue: 255 }
-      colors[index] = if is_magenta { Color { ..color, red: 254 } } else { color }
+      colors[index] = if color == magenta { Color { ..color, red: 254 } } else { color }
     }
   }
 
-  yellow = Color { red: 255, green: 255, blue: 0 }
   for index, edit color in colors {
     (some(largest), some(detail)) = (pixel_size, details[index]) else continue
     if color == yellow { color.red = 254 }

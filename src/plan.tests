@@ -1,20 +1,20 @@
 import random
 import extra/space/shapes
 import ./camera { Decimals }
+import ./chance { pick }
+import ./fixtures { Wall, first_quad, square_layout }
 import ./model
 import ./overlap { Overlap }
-import ./picture { Color, Picture }
+import ./picture { Picture }
+import ./pictures { gray, magenta, yellow }
 import ./plain_survey
 import ./rig { Aim, Optics }
-import ./scenes { Placing, Scene, pick }
-import ./surveys { magenta, yellow }
+import ./scenes { Placing, Scene }
+import ./surveys
 import ./tree
 import ./triple
 
-fn blank_photo(rig: Rig) -> Picture {
-  pixels = List.filled(rig.optics.width * rig.optics.height, Color { red: 9, green: 9, blue: 9 })
-  Picture { width: rig.optics.width, height: rig.optics.height, pixels }
-}
+fn blank_photo(rig: Rig) -> Picture { pictures.filled(rig.optics.width, rig.optics.height, gray) }
 
 // Which pixels the plain survey marks.
 fn marks(scene: Scene, rig: Rig, poses: [Pose], photos: [Picture]) -> List<Bool> {
@@ -132,7 +132,7 @@ test "some of those plans have several photos, and still leave spots" {
 // An upright panel that's 40 long and 2 high, turned about its left edge.
 fn long_panel(turn: F64) -> Text {
   (x, y) = (40.0 * turn.to_radians().cos(), 40.0 * turn.to_radians().sin())
-  "v 0 0 0\nv {x} {y} 0\nv {x} {y} 2\nv 0 0 2\nvt 0 0\nvt 1 0\nvt 1 1\nvt 0 1\nf 1/1 2/2 3/3 4/4\n"
+  "v 0 0 0\nv {x} {y} 0\nv {x} {y} 2\nv 0 0 2\n{square_layout}{first_quad}"
 }
 
 const drone = Rig {
@@ -169,12 +169,12 @@ const extremes: List<F64> = [-1e12, -1.0, 0.0, 1e-300, 1e-6, 1.0, 1e12]
 // The plan's photos are only surveyed if they're small enough to make.
 test "a plan is made, and is true, for numbers at the ends of what's allowed" (seed: u64) {
   set_time_limit(120s)
-  var rng = random.new(seed), obj = long_panel(0.0).replace("f 1/1 2/2 3/3 4/4", "f 1/1 2/2 3/3")
+  var rng = random.new(seed), obj = Wall { x: (0.0, 40.0), z: (0.0, 2.0) }.points()
   for _ in 0..3 {
     obj.add("v {List.filled_by(3, _ => "{pick(edit rng, extremes)}").join(" ")}\n")
   }
 
-  obj.add("f 5/1 6/3 7/4")
+  obj.add("f 1/1 2/2 3/3\nf 5/1 6/3 7/4")
 
   sizes = [1e-300, 1e-6, 0.01, 0.01, 1.0, 1e9, F64.max_value()]
   rig = Rig {

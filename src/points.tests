@@ -1,10 +1,11 @@
 import ./camera { Pose }
 import ./depth { Ceiling }
+import ./fixtures { pose_at }
 import ./frame { Window }
 
 // The photo is 100 by 40, and looks along +y from the origin.
 fn view_of_wall() -> View {
-  pose = Pose { photo: "", x: 0.0, y: 0.0, z: 0.0, yaw: 0.0, pitch: 0.0, roll: 0.0, focal: 20.0 }
+  pose = pose_at(0.0, 0.0, 0.0, focal: 20.0)
   View(Camera(pose, 100, 40), 85)
 }
 

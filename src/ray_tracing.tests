@@ -5,13 +5,16 @@ import random { Rng }
 import vectors { vec3 }
 import extra/space/shapes
 import ./camera { Pose }
+import ./chance { pick }
 import ./coverage { Coverage }
+import ./fixtures { pose_at }
 import ./model
 import ./overlap { Overlap }
 import ./picture { Color, Picture }
-import ./scenes { Placing, Scene, any_point, any_scene, pick }
+import ./pictures { magenta }
+import ./scenes { Placing, Scene, any_point, any_scene }
 import ./space { Vector }
-import ./surveys { magenta, pixels_of }
+import ./surveys { pixels_of }
 import ./triple
 
 const photo_width = 240
@@ -318,7 +321,7 @@ test "a curved surface never hides itself, whether it bulges or is hollow" (turn
     yaw = F64(turn) / 3.0 + step
     back = if is_hollow { 0.5 } else { 4.0 }
     (x, y) = (-back * yaw.to_radians().sin(), -back * yaw.to_radians().cos())
-    Pose { photo: "", x, y, z: 0.1, yaw, pitch: 0.0, roll: F64(roll), focal: 50.0 }
+    pose_at(x, y, 0.1, focal: 50.0, yaw: yaw, roll: F64(roll))
   })
 
   expect survey(tube(if is_hollow { -1.0 } else { 1.0 }), poses, 128, 8).tally().unseen == 0

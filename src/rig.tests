@@ -1,8 +1,9 @@
 import random { Rng }
 import vectors { vec3 }
+import ./chance { pick }
 import ./needs
 import ./overlap { Overlap }
-import ./scenes { Scene, pick }
+import ./scenes { Scene }
 import ./surveys
 
 test "a photo mends a spot by itself just if it does so among all the others" (seed: u64) {

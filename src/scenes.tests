@@ -3,6 +3,7 @@ import math { tau }
 import random { Rng }
 import vectors { vec3 }
 import ./camera { Pose }
+import ./chance { pick }
 import ./picture { Color, Picture }
 import ./rig { Optics, Rig }
 import ./space { Vector }
@@ -18,8 +19,6 @@ pub data Scene {
   height: Int,
   max_angle: MaxAngle,
 }
-
-pub fn pick<T: Copy>(edit rng: Rng, choices: [T]) -> T { choices[rng.below(choices.size)] }
 
 pub fn any_point(edit rng: Rng, reach: F64) -> Vector {
   vec3(rng.float() * 2.0 - 1.0, rng.float() * 2.0 - 1.0, rng.float() * 2.0 - 1.0) * reach

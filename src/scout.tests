@@ -1,10 +1,12 @@
 import random
 import ./camera { Decimals }
+import ./chance { pick }
+import ./fixtures { Wall }
 import ./layout { Layout }
 import ./model
 import ./overlap { Overlap }
 import ./rig { Optics }
-import ./scenes { Placing, Scene, pick }
+import ./scenes { Placing, Scene }
 
 const usual = Rig {
   optics: Optics { width: 100, height: 100, focal: 1000.0 },
@@ -41,8 +43,7 @@ test "the head-on try is kept if rounding could take it outside the clearance" {
 
 // The wall's one spot is at the origin, and faces -y.
 fn aims_at_wall(others: Str, rig: Rig = usual) -> List<Aim> {
-  wall =
-    "v -1 0 -1\nv 1 0 -1\nv 1 0 1\nv -1 0 1\nvt 0 0\nvt 1 0\nvt 1 1\nvt 0 1\nf 1/1 2/2 3/3 4/4\n"
+  wall = Wall { x: (-1.0, 1.0), z: (-1.0, 1.0) }.obj()
   flat = Layout(model.parse(wall + others), 1, 1)
   ways = approaches(rig)
   var search = Scout(flat.tree, rig, ways)

@@ -9,9 +9,6 @@ import ./picture { Color, Format, Picture }
 import ./stitch
 import ./view { MaxAngle, PixelSize }
 
-pub const magenta = Color { red: 255, green: 0, blue: 255 }
-pub const yellow = Color { red: 255, green: 255, blue: 0 }
-
 // Takes a photo for each pose.
 pub fn run(
   obj: Str,

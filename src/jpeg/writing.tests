@@ -2,6 +2,7 @@
 import cursor { ByteOrder }
 import random { Rng }
 import cursor/bits
+import ../chance { pick }
 
 pub fn put_segment(edit file: List<u8>, marker: u8, contents: [u8]) {
   file.extend([0xff, marker])
@@ -88,8 +89,6 @@ const samplings: List<List<(Int, Int)>> = [
   [(3, 2), (1, 2), (3, 1)],
   [(4, 4), (2, 1), (1, 4)],
 ]
-
-fn pick<T: Copy>(edit rng: Rng, choices: [T]) -> T { choices[rng.below(choices.size)] }
 
 // Returns a style whose files are valid.
 pub fn any_style(edit rng: Rng) -> Style {
