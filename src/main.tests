@@ -977,61 +977,66 @@ test "there's no verdict just if a JPEG's own orientation is 2 to 8, however tha
   })
 }
 
+// Runs the command on a scene, whose photos are these files as the plain decoder reads them.
+fn check_against_plain_survey(scene: Scene, files: [List<u8>]) {
+  expected = scene.plain_picture() catch Overlap(_) { return }
+  blade = model.parse(scene.obj)
+  has_spots = plain_survey.has_spots(blade, scene.width, scene.height)
+  omitted = plain_survey.omission_of(blade, has_spots)
+  (mapped, unseen) =
+    (expected.count(color => color != clear), expected.count(color => color == magenta))
+
+  var cameras: Text = header
+  for i, Pose { x, y, z, yaw, pitch, roll, focal, .. } in scene.poses {
+    cameras.add("{i},{x},{y},{z},{yaw},{pitch},{roll},{focal}\n")
+    write_file("photos/{i}", files[i])
+  }
+
+  write_file("blade.obj", scene.obj)
+  write_file("cameras.csv", cameras)
+  options = "--width {scene.width} --height {scene.height} --max-angle {scene.max_angle}"
+  result = run_command("blade.obj cameras.csv photos -o map.png {options}")
+  if mapped == 0 {
+    expect result == refusal("blade.obj: its layout covers no pixel of the map")
+    return
+  }
+
+  if omitted is some(part) and part.share > 0.001 {
+    expect result == left_out((100.0 * part.share).to_fixed(2), part.line)
+    return
+  }
+
+  expect result.exit_code == Int(unseen > 0)
+  expect saved_map() == expected
+  for (label, count) in [("mapped:", mapped), ("seen:  ", mapped - unseen), ("unseen:", unseen)] {
+    expect result.stdout.contains("\n{label} {count.with_commas()} pixel")
+  }
+}
+
 // Each photo is read over what the last one left behind, whatever its kind, size and codes.
 test "a random mix of JPEGs and PNGs gives the plain map, and its counts" (seed: u64)
     with scenarios {
   set_time_limit(120s)
   var rng = random.new(seed)
-  placing = scenes.any_placing(edit rng)
-  Scene { obj, poses, photos, width, height, max_angle } = scenes.any_scene(edit rng, placing)
-  files = photos.map(photo => {
+  var scene = scenes.any_scene(edit rng)
+  files = scene.photos.map(photo => {
     if rng.below(4) == 0 { return png_file(photo) }
     style = writing.any_style(edit rng)
     writing.any_jpeg(edit rng, photo.width, photo.height, style)
   })
 
-  pictures = files.map(file => if file.starts_with(png.signature) {
-    png.decode(file)
-  } else {
-    plain.decode(file)
+  scene.photos = files.map(file => {
+    if file.starts_with(png.signature) { png.decode(file) } else { plain.decode(file) }
   })
 
-  blade = model.parse(obj)
-  expected = plain_survey.picture_of(
-    blade, poses, pictures, width, height, max_angle,
-  ) catch Overlap(_) {
-    return
-  }
-
-  omitted = plain_survey.omission_of(blade, plain_survey.has_spots(blade, width, height))
-  (mapped, unseen) =
-    (expected.count(color => color != clear), expected.count(color => color == magenta))
-
+  is_also_finned = rng.below(4) == 0
   scenarios.run(main, autostart: false, () => {
-    var cameras: Text = header
-    for i, Pose { x, y, z, yaw, pitch, roll, focal, .. } in poses {
-      cameras.add("{i},{x},{y},{z},{yaw},{pitch},{roll},{focal}\n")
-      write_file("photos/{i}", files[i])
-    }
-
-    write_file("blade.obj", obj)
-    write_file("cameras.csv", cameras)
-    size = "--width {width} --height {height}"
-    result = run_command("blade.obj cameras.csv photos -o map.png {size} --max-angle {max_angle}")
-    if mapped == 0 {
-      expect result == refusal("blade.obj: its layout covers no pixel of the map")
-      return
-    }
-
-    if omitted is some(part) and part.share > 0.001 {
-      expect result == left_out((100.0 * part.share).to_fixed(2), part.line)
-      return
-    }
-
-    expect result.exit_code == Int(unseen > 0)
-    expect saved_map() == expected
-    for (label, count) in [("mapped:", mapped), ("seen:  ", mapped - unseen), ("unseen:", unseen)] {
-      expect result.stdout.contains("\n{label} {count.with_commas()} pixel")
+    check_against_plain_survey(scene, files)
+    if is_also_finned {
+      // It has the tube's vertices and no layout, so it's left out. That's over 0.1% of the blade
+      // unless the tube is finely cut.
+      fin = "f 1 2 3\n"
+      check_against_plain_survey(Scene { ..scene, obj: scene.obj + fin }, files)
     }
   })
 }

@@ -1,6 +1,4 @@
 import random
-import ./overlap { Overlap }
-import ./picture { Color, Picture }
 import ./scenes { Scene }
 import ./surveys
 import ./view
@@ -8,32 +6,22 @@ import ./view
 test "a photo leaves needed just the spots that a survey with it leaves marked" (seed: u64) {
   set_time_limit(120s)
   var rng = random.new(seed)
-  placing = scenes.any_placing(edit rng)
-  Scene { obj, poses, photos: masked, width, height, max_angle } =
-    scenes.any_scene(edit rng, placing)
-  (size, taken) = (scenes.any_pixel_size(edit rng, placing), rng.below(poses.size))
-  photos = masked[..taken] + masked[taken..].map(photo => {
-    Picture { ..photo, pixels: photo.pixels.map(color => Color { ..color, alpha: 255 }) }
-  })
+  var scene = scenes.any_valid_scene(edit rng) else return
+  (size, taken) = (scenes.any_pixel_size(edit rng, scene), rng.below(scene.poses.size))
+  scene.pixel_size = size
 
-  before = surveys.run(
-    obj,
-    poses[..taken],
-    photos[..taken],
-    width,
-    height,
-    max_angle,
-    size,
-  ) catch Overlap(_) {
-    return
+  // The rest stand for planned photos, which have nothing masked out.
+  for edit photo in scene.photos[taken..] {
+    for edit color in photo.pixels { color.alpha = 255 }
   }
 
+  before = Scene { ..scene, poses: scene.poses[..taken], photos: scene.photos[..taken] }.survey()
   var left = of(before)
-  for i in taken..poses.size {
-    shot = Shot(poses[i], surveys.format_of(:decoded(photos[i])), max_angle)
+  for i in taken..scene.poses.size {
+    shot = Shot(scene.poses[i], surveys.format_of(:decoded(scene.photos[i])), scene.max_angle)
     mend(edit left, before.layout, shot, view.detail_at(size))
   }
 
-  after = surveys.run(obj, poses, photos, width, height, max_angle, size)
+  after = scene.survey()
   expect left == of(after) and count(left) == after.tally().unseen + after.tally().coarse
 }

@@ -3,13 +3,10 @@ import extra/space/shapes
 import ./camera { Decimals }
 import ./chance { pick }
 import ./fixtures { Wall, first_quad, square_layout }
-import ./model
-import ./overlap { Overlap }
 import ./picture { Picture }
 import ./pictures { gray, magenta, yellow }
-import ./plain_survey
 import ./rig { Aim, Optics }
-import ./scenes { Placing, Scene }
+import ./scenes { Scene }
 import ./surveys
 import ./tree
 import ./triple
@@ -17,16 +14,13 @@ import ./triple
 fn blank_photo(rig: Rig) -> Picture { pictures.filled(rig.optics.width, rig.optics.height, gray) }
 
 // Which pixels the plain survey marks.
-fn marks(scene: Scene, rig: Rig, poses: [Pose], photos: [Picture]) -> List<Bool> {
-  plain_survey.picture_of(
-    model.parse(scene.obj),
-    poses,
-    photos,
-    scene.width,
-    scene.height,
-    rig.max_angle,
-    rig.pixel_size,
-  ).map(color => color == magenta or color == yellow)
+fn marks(scene: Scene) -> List<Bool> {
+  scene.plain_picture().map(color => color == magenta or color == yellow)
+}
+
+// Which it would mark if this were its only photo.
+fn marks_with_only(pose: Pose, rig: Rig, scene: Scene) -> List<Bool> {
+  marks(Scene { ..scene, poses: [pose], photos: [blank_photo(rig)] })
 }
 
 // Plans a survey, and returns the plan as its file gives it.
@@ -36,61 +30,45 @@ fn written_plan(map: Coverage, rig: Rig) -> Plan {
   Plan { ..found, poses: camera.parse_poses(camera.list_text(found.poses, rig.decimals)) }
 }
 
-// Checks a random scene's plan against the ticket's rules, and returns it. Only the plain survey
-// says what a photo mends.
+// Checks that a random scene's plan keeps its clearance, wastes no photo, leaves the number that it
+// says, and leaves no spot that the head-on photo would mend. Only the plain survey says what a
+// photo mends. Returns the plan.
 fn checked_plan(seed: u64, decimals: Decimals? = none) -> Plan {
   var rng = random.new(seed)
-  placing = scenes.any_placing(edit rng)
-  scene = Scene { ..scenes.any_scene(edit rng, placing), width: 12, height: 8 }
-  rig = Rig { ..scenes.any_rig(edit rng, placing, scene.max_angle), decimals }
-  map = surveys.run(
-    scene.obj,
-    scene.poses,
-    scene.photos,
-    12,
-    8,
-    rig.max_angle,
-    rig.pixel_size,
-  ) catch Overlap(_) {
-    return Plan { poses: [], left: 0 }
-  }
+  drawn = scenes.any_scene(edit rng)
+  rig = Rig { ..scenes.any_rig(edit rng, drawn), decimals }
+  scene = Scene { ..drawn, width: 12, height: 8, pixel_size: rig.pixel_size }.if_valid()
+    else return Plan { poses: [], left: 0 }
 
-  (found, photo, tree) = (written_plan(map, rig), blank_photo(rig), map.layout.tree)
-  var marked = marks(scene, rig, scene.poses, scene.photos)
+  map = scene.survey()
+  (found, tree) = (written_plan(map, rig), map.layout.tree)
+  var marked = marks(scene)
   for pose in found.poses {
     expect pose.roll == 0.0 and pose.pitch.abs() <= 90.0 and pose.problem() is none
     expect nearest_distance(tree, pose) >= rig.clearance * (1.0 - 1e-9)
 
-    (before, alone) = (marked, marks(scene, rig, [pose], [photo]))
+    (before, alone) = (marked, marks_with_only(pose, rig, scene))
     marked = List.filled_by(before.size, i => before[i] and alone[i])
     expect marked != before
   }
 
-  photos = scene.photos + List.filled(found.poses.size, photo)
-  tally = surveys.run(
-    scene.obj,
-    scene.poses + found.poses,
-    photos,
-    12,
-    8,
-    rig.max_angle,
-    rig.pixel_size,
-  ).tally()
+  photos = scene.photos + List.filled(found.poses.size, blank_photo(rig))
+  tally = Scene { ..scene, poses: scene.poses + found.poses, photos }.survey().tally()
   expect found.left == marked.count(is_marked => is_marked)
     and found.left == tally.unseen + tally.coarse
 
   // At the furthest placings, positions round by more than a pixel, so no photo is quite head-on.
-  if space.bulk(placing.origin) > 1e9 * placing.scale { return found }
+  if space.bulk(scene.placing.origin) > 1e9 * scene.placing.scale { return found }
   for region in map.layout.regions {
     for spot in 0..region.spot_count {
       site = Site(map.layout, region, spot)
-      pixel = site.row * 12 + site.column()
+      pixel = site.row * scene.width + site.column()
       if not marked[pixel] { continue }
       head_on = rig.pose(
         Aim.from(site.position(), site.facet.normal, 0.8 * rig.pixel_size * rig.optics.focal)
       )
       expect nearest_distance(tree, head_on) < rig.clearance
-        or marks(scene, rig, [head_on], [photo])[pixel]
+        or marks_with_only(head_on, rig, scene)[pixel]
     }
   }
 

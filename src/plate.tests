@@ -2,10 +2,7 @@
 // would only show a bound that's off if it happened to change a winner.
 import random
 import ./forecast { Shot }
-import ./layout { Layout }
-import ./model
-import ./overlap { Overlap }
-import ./scenes { Scene, any_placing, any_scene }
+import ./scenes
 import ./surveys
 import ./view { Glimpse, Stride }
 
@@ -13,11 +10,10 @@ import ./view { Glimpse, Stride }
 // its glimpse of each spot.
 fn each_view(seed: u64, visit: fn(Plate, Shot, F32?, [Glimpse?])) {
   var rng = random.new(seed)
-  placing = any_placing(edit rng)
-  Scene { obj, poses, photos, width, height, max_angle } = any_scene(edit rng, placing)
-  layout = Layout(model.parse(obj), width, height) catch Overlap(_) { return }
-  for number, pose in poses {
-    shot = Shot(pose, surveys.format_of(:decoded(photos[number])), max_angle)
+  scene = scenes.any_valid_scene(edit rng) else return
+  layout = scene.layout()
+  for number, pose in scene.poses {
+    shot = Shot(pose, surveys.format_of(:decoded(scene.photos[number])), scene.max_angle)
     for region in layout.regions {
       for shard in region.shards {
         var glimpses = List<Glimpse?>()

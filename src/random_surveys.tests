@@ -8,9 +8,8 @@ import ./model
 import ./overlap { Overlap }
 import ./photo { Photo }
 import ./picture { Color }
-import ./plain_survey
-import ./scenes { Scene, any_placing, any_scene }
-import ./surveys
+import ./scenes { Scene, any_scene }
+import ./surveys { pixels_of }
 
 type Outcome = drawn(List<Color>) | refused(Overlap)
 
@@ -21,35 +20,26 @@ fn outcome(survey: fn() -> List<Color> fails Overlap | model.Error) -> Outcome {
 test "a survey gives the plain version's picture" (seed: u64) {
   set_time_limit(120s)
   var rng = random.new(seed)
-  placing = any_placing(edit rng)
-  Scene { obj, poses, photos, width, height, max_angle: angle } = any_scene(edit rng, placing)
-  expect outcome(() => surveys.pixels_of(surveys.run(obj, poses, photos, width, height, angle)))
-    == outcome(() => plain_survey.picture_of(model.parse(obj), poses, photos, width, height, angle))
+  scene = any_scene(edit rng)
+  expect outcome(() => pixels_of(scene.survey())) == outcome(() => scene.plain_picture())
 }
 
 test "so does one that's held to a pixel size" (seed: u64) {
   set_time_limit(120s)
   var rng = random.new(seed)
-  placing = any_placing(edit rng)
-  Scene { obj, poses, photos, width, height, max_angle: angle } = any_scene(edit rng, placing)
-  size = scenes.any_pixel_size(edit rng, placing)
-  expect outcome(
-    () => surveys.pixels_of(surveys.run(obj, poses, photos, width, height, angle, size))
-  )
-    == outcome(
-      () => plain_survey.picture_of(model.parse(obj), poses, photos, width, height, angle, size)
-    )
+  var scene = any_scene(edit rng)
+  scene.pixel_size = scenes.any_pixel_size(edit rng, scene)
+  expect outcome(() => pixels_of(scene.survey())) == outcome(() => scene.plain_picture())
 }
 
 // The plain side decodes every block of every photo, and the real one only the tiles that win.
 test "a survey of JPEGs gives the plain decoder's and the plain survey's picture" (seed: u64) {
   set_time_limit(120s)
   var rng = random.new(seed)
-  placing = any_placing(edit rng)
-  Scene { obj, poses, photos: sizes, width, height, max_angle } = any_scene(edit rng, placing)
-  files = sizes.map(size => {
+  scene = any_scene(edit rng)
+  files = scene.photos.map(photo => {
     style = writing.any_style(edit rng)
-    writing.any_jpeg(edit rng, size.width, size.height, style)
+    writing.any_jpeg(edit rng, photo.width, photo.height, style)
   })
 
   photos = files.map(file => {
@@ -61,11 +51,6 @@ test "a survey of JPEGs gives the plain decoder's and the plain survey's picture
     Photo.coded(loading.loaded(file, division))
   })
 
-  pictures = files.map(file => plain.decode(file))
-  expect outcome(
-    () => surveys.pixels_of(surveys.run_on(obj, poses, photos, width, height, max_angle))
-  )
-    == outcome(
-      () => plain_survey.picture_of(model.parse(obj), poses, pictures, width, height, max_angle)
-    )
+  decoded = Scene { ..scene, photos: files.map(file => plain.decode(file)) }
+  expect outcome(() => pixels_of(scene.survey_of(photos))) == outcome(() => decoded.plain_picture())
 }

@@ -9,10 +9,9 @@ import ./chance { pick }
 import ./coverage { Coverage }
 import ./fixtures { pose_at }
 import ./model
-import ./overlap { Overlap }
 import ./picture { Color, Picture }
 import ./pictures { magenta }
-import ./scenes { Placing, Scene, any_point, any_scene }
+import ./scenes { Placing, Scene, any_point, any_valid_scene }
 import ./space { Vector }
 import ./surveys { pixels_of }
 import ./triple
@@ -231,9 +230,8 @@ fn trace_scene(seed: u64) -> List<List<Verdict>> {
   var rng = random.new(seed)
   (scale, reach) = pick(edit rng, placings)
   origin = any_point(edit rng, reach)
-  Scene { obj, poses, photos, width, height, max_angle } =
-    any_scene(edit rng, Placing { scale, origin }, sharpness: 2)
-  map = surveys.run(obj, poses, photos, width, height, max_angle) catch Overlap(_) { return [] }
+  scene = any_valid_scene(edit rng, Placing { scale, origin }, sharpness: 2) else return []
+  Scene { obj, poses, photos, width, height, max_angle, .. } = scene
 
   // The rays are traced with the scene back at the origin, and at its own size.
   blade = model.parse(obj)
@@ -255,7 +253,7 @@ fn trace_scene(seed: u64) -> List<List<Verdict>> {
     some(Patch { triangle, corners })
   })
 
-  colors = pixels_of(map)
+  colors = pixels_of(scene.survey())
   var all_verdicts = List<List<Verdict>>()
   for _ in 0..300 {
     (x, y) = (rng.below(width), rng.below(height))

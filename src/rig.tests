@@ -2,21 +2,25 @@ import random { Rng }
 import vectors { vec3 }
 import ./chance { pick }
 import ./needs
-import ./overlap { Overlap }
 import ./scenes { Scene }
-import ./surveys
+
+const small_rig = Rig {
+  optics: Optics { width: 9, height: 9, focal: 9.0 },
+  max_angle: 85,
+  pixel_size: 1.0,
+  clearance: 1.0,
+}
 
 test "a photo mends a spot by itself just if it does so among all the others" (seed: u64) {
   set_time_limit(120s)
   var rng = random.new(seed)
-  placing = scenes.any_placing(edit rng)
-  Scene { obj, poses, photos, width, height, max_angle } = scenes.any_scene(edit rng, placing)
-  pixel_size = scenes.any_pixel_size(edit rng, placing)
-  map = surveys.run(obj, [], [], width, height, max_angle, pixel_size) catch Overlap(_) { return }
-  (pose, photo) = (poses[0], photos[0])
+  scene = scenes.any_valid_scene(edit rng) else return
+  pixel_size = scenes.any_pixel_size(edit rng, scene)
+  map = Scene { ..scene, poses: [], photos: [], pixel_size }.survey()
+  (pose, photo) = (scene.poses[0], scene.photos[0])
   rig = Rig {
     optics: Optics { width: photo.width, height: photo.height, focal: pose.focal },
-    max_angle,
+    max_angle: scene.max_angle,
     pixel_size,
     clearance: 1e-300,
   }
@@ -42,27 +46,13 @@ test "an aim has its target in the middle of the frame, from any direction" (see
     vec3(0.0, 0.0, -1.0),
   )
   target = scenes.any_point(edit rng, 9.0)
-  rig = Rig {
-    optics: Optics { width: 9, height: 9, focal: 9.0 },
-    max_angle: 85,
-    pixel_size: 1.0,
-    clearance: 1.0,
-  }
-
-  lens = Camera(rig.pose(Aim.from(target, direction, 5.0)), 9, 9)
+  lens = Camera(small_rig.pose(Aim.from(target, direction, 5.0)), 9, 9)
   expect (lens.position - target - direction * 5.0).length() < 1e-12
   expect (lens.place(target) - vec3(0.0, 0.0, 5.0)).length() < 1e-12
 }
 
 fn rounded_pose(aim: Aim, places: Decimals) -> Pose {
-  rig = Rig {
-    optics: Optics { width: 9, height: 9, focal: 9.0 },
-    max_angle: 85,
-    pixel_size: 1.0,
-    clearance: 1.0,
-  }
-
-  Rig { ..rig, decimals: places }.pose(aim)
+  Rig { ..small_rig, decimals: places }.pose(aim)
 }
 
 // The camera is 100 away from a target that's just off the origin.

@@ -4,11 +4,17 @@ import random { Rng }
 import vectors { vec3 }
 import ./camera { Pose }
 import ./chance { pick }
+import ./coverage { Coverage }
+import ./layout { Layout }
+import ./model
+import ./overlap { Overlap }
+import ./photo { Photo }
 import ./picture { Color, Picture }
+import ./plain_survey
 import ./rig { Optics, Rig }
 import ./space { Vector }
 import ./surveys
-import ./view { MaxAngle }
+import ./view { MaxAngle, PixelSize }
 
 // There's a photo for each pose. The width and the height are the map's.
 pub data Scene {
@@ -18,6 +24,22 @@ pub data Scene {
   width: Int,
   height: Int,
   max_angle: MaxAngle,
+  pixel_size: PixelSize? = none,
+  placing: Placing,
+}
+
+pub fn Scene.layout(self) -> Layout { Layout(model.parse(@obj), @width, @height) }
+
+pub fn Scene.survey(self) -> Coverage { @survey_of(@photos.map(photo => Photo.decoded(photo))) }
+
+// Takes photos to use in place of its own.
+pub fn Scene.survey_of(self, photos: [Photo]) -> Coverage {
+  surveys.run_on(@layout(), @poses, photos, @max_angle, @pixel_size)
+}
+
+pub fn Scene.plain_picture(self) -> List<Color> {
+  blade = model.parse(@obj)
+  plain_survey.picture_of(blade, @poses, @photos, @width, @height, @max_angle, @pixel_size)
 }
 
 pub fn any_point(edit rng: Rng, reach: F64) -> Vector {
@@ -99,7 +121,7 @@ fn any_photo(edit rng: Rng, number: Int, sharpness: Int) -> Picture {
   Picture { width, height, pixels }
 }
 
-pub fn any_placing(edit rng: Rng) -> Placing {
+fn any_placing(edit rng: Rng) -> Placing {
   Placing {
     scale: pick(edit rng, [1.0, 1.0, 1e-5, 1e3]),
     origin: any_point(edit rng, pick(edit rng, [0.0, 0.0, 1e7, 9e11])),
@@ -107,24 +129,26 @@ pub fn any_placing(edit rng: Rng) -> Placing {
 }
 
 // Most of a scene's photos have a pixel size of about this.
-pub fn any_pixel_size(edit rng: Rng, placing: Placing) -> F64 {
-  placing.scale * (0.01 + 0.1 * rng.float())
+pub fn any_pixel_size(edit rng: Rng, scene: Scene) -> F64 {
+  scene.placing.scale * (0.01 + 0.1 * rng.float())
 }
 
 // A camera to plan for. Its clearance may leave it no room.
-pub fn any_rig(edit rng: Rng, placing: Placing, max_angle: MaxAngle) -> Rig {
-  (pixel_size, focal) = (any_pixel_size(edit rng, placing), pick(edit rng, [20.0, 60.0, 300.0]))
+pub fn any_rig(edit rng: Rng, scene: Scene) -> Rig {
+  (pixel_size, focal) = (any_pixel_size(edit rng, scene), pick(edit rng, [20.0, 60.0, 300.0]))
   clearance = pixel_size * focal * pick(edit rng, [0.02, 0.1, 0.3, 0.3, 0.79, 0.9, 2.0])
   Rig {
     optics: Optics { width: 40 + rng.below(80), height: 40 + rng.below(40), focal },
-    max_angle,
+    max_angle: scene.max_angle,
     pixel_size,
     clearance,
   }
 }
 
-// `sharpness` multiplies the photos' sizes and focal lengths.
-pub fn any_scene(edit rng: Rng, placing: Placing, sharpness: Int = 1) -> Scene {
+// It's placed anywhere, unless that's chosen. `sharpness` multiplies the photos' sizes and focal
+// lengths.
+pub fn any_scene(edit rng: Rng, chosen: Placing? = none, sharpness: Int = 1) -> Scene {
+  placing = chosen else any_placing(edit rng)
   obj = any_tube(edit rng, placing) + any_clutter(edit rng, placing)
   var poses = List.filled_by(1 + rng.below(7), _ => any_pose(edit rng, placing, sharpness))
   var photos = List.filled_by(poses.size, number => any_photo(edit rng, number, sharpness))
@@ -136,5 +160,15 @@ pub fn any_scene(edit rng: Rng, placing: Placing, sharpness: Int = 1) -> Scene {
   }
 
   (width, height) = pick(edit rng, [(7, 5), (90, 40), (90, 40), (30, 140), (300, 100)])
-  Scene { obj, poses, photos, width, height, max_angle: pick(edit rng, [85, 85, 50, 20]) }
+  Scene { obj, poses, photos, width, height, max_angle: pick(edit rng, [85, 85, 50, 20]), placing }
+}
+
+// The same, but it's none if the scene would be refused because its faces overlap in the layout.
+pub fn any_valid_scene(edit rng: Rng, chosen: Placing? = none, sharpness: Int = 1) -> Scene? {
+  any_scene(edit rng, chosen, sharpness).if_valid()
+}
+
+pub fn Scene.if_valid(take self) -> Scene? {
+  _ = @layout() catch Overlap(_) { return none }
+  self
 }

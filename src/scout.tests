@@ -4,9 +4,8 @@ import ./chance { pick }
 import ./fixtures { Wall }
 import ./layout { Layout }
 import ./model
-import ./overlap { Overlap }
 import ./rig { Optics }
-import ./scenes { Placing, Scene }
+import ./scenes { Placing }
 
 const usual = Rig {
   optics: Optics { width: 100, height: 100, focal: 1000.0 },
@@ -87,9 +86,8 @@ fn plain_aims(tree: Tree, rig: Rig, site: Site) -> List<Aim> {
 fn check_shortcuts(seed: u64, decimals: Decimals?) {
   var rng = random.new(seed)
   placing = Placing { scale: pick(edit rng, [1.0, 1e-3, 1e3]), origin: space.cube(0.0) }
-  Scene { obj, width, height, max_angle, .. } = scenes.any_scene(edit rng, placing)
-  flat = Layout(model.parse(obj), width, height) catch Overlap(_) { return }
-  rig = Rig { ..scenes.any_rig(edit rng, placing, max_angle), decimals }
+  scene = scenes.any_valid_scene(edit rng, placing) else return
+  (flat, rig) = (scene.layout(), Rig { ..scenes.any_rig(edit rng, scene), decimals })
   (region, ways) = (flat.regions[rng.below(flat.regions.size)], approaches(rig))
   var search = Scout(flat.tree, rig, ways)
   first = rng.below(region.spot_count)

@@ -19,28 +19,19 @@ pub fn run(
   max_angle: MaxAngle = 85,
   pixel_size: PixelSize? = none,
 ) -> Coverage {
-  run_on(
-    obj,
-    poses,
-    photos.map(photo => Photo.decoded(photo)),
-    width,
-    height,
-    max_angle,
-    pixel_size,
-  )
+  decoded = photos.map(photo => Photo.decoded(photo))
+  run_on(Layout(model.parse(obj), width, height), poses, decoded, max_angle, pixel_size)
 }
 
 pub fn run_on(
-  obj: Str,
+  take flat: Layout,
   poses: [Pose],
   photos: [Photo],
-  width: Int,
-  height: Int,
   max_angle: MaxAngle,
-  pixel_size: PixelSize? = none,
+  pixel_size: PixelSize?,
 ) -> Coverage {
   shots = List.filled_by(poses.size, i => Shot(poses[i], format_of(photos[i]), max_angle))
-  var map = Coverage(Layout(model.parse(obj), width, height), shots, pixel_size.map(view.detail_at))
+  var map = Coverage(flat, shots, pixel_size.map(view.detail_at))
   for photo in photos { map.add(photo) }
   map
 }
