@@ -17,11 +17,14 @@ pub data Wall {
   v: (F64, F64) = (0.0, 1.0),
 }
 
-// Its four vertices and four layout points, counterclockwise from the bottom left.
+// They go counterclockwise from the bottom left.
+pub fn Wall.vertices(self) -> Text {
+  corners_of(@x, @z).map(((x, z)) => "v {x} {@y} {z}\n").join("")
+}
+
+// Its four vertices, and then their layout points.
 pub fn Wall.points(self) -> Text {
-  vertices = corners_of(@x, @z).map(((x, z)) => "v {x} {@y} {z}\n")
-  flat_points = corners_of(@u, @v).map(((u, v)) => "vt {u} {v}\n")
-  (vertices + flat_points).join("")
+  @vertices() + corners_of(@u, @v).map(((u, v)) => "vt {u} {v}\n").join("")
 }
 
 // Nine lines, of which the last is its face. They may follow any others.

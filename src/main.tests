@@ -7,6 +7,7 @@ import server/scenarios {
   CommandResult, check_all_or_nothing, read_file, read_file_bytes, run_command, write_file,
 }
 import ./chance { pick }
+import ./fixtures { Wall, first_quad, square_layout }
 import ./jpeg/header as jpeg_header
 import ./jpeg/plain
 import ./jpeg/writing { orientation }
@@ -18,18 +19,7 @@ import ./png
 import ./scenes { Scene }
 
 // A wall that's 4 wide and faces -y. It takes the top row of a map of 4 by 2.
-const wall = """
-  v -2 0 -0.5
-  v 2 0 -0.5
-  v 2 0 0.5
-  v -2 0 0.5
-  vt 0 0.5
-  vt 1 0.5
-  vt 1 1
-  vt 0 1
-  f 1/1 2/2 3/3 4/4
-
-  """
+const wall = Wall { x: (-2.0, 2.0), z: (-0.5, 0.5), v: (0.5, 1.0) }
 
 const header = "photo,x,y,z,yaw,pitch,roll,focal\n"
 const left_camera = "left.png,-1,-1,0,0,0,0,4\n"
@@ -42,7 +32,7 @@ fn photo_in(color: Color) -> List<u8> { png_file(pictures.filled(8, 8, color)) }
 
 fn with_survey(cameras: Str, scene: fn()) {
   scenarios.run(main, autostart: false, () => {
-    write_file("blade.obj", wall)
+    write_file("blade.obj", wall.obj())
     write_file("cameras.csv", header + cameras)
     write_file("photos/left.png", photo_in(blue))
     write_file("photos/day 2/right.png", photo_in(magenta))
@@ -110,7 +100,7 @@ test "patches that aren't listed are still counted" with scenarios {
 
 test "the report counts the triangles that weren't checked" with scenarios {
   with_survey(left_camera + right_camera, () => {
-    write_file("blade.obj", "{wall}v -2 0 -0.5\nv 2 0 -0.5\nv 0 9 0\nf 5 6 7")
+    write_file("blade.obj", "{wall.obj()}v -2 0 -0.5\nv 2 0 -0.5\nv 0 9 0\nf 5 6 7")
     expect run_command(command).stdout.contains("not checked: 1 triangle with no area")
   })
 }
@@ -125,7 +115,7 @@ test "bad input is refused by name, and no map is saved" with scenarios {
     ("blade.obj", "", "blade.obj: its layout covers no pixel of the map"),
     (
       "blade.obj",
-      "{wall}f 1/1 2/2 3/3",
+      "{wall.obj()}f 1/1 2/2 3/3",
       "blade.obj: the faces on lines 9 and 10 overlap in the layout",
     ),
     (
@@ -154,7 +144,7 @@ test "bad input is refused by name, and no map is saved" with scenarios {
 }
 
 test "a finely cut back that shares the front's layout is refused" with scenarios {
-  var obj: Text = wall
+  var obj = wall.obj()
   for i in 0..=20 {
     (z, v) = (F64(i) / 20.0 - 0.5, 0.5 + F64(i) / 40.0)
     obj.add("v 2 0.1 {z}\nv -2 0.1 {z}\nvt 1 {v}\nvt 0 {v}\n")
@@ -191,31 +181,20 @@ fn left_out(percent: Str, line: Int) -> CommandResult {
 }
 
 // A front with an area of 6 that faces -y, and a layout that leaves the map's top 16th free.
-const front = """
-  v 0 0 0
-  v 4 0 0
-  v 4 0 1.5
-  v 0 0 1.5
-  vt 0 0
-  vt 1 0
-  vt 1 0.9375
-  vt 0 0.9375
-
-  """
-
-const front_face = "f 1/1 2/2 3/3 4/4\n"
+const front = Wall { x: (0.0, 4.0), z: (0.0, 1.5), v: (0.0, 0.9375) }
 
 test "a back that has lost its layout is refused" with scenarios {
   back = "v 0 0.3 1.1\nv 4 0.3 1.1\nv 0 0.6 0.7\nv 4 0.6 0.7\n"
   with_survey("", () => {
-    expect run_on_model("{front}{back}{front_face}f 5 6 8 7\nf 4 3 6 5\n", 16, 16)
+    expect run_on_model("{front.points()}{back}{first_quad}f 5 6 8 7\nf 4 3 6 5\n", 16, 16)
       == left_out("40.00", 14)
   })
 }
 
 test "a back that lies between two rows is refused, until the map is larger" with scenarios {
   back = "v 0 0.2 0.5\nv 2 0.2 0.5\nv 2 0.2 1.5\nv 0 0.2 1.5\n"
-  obj = "{front}{back}vt 0 0.98\nvt 1 0.98\nvt 1 1\nvt 0 1\n{front_face}f 6/5 5/6 8/7 7/8\n"
+  obj =
+    "{front.points()}{back}vt 0 0.98\nvt 1 0.98\nvt 1 1\nvt 0 1\n{first_quad}f 6/5 5/6 8/7 7/8\n"
   with_survey("", () => {
     expect run_on_model(obj, 16, 16) == left_out("25.00", 18)
     expect run_on_model(obj, 16, 64) == all_missed(
@@ -233,15 +212,16 @@ test "a back that lies between two rows is refused, until the map is larger" wit
 test "a scrap of the blade may be left out, and so may a tower that touches it" with scenarios {
   others = "v 4 0.004 0\nv 0 0 0\nv 0 0 1.5\nv 0 9 0\n"
   with_survey("", () => {
-    expect run_on_model("{front}{others}{front_face}f 2 5 3\nf 6 7 8\n", 16, 16) == all_missed(
-      "240 pixels",
-      """
-        not checked: 2 triangles with no area in the layout
+    expect run_on_model("{front.points()}{others}{first_quad}f 2 5 3\nf 6 7 8\n", 16, 16)
+      == all_missed(
+        "240 pixels",
+        """
+          not checked: 2 triangles with no area in the layout
 
-        1 unseen patch, largest first:
-          240 pixels at (1.88, 0.00, 0.75), facing (0.00, -1.00, 0.00), in columns 0-15 and rows 1-15
-        """,
-    )
+          1 unseen patch, largest first:
+            240 pixels at (1.88, 0.00, 0.75), facing (0.00, -1.00, 0.00), in columns 0-15 and rows 1-15
+          """,
+      )
   })
 }
 
@@ -268,13 +248,13 @@ test "a mesh that's finer than the map isn't left out" with scenarios {
 
 test "the model's other errors come before what's left out" with scenarios {
   (rest, message) = each(
-    ("{front_face}f 1/1 2/2 3/3", "the faces on lines 11 and 12 overlap in the layout"),
+    ("{first_quad}f 1/1 2/2 3/3", "the faces on lines 11 and 12 overlap in the layout"),
     ("vt 0.01 0\nvt 0 0.01\nf 1/1 2/5 3/6", "its layout covers no pixel of the map"),
-    ("{front_face}f 1 2", "line 12: a face needs at least three corners"),
+    ("{first_quad}f 1 2", "line 12: a face needs at least three corners"),
   )
 
   with_survey("", () => {
-    expect run_on_model("{front}v 0 9 0\nf 1 2 5\n{rest}", 16, 16)
+    expect run_on_model("{front.points()}v 0 9 0\nf 1 2 5\n{rest}", 16, 16)
       == refusal("blade.obj: {message}")
   })
 }
@@ -312,9 +292,9 @@ test "there's no verdict just if over 0.1% has no spots, however that's cut" (se
   share = pick(edit rng, [0.000_99, 0.001_01, 0.002 * rng.float(), 0.9 * rng.float()])
   (points, faces) = any_unmapped_sheet(edit rng, 1.5 * share / (1.0 - share))
   tower = "v 0 9 0\nv 99 9 0\nv 0 9 99\nf -3 -2 -1\n"
-  before = "{front}{points}{tower}"
+  before = "{front.points()}{points}{tower}"
   with_survey("", () => {
-    result = run_on_model("{before}{faces}{front_face}", 16, 16)
+    result = run_on_model("{before}{faces}{first_quad}", 16, 16)
     if share > 0.001 {
       expect result == left_out((100.0 * share).to_fixed(2), before.count("\n") + 1)
     } else {
@@ -332,19 +312,22 @@ const large_photo: [u8] = embed "../test/data/blue.png"
 
 fn with_panel(cameras: Str, scene: fn()) {
   with_survey(cameras, () => {
-    write_file("blade.obj", front + front_face)
+    write_file("blade.obj", front.obj())
     write_file("photos/far.png", large_photo)
     write_file("photos/near.png", large_photo)
     scene()
   })
 }
 
-const all_seen = "mapped: 240 pixels\nseen:   240 pixels (100.00%)\nunseen: 0 pixels (0.00%)\n"
+// The report's counts for a map of this many pixels, with none unseen.
+fn all_seen(count: Int) -> Text {
+  "mapped: {count} pixels\nseen:   {count} pixels (100.00%)\nunseen: 0 pixels (0.00%)\n"
+}
 
 test "a survey that's fine enough exits with 0, and has no coarse pixels" with scenarios {
   with_panel(far_camera, () => {
     expect run_command("{panel_command} --pixel-size {each("0.01", "0.008")}")
-      == CommandResult { stdout: "Every spot was seen.\n{all_seen}coarse: 0 pixels\n" }
+      == CommandResult { stdout: "Every spot was seen.\n{all_seen(240)}coarse: 0 pixels\n" }
     expect saved_map()[16..].all(color => color == blue)
   })
 }
@@ -353,7 +336,7 @@ test "a survey that's too coarse is yellow, and exits with 1" with scenarios {
   with_panel(far_camera, () => {
     stdout = """
       Some spots are too coarse.
-      {all_seen}coarse: 240 pixels
+      {all_seen(240)}coarse: 240 pixels
 
       1 coarse patch, largest first:
         240 pixels at (1.88, 0.00, 0.75), facing (0.00, -1.00, 0.00), in columns 0-15 and rows 1-15
@@ -422,8 +405,17 @@ test "an unseen spot isn't coarse" with scenarios {
   })
 }
 
-const plan_options = "--plan plan.csv --plan-camera 1000,1000,1000 --clearance 2"
-const plan_command = "{panel_command} --pixel-size 0.01 {plan_options}"
+fn plan_options(
+  file: Str = "plan.csv",
+  optics: Str = "1000,1000,1000",
+  clearance: F64 = 2.0,
+) -> Text {
+  "--plan {file} --plan-camera {optics} --clearance {clearance}"
+}
+
+fn plan_command(options: Str = plan_options()) -> Text {
+  "{panel_command} --pixel-size 0.01 {options}"
+}
 
 fn saved_plan() -> List<Pose> {
   camera.parse_poses(read_file("plan.csv") else panic("no plan was saved"))
@@ -433,14 +425,14 @@ test "a plan follows the report, and is a camera list" with scenarios {
   decimals = each("", " --plan-decimals 2")
   with_panel("", () => {
     stdout = "{unseen_panel}\nplan: 1 photo, leaving 0 pixels unseen or coarse\n"
-    expect run_command(plan_command + decimals) == CommandResult { exit_code: 1, stdout }
+    expect run_command(plan_command() + decimals) == CommandResult { exit_code: 1, stdout }
     expect run_command("blade.obj plan.csv photos -o map.png")
       == refusal("photos/plan-1.jpg: no such file or folder")
   })
 }
 
 test "planning changes nothing else, and its photo brings the exit code to 0" with scenarios {
-  options = plan_options + each("", " --plan-decimals 0")
+  options = plan_options() + each("", " --plan-decimals 0")
   with_panel(far_camera + near_camera, () => {
     held = "{panel_command} --pixel-size 0.005"
     (report, picture) = (run_command(held).stdout, saved_map())
@@ -463,29 +455,17 @@ test "nothing is planned if the clearance keeps the camera too far away" with sc
   decimals = each("", " --plan-decimals 0")
   with_panel("", () => {
     stdout = "{unseen_panel}\nplan: 0 photos, leaving 240 pixels unseen or coarse\n"
-    expect run_command("{plan_command}0{decimals}") == CommandResult { exit_code: 1, stdout }
+    expect run_command(plan_command(plan_options(clearance: 20.0)) + decimals)
+      == CommandResult { exit_code: 1, stdout }
     expect read_file("plan.csv") == header
   })
 }
 
-// A panel like the front, and room for a second. Each gets 112 pixels.
-const two_panels = """
-  vt 0 0
-  vt 1 0
-  vt 1 0.4375
-  vt 0 0.4375
-  vt 0 0.5625
-  vt 1 0.5625
-  vt 1 1
-  vt 0 1
-  v 0 0 0
-  v 4 0 0
-  v 4 0 1.4
-  v 0 0 1.4
-  {front_face}
-  """
+// Two panels that share the map, and get 112 pixels each.
+const first_panel = Wall { x: (0.0, 4.0), z: (0.0, 1.4), v: (0.0, 0.4375) }
+const second_panel = Wall { ..first_panel, v: (0.5625, 1.0) }
 
-const two_sides = "{two_panels}v 4 0.3 0\nv 0 0.3 0\nv 0 0.3 1.4\nv 4 0.3 1.4\nf 5/5 6/6 7/7 8/8\n"
+const two_sides = first_panel.obj() + Wall { ..second_panel, x: (4.0, 0.0), y: 0.3 }.obj()
 const both_missed = "Some spots were missed.\nmapped: 224 pixels\nseen:   0 pixels (0.00%)\nunseen: 224 pixels (100.00%)\ncoarse: 0 pixels"
 
 test "a front and a back take a photo each" with scenarios {
@@ -501,17 +481,17 @@ test "a front and a back take a photo each" with scenarios {
       plan: 2 photos, leaving 0 pixels unseen or coarse
 
       """
-    expect run_command(plan_command + each("", " --plan-decimals 1"))
+    expect run_command(plan_command() + each("", " --plan-decimals 1"))
       == CommandResult { exit_code: 1, stdout }
   })
 }
 
 test "a panel in a closed box is left" with scenarios {
-  panel = "v 30 0 0\nv 34 0 0\nv 34 0 1.4\nv 30 0 1.4\nf 5/5 6/6 7/7 8/8\n"
+  panels = first_panel.obj() + Wall { ..second_panel, x: (30.0, 34.0) }.obj()
   corners = ["-1", "2.4"].map(z => "v 29 -0.5 {z}\nv 35 -0.5 {z}\nv 35 0.5 {z}\nv 29 0.5 {z}\n")
   sides = "f 9 10 14 13\nf 10 11 15 14\nf 11 12 16 15\nf 12 9 13 16\nf 13 14 15 16\nf 12 11 10 9\n"
   with_panel("", () => {
-    write_file("blade.obj", two_panels + panel + corners.join("") + sides)
+    write_file("blade.obj", panels + corners.join("") + sides)
     stdout = """
       {both_missed}
       not checked: 12 triangles with no area in the layout
@@ -523,7 +503,7 @@ test "a panel in a closed box is left" with scenarios {
       plan: 1 photo, leaving 112 pixels unseen or coarse
 
       """
-    expect run_command(plan_command + each("", " --plan-decimals 6"))
+    expect run_command(plan_command() + each("", " --plan-decimals 6"))
       == CommandResult { exit_code: 1, stdout }
   })
 }
@@ -544,7 +524,7 @@ test "a rounded plan has just the decimals asked for, whole degrees and compass 
   places = each(0..=6)
   with_panel("", () => {
     write_file("blade.obj", two_sides)
-    expect run_command("{plan_command} --plan-decimals {places}").exit_code == 1
+    expect run_command("{plan_command()} --plan-decimals {places}").exit_code == 1
     lines = (read_file("plan.csv") else "").lines()
     expect lines.size == 3 and lines[0] == header.trim()
     for index, line in lines[1..] {
@@ -565,14 +545,15 @@ test "a plan isn't rounded into the clearance, or said to mend what it no longer
   (clearance, places, is_complete) = each((2.1, 0, false), (2.0, 0, true), (2.1, 1, true))
   with_panel("", () => {
     held = "{panel_command} --pixel-size 0.00245 --max-angle 40"
-    options = "--plan plan.csv --plan-camera 1000,1000,1000 --clearance {clearance}"
+    options = plan_options(clearance: clearance)
     report = run_command("{held} {options} --plan-decimals {places}").stdout
     for Pose { photo, x, y, z, .. } in saved_plan() {
       expect y.hypot(x - x.clamp(0.0, 4.0)).hypot(z - z.clamp(0.0, 1.5)) >= clearance
       write_file("photos/{photo}", large_photo)
     }
 
-    expect run_command(held.replace("cameras.csv", "plan.csv")).exit_code == Int(not is_complete)
+    write_file("cameras.csv", read_file("plan.csv") else panic("no plan was saved"))
+    expect run_command(held).exit_code == Int(not is_complete)
     left = saved_map().count(color => color == magenta or color == yellow)
     expect report.ends_with("leaving {left} pixels unseen or coarse\n")
   })
@@ -587,7 +568,7 @@ test "a planned photo doesn't take a listed one's name, however that's spelled" 
         write_file("photos/{name}", photo_in(blue))
       }
 
-      expect run_command(plan_command).exit_code == 1
+      expect run_command(plan_command()).exit_code == 1
       expect saved_plan().map(pose => pose.photo) == ["plan-2.jpg", "plan-4.jpg"]
     },
   )
@@ -600,11 +581,11 @@ test "a planned photo doesn't take the name of an old one that isn't listed" wit
     }
 
     stdout = "{unseen_panel}\nplan: 1 photo, leaving 0 pixels unseen or coarse\n"
-    expect run_command(plan_command) == CommandResult { exit_code: 1, stdout }
+    expect run_command(plan_command()) == CommandResult { exit_code: 1, stdout }
     expect run_command("blade.obj plan.csv photos -o map.png")
       == refusal("photos/plan-3.jpg: no such file or folder")
 
-    expect run_command(plan_command.replace("1000,1000,", "100,100,")).exit_code == 1
+    expect run_command(plan_command(plan_options(optics: "100,100,1000"))).exit_code == 1
     expect saved_plan()[..3].map(pose => pose.photo) == ["plan-3.jpg", "plan-5.jpg", "plan-6.jpg"]
   })
 }
@@ -630,40 +611,43 @@ test "a plan takes the lowest numbers that nothing in the photo folder has" (ent
     }
 
     write_file("blade.obj", two_sides)
-    expect run_command(plan_command).exit_code == 1
+    expect run_command(plan_command()).exit_code == 1
     expect saved_plan().map(pose => pose.photo) == (free + ["plan-6.jpg", "plan-7.jpg"])[..2]
   })
 }
 
 test "a plan's option that's missing, bad or alone is refused by name" with scenarios {
-  (given, changed, name) = each(
-    (" --pixel-size 0.01", "", "--pixel-size"),
-    (" --plan-camera 1000,1000,1000", "", "--plan-camera"),
-    (" --clearance 2", "", "--clearance"),
-    (plan_options, "--clearance 2", "--clearance"),
-    (plan_options, "--plan-camera 9,9,9", "--plan-camera"),
-    ("--clearance 2", "--clearance 0", "--clearance"),
-    ("--clearance 2", "--clearance inf", "--clearance"),
-    ("--clearance 2", "--clearance nan", "--clearance"),
-    ("1000,1000,1000", "9,9", "--plan-camera"),
-    ("1000,1000,1000", "9,9,9,9", "--plan-camera"),
-    ("1000,1000,1000", "0,9,9", "--plan-camera"),
-    ("1000,1000,1000", "9,9.5,9", "--plan-camera"),
-    ("1000,1000,1000", "9,2147483648,9", "--plan-camera"),
-    ("1000,1000,1000", "9,9,0.5", "--plan-camera"),
-    ("1000,1000,1000", "9,9,2e6", "--plan-camera"),
-    ("1000,1000,1000", "9,9,nan", "--plan-camera"),
-    (plan_options, "--plan-decimals 2", "--plan-decimals"),
-    ("--plan plan.csv", "--plan-decimals 2", "--plan-decimals"),
-    ("--clearance 2", "--clearance 2 --plan-decimals 7", "--plan-decimals"),
-    ("--clearance 2", "--clearance 2 --plan-decimals -1", "--plan-decimals"),
-    ("--clearance 2", "--clearance 2 --plan-decimals 1.5", "--plan-decimals"),
-    ("--clearance 2", "--clearance 2 --plan-decimals two", "--plan-decimals"),
-    ("--clearance 2", "--clearance 2 --plan-decimals", "--plan-decimals"),
+  (size, file) = ("--pixel-size 0.01", "--plan plan.csv")
+  (optics, clearance) = ("--plan-camera 1000,1000,1000", "--clearance 2")
+  complete = "{size} {file} {optics} {clearance}"
+  (options, name) = each(
+    ("{file} {optics} {clearance}", "--pixel-size"),
+    ("{size} {file} {clearance}", "--plan-camera"),
+    ("{size} {file} {optics}", "--clearance"),
+    ("{size} {clearance}", "--clearance"),
+    ("{size} --plan-camera 9,9,9", "--plan-camera"),
+    ("{size} {file} {optics} --clearance 0", "--clearance"),
+    ("{size} {file} {optics} --clearance inf", "--clearance"),
+    ("{size} {file} {optics} --clearance nan", "--clearance"),
+    ("{size} {file} --plan-camera 9,9 {clearance}", "--plan-camera"),
+    ("{size} {file} --plan-camera 9,9,9,9 {clearance}", "--plan-camera"),
+    ("{size} {file} --plan-camera 0,9,9 {clearance}", "--plan-camera"),
+    ("{size} {file} --plan-camera 9,9.5,9 {clearance}", "--plan-camera"),
+    ("{size} {file} --plan-camera 9,2147483648,9 {clearance}", "--plan-camera"),
+    ("{size} {file} --plan-camera 9,9,0.5 {clearance}", "--plan-camera"),
+    ("{size} {file} --plan-camera 9,9,2e6 {clearance}", "--plan-camera"),
+    ("{size} {file} --plan-camera 9,9,nan {clearance}", "--plan-camera"),
+    ("{size} --plan-decimals 2", "--plan-decimals"),
+    ("{size} --plan-decimals 2 {optics} {clearance}", "--plan-decimals"),
+    ("{complete} --plan-decimals 7", "--plan-decimals"),
+    ("{complete} --plan-decimals -1", "--plan-decimals"),
+    ("{complete} --plan-decimals 1.5", "--plan-decimals"),
+    ("{complete} --plan-decimals two", "--plan-decimals"),
+    ("{complete} --plan-decimals", "--plan-decimals"),
   )
 
   with_panel("", () => {
-    result = run_command(plan_command.replace(given, changed))
+    result = run_command("{panel_command} {options}")
     expect result.exit_code == 2 and result.stdout == "" and result.stderr.lines()[0].contains(name)
     expect read_file("plan.csv") is none and read_file_bytes("map.png") is none
   })
@@ -679,7 +663,7 @@ test "a plan never overwrites an input or the map, even one that isn't there yet
   )
 
   with_panel(far_camera, () => {
-    expect run_command(plan_command.replace("plan.csv", name))
+    expect run_command(plan_command(plan_options(file: name)))
       == refusal("{name}: the plan would overwrite {victim}")
     expect read_file_bytes("map.png") is none
   })
@@ -688,7 +672,7 @@ test "a plan never overwrites an input or the map, even one that isn't there yet
 test "a refused run saves no plan" with scenarios {
   with_panel(far_camera, () => {
     write_file(each("blade.obj", "photos/far.png"), "v 1")
-    expect run_command(plan_command).exit_code == 2 and read_file("plan.csv") is none
+    expect run_command(plan_command()).exit_code == 2 and read_file("plan.csv") is none
   })
 }
 
@@ -699,13 +683,16 @@ test "a plan that can't be saved exits with 3, and gives no verdict" with scenar
     ("photos", "it's a folder"),
   )
   with_panel("", () => {
-    expect run_command(plan_command.replace("plan.csv", name))
+    expect run_command(plan_command(plan_options(file: name)))
       == CommandResult { exit_code: 3, stderr: "blademap: {name}: {reason}\n" }
   })
 }
 
-// The front, with its right side closed to a point.
-const pointed = front.replace("v 4 0 0\nv 4 0 1.5", "v 4 0 0.75\nv 4 0 0.75")
+// The front's points, with its right side closed down to this height.
+fn tapered(tip_height: F64) -> Text {
+  "v 0 0 0\nv 4 0 0.75\nv 4 0 {0.75 + tip_height}\nv 0 0 1.5\n"
+    + "vt 0 0\nvt 1 0\nvt 1 0.9375\nvt 0 0.9375\n"
+}
 
 // Its second corner is on a straight side, but off that side in the layout.
 const straight_side = """
@@ -724,14 +711,14 @@ const straight_side = """
 
 test "a triangle with no area is in no count, patch or plan, though a thin one is" with scenarios {
   (obj, count, z, place) = each(
-    (pointed + front_face, 120, "0.40", "0-14 and rows 1-15"),
+    (tapered(0.0) + first_quad, 120, "0.40", "0-14 and rows 1-15"),
     ("{straight_side}", 208, "0.74", "0-15 and rows 0-12"),
-    (pointed.replace("0.75\nv 0", "0.751\nv 0") + front_face, 240, "0.40", "0-15 and rows 1-15"),
+    (tapered(0.001) + first_quad, 240, "0.40", "0-15 and rows 1-15"),
   )
 
   with_panel("", () => {
     write_file("blade.obj", obj)
-    expect run_command(plan_command) == all_missed(
+    expect run_command(plan_command()) == all_missed(
       "{count} pixels",
       """
         coarse: 0 pixels
@@ -746,18 +733,18 @@ test "a triangle with no area is in no count, patch or plan, though a thin one i
 }
 
 test "a face with such a triangle passes, and that part is transparent" with scenarios {
-  (obj, count) = each((pointed + front_face, 120), ("{straight_side}", 208))
+  (obj, count) = each((tapered(0.0) + first_quad, 120), ("{straight_side}", 208))
   with_panel(far_camera, () => {
     write_file("blade.obj", obj)
     expect run_command(panel_command)
-      == CommandResult { stdout: "Every spot was seen.\n{all_seen.replace("240", "{count}")}" }
+      == CommandResult { stdout: "Every spot was seen.\n{all_seen(count)}" }
     expect saved_map().filter(color => color != clear) == List.filled(count, blue)
   })
 }
 
 test "a whole face with no area has no spots either" with scenarios {
   with_survey("", () => {
-    expect run_on_model("{pointed}f 1/1 2/2 4/4\nf 2/2 2/3 4/4\n", 16, 16) == all_missed(
+    expect run_on_model("{tapered(0.0)}f 1/1 2/2 4/4\nf 2/2 2/3 4/4\n", 16, 16) == all_missed(
       "120 pixels",
       """
 
@@ -770,7 +757,7 @@ test "a whole face with no area has no spots either" with scenarios {
 
 test "a model with no area covers no pixel" with scenarios {
   with_survey("", () => {
-    expect run_on_model("{front}v 2 0 0\nf 1/1 5/2 2/3\n", 16, 16)
+    expect run_on_model("{front.points()}v 2 0 0\nf 1/1 5/2 2/3\n", 16, 16)
       == refusal("blade.obj: its layout covers no pixel of the map")
   })
 }
@@ -778,15 +765,13 @@ test "a model with no area covers no pixel" with scenarios {
 test "what's joined to a face that only has area in the layout is still blade" with scenarios {
   back = "v 0 0.3 0\nv 4 0.3 0\nv 0 0.3 1\nvt 0 0.95\nvt 1 0.95\nvt 1 1\n"
   with_survey("", () => {
-    expect run_on_model("{front}{back}{front_face}f 5/5 6/6 6/7\nf 6 5 7\n", 16, 16)
+    expect run_on_model("{front.points()}{back}{first_quad}f 5/5 6/6 6/7\nf 6 5 7\n", 16, 16)
       == left_out("25.00", 17)
   })
 }
 
-const square_layout = "vt 0 0\nvt 1 0\nvt 1 1\nvt 0 1\n"
-
 test "a quad with a slight dent is seen from its front, and not from its back" with scenarios {
-  obj = "v -1 0 -1\nv -0.0009 0 0.0009\nv 1 0 1\nv -1 0 1\n{square_layout}{front_face}"
+  obj = "v -1 0 -1\nv -0.0009 0 0.0009\nv 1 0 1\nv -1 0 1\n{square_layout}{first_quad}"
   with_survey("", () => {
     expect run_on_model(obj, 9, 9) == all_missed(
       "81 pixels",
@@ -805,7 +790,7 @@ test "a quad with a slight dent is seen from its front, and not from its back" w
 }
 
 test "a square whose layout is dented is mapped" with scenarios {
-  obj = "v -1 0 -1\nv 1 0 -1\nv 1 0 1\nv -1 0 1\nvt 0 0\nvt 0.31 0.72\nvt 1 1\nvt 0 1\n{front_face}"
+  obj = "v -1 0 -1\nv 1 0 -1\nv 1 0 1\nv -1 0 1\nvt 0 0\nvt 0.31 0.72\nvt 1 1\nvt 0 1\n{first_quad}"
   with_survey("", () => {
     expect run_on_model(obj, 9, 9) == all_missed(
       "24 pixels",
@@ -819,14 +804,13 @@ test "a square whose layout is dented is mapped" with scenarios {
 }
 
 test "a face whose own triangles overlap in the layout is too concave" with scenarios {
-  wall_points = wall.replace(front_face, "")
   (obj, height) = each(
     // This goes around twice, so no triangle is turned over.
-    ("{wall_points}f 1/1 2/2 3/3 1/1 2/2 3/3", 16),
+    ("{wall.points()}f 1/1 2/2 3/3 1/1 2/2 3/3", 16),
     // This crosses itself, on the blade and in the layout.
-    ("{wall_points}f 1/1 2/2 4/4 3/3", 16),
+    ("{wall.points()}f 1/1 2/2 4/4 3/3", 16),
     // This only folds by rounding, but the map is so large that it matters.
-    (wall.replace("vt 1 1\nvt 0 1", "vt 0 0.5001\nvt 1 0.5001"), 65_536),
+    ("{wall.vertices()}vt 0 0.5\nvt 1 0.5\nvt 0 0.5001\nvt 1 0.5001\n{first_quad}", 65_536),
   )
 
   with_survey("", () => {
@@ -862,7 +846,7 @@ test "a model isn't surveyed without a part that couldn't be read" with scenario
   )
 
   with_survey(left_camera + right_camera, () => {
-    write_file("blade.obj", wall + panel)
+    write_file("blade.obj", wall.obj() + panel)
     result = run_command(command)
     expect result.exit_code == 2 and result.stderr.starts_with("blademap: blade.obj: line {line}: ")
   })
@@ -896,7 +880,7 @@ fn with_tagged_photo(exif: [u8], yaw: Int, scene: fn()) {
   file =
     writing.any_jpeg(edit rng, 1200, 800, writing.Style { density: 0, rarity: 9, max_level: 9 })
   with_survey("portrait.jpg,2,-3.5,1,{yaw},0,0,1000", () => {
-    write_file("blade.obj", front.replace("1.5", "2") + front_face)
+    write_file("blade.obj", Wall { ..front, z: (0.0, 2.0) }.obj())
     write_file("photos/portrait.jpg", writing.with_segment(file, 0xe1, exif))
     scene()
   })
@@ -913,7 +897,7 @@ test "a turned JPEG is refused and nothing is saved, even if it faces away" with
   (value, yaw) = each((6, 0), (3, 0), (8, 0), (6, 180))
   with_tagged_photo(writing.exif(:little, [orientation(value)], []), yaw, () => {
     for name in ["map.png", "plan.csv"] { write_file(name, "earlier") }
-    expect run_command(plan_command) == turned("portrait.jpg", value)
+    expect run_command(plan_command()) == turned("portrait.jpg", value)
     expect read_file("map.png") == "earlier" and read_file("plan.csv") == "earlier"
   })
 }
@@ -921,7 +905,7 @@ test "a turned JPEG is refused and nothing is saved, even if it faces away" with
 test "any other orientation, or a thumbnail's, is ignored" with scenarios {
   with_tagged_photo(writing.exif(:big, [orientation(each(1, 0, 9))], [orientation(6)]), 0, () => {
     expect run_command(panel_command)
-      == CommandResult { stdout: "Every spot was seen.\n{all_seen}" }
+      == CommandResult { stdout: "Every spot was seen.\n{all_seen(240)}" }
   })
 }
 
@@ -1086,10 +1070,11 @@ test "options out of range are refused" with scenarios {
 
 test "a map that can't be saved exits with 3, and gives no verdict" with scenarios {
   with_survey(left_camera, () => {
-    expect run_command(command.replace("map.png", "nowhere/map.png")) == CommandResult {
-      exit_code: 3,
-      stderr: "blademap: nowhere/map.png: no such file or folder\n",
-    }
+    expect run_command("blade.obj cameras.csv photos -o nowhere/map.png --width 4 --height 2")
+      == CommandResult {
+        exit_code: 3,
+        stderr: "blademap: nowhere/map.png: no such file or folder\n",
+      }
   })
 }
 
@@ -1125,7 +1110,7 @@ test "only one photo is in memory at a time" with scenarios {
       write_file("photos/{i}", file)
     }
 
-    write_file("blade.obj", wall)
+    write_file("blade.obj", wall.obj())
     write_file("cameras.csv", cameras)
     expect run_command(command).exit_code == 0
   })
