@@ -1,4 +1,5 @@
-// These tests run the real main on a simulated machine.
+// Runs the real main on a simulated machine. The tests in command/ share these fixtures, and have a
+// file for each subject.
 import cursor { ByteOrder }
 import file_details
 import random { Rng }
@@ -7,7 +8,7 @@ import server/scenarios {
   CommandResult, check_all_or_nothing, read_file, read_file_bytes, run_command, write_file,
 }
 import ./chance { pick }
-import ./fixtures { Wall, first_quad, square_layout }
+import ./fixtures { Wall }
 import ./jpeg/header as jpeg_header
 import ./jpeg/plain
 import ./jpeg/writing { orientation }
@@ -18,20 +19,25 @@ import ./plain_survey
 import ./png
 import ./scenes { Scene }
 
+pub fn with_empty_disk(scene: fn()) { scenarios.run(main, autostart: false, scene) }
+
+pub const header = "photo,x,y,z,yaw,pitch,roll,focal\n"
+
+pub const clear = Color { red: 0, green: 0, blue: 0, alpha: 0 }
+
+pub fn photo_in(color: Color) -> List<u8> { png_file(pictures.filled(8, 8, color)) }
+
 // A wall that's 4 wide and faces -y. It takes the top row of a map of 4 by 2.
-const wall = Wall { x: (-2.0, 2.0), z: (-0.5, 0.5), v: (0.5, 1.0) }
+pub const wall = Wall { x: (-2.0, 2.0), z: (-0.5, 0.5), v: (0.5, 1.0) }
 
-const header = "photo,x,y,z,yaw,pitch,roll,focal\n"
-const left_camera = "left.png,-1,-1,0,0,0,0,4\n"
-const right_camera = "day 2/right.png,1,-1,0,0,0,0,4\n"
-const command = "blade.obj cameras.csv photos -o map.png --width 4 --height 2"
+pub const left_camera = "left.png,-1,-1,0,0,0,0,4\n"
+pub const right_camera = "day 2/right.png,1,-1,0,0,0,0,4\n"
+pub const wall_command = "blade.obj cameras.csv photos -o map.png --width 4 --height 2"
 
-const clear = Color { red: 0, green: 0, blue: 0, alpha: 0 }
-
-fn photo_in(color: Color) -> List<u8> { png_file(pictures.filled(8, 8, color)) }
-
-fn with_survey(cameras: Str, scene: fn()) {
-  scenarios.run(main, autostart: false, () => {
+// The disk has the wall, these rows of the camera list, a blue photo for the left camera and a
+// magenta one for the right.
+pub fn with_wall(cameras: Str, scene: fn()) {
+  with_empty_disk(() => {
     write_file("blade.obj", wall.obj())
     write_file("cameras.csv", header + cameras)
     write_file("photos/left.png", photo_in(blue))
@@ -40,70 +46,87 @@ fn with_survey(cameras: Str, scene: fn()) {
   })
 }
 
-fn saved_map() -> List<Color> {
+// A front with an area of 6 that faces -y, and a layout that leaves the map's top 16th free.
+pub const front = Wall { x: (0.0, 4.0), z: (0.0, 1.5), v: (0.0, 0.9375) }
+
+pub const far_camera = "far.png,2,-8,0.75,0,0,0,1000\n"
+pub const near_camera = "near.png,1,-2,0.75,0,0,0,1000\n"
+pub const panel_command = "blade.obj cameras.csv photos -o map.png --width 16 --height 16"
+
+// It's blue, and 1,000 pixels square.
+pub const large_photo: [u8] = embed "../test/data/blue.png"
+
+// The same, with the front in place of the wall, and photos for the far camera and the near one.
+pub fn with_panel(cameras: Str, scene: fn()) {
+  with_wall(cameras, () => {
+    write_file("blade.obj", front.obj())
+    write_file("photos/far.png", large_photo)
+    write_file("photos/near.png", large_photo)
+    scene()
+  })
+}
+
+// The options for a plan, apart from the pixel size.
+pub fn plan_options(
+  file: Str = "plan.csv",
+  optics: Str = "1000,1000,1000",
+  clearance: F64 = 2.0,
+) -> Text {
+  "--plan {file} --plan-camera {optics} --clearance {clearance}"
+}
+
+pub fn plan_command(options: Str = plan_options()) -> Text {
+  "{panel_command} --pixel-size 0.01 {options}"
+}
+
+// Surveys a model with no photos. It checks that a map is saved just if the run isn't refused.
+pub fn run_on_model(obj: Str, width: Int, height: Int) -> CommandResult {
+  write_file("blade.obj", obj)
+  result = run_command("blade.obj cameras.csv . -o map.png --width {width} --height {height}")
+  expect (read_file_bytes("map.png") is none) == (result.exit_code == 2)
+  result
+}
+
+pub fn saved_map() -> List<Color> {
   png.decode(read_file_bytes("map.png") else panic("no map was saved")).pixels
 }
 
-fn refusal(message: Str) -> CommandResult {
+pub fn refusal(message: Str) -> CommandResult {
   CommandResult { exit_code: 2, stderr: "blademap: {message}\n" }
 }
 
-test "a full survey exits with 0, and a photo's own magenta isn't the mark" with scenarios {
-  with_survey(left_camera + right_camera, () => {
-    stdout = """
-      Every spot was seen.
-      mapped: 4 pixels
-      seen:   4 pixels (100.00%)
-      unseen: 0 pixels (0.00%)
-
-      """
-    expect run_command(command) == CommandResult { stdout }
-    almost = Color { ..magenta, red: 254 }
-    expect saved_map() == [blue, blue, almost, almost, clear, clear, clear, clear]
-  })
+// The refusal of a map that leaves out too much of the blade.
+pub fn left_out(percent: Str, line: Int) -> CommandResult {
+  refusal(
+    "blade.obj: the map leaves out {percent}% of the blade, starting with the face on line {line}. "
+      + "Give that part more room in the layout, or use a larger map. If it isn't blade, give it "
+      + "no layout and vertices of its own"
+  )
 }
 
-test "a survey with a gap marks it, and exits with 1" with scenarios {
-  with_survey(left_camera, () => {
-    stdout = """
-      Some spots were missed.
-      mapped: 4 pixels
-      seen:   2 pixels (50.00%)
-      unseen: 2 pixels (50.00%)
-
-      1 unseen patch, largest first:
-        2 pixels at (0.50, 0.00, 0.00), facing (0.00, -1.00, 0.00), in columns 2-3 and rows 0-0
-
-      """
-    expect run_command(command) == CommandResult { exit_code: 1, stdout }
-    expect saved_map() == [blue, blue, magenta, magenta, clear, clear, clear, clear]
-  })
+// The report on a map with nothing seen. `rest` follows the counts.
+pub fn all_missed(pixels: Str, rest: Str) -> CommandResult {
+  counts = "mapped: {pixels}\nseen:   0 pixels (0.00%)\nunseen: {pixels} (100.00%)"
+  CommandResult { exit_code: 1, stdout: "Some spots were missed.\n{counts}\n{rest}\n" }
 }
 
-test "with no photos, or only oblique ones, nothing is seen" with scenarios {
-  with_survey(each("", left_camera), () => {
-    result = run_command("{command} --max-angle 20")
-    expect result.exit_code == 1 and result.stdout.contains("unseen: 4 pixels (100.00%)")
-  })
+// The report's counts for a map of this many pixels, with none unseen.
+pub fn all_seen(count: Int) -> Text {
+  "mapped: {count} pixels\nseen:   {count} pixels (100.00%)\nunseen: 0 pixels (0.00%)\n"
 }
 
-test "patches that aren't listed are still counted" with scenarios {
-  with_survey("left.png,-0.5,-0.25,0,0,0,0,4", () => {
-    expect run_command("{command} --patches 1").stdout.ends_with("""
-      2 unseen patches, largest first:
-        2 pixels at (0.50, 0.00, 0.00), facing (0.00, -1.00, 0.00), in columns 2-3 and rows 0-0
-        and 1 more, with 1 pixel in all
+// The report on the front with no photos, when it's held to a pixel size.
+pub const unseen_panel = """
+  Some spots were missed.
+  mapped: 240 pixels
+  seen:   0 pixels (0.00%)
+  unseen: 240 pixels (100.00%)
+  coarse: 0 pixels
 
-      """)
-  })
-}
+  1 unseen patch, largest first:
+    240 pixels at (1.88, 0.00, 0.75), facing (0.00, -1.00, 0.00), in columns 0-15 and rows 1-15
 
-test "the report counts the triangles that weren't checked" with scenarios {
-  with_survey(left_camera + right_camera, () => {
-    write_file("blade.obj", "{wall.obj()}v -2 0 -0.5\nv 2 0 -0.5\nv 0 9 0\nf 5 6 7")
-    expect run_command(command).stdout.contains("not checked: 1 triangle with no area")
-  })
-}
+  """
 
 test "bad input is refused by name, and no map is saved" with scenarios {
   (file, contents, message) = each(
@@ -136,285 +159,11 @@ test "bad input is refused by name, and no map is saved" with scenarios {
     ),
   )
 
-  with_survey(left_camera, () => {
+  with_wall(left_camera, () => {
     write_file(file, contents)
-    expect run_command(command) == refusal(message)
+    expect run_command(wall_command) == refusal(message)
     expect read_file_bytes("map.png") is none
   })
-}
-
-test "a finely cut back that shares the front's layout is refused" with scenarios {
-  var obj = wall.obj()
-  for i in 0..=20 {
-    (z, v) = (F64(i) / 20.0 - 0.5, 0.5 + F64(i) / 40.0)
-    obj.add("v 2 0.1 {z}\nv -2 0.1 {z}\nvt 1 {v}\nvt 0 {v}\n")
-    if i > 0 { obj.add("f -4/-4 -3/-3 -1/-1 -2/-2\n") }
-  }
-
-  with_survey(left_camera + right_camera, () => {
-    write_file("blade.obj", obj)
-    expect run_command(command)
-      == refusal("blade.obj: the faces on lines 9 and 63 overlap in the layout")
-  })
-}
-
-// Surveys a model with no photos. It checks that a map is saved just if the run isn't refused.
-fn run_on_model(obj: Str, width: Int, height: Int) -> CommandResult {
-  write_file("blade.obj", obj)
-  result = run_command("blade.obj cameras.csv . -o map.png --width {width} --height {height}")
-  expect (read_file_bytes("map.png") is none) == (result.exit_code == 2)
-  result
-}
-
-// The report on a map with nothing seen. `rest` follows the counts.
-fn all_missed(pixels: Str, rest: Str) -> CommandResult {
-  counts = "mapped: {pixels}\nseen:   0 pixels (0.00%)\nunseen: {pixels} (100.00%)"
-  CommandResult { exit_code: 1, stdout: "Some spots were missed.\n{counts}\n{rest}\n" }
-}
-
-fn left_out(percent: Str, line: Int) -> CommandResult {
-  refusal(
-    "blade.obj: the map leaves out {percent}% of the blade, starting with the face on line {line}. "
-      + "Give that part more room in the layout, or use a larger map. If it isn't blade, give it "
-      + "no layout and vertices of its own"
-  )
-}
-
-// A front with an area of 6 that faces -y, and a layout that leaves the map's top 16th free.
-const front = Wall { x: (0.0, 4.0), z: (0.0, 1.5), v: (0.0, 0.9375) }
-
-test "a back that has lost its layout is refused" with scenarios {
-  back = "v 0 0.3 1.1\nv 4 0.3 1.1\nv 0 0.6 0.7\nv 4 0.6 0.7\n"
-  with_survey("", () => {
-    expect run_on_model("{front.points()}{back}{first_quad}f 5 6 8 7\nf 4 3 6 5\n", 16, 16)
-      == left_out("40.00", 14)
-  })
-}
-
-test "a back that lies between two rows is refused, until the map is larger" with scenarios {
-  back = "v 0 0.2 0.5\nv 2 0.2 0.5\nv 2 0.2 1.5\nv 0 0.2 1.5\n"
-  obj =
-    "{front.points()}{back}vt 0 0.98\nvt 1 0.98\nvt 1 1\nvt 0 1\n{first_quad}f 6/5 5/6 8/7 7/8\n"
-  with_survey("", () => {
-    expect run_on_model(obj, 16, 16) == left_out("25.00", 18)
-    expect run_on_model(obj, 16, 64) == all_missed(
-      "976 pixels",
-      """
-
-        2 unseen patches, largest first:
-          960 pixels at (1.88, 0.00, 0.76), facing (0.00, -1.00, 0.00), in columns 0-15 and rows 4-63
-          16 pixels at (1.06, 0.20, 1.11), facing (0.00, 1.00, 0.00), in columns 0-15 and rows 0-0
-        """,
-    )
-  })
-}
-
-test "a scrap of the blade may be left out, and so may a tower that touches it" with scenarios {
-  others = "v 4 0.004 0\nv 0 0 0\nv 0 0 1.5\nv 0 9 0\n"
-  with_survey("", () => {
-    expect run_on_model("{front.points()}{others}{first_quad}f 2 5 3\nf 6 7 8\n", 16, 16)
-      == all_missed(
-        "240 pixels",
-        """
-          not checked: 2 triangles with no area in the layout
-
-          1 unseen patch, largest first:
-            240 pixels at (1.88, 0.00, 0.75), facing (0.00, -1.00, 0.00), in columns 0-15 and rows 1-15
-          """,
-      )
-  })
-}
-
-test "a mesh that's finer than the map isn't left out" with scenarios {
-  var obj = ""
-  for j in 0..4 {
-    for i in 0..4 {
-      obj.add("v {i} 0 {j}\nvt {F64(3 * i) / 10.0} {F64(32 * j) / 100.0}\n")
-      if i > 0 and j > 0 { obj.add("f -6/-6 -5/-5 -1/-1 -2/-2\n") }
-    }
-  }
-
-  with_survey("", () => {
-    expect run_on_model(obj, 1, 1) == all_missed(
-      "1 pixel",
-      """
-
-        1 unseen patch, largest first:
-          1 pixel at (1.67, 0.00, 1.56), facing (0.00, -1.00, 0.00), in columns 0-0 and rows 0-0
-        """,
-    )
-  })
-}
-
-test "the model's other errors come before what's left out" with scenarios {
-  (rest, message) = each(
-    ("{first_quad}f 1/1 2/2 3/3", "the faces on lines 11 and 12 overlap in the layout"),
-    ("vt 0.01 0\nvt 0 0.01\nf 1/1 2/5 3/6", "its layout covers no pixel of the map"),
-    ("{first_quad}f 1 2", "line 12: a face needs at least three corners"),
-  )
-
-  with_survey("", () => {
-    expect run_on_model("{front.points()}v 0 9 0\nf 1 2 5\n{rest}", 16, 16)
-      == refusal("blade.obj: {message}")
-  })
-}
-
-// A sheet that's 4 wide goes back from the front's top edge, in strips that come in any order. It
-// has no spots, in one of several ways. Returns its points and its faces.
-fn any_unmapped_sheet(edit rng: Rng, depth: F64) -> (Text, Text) {
-  strips = pick(edit rng, [1, 7, 600])
-  height: F64? = pick(edit rng, [none, 0.0, 1e-9, 1e-6 * depth, 1e-3 * min(depth, 1.0)])
-
-  // With area in the layout, it's blade even if it shares no vertex.
-  first = if (height else 0.0) > 0.0 and rng.below(2) == 0 { 5 } else { 3 }
-  var points = "", faces = List<Text>()
-  for i in 0..=strips {
-    share = F64(i) / F64(strips)
-    (y, v) = (depth * share, 0.98 + (height else 0.0) * share)
-    points.add("v 4 {y} 1.5\nv 0 {y} 1.5\nvt 1 {v}\nvt 0 {v}\n")
-    if i == 0 { continue }
-
-    near = if i == 1 { first } else { 3 + 2 * i }
-    corners = [(near + 1, 4), (near, 3), (5 + 2 * i, 5), (6 + 2 * i, 6)].map(((vertex, flat)) => {
-      if height is none { "{vertex}" } else { "{vertex}/{flat + 2 * i}" }
-    })
-
-    faces.push("f {corners.join(" ")}\n")
-  }
-
-  rng.shuffle(edit faces)
-  (points, faces.join(""))
-}
-
-test "there's no verdict just if over 0.1% has no spots, however that's cut" (seed: u64)
-    with scenarios {
-  var rng = random.new(seed)
-  share = pick(edit rng, [0.000_99, 0.001_01, 0.002 * rng.float(), 0.9 * rng.float()])
-  (points, faces) = any_unmapped_sheet(edit rng, 1.5 * share / (1.0 - share))
-  tower = "v 0 9 0\nv 99 9 0\nv 0 9 99\nf -3 -2 -1\n"
-  before = "{front.points()}{points}{tower}"
-  with_survey("", () => {
-    result = run_on_model("{before}{faces}{first_quad}", 16, 16)
-    if share > 0.001 {
-      expect result == left_out((100.0 * share).to_fixed(2), before.count("\n") + 1)
-    } else {
-      expect result.exit_code == 1
-    }
-  })
-}
-
-const panel_command = "blade.obj cameras.csv photos -o map.png --width 16 --height 16"
-const far_camera = "far.png,2,-8,0.75,0,0,0,1000\n"
-const near_camera = "near.png,1,-2,0.75,0,0,0,1000\n"
-
-// It's blue, and 1,000 pixels square.
-const large_photo: [u8] = embed "../test/data/blue.png"
-
-fn with_panel(cameras: Str, scene: fn()) {
-  with_survey(cameras, () => {
-    write_file("blade.obj", front.obj())
-    write_file("photos/far.png", large_photo)
-    write_file("photos/near.png", large_photo)
-    scene()
-  })
-}
-
-// The report's counts for a map of this many pixels, with none unseen.
-fn all_seen(count: Int) -> Text {
-  "mapped: {count} pixels\nseen:   {count} pixels (100.00%)\nunseen: 0 pixels (0.00%)\n"
-}
-
-test "a survey that's fine enough exits with 0, and has no coarse pixels" with scenarios {
-  with_panel(far_camera, () => {
-    expect run_command("{panel_command} --pixel-size {each("0.01", "0.008")}")
-      == CommandResult { stdout: "Every spot was seen.\n{all_seen(240)}coarse: 0 pixels\n" }
-    expect saved_map()[16..].all(color => color == blue)
-  })
-}
-
-test "a survey that's too coarse is yellow, and exits with 1" with scenarios {
-  with_panel(far_camera, () => {
-    stdout = """
-      Some spots are too coarse.
-      {all_seen(240)}coarse: 240 pixels
-
-      1 coarse patch, largest first:
-        240 pixels at (1.88, 0.00, 0.75), facing (0.00, -1.00, 0.00), in columns 0-15 and rows 1-15
-
-      """
-    expect run_command("{panel_command} --pixel-size 0.005")
-      == CommandResult { exit_code: 1, stdout }
-    expect saved_map() == List.filled(16, clear) + List.filled(240, yellow)
-  })
-}
-
-test "a closer photo leaves coarse only what it doesn't show" with scenarios {
-  with_panel(far_camera + near_camera, () => {
-    result = run_command("{panel_command} --pixel-size 0.005")
-    expect result.exit_code == 1 and result.stdout.ends_with("""
-      coarse: 120 pixels
-
-      1 coarse patch, largest first:
-        120 pixels at (2.88, 0.00, 0.75), facing (0.00, -1.00, 0.00), in columns 8-15 and rows 1-15
-
-      """)
-    expect saved_map()[16..] == (List.filled(8, blue) + List.filled(8, yellow)).repeat(15)
-  })
-}
-
-test "coarse patches follow the unseen ones, and each list has its own limit" with scenarios {
-  with_survey("left.png,-1.5,-0.25,0,0,0,0,4\nday 2/right.png,0.5,-0.25,0,0,0,0,4", () => {
-    stdout = """
-      Some spots were missed.
-      mapped: 4 pixels
-      seen:   2 pixels (50.00%)
-      unseen: 2 pixels (50.00%)
-      coarse: 2 pixels
-
-      2 unseen patches, largest first:
-        1 pixel at (-0.50, 0.00, 0.00), facing (0.00, -1.00, 0.00), in columns 1-1 and rows 0-0
-        and 1 more, with 1 pixel in all
-
-      2 coarse patches, largest first:
-        1 pixel at (-1.50, 0.00, 0.00), facing (0.00, -1.00, 0.00), in columns 0-0 and rows 0-0
-        and 1 more, with 1 pixel in all
-
-      """
-    expect run_command("{command} --pixel-size 0.05 --patches 1")
-      == CommandResult { exit_code: 1, stdout }
-    expect saved_map()[..4] == [yellow, magenta, yellow, magenta]
-  })
-}
-
-const unseen_panel = """
-  Some spots were missed.
-  mapped: 240 pixels
-  seen:   0 pixels (0.00%)
-  unseen: 240 pixels (100.00%)
-  coarse: 0 pixels
-
-  1 unseen patch, largest first:
-    240 pixels at (1.88, 0.00, 0.75), facing (0.00, -1.00, 0.00), in columns 0-15 and rows 1-15
-
-  """
-
-test "an unseen spot isn't coarse" with scenarios {
-  with_panel("", () => {
-    expect run_command("{panel_command} --pixel-size 0.01")
-      == CommandResult { exit_code: 1, stdout: unseen_panel }
-  })
-}
-
-fn plan_options(
-  file: Str = "plan.csv",
-  optics: Str = "1000,1000,1000",
-  clearance: F64 = 2.0,
-) -> Text {
-  "--plan {file} --plan-camera {optics} --clearance {clearance}"
-}
-
-fn plan_command(options: Str = plan_options()) -> Text {
-  "{panel_command} --pixel-size 0.01 {options}"
 }
 
 fn saved_plan() -> List<Pose> {
@@ -688,189 +437,25 @@ test "a plan that can't be saved exits with 3, and gives no verdict" with scenar
   })
 }
 
-// The front's points, with its right side closed down to this height.
-fn tapered(tip_height: F64) -> Text {
-  "v 0 0 0\nv 4 0 0.75\nv 4 0 {0.75 + tip_height}\nv 0 0 1.5\n"
-    + "vt 0 0\nvt 1 0\nvt 1 0.9375\nvt 0 0.9375\n"
-}
-
-// Its second corner is on a straight side, but off that side in the layout.
-const straight_side = """
-  v 0 0 0
-  v 2 0 0
-  v 4 0 0
-  v 4 0 1.5
-  v 0 0 1.5
-  vt 0 0.2
-  vt 0.5 0
-  vt 1 0.2
-  vt 1 1
-  vt 0 1
-  f 1/1 2/2 3/3 4/4 5/5
-  """
-
-test "a triangle with no area is in no count, patch or plan, though a thin one is" with scenarios {
-  (obj, count, z, place) = each(
-    (tapered(0.0) + first_quad, 120, "0.40", "0-14 and rows 1-15"),
-    ("{straight_side}", 208, "0.74", "0-15 and rows 0-12"),
-    (tapered(0.001) + first_quad, 240, "0.40", "0-15 and rows 1-15"),
-  )
-
-  with_panel("", () => {
-    write_file("blade.obj", obj)
-    expect run_command(plan_command()) == all_missed(
-      "{count} pixels",
-      """
-        coarse: 0 pixels
-
-        1 unseen patch, largest first:
-          {count} pixels at (1.88, 0.00, {z}), facing (0.00, -1.00, 0.00), in columns {place}
-
-        plan: 1 photo, leaving 0 pixels unseen or coarse
-        """,
-    )
-  })
-}
-
-test "a face with such a triangle passes, and that part is transparent" with scenarios {
-  (obj, count) = each((tapered(0.0) + first_quad, 120), ("{straight_side}", 208))
-  with_panel(far_camera, () => {
-    write_file("blade.obj", obj)
-    expect run_command(panel_command)
-      == CommandResult { stdout: "Every spot was seen.\n{all_seen(count)}" }
-    expect saved_map().filter(color => color != clear) == List.filled(count, blue)
-  })
-}
-
-test "a whole face with no area has no spots either" with scenarios {
-  with_survey("", () => {
-    expect run_on_model("{tapered(0.0)}f 1/1 2/2 4/4\nf 2/2 2/3 4/4\n", 16, 16) == all_missed(
-      "120 pixels",
-      """
-
-        1 unseen patch, largest first:
-          120 pixels at (1.88, 0.00, 1.10), facing (0.00, -1.00, 0.00), in columns 0-14 and rows 1-15
-        """,
-    )
-  })
-}
-
-test "a model with no area covers no pixel" with scenarios {
-  with_survey("", () => {
-    expect run_on_model("{front.points()}v 2 0 0\nf 1/1 5/2 2/3\n", 16, 16)
-      == refusal("blade.obj: its layout covers no pixel of the map")
-  })
-}
-
-test "what's joined to a face that only has area in the layout is still blade" with scenarios {
-  back = "v 0 0.3 0\nv 4 0.3 0\nv 0 0.3 1\nvt 0 0.95\nvt 1 0.95\nvt 1 1\n"
-  with_survey("", () => {
-    expect run_on_model("{front.points()}{back}{first_quad}f 5/5 6/6 6/7\nf 6 5 7\n", 16, 16)
-      == left_out("25.00", 17)
-  })
-}
-
-test "a quad with a slight dent is seen from its front, and not from its back" with scenarios {
-  obj = "v -1 0 -1\nv -0.0009 0 0.0009\nv 1 0 1\nv -1 0 1\n{square_layout}{first_quad}"
-  with_survey("", () => {
-    expect run_on_model(obj, 9, 9) == all_missed(
-      "81 pixels",
-      """
-
-        1 unseen patch, largest first:
-          81 pixels at (-0.50, 0.00, 0.50), facing (0.00, -1.00, 0.00), in columns 0-8 and rows 0-8
-        """,
-    )
-
-    for (pose, seen) in [("0,4,0,180", 0), ("0,-4,0,0", 81)] {
-      write_file("cameras.csv", "{header}photos/left.png,{pose},0,0,8")
-      expect run_on_model(obj, 9, 9).stdout.contains("\nseen:   {seen} pixels")
-    }
-  })
-}
-
-test "a square whose layout is dented is mapped" with scenarios {
-  obj = "v -1 0 -1\nv 1 0 -1\nv 1 0 1\nv -1 0 1\nvt 0 0\nvt 0.31 0.72\nvt 1 1\nvt 0 1\n{first_quad}"
-  with_survey("", () => {
-    expect run_on_model(obj, 9, 9) == all_missed(
-      "24 pixels",
-      """
-
-        1 unseen patch, largest first:
-          24 pixels at (0.79, 0.00, -0.85), facing (0.00, -1.00, 0.00), in columns 0-7 and rows 0-7
-        """,
-    )
-  })
-}
-
-test "a face whose own triangles overlap in the layout is too concave" with scenarios {
-  (obj, height) = each(
-    // This goes around twice, so no triangle is turned over.
-    ("{wall.points()}f 1/1 2/2 3/3 1/1 2/2 3/3", 16),
-    // This crosses itself, on the blade and in the layout.
-    ("{wall.points()}f 1/1 2/2 4/4 3/3", 16),
-    // This only folds by rounding, but the map is so large that it matters.
-    ("{wall.vertices()}vt 0 0.5\nvt 1 0.5\nvt 0 0.5001\nvt 1 0.5001\n{first_quad}", 65_536),
-  )
-
-  with_survey("", () => {
-    expect run_on_model(obj, 16, height)
-      == refusal("blade.obj: line 9: this face is too concave, and has to be cut into triangles")
-  })
-}
-
-const airfoil_cap: [u8] = embed "../test/data/cap.obj"
-
-test "a cambered airfoil's cap is mapped" with scenarios {
-  with_survey("", () => {
-    expect run_on_model(airfoil_cap.utf8_lossy(), 400, 400) == all_missed(
-      "15,957 pixels",
-      """
-
-        3 unseen patches, largest first:
-          15,955 pixels at (0.49, 0.00, 0.04), facing (0.00, -1.00, 0.00), in columns 0-391 and rows 150-221
-          1 pixel at (0.98, 0.00, 0.01), facing (0.00, -1.00, 0.00), in columns 393-393 and rows 197-197
-          1 pixel at (0.99, 0.00, 0.00), facing (0.00, -1.00, 0.00), in columns 396-396 and rows 198-198
-        """,
-    )
-  })
-}
-
-// Each has a panel that hides the wall, but in a form that the reader can't use.
-test "a model isn't surveyed without a part that couldn't be read" with scenarios {
-  corners = "v -9 -0.5 -9\nv 9 -0.5 -9\nv 9 -0.5 9\nv -9 -0.5 9\n"
-  (panel, line) = each(
-    ("{corners}{"\u{0}".repeat(10)}", 14),
-    ("{corners}surf 0 1 0 1 5 6 8 7\n", 14),
-    ("{corners}f 5 6 7 8\n".replace("\n", "\r"), 10),
-  )
-
-  with_survey(left_camera + right_camera, () => {
-    write_file("blade.obj", wall.obj() + panel)
-    result = run_command(command)
-    expect result.exit_code == 2 and result.stderr.starts_with("blademap: blade.obj: line {line}: ")
-  })
-}
-
 test "a photo that's cut short is refused" with scenarios {
-  with_survey(left_camera, () => {
+  with_wall(left_camera, () => {
     write_file("photos/left.png", each(photo_in(blue)[..40].list(), jpeg_header.signature.list()))
-    expect run_command(command) == refusal("left.png: the photo is damaged: it's cut short")
+    expect run_command(wall_command) == refusal("left.png: the photo is damaged: it's cut short")
   })
 }
 
 test "a JPEG is read, however long its header is" with scenarios {
   comment = concat([[0xff, 0xfe, 0xff, 0xff], List.filled(0xfffd, u8(0))])
-  with_survey(left_camera, () => {
+  with_wall(left_camera, () => {
     write_file("photos/left.png", sample_jpeg)
-    expect run_command(command).exit_code == 0
+    expect run_command(wall_command).exit_code == 0
     expected = saved_map()
     write_file("photos/left.png", concat([
       sample_jpeg[..2],
       comment.repeat(each(1, 3)),
       sample_jpeg[2..],
     ]))
-    expect run_command(command).exit_code == 0 and saved_map() == expected
+    expect run_command(wall_command).exit_code == 0 and saved_map() == expected
   })
 }
 
@@ -879,7 +464,7 @@ fn with_tagged_photo(exif: [u8], yaw: Int, scene: fn()) {
   var rng = random.new(1)
   file =
     writing.any_jpeg(edit rng, 1200, 800, writing.Style { density: 0, rarity: 9, max_level: 9 })
-  with_survey("portrait.jpg,2,-3.5,1,{yaw},0,0,1000", () => {
+  with_wall("portrait.jpg,2,-3.5,1,{yaw},0,0,1000", () => {
     write_file("blade.obj", Wall { ..front, z: (0.0, 2.0) }.obj())
     write_file("photos/portrait.jpg", writing.with_segment(file, 0xe1, exif))
     scene()
@@ -948,15 +533,15 @@ test "there's no verdict just if a JPEG's own orientation is 2 to 8, however tha
   tagged = writing.with_segment(with_any_decoys(edit rng, sample_jpeg), 0xe1, exif)
   (file, name) =
     (with_any_decoys(edit rng, tagged), pick(edit rng, ["left.png", "day 2/right.png"]))
-  with_survey(left_camera + right_camera, () => {
+  with_wall(left_camera + right_camera, () => {
     write_file("photos/{name}", file)
-    result = run_command(command)
+    result = run_command(wall_command)
     if not own.is_empty() and 2 <= value <= 8 {
       expect result == turned(name, value) and read_file_bytes("map.png") is none
     } else {
       picture = saved_map()
       write_file("photos/{name}", sample_jpeg)
-      expect run_command(command) == result and saved_map() == picture
+      expect run_command(wall_command) == result and saved_map() == picture
     }
   })
 }
@@ -1014,7 +599,7 @@ test "a random mix of JPEGs and PNGs gives the plain map, and its counts" (seed:
   })
 
   is_also_finned = rng.below(4) == 0
-  scenarios.run(main, autostart: false, () => {
+  with_empty_disk(() => {
     check_against_plain_survey(scene, files)
     if is_also_finned {
       // It has the tube's vertices and no layout, so it's left out. That's over 0.1% of the blade
@@ -1026,26 +611,26 @@ test "a random mix of JPEGs and PNGs gives the plain map, and its counts" (seed:
 }
 
 test "the first bad photo is named, even if nothing is wanted from it" with scenarios {
-  with_survey("left.png,0,-1,0,180,0,0,4\n{right_camera}", () => {
+  with_wall("left.png,0,-1,0,180,0,0,4\n{right_camera}", () => {
     write_file("photos/left.png", concat([sample_jpeg[..sample_jpeg.size - 9], [0xff, 0xd9]]))
     if each(false, true) { write_file("photos/day 2/right.png", "GIF89a") }
-    expect run_command(command) == refusal("left.png: the photo is damaged: it's cut short")
+    expect run_command(wall_command) == refusal("left.png: the photo is damaged: it's cut short")
   })
 }
 
 test "a photo's name may be spelled in any way that stays in the folder" with scenarios {
   name = each("./day 2/right.png", "day 2//right.png", "day 2/./right.png")
-  with_survey("{left_camera}{name},1,-1,0,0,0,0,4\n", () => {
-    expect run_command(command).exit_code == 0
+  with_wall("{left_camera}{name},1,-1,0,0,0,0,4\n", () => {
+    expect run_command(wall_command).exit_code == 0
     write_file("cameras.csv", "{header}{right_camera}{name},-1,-1,0,0,0,0,4\n")
-    expect run_command(command)
+    expect run_command(wall_command)
       == refusal("cameras.csv: \"{name}\" is the same file as \"day 2/right.png\"")
   })
 }
 
 test "the map never overwrites an input" with scenarios {
   input = each("blade.obj", "./cameras.csv", "photos/../photos/left.png")
-  with_survey(left_camera, () => {
+  with_wall(left_camera, () => {
     expect run_command("blade.obj cameras.csv photos -o {input}")
       == refusal("{input}: the map would overwrite this input")
   })
@@ -1062,14 +647,14 @@ test "options out of range are refused" with scenarios {
     "--pixel-size nan",
     "--pixel-size 1e999",
   )
-  with_survey(left_camera, () => {
+  with_wall(left_camera, () => {
     result = run_command("blade.obj cameras.csv photos -o map.png {option}")
     expect result.exit_code == 2 and result.stderr.contains(option.cut(' ').0)
   })
 }
 
 test "a map that can't be saved exits with 3, and gives no verdict" with scenarios {
-  with_survey(left_camera, () => {
+  with_wall(left_camera, () => {
     expect run_command("blade.obj cameras.csv photos -o nowhere/map.png --width 4 --height 2")
       == CommandResult {
         exit_code: 3,
@@ -1079,13 +664,13 @@ test "a map that can't be saved exits with 3, and gives no verdict" with scenari
 }
 
 test "whatever fails, the map is the old one or the new one" with scenarios {
-  with_survey(left_camera + right_camera, () => {
+  with_wall(left_camera + right_camera, () => {
     write_file("map.png", photo_in(blue))
-    check_all_or_nothing(command)
+    check_all_or_nothing(wall_command)
   })
 }
 
-// This is room to read one of the next test's photos, but not while another is kept.
+// This is room to read one of the following test's photos, but not while another is kept.
 const memory_limit = 3 << 20
 
 fn main_in_little_memory() -> u8 {
@@ -1112,6 +697,6 @@ test "only one photo is in memory at a time" with scenarios {
 
     write_file("blade.obj", wall.obj())
     write_file("cameras.csv", cameras)
-    expect run_command(command).exit_code == 0
+    expect run_command(wall_command).exit_code == 0
   })
 }
