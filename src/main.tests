@@ -44,7 +44,7 @@ pub const panel_command = "blade.obj cameras.csv photos -o map.png --width 16 --
 // It's blue, and 1,000 pixels square.
 pub const large_photo: [u8] = embed "../test/data/blue.png"
 
-// The same, with the front in place of the wall, and photos for the far camera and the near one.
+// The disk has the front in place of the wall, and photos for the far camera and the near one too.
 pub fn with_panel(cameras: Str, scene: fn()) {
   with_wall(cameras, () => {
     write_file("blade.obj", front.obj())
@@ -53,6 +53,12 @@ pub fn with_panel(cameras: Str, scene: fn()) {
     scene()
   })
 }
+
+// Two panels that share the map, and get 112 pixels each.
+pub const first_panel = Wall { x: (0.0, 4.0), z: (0.0, 1.4), v: (0.0, 0.4375) }
+pub const second_panel = Wall { ..first_panel, v: (0.5625, 1.0) }
+
+pub const two_sides = first_panel.obj() + Wall { ..second_panel, x: (4.0, 0.0), y: 0.3 }.obj()
 
 // The options for a plan, apart from the pixel size.
 pub fn plan_options(

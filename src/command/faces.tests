@@ -5,7 +5,7 @@ import ../main {
   all_missed, all_seen, clear, far_camera, front, header, left_camera, panel_command, plan_command,
   refusal, right_camera, run_on_model, saved_map, wall, wall_command, with_panel, with_wall,
 }
-import ../pictures { blue }
+import ../pictures { blue, magenta }
 
 const airfoil_cap: [u8] = embed "../../test/data/cap.obj"
 
@@ -94,6 +94,15 @@ test "a face whose own triangles overlap in the layout is too concave" with scen
   })
 }
 
+test "a U is too concave, even if it has no layout" with scenarios {
+  outline = [(0, 3), (0, 0), (3, 0), (3, 3), (2, 3), (2, 1), (1, 1), (1, 3)]
+  vertices = outline.map(((x, z)) => "v {x} 9 {z}\n").join("")
+  with_wall("", () => {
+    expect run_on_model("{front.obj()}{vertices}f 5 6 7 8 9 10 11 12\n", 16, 16)
+      == refusal("blade.obj: line 18: this face is too concave, and has to be cut into triangles")
+  })
+}
+
 test "a cambered airfoil's cap is mapped" with scenarios {
   with_wall("", () => {
     expect run_on_model(airfoil_cap.utf8_lossy(), 400, 400) == all_missed(
@@ -163,6 +172,30 @@ test "a model with no area covers no pixel" with scenarios {
 }
 
 // Each has a panel that hides the wall, but in a form that the reader can't use.
+test "a triangle with no area may not overlap another in the layout" with scenarios {
+  with_wall("", () => {
+    expect run_on_model("{front.obj()}f 1/1 2/2 2/3\n", 16, 16)
+      == refusal("blade.obj: the faces on lines 9 and 10 overlap in the layout")
+  })
+}
+
+// Both faces reach just past the centers of column 2.
+test "a pixel that such a triangle keeps in a slight overlap is transparent" with scenarios {
+  points = "vt 0 0\nvt 0.502 0\nvt 0.502 1\nvt 0.498 0\nvt 1 0\nvt 1 1\nvt 0.498 1\n"
+  faces = "f 1/1 1/2 4/3\nf 1/4 2/5 3/6 4/7\n"
+  with_wall("", () => {
+    expect run_on_model(front.vertices() + points + faces, 5, 3) == all_missed(
+      "6 pixels",
+      """
+
+        1 unseen patch, largest first:
+          6 pixels at (1.61, 0.00, 0.75), facing (0.00, -1.00, 0.00), in columns 3-4 and rows 0-2
+        """,
+    )
+    expect saved_map() == [clear, clear, clear, magenta, magenta].repeat(3)
+  })
+}
+
 test "a model isn't surveyed without a part that couldn't be read" with scenarios {
   corners = "v -9 -0.5 -9\nv 9 -0.5 -9\nv 9 -0.5 9\nv -9 -0.5 9\n"
   (panel, line) = each(

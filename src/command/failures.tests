@@ -108,7 +108,7 @@ test "a refused run saves no plan" with scenarios {
 }
 
 test "the map never overwrites an input" with scenarios {
-  input = each("blade.obj", "./cameras.csv", "photos/../photos/left.png")
+  input = each("blade.obj", "./blade.obj", "./cameras.csv", "photos/../photos/left.png")
   with_wall(left_camera, () => {
     expect run_command("blade.obj cameras.csv photos -o {input}")
       == refusal("{input}: the map would overwrite this input")

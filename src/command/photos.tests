@@ -6,8 +6,8 @@ import ../jpeg/header as jpeg_header
 import ../jpeg/plain
 import ../jpeg/writing
 import ../main {
-  clear, header, left_camera, left_out, photo_in, refusal, right_camera, saved_map, wall_command,
-  with_empty_disk, with_wall,
+  clear, header, left_camera, left_out, panel_command, photo_in, refusal, right_camera, saved_map,
+  wall_command, with_empty_disk, with_panel, with_wall,
 }
 import ../model
 import ../overlap { Overlap }
@@ -89,6 +89,16 @@ test "a photo's name may be spelled in any way that stays in the folder" with sc
     write_file("cameras.csv", "{header}{right_camera}{name},-1,-1,0,0,0,0,4\n")
     expect run_command(wall_command)
       == refusal("cameras.csv: \"{name}\" is the same file as \"day 2/right.png\"")
+  })
+}
+
+test "a photo is found however the list's columns are ordered and spaced" with scenarios {
+  with_panel("", () => {
+    columns = "Focal, Photo,time,x,y,z,yaw,pitch,roll"
+    write_file("cameras.csv", "{columns}\r\n1000, day 2/a.jpg,9:15,2,-8,0.75,0,0,0\r\n")
+    write_file("photos/day 2/a.jpg", "GIF89a")
+    expect run_command(panel_command)
+      == refusal("day 2/a.jpg: a photo that's neither a JPEG nor a PNG can't be read")
   })
 }
 

@@ -5,16 +5,11 @@ import server/scenarios { CommandResult, read_file, run_command, write_file }
 import ../camera { Pose }
 import ../fixtures { Wall }
 import ../main {
-  far_camera, header, large_photo, near_camera, panel_command, photo_in, plan_command, plan_options,
-  refusal, saved_map, unseen_panel, with_panel,
+  far_camera, first_panel, header, large_photo, near_camera, panel_command, photo_in, plan_command,
+  plan_options, refusal, saved_map, second_panel, two_sides, unseen_panel, with_panel,
 }
 import ../pictures { blue, magenta, yellow }
 
-// Two panels that share the map, and get 112 pixels each.
-const first_panel = Wall { x: (0.0, 4.0), z: (0.0, 1.4), v: (0.0, 0.4375) }
-const second_panel = Wall { ..first_panel, v: (0.5625, 1.0) }
-
-const two_sides = first_panel.obj() + Wall { ..second_panel, x: (4.0, 0.0), y: 0.3 }.obj()
 const both_missed = "Some spots were missed.\nmapped: 224 pixels\nseen:   0 pixels (0.00%)\nunseen: 224 pixels (100.00%)\ncoarse: 0 pixels"
 
 type Entry = nothing | file | folder | link | link_to_outside | broken_link | link_to_itself

@@ -1,8 +1,8 @@
 // The report, the map and the exit code, for spots that are seen, unseen or coarse.
 import server/scenarios { CommandResult, run_command, write_file }
 import ../main {
-  all_seen, clear, far_camera, left_camera, near_camera, panel_command, right_camera, saved_map,
-  unseen_panel, wall, wall_command, with_panel, with_wall,
+  all_missed, all_seen, clear, far_camera, left_camera, near_camera, panel_command, right_camera,
+  saved_map, two_sides, unseen_panel, wall, wall_command, with_panel, with_wall,
 }
 import ../picture { Color }
 import ../pictures { blue, magenta, yellow }
@@ -54,6 +54,21 @@ test "patches that aren't listed are still counted" with scenarios {
         and 1 more, with 1 pixel in all
 
       """)
+  })
+}
+
+test "of two equal patches, the higher one on the map is listed first" with scenarios {
+  with_panel("", () => {
+    write_file("blade.obj", two_sides)
+    expect run_command("{panel_command} --patches 1") == all_missed(
+      "224 pixels",
+      """
+
+        2 unseen patches, largest first:
+          112 pixels at (2.13, 0.30, 0.70), facing (0.00, 1.00, 0.00), in columns 0-15 and rows 0-6
+          and 1 more, with 112 pixels in all
+        """,
+    )
   })
 }
 
