@@ -6,6 +6,8 @@ import struct
 import subprocess
 import zlib
 
+from photos import filled_png
+
 ACROSS, DOWN = 1024, 512
 PHOTO_WIDTH, PHOTO_HEIGHT = 6016, 4000
 PAINT, MAGENTA = bytes([200, 210, 220]), bytes([255, 0, 255])
@@ -29,12 +31,8 @@ def write_scene():
     with open("cameras.csv", "w") as cameras:
         cameras.write("photo,x,y,z,yaw,pitch,roll,focal\nwall.png,0,-4,0,0,0,0,6000\n")
 
-    header = struct.pack(">IIBBBBB", PHOTO_WIDTH, PHOTO_HEIGHT, 8, 2, 0, 0, 0)
-    rows = zlib.compress((b"\0" + PAINT * PHOTO_WIDTH) * PHOTO_HEIGHT, 1)
     with open("wall.png", "wb") as png:
-        png.write(b"\x89PNG\r\n\x1a\n")
-        for chunk in (b"IHDR" + header, b"IDAT" + rows, b"IEND"):
-            png.write(struct.pack(">I", len(chunk) - 4) + chunk + struct.pack(">I", zlib.crc32(chunk)))
+        png.write(filled_png(PHOTO_WIDTH, PHOTO_HEIGHT, PAINT))
 
 
 def survey(width, height):

@@ -3,9 +3,9 @@
 # with the planned photos.
 import math
 import os
-import struct
 import subprocess
-import zlib
+
+from photos import filled_png
 
 STATIONS, AROUND = 1000, 200
 PHOTO_WIDTH, PHOTO_HEIGHT = 5472, 3648
@@ -49,15 +49,6 @@ def write_blade(obj):
             obj.write("f -4 -2 -1\nf -4 -1 -3\n")
 
 
-def blank_photo():
-    header = struct.pack(">IIBBBBB", PHOTO_WIDTH, PHOTO_HEIGHT, 8, 0, 0, 0, 0)
-    rows = zlib.compress(bytes((PHOTO_WIDTH + 1) * PHOTO_HEIGHT))
-    return b"\x89PNG\r\n\x1a\n" + b"".join(
-        struct.pack(">I", len(chunk) - 4) + chunk + struct.pack(">I", zlib.crc32(chunk))
-        for chunk in (b"IHDR" + header, b"IDAT" + rows, b"IEND")
-    )
-
-
 def survey(cameras, options=""):
     """Returns the report's lines. A run has a minute, since the boat is waiting."""
     arguments = f"blade.obj {cameras} . -o map.png --width 16384 --height 2662 --pixel-size 0.003"
@@ -73,7 +64,7 @@ with open("none.csv", "w") as file:
     file.write("photo,x,y,z,yaw,pitch,roll,focal\n")
 
 # The wider clearance leaves some spots that can't be mended.
-photo = blank_photo()
+photo = filled_png(PHOTO_WIDTH, PHOTO_HEIGHT, bytes([0]))
 for clearance, rounding in ((3, ""), (14, ""), (14, "--plan-decimals 0")):
     options = f"--plan plan.csv --plan-camera 5472,3648,5472 --clearance {clearance} {rounding}"
     words = survey("none.csv", options)[-1].split()
