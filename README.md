@@ -1,56 +1,136 @@
 # blademap
-Tells you whether the photos of a wind turbine blade missed anything, before the boat leaves. It
-flattens the blade's surface into one picture, fills each spot from the photo that saw it in the
-most detail, and marks what no photo saw in magenta.
+This command tells you whether the photos of a wind turbine blade missed anything, before the boat
+leaves. You give it a model of the blade, the photos, and where each was taken from. It flattens the
+blade's surface into one picture, the *map*, and fills each part from the photo that saw it in the
+most detail. It marks what no photo saw, and can plan the photos that you still need.
+
+The center of each of the map's pixels stands for one *spot* on the blade, and it's the spots that
+are checked. Before you rely on a pass, read [when it can be wrong](#when-a-pass-can-be-wrong).
+
+It's proved that a spot only takes its color from a clear view of its front, that the most detailed
+view wins, and that the counts add up. Those proofs trust the program's geometry, its shortcuts and
+its reading of your files, which are only tested. [What's proved](#whats-proved) has the details.
+
+## The job, step by step
+These commands run as shown, from the project's top folder. First build the program, and copy the
+made-up survey in example/, whose unit is the meter:
 
     stet build
-    tmp/main example/blade.obj example/cameras.csv example/photos \
-      --out tmp/map.png --width 1500 --height 500
+    mkdir -p tmp/job
+    cp -R example/blade.obj example/cameras.csv example/photos tmp/job
+    cd tmp/job
 
-In this made-up survey, the tower hides part of the blade, and nothing was shot from below:
+**1. Survey the photos that you have.** This asks for photo pixels no larger in area than a square
+of 2 cm:
+
+    ../main blade.obj cameras.csv photos --out map.png --width 1500 --height 500 --pixel-size 0.02
+
+The tower hides part of this blade, and nothing was shot from below, so the report begins:
 
     Some spots were missed.
     mapped: 466,148 pixels
     seen:   454,469 pixels (97.49%)
     unseen: 11,679 pixels (2.51%)
+    coarse: 10,759 pixels
     not checked: 16 triangles with no area in the layout
 
     6 unseen patches, largest first:
-      10,007 pixels at (6.88, 0.41, 58.53), facing (0.03, 1.00, -0.01), in columns 396-476 and rows
-      338-475 …
+      10,007 pixels at (6.88, 0.41, 58.53), facing (0.03, 1.00, -0.01), in columns 396-476 and rows 338-475
 
-Each patch has a position on the model and the way that it faces, so you know where to fly. The exit
-code is 0 if every spot was seen, 1 if some weren't or are too coarse, 2 for bad input, and 3 if the
-results couldn't be written. Any other code means a bug, and no verdict. `--help` lists the options.
+In map.png, the unseen spots are magenta. The *coarse* ones, which were seen in too little detail,
+are yellow, and whatever isn't blade is transparent. The report gives each patch's position on the
+model, the way that it faces and its place on the map. The 16 triangles are the tower's.
+
+**2. Plan the photos that are missing.** Give the width, the height and the focal length of your
+camera in pixels, and how far it has to stay from the model:
+
+    ../main blade.obj cameras.csv photos --out map.png --width 1500 --height 500 --pixel-size 0.02 \
+      --plan plan.csv --plan-camera 720,480,684 --clearance 3 --plan-decimals 2
+
+The report now ends with `plan: 2 photos, leaving 0 pixels unseen or coarse`, and plan.csv has:
+
+    photo,x,y,z,yaw,pitch,roll,focal
+    plan-1.jpg,0.01,-1.35,48.14,0,83,0,684
+    plan-2.jpg,9.68,8.26,63.17,203,-16,0,684
+
+**3. Fly the plan,** and put each photo in the photo folder under its planned name. **The plan gives
+positions, and no safe route between them.** It only knows what's in the model, so a position may be
+under the sea if that isn't modeled, or inside a hollow part that has room.
+
+There's nothing to fly in this example, so let an old photo stand in. Never do this on a real job,
+since the program can't tell:
+
+    cp photos/back-1.jpg photos/plan-1.jpg
+    cp photos/back-1.jpg photos/plan-2.jpg
+
+**4. Add the plan's rows to the camera list.** On a real job, then correct each row to where its
+photo was really taken from.
+
+    tail -n +2 plan.csv >> cameras.csv
+
+**5. Survey again.** This time the report begins with `Every spot was seen.`
+
+    ../main blade.obj cameras.csv photos --out map.png --width 1500 --height 500 --pixel-size 0.02
+
+**A plan leaves little room for a pilot's error, so always survey again before you leave.** In a
+trial with 40 planned photos, each off by up to 10 cm on each axis and 0.5°, up to 2,609 of 25
+million spots were left, nearly all of them coarse. If any are left, go back to step 2.
+
+The exit code is 0 if every spot was seen, 1 if some weren't or are too coarse, 2 for bad input, and
+3 if the results couldn't be written. Any other code means a bug, and no verdict. `--help` lists the
+options.
+
+## When a pass can be wrong
+Each of these can give "Every spot was seen" for a blade that wasn't fully or finely photographed.
+
+**The photos may show less than you need.**
+- Without `--pixel-size`, a photo counts however distant it is.
+- `--pixel-size` goes by a pixel's area, so a slanted photo can pass with much longer pixels
+  than that. At 84° from head-on, pixels of 3 by 29 mm pass `--pixel-size 0.01`. Lower `--max-angle`
+  to rule out such views. At 60°, a pixel in the middle of a photo is twice as long as it's wide.
+
+**Part of the blade may not be checked.**
+- A gap that's smaller than a pixel of the map can lie between the spots, and a triangle with one
+  spot counts as mapped, however large it is. A larger `--width` and `--height` give more spots.
+- A part that has at least a tenth of its fair share of the layout is accepted even if it has no
+  spot. So a small map, or a long and thin strip of the layout, can miss some of the blade.
+- Besides that, up to 0.1% of the blade may be left out.
+- A part that has no area in the layout, and shares no vertex number with the rest, is taken for a
+  tower. It only shows in the report's "not checked" line.
+
+**Something in the way may go unnoticed.**
+- Only the model's faces block a view. Its lines and curves are skipped, so give a wire faces.
+- Something very close to a spot doesn't hide it. That's within about one photo pixel's width of the
+  spot in a head-on view, or up to 18 at 85°, so more gets by in a distant photo.
+
+**The input may be wrong in a way that doesn't show.**
+- Each pose is taken on trust. Even a copy of a listed photo counts as seen from its own pose.
+- A model or a camera list that's cut short is accepted, if what's left still makes sense.
+- A photo that's listed as a viewer turns it is accepted if it's a PNG, or its EXIF can't be read.
+  Only a JPEG's own EXIF orientation is looked at, and not a thumbnail's, or any value but 2 to 8.
+- A JPEG has no checksum, so a flipped bit or other damage gets by if it's still validly coded.
 
 ## What it takes
-- **The model** is an OBJ file with z up. Its texture coordinates, from 0 to 1, are the flattened
-  layout, in which faces may not overlap. A face's corners go counterclockwise as seen from outside.
-  Faces with no layout, such as the example's tower, block the view and are reported as not checked.
+**The model** is an OBJ file with z up. Its texture coordinates, from 0 to 1, are the flattened
+*layout*, in which faces may not overlap.
+- A face's corners go counterclockwise as seen from outside.
+- Faces with no layout, such as the example's tower, block the view and are reported as not checked.
   Give them vertices of their own, or they count as blade.
-  A face is cut into a fan from one of its corners. If none covers it, on the blade and in the
-  layout, it's refused as too concave, and has to be exported as triangles.
-  A triangle with no area on the blade, as in a quad that closes to a point, has no spots. Its
+- Export free-form surfaces as a mesh. If a face is refused as too concave, export it as triangles.
+- A triangle with no area on the blade, as in a quad that closes to a point, has no spots. Its
   pixels are transparent, and are in no count, patch or plan.
-  Only faces count, so export free-form surfaces as a mesh, and give a wire faces of its own.
-- **The camera list** is a CSV file with the columns `photo,x,y,z,yaw,pitch,roll,focal`. Positions
-  are in the model's space. Angles are in degrees: yaw 0 looks along +y and 90 along +x, pitch is
-  upward, and roll is clockwise. `focal` is the focal length in pixels.
-- **The photos** are baseline JPEG or PNG files, without lens distortion, and with the optical axis
-  through their middle. Undistort raw wide-angle photos first.
-  A pose is that of the pixels as they're stored. A JPEG whose EXIF orientation is 2 to 8 is shown
-  turned or mirrored by a viewer, so it's refused. Reset its tag to 1, and give that pose.
 
-Some bad input may go unnoticed, and still give "Every spot was seen":
-- A model or a camera list that's cut short, if what's left still makes sense.
-- A copy of a listed photo, which counts as seen from both poses.
-- A photo that's listed as a viewer turns it, if it's a PNG, or its EXIF can't be read. Only a
-  JPEG's own EXIF orientation is looked at, and not a thumbnail's, or any value but 2 to 8.
-- A flipped bit in a JPEG, or other damage that leaves it validly coded, since it has no checksum.
+**The camera list** is a CSV file with the columns `photo,x,y,z,yaw,pitch,roll,focal`, and each row
+is one photo's *pose*. Positions are in the model's space. Angles are in degrees: yaw 0 looks along
++y and 90 along +x, pitch is upward, and roll is clockwise. `focal` is the focal length in pixels.
+
+**The photos** are baseline JPEG or PNG files, without lens distortion, and with the optical axis
+through their middle. Undistort raw wide-angle photos first. A pose is that of the pixels as they're
+stored. A JPEG whose EXIF orientation is 2 to 8 is shown turned or mirrored by a viewer, so it's
+refused. Reset its tag to 1, and give that pose.
 
 ## A map has to cover the blade
-A spot is the center of a map pixel, and only spots are checked. So a run is refused, with exit code
-2 and no map, if more than 0.1% of the blade's area is left out.
+A run is refused, with exit code 2 and no map, if more than 0.1% of the blade's area is left out.
 - **The blade** is every triangle with area in the layout, and every triangle that's joined to one
   of those by shared vertex numbers, directly or through others. The rest only blocks the view.
 - One of its triangles is **left out** if it has no spot, and its share of the layout's area is
@@ -59,76 +139,40 @@ A spot is the center of a map pixel, and only spots are checked. So a run is ref
 The message gives the share, and the line of the first such face. Give that part more room in the
 layout, or use a larger map. If it isn't blade, give it no layout and vertices of its own.
 
-A model can't say for sure what is blade, so the rule has limits:
-- A part of the blade that has no area in the layout, and shares no vertex number with the rest, is
-  taken for a tower. It only shows in the report's "not checked" line.
-- A tower or a hub that shares a vertex number with the blade is taken for blade.
-- A part with at least a tenth of its share of the layout isn't left out, even if it has no spot. So
-  a coarse map, or a long and thin strip of the layout, can still miss some of the blade.
-- A triangle with one spot counts as mapped, however large it is.
-- Up to 0.1% of the blade may go unchecked.
-
 ## How a photo is chosen
-A photo is usable for a spot if the spot is in its frame, faces it within 85° (`--max-angle`), and
-passes its depth buffer. That has the nearest point of the model in any part of each pixel, so even
-a wire that's thinner than a pixel blocks the view. Only something very close to the spot goes
-unnoticed: within about one photo pixel's width of it in a head-on view, or up to 18 at 85°.
+A photo is *usable* for a spot if the spot is in its frame, faces it within `--max-angle`, and has
+nothing in front of it. That angle is 85° unless you lower it. It can't be more, since an
+obstruction then couldn't be told from the surface itself. The test for obstructions takes the
+nearest point of the model in any part of each pixel, so even a wire that's thinner than a pixel
+blocks the view.
 
-Of the usable photos, the one with the most pixels per unit of the surface's area wins. A photo
-counts however distant it is, so use `--pixel-size` to say how much detail is enough.
+Of the usable photos, the one with the most pixels per unit of the surface's area wins. Of two equal
+ones, the one that's listed first wins.
 
-## Required detail
-A view's pixel size is 1 over the square root of its photo pixels per unit of the surface's area.
+A view's pixel size is the square root of the area of surface that one of its pixels covers.
 With `--pixel-size S`, in the model's units, a spot is *coarse* if its winning view's is over S. It
 still counts as seen, but it's painted yellow and makes the exit code 1. The report counts the
 coarse spots, and lists their patches after the unseen ones.
 
-## Planning the photos that are still needed
-    tmp/main example/blade.obj example/cameras.csv example/photos \
-      --out tmp/map.png --width 1500 --height 500 --pixel-size 0.02 \
-      --plan tmp/plan.csv --plan-camera 1200,800,1000 --clearance 3
+## What a plan promises
+A plan is a camera list of photos named `plan-1.jpg` and so on, skipping any name that something in
+the photo folder already has. No position is nearer than `--clearance` to any triangle of the model.
 
-This saves a camera list of photos named `plan-1.jpg` and so on, skipping any name that something in
-the photo folder already has. The report ends with:
+A photo *mends* an unseen or coarse spot if it would be usable there, and fine enough. Each planned
+photo mends a spot that no earlier one does. The number that's left holds for photos that are taken
+exactly as listed, with nothing masked out. A spot that can only be seen through a narrow gap may be
+left. The plan is short, but not always the shortest.
 
-    plan: 2 photos, leaving 0 pixels unseen or coarse
+With `--plan-decimals N`, from 0 to 6, a pilot can type its numbers. Then x, y and z have exactly N
+decimals. Yaw is in whole degrees from 0 to 359, as on a compass, and pitch from -90 to 90. None has
+an exponent, and no zero has a minus sign. Without that option, nothing is rounded.
 
-`--plan-camera` is the width, the height and the focal length of the photos to be taken, in pixels.
-No position is nearer than `--clearance` to any triangle of the model. A photo *mends* an unseen or
-coarse spot if it would be usable there, and fine enough. Each mends a spot that no earlier one
-does.
-
-**The plan gives positions, and no safe route between them.** It only knows what's in the model, so
-a position may be under the sea if that isn't modeled, or inside a hollow part that has room. The
-number that's left holds for photos that are taken exactly as listed, with nothing masked out.
-
-A spot is only left if each of these tries, aimed straight at it, breaks the clearance or doesn't
-mend it:
-- **Slants:** head-on, and at 25%, 50%, 75% and 95% of `--max-angle`, each from eight sides.
-- **Distances,** at each slant: 98% of the furthest that's fine enough, then 70% of that again and
-  again down to the clearance, and 0.1% over the clearance. Head-on, also 0.8 × S × FOCAL.
-
-So a spot that can only be seen through a narrow gap may be left. The planner works along the blade,
-takes the best tries at the next spot, and shifts and turns them to take in as many more as it can.
-That makes a short plan, but not always the shortest.
-
-### Numbers that a pilot can type
-Add `--plan-decimals N`, from 0 to 6, and x, y and z have exactly N decimals. Yaw is in whole
-degrees from 0 to 359, as on a compass, and pitch from -90 to 90. None has an exponent, and no zero
-has a minus sign. At 2, the example's plan is:
-
-    plan-1.jpg,0.72,7.86,51.41,173,28,0,1000
-
-**Use this, and don't shorten a plan by hand,** which can take a position within the clearance, or
-leave spots out. Each photo is rounded before it's judged, so the clearance and the number that's
-left hold for the numbers in the file. The plan may therefore have other photos than an unrounded
-one, and leave other spots. It can leave many more if the last decimal is large beside the room
-between the clearance and S × FOCAL, so then try a larger N.
-
-Each try is rounded too. It backs off from its spot along whole degrees, its position is rounded,
-and it turns back to the spot, to the nearest degree. Where rounding could take a slant's nearest or
-furthest try past its limit, there's one more, 0.87 of the last decimal inside that limit. The
-far one is dropped if that brings it in as far as the nearest.
+**Use that option, and don't shorten a plan by hand,** which can take a position within the
+clearance, or leave spots out. Each photo is rounded before it's judged, so the clearance and the
+number that's left hold for the numbers in the file. The plan may therefore have other photos than
+an unrounded one, and leave other spots. A camera has to be further off than the clearance, and no
+further than the pixel size times the focal length. If the last decimal is large beside that room,
+many more spots can be left, so then use a larger N.
 
 ## Speed
 On four cores with AVX-512, a whole blade takes 1.5 seconds and 180 MB, with its photos in the file
@@ -137,10 +181,10 @@ by `bench/make_survey.go`. The example on a map of 65,536 by 8,192 takes 3 secon
 photo is decoded whole, which takes about a third of a second for 20 megapixels.
 
 Planning that blade from no photos, at a pixel size of 0.003 and a clearance of 3, takes 2.5 seconds
-and 340 MB, and gives 41 photos. Spots that are hidden behind a fine mesh take longest, since each
-gets every try: the same blade turned inside out takes four minutes. With `--plan-decimals`, the
-blade takes about as long, and 35 to 40 photos. But spots that can't be mended take longer: the
-blade in a closed box takes 47 seconds in place of 7.
+and 340 MB, and gives 41 photos. Spots that are hidden behind a fine mesh take longest: the same
+blade turned inside out takes four minutes. With `--plan-decimals`, the blade takes about as long,
+and 35 to 40 photos. But spots that can't be mended take longer: the blade in a closed box takes 47
+seconds in place of 7.
 
 A smooth blade of long faces also takes seconds to survey or to plan, at any slope and heading. At
 1 by 400 or 1 by 1,000 faces, that's one to three times as long as when it's finely cut. These
@@ -152,6 +196,10 @@ shapes are still slow:
   20 at 1 by 10,000. If they're pleated too, a survey can take minutes.
 - **A crumpled scan,** whose plan can need thousands of photos, and take minutes.
 
+## How it works
+You don't need this section to use the program. The names in it are modules in src/, where
+main.stet is the command itself. NOTES.md has the rules that a change has to keep.
+
 Most of a survey's work is avoided:
 1. `layout` cuts the map into *shards*, each some rows and columns of one triangle, and groups those
    that are close on the blade into *regions*. A spot takes three bytes.
@@ -162,12 +210,31 @@ Most of a survey's work is avoided:
    with a winning pixel are decoded. A depth buffer is only drawn where something may be in the way.
 4. The map is compressed in bands, and each is written when it's ready.
 
+The planner, `plan`, works along the blade. `scout` makes some *tries* at the next spot, and
+`framing` shifts and turns the best of them to take in as many more spots as it can. A spot is only
+left if each of these tries, aimed straight at it, breaks the clearance or doesn't mend it:
+- **The slants** are head-on, and 25%, 50%, 75% and 95% of `--max-angle`, each from eight sides.
+- **The distances** at each slant are 98% of the furthest that's fine enough, then 70% of that again
+  and again down to the clearance, and 0.1% over the clearance. Head-on, there's one more at 80% of
+  the furthest.
+
+With `--plan-decimals`, `rig` rounds each try too. It backs off from its spot along whole degrees,
+its position is rounded, and it turns back to the spot, to the nearest degree. Where rounding could
+take a slant's nearest or furthest try past its limit, there's one more, 0.87 of the last decimal
+inside that limit. The far one is dropped if that brings it in as far as the nearest.
+
+To check a change, run `stet prove --thorough`, and then `stet test --thorough --scripts`. A
+module's tests are beside it, those of the whole command are in src/command/, and the scripts in
+test/ run the built program. Tests take their walls and poses from src/fixtures.tests, and their
+random surveys from src/scenes.tests. src/plain_survey.tests and src/ray_tracing.tests do the
+program's work again in other ways, so never merge them with the code that they check.
+
 ## What's proved
 `src/rules.stet` states the first three for a whole survey.
 - **A spot's color is from a clear view of its front.** The spot faces that camera, and the view
   passed the tests of angle, frame and depth. The color is from the same pixel whose depth was
-  tested, and that pixel is opaque. For a settled spot (see Speed), this rests on a check at run
-  time, below.
+  tested, and that pixel is opaque. For a settled spot (see How it works), this rests on a check at
+  run time, below.
 - **The most detailed usable view wins,** or the first listed of equal ones, so a spot that has a
   usable view isn't marked unseen. The forecast skips photos that it finds can't win, and that it's
   right to skip them is only tested.
@@ -220,34 +287,35 @@ If one of these fails, the program stops with code 101, and gives no map and no 
   It's proved that no pose skips this check either.
 
 ## What's only tested
-- The geometry. A ray tracer that shares none of it checks for back views, obstructions, the choice
-  of photo and false gaps. It gets loose triangles, and meshes among clutter at several scales, far
-  from the origin, on maps of up to 300 by 100, and at 20°, 50° and 85°. It takes the triangles from
-  the model's reader, and so too the normals of slivers.
-- The forecast's bounds, at every spot of random scenes.
-- Whole surveys, of decoded pictures and of drawn JPEGs, in memory and through the command. They're
-  compared, pixel for pixel, with a plain version that decodes every block, draws whole depth
-  buffers and offers every photo to every spot. This covers giving each photo its own pose too. Some
-  of those in memory are held to a pixel size.
-- Plans of random scenes. The plain survey checks the number that's left, that each photo mends a
-  new spot, and that no spot is left which the head-on photo would mend. A library's distances check
-  the clearance. The whole blade is planned, and then surveyed with the planned photos. All of that
-  is done for rounded plans too, as their files give them, and with the head-on photo rounded.
-- That the planner's shortcuts skip no try that would work, that plans are short and always the
-  same, and their names and their file, including how its numbers are written.
-- Reading the model: that a damaged line can't drop a surface, and that a face is cut from the
+- **The geometry** is checked by a ray tracer that shares none of it, for back views, obstructions,
+  the choice of photo and false gaps. It gets loose triangles, and meshes among clutter at several
+  scales, far from the origin, on maps of up to 300 by 100, and at 20°, 50° and 85°. It takes the
+  triangles from the model's reader, and so too the normals of slivers.
+- **The forecast's bounds** are checked at every spot of random scenes.
+- **Whole surveys** are compared, pixel for pixel, with a plain version that decodes every block,
+  draws whole depth buffers and offers every photo to every spot. That's done for decoded pictures
+  and random JPEGs, in memory and through the command, and it covers giving each photo its own pose.
+  Some of those in memory are held to a pixel size.
+- **Plans of random scenes** are checked by the plain survey: the number that's left is right, each
+  photo mends a new spot, and no spot is left which the head-on photo would mend. A library's
+  distances check the clearance. The whole blade is planned, and then surveyed with the planned
+  photos. All of that is done for rounded plans too, as their files give them, and with the head-on
+  photo rounded.
+- **The planner's shortcuts** are tested to skip no try that would work. Other tests check that
+  plans are short and always the same, and check their names and how their files are written.
+- **Reading the model** is tested to drop no surface for a damaged line, and to cut a face from the
   first corner that turns nothing over, by exact arithmetic. Flat faces with dents and rounded
   corners are photographed from both sides, to check that no part takes its color from behind.
-- Which pixels are mapped, and that faces which overlap are refused. The rasterizer, the depth
-  buffer and the patches each have a plain version. Which triangles have area is checked by exact
-  arithmetic.
-- How much of the blade is left out. It's compared with a plain version, and tried through the
+- **The layout** is tested for which pixels are mapped, and for refusing faces that overlap. The
+  rasterizer, the depth buffer and the patches each have a plain version. Which triangles have area
+  is checked by exact arithmetic.
+- **How much of the blade is left out** is compared with a plain version, and tried through the
   command on parts of known size, cut coarsely and finely.
-- That no photo is used twice under two names.
-- The colors that the JPEG and PNG readers give, and which files they refuse. The JPEG reader is
-  compared with a plain one, also on damaged files. JPEGs with drawn EXIF go through the command, to
-  check that just the turned ones are refused.
-- Writing the picture as a PNG, and the rest of the report.
-- That a run fits in too little memory to keep a second photo.
-- That long faces take at most four times as long as a fine cut. `test/long_faces.py` times a few
-  blades, and `slow/any_blade.py`, which the gate doesn't run, draws their slopes, cuts and layouts.
+- **The JPEG and PNG readers** are tested for the colors that they give, and which files they
+  refuse. The JPEG reader is compared with a plain one, also on damaged files. JPEGs with random
+  EXIF go through the command, to check that just the turned ones are refused.
+- **The command** is tested for the PNG that it writes and the rest of its report, for using no
+  photo twice under two names, and for fitting in too little memory to keep a second photo.
+- **Long faces** are tested to take at most four times as long as a fine cut. `test/long_faces.py`
+  times a few blades, and `slow/any_blade.py`, which the gate doesn't run, times random slopes, cuts
+  and layouts.

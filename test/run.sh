@@ -55,6 +55,22 @@ sed -n 2p new.csv | grep -q "^plan-3.jpg,"
   --clearance 3 | grep -q "^plan: 2 photos"
 diff "$example/plan.csv" exact.csv
 
+# README.md's job: plan, add the plan's photos and rows, and then pass a survey.
+mkdir job
+cp "$example"/photos/* job
+cat "$example/cameras.csv" > job.csv
+job() {
+  "$PROGRAM" "$example/blade.obj" job.csv job -o /dev/null --width 1500 --height 500 \
+    --pixel-size 0.02 "$@"
+}
+job --plan flight.csv --plan-camera 720,480,684 --clearance 3 --plan-decimals 2 \
+  | grep -q "^plan: 2 photos, leaving 0 pixels"
+cp job/back-1.jpg job/plan-1.jpg
+cp job/back-1.jpg job/plan-2.jpg
+tail -n +2 flight.csv >> job.csv
+job > job.txt
+grep -q "^Every spot was seen" job.txt
+
 plan() {
   "$PROGRAM" "$example/blade.obj" "$example/cameras.csv" "$example/photos" -o /dev/null \
     --width 1500 --height 500 --pixel-size 0.003 --plan "$1.csv" --plan-camera 5472,3648,5472 \
